@@ -1,0 +1,64 @@
+// Says what each character means in a figure. All but `fold` take characters that are folded.
+
+import ./decimal { Digit }
+
+pub type Symbol =
+  | arabic(Digit)
+  | kanji(Digit)
+  | tens(Digit)      // 廿 is short for 二十.
+  | small_unit(Int)  // These and the large units hold their power of ten.
+  | large_unit(Int)
+  | circle  // This may be a zero, or stand for a digit that's withheld.
+
+// Returns the half-width form of a full-width letter, digit, sign or space.
+pub fn fold(char: Char) -> Char {
+  match char {
+    '！'..='～' => Char(u8(Int(char) - Int('！') + Int('!')))
+    '￥' => '¥'
+    '￡' => '£'
+    '\u{3000}' | '\u{a0}' | '\u{2009}' | '\u{202f}' => ' '
+    else => char
+  }
+}
+
+pub table symbol_of(char: Char) -> Symbol? {
+  '0'..='9'                            => :arabic(Digit(Int(char)))
+  '〇' or '零'                         => :kanji('0')
+  '一' or '壱' or '壹' or '弌'         => :kanji('1')
+  '二' or '弐' or '貳' or '貮' or '弍' => :kanji('2')
+  '三' or '参' or '參'                 => :kanji('3')
+  '四' or '肆'                         => :kanji('4')
+  '五' or '伍'                         => :kanji('5')
+  '六' or '陸'                         => :kanji('6')
+  '七' or '漆'                         => :kanji('7')
+  '八' or '捌'                         => :kanji('8')
+  '九' or '玖'                         => :kanji('9')
+  '廿'                                 => :tens('2')
+  '卅'                                 => :tens('3')
+  '十' or '拾'                         => :small_unit(1)
+  '百' or '佰' or '陌'                 => :small_unit(2)
+  '千' or '仟' or '阡'                 => :small_unit(3)
+  '万' or '萬'                         => :large_unit(4)
+  '億'                                 => :large_unit(8)
+  '兆'                                 => :large_unit(12)
+  '京'                                 => :large_unit(16)
+  '垓'                                 => :large_unit(20)
+  '秭' or '𥝱'                         => :large_unit(24)
+  '穣'                                 => :large_unit(28)
+  '溝'                                 => :large_unit(32)
+  '澗'                                 => :large_unit(36)
+  '正'                                 => :large_unit(40)
+  '載'                                 => :large_unit(44)
+  '極'                                 => :large_unit(48)
+  '○' or '◯'                           => :circle
+  else                                 => none
+}
+
+pub fn is_numeral(char: Char) -> Bool { symbol_of(char) is not none }
+
+pub fn is_kanji_digit(char: Char) -> Bool { symbol_of(char) is some(:kanji(_)) }
+
+pub fn is_unit(char: Char) -> Bool { symbol_of(char) is some(:small_unit(_) | :large_unit(_)) }
+
+// These say "some" or "and a bit" in place of a digit, as in 数百 and 百余万.
+pub fn is_vague_mark(char: Char) -> Bool { char is '数' | '何' | '幾' | '余' }

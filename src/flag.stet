@@ -1,0 +1,10 @@
+// Why a figure was left as it was.
+pub type Flag =
+  // Its digits, commas or units don't make a number, as in 1,23円 or 3万2億円.
+  | malformed_number
+  // Several numbers share one unit, currency or era, as in 3〜5万円 or 令和3年〜5年.
+  | range
+  // It gives no exact number, as in 数百万円, 二三万円 or 〇〇円.
+  | vague_number
+  // It could begin or end somewhere else, as in 1 234円, 北陸十万円 or $5M.
+  | unclear_edge

@@ -1,0 +1,178 @@
+// Works out the value of a numeral such as １億２，３４５万 or 二〇二三.
+
+import ./characters { fold, is_kanji_digit, is_numeral, is_unit, is_vague_mark, symbol_of }
+import ./decimal { Digit, Term }
+import ./flag { Flag }
+
+// Returns the exact value of an amount's numeral, in plain form.
+pub fn amount_value(numeral: Str) -> Text fails Flag {
+  chars = spell_out(numeral)
+  if is_vague(chars) { fail Flag.vague_number }
+  terms = read_terms(close_spaces(chars))
+
+  // Digits that begin with a zero are a code, or the tail of some other number.
+  if chars is ['0' | '零', second, ..]
+      and not is_unit(second)
+      and second is not ('.' | '・' | ' ') {
+    fail Flag.malformed_number
+  }
+
+  decimal.sum_text(terms)
+}
+
+// Folds each character, and writes 廿 as 二十.
+fn spell_out(numeral: Str) -> List<Char> {
+  var chars = List<Char>()
+  for char in numeral.chars {
+    match char {
+      '廿' => chars.extend(['二', '十'])
+      '卅' => chars.extend(['三', '十'])
+      else => chars.push(fold(char))
+    }
+  }
+
+  chars
+}
+
+fn is_vague(chars: [Char]) -> Bool {
+  is_blank_form = chars is ['〇', ..] and chars is not ['〇', '・' | '.', ..]
+  is_blank_form
+    or chars.any(char => is_vague_mark(char) or symbol_of(char) is some(:circle))
+    or chars.split_where(char => not is_kanji_digit(char) and char != '・').any(is_guess)
+}
+
+// Two digits in counting order are a guess: 二三万 is "twenty or thirty thousand" as well as 23万.
+fn is_guess(digits: [Char]) -> Bool {
+  if digits is not ([_, _] | [_, '・', _]) { return false }
+  some(:kanji(low)) = symbol_of(digits[0]) else return false
+  some(:kanji(high)) = symbol_of(digits[digits.size - 1]) else return false
+  low != '0' and high == low + 1
+}
+
+const spaced_units: List<Text> = ["千", "万", "百万", "千万", "億", "十億", "兆"]
+
+// Typesetters put a space wherever digits meet kanji, as in 1 億 2,000 万. Any other space may lie
+// between two numbers, as it does in a table's row.
+fn close_spaces(chars: [Char]) -> List<Char> fails Flag {
+  if not chars.has(' ') { return chars }
+  if chars.any(char => not is_numeral(char) and char is not (' ' | ',' | '.')) { fail Flag.range }
+
+  for index, word in chars.split_where(char => char == ' ') {
+    is_expected = if index % 2 == 0 {
+      word.all(char => char is '0'..='9' | ',' | '.')
+    } else {
+      spaced_units.has(Text.from_chars(word))
+    }
+
+    if not is_expected { fail Flag.unclear_edge }
+  }
+
+  chars.filter(char => char != ' ')
+}
+
+type Reader { chars: [Char], at: Size = 0, has_fraction: Bool = false }
+
+// Splits a numeral into terms. 1億2千500万 has 1億, 2千万 and 500万.
+fn read_terms(chars: [Char]) -> List<Term> fails Flag {
+  claim if succeeds { not result.is_empty() and decimal.is_descending(result) }
+
+  if joins_numbers(chars) { fail Flag.range }
+
+  var reader = Reader { chars }, terms = List<Term>(), unit_above: Int? = none
+  while reader.at < chars.size {
+    var section = reader.read_section()
+    unit = reader.take_large_unit()
+    if section.is_empty() or (unit_above is some(above) and unit >= above) {
+      fail Flag.malformed_number
+    }
+
+    for edit term in section { term.exponent += unit }
+    terms.append(section)
+    unit_above = unit
+  }
+
+  if terms.is_empty() or not decimal.is_descending(terms) { fail Flag.malformed_number }
+  terms
+}
+
+// A middle dot is a decimal point between kanji digits, and otherwise it separates a list's items.
+fn joins_numbers(chars: [Char]) -> Bool {
+  any at in 0..chars.size {
+    if chars[at] == '・' {
+      not (0 < at < chars.size - 1
+        and is_kanji_digit(chars[at - 1])
+        and is_kanji_digit(chars[at + 1]))
+    } else {
+      not is_numeral(chars[at]) and chars[at] is not (',' | '.')
+    }
+  }
+}
+
+fn Reader.symbol(self) -> characters.Symbol? { symbol_of(try @chars.get(@at)) }
+
+// Returns the unit's power of ten, or 0 if there isn't one here.
+fn Reader.take_large_unit(edit self) -> Int {
+  some(:large_unit(exponent)) = @symbol() else return 0
+  @at += 1
+  exponent
+}
+
+// Reads the terms that one large unit multiplies, such as the 2千 and 500 of 2千500万.
+fn Reader.read_section(edit self) -> List<Term> fails Flag {
+  var terms = List<Term>()
+  while @symbol() is some(:arabic(_) | :kanji(_) | :small_unit(_)) {
+    // Only the last term may have a fraction, since 1.5億3000万 counts some places twice.
+    if @has_fraction { fail Flag.malformed_number }
+
+    var term = if @symbol() is some(:small_unit(_)) {
+      Term { digits: ['1'], exponent: 0 }
+    } else {
+      @read_digits()
+    }
+
+    if @symbol() is some(:small_unit(exponent)) {
+      term.exponent += exponent
+      @at += 1
+    }
+
+    terms.push(term)
+  }
+
+  terms
+}
+
+// Reads digits of one script, with any commas and fraction, such as 1,234.5 or 三・五.
+fn Reader.read_digits(edit self) -> Term fails Flag {
+  in_kanji = @symbol() is some(:kanji(_))
+  var digits = List<Digit>(), places = 0
+  first_group = @take_digits(in_kanji, edit digits)
+  while @chars.get(@at) == ',' {
+    @at += 1
+    if first_group > 3 or @take_digits(in_kanji, edit digits) != 3 { fail Flag.malformed_number }
+  }
+
+  if @chars.get(@at) is some('.' | '・') {
+    @at += 1
+    @has_fraction = true
+    places = @take_digits(in_kanji, edit digits)
+    if places == 0 { fail Flag.malformed_number }
+  }
+
+  // The script has changed, so the 一 of 一100 is probably the end of a word such as 均一.
+  if @symbol() is some(:arabic(_) | :kanji(_)) { fail Flag.unclear_edge }
+  Term { digits, exponent: -places }
+}
+
+// Returns how many digits it added.
+fn Reader.take_digits(edit self, in_kanji: Bool, edit digits: List<Digit>) -> Int {
+  start = @at
+  loop {
+    match @symbol() {
+      some(:arabic(digit)) if not in_kanji => digits.push(digit)
+      some(:kanji(digit)) if in_kanji => digits.push(digit)
+      else => return @at - start
+    }
+
+    @at += 1
+  }
+}
