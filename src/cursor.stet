@@ -1,0 +1,72 @@
+// A position in the text that has arrived so far.
+//
+// Every look ahead goes through `char`, which fails with NeedMore if that character hasn't arrived.
+// So code that reads through a Cursor either gives the answer that it would give for the whole
+// text, or gives none.
+
+import ./characters { fold }
+
+// What a reader was doing when it ran out of text. A numeral or a row of spaces may be any length,
+// so those say enough to carry on without reading them again.
+pub type NeedMore = character | rest_of_spaces(Size) | rest_of_numeral(Size)
+
+// `at` counts bytes, and `is_complete` is true if no more text will follow.
+pub data Cursor { text: Str, at: Size, is_complete: Bool }
+
+// Returns the character here, folded to half-width. The end of the text reads as a line break.
+pub fn Cursor.char(self) -> Char fails NeedMore {
+  if @text.bytes.decode_char(@at) is some((char, _)) { return fold(char) }
+  if @is_complete { '\n' } else { fail NeedMore.character }
+}
+
+// Returns the character before this one, folded. The start of the text reads as a line break.
+pub fn Cursor.previous_char(self) -> Char {
+  var before = @text[..@at]
+  fold(before.next_back() else '\n')
+}
+
+// Steps over the character here, which the caller has already seen.
+pub fn Cursor.next(self) -> Cursor {
+  (_, size) = @text.bytes.decode_char(@at) else panic("stepped over a character that isn't there")
+  Cursor { ..self, at: @at + size }
+}
+
+// Steps back a character, unless this is the start of the text.
+pub fn Cursor.previous(self) -> Cursor {
+  var before = @text[..@at]
+  _ = before.next_back()
+  Cursor { ..self, at: before.size }
+}
+
+// Returns where `word` ends, if it's here. It has to be folded, and have no line break.
+pub fn Cursor.after(self, word: Str) -> Cursor? fails NeedMore {
+  var cursor = self
+  for char in word.chars {
+    if cursor.char() != char { return none }
+    cursor = cursor.next()
+  }
+
+  some(cursor)
+}
+
+// Returns where the first of `words` that's here ends.
+pub fn Cursor.after_any(self, words: [Text]) -> Cursor? fails NeedMore {
+  for word in words {
+    if @after(word) is some(end) { return end }
+  }
+
+  none
+}
+
+// Steps over any spaces here.
+pub fn Cursor.skip_spaces(self) -> Cursor fails NeedMore {
+  var cursor = self
+  while (cursor.char() catch _ { fail NeedMore.rest_of_spaces(cursor.at) }) == ' ' {
+    cursor = cursor.next()
+  }
+
+  cursor
+}
+
+// Returns the text from here up to `end`, as it was written.
+pub fn Cursor.text_to(self, end: Cursor) -> Str { @text[@at..end.at] }

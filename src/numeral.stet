@@ -1,0 +1,120 @@
+// Finds where a numeral begins and ends, without working out its value.
+//
+// A numeral takes in whatever might belong to it, so 3〜5万 and 1,23万 are each one numeral. Then
+// the whole of it is flagged, where a stricter rule would convert its last part alone.
+
+import unicode
+import ./characters { is_numeral, is_unit, is_vague_mark, symbol_of }
+import ./cursor { Cursor, NeedMore }
+
+// Returns where the numeral that begins at `start` ends, or none if there's no numeral there.
+pub fn after_numeral(start: Cursor) -> Cursor? fails NeedMore {
+  if begins_numeral(start) or is_leading_point(start) {
+    rest_of_numeral(start.next())
+  } else {
+    none
+  }
+}
+
+// Returns where a numeral ends, given a place inside it that a NeedMore has named.
+pub fn rest_of_numeral(inside: Cursor) -> Cursor fails NeedMore {
+  var cursor = inside
+  loop {
+    next = after_piece(cursor) catch _ { fail NeedMore.rest_of_numeral(cursor.at) }
+    cursor = next else return cursor
+  }
+}
+
+// Returns the end of a mark or a word that links two numbers, with a space on either side.
+pub fn after_link(start: Cursor) -> Cursor? fails NeedMore {
+  link = skip_space(start)
+  end = if link.char() is '~' | '〜' | '∼' | '/' | '、' | '・' | '･' | '→' | '⇒'
+      or is_dash(link.char()) {
+    link.next()
+  } else {
+    try link.after_any(link_words)
+  }
+
+  // In 5 -100円, the dash is the second number's sign.
+  if link.at > start.at and is_dash(link.char()) and end.char() != ' ' { return none }
+  skip_space(end)
+}
+
+const link_words: List<Text> = [
+  "から", "ないし", "乃至", "または", "又は", "分の", "か", "と", "や",
+]
+
+fn is_dash(char: Char) -> Bool { char is '-' | '−' | '‐'..='―' | 'ー' | 'ｰ' }
+
+fn begins_numeral(cursor: Cursor) -> Bool fails NeedMore {
+  match symbol_of(cursor.char()) {
+    // The units above 兆 end many words, such as 東京 and 修正.
+    some(:large_unit(exponent)) => exponent <= 12
+    some(:circle) => false
+    some(_) => true
+    none => is_vague_mark(cursor.char()) and is_unit(cursor.next().char())
+  }
+}
+
+// The point of .5億 belongs to it, and that of No.5 or of a sentence's end doesn't.
+fn is_leading_point(cursor: Cursor) -> Bool fails NeedMore {
+  cursor.char() == '.'
+    and not unicode.is_letter(cursor.previous_char())
+    and cursor.next().char().is_digit()
+}
+
+// Steps over the numeral's next character, and any gap before it. Returns none at its end.
+fn after_piece(cursor: Cursor) -> Cursor? fails NeedMore {
+  if is_numeral(cursor.char()) or begins_numeral(cursor) { return cursor.next() }
+  rest = after_separator(cursor) else after_signed_link(cursor) else after_inner_space(cursor)
+  if rest is some(next) and begins_numeral(next) { next.next() } else { none }
+}
+
+// A separator that's doubled, or a comma with a space after it, may be a typing slip.
+fn after_separator(cursor: Cursor) -> Cursor? fails NeedMore {
+  if cursor.char() is not (',' | '.') { return none }
+  next = cursor.next()
+  if next.char() is ',' | '.' or (cursor.char() == ',' and splits_group(cursor, next)) {
+    next.next()
+  } else {
+    next
+  }
+}
+
+// The end of a range may have a sign of its own, as in △3〜△5万円.
+fn after_signed_link(cursor: Cursor) -> Cursor? fails NeedMore {
+  end = try after_link(cursor)
+  if end.char() is '△' | '▲' | '+' | '-' | '−' { end.next() } else { end }
+}
+
+// A space is inside a numeral if it's between a digit and a unit, or if it may stand for a comma.
+fn after_inner_space(cursor: Cursor) -> Cursor? fails NeedMore {
+  if cursor.char() != ' ' { return none }
+  before = cursor.previous_char()
+  after = cursor.next().char()
+  is_inside = (before.is_digit() and is_unit(after)) or (is_unit(before) and is_numeral(after))
+  if is_inside or splits_group(cursor, cursor) { cursor.next() } else { none }
+}
+
+// Returns true if `end` follows one to three digits, and `space` is a space before exactly three.
+fn splits_group(end: Cursor, space: Cursor) -> Bool fails NeedMore {
+  var behind = end, digits_before = 0
+  while digits_before < 4 and behind.previous_char().is_digit() {
+    behind = behind.previous()
+    digits_before += 1
+  }
+
+  if not 1 <= digits_before <= 3 or space.char() != ' ' { return false }
+
+  var ahead = space.next(), digits_after = 0
+  while digits_after < 4 and ahead.char().is_digit() {
+    ahead = ahead.next()
+    digits_after += 1
+  }
+
+  digits_after == 3
+}
+
+fn skip_space(cursor: Cursor) -> Cursor fails NeedMore {
+  if cursor.char() == ' ' { cursor.next() } else { cursor }
+}
