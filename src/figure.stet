@@ -1,0 +1,17 @@
+// What the readers of amounts and dates find.
+
+import ./flag { Flag }
+
+// `value` is exact, and is written as -1234.50 is. `currency` is a code from the caller's table.
+pub data Amount { value: Text, currency: Text }
+
+// What a figure was found to mean.
+pub type Outcome = amount(Amount) | flagged(Flag)
+
+// A figure, with the bytes that it covers and its plain form.
+pub data Figure { start: Size, end: Size, outcome: Outcome, plain: Text? }
+  where (plain is none) == (outcome is :flagged(_))
+
+pub fn Figure.flagged(start: Size, end: Size, flag: Flag) -> Figure {
+  Figure { start, end, outcome: :flagged(flag), plain: none }
+}

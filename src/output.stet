@@ -1,0 +1,78 @@
+// Puts figures' plain forms into the text, and keeps a record of each.
+
+import ./figure { Figure, Outcome }
+
+// Byte counts from the start of the whole input, and of the whole output.
+pub data Offsets { input: Size = 0, output: Size = 0 }
+
+// A figure that was rewritten or flagged.
+pub data Record { offsets: Offsets, original: Text, replacement: Text, outcome: Outcome }
+
+// The next stretch of normalized text, and the records for it, in order.
+pub data Output { text: Text = "", records: List<Record> = [] }
+
+// Returns true if `output` is `input` with just the changes that `records` list, each at the
+// offsets that it gives. The two texts begin at `start`.
+pub spec fn accounts_for(records: [Record], input: [u8], output: [u8], start: Offsets) -> Bool {
+  last = records.last() else return input == output
+  in_at = last.offsets.input - start.input
+  out_at = last.offsets.output - start.output
+  in_end = in_at + last.original.size
+  out_end = out_at + last.replacement.size
+
+  0 <= in_at
+    and in_end <= input.size
+    and 0 <= out_at
+    and out_end <= output.size
+    and input[in_at..in_end] == last.original.bytes
+    and output[out_at..out_end] == last.replacement.bytes
+    and input[in_end..] == output[out_end..]
+    and accounts_for(records[..records.size - 1], input[..in_at], output[..out_at], start)
+}
+
+// Returns true if `output` hides no change to `input`, and the only records that change nothing are
+// the flagged ones.
+pub spec fn is_faithful(output: Output, input: [u8], start: Offsets) -> Bool {
+  accounts_for(output.records, input, output.text.bytes, start) and every record in output.records {
+    (record.outcome is :flagged(_)) == (record.replacement == record.original)
+  }
+}
+
+// Rewrites `figures`, which are in order, in the part of `text` from the byte `from` on. That part
+// begins at `start` in the stream.
+pub fn rewrite(text: Str, from: Size, figures: [Figure], start: Offsets) -> Output {
+  require from <= text.size
+  claim is_faithful(result, text.bytes[from..], start)
+
+  var output = Output {}, copied = from
+  for figure in figures {
+    invariant from <= copied <= text.size
+    invariant is_faithful(output, text.bytes[from..copied], start)
+
+    original = text[figure.start..figure.end]
+    if figure.plain == original { continue }
+
+    between = text[copied..figure.start]
+    proof same_tail(output.records, text.bytes[from..copied], output.text.bytes, start, between)
+    output.text.add(between)
+    offsets = Offsets {
+      input: start.input + figure.start - from,
+      output: start.output + output.text.size,
+    }
+
+    replacement: Text = figure.plain else original
+    output.text.add(replacement)
+    output.records.push(Record { offsets, original, replacement, outcome: figure.outcome })
+    copied = figure.end
+  }
+
+  rest = text[copied..]
+  proof same_tail(output.records, text.bytes[from..copied], output.text.bytes, start, rest)
+  output.text.add(rest)
+  output
+}
+
+proof fn same_tail(records: [Record], input: [u8], output: [u8], start: Offsets, tail: [u8]) {
+  require accounts_for(records, input, output, start)
+  claim accounts_for(records, input + tail, output + tail, start)
+}
