@@ -62,3 +62,5 @@ pub fn is_unit(char: Char) -> Bool { symbol_of(char) is some(:small_unit(_) | :l
 
 // These say "some" or "and a bit" in place of a digit, as in 数百 and 百余万.
 pub fn is_vague_mark(char: Char) -> Bool { char is '数' | '何' | '幾' | '余' }
+
+pub fn is_latin(char: Char) -> Bool { char is 'a'..='z' | 'A'..='Z' }

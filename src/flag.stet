@@ -8,3 +8,5 @@ pub type Flag =
   | vague_number
   // It could begin or end somewhere else, as in 1 234円, 北陸十万円 or $5M.
   | unclear_edge
+  // It names one currency before the number and another after it, as in $5円.
+  | two_currencies

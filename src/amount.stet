@@ -1,0 +1,76 @@
+// Reads an amount, which is a numeral with a currency before or after it.
+
+import ./characters { is_latin }
+import ./cursor { Cursor, NeedMore }
+import ./figure { Amount, Figure }
+import ./flag { Flag }
+import ./number
+import ./numeral { after_numeral }
+import ./tables { Currency, Dictionary }
+
+// The pieces of something that's shaped like an amount. It has a prefix, a suffix or both.
+type Parts {
+  start: Cursor,
+  prefix: Word?,
+  numeral_start: Cursor,
+  numeral_end: Cursor,
+  suffix: Word?,
+}
+
+type Word { start: Cursor, end: Cursor, currency: read Currency }
+
+// Returns the amount that begins at `start`, if there is one.
+pub fn amount_at(start: Cursor, dictionary: Dictionary) -> Figure? fails NeedMore {
+  parts = try find_parts(start, dictionary)
+  parts.convert() catch Flag(flag) { Figure.flagged(start.at, parts.end().at, flag) }
+}
+
+fn find_parts(start: Cursor, dictionary: Dictionary) -> Parts? fails NeedMore {
+  prefix = prefix_at(start, dictionary)
+  numeral_start = if prefix is some(word) { word.end.skip_spaces() } else { start }
+  numeral_end = try after_numeral(numeral_start)
+  suffix = suffix_at(numeral_end.skip_spaces(), dictionary)
+  if prefix is none and suffix is none { return none }
+  Parts { start, prefix, numeral_start, numeral_end, suffix }
+}
+
+// A word in Latin letters has to stand alone, so that EUR isn't found in AMATEUR or EUROPE.
+fn prefix_at(start: Cursor, dictionary: Dictionary) -> Word? fails NeedMore {
+  found = try dictionary.prefixes.longest_at(start)
+  if is_latin(start.previous_char()) and is_latin(start.char()) { return none }
+  Word { start, end: found.end, currency: dictionary.currencies[found.row] }
+}
+
+fn suffix_at(start: Cursor, dictionary: Dictionary) -> Word? fails NeedMore {
+  found = try dictionary.suffixes.longest_at(start)
+  if is_latin(found.end.previous_char()) and is_latin(found.end.char()) { return none }
+  Word { start, end: found.end, currency: dictionary.currencies[found.row] }
+}
+
+fn Parts.end(self) -> Cursor { @suffix?.end else @numeral_end }
+
+fn Parts.numeral(self) -> Str { @numeral_start.text_to(@numeral_end) }
+
+fn Parts.currency_code(self) -> Text fails Flag {
+  word = @prefix else @suffix else panic("an amount has a currency")
+  if @suffix is some(suffix) and suffix.currency.code != word.currency.code {
+    fail Flag.two_currencies
+  }
+
+  word.currency.code
+}
+
+fn Parts.convert(self) -> Figure fails Flag {
+  value = number.amount_value(@numeral())
+  currency = @currency_code()
+  Figure {
+    start: @start.at,
+    end: @end().at,
+    outcome: :amount(Amount { value, currency }),
+    plain: "{spelling(@prefix)}{value}{spelling(@suffix)}",
+  }
+}
+
+fn spelling(word: Word?) -> Text {
+  if word is some(found) { found.currency.word } else { "" }
+}

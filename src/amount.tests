@@ -1,0 +1,40 @@
+import ./samples { converted, flagged, is_left_alone, outcome_of }
+
+test converted {
+  "売上高は１億２，３４５万円でした。" => "売上高は123450000円でした。"
+  "金壱萬弐千圓也"                     => "金12000圓也"
+  "￥１，２００（税込）"               => "¥1200（税込）"
+  "US$1.5億および2,500万ユーロ"        => "US$150000000および25000000ユーロ"
+  "ＵＳＤ　１，０００．５０"           => "USD1000.50"
+  "$5万米ドル"                         => "$50000米ドル"
+  "1,234 百万円"                       => "1234000000円"
+  "1,234  円"                          => "1234円"
+  "1万円〜2万円"                       => "10000円〜20000円"
+  "東京五千円"                         => "東京5000円"
+  "1. 100万円"                         => "1. 1000000円"
+  "2023 100万円"                       => "2023 1000000円"
+}
+
+test "a record has the exact value and the currency's code" {
+  expect outcome_of("1.5万米ドル") == :amount(Amount { value: "15000", currency: "USD" })
+}
+
+test "numerals with no currency are left alone" {
+  names = [
+    "三菱商事", "千代田区一番町", "八十二銀行", "五十嵐一郎", "第１，２３４号", "３万人", "円安",
+  ]
+  expect is_left_alone(each(names.list() + ["１００ EUROPE", "AMATEUR１００", "１００\n円"]))
+}
+
+test "an amount that's already plain has no record" { expect is_left_alone("1200円と$3.50") }
+
+test flagged {
+  "計1,23万円です" => ("1,23万円", :malformed_number)
+  "(万円)"         => ("万円", :malformed_number)
+  "約３〜５万円"   => ("３〜５万円", :range)
+  "¥1,000〜2,000"  => ("¥1,000〜2,000", :range)
+  "一、二〇〇円"   => ("一、二〇〇円", :range)
+  "数百万円の損失" => ("数百万円", :vague_number)
+  "1億 2,000万円"  => ("1億 2,000万円", :unclear_edge)
+  "¥１００元"      => ("¥１００元", :two_currencies)
+}

@@ -1,0 +1,52 @@
+// Tables and helpers that the tests share.
+
+import ./cursor { Cursor }
+import ./figure { Outcome }
+import ./flag { Flag }
+import ./output { Offsets, Output }
+import ./scanner
+import ./tables { Currency, Dictionary, Position, Tables }
+
+fn rows(code: Str, position: Position, words: Str) -> List<Currency> {
+  words.words().map(word => Currency { word, code, position })
+}
+
+pub fn sample_tables() -> Tables {
+  Tables {
+    currencies: rows("JPY", :prefix, "¥ JPY")
+      + rows("JPY", :suffix, "円 圓 日本円")
+      + rows("USD", :prefix, "$ US$ USD")
+      + rows("USD", :suffix, "ドル 米ドル USD")
+      + rows("EUR", :prefix, "€ EUR")
+      + rows("EUR", :suffix, "ユーロ EUR")
+      + rows("CNY", :suffix, "元"),
+  }
+}
+
+pub fn normalize(text: Str) -> Output {
+  found = scanner.scan(Cursor { text, at: 0, is_complete: true }, Dictionary(sample_tables()))
+  output.rewrite(text, 0, found.figures, Offsets {})
+}
+
+// Returns the normalized text, which must have no flags.
+pub fn converted(text: Str) -> Text {
+  result = normalize(text)
+  expect result.records.filter(record => record.outcome is :flagged(_)) == []
+  result.text
+}
+
+// Returns the outcome of the text's only record.
+pub fn outcome_of(text: Str) -> Outcome {
+  [record] = normalize(text).records else panic("{text} doesn't have exactly one record")
+  record.outcome
+}
+
+// Returns the wording and the flag of the text's only record. The text must be unchanged.
+pub fn flagged(text: Str) -> (Text, Flag) {
+  result = normalize(text)
+  expect result.text == text
+  :flagged(flag) = outcome_of(text) else panic("{text} isn't flagged")
+  (result.records[0].original, flag)
+}
+
+pub fn is_left_alone(text: Str) -> Bool { normalize(text) == Output { text } }

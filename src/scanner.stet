@@ -1,0 +1,36 @@
+// Goes through the text that has arrived, and finds the figures whose endings are clear.
+
+import ./amount { amount_at }
+import ./cursor { Cursor, NeedMore }
+import ./figure { Figure }
+import ./numeral { after_numeral }
+import ./tables { Dictionary }
+
+// The text before `end` is settled. If there's any after it, `need` says what that's waiting for.
+pub data Scan { figures: List<Figure> = [], end: Size, need: NeedMore = :character }
+
+pub fn scan(start: Cursor, dictionary: Dictionary) -> Scan {
+  claim if start.is_complete { result.end >= start.text.size }
+
+  var found = Scan { end: start.at }
+  while found.end < start.text.size {
+    found.step(Cursor { ..start, at: found.end }, dictionary) catch need {
+      if start.is_complete { panic("a reader asked for more of a complete text") }
+      found.need = need
+      break
+    }
+  }
+
+  found
+}
+
+// Moves past a figure, a numeral that isn't in one, or a character. If it fails, nothing has
+// changed.
+fn Scan.step(edit self, cursor: Cursor, dictionary: Dictionary) fails NeedMore {
+  if amount_at(cursor, dictionary) is some(figure) {
+    @end = figure.end
+    @figures.push(figure)
+  } else {
+    @end = (after_numeral(cursor) else cursor.next()).at
+  }
+}
