@@ -1,0 +1,52 @@
+import ./src/samples { normalize, sample_tables }
+
+fn pushed_in_chunks(edit normalizer: Normalizer, chunks: [List<u8>]) -> Output {
+  var all = Output {}
+  for part in chunks.map(chunk => normalizer.push(chunk)) + [normalizer.finish()] {
+    all.text.add(part.text)
+    all.records.extend(part.records)
+  }
+
+  all
+}
+
+const report =
+  "三菱商事の売上は１億２，３４５万円、利益は約３〜５万ドル（US$ 1.5億）。2023 100万円、𥝱、¥ 千"
+
+test "a figure is held until its ending is clear, and no longer" {
+  var normalizer = Normalizer(sample_tables())
+  expect normalizer.push("売上は1億").text == "売上は"
+  expect normalizer.push("2,000万").text == ""
+  expect normalizer.push("円で、¥5").text == "120000000円で、"
+  expect normalizer.push("万").text == ""
+  expect normalizer.push("です。三").text == "¥50000です。"
+  expect normalizer.push("菱").text == "三菱"
+  expect normalizer.push("¥三").text == ""
+  expect normalizer.finish().text == "¥3"
+}
+
+test "chunks of any size give the same text and records" {
+  var normalizer = Normalizer(sample_tables())
+  chunks = report.bytes.chunks(each(1..40)).map(chunk => copy chunk)
+  expect pushed_in_chunks(edit normalizer, chunks) == normalize(report)
+}
+
+test "a new stream owes nothing to the last one" {
+  var normalizer = Normalizer(sample_tables())
+  _ = pushed_in_chunks(edit normalizer, [copy "1万円 AMAT".bytes])
+  expect pushed_in_chunks(edit normalizer, [copy "EUR５".bytes]) == normalize("EUR５")
+}
+
+test "a chunk that isn't UTF-8 is refused whole" {
+  var normalizer = Normalizer(sample_tables())
+  expect normalizer.push("計1万").text == "計"
+  expect normalizer.push([u8('5'), 0x89, 0x7e]) fails NotUtf8 { offset: 8 }  // 5円 in Shift JIS.
+  expect normalizer.push("円。").text == "10000円。"
+}
+
+test "a stream can't end inside a character" {
+  var normalizer = Normalizer(sample_tables())
+  expect normalizer.push("1万円".bytes[..6]).text == ""
+  expect normalizer.finish() fails NotUtf8 { offset: 4 }
+  expect pushed_in_chunks(edit normalizer, [copy "1万円".bytes[6..]]).text == "10000円"
+}

@@ -1,0 +1,136 @@
+// Holds the end of a stream of text until it's clear what the figures in it mean.
+
+import ./cursor { Cursor, NeedMore }
+import ./numeral
+import ./output { Offsets, Output, is_faithful, rewrite }
+import ./scanner
+import ./tables { Dictionary }
+
+// The input isn't UTF-8. `offset` is that of the first bad byte, from the start of the stream.
+pub data NotUtf8 { offset: Size }
+
+NotUtf8 is Shown {
+  fn text(self) -> Text { "the text isn't valid UTF-8 at byte {@offset}" }
+}
+
+pub type Stream {
+  // The first `settled` bytes have been returned, and are kept as context for the rest.
+  buffer: Text = "",
+  settled: Size = 0,
+  // The first bytes of a character that a chunk ended in.
+  partial_char: List<u8> = [],
+  // Where the unsettled text begins.
+  offsets: Offsets = Offsets {},
+  need: NeedMore = :character,
+} where settled <= buffer.size
+
+// Returns the input that has been pushed, and not yet returned.
+pub spec fn Stream.held(self) -> [u8] { @buffer.bytes[@settled..] + @partial_char }
+
+pub spec fn Stream.is_new(self) -> Bool { @held().size == 0 and @offsets == Offsets {} }
+
+// Returns true if each byte that `before` held, or that's in `chunk`, is either accounted for in
+// `output` or still held.
+pub spec fn Stream.follows(self, before: Stream, chunk: [u8], output: Output) -> Bool {
+  input = before.held() + chunk
+  returned = @offsets.input - before.offsets.input
+
+  0 <= returned <= input.size
+    and @held() == input[returned..]
+    and is_faithful(output, input[..returned], before.offsets)
+    and @offsets.output == before.offsets.output + output.text.size
+}
+
+// Returns true if `output` accounts for all that's held.
+pub spec fn Stream.ends_with(self, output: Output) -> Bool {
+  is_faithful(output, @held(), @offsets)
+}
+
+pub fn Stream.new() -> Stream { Stream {} }
+
+pub fn Stream.push(edit self, chunk: [u8], dictionary: Dictionary) -> Output fails NotUtf8 {
+  claim if succeeds { @follows(old self, chunk, result) }
+  claim if fails { identical(self, old self) }
+
+  var bytes = copy @partial_char
+  bytes.extend(chunk)
+  whole_chars = bytes.trim_partial_char()
+  text = whole_chars.utf8() else fail @not_utf8(bytes)
+  @buffer.add(text)
+  @partial_char = copy bytes[whole_chars.size..]
+
+  if @still_needs() is some(need) {
+    @need = need
+    return Output {}
+  }
+
+  output = @settle(dictionary, is_complete: false)
+  @forget_old_text(context_chars)
+  output
+}
+
+pub fn Stream.finish(edit self, dictionary: Dictionary) -> Output fails NotUtf8 {
+  claim fails == not (old @partial_char).is_empty()
+  claim if succeeds { (old self).ends_with(result) and @is_new() }
+  claim if fails { identical(self, old self) }
+
+  if not @partial_char.is_empty() { fail @not_utf8(@partial_char) }
+
+  output = @settle(dictionary, is_complete: true)
+  self = Stream()
+  output
+}
+
+// `bytes` are those that follow the buffer.
+fn Stream.not_utf8(self, bytes: [u8]) -> NotUtf8 {
+  var at = 0
+  while bytes.decode_char(at) is some((_, size)) { at += size }
+  NotUtf8 { offset: @offsets.input + (@buffer.size - @settled) + at }
+}
+
+fn Stream.cursor(self, at: Size, is_complete: Bool = false) -> Cursor {
+  Cursor { text: @buffer, at, is_complete }
+}
+
+// Returns what's needed next if the new text only lengthens a numeral or a row of spaces. This
+// saves scanning a long figure again for each small chunk, which would take quadratic time.
+fn Stream.still_needs(self) -> NeedMore? {
+  _ = match @need {
+    :character => return none
+    :rest_of_spaces(at) => @cursor(at).skip_spaces()
+    :rest_of_numeral(at) => numeral.rest_of_numeral(@cursor(at))
+  } catch need {
+    return need
+  }
+
+  none
+}
+
+// Rewrites as much of the buffer as further text couldn't change.
+fn Stream.settle(edit self, dictionary: Dictionary, is_complete: Bool) -> Output {
+  claim @follows(old self, [], result)
+  claim if is_complete { @held() == old @partial_char }
+
+  scan = scanner.scan(@cursor(@settled, is_complete), dictionary)
+  output = rewrite(@buffer[..scan.end], @settled, scan.figures, @offsets)
+  @offsets.input += scan.end - @settled
+  @offsets.output += output.text.size
+  @settled = scan.end
+  @need = scan.need
+  output
+}
+
+// No reader looks further back than this many characters before a figure.
+const context_chars = 4
+const max_char_size = 4
+
+fn Stream.forget_old_text(edit self, kept_chars: Size) {
+  claim @held() == (old self).held() and @offsets == old @offsets
+
+  forgotten = @settled - @buffer[..@settled].last_bytes(kept_chars * max_char_size).size
+  if forgotten == 0 { return }
+
+  @settled -= forgotten
+  @buffer.replace_range(0, forgotten, "")
+  @need = :character  // The position that it named has moved.
+}
