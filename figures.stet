@@ -1,5 +1,6 @@
 // Finds amounts and dates in streaming Japanese text, and rewrites them in one plain form.
 
+import ./src/flag { Flag }
 import ./src/output { Output }
 import ./src/stream { NotUtf8, Stream }
 import ./src/tables { BadTable, Dictionary, Tables }
@@ -29,3 +30,9 @@ export fn Normalizer.finish(edit self) -> Output fails NotUtf8 {
 
   @stream.finish(@dictionary)
 }
+
+// Returns a flag's name, such as "malformed_number".
+export fn flag_name(flag: Flag) -> Str { flag.name }
+
+// Returns a message that says what's wrong with a table.
+export fn table_message(problem: BadTable) -> Text { "{problem}" }

@@ -1,0 +1,113 @@
+package figures
+
+import (
+	"errors"
+	"reflect"
+	"strings"
+	"sync"
+	"testing"
+)
+
+var testTables = Tables{
+	Currencies: []Currency{{"¥", "JPY", Prefix}, {"円", "JPY", Suffix}, {"ドル", "USD", Suffix}},
+}
+
+func newNormalizer(t testing.TB) *Normalizer {
+	t.Helper()
+	n, err := New(testTables)
+	if err != nil {
+		t.Fatal(err)
+	}
+	t.Cleanup(n.Close)
+	return n
+}
+
+func normalize(t testing.TB, n *Normalizer, text string, chunkSize int) Output {
+	t.Helper()
+	var all strings.Builder
+	var records []Record
+	keep := func(output Output, err error) {
+		if err != nil {
+			t.Error(err)
+		}
+		all.WriteString(output.Text)
+		records = append(records, output.Records...)
+	}
+
+	for at := 0; at < len(text); at += chunkSize {
+		keep(n.Push([]byte(text[at:min(at+chunkSize, len(text))])))
+	}
+	keep(n.Push(nil))
+	keep(n.Finish())
+	return Output{all.String(), records}
+}
+
+func TestRecords(t *testing.T) {
+	const text = "三菱は１．５億ドル、3〜5万円、¥千"
+	want := Output{"三菱は150000000ドル、3〜5万円、¥1000", []Record{
+		{InputOffset: 9, OutputOffset: 9, Original: "１．５億ドル", Replacement: "150000000ドル", Amount: &Amount{"150000000", "USD"}},
+		{InputOffset: 30, OutputOffset: 27, Original: "3〜5万円", Replacement: "3〜5万円", Flag: "range"},
+		{InputOffset: 44, OutputOffset: 41, Original: "¥千", Replacement: "¥1000", Amount: &Amount{"1000", "JPY"}},
+	}}
+
+	n := newNormalizer(t)
+	for chunkSize := 1; chunkSize <= len(text); chunkSize++ {
+		if got := normalize(t, n, text, chunkSize); !reflect.DeepEqual(got, want) {
+			t.Fatalf("in chunks of %d: got %+v", chunkSize, got)
+		}
+	}
+}
+
+func TestBadTables(t *testing.T) {
+	for want, tables := range map[string]Tables{
+		`"" can't be used`:          {Currencies: []Currency{{"", "JPY", Suffix}}},
+		`"¥" is given two`:          {Currencies: []Currency{{"¥", "JPY", Prefix}, {"¥", "CNY", Prefix}}},
+		`unknown position "middle"`: {Currencies: []Currency{{"円", "JPY", "middle"}}},
+		"UTF-8":                     {Currencies: []Currency{{"\x89\x7e", "JPY", Suffix}}},
+	} {
+		if _, err := New(tables); err == nil || !strings.Contains(err.Error(), want) {
+			t.Errorf("got %v, want %s", err, want)
+		}
+	}
+}
+
+func TestBadChunkIsRefused(t *testing.T) {
+	n := newNormalizer(t)
+	var notUTF8 *NotUTF8Error
+	if _, err := n.Push([]byte("ab\xffc")); !errors.As(err, &notUTF8) || notUTF8.Offset != 2 {
+		t.Fatalf("got %v", err)
+	}
+	if got := normalize(t, n, "1万円", 9).Text; got != "10000円" {
+		t.Fatalf("got %q", got)
+	}
+}
+
+func TestClosed(t *testing.T) {
+	n := newNormalizer(t)
+	n.Close()
+	if _, err := n.Push([]byte("a")); err != ErrClosed {
+		t.Fatalf("got %v", err)
+	}
+}
+
+// Each goroutine has a stream of its own, and also pushes whole lines to one that they all share.
+func TestGoroutines(t *testing.T) {
+	shared := newNormalizer(t)
+	var group sync.WaitGroup
+	for i := 0; i < 8; i++ {
+		own := newNormalizer(t)
+		group.Add(1)
+		go func() {
+			defer group.Done()
+			for round := 0; round < 500; round++ {
+				if got := normalize(t, own, "計二億円", 2).Text; got != "計200000000円" {
+					t.Errorf("got %q", got)
+				}
+				if got, err := shared.Push([]byte("計3万円\n")); err != nil || got.Text != "計30000円\n" {
+					t.Errorf("got %q, %v", got.Text, err)
+				}
+			}
+		}()
+	}
+	group.Wait()
+}

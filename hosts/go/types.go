@@ -1,0 +1,55 @@
+package figures
+
+import "fmt"
+
+// Tables say which words give a numeral its meaning. Full-width and half-width letters, digits and
+// signs match each other.
+type Tables struct {
+	Currencies []Currency `json:"currencies"`
+}
+
+// Currency is one way to write a currency. Code is what records call it, such as "JPY".
+type Currency struct {
+	Word     string   `json:"word"`
+	Code     string   `json:"code"`
+	Position Position `json:"position"`
+}
+
+// Position says where a currency's word stands.
+type Position string
+
+const (
+	Prefix Position = "prefix" // As in ¥100.
+	Suffix Position = "suffix" // As in 100円.
+)
+
+// Output is the next stretch of normalized text, and the records for it, in order.
+type Output struct {
+	Text    string
+	Records []Record
+}
+
+// Record describes a figure that was rewritten or flagged. Exactly one of its last fields is set.
+// The offsets count bytes from the start of the stream's input and of its output.
+type Record struct {
+	InputOffset  int64  `json:"input_offset"`
+	OutputOffset int64  `json:"output_offset"`
+	Original     string `json:"original"`
+	Replacement  string `json:"replacement"`
+
+	Amount *Amount `json:"amount,omitempty"`
+	Flag   string  `json:"flag,omitempty"` // Why it was left as it was, such as "range".
+}
+
+// Amount has an exact decimal Value, such as "-1234.50", which big.Rat's SetString can read.
+type Amount struct {
+	Value    string `json:"value"`
+	Currency string `json:"currency"`
+}
+
+// NotUTF8Error gives the offset in the stream of the first byte that isn't valid UTF-8.
+type NotUTF8Error struct{ Offset int64 }
+
+func (e *NotUTF8Error) Error() string {
+	return fmt.Sprintf("figures: the text isn't valid UTF-8 at byte %d", e.Offset)
+}
