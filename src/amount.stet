@@ -1,4 +1,4 @@
-// Reads an amount, which is a numeral with a currency before or after it.
+// Reads an amount, which is a numeral with a currency before or after it, and perhaps a sign.
 
 import ./characters { is_latin }
 import ./cursor { Cursor, NeedMore }
@@ -6,11 +6,13 @@ import ./figure { Amount, Figure }
 import ./flag { Flag }
 import ./number
 import ./numeral { after_numeral }
+import ./sign { Sign, sign_at }
 import ./tables { Currency, Dictionary }
 
 // The pieces of something that's shaped like an amount. It has a prefix, a suffix or both.
 type Parts {
   start: Cursor,
+  sign: Sign?,
   prefix: Word?,
   numeral_start: Cursor,
   numeral_end: Cursor,
@@ -19,19 +21,33 @@ type Parts {
 
 type Word { start: Cursor, end: Cursor, currency: read Currency }
 
-// Returns the amount that begins at `start`, if there is one.
-pub fn amount_at(start: Cursor, dictionary: Dictionary) -> Figure? fails NeedMore {
-  parts = try find_parts(start, dictionary)
+// Returns the amount that begins at `start`, if there is one. `follows_amount` says that another
+// ends there.
+pub fn amount_at(start: Cursor, follows_amount: Bool, dictionary: Dictionary) -> Figure?
+    fails NeedMore {
+  parts = try find_parts(start, follows_amount, dictionary)
   parts.convert() catch Flag(flag) { Figure.flagged(start.at, parts.end().at, flag) }
 }
 
-fn find_parts(start: Cursor, dictionary: Dictionary) -> Parts? fails NeedMore {
-  prefix = prefix_at(start, dictionary)
-  numeral_start = if prefix is some(word) { word.end.skip_spaces() } else { start }
+fn find_parts(start: Cursor, follows_amount: Bool, dictionary: Dictionary) -> Parts?
+    fails NeedMore {
+  var sign = sign_at(start, follows_amount)
+  var numeral_start = sign?.end else start
+  prefix = prefix_at(numeral_start, dictionary)
+  if prefix is some(word) {
+    numeral_start = word.end.skip_spaces()
+
+    // The sign may come after the prefix, as in ¥△100, but not on both sides.
+    if sign_at(numeral_start, false) is some(inner) {
+      sign = Sign { end: inner.end, is_clear: inner.is_clear and sign is none }
+      numeral_start = inner.end
+    }
+  }
+
   numeral_end = try after_numeral(numeral_start)
   suffix = suffix_at(numeral_end.skip_spaces(), dictionary)
   if prefix is none and suffix is none { return none }
-  Parts { start, prefix, numeral_start, numeral_end, suffix }
+  Parts { start, sign, prefix, numeral_start, numeral_end, suffix }
 }
 
 // A word in Latin letters has to stand alone, so that EUR isn't found in AMATEUR or EUROPE.
@@ -61,13 +77,15 @@ fn Parts.currency_code(self) -> Text fails Flag {
 }
 
 fn Parts.convert(self) -> Figure fails Flag {
-  value = number.amount_value(@numeral())
-  currency = @currency_code()
+  digits = number.amount_value(@numeral())
+  if @sign is some(sign) and not sign.is_clear { fail Flag.unclear_sign }
+
+  minus = if @sign is none { "" } else { "-" }
   Figure {
     start: @start.at,
     end: @end().at,
-    outcome: :amount(Amount { value, currency }),
-    plain: "{spelling(@prefix)}{value}{spelling(@suffix)}",
+    outcome: :amount(Amount { value: "{minus}{digits}", currency: @currency_code() }),
+    plain: "{minus}{spelling(@prefix)}{digits}{spelling(@suffix)}",
   }
 }
 

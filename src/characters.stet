@@ -60,7 +60,24 @@ pub fn is_kanji_digit(char: Char) -> Bool { symbol_of(char) is some(:kanji(_)) }
 
 pub fn is_unit(char: Char) -> Bool { symbol_of(char) is some(:small_unit(_) | :large_unit(_)) }
 
+// The units above 兆 are far more often part of a word, such as 東京 or 修正.
+pub fn is_everyday_unit(char: Char) -> Bool {
+  symbol_of(char) is some(:small_unit(_) | :large_unit(4 | 8 | 12))
+}
+
+// Returns true if digits or a dash put straight after this would seem to carry a number on.
+pub fn ends_number(char: Char) -> Bool { char.is_digit() or is_everyday_unit(char) }
+
 // These say "some" or "and a bit" in place of a digit, as in 数百 and 百余万.
 pub fn is_vague_mark(char: Char) -> Bool { char is '数' | '何' | '幾' | '余' }
 
 pub fn is_latin(char: Char) -> Bool { char is 'a'..='z' | 'A'..='Z' }
+
+pub fn is_hiragana(char: Char) -> Bool { char is 'ぁ'..='ゟ' }
+
+pub fn is_katakana(char: Char) -> Bool { char is 'ァ'..='ヺ' | 'ー' | 'ｦ'..='ﾟ' }
+
+pub fn is_kana(char: Char) -> Bool { is_hiragana(char) or is_katakana(char) }
+
+// People also type the long vowel mark for a dash.
+pub fn is_dash(char: Char) -> Bool { char is '-' | '−' | '‐'..='―' | 'ー' | 'ｰ' }

@@ -10,3 +10,5 @@ pub type Flag =
   | unclear_edge
   // It names one currency before the number and another after it, as in $5円.
   | two_currencies
+  // It may or may not be negative, as in ▼5万円 or △▲5万円.
+  | unclear_sign

@@ -4,7 +4,7 @@
 // the whole of it is flagged, where a stricter rule would convert its last part alone.
 
 import unicode
-import ./characters { is_numeral, is_unit, is_vague_mark, symbol_of }
+import ./characters { is_dash, is_everyday_unit, is_numeral, is_unit, is_vague_mark, symbol_of }
 import ./cursor { Cursor, NeedMore }
 
 // Returns where the numeral that begins at `start` ends, or none if there's no numeral there.
@@ -44,12 +44,9 @@ const link_words: List<Text> = [
   "から", "ないし", "乃至", "または", "又は", "分の", "か", "と", "や",
 ]
 
-fn is_dash(char: Char) -> Bool { char is '-' | '−' | '‐'..='―' | 'ー' | 'ｰ' }
-
 fn begins_numeral(cursor: Cursor) -> Bool fails NeedMore {
   match symbol_of(cursor.char()) {
-    // The units above 兆 end many words, such as 東京 and 修正.
-    some(:large_unit(exponent)) => exponent <= 12
+    some(:large_unit(_)) => is_everyday_unit(cursor.char())
     some(:circle) => false
     some(_) => true
     none => is_vague_mark(cursor.char()) and is_unit(cursor.next().char())

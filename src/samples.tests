@@ -24,7 +24,8 @@ pub fn sample_tables() -> Tables {
 }
 
 pub fn normalize(text: Str) -> Output {
-  found = scanner.scan(Cursor { text, at: 0, is_complete: true }, Dictionary(sample_tables()))
+  found =
+    scanner.scan(Cursor { text, at: 0, is_complete: true }, false, Dictionary(sample_tables()))
   output.rewrite(text, 0, found.figures, Offsets {})
 }
 

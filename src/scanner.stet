@@ -7,12 +7,18 @@ import ./numeral { after_numeral }
 import ./tables { Dictionary }
 
 // The text before `end` is settled. If there's any after it, `need` says what that's waiting for.
-pub data Scan { figures: List<Figure> = [], end: Size, need: NeedMore = :character }
+pub data Scan {
+  figures: List<Figure> = [],
+  end: Size,
+  ends_in_amount: Bool,
+  need: NeedMore = :character,
+}
 
-pub fn scan(start: Cursor, dictionary: Dictionary) -> Scan {
+// `follows_amount` says that an amount ends at `start`.
+pub fn scan(start: Cursor, follows_amount: Bool, dictionary: Dictionary) -> Scan {
   claim if start.is_complete { result.end >= start.text.size }
 
-  var found = Scan { end: start.at }
+  var found = Scan { end: start.at, ends_in_amount: follows_amount }
   while found.end < start.text.size {
     found.step(Cursor { ..start, at: found.end }, dictionary) catch need {
       if start.is_complete { panic("a reader asked for more of a complete text") }
@@ -27,10 +33,12 @@ pub fn scan(start: Cursor, dictionary: Dictionary) -> Scan {
 // Moves past a figure, a numeral that isn't in one, or a character. If it fails, nothing has
 // changed.
 fn Scan.step(edit self, cursor: Cursor, dictionary: Dictionary) fails NeedMore {
-  if amount_at(cursor, dictionary) is some(figure) {
+  if amount_at(cursor, @ends_in_amount, dictionary) is some(figure) {
     @end = figure.end
+    @ends_in_amount = true
     @figures.push(figure)
   } else {
     @end = (after_numeral(cursor) else cursor.next()).at
+    @ends_in_amount = false
   }
 }

@@ -17,6 +17,7 @@ pub type Stream {
   // The first `settled` bytes have been returned, and are kept as context for the rest.
   buffer: Text = "",
   settled: Size = 0,
+  settled_ends_in_amount: Bool = false,
   // The first bytes of a character that a chunk ended in.
   partial_char: List<u8> = [],
   // Where the unsettled text begins.
@@ -111,11 +112,12 @@ fn Stream.settle(edit self, dictionary: Dictionary, is_complete: Bool) -> Output
   claim @follows(old self, [], result)
   claim if is_complete { @held() == old @partial_char }
 
-  scan = scanner.scan(@cursor(@settled, is_complete), dictionary)
+  scan = scanner.scan(@cursor(@settled, is_complete), @settled_ends_in_amount, dictionary)
   output = rewrite(@buffer[..scan.end], @settled, scan.figures, @offsets)
   @offsets.input += scan.end - @settled
   @offsets.output += output.text.size
   @settled = scan.end
+  @settled_ends_in_amount = scan.ends_in_amount
   @need = scan.need
   output
 }

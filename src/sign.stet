@@ -1,0 +1,41 @@
+// Reads the sign of a negative amount. Japanese accounts write it as a triangle.
+
+import ./characters { ends_number, is_dash, is_kana, is_katakana, is_latin }
+import ./cursor { Cursor, NeedMore }
+
+// A sign that isn't `is_clear` may or may not be a minus.
+pub data Sign { end: Cursor, is_clear: Bool }
+
+// Returns the sign that begins at `start`. `follows_amount` says that an amount ends there.
+pub fn sign_at(start: Cursor, follows_amount: Bool) -> Sign? fails NeedMore {
+  sign = try single_sign_at(start, follows_amount)
+  if single_sign_at(sign.end, false) is some(second) { return Sign { ..second, is_clear: false } }
+
+  // The plain form has no place for the "about" in △約100万円.
+  if sign.end.char() == '約' { return Sign { end: sign.end.next(), is_clear: false } }
+  sign
+}
+
+fn single_sign_at(start: Cursor, follows_amount: Bool) -> Sign? fails NeedMore {
+  char = start.char()
+  if char is not ('△' | '▲' | '▽' | '▼' | 'マ') and not is_dash(char) { return none }
+
+  // Straight after a number, a dash marks a range. So a minus can't be written there either.
+  before = start.previous_char()
+  follows_number = follows_amount or ends_number(before)
+  match char {
+    '△' | '▲' | '−' => Sign { end: start.next().skip_spaces(), is_clear: not follows_number }
+    // Where a triangle points down for a fall, one that points up may mean a rise.
+    '▽' | '▼' => Sign { end: start.next().skip_spaces(), is_clear: false }
+    'マ' => {
+      word_end = try start.after("マイナス")
+
+      // After katakana, it's part of a word such as プラスマイナス.
+      Sign { end: word_end.skip_spaces(), is_clear: not follows_number and not is_katakana(before) }
+    }
+    _ if follows_number => none
+    '-' => Sign { end: start.next(), is_clear: not is_latin(before) and before != '+' }
+    'ー' | 'ｰ' if is_kana(before) => none  // It lengthens a vowel, as in コーヒー500円.
+    else => Sign { end: start.next(), is_clear: false }
+  }
+}

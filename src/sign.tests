@@ -1,0 +1,46 @@
+import ./figure { Amount }
+import ./samples { converted, flagged, is_left_alone, outcome_of }
+
+test converted {
+  "△１，２３４百万円"  => "-1234000000円"
+  "前年比▲1.5億円"     => "前年比-150000000円"
+  "△\u{3000}　1,234円" => "-1234円"
+  "（－５００円）"     => "（-500円）"
+  "− 5万円"            => "-50000円"
+  "マイナス三万円"     => "-30000円"
+  "△¥1,200"            => "-¥1200"
+  "¥▲1,200"            => "-¥1200"
+  "$-5万"              => "-$50000"
+  "△0百万円"           => "-0円"
+  "修正△1億円"         => "修正-100000000円"
+  "EBITDA△1億円"       => "EBITDA-100000000円"
+  "5 △1万円 △2万円"    => "5 -10000円 -20000円"
+}
+
+test "a negative amount's record has its sign" {
+  negative = each("△1万円", "-1万円", "¥△1万", "5円 －1万円")
+  expect outcome_of(negative) == :amount(Amount { value: "-10000", currency: "JPY" })
+}
+
+test "a dash that's punctuation is no sign" {
+  positive =
+    each("5円-1万円", "¥5-¥1万", "- 1万円", "コーヒー1万円", "5円―1万円", "(1万円)", "+1万円")
+  expect outcome_of(positive) == :amount(Amount { value: "10000", currency: "JPY" })
+}
+
+test "a sign with no amount is left alone" {
+  expect is_left_alone(each("△１，２３４", "▲５％", "△△商事", "マイナス金利", "△"))
+}
+
+test flagged {
+  "△▲1万円"             => ("△▲1万円", :unclear_sign)
+  "△¥-1万"              => ("△¥-1万", :unclear_sign)
+  "▼1万円"              => ("▼1万円", :unclear_sign)
+  "比ー1万円"           => ("ー1万円", :unclear_sign)
+  "A-1万円"             => ("-1万円", :unclear_sign)
+  "5△1万円"             => ("△1万円", :unclear_sign)
+  "5円△1万円"           => ("△1万円", :unclear_sign)
+  "プラスマイナス1万円" => ("マイナス1万円", :unclear_sign)
+  "△約1万円"            => ("△約1万円", :unclear_sign)
+  "△3〜△5万円"          => ("△3〜△5万円", :range)
+}
