@@ -2,6 +2,7 @@
 
 import ./characters { is_latin }
 import ./cursor { Cursor, NeedMore }
+import ./doubts
 import ./figure { Amount, Figure }
 import ./flag { Flag }
 import ./number
@@ -26,6 +27,7 @@ type Word { start: Cursor, end: Cursor, currency: read Currency }
 pub fn amount_at(start: Cursor, follows_amount: Bool, dictionary: Dictionary) -> Figure?
     fails NeedMore {
   parts = try find_parts(start, follows_amount, dictionary)
+  if parts.doubt() is some(flag) { return Figure.flagged(start.at, parts.end().at, flag) }
   parts.convert() catch Flag(flag) { Figure.flagged(start.at, parts.end().at, flag) }
 }
 
@@ -67,6 +69,26 @@ fn Parts.end(self) -> Cursor { @suffix?.end else @numeral_end }
 
 fn Parts.numeral(self) -> Str { @numeral_start.text_to(@numeral_end) }
 
+// Returns a reason to leave the amount alone, whatever its numeral is worth.
+fn Parts.doubt(self) -> Flag? fails NeedMore {
+  if @sign is some(sign) and not sign.is_clear { return :unclear_sign }
+
+  has_unclear_start = match @prefix {
+    some(prefix) => doubts.may_be_longer_prefix(prefix.start)
+    none => doubts.may_begin_in_word(@numeral_start)
+  }
+
+  has_unclear_end = match @suffix {
+    some(suffix) => doubts.may_be_heading(@numeral(), suffix.start, suffix.end)
+    none => doubts.may_end_elsewhere(@numeral_end)
+  }
+
+  if has_unclear_start or has_unclear_end { return :unclear_edge }
+
+  is_bare = @sign is none and @prefix is none
+  if is_bare and doubts.may_be_scale(@numeral(), @start, @end()) { :unit_heading } else { none }
+}
+
 fn Parts.currency_code(self) -> Text fails Flag {
   word = @prefix else @suffix else panic("an amount has a currency")
   if @suffix is some(suffix) and suffix.currency.code != word.currency.code {
@@ -78,8 +100,6 @@ fn Parts.currency_code(self) -> Text fails Flag {
 
 fn Parts.convert(self) -> Figure fails Flag {
   digits = number.amount_value(@numeral())
-  if @sign is some(sign) and not sign.is_clear { fail Flag.unclear_sign }
-
   minus = if @sign is none { "" } else { "-" }
   Figure {
     start: @start.at,

@@ -1,5 +1,6 @@
 // Says what each character means in a figure. All but `fold` take characters that are folded.
 
+import unicode
 import ./decimal { Digit }
 
 pub type Symbol =
@@ -58,6 +59,11 @@ pub fn is_numeral(char: Char) -> Bool { symbol_of(char) is not none }
 
 pub fn is_kanji_digit(char: Char) -> Bool { symbol_of(char) is some(:kanji(_)) }
 
+// These are the formal numerals that have other meanings too.
+pub fn is_formal_numeral(char: Char) -> Bool {
+  char is '参' | '肆' | '伍' | '陸' | '漆' | '捌' | '玖' | '拾'
+}
+
 pub fn is_unit(char: Char) -> Bool { symbol_of(char) is some(:small_unit(_) | :large_unit(_)) }
 
 // The units above 兆 are far more often part of a word, such as 東京 or 修正.
@@ -72,6 +78,8 @@ pub fn ends_number(char: Char) -> Bool { char.is_digit() or is_everyday_unit(cha
 pub fn is_vague_mark(char: Char) -> Bool { char is '数' | '何' | '幾' | '余' }
 
 pub fn is_latin(char: Char) -> Bool { char is 'a'..='z' | 'A'..='Z' }
+
+pub fn is_kanji(char: Char) -> Bool { unicode.script(char) == :han }
 
 pub fn is_hiragana(char: Char) -> Bool { char is 'ぁ'..='ゟ' }
 

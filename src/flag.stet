@@ -12,3 +12,5 @@ pub type Flag =
   | two_currencies
   // It may or may not be negative, as in ▼5万円 or △▲5万円.
   | unclear_sign
+  // It may be the scale of a table, as in (単位：百万円).
+  | unit_heading

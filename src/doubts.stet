@@ -1,0 +1,50 @@
+// Looks at what stands around an amount, for reasons not to trust it.
+
+import ./characters { is_formal_numeral, is_hiragana, is_kanji, is_katakana, is_latin, is_unit }
+import ./cursor { Cursor, NeedMore }
+
+// Formal numerals end many words, so 北陸十万円 may be 北陸 and 十万円, or 北 and 陸十万円. But 金
+// is the usual way to introduce one, as in 金参万円.
+pub fn may_begin_in_word(numeral_start: Cursor) -> Bool fails NeedMore {
+  before = numeral_start.previous_char()
+  is_formal_numeral(numeral_start.char()) and is_kanji(before) and before != '金'
+}
+
+// HK$ isn't the table's $.
+pub fn may_be_longer_prefix(prefix_start: Cursor) -> Bool { is_latin(prefix_start.previous_char()) }
+
+// A short number and a space may begin a heading, as in 1 円相場.
+pub fn may_be_heading(numeral: Str, suffix_start: Cursor, suffix_end: Cursor) -> Bool
+    fails NeedMore {
+  suffix_start.previous_char() == ' '
+    and numeral.chars.all(char => characters.fold(char) != ',' and not is_unit(char))
+    and (is_kanji(suffix_end.char()) or is_katakana(suffix_end.char()))
+}
+
+const english_units: List<Text> = [
+  "thousand", "million", "billion", "trillion", "mn", "bn", "ミリオン", "ビリオン",
+]
+
+// Without a suffix, nothing marks where an amount ends. It may have a unit that we don't know, as
+// in $5M, or take its last character from the next word, as in ¥5千葉.
+pub fn may_end_elsewhere(numeral_end: Cursor) -> Bool fails NeedMore {
+  next = numeral_end.char()
+  if is_latin(next) or next is '%' | '年' | '月' | '日' { return true }
+  if numeral_end.skip_spaces().after_any(english_units) is not none { return true }
+
+  match numeral_end.previous_char() {
+    '0'..='9' | '万' | '億' | '兆' => false
+    '正' => true  // After an amount, this also means "exactly".
+    else => is_kanji(next)
+  }
+}
+
+const heading_units: List<Text> = ["千", "百万", "十億"]
+
+// Tables give their scale as 千円 or 百万円. So those are only amounts in a sentence, where a
+// particle or a word's ending stands beside them.
+pub fn may_be_scale(numeral: Str, start: Cursor, end: Cursor) -> Bool fails NeedMore {
+  heading_units.has(numeral)
+    and not is_hiragana(start.previous_char())
+    and not is_hiragana(end.char())
+}

@@ -1,0 +1,31 @@
+import ./samples { converted, flagged }
+
+test flagged {
+  "北陸十万円"             => ("陸十万円", :unclear_edge)
+  "持参千円"               => ("参千円", :unclear_edge)
+  "HK$1,000"               => ("$1,000", :unclear_edge)
+  "１　円相場の動向"       => ("１　円", :unclear_edge)
+  "$1,500M"                => ("$1,500", :unclear_edge)
+  "$1,500 million"         => ("$1,500", :unclear_edge)
+  "USD ２０２３年"         => ("USD ２０２３", :unclear_edge)
+  "¥5千葉"                 => ("¥5千", :unclear_edge)
+  "¥100京都"               => ("¥100京", :unclear_edge)
+  "¥1,000正"               => ("¥1,000正", :unclear_edge)
+  "売上高（単位：百万円）" => ("百万円", :unit_heading)
+  "金額\t千円\t"           => ("千円", :unit_heading)
+  "(十億ドル)"             => ("十億ドル", :unit_heading)
+}
+
+test converted {
+  "金参万円也"     => "金30000円也"
+  "は参千円"       => "は3000円"
+  "EBITDA1億円"    => "EBITDA100000000円"
+  "５ ドルの"      => "5ドルの"
+  "1,234 円増加"   => "1234円増加"
+  "$5億規模"       => "$500000000規模"
+  "¥1京の"         => "¥10000000000000000の"
+  "手数料は千円"   => "手数料は1000円"
+  "百万円を支払う" => "1000000円を支払う"
+  "△百万円"        => "-1000000円"
+  "(一千円)"       => "(1000円)"
+}
