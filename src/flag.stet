@@ -14,3 +14,9 @@ pub type Flag =
   | unclear_sign
   // It may be the scale of a table, as in (単位：百万円).
   | unit_heading
+  // The calendar has no such day, as in 2023年2月29日.
+  | no_such_date
+  // It's before its era began or after it ended, as in 令和元年4月 or 昭和65年.
+  | outside_era
+  // It has a month, and is from before Japan took up the Gregorian calendar in 1873.
+  | lunar_calendar
