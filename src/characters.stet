@@ -79,7 +79,8 @@ pub fn is_vague_mark(char: Char) -> Bool { char is '数' | '何' | '幾' | '余'
 
 pub fn is_latin(char: Char) -> Bool { char is 'a'..='z' | 'A'..='Z' }
 
-pub fn is_kanji(char: Char) -> Bool { unicode.script(char) == :han }
+// This includes the eras' names that are squeezed into one character.
+pub fn is_kanji(char: Char) -> Bool { unicode.script(char) == :han or char is '㋿' | '㍻'..='㍾' }
 
 pub fn is_hiragana(char: Char) -> Bool { char is 'ぁ'..='ゟ' }
 

@@ -1,12 +1,13 @@
 // What the readers of amounts and dates find.
 
+import ./calendar { Date }
 import ./flag { Flag }
 
 // `value` is exact, and is written as -1234.50 is. `currency` is a code from the caller's table.
 pub data Amount { value: Text, currency: Text }
 
 // What a figure was found to mean.
-pub type Outcome = amount(Amount) | flagged(Flag)
+pub type Outcome = amount(Amount) | date(Date) | flagged(Flag)
 
 // A figure, with the bytes that it covers and its plain form.
 pub data Figure { start: Size, end: Size, outcome: Outcome, plain: Text? }

@@ -20,3 +20,5 @@ pub type Flag =
   | outside_era
   // It has a month, and is from before Japan took up the Gregorian calendar in 1873.
   | lunar_calendar
+  // Its year is short, and has no era that the table knows, as in 23年4月.
+  | missing_era

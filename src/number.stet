@@ -20,6 +20,15 @@ pub fn amount_value(numeral: Str) -> Text fails Flag {
   decimal.sum_text(terms)
 }
 
+// Returns the value of a year, a month or a day, which may begin with a zero.
+pub fn count_value(numeral: Str) -> Int fails Flag {
+  if not is_unbroken(numeral) { fail Flag.range }
+  decimal.sum_text(read_terms(spell_out(numeral))).to_int() else fail Flag.no_such_date
+}
+
+// Returns true if a numeral is just digits and units, with no separator, link or space.
+pub fn is_unbroken(numeral: Str) -> Bool { numeral.chars.all(char => is_numeral(fold(char))) }
+
 // Folds each character, and writes 廿 as 二十.
 fn spell_out(numeral: Str) -> List<Char> {
   var chars = List<Char>()

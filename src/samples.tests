@@ -5,14 +5,23 @@ import ./figure { Outcome }
 import ./flag { Flag }
 import ./output { Offsets, Output }
 import ./scanner
-import ./tables { Currency, Dictionary, Position, Tables }
+import ./tables { Currency, Dictionary, Era, Position, Tables }
 
 fn rows(code: Str, position: Position, words: Str) -> List<Currency> {
   words.words().map(word => Currency { word, code, position })
 }
 
+fn eras(names: Str, first_day: Str, last_day: Str) -> List<Era> {
+  names.words().map(name => Era { name, first_day, last_day })
+}
+
 pub fn sample_tables() -> Tables {
   Tables {
+    eras: eras("明治", "1868-01-25", "1912-07-29")
+      + eras("大正", "1912-07-30", "1926-12-24")
+      + eras("昭和 S", "1926-12-25", "1989-01-07")
+      + eras("平成 H", "1989-01-08", "2019-04-30")
+      + eras("令和 令 R ㋿", "2019-05-01", ""),
     currencies: rows("JPY", :prefix, "¥ JPY")
       + rows("JPY", :suffix, "円 圓 日本円")
       + rows("USD", :prefix, "$ US$ USD")

@@ -2,6 +2,7 @@
 
 import ./amount { amount_at }
 import ./cursor { Cursor, NeedMore }
+import ./date { date_at }
 import ./figure { Figure }
 import ./numeral { after_numeral }
 import ./tables { Dictionary }
@@ -33,12 +34,15 @@ pub fn scan(start: Cursor, follows_amount: Bool, dictionary: Dictionary) -> Scan
 // Moves past a figure, a numeral that isn't in one, or a character. If it fails, nothing has
 // changed.
 fn Scan.step(edit self, cursor: Cursor, dictionary: Dictionary) fails NeedMore {
-  if amount_at(cursor, @ends_in_amount, dictionary) is some(figure) {
+  date = date_at(cursor, dictionary)
+  amount = if date is none { amount_at(cursor, @ends_in_amount, dictionary) } else { none }
+  is_amount = amount is not none
+  if (date else amount) is some(figure) {
     @end = figure.end
-    @ends_in_amount = true
     @figures.push(figure)
   } else {
     @end = (after_numeral(cursor) else cursor.next()).at
-    @ends_in_amount = false
   }
+
+  @ends_in_amount = is_amount
 }

@@ -1,7 +1,13 @@
-// The caller's tables of currencies, checked and made quick to search.
+// The caller's tables of eras and currencies, checked and made quick to search.
 
+import time
+import ./calendar { Span }
 import ./characters { fold, is_numeral }
 import ./words { Words }
+
+// One way to write an era, such as 平成 or H. The days are written as 1989-01-08, and `last_day` is
+// empty if the era's years may be counted on without end.
+pub data Era { name: Text, first_day: Text, last_day: Text = "" }
 
 // Where a currency's word stands.
 pub type Position =
@@ -11,21 +17,25 @@ pub type Position =
 // One way to write a currency. `code` is what records call it, such as JPY.
 pub data Currency { word: Text, code: Text, position: Position }
 
-pub data Tables { currencies: List<Currency> }
+pub data Tables { eras: List<Era> = [], currencies: List<Currency> = [] }
 
 // A row that can't be used. Each case holds the row's word.
-pub type BadTable = unusable_word(Text) | conflicting_rows(Text)
+pub type BadTable = unusable_word(Text) | conflicting_rows(Text) | bad_days(Text)
 
 BadTable is Shown {
   fn text(self) -> Text {
     match self {
       :unusable_word(word) => "\"{word}\" can't be used as a word in its table"
       :conflicting_rows(word) => "\"{word}\" is given two different meanings"
+      :bad_days(name) => "the days of \"{name}\" must be written as 1989-01-08, and be in order"
     }
   }
 }
 
+// A match in one of the Words gives a row of the list above it.
 pub type Dictionary {
+  pub readonly eras: List<Span> = [],
+  pub readonly era_names: Words = Words(),
   pub readonly currencies: List<Currency>,
   pub readonly prefixes: Words = Words(),
   pub readonly suffixes: Words = Words(),
@@ -33,8 +43,24 @@ pub type Dictionary {
 
 pub fn Dictionary.new(tables: Tables) -> Dictionary fails BadTable {
   var dictionary = Dictionary { currencies: tables.currencies }
+  for era in tables.eras { dictionary.add_era(era) }
   for row, currency in tables.currencies { dictionary.add_currency(row, currency) }
   dictionary
+}
+
+fn Dictionary.add_era(edit self, era: Era) fails BadTable {
+  if not is_word(era.name) { fail :unusable_word(era.name) }
+  span = era.span() else fail :bad_days(era.name)
+  kept = @era_names.add(era.name, @eras.size)
+  @eras.push(span)
+  if @eras[kept] != span { fail :conflicting_rows(era.name) }
+}
+
+fn Era.span(self) -> Span? {
+  first_day = try time.Date.parse(@first_day)
+  if @last_day.is_empty() { return Span { first_day, last_day: none } }
+  last_day = try time.Date.parse(@last_day)
+  if last_day < first_day { none } else { Span { first_day, last_day } }
 }
 
 fn Dictionary.add_currency(edit self, row: Size, currency: Currency) fails BadTable {

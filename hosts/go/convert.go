@@ -27,8 +27,13 @@ type lender struct {
 
 func (l *lender) tables(tables Tables) C.figures_Tables {
 	var lent C.figures_Tables
+	lent.eras.data, lent.eras.size = lendList(l, tables.Eras, l.era)
 	lent.currencies.data, lent.currencies.size = lendList(l, tables.Currencies, l.currency)
 	return lent
+}
+
+func (l *lender) era(era Era) C.figures_Era {
+	return C.figures_Era{name: l.text(era.Name), first_day: l.text(era.FirstDay), last_day: l.text(era.LastDay)}
 }
 
 func (l *lender) currency(currency Currency) C.figures_Currency {
@@ -93,6 +98,9 @@ func copyRecord(record *C.figures_Record) Record {
 	case C.figures_Outcome_amount:
 		amount := (*C.figures_Amount)(outcome)
 		copied.Amount = &Amount{Value: copyText(amount.value), Currency: copyText(amount.currency)}
+	case C.figures_Outcome_date:
+		date := (*C.figures_Date)(outcome)
+		copied.Date = &Date{Year: orZero(date.year), Month: orZero(date.month), Day: orZero(date.day)}
 	case C.figures_Outcome_flagged:
 		name := C.figures_flag_name(*(*C.figures_Flag)(outcome))
 		copied.Flag = copyString(name.data, name.size)
@@ -100,4 +108,11 @@ func copyRecord(record *C.figures_Record) Record {
 		panic("figures: the library is newer than this package")
 	}
 	return copied
+}
+
+func orZero(number C.figures_IntOrNone) int {
+	if !number.is_some {
+		return 0
+	}
+	return int(number.value)
 }

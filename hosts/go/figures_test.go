@@ -9,6 +9,7 @@ import (
 )
 
 var testTables = Tables{
+	Eras:       []Era{{"平成", "1989-01-08", "2019-04-30"}, {"令和", "2019-05-01", ""}},
 	Currencies: []Currency{{"¥", "JPY", Prefix}, {"円", "JPY", Suffix}, {"ドル", "USD", Suffix}},
 }
 
@@ -43,11 +44,12 @@ func normalize(t testing.TB, n *Normalizer, text string, chunkSize int) Output {
 }
 
 func TestRecords(t *testing.T) {
-	const text = "三菱は１．５億ドル、3〜5万円、¥千"
-	want := Output{"三菱は150000000ドル、3〜5万円、¥1000", []Record{
+	const text = "三菱は１．５億ドル、3〜5万円、¥千、平成元年二月"
+	want := Output{"三菱は150000000ドル、3〜5万円、¥1000、1989年2月", []Record{
 		{InputOffset: 9, OutputOffset: 9, Original: "１．５億ドル", Replacement: "150000000ドル", Amount: &Amount{"150000000", "USD"}},
 		{InputOffset: 30, OutputOffset: 27, Original: "3〜5万円", Replacement: "3〜5万円", Flag: "range"},
 		{InputOffset: 44, OutputOffset: 41, Original: "¥千", Replacement: "¥1000", Amount: &Amount{"1000", "JPY"}},
+		{InputOffset: 52, OutputOffset: 50, Original: "平成元年二月", Replacement: "1989年2月", Date: &Date{1989, 2, 0}},
 	}}
 
 	n := newNormalizer(t)
@@ -63,6 +65,7 @@ func TestBadTables(t *testing.T) {
 		`"" can't be used`:          {Currencies: []Currency{{"", "JPY", Suffix}}},
 		`"¥" is given two`:          {Currencies: []Currency{{"¥", "JPY", Prefix}, {"¥", "CNY", Prefix}}},
 		`unknown position "middle"`: {Currencies: []Currency{{"円", "JPY", "middle"}}},
+		`the days of "令和"`:          {Eras: []Era{{"令和", "2019-05-01", "2019-04-30"}}},
 		"UTF-8":                     {Currencies: []Currency{{"\x89\x7e", "JPY", Suffix}}},
 	} {
 		if _, err := New(tables); err == nil || !strings.Contains(err.Error(), want) {

@@ -5,7 +5,16 @@ import "fmt"
 // Tables say which words give a numeral its meaning. Full-width and half-width letters, digits and
 // signs match each other.
 type Tables struct {
+	Eras       []Era      `json:"eras"`
 	Currencies []Currency `json:"currencies"`
+}
+
+// Era is one way to write an era, such as 平成 or H. The days are written as "1989-01-08". With no
+// LastDay, the era's years may be counted on without end.
+type Era struct {
+	Name     string `json:"name"`
+	FirstDay string `json:"first_day"`
+	LastDay  string `json:"last_day,omitempty"`
 }
 
 // Currency is one way to write a currency. Code is what records call it, such as "JPY".
@@ -38,6 +47,7 @@ type Record struct {
 	Replacement  string `json:"replacement"`
 
 	Amount *Amount `json:"amount,omitempty"`
+	Date   *Date   `json:"date,omitempty"`
 	Flag   string  `json:"flag,omitempty"` // Why it was left as it was, such as "range".
 }
 
@@ -45,6 +55,13 @@ type Record struct {
 type Amount struct {
 	Value    string `json:"value"`
 	Currency string `json:"currency"`
+}
+
+// Date is a Gregorian date. A field that wasn't written is 0.
+type Date struct {
+	Year  int `json:"year,omitempty"`
+	Month int `json:"month,omitempty"`
+	Day   int `json:"day,omitempty"`
 }
 
 // NotUTF8Error gives the offset in the stream of the first byte that isn't valid UTF-8.

@@ -1,0 +1,129 @@
+// Reads a date that's written with 年, 月 and 日, with or without an era.
+
+import ./calendar { Date, Span }
+import ./characters { fold, is_kanji_digit, is_latin, is_numeral }
+import ./cursor { Cursor, NeedMore }
+import ./figure { Figure }
+import ./flag { Flag }
+import ./number { count_value, is_unbroken }
+import ./numeral { after_numeral }
+import ./tables { Dictionary }
+
+// A numeral and the marker after it, such as 十二月.
+type Field { numeral: Str, end: Cursor }
+
+// The fields of something that's shaped like a date. It has a year, a month or both.
+type Fields { year: Field?, month: Field?, day: Field? }
+
+// Returns the date that begins at `start`, if there is one.
+pub fn date_at(start: Cursor, dictionary: Dictionary) -> Figure? fails NeedMore {
+  era_date_at(start, dictionary) else western_date_at(start)
+}
+
+fn era_date_at(start: Cursor, dictionary: Dictionary) -> Figure? fails NeedMore {
+  name = try dictionary.era_names.longest_at(start)
+  if is_latin(start.previous_char()) and is_latin(start.char()) { return none }
+
+  year_start = name.end.skip_spaces()
+  year_end = if year_start.char() == '元' {
+    year_start.next()
+  } else {
+    try after_numeral(year_start)
+  }
+
+  fields = fields_from_year(try marked(year_start, year_end, '年'))
+  end = fields.end()
+
+  if would_join_number(start) { return Figure.flagged(start.at, end.at, :unclear_edge) }
+  date_figure(start, end, () => fields.in_era(dictionary.eras[name.row]))
+}
+
+// An era's name turns into digits, which mustn't seem to be the rest of a number before them.
+fn would_join_number(start: Cursor) -> Bool {
+  before = start.previous_char()
+  characters.ends_number(before)
+    or is_kanji_digit(before)
+    or (before == '.' and is_numeral(start.previous().previous_char()))
+}
+
+fn western_date_at(start: Cursor) -> Figure? fails NeedMore {
+  numeral_end = try after_numeral(start)
+  fields = if marked(start, numeral_end, '年') is some(year) {
+    fields_from_year(year)
+  } else {
+    month = try marked(start, numeral_end, '月')
+    Fields { year: none, month, day: field_after(month, '日') }
+  }
+
+  if not fields.is_date_without_era(start) { return none }
+  date_figure(start, fields.end(), () => fields.without_era())
+}
+
+fn marked(start: Cursor, numeral_end: Cursor, marker: Char) -> Field? fails NeedMore {
+  at_marker = numeral_end.skip_spaces()
+  if at_marker.char() != marker { return none }
+  Field { numeral: start.text_to(numeral_end), end: at_marker.next() }
+}
+
+// A date ends before a range or a list, so that the year of 令和5年4〜6月 is still converted.
+fn field_after(previous: Field, marker: Char) -> Field? fails NeedMore {
+  start = previous.end.skip_spaces()
+  field = try marked(start, try after_numeral(start), marker)
+  if is_unbroken(field.numeral) { field } else { none }
+}
+
+fn fields_from_year(year: Field) -> Fields fails NeedMore {
+  month = field_after(year, '月') else return Fields { year, month: none, day: none }
+  Fields { year, month, day: field_after(month, '日') }
+}
+
+fn Fields.end(self) -> Cursor {
+  (@day else @month else @year else panic("a date has a field")).end
+}
+
+// Two fields make a date. One alone is more often a length of time or a name, as 三年 and 五月 are.
+fn Fields.is_date_without_era(self, start: Cursor) -> Bool {
+  match (@year, @month, @day) {
+    (some(year), none, _) =>
+      is_four_digits(year.numeral) or (start.previous_char() == '同' and is_unbroken(year.numeral))
+    (none, some(month), none) => is_month_in_digits(start.text_to(month.end))
+    else => true
+  }
+}
+
+fn is_four_digits(numeral: Str) -> Bool {
+  numeral.char_count() == 4
+    and (numeral.chars.all(char => fold(char).is_digit()) or numeral.chars.all(is_kanji_digit))
+}
+
+fn is_month_in_digits(month: Str) -> Bool {
+  month.char_list().map(fold) is ['1'..='9', '月'] | ['0', '1'..='9', '月'] | ['1', '0'..='2', '月']
+}
+
+fn Fields.in_era(self, era: Span) -> Date fails Flag {
+  year = @year else panic("an era's date has a year")
+  era_year = if year.numeral == "元" { 1 } else { count_value(year.numeral) }
+  calendar.western_date(era, era_year, value_of(@month), value_of(@day))
+}
+
+fn Fields.without_era(self) -> Date fails Flag {
+  date = Date { year: value_of(@year), month: value_of(@month), day: value_of(@day) }
+  if date.year is some(year) and year < 1000 { fail Flag.missing_era }
+  if date.first_day() is none { fail Flag.no_such_date }
+  date
+}
+
+fn value_of(field: Field?) -> Int? fails Flag { count_value((try field).numeral) }
+
+fn date_figure(start: Cursor, end: Cursor, read_date: fn() -> Date fails Flag) -> Figure {
+  date = read_date() catch flag { return Figure.flagged(start.at, end.at, flag) }
+  Figure { start: start.at, end: end.at, outcome: :date(date), plain: plain_form(date) }
+}
+
+fn plain_form(date: Date) -> Text {
+  var text = ""
+  if date.year is some(year) { text.add("{year}年") }
+  if date.month is some(month) { text.add("{month}月") }
+  if date.day is some(day) { text.add("{day}日") }
+  text
+}

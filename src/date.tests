@@ -1,0 +1,77 @@
+import time
+import ./samples { converted, flagged, is_left_alone, outcome_of }
+
+test converted {
+  "令和５年４月１日付"     => "2023年4月1日付"
+  "平成三十一年四月三十日" => "2019年4月30日"
+  "令和元年五月一日"       => "2019年5月1日"
+  "昭和六四年一月七日"     => "1989年1月7日"
+  "令和 6 年  2 月 29 日"  => "2024年2月29日"
+  "平成廿五年度"           => "2013年度"
+  "Ｈ３０年０３月期"       => "2018年3月期"
+  "㋿2年"                  => "2020年"
+  "改正平成20年"           => "改正2008年"
+  "令和5年4〜6月"          => "2023年4〜6月"
+  "令和5年3万円"           => "2023年30000円"
+  "令和5年△3万円"          => "2023年-30000円"
+  "二〇二三年一二月二三日" => "2023年12月23日"
+  "二千二十三年四月"       => "2023年4月"
+  "２０２３年度"           => "2023年度"
+  "同年二月二十九日"       => "同年2月29日"
+  "１２月期"               => "12月期"
+}
+
+test "a record has the fields that were written" {
+  expect outcome_of("令和5年4月1日") == :date(Date { year: 2023, month: 4, day: 1 })
+  expect outcome_of("四月一日") == :date(Date { month: 4, day: 1 })
+  expect outcome_of("平成元年") == :date(Date { year: 1989 })
+}
+
+test "names, lengths of time and plain dates are left alone" {
+  names = [
+    "四日市", "五月雨", "三日月", "明治大学", "昭和一桁", "大正製薬", "MONTH３年", "３ 月次報告",
+  ]
+  lengths = ["三年", "１０年間", "二千年の歴史", "３ヶ月", "５日", "１３月"]
+  expect is_left_alone(
+    each(names.list() + lengths.list() + ["2023年4月1日", "２０２３\u{ff0f}４\u{ff0f}１"])
+  )
+}
+
+test flagged {
+  "令和5年2月29日"             => ("令和5年2月29日", :no_such_date)
+  "２０２３年１３月"           => ("２０２３年１３月", :no_such_date)
+  "四月三十一日"               => ("四月三十一日", :no_such_date)
+  "令和99999999999999999999年" => ("令和99999999999999999999年", :no_such_date)
+  "平成３１年５月１日"         => ("平成３１年５月１日", :outside_era)
+  "明治百五十年"               => ("明治百五十年", :outside_era)
+  "明治五年十二月二日"         => ("明治五年十二月二日", :lunar_calendar)
+  "２３年４月１日"             => ("２３年４月１日", :missing_era)
+  "天保三年四月"               => ("三年四月", :missing_era)
+  "同２５年に退任"             => ("２５年", :missing_era)
+  "令和5年十十月"              => ("令和5年十十月", :malformed_number)
+  "令和３〜５年"               => ("令和３〜５年", :range)
+  "3令和5年"                   => ("令和5年", :unclear_edge)
+  "1.令和5年"                  => ("令和5年", :unclear_edge)
+}
+
+type Days = Int where 0 <= it <= 60_000
+
+// This model knows the eras by the year that each is counted from.
+test "any day since 1873 reads back from its era's form" (days: Days) {
+  day = time.Date { year: 1873, month: 1, day: 1 }.plus_days(days) else panic("in range")
+  iso = "{day}"
+  (era, year_zero) = if iso >= "2019-05-01" {
+    ("令和", 2018)
+  } else if iso >= "1989-01-08" {
+    ("平成", 1988)
+  } else if iso >= "1926-12-25" {
+    ("昭和", 1925)
+  } else if iso >= "1912-07-30" {
+    ("大正", 1911)
+  } else {
+    ("明治", 1867)
+  }
+
+  month_and_day = "{day.month}月{day.day}日"
+  expect converted("{era}{day.year - year_zero}年{month_and_day}") == "{day.year}年{month_and_day}"
+}
