@@ -6,7 +6,7 @@ import ./cursor { Cursor, NeedMore }
 import ./figure { Figure }
 import ./flag { Flag }
 import ./number { count_value, is_unbroken }
-import ./numeral { after_numeral }
+import ./numeral { after_link, after_numeral }
 import ./tables { Dictionary }
 
 // A numeral and the marker after it, such as 十二月.
@@ -35,7 +35,28 @@ fn era_date_at(start: Cursor, dictionary: Dictionary) -> Figure? fails NeedMore 
   end = fields.end()
 
   if would_join_number(start) { return Figure.flagged(start.at, end.at, :unclear_edge) }
+  if fields.month is none and end.char() is '代' | '間' {
+    return Figure.flagged(start.at, end.next().at, :span_of_years)
+  }
+
+  if after_date_sharing_era(end) is some(range_end) {
+    return Figure.flagged(start.at, range_end.at, :range)
+  }
+
   date_figure(start, end, () => fields.in_era(dictionary.eras[name.row]))
+}
+
+const period_words: List<Text> = ["度末", "度", "期末", "期", "末日", "末", "分"]
+const duration_words: List<Text> = ["間", "ぶり", "連続", "以内", "後", "前", "目"]
+
+// The 5年 of 令和3年〜5年 would lose its meaning if the era went. Returns the end of such a date,
+// if there's one after the date that ends at `first_end`.
+fn after_date_sharing_era(first_end: Cursor) -> Cursor? fails NeedMore {
+  link_end = try after_link(first_end.after_any(period_words) else first_end)
+  start = link_end.after("同") else link_end
+  year = try marked(start, try after_numeral(start), '年')
+  if is_four_digits(year.numeral) or year.end.after_any(duration_words) is not none { return none }
+  fields_from_year(year).end()
 }
 
 // An era's name turns into digits, which mustn't seem to be the rest of a number before them.

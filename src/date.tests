@@ -75,3 +75,22 @@ test "any day since 1873 reads back from its era's form" (days: Days) {
   month_and_day = "{day.month}月{day.day}日"
   expect converted("{era}{day.year - year_zero}年{month_and_day}") == "{day.year}年{month_and_day}"
 }
+
+test "a decade of an era isn't a Western decade" {
+  expect flagged("昭和５０年代に") == ("昭和５０年代", :span_of_years)
+  expect flagged("平成三十年間") == ("平成三十年間", :span_of_years)
+}
+
+test "an era stays if a later year relies on it" {
+  range =
+    each("令和３年〜５年", "令和3年度から同5年", "令和3年4月1日 - ５年３月３１日", "平成元年、二年")
+  expect flagged(range + "まで") == (range, :range)
+}
+
+test "an era goes if what follows doesn't rely on it" {
+  expect converted("平成30年〜令和5年") == "2018年〜2023年"
+  expect converted("令和3年〜２０２３年") == "2021年〜2023年"
+  expect converted("令和3年4月1日から5年間") == "2021年4月1日から5年間"
+  expect converted("令和5年、3年ぶりに") == "2023年、3年ぶりに"
+  expect converted("令和5年4月〜６月") == "2023年4月〜6月"
+}

@@ -22,3 +22,5 @@ pub type Flag =
   | lunar_calendar
   // Its year is short, and has no era that the table knows, as in 23年4月.
   | missing_era
+  // It counts an era's years, and names no one year, as in 昭和50年代 or 平成30年間.
+  | span_of_years
