@@ -1,4 +1,4 @@
-// Reads a date that's written with 年, 月 and 日, with or without an era.
+// Reads a date that's written with 年, 月 and 日, or in an era's short form, such as R5.4.1.
 
 import ./calendar { Date, Span }
 import ./characters { fold, is_kanji_digit, is_latin, is_numeral }
@@ -6,7 +6,7 @@ import ./cursor { Cursor, NeedMore }
 import ./figure { Figure }
 import ./flag { Flag }
 import ./number { count_value, is_unbroken }
-import ./numeral { after_link, after_numeral }
+import ./numeral { after_link, after_numeral, rest_of_numeral }
 import ./tables { Dictionary }
 
 // A numeral and the marker after it, such as 十二月.
@@ -25,13 +25,12 @@ fn era_date_at(start: Cursor, dictionary: Dictionary) -> Figure? fails NeedMore 
   if is_latin(start.previous_char()) and is_latin(start.char()) { return none }
 
   year_start = name.end.skip_spaces()
-  year_end = if year_start.char() == '元' {
-    year_start.next()
-  } else {
-    try after_numeral(year_start)
+  numeral_end = try after_era_numeral(year_start)
+  fields = match marked(year_start, numeral_end, '年') {
+    some(year) => fields_from_year(year)
+    none => try short_form_fields(year_start, numeral_end)
   }
 
-  fields = fields_from_year(try marked(year_start, year_end, '年'))
   end = fields.end()
 
   if would_join_number(start) { return Figure.flagged(start.at, end.at, :unclear_edge) }
@@ -44,6 +43,35 @@ fn era_date_at(start: Cursor, dictionary: Dictionary) -> Figure? fails NeedMore 
   }
 
   date_figure(start, end, () => fields.in_era(dictionary.eras[name.row]))
+}
+
+// An era's first year is written 元, which the short form follows with more, as in R元.5.1.
+fn after_era_numeral(start: Cursor) -> Cursor? fails NeedMore {
+  if start.char() == '元' { rest_of_numeral(start.next()) } else { after_numeral(start) }
+}
+
+// Splits a numeral such as 5.4.1 or 5/4/1. One with fewer parts, or with hyphens, is as likely to
+// be a product's code. The day gets all that's left, so that a range such as 5.4.1〜3 is flagged.
+fn short_form_fields(start: Cursor, end: Cursor) -> Fields? fails NeedMore {
+  if is_latin(end.char()) { return none }
+
+  first = try separator_before(start, end)
+  second = try separator_before(first.next(), end)
+  Fields {
+    year: Field { numeral: start.text_to(first), end: first.next() },
+    month: Field { numeral: first.next().text_to(second), end: second.next() },
+    day: Field { numeral: second.next().text_to(end), end },
+  }
+}
+
+fn separator_before(start: Cursor, end: Cursor) -> Cursor? fails NeedMore {
+  var cursor = start
+  while cursor.at < end.at {
+    if cursor.char() is '.' | '/' { return cursor }
+    cursor = cursor.next()
+  }
+
+  none
 }
 
 const period_words: List<Text> = ["度末", "度", "期末", "期", "末日", "末", "分"]

@@ -94,3 +94,12 @@ test "an era goes if what follows doesn't rely on it" {
   expect converted("令和5年、3年ぶりに") == "2023年、3年ぶりに"
   expect converted("令和5年4月〜６月") == "2023年4月〜6月"
 }
+
+test "an era's short form is written out" {
+  expect converted(each("R5.4.1", "Ｒ５．４．１", "R05/04/01", "令5.4.1")) == "2023年4月1日"
+  expect converted("R元.5.1〜R2.3.31") == "2019年5月1日〜2020年3月31日"
+  expect flagged("H31.5.1") == ("H31.5.1", :outside_era)
+  expect flagged("R5.4.1〜5.4.30") == ("R5.4.1〜5.4.30", :range)
+  expect flagged("R5..4") == ("R5..4", :malformed_number)
+  expect is_left_alone(each("H2.5", "H2-3-4", "VER5.4.1", "R5.4.1b", "令和元"))
+}
