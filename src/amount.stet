@@ -1,6 +1,5 @@
 // Reads an amount, which is a numeral with a currency before or after it, and perhaps a sign.
 
-import ./characters { is_latin }
 import ./cursor { Cursor, NeedMore }
 import ./doubts
 import ./figure { Amount, Figure }
@@ -9,6 +8,7 @@ import ./number
 import ./numeral { after_numeral }
 import ./sign { Sign, sign_at }
 import ./tables { Currency, Dictionary }
+import ./words { splits_latin_word }
 
 // The pieces of something that's shaped like an amount. It has a prefix, a suffix or both.
 type Parts {
@@ -18,7 +18,11 @@ type Parts {
   numeral_start: Cursor,
   numeral_end: Cursor,
   suffix: Word?,
+  hundredths: Hundredths?,
 }
+
+// The 45銭 of 123円45銭.
+type Hundredths { numeral: Str, end: Cursor }
 
 type Word { start: Cursor, end: Cursor, currency: read Currency }
 
@@ -49,23 +53,32 @@ fn find_parts(start: Cursor, follows_amount: Bool, dictionary: Dictionary) -> Pa
   numeral_end = try after_numeral(numeral_start)
   suffix = suffix_at(numeral_end.skip_spaces(), dictionary)
   if prefix is none and suffix is none { return none }
-  Parts { start, sign, prefix, numeral_start, numeral_end, suffix }
+  hundredths = if suffix is some(word) { hundredths_after(word, dictionary) } else { none }
+  Parts { start, sign, prefix, numeral_start, numeral_end, suffix, hundredths }
 }
 
-// A word in Latin letters has to stand alone, so that EUR isn't found in AMATEUR or EUROPE.
 fn prefix_at(start: Cursor, dictionary: Dictionary) -> Word? fails NeedMore {
   found = try dictionary.prefixes.longest_at(start)
-  if is_latin(start.previous_char()) and is_latin(start.char()) { return none }
+  if splits_latin_word(start) { return none }
   Word { start, end: found.end, currency: dictionary.currencies[found.row] }
 }
 
 fn suffix_at(start: Cursor, dictionary: Dictionary) -> Word? fails NeedMore {
   found = try dictionary.suffixes.longest_at(start)
-  if is_latin(found.end.previous_char()) and is_latin(found.end.char()) { return none }
+  if splits_latin_word(found.end) { return none }
   Word { start, end: found.end, currency: dictionary.currencies[found.row] }
 }
 
-fn Parts.end(self) -> Cursor { @suffix?.end else @numeral_end }
+fn hundredths_after(suffix: Word, dictionary: Dictionary) -> Hundredths? fails NeedMore {
+  words = try dictionary.hundredths.get(suffix.currency.code)
+  start = suffix.end.skip_spaces()
+  numeral_end = try after_numeral(start)
+  found = try words.longest_at(numeral_end.skip_spaces())
+  if splits_latin_word(found.end) { return none }
+  Hundredths { numeral: start.text_to(numeral_end), end: found.end }
+}
+
+fn Parts.end(self) -> Cursor { @hundredths?.end else @suffix?.end else @numeral_end }
 
 fn Parts.numeral(self) -> Str { @numeral_start.text_to(@numeral_end) }
 
@@ -85,6 +98,9 @@ fn Parts.doubt(self) -> Flag? fails NeedMore {
 
   if has_unclear_start or has_unclear_end { return :unclear_edge }
 
+  // A smaller unit still may follow, as in 1円23銭4厘.
+  if @hundredths is not none and after_numeral(@end()) is not none { return :unclear_edge }
+
   is_bare = @sign is none and @prefix is none
   if is_bare and doubts.may_be_scale(@numeral(), @start, @end()) { :unit_heading } else { none }
 }
@@ -99,7 +115,9 @@ fn Parts.currency_code(self) -> Text fails Flag {
 }
 
 fn Parts.convert(self) -> Figure fails Flag {
-  digits = number.amount_value(@numeral())
+  var digits = number.amount_value(@numeral())
+  if @hundredths is some(hundredths) { digits = number.with_hundredths(digits, hundredths.numeral) }
+
   minus = if @sign is none { "" } else { "-" }
   Figure {
     start: @start.at,

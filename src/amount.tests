@@ -38,3 +38,22 @@ test flagged {
   "1億 2,000万円"  => ("1億 2,000万円", :unclear_edge)
   "¥１００元"      => ("¥１００元", :two_currencies)
 }
+
+test "hundredths become decimal places" {
+  expect converted("1株当たり１２３円４５銭") == "1株当たり123.45円"
+  expect converted("1,200 円 5 銭") == "1200.05円"
+  expect converted("百円〇五銭、五ユーロ二十セント") == "100.05円、5.20ユーロ"
+  expect outcome_of("△12円00銭") == :amount(Amount { value: "-12.00", currency: "JPY" })
+}
+
+test "hundredths only belong to an amount in their own currency" {
+  expect converted("１円５セント") == "1円５セント"
+  expect is_left_alone("五十銭")
+}
+
+test "hundredths that don't fit are flagged with their amount" {
+  text = each("１円100銭", "1.5円20銭", "１円2.5銭")
+  expect flagged(text) == (text, :malformed_number)
+  expect flagged("１円数十銭") == ("１円数十銭", :vague_number)
+  expect flagged("１円23銭4厘") == ("１円23銭", :unclear_edge)
+}

@@ -8,6 +8,7 @@ import ./flag { Flag }
 import ./number { count_value, is_unbroken }
 import ./numeral { after_link, after_numeral, rest_of_numeral }
 import ./tables { Dictionary }
+import ./words { splits_latin_word }
 
 // A numeral and the marker after it, such as 十二月.
 type Field { numeral: Str, end: Cursor }
@@ -22,7 +23,7 @@ pub fn date_at(start: Cursor, dictionary: Dictionary) -> Figure? fails NeedMore 
 
 fn era_date_at(start: Cursor, dictionary: Dictionary) -> Figure? fails NeedMore {
   name = try dictionary.era_names.longest_at(start)
-  if is_latin(start.previous_char()) and is_latin(start.char()) { return none }
+  if splits_latin_word(start) { return none }
 
   year_start = name.end.skip_spaces()
   numeral_end = try after_era_numeral(year_start)

@@ -20,6 +20,18 @@ pub fn amount_value(numeral: Str) -> Text fails Flag {
   decimal.sum_text(terms)
 }
 
+// Returns the plain number `whole`, with the value of `numeral` as its two decimal places.
+pub fn with_hundredths(whole: Str, numeral: Str) -> Text fails Flag {
+  chars = spell_out(numeral)
+  if is_vague(chars) and not is_zero_padded(chars) { fail Flag.vague_number }
+
+  hundredths = decimal.sum_text(read_terms(chars))
+  if whole.has('.') or hundredths.has('.') or hundredths.size > 2 { fail Flag.malformed_number }
+  "{whole}.{hundredths.pad_start(2, '0')}"
+}
+
+fn is_zero_padded(chars: [Char]) -> Bool { chars is ['〇', digit] and is_kanji_digit(digit) }
+
 // Returns the value of a year, a month or a day, which may begin with a zero.
 pub fn count_value(numeral: Str) -> Int fails Flag {
   if not is_unbroken(numeral) { fail Flag.range }

@@ -28,6 +28,9 @@ pub fn sample_tables() -> Tables {
       + rows("USD", :suffix, "ドル 米ドル USD")
       + rows("EUR", :prefix, "€ EUR")
       + rows("EUR", :suffix, "ユーロ EUR")
+      + rows("JPY", :hundredths, "銭")
+      + rows("USD", :hundredths, "セント")
+      + rows("EUR", :hundredths, "セント")
       + rows("CNY", :suffix, "元"),
   }
 }

@@ -11,8 +11,9 @@ pub data Era { name: Text, first_day: Text, last_day: Text = "" }
 
 // Where a currency's word stands.
 pub type Position =
-  | prefix  // As in ¥100.
-  | suffix  // As in 100円.
+  | prefix      // As in ¥100.
+  | suffix      // As in 100円.
+  | hundredths  // As 銭 is in 123円45銭.
 
 // One way to write a currency. `code` is what records call it, such as JPY.
 pub data Currency { word: Text, code: Text, position: Position }
@@ -39,6 +40,8 @@ pub type Dictionary {
   pub readonly currencies: List<Currency>,
   pub readonly prefixes: Words = Words(),
   pub readonly suffixes: Words = Words(),
+  // These are kept by code, since dollars and euros both have セント.
+  pub readonly hundredths: Map<Text, Words> = Map(),
 }
 
 pub fn Dictionary.new(tables: Tables) -> Dictionary fails BadTable {
@@ -71,6 +74,7 @@ fn Dictionary.add_currency(edit self, row: Size, currency: Currency) fails BadTa
   kept = match currency.position {
     :prefix => @prefixes.add(word, row)
     :suffix => @suffixes.add(word, row)
+    :hundredths => @hundredths.get_or_insert(currency.code, Words()).add(word, row)
   }
 
   if @currencies[kept].code != currency.code { fail :conflicting_rows(word) }

@@ -1,6 +1,6 @@
 // A trie of words, which are matched without regard to full or half width.
 
-import ./characters { fold }
+import ./characters { fold, is_latin }
 import ./cursor { Cursor, NeedMore }
 
 // `longest_size` counts characters.
@@ -38,4 +38,9 @@ pub fn Words.longest_at(self, start: Cursor) -> Match? fails NeedMore {
   }
 
   longest
+}
+
+// A word in Latin letters has to stand alone, so that EUR isn't found in AMATEUR or EUROPE.
+pub fn splits_latin_word(edge: Cursor) -> Bool fails NeedMore {
+  is_latin(edge.previous_char()) and is_latin(edge.char())
 }

@@ -14,8 +14,9 @@ import (
 )
 
 var positions = map[Position]C.figures_Position{
-	Prefix: C.figures_Position_prefix,
-	Suffix: C.figures_Position_suffix,
+	Prefix:     C.figures_Position_prefix,
+	Suffix:     C.figures_Position_suffix,
+	Hundredths: C.figures_Position_hundredths,
 }
 
 // A lender builds values that point into Go's memory, and pins that memory until Unpin. It notes

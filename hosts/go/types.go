@@ -28,8 +28,9 @@ type Currency struct {
 type Position string
 
 const (
-	Prefix Position = "prefix" // As in ¥100.
-	Suffix Position = "suffix" // As in 100円.
+	Prefix     Position = "prefix"     // As in ¥100.
+	Suffix     Position = "suffix"     // As in 100円.
+	Hundredths Position = "hundredths" // As 銭 is in 123円45銭.
 )
 
 // Output is the next stretch of normalized text, and the records for it, in order.
