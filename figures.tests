@@ -10,7 +10,7 @@ fn pushed_in_chunks(edit normalizer: Normalizer, chunks: [List<u8>]) -> Output {
   all
 }
 
-const report = "令和 元年五月一日、三菱商事の売上は１億２，３４５万円、利益は約３〜５万ドル（US$ 1.5億）。2023 100万円、𥝱、5円-1万円、△ 3億円、¥ 千"
+const report = "令和 元年五月一日、株式会社むかしむかしの十円と百円ショップの売上は１億２，３４５万円、利益は約３〜５万ドル（US$ 1.5億）。2023 100万円、𥝱、5円-1万円、△ 3億円、¥ 千"
 
 test "a figure is held until its ending is clear, and no longer" {
   var normalizer = Normalizer(sample_tables())

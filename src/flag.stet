@@ -24,3 +24,5 @@ pub type Flag =
   | missing_era
   // It counts an era's years, and names no one year, as in 昭和50年代 or 平成30年間.
   | span_of_years
+  // Part of it may belong to an exempt word, as the 一 of 均一百円 does.
+  | overlaps_exempt_word

@@ -22,6 +22,8 @@ pub fn sample_tables() -> Tables {
       + eras("昭和 S", "1926-12-25", "1989-01-07")
       + eras("平成 H", "1989-01-08", "2019-04-30")
       + eras("令和 令 R ㋿", "2019-05-01", ""),
+    exempt_words: "百円ショップ 100円ショップ 関東一円 昭和三十年会 一元化 万一 均一 四日市 株式会社むかしむかしの十円".words()
+      .map(word => Text(word)),
     currencies: rows("JPY", :prefix, "¥ JPY")
       + rows("JPY", :suffix, "円 圓 日本円")
       + rows("USD", :prefix, "$ US$ USD")

@@ -3,6 +3,7 @@
 import ./amount { amount_at }
 import ./cursor { Cursor, NeedMore }
 import ./date { date_at }
+import ./exemptions
 import ./figure { Figure }
 import ./numeral { after_numeral }
 import ./tables { Dictionary }
@@ -34,15 +35,19 @@ pub fn scan(start: Cursor, follows_amount: Bool, dictionary: Dictionary) -> Scan
 // Moves past a figure, a numeral that isn't in one, or a character. If it fails, nothing has
 // changed.
 fn Scan.step(edit self, cursor: Cursor, dictionary: Dictionary) fails NeedMore {
-  date = date_at(cursor, dictionary)
-  amount = if date is none { amount_at(cursor, @ends_in_amount, dictionary) } else { none }
-  is_amount = amount is not none
-  if (date else amount) is some(figure) {
-    @end = figure.end
-    @figures.push(figure)
-  } else {
-    @end = (after_numeral(cursor) else cursor.next()).at
+  (found, is_amount) = match date_at(cursor, dictionary) {
+    some(date) => (some(date), false)
+    none => (amount_at(cursor, @ends_in_amount, dictionary), true)
   }
 
-  @ends_in_amount = is_amount
+  some(candidate) = found else {
+    @end = (after_numeral(cursor) else cursor.next()).at
+    @ends_in_amount = false
+    return
+  }
+
+  figure = exemptions.apply(candidate, cursor, dictionary.exempt_words)
+  @end = candidate.end
+  @ends_in_amount = is_amount and figure is not none
+  if figure is some(kept) { @figures.push(kept) }
 }

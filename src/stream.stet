@@ -66,7 +66,7 @@ pub fn Stream.push(edit self, chunk: [u8], dictionary: Dictionary) -> Output fai
   }
 
   output = @settle(dictionary, is_complete: false)
-  @forget_old_text(context_chars)
+  @forget_old_text(max(context_chars, dictionary.exempt_words.longest_size))
   output
 }
 
@@ -122,7 +122,7 @@ fn Stream.settle(edit self, dictionary: Dictionary, is_complete: Bool) -> Output
   output
 }
 
-// No reader looks further back than this many characters before a figure.
+// Apart from the search for exempt words, no reader looks back more than this many characters.
 const context_chars = 4
 const max_char_size = 4
 

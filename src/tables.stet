@@ -1,4 +1,4 @@
-// The caller's tables of eras and currencies, checked and made quick to search.
+// The caller's tables of eras, currencies and exempt words, checked and made quick to search.
 
 import time
 import ./calendar { Span }
@@ -18,7 +18,11 @@ pub type Position =
 // One way to write a currency. `code` is what records call it, such as JPY.
 pub data Currency { word: Text, code: Text, position: Position }
 
-pub data Tables { eras: List<Era> = [], currencies: List<Currency> = [] }
+pub data Tables {
+  eras: List<Era> = [],
+  currencies: List<Currency> = [],
+  exempt_words: List<Text> = [],
+}
 
 // A row that can't be used. Each case holds the row's word.
 pub type BadTable = unusable_word(Text) | conflicting_rows(Text) | bad_days(Text)
@@ -42,12 +46,18 @@ pub type Dictionary {
   pub readonly suffixes: Words = Words(),
   // These are kept by code, since dollars and euros both have セント.
   pub readonly hundredths: Map<Text, Words> = Map(),
+  pub readonly exempt_words: Words = Words(),
 }
 
 pub fn Dictionary.new(tables: Tables) -> Dictionary fails BadTable {
   var dictionary = Dictionary { currencies: tables.currencies }
   for era in tables.eras { dictionary.add_era(era) }
   for row, currency in tables.currencies { dictionary.add_currency(row, currency) }
+  for row, word in tables.exempt_words {
+    if not is_word(word) { fail :unusable_word(word) }
+    _ = dictionary.exempt_words.add(word, row)
+  }
+
   dictionary
 }
 

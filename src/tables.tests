@@ -35,3 +35,7 @@ test "a name may be listed twice, but not for two eras" {
     "H"
   )
 }
+
+test "an exempt word can't be empty" {
+  expect Dictionary(Tables { exempt_words: ["一円", ""] }) fails :unusable_word("")
+}

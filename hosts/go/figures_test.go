@@ -9,8 +9,9 @@ import (
 )
 
 var testTables = Tables{
-	Eras:       []Era{{"平成", "1989-01-08", "2019-04-30"}, {"令和", "2019-05-01", ""}},
-	Currencies: []Currency{{"¥", "JPY", Prefix}, {"円", "JPY", Suffix}, {"ドル", "USD", Suffix}},
+	Eras:        []Era{{"平成", "1989-01-08", "2019-04-30"}, {"令和", "2019-05-01", ""}},
+	Currencies:  []Currency{{"¥", "JPY", Prefix}, {"円", "JPY", Suffix}, {"ドル", "USD", Suffix}, {"銭", "JPY", Hundredths}},
+	ExemptWords: []string{"百円ショップ"},
 }
 
 func newNormalizer(t testing.TB) *Normalizer {
@@ -57,6 +58,13 @@ func TestRecords(t *testing.T) {
 		if got := normalize(t, n, text, chunkSize); !reflect.DeepEqual(got, want) {
 			t.Fatalf("in chunks of %d: got %+v", chunkSize, got)
 		}
+	}
+}
+
+func TestEachTableIsUsed(t *testing.T) {
+	got := normalize(t, newNormalizer(t), "令和2年、百円ショップで百円5銭", 4).Text
+	if got != "2020年、百円ショップで100.05円" {
+		t.Fatalf("got %q", got)
 	}
 }
 

@@ -7,6 +7,8 @@ import "fmt"
 type Tables struct {
 	Eras       []Era      `json:"eras"`
 	Currencies []Currency `json:"currencies"`
+	// ExemptWords are never rewritten, even if they look like figures, as 百円ショップ does.
+	ExemptWords []string `json:"exempt_words"`
 }
 
 // Era is one way to write an era, such as 平成 or H. The days are written as "1989-01-08". With no
