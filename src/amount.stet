@@ -1,12 +1,13 @@
 // Reads an amount, which is a numeral with a currency before or after it, and perhaps a sign.
 
 import ./cursor { Cursor, NeedMore }
+import ./date { begins_year_and_month }
 import ./doubts
 import ./figure { Amount, Figure }
 import ./flag { Flag }
 import ./number
 import ./numeral { after_numeral }
-import ./sign { Sign, sign_at }
+import ./sign { Sign, is_after_number, sign_at }
 import ./tables { Currency, Dictionary }
 import ./words { splits_latin_word }
 
@@ -43,16 +44,20 @@ fn find_parts(start: Cursor, follows_amount: Bool, dictionary: Dictionary) -> Pa
   if prefix is some(word) {
     numeral_start = word.end.skip_spaces()
 
-    // The sign may come after the prefix, as in ¥△100, but not on both sides.
+    // The sign may come after the prefix, as in ¥△100. The plain form moves it to the front.
     if sign_at(numeral_start, false) is some(inner) {
-      sign = Sign { end: inner.end, is_clear: inner.is_clear and sign is none }
+      can_move = sign is none and not is_after_number(start, follows_amount)
+      sign = Sign { end: inner.end, is_clear: inner.is_clear and can_move }
       numeral_start = inner.end
     }
   }
 
   numeral_end = try after_numeral(numeral_start)
   suffix = suffix_at(numeral_end.skip_spaces(), dictionary)
-  if prefix is none and suffix is none { return none }
+
+  // A table's heading may put a currency before a date, as in USD 2023年4月.
+  if suffix is none and (prefix is none or begins_year_and_month(numeral_start)) { return none }
+
   hundredths = if suffix is some(word) { hundredths_after(word, dictionary) } else { none }
   Parts { start, sign, prefix, numeral_start, numeral_end, suffix, hundredths }
 }

@@ -10,6 +10,8 @@ import ./numeral { after_link, after_numeral, rest_of_numeral }
 import ./tables { Dictionary }
 import ./words { splits_latin_word }
 
+const min_western_year = 1000
+
 // A numeral and the marker after it, such as 十二月.
 type Field { numeral: Str, end: Cursor }
 
@@ -109,6 +111,13 @@ fn western_date_at(start: Cursor) -> Figure? fails NeedMore {
   date_figure(start, fields.end(), () => fields.without_era())
 }
 
+// Returns true if a year and a month begin at `start`, with no era.
+pub fn begins_year_and_month(start: Cursor) -> Bool fails NeedMore {
+  numeral_end = after_numeral(start) else return false
+  year = marked(start, numeral_end, '年') else return false
+  field_after(year, '月') is not none
+}
+
 fn marked(start: Cursor, numeral_end: Cursor, marker: Char) -> Field? fails NeedMore {
   at_marker = numeral_end.skip_spaces()
   if at_marker.char() != marker { return none }
@@ -153,12 +162,15 @@ fn is_month_in_digits(month: Str) -> Bool {
 fn Fields.in_era(self, era: Span) -> Date fails Flag {
   year = @year else panic("an era's date has a year")
   era_year = if year.numeral == "元" { 1 } else { count_value(year.numeral) }
+
+  // 令和2023年 is a Western year with an era's name before it, and doesn't mean the year 4041.
+  if era_year >= min_western_year { fail Flag.outside_era }
   calendar.western_date(era, era_year, value_of(@month), value_of(@day))
 }
 
 fn Fields.without_era(self) -> Date fails Flag {
   date = Date { year: value_of(@year), month: value_of(@month), day: value_of(@day) }
-  if date.year is some(year) and year < 1000 { fail Flag.missing_era }
+  if date.year is some(year) and year < min_western_year { fail Flag.missing_era }
   if date.first_day() is none { fail Flag.no_such_date }
   date
 }

@@ -18,6 +18,8 @@ test converted {
   "二千二十三年四月"       => "2023年4月"
   "２０２３年度"           => "2023年度"
   "同年二月二十九日"       => "同年2月29日"
+  "USD ２０２３年４月１日" => "USD 2023年4月1日"
+  "¥R5.4.1"                => "¥2023年4月1日"
   "１２月期"               => "12月期"
 }
 
@@ -43,6 +45,7 @@ test flagged {
   "四月三十一日"               => ("四月三十一日", :no_such_date)
   "令和99999999999999999999年" => ("令和99999999999999999999年", :no_such_date)
   "平成３１年５月１日"         => ("平成３１年５月１日", :outside_era)
+  "令和２０２３年"             => ("令和２０２３年", :outside_era)
   "明治百五十年"               => ("明治百五十年", :outside_era)
   "明治五年十二月二日"         => ("明治五年十二月二日", :lunar_calendar)
   "２３年４月１日"             => ("２３年４月１日", :missing_era)

@@ -29,8 +29,12 @@ const english_units: List<Text> = [
 // in $5M, or take its last character from the next word, as in ¥5千葉.
 pub fn may_end_elsewhere(numeral_end: Cursor) -> Bool fails NeedMore {
   next = numeral_end.char()
-  if is_latin(next) or next is '%' | '年' | '月' | '日' { return true }
-  if numeral_end.skip_spaces().after_any(english_units) is not none { return true }
+  if is_latin(next) or next is '%' | '日' { return true }
+
+  next_word = numeral_end.skip_spaces()
+  if next_word.char() is '年' | '月' or next_word.after_any(english_units) is not none {
+    return true
+  }
 
   match numeral_end.previous_char() {
     '0'..='9' | '万' | '億' | '兆' => false

@@ -84,12 +84,12 @@ fn after_signed_link(cursor: Cursor) -> Cursor? fails NeedMore {
   if end.char() is '△' | '▲' | '+' | '-' | '−' { end.next() } else { end }
 }
 
-// A space is inside a numeral if it's between a digit and a unit, or if it may stand for a comma.
+// A space is inside a numeral if it's beside a unit, or if it may stand for a comma.
 fn after_inner_space(cursor: Cursor) -> Cursor? fails NeedMore {
   if cursor.char() != ' ' { return none }
   before = cursor.previous_char()
   after = cursor.next().char()
-  is_inside = (before.is_digit() and is_unit(after)) or (is_unit(before) and is_numeral(after))
+  is_inside = (is_numeral(before) and is_unit(after)) or (is_unit(before) and is_numeral(after))
   if is_inside or splits_group(cursor, cursor) { cursor.next() } else { none }
 }
 

@@ -26,6 +26,7 @@ test numeral_in {
   "3,△5万円"           => "3"
   "1,234 百万円"       => "1,234 百万"
   "1億 2000万円"       => "1億 2000万"
+  "廿 億"              => "廿 億"
   "1 234円"            => "1 234"
   "1, 234円"           => "1, 234"
   "1 2345円"           => "1"

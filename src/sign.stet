@@ -16,13 +16,17 @@ pub fn sign_at(start: Cursor, follows_amount: Bool) -> Sign? fails NeedMore {
   sign
 }
 
+// Straight after a number, a dash marks a range. So a minus can't be written there either.
+pub fn is_after_number(start: Cursor, follows_amount: Bool) -> Bool {
+  follows_amount or ends_number(start.previous_char())
+}
+
 fn single_sign_at(start: Cursor, follows_amount: Bool) -> Sign? fails NeedMore {
   char = start.char()
   if char is not ('△' | '▲' | '▽' | '▼' | 'マ') and not is_dash(char) { return none }
 
-  // Straight after a number, a dash marks a range. So a minus can't be written there either.
   before = start.previous_char()
-  follows_number = follows_amount or ends_number(before)
+  follows_number = is_after_number(start, follows_amount)
   match char {
     '△' | '▲' | '−' => Sign { end: start.next().skip_spaces(), is_clear: not follows_number }
     // Where a triangle points down for a fall, one that points up may mean a rise.
@@ -34,7 +38,11 @@ fn single_sign_at(start: Cursor, follows_amount: Bool) -> Sign? fails NeedMore {
       Sign { end: word_end.skip_spaces(), is_clear: not follows_number and not is_katakana(before) }
     }
     _ if follows_number => none
-    '-' => Sign { end: start.next(), is_clear: not is_latin(before) and before != '+' }
+    // After a product's code or a date, a hyphen may only be a separator.
+    '-' => Sign {
+      end: start.next(),
+      is_clear: not is_latin(before) and before is not ('+' | '年' | '月' | '日'),
+    }
     'ー' | 'ｰ' if is_kana(before) => none  // It lengthens a vowel, as in コーヒー500円.
     else => Sign { end: start.next(), is_clear: false }
   }

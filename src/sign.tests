@@ -41,6 +41,8 @@ test flagged {
   "5△1万円"             => ("△1万円", :unclear_sign)
   "5円△1万円"           => ("△1万円", :unclear_sign)
   "プラスマイナス1万円" => ("マイナス1万円", :unclear_sign)
+  "2万$-1"              => ("$-1", :unclear_sign)
+  "4月1日-1万円"        => ("-1万円", :unclear_sign)
   "△約1万円"            => ("△約1万円", :unclear_sign)
   "△3〜△5万円"          => ("△3〜△5万円", :range)
 }

@@ -1,0 +1,104 @@
+// Tries the rules on jumbles of everything that the readers know, in orders that nobody would
+// write.
+
+import random
+import /figures { Normalizer }
+import /src/cursor { Cursor }
+import /src/output { Output }
+import /src/samples { normalize, sample_tables }
+import /src/scanner
+import /src/tables { Dictionary }
+
+const numerals =
+  "1 2 5 0 12 100 ２０２３ ３ 1,234 1.5 一 二 五 〇 十 百 千 万 万 億 京 正 参 廿 𥝱 数 ○"
+
+const marks = "_ _ , . ． ・ 、 / 〜 - － ー △ ▲ ▼ マイナス 約 から と は A % 葉 度 代 間 同 金 ショップ 均 関東 市"
+
+const contexts =
+  "円 円 円 ドル 元 銭 ¥ ¥ $ USD 年 年 月 月 日 令和 平成 R ㋿ 令和5年 4月1日 R5.4.1 3万円"
+
+// An underscore stands for a space.
+fn jumbles(seed: u64, pieces: Str) -> List<Text> {
+  var rng = random.new(seed), texts = List<Text>()
+  choices = pieces.words().map(piece => piece.replace("_", " "))
+  for _ in 0..40 {
+    var text = ""
+    for _ in 0..rng.below(12) + 1 { text.add(choices[rng.below(choices.size)]) }
+    texts.push(text)
+  }
+
+  texts
+}
+
+fn any_jumbles(seed: u64) -> List<Text> { jumbles(seed, "{numerals} {marks} {contexts}") }
+
+fn Output.add(edit self, next: Output) {
+  @text.add(next.text)
+  @records.extend(next.records)
+}
+
+test "a stream that's cut anywhere gives what the whole text gives" (seed: u64) {
+  var normalizer = Normalizer(sample_tables()), rng = random.new(seed)
+  text = any_jumbles(seed).join("")
+  var all = Output {}, at = 0
+  while at < text.size {
+    end = min(at + rng.below(8), text.size)
+    all.add(normalizer.push(text.bytes[at..end]))
+    at = end
+  }
+
+  all.add(normalizer.finish())
+  expect all == normalize(text)
+}
+
+test "nothing is held past the end of a line or a sentence" (seed: u64) {
+  var normalizer = Normalizer(sample_tables())
+  ending = each("\n", "。")
+  for text in any_jumbles(seed) { expect normalizer.push(text + ending).text.ends_with(ending) }
+}
+
+test "numerals with no currency or date are left alone" (seed: u64) {
+  text = jumbles(seed, "{numerals} {marks}").join("")
+  expect normalize(text) == Output { text }
+}
+
+test "no rewrite touches an exempt word" (seed: u64) {
+  exempt_words = sample_tables().exempt_words
+  text = jumbles(seed, "{numerals} {contexts} {exempt_words.join(" ")}").join("")
+  changes = normalize(text).records.filter(record => record.outcome is not :flagged(_))
+  for word in exempt_words {
+    var from = 0
+    while text.bytes[from..].find_bytes(word) is some(found) {
+      start = from + found
+      expect changes.all(change => {
+        change.offsets.input >= start + word.size
+          or change.offsets.input + change.original.size <= start
+      })
+
+      from = start + 1
+    }
+  }
+}
+
+// A plain form could run into its neighbors, as 2023年 would after a 3.
+test "a rewritten figure is never read back as something else" (seed: u64) {
+  dictionary = Dictionary(sample_tables())
+  for text in any_jumbles(seed) {
+    output = normalize(text)
+    figures = scanner.scan(
+      Cursor { text: output.text, at: 0, is_complete: true },
+      false,
+      dictionary,
+    ).figures
+    for record in output.records {
+      if record.outcome is :flagged(_) { continue }  // It wasn't rewritten.
+      start = record.offsets.output
+      end = start + record.replacement.size
+      for figure in figures {
+        if figure.start < end and start < figure.end and figure.outcome is not :flagged(_) {
+          expect "{text}: {figure.outcome}" == "{text}: {record.outcome}"
+        }
+      }
+    }
+  }
+}
