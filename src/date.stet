@@ -90,12 +90,13 @@ fn after_date_sharing_era(first_end: Cursor) -> Cursor? fails NeedMore {
   fields_from_year(year).end()
 }
 
-// An era's name turns into digits, which mustn't seem to be the rest of a number before them.
+// An era's name turns into digits, which mustn't seem to be the rest of a number before them. The
+// full-width point of a numbered list, as in １．令和5年, is no such risk.
 fn would_join_number(start: Cursor) -> Bool {
   before = start.previous_char()
   characters.ends_number(before)
     or is_kanji_digit(before)
-    or (before == '.' and is_numeral(start.previous().previous_char()))
+    or (start.text[..start.at].ends_with(".") and is_numeral(start.previous().previous_char()))
 }
 
 fn western_date_at(start: Cursor) -> Figure? fails NeedMore {

@@ -20,6 +20,7 @@ test converted {
   "同年二月二十九日"       => "同年2月29日"
   "USD ２０２３年４月１日" => "USD 2023年4月1日"
   "¥R5.4.1"                => "¥2023年4月1日"
+  "４．平成元年"           => "４．1989年"
   "１２月期"               => "12月期"
 }
 
