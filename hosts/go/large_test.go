@@ -1,0 +1,84 @@
+package figures
+
+import (
+	"fmt"
+	"math/big"
+	"math/rand"
+	"strings"
+	"testing"
+)
+
+// Go's big numbers check the library's arithmetic.
+func TestAmountsAgreeWithBigNumbers(t *testing.T) {
+	units := []string{"", "万", "億", "兆", "京", "垓", "𥝱", "穣", "溝", "澗", "正", "載", "極"}
+	random := rand.New(rand.NewSource(1))
+	n := newNormalizer(t)
+	for round := 0; round < 5000; round++ {
+		text, sum := "△", new(big.Int)
+		for i := random.Intn(len(units)); i >= 0; i-- {
+			group := int64(0)
+			if text == "△" || random.Intn(2) == 0 {
+				group = 1 + random.Int63n(9999)
+				text += fmt.Sprint(group, units[i])
+			}
+			sum.Mul(sum, big.NewInt(10000)).Sub(sum, big.NewInt(group))
+		}
+
+		got := normalize(t, n, text+"円", 1+random.Intn(20))
+		if got.Text != sum.String()+"円" || got.Records[0].Amount.Value != sum.String() {
+			t.Fatalf("%s円 became %s", text, got.Text)
+		}
+	}
+}
+
+// These would take hours if each small chunk had the held text scanned or copied again.
+func TestLongFiguresInSmallChunks(t *testing.T) {
+	const size = 1_000_000
+	nines, spaces := strings.Repeat("9", size), strings.Repeat(" ", size)
+	list := strings.Repeat("1、", size/2) + "1円"
+	triangles := strings.Repeat("△", size/2)
+
+	n := newNormalizer(t)
+	for name, texts := range map[string][2]string{
+		"digits":      {"計" + nines + "億1円", "計" + nines + "00000001円"},
+		"commas":      {"1" + strings.Repeat(",000", size/4) + "円", "1" + strings.Repeat("000", size/4) + "円"},
+		"spaces":      {"△" + spaces + nines + spaces + "円" + spaces, "-" + nines + "円" + spaces},
+		"no currency": {nines + spaces, nines + spaces},
+		"year":        {"令和" + nines + "年" + nines + "月", "令和" + nines + "年" + nines + "月"},
+		"list":        {list, list},
+		"signs":       {triangles, triangles},
+	} {
+		if got := normalize(t, n, texts[0], 4); got.Text != texts[1] {
+			t.Errorf("%s: the text is wrong, and has %d bytes", name, len(got.Text))
+		}
+	}
+}
+
+const (
+	line      = "令和５年４月１日、千代田区の三菱商事は当期の売上高を１２億３，４５６万円と発表しました。\n"
+	plainLine = "2023年4月1日、千代田区の三菱商事は当期の売上高を1234560000円と発表しました。\n"
+)
+
+func TestLongStream(t *testing.T) {
+	const lines = 200_000
+	got := normalize(t, newNormalizer(t), strings.Repeat(line, lines), 64<<10)
+	if got.Text != strings.Repeat(plainLine, lines) || len(got.Records) != 2*lines {
+		t.Fatalf("got %d bytes and %d records", len(got.Text), len(got.Records))
+	}
+
+	last := got.Records[2*lines-2]
+	if last.InputOffset != int64(len(line)*(lines-1)) || last.OutputOffset != int64(len(plainLine)*(lines-1)) {
+		t.Fatalf("got %+v", last)
+	}
+}
+
+func BenchmarkPush(b *testing.B) {
+	n := newNormalizer(b)
+	chunk := []byte(strings.Repeat(line, 500))
+	b.SetBytes(int64(len(chunk)))
+	for i := 0; i < b.N; i++ {
+		if _, err := n.Push(chunk); err != nil {
+			b.Fatal(err)
+		}
+	}
+}
