@@ -57,3 +57,21 @@ test "hundredths that don't fit are flagged with their amount" {
   expect flagged("１円数十銭") == ("１円数十銭", :vague_number)
   expect flagged("１円23銭4厘") == ("１円23銭", :unclear_edge)
 }
+
+test "the last part of a longer figure isn't converted alone" {
+  (text, flag) = each(
+    ("3〜約5万円", Flag.range),
+    ("マイナス3〜マイナス5万円", :range),
+    ("△ 3 〜 △ 5万円", :range),
+    ("1,\n234万円", :unclear_edge),
+    ("1億\r\n2,000万円", :unclear_edge),
+    ("1無量大数5000万円", :vague_number),
+  )
+
+  expect flagged(text) == (text, flag)
+}
+
+test "any other line break ends a numeral" {
+  expect converted("12\n34万円、1,\n2万円、¥1万\n次は¥2万")
+    == "12\n340000円、1,\n20000円、¥10000\n次は¥20000"
+}

@@ -55,6 +55,11 @@ pub table symbol_of(char: Char) -> Symbol? {
   else                                 => none
 }
 
+// The units above 極 have different values in different books.
+pub const disputed_units: List<Text> = [
+  "恒河沙", "阿僧祇", "那由他", "那由多", "不可思議", "無量大数",
+]
+
 pub fn is_numeral(char: Char) -> Bool { symbol_of(char) is not none }
 
 pub fn is_kanji_digit(char: Char) -> Bool { symbol_of(char) is some(:kanji(_)) }

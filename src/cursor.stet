@@ -58,6 +58,12 @@ pub fn Cursor.after_any(self, words: [Text]) -> Cursor? fails NeedMore {
   none
 }
 
+// Returns the start of the next line, if a line ends here and the text doesn't.
+pub fn Cursor.after_line_break(self) -> Cursor? fails NeedMore {
+  feed = @after("\r") else self
+  if feed.char() == '\n' and feed.at < @text.size { feed.next() } else { none }
+}
+
 // Steps over any spaces here.
 pub fn Cursor.skip_spaces(self) -> Cursor fails NeedMore {
   var cursor = self

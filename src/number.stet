@@ -1,13 +1,19 @@
 // Works out the value of a numeral such as １億２，３４５万 or 二〇二三.
 
-import ./characters { fold, is_kanji_digit, is_numeral, is_unit, is_vague_mark, symbol_of }
+import ./characters {
+  disputed_units, fold, is_kanji_digit, is_numeral, is_unit, is_vague_mark, symbol_of,
+}
 import ./decimal { Digit, Term }
 import ./flag { Flag }
 
 // Returns the exact value of an amount's numeral, in plain form.
 pub fn amount_value(numeral: Str) -> Text fails Flag {
   chars = spell_out(numeral)
-  if is_vague(chars) { fail Flag.vague_number }
+  if is_vague(chars) or disputed_units.any(unit => numeral.contains(unit)) {
+    fail Flag.vague_number
+  }
+
+  if chars.has('\n') { fail Flag.unclear_edge }
   terms = read_terms(close_spaces(chars))
 
   // Digits that begin with a zero are a code, or the tail of some other number.

@@ -4,7 +4,9 @@
 // the whole of it is flagged, where a stricter rule would convert its last part alone.
 
 import unicode
-import ./characters { is_dash, is_everyday_unit, is_numeral, is_unit, is_vague_mark, symbol_of }
+import ./characters {
+  disputed_units, is_dash, is_everyday_unit, is_numeral, is_unit, is_vague_mark, symbol_of,
+}
 import ./cursor { Cursor, NeedMore }
 
 // Returns where the numeral that begins at `start` ends, or none if there's no numeral there.
@@ -63,8 +65,24 @@ fn is_leading_point(cursor: Cursor) -> Bool fails NeedMore {
 // Steps over the numeral's next character, and any gap before it. Returns none at its end.
 fn after_piece(cursor: Cursor) -> Cursor? fails NeedMore {
   if is_numeral(cursor.char()) or begins_numeral(cursor) { return cursor.next() }
-  rest = after_separator(cursor) else after_signed_link(cursor) else after_inner_space(cursor)
+  if cursor.after_any(disputed_units) is some(end) { return end }
+
+  rest = after_wrapped_line(cursor)
+    else after_separator(cursor)
+    else after_range_link(cursor)
+    else after_inner_space(cursor)
   if rest is some(next) and begins_numeral(next) { next.next() } else { none }
+}
+
+// A line may have been wrapped inside a numeral, if it ends as 1, or 1億 does.
+fn after_wrapped_line(cursor: Cursor) -> Cursor? fails NeedMore {
+  if cursor.previous_char() is '万' | '億' | '兆' and cursor.char() != ',' {
+    return cursor.after_line_break()
+  }
+
+  if cursor.char() != ',' { return none }
+  next_line = try cursor.next().after_line_break()
+  if ends_short_group(cursor) and begins_full_group(next_line) { next_line } else { none }
 }
 
 // A separator that's doubled, or a comma with a space after it, may be a typing slip.
@@ -78,10 +96,12 @@ fn after_separator(cursor: Cursor) -> Cursor? fails NeedMore {
   }
 }
 
-// The end of a range may have a sign of its own, as in △3〜△5万円.
-fn after_signed_link(cursor: Cursor) -> Cursor? fails NeedMore {
+const qualifiers: List<Text> = ["△", "▲", "▽", "▼", "+", "-", "−", "マイナス", "約"]
+
+// The end of a range may have a sign or an "about" of its own, as in △3〜△5万円.
+fn after_range_link(cursor: Cursor) -> Cursor? fails NeedMore {
   end = try after_link(cursor)
-  if end.char() is '△' | '▲' | '+' | '-' | '−' { end.next() } else { end }
+  if end.after_any(qualifiers) is some(rest) { skip_space(rest) } else { end }
 }
 
 // A space is inside a numeral if it's beside a unit, or if it may stand for a comma.
@@ -93,23 +113,31 @@ fn after_inner_space(cursor: Cursor) -> Cursor? fails NeedMore {
   if is_inside or splits_group(cursor, cursor) { cursor.next() } else { none }
 }
 
-// Returns true if `end` follows one to three digits, and `space` is a space before exactly three.
+// Returns true if `space` is a space where a comma would fit, given the digits that end at `end`.
 fn splits_group(end: Cursor, space: Cursor) -> Bool fails NeedMore {
-  var behind = end, digits_before = 0
-  while digits_before < 4 and behind.previous_char().is_digit() {
+  ends_short_group(end) and space.char() == ' ' and begins_full_group(space.next())
+}
+
+// Returns true if `end` follows one to three digits.
+fn ends_short_group(end: Cursor) -> Bool {
+  var behind = end, digits = 0
+  while digits < 4 and behind.previous_char().is_digit() {
     behind = behind.previous()
-    digits_before += 1
+    digits += 1
   }
 
-  if not 1 <= digits_before <= 3 or space.char() != ' ' { return false }
+  1 <= digits <= 3
+}
 
-  var ahead = space.next(), digits_after = 0
-  while digits_after < 4 and ahead.char().is_digit() {
+// Returns true if exactly three digits begin at `start`.
+fn begins_full_group(start: Cursor) -> Bool fails NeedMore {
+  var ahead = start, digits = 0
+  while digits < 4 and ahead.char().is_digit() {
     ahead = ahead.next()
-    digits_after += 1
+    digits += 1
   }
 
-  digits_after == 3
+  digits == 3
 }
 
 fn skip_space(cursor: Cursor) -> Cursor fails NeedMore {

@@ -12,15 +12,15 @@ import /src/tables { Dictionary }
 const numerals =
   "1 2 5 0 12 100 ２０２３ ３ 1,234 1.5 一 二 五 〇 十 百 千 万 万 億 京 正 参 廿 𥝱 数 ○"
 
-const marks = "_ _ , . ． ・ 、 / 〜 - － ー △ ▲ ▼ マイナス 約 から と は A % 葉 度 代 間 同 金 ショップ 均 関東 市"
+const marks = "_ _ ; , . ． ・ 、 / 〜 - － ー △ ▲ ▼ マイナス 約 から と は A % 葉 度 代 間 同 金 ショップ 均 関東 市"
 
 const contexts =
   "円 円 円 ドル 元 銭 ¥ ¥ $ USD 年 年 月 月 日 令和 平成 R ㋿ 令和5年 4月1日 R5.4.1 3万円"
 
-// An underscore stands for a space.
+// An underscore stands for a space, and a semicolon for a line break.
 fn jumbles(seed: u64, pieces: Str) -> List<Text> {
   var rng = random.new(seed), texts = List<Text>()
-  choices = pieces.words().map(piece => piece.replace("_", " "))
+  choices = pieces.words().map(piece => piece.replace("_", " ").replace(";", "\n"))
   for _ in 0..40 {
     var text = ""
     for _ in 0..rng.below(12) + 1 { text.add(choices[rng.below(choices.size)]) }
@@ -54,7 +54,12 @@ test "a stream that's cut anywhere gives what the whole text gives" (seed: u64) 
 test "nothing is held past the end of a line or a sentence" (seed: u64) {
   var normalizer = Normalizer(sample_tables())
   ending = each("\n", "。")
-  for text in any_jumbles(seed) { expect normalizer.push(text + ending).text.ends_with(ending) }
+  for text in any_jumbles(seed) {
+    // A numeral may be wrapped onto the next line, which then settles it.
+    may_wrap = ending == "\n" and text.char_list().last() is some(',' | '万' | '億')
+    chunk = if may_wrap { "{text}\n\n" } else { text + ending }
+    expect normalizer.push(chunk).text.ends_with(ending)
+  }
 }
 
 test "numerals with no currency or date are left alone" (seed: u64) {
