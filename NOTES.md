@@ -1,5 +1,13 @@
 # Notes
 
+## Open questions
+SPEC.md doesn't settle these, so each says what the library does for now.
+- **What is the plain form?** Half-width digits with no commas, `-` for a negative, and dates as 2023年4月1日. The currency's word stays on its side of the number, so ¥1200 and 1200円 both occur, and the record gives the code.
+- **Should a table's scale apply to its cells?** It doesn't. Under (単位：百万円), a bare △1,234 has no currency, and is left alone with no flag.
+- **Is 2023/4/1 a date?** With no era and no 年 or 月 it's left alone, since it may be a code, an address or part of a URL.
+- **Is 平成35年 an error?** Old contracts use such years. It's flagged if the table gives 平成 a last day, and otherwise converted.
+- **Do △ and ▲ always mean negative?** They do here, even though some newspapers use △ for a rise. ▽ and ▼ are flagged, and parentheses aren't a sign.
+
 ## Rules that must always hold
 1. **A converted amount is the amount that was written,** to the last digit and with its sign, however large it is.
 2. **A converted date is the date that was written,** and is one that existed in its era.
@@ -7,3 +15,29 @@
 4. **A figure that's malformed or ambiguous stays as it was,** and is flagged. No part of it is rewritten.
 5. **Names are safe.** Numerals with no currency or date beside them are left alone, and an exempt word is never rewritten.
 6. **It doesn't matter where the stream is cut.** Any chunks give the same text and the same records, and a figure is held only until its ending is clear.
+
+## Other rules
+**Amounts**
+- Units go up to 極 (10^48), and any number of digits may come before one. Those above it, such as 無量大数, are flagged as vague.
+- Decimal places that no unit uses up are kept, so 1.50ドル keeps its zero. △0百万円 becomes -0円, as it stands for a small loss.
+- A point is always a decimal point, and a comma always separates thousands. ・ is a point only between kanji digits.
+- Two kanji digits in counting order, as in 二三万円, may be a guess, and are flagged. In a date they're just digits.
+- Numbers joined by a dash, 〜, /, 、, から, と or the like are one figure, and are flagged if they share a currency. 1万円〜2万円 is two amounts.
+- 千円, 百万円 and 十億円 with no digit are amounts only if they have a sign, a prefix, or hiragana beside them.
+- A hyphen straight after a number or an amount, or with a space after it, is punctuation. After a Latin letter or a date, it's flagged.
+- Spaces inside a figure are dropped. Within a numeral they must stand wherever digits meet a unit, as in 1 億 2,000 万円, or it's flagged.
+- A line break ends a numeral, except after 万, 億, 兆 or a thousands comma, where one that goes on is flagged.
+- A word for hundredths counts only after an amount whose suffix is in the same currency.
+
+**Dates**
+- With no era, a date is a year of four digits, a year and a month, a month and a day, or a month in Arabic digits. So 三年, 五月 and 5日 are left alone.
+- 令和5年度 becomes 2023年度, and its record has just the year.
+- An era's short form needs three parts with points or slashes, as in R5.4.1.
+- An era's year of 1000 or more is flagged, as 令和2023年 is a slip.
+- A date ends before a range of months or days, so 令和5年4〜6月 becomes 2023年4〜6月.
+
+**Tables**
+- The longest word wins, and full and half width match each other, apart from katakana. A currency is written as its table first spells it.
+- A currency or an era in Latin letters isn't found inside a longer Latin word.
+- A figure that lies within an exempt word gets no record, and one that only overlaps it is flagged.
+- Tables are refused if a word is empty, has a space at either end or a control character, or has two meanings, or if a currency's word begins with a numeral.

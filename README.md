@@ -1,2 +1,100 @@
 # Japanese Figure Normalizer
-A library for Go programs. It finds amounts and dates in streaming Japanese business text, and rewrites them in one plain form.
+A library for Go programs. It finds amounts and dates in streaming Japanese business text, and rewrites them in one plain form. You push chunks of UTF-8, and get back the normalized text and a record of each change, with its original wording.
+
+| Written | Becomes |
+|-|-|
+| １２億３，４５６万７千円 | 1234567000円 |
+| △１，２３４百万円 | -1234000000円 |
+| US$1.5億 | US$150000000 |
+| 百二十三円四十五銭 | 123.45円 |
+| 平成元年二月二十八日, R6.4.30 | 1989年2月28日, 2024年4月30日 |
+| 三菱, 五十嵐, 三千五百人 | The same, as they have no currency or date |
+| 1,23円, ３〜５億円, 数千万円, 令和5年2月29日 | The same, and each is flagged |
+
+## Build it and try it
+You need Stet, Go 1.21 or later, and a C compiler.
+
+```sh
+stet release --lib c figures.stet -o hosts/go/lib
+cd hosts/go/cmd/normalize
+go run . testdata/tables.json < testdata/report.txt
+```
+
+That prints a sample report in plain form, and its records as JSON on standard error. test/hosts.sh runs the Go tests.
+
+## Call it from Go
+The Go module is hosts/go. Add it to your go.mod with `require figures v0.0.0` and `replace figures => PATH/hosts/go`.
+
+```go
+package main
+
+import (
+	"figures"
+	"fmt"
+	"log"
+)
+
+func main() {
+	normalizer, err := figures.New(figures.Tables{
+		Eras:        []figures.Era{{Name: "令和", FirstDay: "2019-05-01"}},
+		Currencies:  []figures.Currency{{Word: "円", Code: "JPY", Position: figures.Suffix}},
+		ExemptWords: []string{"百円ショップ"},
+	})
+	if err != nil {
+		log.Fatal(err)
+	}
+	defer normalizer.Close()
+
+	show := func(output figures.Output, err error) {
+		if err != nil {
+			log.Fatal(err)
+		}
+		fmt.Println(output.Text)
+		for _, record := range output.Records {
+			fmt.Println("  was", record.Original, record.Flag)
+		}
+	}
+
+	show(normalizer.Push([]byte("百円ショップは△１億")))    // 百円ショップは
+	show(normalizer.Push([]byte("５千万円、令和五年四月"))) // -150000000円、
+	show(normalizer.Finish())                    // 2023年4月
+}
+```
+
+- A chunk may end anywhere, even inside a character. Call `Finish` at the end of each file, and the next `Push` begins a new one.
+- A chunk that isn't UTF-8 is refused whole, with the offset of its first bad byte. Convert Shift JIS first.
+- A record has its byte offsets in the input and in the output, and either an exact amount with its currency's code, a date, or a flag. A figure that was already plain gets no record.
+- Nothing is built in: only the eras and currencies in your tables count. [tables.json](hosts/go/cmd/normalize/testdata/tables.json) is a set to start from.
+
+| Flag | Examples |
+|-|-|
+| `malformed_number` | 1,23円, 3万2億円, 007円 |
+| `range` | 3〜5万円, 二、三万円, 令和3年〜5年 |
+| `vague_number` | 数百万円, 二三万円, 〇〇円 |
+| `unclear_edge` | 1 234円, 北陸十万円, $5M |
+| `unclear_sign` | ▼5万円, △▲5万円 |
+| `unit_heading` | (単位：百万円) |
+| `two_currencies` | $5円 |
+| `no_such_date` | 2023年2月29日 |
+| `outside_era` | 令和元年4月, 昭和65年 |
+| `missing_era` | 23年4月, 同25年 |
+| `span_of_years` | 昭和50年代, 平成30年間 |
+| `lunar_calendar` | 明治5年12月2日 |
+| `overlaps_exempt_word` | 均一百円, if 均一 is exempt |
+
+[NOTES.md](NOTES.md) has the finer rules. There's no limit on a figure's size. On text that's dense with figures, it handles 10 to 17 MB a second on one core, and holds only the current chunk and any unfinished figure.
+
+## What's proved
+These hold for every input, in each call that returns:
+- **Nothing is lost, and nothing changes without a record.** Each byte that's pushed is either still held, or accounted for in that call's output, and `Finish` accounts for the rest. The output differs from the input only where a record says so, and each record's offsets and wording are right.
+- **A flagged figure is unchanged,** and a chunk that's refused changes nothing.
+- **A numeral's parts add up exactly,** at any size: given the 3億 and the 5000万 of a numeral, the plain digits are their sum. Splitting the text into those parts, and adding its sign and any 銭, are only tested.
+- **An era's year becomes the right Western year,** and only if that date existed in that era. Given an era and the numbers, every such date from 1873 on is accepted. Reading those from the text, and writing the result, are only tested.
+
+## What's only tested
+- Which text is a figure, which figures are flagged, and that names and exempt words are left alone.
+- That the result doesn't depend on where chunks are cut, and that a figure isn't held longer than it needs to be.
+- That a plain form doesn't run into its neighbors and come to mean something else.
+- The Go package, figures of a million digits, and that no call panics or hangs. If one did panic, Go would get an error and that Normalizer would be closed.
+
+The tests' text was written for them or generated. No real subsidiary's report has been tried.
