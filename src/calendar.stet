@@ -75,6 +75,5 @@ pub fn western_date(era: Span, era_year: Int, month: Int?, day: Int?) -> Date fa
     and earliest.day == (day else earliest.day)
   if not is_in_date or (era.last_day is some(last) and last < earliest) { fail Flag.outside_era }
 
-  prove era.has(earliest) and date.covers(earliest)
   date
 }

@@ -64,6 +64,7 @@ fn scaled_digits(terms: [Term], places: Int) -> List<Digit> {
 
   var digits = copy terms[0].digits
   for at in 1..terms.size {
+    // The digits so far, moved up to the place of the last one, are the sum so far.
     invariant digits_value(digits) * ten_to(terms[at - 1].exponent + places)
       == scaled_sum(terms[..at], places)
 
@@ -100,8 +101,6 @@ fn with_point(digits: [Digit], places: Int) -> Text {
   first = digits.find_where(digit => digit != '0') else digits.size
   var padded = List<Digit>.filled(max(0, places + 1 - (digits.size - first)), '0')
   proof value_of_zeros(padded)
-  proof value_of_zeros(digits[..first])
-  proof value_of_joined(digits[..first], digits[first..])
   proof value_of_joined(padded, digits[first..])
   padded.extend(digits[first..])
 

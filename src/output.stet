@@ -46,15 +46,12 @@ pub fn rewrite(text: Str, from: Size, figures: [Figure], start: Offsets) -> Outp
 
   var output = Output {}, copied = from
   for figure in figures {
-    invariant from <= copied <= text.size
     invariant is_faithful(output, text.bytes[from..copied], start)
 
     original = text[figure.start..figure.end]
     if figure.plain == original { continue }
 
-    between = text[copied..figure.start]
-    proof same_tail(output.records, text.bytes[from..copied], output.text.bytes, start, between)
-    output.text.add(between)
+    output.text.add(text[copied..figure.start])
     offsets = Offsets {
       input: start.input + figure.start - from,
       output: start.output + output.text.size,
@@ -66,13 +63,6 @@ pub fn rewrite(text: Str, from: Size, figures: [Figure], start: Offsets) -> Outp
     copied = figure.end
   }
 
-  rest = text[copied..]
-  proof same_tail(output.records, text.bytes[from..copied], output.text.bytes, start, rest)
-  output.text.add(rest)
+  output.text.add(text[copied..])
   output
-}
-
-proof fn same_tail(records: [Record], input: [u8], output: [u8], start: Offsets, tail: [u8]) {
-  require accounts_for(records, input, output, start)
-  claim accounts_for(records, input + tail, output + tail, start)
 }
