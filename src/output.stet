@@ -41,7 +41,8 @@ pub spec fn is_faithful(output: Output, input: [u8], start: Offsets) -> Bool {
 // Rewrites `figures`, which are in order, in the part of `text` from the byte `from` on. That part
 // begins at `start` in the stream.
 pub fn rewrite(text: Str, from: Size, figures: [Figure], start: Offsets) -> Output {
-  require from <= text.size
+  require text.is_boundary(from)
+  require figures.all(figure => text.slice(figure.start, figure.end) is not none)
   claim is_faithful(result, text.bytes[from..], start)
 
   var output = Output {}, copied = from
