@@ -55,7 +55,7 @@ func main() {
 		}
 	}
 
-	show(normalizer.Push([]byte("百円ショップは△１億")))    // 百円ショップは
+	show(normalizer.Push([]byte("百円ショップは△１億")))  // 百円ショップは
 	show(normalizer.Push([]byte("５千万円、令和五年四月"))) // -150000000円、
 	show(normalizer.Finish())                    // 2023年4月
 }
@@ -89,7 +89,7 @@ These hold for every input, in each call that returns:
 - **Nothing is lost, and nothing changes without a record.** Each byte that's pushed is either still held, or accounted for in that call's output, and `Finish` accounts for the rest. The output differs from the input only where a record says so, and each record's offsets and wording are right.
 - **A flagged figure is unchanged,** and a chunk that's refused changes nothing.
 - **A numeral's parts add up exactly,** at any size: given the 3億 and the 5000万 of a numeral, the plain digits are their sum. Splitting the text into those parts, and adding its sign and any 銭, are only tested.
-- **An era's year becomes the right Western year,** and only if that date existed in that era. Given an era and the numbers, every such date from 1873 on is accepted. Reading those from the text, and writing the result, are only tested.
+- **An era's year becomes the right Western year,** and only if that date existed in that era. The calendar check accepts every such date from 1873 on. Reading the era and the numbers from the text, and writing the result, are only tested.
 
 ## What's only tested
 - Which text is a figure, which figures are flagged, and that names and exempt words are left alone.
