@@ -1,23 +1,19 @@
 # Notes
 
-## Open questions
-SPEC.md doesn't settle these, so each says what the library does for now.
-- **What is the plain form?** Half-width digits with no commas, `-` for a negative, and dates as 2023年4月1日. The currency's word stays on its side of the number, so ¥1200 and 1200円 both occur, and the record gives the code.
-- **Should a table's scale apply to its cells?** It doesn't. Under (単位：百万円), a bare △1,234 has no currency, and is left alone with no flag.
-- **Is 2023/4/1 a date?** With no era and no 年 or 月 it's left alone, since it may be a code, an address or part of a URL.
-- **Is 平成35年 an error?** Old contracts use such years. It's flagged if the table gives 平成 a last day, and otherwise converted.
-- **Do △ and ▲ always mean negative?** They do here, even though some newspapers use △ for a rise. ▽ and ▼ are flagged, and parentheses aren't a sign.
-
 ## Rules that must always hold
-1. **A converted amount is the amount that was written,** to the last digit and with its sign, however large it is.
+1. **A recorded amount is one that the writer wrote,** to the last digit and with its own currency, scale and sign, however large it is.
 2. **A converted date is the date that was written,** and is one that existed in its era.
 3. **Nothing is lost, and nothing changes without a record.** Putting each record's original wording back gives the input, byte for byte.
-4. **A figure that's malformed or ambiguous stays as it was,** and is flagged. No part of it is rewritten.
+4. **A figure that's malformed, or can be read in two ways, stays as it was,** and is flagged. No part of it is rewritten.
 5. **Names are safe.** Numerals with no currency or date beside them are left alone, and an exempt word is never rewritten.
 6. **It doesn't matter where the stream is cut.** Any chunks give the same text and the same records, and a figure is held only until its ending is clear.
 
 ## Other rules
+**The plain form** has half-width digits with no commas, `-` for a negative, and dates as 2023年4月1日. The currency's word stays on its side of the number, so ¥1200 and 1200円 both occur, and the record gives the code.
+
 **Amounts**
+- A table's scale doesn't apply to its cells. Under (単位：百万円), a bare △1,234 has no currency, and is left alone with no flag.
+- △ and ▲ mean negative, even though some newspapers use △ for a rise. ▽ and ▼ are flagged, and parentheses aren't a sign.
 - Units go up to 極 (10^48), and any number of digits may come before one. Those above it, such as 無量大数, are flagged as vague.
 - Decimal places that no unit uses up are kept, so 1.50ドル keeps its zero. △0百万円 becomes -0円, as it stands for a small loss.
 - A point is always a decimal point, and a comma always separates thousands. ・ is a point only between kanji digits.
@@ -31,6 +27,8 @@ SPEC.md doesn't settle these, so each says what the library does for now.
 
 **Dates**
 - With no era, a date is a year of four digits, a year and a month, a month and a day, or a month in Arabic digits. So 三年, 五月 and 5日 are left alone.
+- 2023/4/1 has no era and no 年 or 月, and is left alone, since it may be a code, an address or part of a URL.
+- 平成35年, which old contracts use, is flagged if the table gives 平成 a last day, and otherwise converted.
 - 令和5年度 becomes 2023年度, and its record has just the year.
 - An era's short form needs three parts with points or slashes, as in R5.4.1.
 - An era's year of 1000 or more is flagged, as 令和2023年 is a slip.
