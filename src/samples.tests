@@ -25,7 +25,7 @@ pub fn sample_tables() -> Tables {
     exempt_words: "百円ショップ 100円ショップ 関東一円 昭和三十年会 一元化 万一 均一 四日市 株式会社むかしむかしの十円".words()
       .map(word => Text(word)),
     currencies: rows("JPY", :prefix, "¥ JPY")
-      + rows("JPY", :suffix, "円 圓 日本円")
+      + rows("JPY", :suffix, "円 圓 日本円 JPY")
       + rows("USD", :prefix, "$ US$ USD")
       + rows("USD", :suffix, "ドル 米ドル USD")
       + rows("EUR", :prefix, "€ EUR")
@@ -65,3 +65,11 @@ pub fn flagged(text: Str) -> (Text, Flag) {
 }
 
 pub fn is_left_alone(text: Str) -> Bool { normalize(text) == Output { text } }
+
+// Returns each amount that's recorded, written as "-1500 USD".
+pub fn amounts_in(text: Str) -> List<Text> {
+  normalize(text).records.filter_map(record => {
+    :amount(amount) = record.outcome else return none
+    "{amount.value} {amount.currency}"
+  })
+}
