@@ -1,0 +1,60 @@
+// Writes out figures whose meaning is known, in each of the ways that a report might, and expects
+// the records to say what the writer meant, or else to flag the figure.
+
+import /src/samples { amounts_in, flagged }
+
+type Code = usd | jpy | eur
+type Side = before | after
+type Gap = Int where 0 <= it <= 3
+type Thousands = Int where 1 <= it <= 99_999
+
+// An amount, and how its writer sets it out.
+data Money { thousands: Thousands, code: Code, is_negative: Bool, in_kanji_units: Bool, gap: Gap }
+
+fn spaces(count: Gap) -> Text { Text.from_chars([' ', '\u{3000}', ' '][..count]) }
+
+fn Money.word(self) -> Text { @code.name.upper_ascii() }
+
+// It's never in plain form, so that it always gets a record.
+fn Money.numeral(self) -> Text {
+  if @in_kanji_units { "{@thousands.with_commas()}千" } else { (@thousands * 1000).with_commas() }
+}
+
+fn Money.written(self, side: Side) -> Text {
+  sign = if @is_negative { "△" } else { "" }
+  match side {
+    :before => "{@word()}{spaces(@gap)}{sign}{@numeral()}"
+    :after => "{sign}{@numeral()}{spaces(@gap)}{@word()}"
+  }
+}
+
+fn Money.meaning(self) -> Text {
+  "{if @is_negative { "-" } else { "" }}{@thousands * 1000} {@word()}"
+}
+
+type Row = List<Money> where 1 <= it.size <= 6
+
+fn written_row(row: Row, side: Side) -> Text { row.map(money => money.written(side)).join("  ") }
+
+test "each amount in a row keeps its own currency and sign" (row: Row, side: Side) {
+  (before, after) =
+    each(("", ""), ("合計 ", " です"), ("令和5年4月1日 ", ""), ("R5.4.1 ", ""), ("", "\t12"))
+
+  expect amounts_in(before + written_row(row, side) + after) == row.map(money => money.meaning())
+}
+
+test "a date after a row doesn't take its last currency" (row: Row) {
+  date = each("2023年4月1日", "2023年度", "4月1日", "令和5年", "R5.4.1")
+  expect amounts_in("{written_row(row, :after)} {date}") == row.map(money => money.meaning())
+}
+
+test "a row with a number or a currency to spare is flagged whole" (row: Row, count: u16) {
+  text = each(
+    "{count} {written_row(row, :before)}",
+    "{written_row(row, :after)} {count}",
+    "USD {count} {written_row(row, :before)} EUR",
+    "¥{count} {written_row(row, :before)}円",
+  )
+
+  expect flagged(text) == (text, :unclear_edge)
+}
