@@ -1,5 +1,9 @@
 # Notes
 
+## Open questions
+Each says what the library does for now.
+- **Does a row go on past a word that has only one side,** such as 円 or $? It doesn't: such a word can only begin or end a row. So in 1万円 10 USD 1,500, the 1万円 is converted and the rest is flagged.
+
 ## Rules that must always hold
 1. **A recorded amount is one that the writer wrote,** to the last digit and with its own currency, scale and sign, however large it is.
 2. **A converted date is the date that was written,** and is one that existed in its era.
@@ -24,6 +28,11 @@
 - Spaces inside a figure are dropped. Within a numeral they must stand wherever digits meet a unit, as in 1 億 2,000 万円, or it's flagged.
 - A line break ends a numeral, except after 万, 億, 兆 or a thousands comma, where one that goes on is flagged.
 - A word for hundredths counts only after an amount whose suffix is in the same currency.
+
+**Rows**
+- A row is two or more numbers that are joined by words which the tables allow on either side, such as USD, with at most spaces and a sign between. Any currency may begin or end it. It's held until its end is clear.
+- If a row begins with a currency and ends with a number, each word belongs to the number after it. If it begins with a number and ends with a currency, each belongs to the number before it. Any other row is flagged whole, and so is one where a sign parts a word from its number, as in 1 △USD 2 USD.
+- A date, a numeral within an exempt word and the 50 of 1 USD 50セント aren't numbers of a row.
 
 **Dates**
 - With no era, a date is a year of four digits, a year and a month, a month and a day, or a month in Arabic digits. So 三年, 五月 and 5日 are left alone.

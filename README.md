@@ -6,6 +6,7 @@ A library for Go programs. It finds amounts and dates in streaming Japanese busi
 | １２億３，４５６万７千円 | 1234567000円 |
 | △１，２３４百万円 | -1234000000円 |
 | US$1.5億 | US$150000000 |
+| USD 1,000 JPY △145,000 | USD1000 -JPY145000 |
 | 百二十三円四十五銭 | 123.45円 |
 | 平成元年二月二十八日, R6.4.30 | 1989年2月28日, 2024年4月30日 |
 | 三菱, 五十嵐, 三千五百人 | The same, as they have no currency or date |
@@ -71,7 +72,7 @@ func main() {
 | `malformed_number` | 1,23円, 3万2億円, 007円 |
 | `range` | 3〜5万円, 二、三万円, 令和3年〜5年 |
 | `vague_number` | 数百万円, 二三万円, 〇〇円 |
-| `unclear_edge` | 1 234円, 北陸十万円, $5M |
+| `unclear_edge` | 1 234円, 北陸十万円, $5M, 10 USD 1,500 |
 | `unclear_sign` | ▼5万円, △▲5万円 |
 | `unit_heading` | (単位：百万円) |
 | `two_currencies` | $5円 |
@@ -82,7 +83,7 @@ func main() {
 | `lunar_calendar` | 明治5年12月2日 |
 | `overlaps_exempt_word` | 均一百円, if 均一 is exempt |
 
-[NOTES.md](NOTES.md) has the finer rules. There's no limit on a figure's size. On text that's dense with figures, it handles 10 to 17 MB a second on one core, and holds only the current chunk and any unfinished figure.
+[NOTES.md](NOTES.md) has the finer rules. There's no limit on a figure's size. On text that's dense with figures, it handles 10 to 17 MB a second on one core, and holds only the current chunk and any unfinished figure, or row of amounts such as USD 1 USD 2.
 
 ## What's proved
 These hold for every input, in each call that returns:

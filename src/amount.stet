@@ -1,8 +1,11 @@
 // Reads an amount, which is a numeral with a currency before or after it, and perhaps a sign.
 
+part row
+
 import ./cursor { Cursor, NeedMore }
-import ./date { begins_year_and_month }
+import ./date { begins_year_and_month, date_at }
 import ./doubts
+import ./exemptions
 import ./figure { Amount, Figure }
 import ./flag { Flag }
 import ./number
@@ -11,15 +14,17 @@ import ./sign { Sign, is_after_number, sign_at }
 import ./tables { Currency, Dictionary }
 import ./words { splits_latin_word }
 
-// The pieces of something that's shaped like an amount. It has a prefix, a suffix or both.
+// The pieces of something that's shaped like an amount. To be one, it needs a prefix or a suffix.
 type Parts {
   start: Cursor,
   sign: Sign?,
   prefix: Word?,
   numeral_start: Cursor,
   numeral_end: Cursor,
-  suffix: Word?,
-  hundredths: Hundredths?,
+  suffix: Word? = none,
+  hundredths: Hundredths? = none,
+  // The next amount's prefix marks where this one ends, as in USD1USD2.
+  is_before_prefix: Bool = false,
 }
 
 // The 45銭 of 123円45銭.
@@ -28,15 +33,35 @@ type Hundredths { numeral: Str, end: Cursor }
 type Word { start: Cursor, end: Cursor, currency: read Currency }
 
 // Returns the amount that begins at `start`, if there is one. `follows_amount` says that another
-// ends there.
-pub fn amount_at(start: Cursor, follows_amount: Bool, dictionary: Dictionary) -> Figure?
-    fails NeedMore {
-  parts = try find_parts(start, follows_amount, dictionary)
+// ends there. `clear_row_end` is where the last row that was found clear ends, which saves reading
+// it again for each of its amounts.
+pub fn amount_at(
+  start: Cursor,
+  follows_amount: Bool,
+  edit clear_row_end: Size,
+  dictionary: Dictionary,
+) -> Figure? fails NeedMore {
+  var parts = try find_numeral(start, follows_amount, dictionary)
+  is_in_row = next_in_row(parts.numeral_end, dictionary) is not none
+  if is_in_row and start.at >= clear_row_end {
+    row = read_row(parts, dictionary)
+    if not row.is_clear { return Figure.flagged(start.at, row.end.at, :unclear_edge) }
+    clear_row_end = row.end.at
+  }
+
+  if is_in_row and parts.prefix is not none {
+    parts.is_before_prefix = true
+  } else {
+    parts = parts.with_suffix(dictionary)
+  }
+
+  if not parts.has_currency() { return none }
   if parts.doubt() is some(flag) { return Figure.flagged(start.at, parts.end().at, flag) }
   parts.convert() catch Flag(flag) { Figure.flagged(start.at, parts.end().at, flag) }
 }
 
-fn find_parts(start: Cursor, follows_amount: Bool, dictionary: Dictionary) -> Parts?
+// Finds a numeral, with any sign and prefix before it.
+fn find_numeral(start: Cursor, follows_amount: Bool, dictionary: Dictionary) -> Parts?
     fails NeedMore {
   var sign = sign_at(start, follows_amount)
   var numeral_start = sign?.end else start
@@ -52,14 +77,17 @@ fn find_parts(start: Cursor, follows_amount: Bool, dictionary: Dictionary) -> Pa
     }
   }
 
-  numeral_end = try after_numeral(numeral_start)
-  suffix = suffix_at(numeral_end.skip_spaces(), dictionary)
+  Parts { start, sign, prefix, numeral_start, numeral_end: try after_numeral(numeral_start) }
+}
 
-  // A table's heading may put a currency before a date, as in USD 2023年4月.
-  if suffix is none and (prefix is none or begins_year_and_month(numeral_start)) { return none }
+fn Parts.with_suffix(self, dictionary: Dictionary) -> Parts fails NeedMore {
+  suffix = suffix_at(@numeral_end.skip_spaces(), dictionary) else return self
+  Parts { ..self, suffix, hundredths: hundredths_after(suffix, dictionary) }
+}
 
-  hundredths = if suffix is some(word) { hundredths_after(word, dictionary) } else { none }
-  Parts { start, sign, prefix, numeral_start, numeral_end, suffix, hundredths }
+// A table's heading may put a currency before a date, as in USD 2023年4月.
+fn Parts.has_currency(self) -> Bool fails NeedMore {
+  @suffix is not none or (@prefix is not none and not begins_year_and_month(@numeral_start))
 }
 
 fn prefix_at(start: Cursor, dictionary: Dictionary) -> Word? fails NeedMore {
@@ -98,7 +126,8 @@ fn Parts.doubt(self) -> Flag? fails NeedMore {
 
   has_unclear_end = match @suffix {
     some(suffix) => doubts.may_be_heading(@numeral(), suffix.start, suffix.end)
-    none => doubts.may_end_elsewhere(@numeral_end)
+    none => doubts.may_end_in_word(@numeral_end)
+      or (not @is_before_prefix and doubts.may_have_unknown_unit(@numeral_end))
   }
 
   if has_unclear_start or has_unclear_end { return :unclear_edge }

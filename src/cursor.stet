@@ -6,9 +6,13 @@
 
 import ./characters { fold }
 
-// What a reader was doing when it ran out of text. A numeral or a row of spaces may be any length,
-// so those say enough to carry on without reading them again.
-pub type NeedMore = character | rest_of_spaces(Size) | rest_of_numeral(Size)
+// What a reader was doing when it ran out of text. Spaces, a numeral or a row of amounts may be any
+// length, so those say enough to carry on without reading them again.
+pub type NeedMore =
+  | character
+  | rest_of_spaces(Size)
+  | rest_of_numeral(Size)
+  | rest_of_row(Size, NeedMore)  // It has what the row's next number needs too.
 
 // `at` counts bytes, and `is_complete` is true if no more text will follow.
 pub data Cursor { text: Str, at: Size, is_complete: Bool }

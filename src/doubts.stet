@@ -26,20 +26,21 @@ const english_units: List<Text> = [
 ]
 
 // Without a suffix, nothing marks where an amount ends. It may have a unit that we don't know, as
-// in $5M, or take its last character from the next word, as in ¥5千葉.
-pub fn may_end_elsewhere(numeral_end: Cursor) -> Bool fails NeedMore {
+// in $5M.
+pub fn may_have_unknown_unit(numeral_end: Cursor) -> Bool fails NeedMore {
   next = numeral_end.char()
   if is_latin(next) or next is '%' | '日' { return true }
 
   next_word = numeral_end.skip_spaces()
-  if next_word.char() is '年' | '月' or next_word.after_any(english_units) is not none {
-    return true
-  }
+  next_word.char() is '年' | '月' or next_word.after_any(english_units) is not none
+}
 
+// An amount with no suffix may take its last character from the next word, as in ¥5千葉.
+pub fn may_end_in_word(numeral_end: Cursor) -> Bool fails NeedMore {
   match numeral_end.previous_char() {
     '0'..='9' | '万' | '億' | '兆' => false
     '正' => true  // After an amount, this also means "exactly".
-    else => is_kanji(next)
+    else => is_kanji(numeral_end.char())
   }
 }
 

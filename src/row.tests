@@ -20,3 +20,28 @@ test "in a row that ends with a currency, each word belongs to the number before
 test "a date isn't one of a row's numbers" {
   expect converted("1,500 USD 2023年4月1日") == "1500USD 2023年4月1日"
 }
+
+test converted {
+  "¥1,000 USD 2,000"        => "¥1000 USD2000"
+  "USD1,000EUR2,000"        => "USD1000EUR2000"
+  "△USD 1,000 △EUR 2,000"   => "-USD1000 -EUR2000"
+  "1,000 USD-2,000 USD"     => "1000USD-2000USD"
+  "1万円 USD 2,000 USD 3万" => "10000円 USD2000 USD30000"
+  "1万円 2 $3万"            => "10000円 2 $30000"
+  "1,000 USD 50セント"      => "1000.50USD"
+  "1 USD 2 USD 50セント"    => "1USD 2.50USD"
+  "1,500 USD 四日市工場"    => "1500USD 四日市工場"
+  "2023年4月1日 USD 1,500"  => "2023年4月1日 USD1500"
+}
+
+test flagged {
+  "USD 1,000 USD 2,000円"   => ("USD 1,000 USD 2,000円", :unclear_edge)
+  "△10 USD △1,500"          => ("△10 USD △1,500", :unclear_edge)
+  "10 △USD 1,500"           => ("10 △USD 1,500", :unclear_edge)
+  "1 △USD 2 USD 3 USD"      => ("1 △USD 2 USD 3 USD", :unclear_edge)
+  "10 USD 1,500、2023年4月" => ("10 USD 1,500、2023", :unclear_edge)
+}
+
+test "a doubt about one amount of a clear row leaves the others converted" {
+  expect amounts_in("USD 1,23 USD 2,000 USD ▼3,000 USD 4,000") == ["2000 USD", "4000 USD"]
+}

@@ -14,6 +14,7 @@ pub data Scan {
   end: Size,
   ends_in_amount: Bool,
   need: NeedMore = :character,
+  clear_row_end: Size = 0,
 }
 
 // `follows_amount` says that an amount ends at `start`.
@@ -32,12 +33,12 @@ pub fn scan(start: Cursor, follows_amount: Bool, dictionary: Dictionary) -> Scan
   found
 }
 
-// Moves past a figure, a numeral that isn't in one, or a character. If it fails, nothing has
-// changed.
+// Moves past a figure, a numeral that isn't in one, or a character. If it fails, nothing more
+// is settled.
 fn Scan.step(edit self, cursor: Cursor, dictionary: Dictionary) fails NeedMore {
   (found, is_amount) = match date_at(cursor, dictionary) {
     some(date) => (some(date), false)
-    none => (amount_at(cursor, @ends_in_amount, dictionary), true)
+    none => (amount_at(cursor, @ends_in_amount, edit @clear_row_end, dictionary), true)
   }
 
   some(candidate) = found else {

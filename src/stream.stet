@@ -1,5 +1,6 @@
 // Holds the end of a stream of text until it's clear what the figures in it mean.
 
+import ./amount
 import ./cursor { Cursor, NeedMore }
 import ./numeral
 import ./output { Offsets, Output, is_faithful, rewrite }
@@ -60,7 +61,7 @@ pub fn Stream.push(edit self, chunk: [u8], dictionary: Dictionary) -> Output fai
   @buffer.add(text)
   @partial_char = copy bytes[whole_chars.size..]
 
-  if @still_needs() is some(need) {
+  if @still_needs(@need, dictionary) is some(need) {
     @need = need
     return Output {}
   }
@@ -93,15 +94,19 @@ fn Stream.cursor(self, at: Size, is_complete: Bool = false) -> Cursor {
   Cursor { text: @buffer, at, is_complete }
 }
 
-// Returns what's needed next if the new text only lengthens a numeral or a row of spaces. This
-// saves scanning a long figure again for each small chunk, which would take quadratic time.
-fn Stream.still_needs(self) -> NeedMore? {
-  _ = match @need {
+// Returns what's needed next if the new text only lengthens what `need` was waiting on. This saves
+// scanning a long figure again for each small chunk, which would take quadratic time.
+fn Stream.still_needs(self, need: NeedMore, dictionary: Dictionary) -> NeedMore? {
+  _ = match need {
     :character => return none
     :rest_of_spaces(at) => @cursor(at).skip_spaces()
     :rest_of_numeral(at) => numeral.rest_of_numeral(@cursor(at))
-  } catch need {
-    return need
+    :rest_of_row(at, inner) => {
+      if @still_needs(inner, dictionary) is some(next) { return NeedMore.rest_of_row(at, next) }
+      amount.rest_of_row(@cursor(at), dictionary)
+    }
+  } catch next {
+    return next
   }
 
   none

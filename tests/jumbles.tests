@@ -30,7 +30,12 @@ fn jumbles(seed: u64, pieces: Str) -> List<Text> {
   texts
 }
 
-fn any_jumbles(seed: u64) -> List<Text> { jumbles(seed, "{numerals} {marks} {contexts}") }
+// A rule that takes several pieces in the right order is seldom met among all of them.
+const rows = "1 1,234 ５万 _ _ _ USD USD _JPY_ _EUR_2 $ 円 セント △ - 4月 四日市"
+
+fn any_jumbles(seed: u64) -> List<Text> {
+  jumbles(seed, "{numerals} {marks} {contexts}") + jumbles(seed, rows)
+}
 
 fn Output.add(edit self, next: Output) {
   @text.add(next.text)

@@ -38,7 +38,7 @@ fn written_row(row: Row, side: Side) -> Text { row.map(money => money.written(si
 
 test "each amount in a row keeps its own currency and sign" (row: Row, side: Side) {
   (before, after) =
-    each(("", ""), ("合計 ", " です"), ("令和5年4月1日 ", ""), ("R5.4.1 ", ""), ("", "\t12"))
+    each(("", ""), ("合計 ", " です"), ("令和5年4月1日 ", ""), ("R5.4.1  ", ""), ("", "\t12"))
 
   expect amounts_in(before + written_row(row, side) + after) == row.map(money => money.meaning())
 }

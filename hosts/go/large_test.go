@@ -37,6 +37,7 @@ func TestLongFiguresInSmallChunks(t *testing.T) {
 	nines, spaces := strings.Repeat("9", size), strings.Repeat(" ", size)
 	list := strings.Repeat("1、", size/2) + "1円"
 	triangles := strings.Repeat("△", size/2)
+	unclearRow := strings.Repeat("1 USD ", size/6) + "1"
 
 	n := newNormalizer(t)
 	for name, texts := range map[string][2]string{
@@ -47,6 +48,10 @@ func TestLongFiguresInSmallChunks(t *testing.T) {
 		"year":        {"令和" + nines + "年" + nines + "月", "令和" + nines + "年" + nines + "月"},
 		"list":        {list, list},
 		"signs":       {triangles, triangles},
+		"prefix row":  {strings.Repeat("USD 1 ", size/6), strings.Repeat("USD1 ", size/6)},
+		"suffix row":  {strings.Repeat("1 USD ", size/6), strings.Repeat("1USD ", size/6)},
+		"unclear row": {unclearRow, unclearRow},
+		"wide row":    {"USD 1 USD" + spaces + nines + spaces + "USD 2", "USD1 USD" + nines + spaces + "USD2"},
 	} {
 		if got := normalize(t, n, texts[0], 4); got.Text != texts[1] {
 			t.Errorf("%s: the text is wrong, and has %d bytes", name, len(got.Text))

@@ -1,0 +1,65 @@
+// A word such as USD may stand on either side of its number. Between two numbers it could belong to
+// either, so only the ends of their row can tell: USD 1 USD 2, or 1 USD 2 USD.
+
+part of amount
+
+// A row that isn't `is_clear` can be read in two ways.
+type Row { end: Cursor, is_clear: Bool }
+
+// Returns the row that begins with `first`.
+fn read_row(first: Parts, dictionary: Dictionary) -> Row fails NeedMore {
+  (last, has_signed_word) = last_in_row(first, dictionary)
+  ending = last.with_suffix(dictionary)
+  is_clear = match first.prefix {
+    some(_) => ending.suffix is none
+    // A word can't belong to the number before it across a sign, as in 1 △USD 2 USD.
+    none => ending.suffix is not none and not has_signed_word
+  }
+
+  Row { end: ending.end(), is_clear }
+}
+
+// Returns a row's last number, and whether any word after `first` has a sign before it.
+fn last_in_row(first: Parts, dictionary: Dictionary) -> (Parts, Bool) fails NeedMore {
+  var last = first, has_signed_word = false
+  while next_in_row(last.numeral_end, dictionary) is some(next) {
+    if next.prefix is some(word) and word.start.at > next.start.at { has_signed_word = true }
+    last = next
+  }
+
+  (last, has_signed_word)
+}
+
+// Returns where a row's last number ends, given a place inside it that a NeedMore has named.
+pub fn rest_of_row(inside: Cursor, dictionary: Dictionary) -> Cursor fails NeedMore {
+  var cursor = inside
+  while next_in_row(cursor, dictionary) is some(next) { cursor = next.numeral_end }
+  cursor
+}
+
+// Returns the number that's joined to the one that ends at `numeral_end`, with the word between
+// them as its prefix.
+fn next_in_row(numeral_end: Cursor, dictionary: Dictionary) -> Parts? fails NeedMore {
+  find_next(numeral_end, dictionary) catch need { fail NeedMore.rest_of_row(numeral_end.at, need) }
+}
+
+fn find_next(numeral_end: Cursor, dictionary: Dictionary) -> Parts? fails NeedMore {
+  start = numeral_end.skip_spaces()
+  follows_amount = start.at == numeral_end.at
+  word_start = sign_at(start, follows_amount)?.end else start
+  prefix = try prefix_at(word_start, dictionary)
+  suffix = try suffix_at(word_start, dictionary)
+  if prefix.end.at != suffix.end.at or hundredths_after(suffix, dictionary) is not none {
+    return none
+  }
+
+  next = try find_numeral(start, follows_amount, dictionary)
+  if next.is_date_or_name(dictionary) { none } else { next }
+}
+
+// The numeral 1,500、2023 ends in a year, but it begins with a number.
+fn Parts.is_date_or_name(self, dictionary: Dictionary) -> Bool fails NeedMore {
+  numeral = Figure.flagged(@numeral_start.at, @numeral_end.at, :unclear_edge)
+  (number.is_unbroken(@numeral()) and date_at(@numeral_start, dictionary) is not none)
+    or exemptions.apply(numeral, @numeral_start, dictionary.exempt_words) is none
+}
