@@ -29,3 +29,10 @@ test converted {
   "△百万円"        => "-1000000円"
   "(一千円)"       => "(1000円)"
 }
+
+test "a footnote's number isn't money" {
+  expect flagged("（注）２　百万円未満を切り捨てて表示しております。")
+    == ("２　百万円", :unclear_edge)
+  expect converted("5 百万円の増加") == "5000000円の増加"
+  expect converted("2百万円未満") == "2000000円未満"
+}
