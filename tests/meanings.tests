@@ -58,3 +58,32 @@ test "a row with a number or a currency to spare is flagged whole" (row: Row, co
 
   expect flagged(text) == (text, :unclear_edge)
 }
+
+type NoteNumber = Int where 0 <= it <= 99
+
+fn widened(text: Str, is_wide: Bool) -> Text {
+  if not is_wide { return text }
+  Text.from_chars(
+    text.char_list().map(char => Char.of(u32(Int(char) + 0xfee0)) else panic("ASCII"))
+  )
+}
+
+test "a numbered note on a table's scale has no amount" (
+  note: NoteNumber,
+  is_wide: Bool,
+  gap: Gap,
+) {
+  scale = each("千", "百万", "十億") + each("円", " 円", "米ドル", "USD")
+  figure = "{widened("{note}", is_wide)}{spaces(gap)} {scale}"
+  text = each("", "（注）", "※") + figure + each("未満は切り捨て", "単位で表示")
+  expect flagged(text) == (figure, :unclear_edge)
+}
+
+test "a spaced amount that can't be such a note is converted" (number: NoteNumber) {
+  (unit, factor) = each(("千", 1000), ("百万", 1_000_000), ("十億", 1_000_000_000))
+  expect amounts_in("{number} {unit}円の増加") == ["{number * factor} JPY"]
+  expect amounts_in("{number}{unit}円未満") == ["{number * factor} JPY"]
+  expect amounts_in("{number + 100} {unit}円未満") == ["{(number + 100) * factor} JPY"]
+  expect amounts_in("1.5 {unit}円単位") == ["{factor * 3 / 2} JPY"]
+  expect amounts_in("{number} 千万円未満") == ["{number * 10_000_000} JPY"]
+}
