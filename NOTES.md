@@ -24,6 +24,7 @@ Each says what the library does for now.
 - Two kanji digits in counting order, as in 二三万円, may be a guess, and are flagged. In a date they're just digits.
 - Numbers joined by a dash, 〜, /, 、, から, と or the like are one figure, and are flagged if they share a currency. 1万円〜2万円 is two amounts.
 - 千円, 百万円 and 十億円 with no digit are amounts only if they have a sign, a prefix, or hiragana beside them.
+- One or two digits, spaces, and 千, 百万 or 十億 with a currency are flagged if 未満 or 単位 follows at once, since the digits may be a footnote's number.
 - A hyphen straight after a number or an amount, or with a space after it, is punctuation. After a Latin letter or a date, it's flagged.
 - Spaces inside a figure are dropped. Within a numeral they must stand wherever digits meet a unit, as in 1 億 2,000 万円, or it's flagged.
 - A line break ends a numeral, except after 万, 億, 兆 or a thousands comma, where one that goes on is flagged.

@@ -83,6 +83,8 @@ func main() {
 | `lunar_calendar` | 明治5年12月2日 |
 | `overlaps_exempt_word` | 均一百円, if 均一 is exempt |
 
+The text can't always tell a footnote's number from an amount. One or two digits, spaces, and 千, 百万 or 十億 with a currency are flagged `unclear_edge` if 未満 or 単位 follows at once, as in （注）２　百万円未満, even where an amount was meant. With any other wording, such as （注）２　百万円で表示, or with no space, the footnote's number is read as part of an amount, and isn't flagged.
+
 [NOTES.md](NOTES.md) has the finer rules. There's no limit on a figure's size. On text that's dense with figures, it handles 10 to 17 MB a second on one core, and holds only the current chunk and any unfinished figure, or row of amounts such as USD 1 USD 2.
 
 ## What's proved

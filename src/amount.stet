@@ -42,6 +42,10 @@ pub fn amount_at(
   dictionary: Dictionary,
 ) -> Figure? fails NeedMore {
   var parts = try find_numeral(start, follows_amount, dictionary)
+  if after_footnote_scale(parts.numeral_start, dictionary) is some(end) {
+    return Figure.flagged(start.at, end.at, :unclear_edge)
+  }
+
   is_in_row = next_in_row(parts.numeral_end, dictionary) is not none
   if is_in_row and start.at >= clear_row_end {
     row = read_row(parts, dictionary)
@@ -109,6 +113,20 @@ fn hundredths_after(suffix: Word, dictionary: Dictionary) -> Hundredths? fails N
   found = try words.longest_at(numeral_end.skip_spaces())
   if splits_latin_word(found.end) { return none }
   Hundredths { numeral: start.text_to(numeral_end), end: found.end }
+}
+
+const footnote_words: List<Text> = ["未満", "単位"]
+
+// A footnote on a table's scale may begin with its own number, as in ２　百万円未満は切り捨て.
+// Returns where the currency ends, if such a note may begin at `start`.
+fn after_footnote_scale(start: Cursor, dictionary: Dictionary) -> Cursor? fails NeedMore {
+  if not start.char().is_digit() { return none }
+  number_end = if start.next().char().is_digit() { start.next().next() } else { start.next() }
+  if number_end.char() != ' ' { return none }
+
+  unit_end = try number_end.skip_spaces().after_any(doubts.heading_units)
+  suffix = try suffix_at(unit_end.skip_spaces(), dictionary)
+  if suffix.end.after_any(footnote_words) is none { none } else { suffix.end }
 }
 
 fn Parts.end(self) -> Cursor { @hundredths?.end else @suffix?.end else @numeral_end }

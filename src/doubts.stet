@@ -44,7 +44,7 @@ pub fn may_end_in_word(numeral_end: Cursor) -> Bool fails NeedMore {
   }
 }
 
-const heading_units: List<Text> = ["千", "百万", "十億"]
+pub const heading_units: List<Text> = ["千", "百万", "十億"]
 
 // Tables give their scale as 千円 or 百万円. So those are only amounts in a sentence, where a
 // particle or a word's ending stands beside them.
