@@ -46,3 +46,8 @@ test flagged {
   "△約1万円"            => ("△約1万円", :unclear_sign)
   "△3〜△5万円"          => ("△3〜△5万円", :range)
 }
+
+test "a triangle in the cell before an amount may be its sign" {
+  expect flagged("営業損益\t△\t1,234百万円") == ("△\t1,234百万円", :unclear_sign)
+  expect converted("営業損益\t△1,234百万円") == "営業損益\t-1234000000円"
+}
