@@ -87,3 +87,28 @@ test "a spaced amount that can't be such a note is converted" (number: NoteNumbe
   expect amounts_in("1.5 {unit}円単位") == ["{factor * 3 / 2} JPY"]
   expect amounts_in("{number} 千万円未満") == ["{number * 10_000_000} JPY"]
 }
+
+type Blank = space | wide_space | tab
+
+table Blank.text(self) -> Str {
+  :space      => " "
+  :wide_space => "\u{3000}"
+  :tab        => "\t"
+}
+
+test "no blanks after a triangle make its amount positive" (
+  money: Money,
+  side: Side,
+  blanks: List<Blank>,
+) {
+  triangle = each("△", "▲", "▽", "▼")
+  figure = triangle
+    + blanks.map(blank => blank.text()).join("")
+    + Money { ..money, is_negative: false }.written(side)
+  text = each("", "損益\t", "12\t") + figure
+  if blanks.has(:tab) or triangle is "▽" | "▼" {
+    expect flagged(text) == (figure, :unclear_sign)
+  } else {
+    expect amounts_in(text) == [Money { ..money, is_negative: true }.meaning()]
+  }
+}
