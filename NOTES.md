@@ -31,9 +31,9 @@ Each says what the library does for now.
 - A word for hundredths counts only after an amount whose suffix is in the same currency.
 
 **Rows**
-- A row is two or more numbers that are joined by words which the tables allow on either side, such as USD, with at most spaces and a sign between. Any currency may begin or end it. It's held until its end is clear.
+- A row is two or more numbers that are joined by words which the tables allow on either side, such as USD, with at most spaces and a sign between. Any currency may begin or end it, and a word for hundredths may end it. It's held until its end is clear.
 - If a row begins with a currency and ends with a number, each word belongs to the number after it. If it begins with a number and ends with a currency, each belongs to the number before it. Any other row is flagged whole, and so is one where a sign parts a word from its number, as in 1 △USD 2 USD.
-- A date, a numeral within an exempt word and the 50 of 1 USD 50セント aren't numbers of a row.
+- A date and a numeral within an exempt word aren't numbers of a row.
 
 **Dates**
 - With no era, a date is a year of four digits, a year and a month, a month and a day, or a month in Arabic digits. So 三年, 五月 and 5日 are left alone.

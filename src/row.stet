@@ -9,11 +9,16 @@ type Row { end: Cursor, is_clear: Bool }
 // Returns the row that begins with `first`.
 fn read_row(first: Parts, dictionary: Dictionary) -> Row fails NeedMore {
   (last, has_signed_word) = last_in_row(first, dictionary)
-  ending = last.with_suffix(dictionary)
+  var ending = last.with_suffix(dictionary)
+  if ending.suffix is none and last.prefix is some(word) {
+    ending.hundredths = hundredths_after(word, dictionary)  // As in 1 USD 50セント.
+  }
+
+  ends_in_currency = ending.suffix is not none or ending.hundredths is not none
   is_clear = match first.prefix {
-    some(_) => ending.suffix is none
+    some(_) => not ends_in_currency
     // A word can't belong to the number before it across a sign, as in 1 △USD 2 USD.
-    none => ending.suffix is not none and not has_signed_word
+    none => ends_in_currency and not has_signed_word
   }
 
   Row { end: ending.end(), is_clear }
@@ -49,9 +54,7 @@ fn find_next(numeral_end: Cursor, dictionary: Dictionary) -> Parts? fails NeedMo
   word_start = sign_at(start, follows_amount)?.end else start
   prefix = try prefix_at(word_start, dictionary)
   suffix = try suffix_at(word_start, dictionary)
-  if prefix.end.at != suffix.end.at or hundredths_after(suffix, dictionary) is not none {
-    return none
-  }
+  if prefix.end.at != suffix.end.at { return none }
 
   next = try find_numeral(start, follows_amount, dictionary)
   if next.is_date_or_name(dictionary) { none } else { next }

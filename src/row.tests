@@ -35,6 +35,7 @@ test converted {
 }
 
 test flagged {
+  "EUR 2 EUR 2セント 1,234" => ("EUR 2 EUR 2セント", :unclear_edge)
   "USD 1,000 USD 2,000円"   => ("USD 1,000 USD 2,000円", :unclear_edge)
   "△10 USD △1,500"          => ("△10 USD △1,500", :unclear_edge)
   "10 △USD 1,500"           => ("10 △USD 1,500", :unclear_edge)
