@@ -18,6 +18,7 @@ Each says what the library does for now.
 **Amounts**
 - A table's scale doesn't apply to its cells. Under (単位：百万円), a bare △1,234 has no currency, and is left alone with no flag.
 - △ and ▲ mean negative, even though some newspapers use △ for a rise. ▽ and ▼ are flagged, and parentheses aren't a sign.
+- A triangle that's parted from an amount by tabs, with or without spaces, is flagged with it, since it may be a cell of its own.
 - Units go up to 極 (10^48), and any number of digits may come before one. Those above it, such as 無量大数, are flagged as vague.
 - Decimal places that no unit uses up are kept, so 1.50ドル keeps its zero. △0百万円 becomes -0円, as it stands for a small loss.
 - A point is always a decimal point, and a comma always separates thousands. ・ is a point only between kanji digits.

@@ -6,11 +6,12 @@
 
 import ./characters { fold }
 
-// What a reader was doing when it ran out of text. Spaces, a numeral or a row of amounts may be any
+// What a reader was doing when it ran out of text. Blanks, a numeral or a row of amounts may be any
 // length, so those say enough to carry on without reading them again.
 pub type NeedMore =
   | character
   | rest_of_spaces(Size)
+  | rest_of_blanks(Size)
   | rest_of_numeral(Size)
   | rest_of_row(Size, NeedMore)  // It has what the row's next number needs too.
 
@@ -72,6 +73,16 @@ pub fn Cursor.after_line_break(self) -> Cursor? fails NeedMore {
 pub fn Cursor.skip_spaces(self) -> Cursor fails NeedMore {
   var cursor = self
   while (cursor.char() catch _ { fail NeedMore.rest_of_spaces(cursor.at) }) == ' ' {
+    cursor = cursor.next()
+  }
+
+  cursor
+}
+
+// Steps over any spaces and tabs here.
+pub fn Cursor.skip_blanks(self) -> Cursor fails NeedMore {
+  var cursor = self
+  while (cursor.char() catch _ { fail NeedMore.rest_of_blanks(cursor.at) }) is ' ' | '\t' {
     cursor = cursor.next()
   }
 

@@ -52,6 +52,8 @@ fn find_next(numeral_end: Cursor, dictionary: Dictionary) -> Parts? fails NeedMo
   start = numeral_end.skip_spaces()
   follows_amount = start.at == numeral_end.at
   word_start = sign_at(start, follows_amount)?.end else start
+  if start.text_to(word_start).has('\t') { return none }
+
   prefix = try prefix_at(word_start, dictionary)
   suffix = try suffix_at(word_start, dictionary)
   if prefix.end.at != suffix.end.at { return none }

@@ -12,7 +12,10 @@ pub fn sign_at(start: Cursor, follows_amount: Bool) -> Sign? fails NeedMore {
   if single_sign_at(sign.end, false) is some(second) { return Sign { ..second, is_clear: false } }
 
   // The plain form has no place for the "about" in △約100万円.
-  if sign.end.char() == '約' { return Sign { end: sign.end.next(), is_clear: false } }
+  if sign.end.char() == '約' {
+    return Sign { end: sign.end.next().skip_blanks(), is_clear: false }
+  }
+
   sign
 }
 
@@ -28,9 +31,15 @@ fn single_sign_at(start: Cursor, follows_amount: Bool) -> Sign? fails NeedMore {
   before = start.previous_char()
   follows_number = is_after_number(start, follows_amount)
   match char {
-    '△' | '▲' | '−' => Sign { end: start.next().skip_spaces(), is_clear: not follows_number }
+    '△' | '▲' => {
+      end = start.next().skip_blanks()
+
+      // Before a tab, it may be a table's cell of its own.
+      Sign { end, is_clear: not follows_number and not start.text_to(end).has('\t') }
+    }
+    '−' => Sign { end: start.next().skip_spaces(), is_clear: not follows_number }
     // Where a triangle points down for a fall, one that points up may mean a rise.
-    '▽' | '▼' => Sign { end: start.next().skip_spaces(), is_clear: false }
+    '▽' | '▼' => Sign { end: start.next().skip_blanks(), is_clear: false }
     'マ' => {
       word_end = try start.after("マイナス")
 

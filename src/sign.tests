@@ -29,7 +29,7 @@ test "a dash that's punctuation is no sign" {
 }
 
 test "a sign with no amount is left alone" {
-  expect is_left_alone(each("△１，２３４", "▲５％", "△△商事", "マイナス金利", "△"))
+  expect is_left_alone(each("△１，２３４", "▲５％", "△△商事", "マイナス金利", "△", "△\t１，２３４"))
 }
 
 test flagged {
@@ -44,6 +44,9 @@ test flagged {
   "2万$-1"              => ("$-1", :unclear_sign)
   "4月1日-1万円"        => ("-1万円", :unclear_sign)
   "△約1万円"            => ("△約1万円", :unclear_sign)
+  "△ 約 1万円"          => ("△ 約 1万円", :unclear_sign)
+  "¥△\t1万"             => ("¥△\t1万", :unclear_sign)
+  "5 △\tUSD 1万"        => ("△\tUSD 1万", :unclear_sign)
   "△3〜△5万円"          => ("△3〜△5万円", :range)
 }
 

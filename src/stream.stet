@@ -100,6 +100,7 @@ fn Stream.still_needs(self, need: NeedMore, dictionary: Dictionary) -> NeedMore?
   _ = match need {
     :character => return none
     :rest_of_spaces(at) => @cursor(at).skip_spaces()
+    :rest_of_blanks(at) => @cursor(at).skip_blanks()
     :rest_of_numeral(at) => numeral.rest_of_numeral(@cursor(at))
     :rest_of_row(at, inner) => {
       if @still_needs(inner, dictionary) is some(next) { return NeedMore.rest_of_row(at, next) }

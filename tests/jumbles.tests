@@ -12,15 +12,16 @@ import /src/tables { Dictionary }
 const numerals =
   "1 2 5 0 12 100 ２０２３ ３ 1,234 1.5 一 二 五 〇 十 百 千 万 万 億 京 正 参 廿 𥝱 数 ○"
 
-const marks = "_ _ ; , . ． ・ 、 / 〜 - － ー △ ▲ ▼ マイナス 約 から と は A % 葉 度 代 間 同 金 ショップ 均 関東 市"
+const marks = "_ _ | ; , . ． ・ 、 / 〜 - － ー △ ▲ ▼ マイナス 約 から と は A % 葉 度 代 間 同 金 ショップ 均 関東 市"
 
 const contexts =
   "円 円 円 ドル 元 銭 ¥ ¥ $ USD 年 年 月 月 日 令和 平成 R ㋿ 令和5年 4月1日 R5.4.1 3万円"
 
-// An underscore stands for a space, and a semicolon for a line break.
+// An underscore stands for a space, a bar for a tab, and a semicolon for a line break.
 fn jumbles(seed: u64, pieces: Str) -> List<Text> {
   var rng = random.new(seed), texts = List<Text>()
-  choices = pieces.words().map(piece => piece.replace("_", " ").replace(";", "\n"))
+  choices =
+    pieces.words().map(piece => piece.replace("_", " ").replace("|", "\t").replace(";", "\n"))
   for _ in 0..40 {
     var text = ""
     for _ in 0..rng.below(12) + 1 { text.add(choices[rng.below(choices.size)]) }
@@ -31,7 +32,7 @@ fn jumbles(seed: u64, pieces: Str) -> List<Text> {
 }
 
 // A rule that takes several pieces in the right order is seldom met among all of them.
-const rows = "1 1,234 ５万 _ _ _ USD USD _JPY_ _EUR_2 $ 円 セント △ - 4月 四日市"
+const rows = "1 1,234 ５万 _ _ _ USD USD _JPY_ _EUR_2 $ 円 セント △ △| - 4月 四日市"
 const notes = "1 ２ _ _ _千 _百万 円 円未満 ドル単位 △"
 
 fn any_jumbles(seed: u64) -> List<Text> {

@@ -37,6 +37,7 @@ func TestLongFiguresInSmallChunks(t *testing.T) {
 	nines, spaces := strings.Repeat("9", size), strings.Repeat(" ", size)
 	list := strings.Repeat("1、", size/2) + "1円"
 	triangles := strings.Repeat("△", size/2)
+	cells := "△" + strings.Repeat("\t ", size/2) + "1万円"
 	unclearRow := strings.Repeat("1 USD ", size/6) + "1"
 
 	n := newNormalizer(t)
@@ -48,6 +49,7 @@ func TestLongFiguresInSmallChunks(t *testing.T) {
 		"year":        {"令和" + nines + "年" + nines + "月", "令和" + nines + "年" + nines + "月"},
 		"list":        {list, list},
 		"signs":       {triangles, triangles},
+		"cells":       {cells, cells},
 		"prefix row":  {strings.Repeat("USD 1 ", size/6), strings.Repeat("USD1 ", size/6)},
 		"suffix row":  {strings.Repeat("1 USD ", size/6), strings.Repeat("1USD ", size/6)},
 		"unclear row": {unclearRow, unclearRow},
