@@ -36,3 +36,10 @@ test "a footnote's number isn't money" {
   expect converted("5 百万円の増加") == "5000000円の増加"
   expect converted("2百万円未満") == "2000000円未満"
 }
+
+test "an English scale isn't dropped" {
+  expect flagged("US$1,500 Million") == ("US$1,500", :unclear_edge)
+  expect flagged("USD 3.5 M") == ("USD 3.5", :unclear_edge)
+  expect flagged("1,500 USD million") == ("1,500 USD", :unclear_edge)
+  expect converted("USD 1,500 MT") == "USD1500 MT"
+}
