@@ -112,3 +112,32 @@ test "no blanks after a triangle make its amount positive" (
     expect amounts_in(text) == [Money { ..money, is_negative: true }.meaning()]
   }
 }
+
+// Which of a word's letters are capitals.
+type Capitals = [Bool; 9]
+
+fn in_capitals(word: Str, capitals: Capitals) -> Text {
+  var text = ""
+  for index, letter in word.bytes {
+    text.push_char(Char(if capitals[index] { letter.upper_ascii() } else { letter }))
+  }
+
+  text
+}
+
+test "an amount is never recorded without its English scale" (
+  money: Money,
+  side: Side,
+  capitals: Capitals,
+  is_wide: Bool,
+) {
+  scale = each("thousand million millions billion trillion mn bn k m mm b mil bil".words().list())
+  figure = money.written(side)
+  text = "{figure} {spaces(money.gap)}{widened(in_capitals(scale, capitals), is_wide)}"
+  expect flagged(text + each("", ".", "の増加")) == (figure, :unclear_edge)
+}
+
+test "any other word leaves an amount converted" (money: Money, side: Side, capitals: Capitals) {
+  word = each("mt cif kg mmbtu milk bill billing by b2b".words().list())
+  expect amounts_in("{money.written(side)} {in_capitals(word, capitals)}") == [money.meaning()]
+}
