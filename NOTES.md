@@ -3,6 +3,7 @@
 ## Open questions
 Each says what the library does for now.
 - **Does a row go on past a word that has only one side,** such as 円 or $? It doesn't: such a word can only begin or end a row. So in 1万円 10 USD 1,500, the 1万円 is converted and the rest is flagged.
+- **Is an English scale flagged after a suffix too?** It is, as in 1,500 USD million. But after a suffix in kanji or kana, the short ones such as M and B aren't taken for a scale, so 500万円 B社 is converted.
 
 ## Rules that must always hold
 1. **A recorded amount is one that the writer wrote,** to the last digit and with its own currency, scale and sign, however large it is.
@@ -26,6 +27,7 @@ Each says what the library does for now.
 - Numbers joined by a dash, 〜, /, 、, から, と or the like are one figure, and are flagged if they share a currency. 1万円〜2万円 is two amounts.
 - 千円, 百万円 and 十億円 with no digit are amounts only if they have a sign, a prefix, or hiragana beside them.
 - One or two digits, spaces, and 千, 百万 or 十億 with a currency are flagged if 未満 or 単位 follows at once, since the digits may be a footnote's number.
+- An amount is flagged if thousand, million, billion, trillion, mn or bn follows it, in any capitals. So it is if K, M, MM, B, mil or bil follows as a whole word, with no letter or digit after it.
 - A hyphen straight after a number or an amount, or with a space after it, is punctuation. After a Latin letter or a date, it's flagged.
 - Spaces inside a figure are dropped. Within a numeral they must stand wherever digits meet a unit, as in 1 億 2,000 万円, or it's flagged.
 - A line break ends a numeral, except after 万, 億, 兆 or a thousands comma, where one that goes on is flagged.

@@ -72,7 +72,7 @@ func main() {
 | `malformed_number` | 1,23円, 3万2億円, 007円 |
 | `range` | 3〜5万円, 二、三万円, 令和3年〜5年 |
 | `vague_number` | 数百万円, 二三万円, 〇〇円 |
-| `unclear_edge` | 1 234円, 北陸十万円, $5M, 10 USD 1,500 |
+| `unclear_edge` | 1 234円, 北陸十万円, $5M, US$1,500 Million, 10 USD 1,500 |
 | `unclear_sign` | ▼5万円, △▲5万円, △ and 5万円 with a tab between |
 | `unit_heading` | (単位：百万円) |
 | `two_currencies` | $5円 |

@@ -144,6 +144,7 @@ fn Parts.doubt(self) -> Flag? fails NeedMore {
 
   has_unclear_end = match @suffix {
     some(suffix) => doubts.may_be_heading(@numeral(), suffix.start, suffix.end)
+      or doubts.may_have_scale_after(@end())
     none => doubts.may_end_in_word(@numeral_end)
       or (not @is_before_prefix and doubts.may_have_unknown_unit(@numeral_end))
   }

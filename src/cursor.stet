@@ -54,6 +54,17 @@ pub fn Cursor.after(self, word: Str) -> Cursor? fails NeedMore {
   some(cursor)
 }
 
+// Does the same for a word in small letters, which may be written with any of them as capitals.
+pub fn Cursor.after_in_any_case(self, word: Str) -> Cursor? fails NeedMore {
+  var cursor = self
+  for char in word.chars {
+    if cursor.char().lower_ascii() != char { return none }
+    cursor = cursor.next()
+  }
+
+  some(cursor)
+}
+
 // Returns where the first of `words` that's here ends.
 pub fn Cursor.after_any(self, words: [Text]) -> Cursor? fails NeedMore {
   for word in words {

@@ -1,6 +1,9 @@
 // Looks at what stands around an amount, for reasons not to trust it.
 
-import ./characters { is_formal_numeral, is_hiragana, is_kanji, is_katakana, is_latin, is_unit }
+import unicode
+import ./characters {
+  is_formal_numeral, is_hiragana, is_kana, is_kanji, is_katakana, is_latin, is_unit,
+}
 import ./cursor { Cursor, NeedMore }
 
 // Formal numerals end many words, so 北陸十万円 may be 北陸 and 十万円, or 北 and 陸十万円. But 金
@@ -21,10 +24,6 @@ pub fn may_be_heading(numeral: Str, suffix_start: Cursor, suffix_end: Cursor) ->
     and (is_kanji(suffix_end.char()) or is_katakana(suffix_end.char()))
 }
 
-const english_units: List<Text> = [
-  "thousand", "million", "billion", "trillion", "mn", "bn", "ミリオン", "ビリオン",
-]
-
 // Without a suffix, nothing marks where an amount ends. It may have a unit that we don't know, as
 // in $5M.
 pub fn may_have_unknown_unit(numeral_end: Cursor) -> Bool fails NeedMore {
@@ -32,7 +31,37 @@ pub fn may_have_unknown_unit(numeral_end: Cursor) -> Bool fails NeedMore {
   if is_latin(next) or next is '%' | '日' { return true }
 
   next_word = numeral_end.skip_spaces()
-  next_word.char() is '年' | '月' or next_word.after_any(english_units) is not none
+  next_word.char() is '年' | '月' or is_scale_word(next_word) or is_short_scale(next_word)
+}
+
+// An English scale may follow a suffix too, as in 5 USD M. After a Japanese word, a letter or two
+// is far more often a name, as in 500万円 B社.
+pub fn may_have_scale_after(suffix_end: Cursor) -> Bool fails NeedMore {
+  last = suffix_end.previous_char()
+  next_word = suffix_end.skip_spaces()
+  is_scale_word(next_word)
+    or (is_short_scale(next_word) and not is_kanji(last) and not is_kana(last))
+}
+
+const scale_words: List<Text> = [
+  "thousand", "million", "billion", "trillion", "ミリオン", "ビリオン",
+]
+
+// These may begin a longer word, as in Millions or bnUSD. In capitals, mn and bn begin names too.
+fn is_scale_word(start: Cursor) -> Bool fails NeedMore {
+  scale_words.any(word => start.after_in_any_case(word) is not none)
+    or start.after("mn") is not none
+    or start.after("bn") is not none
+}
+
+const short_scales: List<Text> = ["k", "m", "mm", "mn", "mns", "mil", "b", "bn", "bns", "bil"]
+
+// These have to be whole words, so that they aren't found in MT or B2B.
+fn is_short_scale(start: Cursor) -> Bool fails NeedMore {
+  short_scales.any(word => {
+    next = (start.after_in_any_case(word) else return false).char()
+    not next.is_digit() and unicode.script(next) != :latin
+  })
 }
 
 // An amount with no suffix may take its last character from the next word, as in ¥5千葉.

@@ -8,6 +8,8 @@ test flagged {
   "$1,500M"                => ("$1,500", :unclear_edge)
   "$1,500 million"         => ("$1,500", :unclear_edge)
   "USD ２０２３年"         => ("USD ２０２３", :unclear_edge)
+  "$1,500 bnUSD"           => ("$1,500", :unclear_edge)
+  "1,500ドル Million"      => ("1,500ドル", :unclear_edge)
   "¥5千葉"                 => ("¥5千", :unclear_edge)
   "¥100京都"               => ("¥100京", :unclear_edge)
   "¥1,000正"               => ("¥1,000正", :unclear_edge)
@@ -22,6 +24,9 @@ test converted {
   "EBITDA1億円"    => "EBITDA100000000円"
   "５ ドルの"      => "5ドルの"
   "1,234 円増加"   => "1234円増加"
+  "$1,500 BNP"     => "$1500 BNP"
+  "$1,500 München" => "$1500 München"
+  "500万円 B社"    => "5000000円 B社"
   "$5億規模"       => "$500000000規模"
   "¥1京の"         => "¥10000000000000000の"
   "手数料は千円"   => "手数料は1000円"
