@@ -75,3 +75,8 @@ test "any other line break ends a numeral" {
   expect converted("12\n34万円、1,\n2万円、¥1万\n次は¥2万")
     == "12\n340000円、1,\n20000円、¥10000\n次は¥20000"
 }
+
+test "half of a pair of amounts isn't converted" {
+  expect flagged("3億もしくは5億円") == ("3億もしくは5億円", :range)
+  expect converted("3万円及び5万円") == "30000円及び50000円"
+}

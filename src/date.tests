@@ -107,3 +107,8 @@ test "an era's short form is written out" {
   expect flagged("R5..4") == ("R5..4", :malformed_number)
   expect is_left_alone(each("H2.5", "H2-3-4", "VER5.4.1", "R5.4.1b", "令和元"))
 }
+
+test "half of a pair of years isn't converted" {
+  expect flagged("令和5年度及び6年度") == ("令和5年度及び6年", :range)
+  expect converted("令和5年度及び令和6年度") == "2023年度及び2024年度"
+}
