@@ -1,7 +1,7 @@
 // Writes out figures whose meaning is known, in each of the ways that a report might, and expects
 // the records to say what the writer meant, or else to flag the figure.
 
-import /src/samples { amounts_in, flagged }
+import /src/samples { amounts_in, converted, flagged }
 
 type Code = usd | jpy | eur
 type Side = before | after
@@ -140,4 +140,44 @@ test "an amount is never recorded without its English scale" (
 test "any other word leaves an amount converted" (money: Money, side: Side, capitals: Capitals) {
   word = each("mt cif kg mmbtu milk bill billing by b2b".words().list())
   expect amounts_in("{money.written(side)} {in_capitals(word, capitals)}") == [money.meaning()]
+}
+
+const conjunctions = "及び および 並びに ならびに もしくは 若しくは あるいは"
+
+type EraYear = Int where 2 <= it <= 30
+
+fn any_link(words: Str) -> Text {
+  space = each("", " ")
+  "{space}{each(words.words().list())}{space}"
+}
+
+test "two numbers that share a currency are flagged together" (first: Money, second: Money) {
+  link = any_link("と または {conjunctions}")
+  text = each(
+    first.numeral() + link + second.written(:after),
+    first.written(:before) + link + second.numeral(),
+    "US$3{link}{second.thousands}億ドル",
+  )
+
+  expect flagged(text) == (text, :range)
+}
+
+test "two years that share an era are flagged together" (first: EraYear, second: EraYear) {
+  link = any_link("と または {conjunctions}")
+  text = "平成{first}{each("", "年", "年度", "年3月期", "年4月1日")}{link}{second}年"
+  expect flagged(text) == (text, :range)
+}
+
+// A last 千 may be shared, as in $3及び5千USD, or begin a word, as in ¥5千葉. So these have none.
+fn complete_figures(money: Money, another: Str) -> List<Text> {
+  plain = Money { ..money, in_kanji_units: false }
+  dates: List<Text> = ["令和5年度", "２０２３年４月", "４月１日", "R5.4.1"]
+  amounts: List<Text> = [plain.written(:before), plain.written(:after), another]
+  dates + amounts
+}
+
+test "two complete figures convert as each does alone" (first: Money, second: Money) {
+  link = any_link(conjunctions)
+  (left, right) = (each(complete_figures(first, "$1.5億")), each(complete_figures(second, "5万元")))
+  expect converted(left + link + right) == converted(left) + link + converted(right)
 }
