@@ -24,7 +24,8 @@ Each says what the library does for now.
 - Decimal places that no unit uses up are kept, so 1.50ドル keeps its zero. △0百万円 becomes -0円, as it stands for a small loss.
 - A point is always a decimal point, and a comma always separates thousands. ・ is a point only between kanji digits.
 - Two kanji digits in counting order, as in 二三万円, may be a guess, and are flagged. In a date they're just digits.
-- Numbers joined by a dash, 〜, /, 、, から, と or the like are one figure, and are flagged if they share a currency. 1万円〜2万円 is two amounts.
+- Numbers joined by a dash, 〜, /, 、, から, と, 及び, もしくは or the like are one figure, and are flagged if they share a currency. 1万円〜2万円 is two amounts.
+- 及び, および, 並びに, ならびに, もしくは, 若しくは and あるいは leave two complete figures apart, as in US$1.5億および2,500万ユーロ. They're one flagged figure if the first may share the second's unit in the same currency, as in $3及び5億ドル, or its 年 or 月.
 - 千円, 百万円 and 十億円 with no digit are amounts only if they have a sign, a prefix, or hiragana beside them.
 - One or two digits, spaces, and 千, 百万 or 十億 with a currency are flagged if 未満 or 単位 follows at once, since the digits may be a footnote's number.
 - An amount is flagged if thousand, million, billion, trillion, mn or bn follows it, in any capitals. So it is if K, M, MM, B, mil or bil follows as a whole word, with no letter or digit after it.

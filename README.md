@@ -70,7 +70,7 @@ func main() {
 | Flag | Examples |
 |-|-|
 | `malformed_number` | 1,23円, 3万2億円, 007円 |
-| `range` | 3〜5万円, 二、三万円, 令和3年〜5年 |
+| `range` | 3〜5万円, 二、三万円, 令和3年〜5年, 令和5年度及び6年度 |
 | `vague_number` | 数百万円, 二三万円, 〇〇円 |
 | `unclear_edge` | 1 234円, 北陸十万円, $5M, US$1,500 Million, 10 USD 1,500 |
 | `unclear_sign` | ▼5万円, △▲5万円, △ and 5万円 with a tab between |

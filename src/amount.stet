@@ -10,6 +10,7 @@ import ./figure { Amount, Figure }
 import ./flag { Flag }
 import ./number
 import ./numeral { after_numeral }
+import ./pair
 import ./sign { Sign, is_after_number, sign_at }
 import ./tables { Currency, Dictionary }
 import ./words { splits_latin_word }
@@ -30,7 +31,7 @@ type Parts {
 // The 45銭 of 123円45銭.
 type Hundredths { numeral: Str, end: Cursor }
 
-type Word { start: Cursor, end: Cursor, currency: read Currency }
+pub data Word { start: Cursor, end: Cursor, currency: read Currency }
 
 // Returns the amount that begins at `start`, if there is one. `follows_amount` says that another
 // ends there. `clear_row_end` is where the last row that was found clear ends, which saves reading
@@ -56,7 +57,7 @@ pub fn amount_at(
   if is_in_row and parts.prefix is not none {
     parts.is_before_prefix = true
   } else {
-    parts = parts.with_suffix(dictionary)
+    parts = parts.with_ending(dictionary)
   }
 
   if not parts.has_currency() { return none }
@@ -84,6 +85,17 @@ fn find_numeral(start: Cursor, follows_amount: Bool, dictionary: Dictionary) -> 
   Parts { start, sign, prefix, numeral_start, numeral_end: try after_numeral(numeral_start) }
 }
 
+// An amount with a prefix may end before a second figure, as in $5及び3万円.
+fn Parts.with_ending(self, dictionary: Dictionary) -> Parts fails NeedMore {
+  if @prefix is some(word)
+      and pair.first_end(@numeral_start, @numeral_end, word.currency.code, dictionary)
+        is some(end) {
+    return Parts { ..self, numeral_end: end }
+  }
+
+  @with_suffix(dictionary)
+}
+
 fn Parts.with_suffix(self, dictionary: Dictionary) -> Parts fails NeedMore {
   suffix = suffix_at(@numeral_end.skip_spaces(), dictionary) else return self
   Parts { ..self, suffix, hundredths: hundredths_after(suffix, dictionary) }
@@ -91,7 +103,8 @@ fn Parts.with_suffix(self, dictionary: Dictionary) -> Parts fails NeedMore {
 
 // A table's heading may put a currency before a date, as in USD 2023年4月.
 fn Parts.has_currency(self) -> Bool fails NeedMore {
-  @suffix is not none or (@prefix is not none and not begins_year_and_month(@numeral_start))
+  @suffix is not none
+    or (@prefix is not none and not begins_year_and_month(@numeral_start, @numeral_end))
 }
 
 fn prefix_at(start: Cursor, dictionary: Dictionary) -> Word? fails NeedMore {
@@ -100,7 +113,7 @@ fn prefix_at(start: Cursor, dictionary: Dictionary) -> Word? fails NeedMore {
   Word { start, end: found.end, currency: dictionary.currencies[found.row] }
 }
 
-fn suffix_at(start: Cursor, dictionary: Dictionary) -> Word? fails NeedMore {
+pub fn suffix_at(start: Cursor, dictionary: Dictionary) -> Word? fails NeedMore {
   found = try dictionary.suffixes.longest_at(start)
   if splits_latin_word(found.end) { return none }
   Word { start, end: found.end, currency: dictionary.currencies[found.row] }

@@ -7,6 +7,7 @@ import ./figure { Figure }
 import ./flag { Flag }
 import ./number { count_value, is_unbroken }
 import ./numeral { after_link, after_numeral, rest_of_numeral }
+import ./pair
 import ./tables { Dictionary }
 import ./words { splits_latin_word }
 
@@ -29,9 +30,13 @@ fn era_date_at(start: Cursor, dictionary: Dictionary) -> Figure? fails NeedMore 
 
   year_start = name.end.skip_spaces()
   numeral_end = try after_era_numeral(year_start)
-  fields = match marked(year_start, numeral_end, '年') {
-    some(year) => fields_from_year(year)
-    none => try short_form_fields(year_start, numeral_end)
+  fields = if pair.first_end(year_start, numeral_end, none, dictionary) is some(first_end)
+      and short_form_fields(year_start, first_end) is some(first) {
+    first
+  } else if marked(year_start, numeral_end, '年') is some(year) {
+    fields_from_year(year)
+  } else {
+    try short_form_fields(year_start, numeral_end)
   }
 
   end = fields.end()
@@ -99,7 +104,7 @@ fn would_join_number(start: Cursor) -> Bool {
     or (start.text[..start.at].ends_with(".") and is_numeral(start.previous().previous_char()))
 }
 
-fn western_date_at(start: Cursor) -> Figure? fails NeedMore {
+pub fn western_date_at(start: Cursor) -> Figure? fails NeedMore {
   numeral_end = try after_numeral(start)
   fields = if marked(start, numeral_end, '年') is some(year) {
     fields_from_year(year)
@@ -112,9 +117,8 @@ fn western_date_at(start: Cursor) -> Figure? fails NeedMore {
   date_figure(start, fields.end(), () => fields.without_era())
 }
 
-// Returns true if a year and a month begin at `start`, with no era.
-pub fn begins_year_and_month(start: Cursor) -> Bool fails NeedMore {
-  numeral_end = after_numeral(start) else return false
+// Returns true if the numeral at `start` is a year with no era, and a month follows it.
+pub fn begins_year_and_month(start: Cursor, numeral_end: Cursor) -> Bool fails NeedMore {
   year = marked(start, numeral_end, '年') else return false
   field_after(year, '月') is not none
 }

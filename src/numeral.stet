@@ -34,7 +34,7 @@ pub fn after_link(start: Cursor) -> Cursor? fails NeedMore {
       or is_dash(link.char()) {
     link.next()
   } else {
-    try link.after_any(link_words)
+    try (link.after_any(link_words) else link.after_any(conjunctions))
   }
 
   // In 5 -100円, the dash is the second number's sign.
@@ -45,6 +45,16 @@ pub fn after_link(start: Cursor) -> Cursor? fails NeedMore {
 const link_words: List<Text> = [
   "から", "ないし", "乃至", "または", "又は", "分の", "か", "と", "や",
 ]
+
+// These link words may also stand between two figures that are each complete.
+const conjunctions: List<Text> = [
+  "及び", "および", "並びに", "ならびに", "もしくは", "若しくは", "あるいは",
+]
+
+// Returns the end of a conjunction, with a space on either side.
+pub fn after_conjunction(start: Cursor) -> Cursor? fails NeedMore {
+  skip_space(try skip_space(start).after_any(conjunctions))
+}
 
 fn begins_numeral(cursor: Cursor) -> Bool fails NeedMore {
   match symbol_of(cursor.char()) {

@@ -9,7 +9,12 @@ type Row { end: Cursor, is_clear: Bool }
 // Returns the row that begins with `first`.
 fn read_row(first: Parts, dictionary: Dictionary) -> Row fails NeedMore {
   (last, has_signed_word) = last_in_row(first, dictionary)
-  var ending = last.with_suffix(dictionary)
+  var ending = if first.prefix is none {
+    last.with_suffix(dictionary)
+  } else {
+    last.with_ending(dictionary)
+  }
+
   if ending.suffix is none and last.prefix is some(word) {
     ending.hundredths = hundredths_after(word, dictionary)  // As in 1 USD 50セント.
   }

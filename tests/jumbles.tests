@@ -12,7 +12,7 @@ import /src/tables { Dictionary }
 const numerals =
   "1 2 5 0 12 100 ２０２３ ３ 1,234 1.5 一 二 五 〇 十 百 千 万 万 億 京 正 参 廿 𥝱 数 ○"
 
-const marks = "_ _ | ; , . ． ・ 、 / 〜 - － ー △ ▲ ▼ マイナス 約 から と は A % 葉 度 代 間 同 金 ショップ 均 関東 市"
+const marks = "_ _ | ; , . ． ・ 、 / 〜 - － ー △ ▲ ▼ マイナス 約 から と 及び は A % 葉 度 代 間 同 金 ショップ 均 関東 市"
 
 const contexts =
   "円 円 円 ドル 元 銭 ¥ ¥ $ USD 年 年 月 月 日 令和 平成 R ㋿ 令和5年 4月1日 R5.4.1 3万円"
@@ -35,10 +35,11 @@ fn jumbles(seed: u64, pieces: Str) -> List<Text> {
 const rows = "1 1,234 ５万 _ _ _ USD USD _JPY_ _EUR_2 $ 円 セント △ △| - 4月 四日市"
 const notes = "1 ２ _ _ _千 _百万 円 円未満 ドル単位 △"
 const scales = "$5万 5万USD 5万円 _ _ _M _b m il lion n T 2"
+const pairs = "$5 ¥3万 R5.4.1 令和5年 及び 及び _もしくは_ 及び2 _ 2 億 ドル 円 年 4月 _USD_ △"
 
 fn any_jumbles(seed: u64) -> List<Text> {
   jumbles(seed, "{numerals} {marks} {contexts}")
-    + [rows, notes, scales].flat_map(pieces => jumbles(seed, pieces))
+    + [rows, notes, scales, pairs].flat_map(pieces => jumbles(seed, pieces))
 }
 
 fn Output.add(edit self, next: Output) {

@@ -177,7 +177,14 @@ fn complete_figures(money: Money, another: Str) -> List<Text> {
 }
 
 test "two complete figures convert as each does alone" (first: Money, second: Money) {
+  set_time_limit(120s)
+
   link = any_link(conjunctions)
-  (left, right) = (each(complete_figures(first, "$1.5億")), each(complete_figures(second, "5万元")))
-  expect converted(left + link + right) == converted(left) + link + converted(right)
+  rights = complete_figures(second, "5万元").map(right => (right, converted(right)))
+  for left in complete_figures(first, "$1.5億") {
+    plain_left = converted(left)
+    for (right, plain_right) in rights {
+      expect converted(left + link + right) == plain_left + link + plain_right
+    }
+  }
 }

@@ -38,6 +38,7 @@ func TestLongFiguresInSmallChunks(t *testing.T) {
 	list := strings.Repeat("1、", size/2) + "1円"
 	triangles := strings.Repeat("△", size/2)
 	cells := "△" + strings.Repeat("\t ", size/2) + "1万円"
+	pairs := strings.Repeat("1及び", size/4) + "1円"
 	unclearRow := strings.Repeat("1 USD ", size/6) + "1"
 
 	n := newNormalizer(t)
@@ -50,6 +51,7 @@ func TestLongFiguresInSmallChunks(t *testing.T) {
 		"list":        {list, list},
 		"signs":       {triangles, triangles},
 		"cells":       {cells, cells},
+		"pairs":       {"¥" + pairs, "¥" + pairs},
 		"prefix row":  {strings.Repeat("USD 1 ", size/6), strings.Repeat("USD1 ", size/6)},
 		"suffix row":  {strings.Repeat("1 USD ", size/6), strings.Repeat("1USD ", size/6)},
 		"unclear row": {unclearRow, unclearRow},
