@@ -67,8 +67,10 @@ pub fn Cursor.after_in_any_case(self, word: Str) -> Cursor? fails NeedMore {
 
 // Returns where the first of `words` that's here ends.
 pub fn Cursor.after_any(self, words: [Text]) -> Cursor? fails NeedMore {
+  // Most words differ at once, so that's tested without a call.
+  here = @char()
   for word in words {
-    if @after(word) is some(end) { return end }
+    if word.chars.first() == here and @after(word) is some(end) { return end }
   }
 
   none
