@@ -50,8 +50,8 @@ pub fn amount_at(
   is_in_row = next_in_row(parts.numeral_end, dictionary) is not none
   if is_in_row and start.at >= clear_row_end {
     row = read_row(parts, dictionary)
-    if not row.is_clear { return Figure.flagged(start.at, row.end.at, :unclear_edge) }
-    clear_row_end = row.end.at
+    if not row.is_clear { return Figure.flagged(start.at, row.end, :unclear_edge) }
+    clear_row_end = row.end
   }
 
   if is_in_row and parts.prefix is not none {

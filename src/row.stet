@@ -4,7 +4,7 @@
 part of amount
 
 // A row that isn't `is_clear` can be read in two ways.
-type Row { end: Cursor, is_clear: Bool }
+type Row { end: Size, is_clear: Bool }
 
 // Returns the row that begins with `first`.
 fn read_row(first: Parts, dictionary: Dictionary) -> Row fails NeedMore {
@@ -26,7 +26,8 @@ fn read_row(first: Parts, dictionary: Dictionary) -> Row fails NeedMore {
     none => ends_in_currency and not has_signed_word
   }
 
-  Row { end: ending.end(), is_clear }
+  // The last numeral may run on into a date, as in 1,500、2023年4月, which mustn't lose its year.
+  Row { end: date_at(last.numeral_start, dictionary)?.end else ending.end().at, is_clear }
 }
 
 // Returns a row's last number, and whether any word after `first` has a sign before it.
@@ -57,7 +58,7 @@ fn find_next(numeral_end: Cursor, dictionary: Dictionary) -> Parts? fails NeedMo
   start = numeral_end.skip_spaces()
   follows_amount = start.at == numeral_end.at
   word_start = sign_at(start, follows_amount)?.end else start
-  if start.text_to(word_start).has('\t') { return none }
+  if start.text_to(word_start).has('\t') { return none }  // A tab begins another cell.
 
   prefix = try prefix_at(word_start, dictionary)
   suffix = try suffix_at(word_start, dictionary)

@@ -35,12 +35,13 @@ test converted {
 }
 
 test flagged {
-  "EUR 2 EUR 2セント 1,234" => ("EUR 2 EUR 2セント", :unclear_edge)
-  "USD 1,000 USD 2,000円"   => ("USD 1,000 USD 2,000円", :unclear_edge)
-  "△10 USD △1,500"          => ("△10 USD △1,500", :unclear_edge)
-  "10 △USD 1,500"           => ("10 △USD 1,500", :unclear_edge)
-  "1 △USD 2 USD 3 USD"      => ("1 △USD 2 USD 3 USD", :unclear_edge)
-  "10 USD 1,500、2023年4月" => ("10 USD 1,500、2023", :unclear_edge)
+  "EUR 2 EUR 2セント 1,234"       => ("EUR 2 EUR 2セント", :unclear_edge)
+  "USD 1,000 USD 2,000円"         => ("USD 1,000 USD 2,000円", :unclear_edge)
+  "△10 USD △1,500"                => ("△10 USD △1,500", :unclear_edge)
+  "10 △USD 1,500"                 => ("10 △USD 1,500", :unclear_edge)
+  "1 △USD 2 USD 3 USD"            => ("1 △USD 2 USD 3 USD", :unclear_edge)
+  "10 USD 1,500、2023年4月"       => ("10 USD 1,500、2023年4月", :unclear_edge)
+  "1 USD 2及び２０２３年４月１日" => ("1 USD 2及び２０２３年４月１日", :unclear_edge)
 }
 
 test "a doubt about one amount of a clear row leaves the others converted" {
