@@ -96,6 +96,7 @@ These hold for every input, in each call that returns:
 
 ## What's only tested
 - Which text is a figure, which figures are flagged, and that names and exempt words are left alone.
+- That each amount gets its own currency, scale and sign, and that half of a pair isn't converted alone. Generated rows, footnotes, triangles, English scales and pairs are checked against what their writer meant.
 - That the result doesn't depend on where chunks are cut, and that a figure isn't held longer than it needs to be.
 - That a plain form doesn't run into its neighbors and come to mean something else.
 - The Go package, figures of a million digits, and that no call panics or hangs. If one did panic, Go would get an error and that Normalizer would be closed.
