@@ -4,6 +4,7 @@
 Each says what the library does for now.
 - **Does a row go on past a word that has only one side,** such as 円 or $? It doesn't: such a word can only begin or end a row. So in 1万円 10 USD 1,500, the 1万円 is converted and the rest is flagged.
 - **Is an English scale flagged after a suffix too?** It is, as in 1,500 USD million. But after a suffix in kanji or kana, the short ones such as M and B aren't taken for a scale, so 500万円 B社 is converted.
+- **Is − before a tab a sign?** It isn't, since a dash in a cell of its own usually means nil. The amount after it is recorded as positive.
 
 ## Rules that must always hold
 1. **A recorded amount is one that the writer wrote,** to the last digit and with its own currency, scale and sign, however large it is.
@@ -19,7 +20,7 @@ Each says what the library does for now.
 **Amounts**
 - A table's scale doesn't apply to its cells. Under (単位：百万円), a bare △1,234 has no currency, and is left alone with no flag.
 - △ and ▲ mean negative, even though some newspapers use △ for a rise. ▽ and ▼ are flagged, and parentheses aren't a sign.
-- A triangle that's parted from an amount by tabs, with or without spaces, is flagged with it, since it may be a cell of its own.
+- A triangle or マイナス that's parted from an amount by tabs, with or without spaces, is flagged with it, since it may be a cell of its own.
 - Units go up to 極 (10^48), and any number of digits may come before one. Those above it, such as 無量大数, are flagged as vague.
 - Decimal places that no unit uses up are kept, so 1.50ドル keeps its zero. △0百万円 becomes -0円, as it stands for a small loss.
 - A point is always a decimal point, and a comma always separates thousands. ・ is a point only between kanji digits.

@@ -31,20 +31,15 @@ fn single_sign_at(start: Cursor, follows_amount: Bool) -> Sign? fails NeedMore {
   before = start.previous_char()
   follows_number = is_after_number(start, follows_amount)
   match char {
-    '△' | '▲' => {
-      end = start.next().skip_blanks()
-
-      // Before a tab, it may be a table's cell of its own.
-      Sign { end, is_clear: not follows_number and not start.text_to(end).has('\t') }
-    }
+    '△' | '▲' => with_blanks(start.next(), is_clear: not follows_number)
     '−' => Sign { end: start.next().skip_spaces(), is_clear: not follows_number }
     // Where a triangle points down for a fall, one that points up may mean a rise.
-    '▽' | '▼' => Sign { end: start.next().skip_blanks(), is_clear: false }
+    '▽' | '▼' => with_blanks(start.next(), is_clear: false)
     'マ' => {
       word_end = try start.after("マイナス")
 
       // After katakana, it's part of a word such as プラスマイナス.
-      Sign { end: word_end.skip_spaces(), is_clear: not follows_number and not is_katakana(before) }
+      with_blanks(word_end, is_clear: not follows_number and not is_katakana(before))
     }
     _ if follows_number => none
     // After a product's code or a date, a hyphen may only be a separator.
@@ -55,4 +50,10 @@ fn single_sign_at(start: Cursor, follows_amount: Bool) -> Sign? fails NeedMore {
     'ー' | 'ｰ' if is_kana(before) => none  // It lengthens a vowel, as in コーヒー500円.
     else => Sign { end: start.next(), is_clear: false }
   }
+}
+
+// Takes in the blanks after a sign. Before a tab, it may be a table's cell of its own.
+fn with_blanks(sign_end: Cursor, is_clear: Bool) -> Sign fails NeedMore {
+  end = sign_end.skip_blanks()
+  Sign { end, is_clear: is_clear and not sign_end.text_to(end).has('\t') }
 }

@@ -96,17 +96,17 @@ table Blank.text(self) -> Str {
   :tab        => "\t"
 }
 
-test "no blanks after a triangle make its amount positive" (
+test "no blanks after a sign make its amount positive" (
   money: Money,
   side: Side,
   blanks: List<Blank>,
 ) {
-  triangle = each("△", "▲", "▽", "▼")
-  figure = triangle
+  sign = each("△", "▲", "▽", "▼", "マイナス")
+  figure = sign
     + blanks.map(blank => blank.text()).join("")
     + Money { ..money, is_negative: false }.written(side)
   text = each("", "損益\t", "12\t") + figure
-  if blanks.has(:tab) or triangle is "▽" | "▼" {
+  if blanks.has(:tab) or sign is "▽" | "▼" {
     expect flagged(text) == (figure, :unclear_sign)
   } else {
     expect amounts_in(text) == [Money { ..money, is_negative: true }.meaning()]
