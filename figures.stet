@@ -4,6 +4,7 @@ import ./src/flag { Flag }
 import ./src/output { Output }
 import ./src/stream { NotUtf8, Stream }
 import ./src/tables { BadTable, Dictionary, Tables }
+import ./src/utf8 { begins_utf8 }
 
 // Normalizes one stream of text at a time.
 pub type Normalizer { dictionary: Dictionary, stream: Stream }
@@ -17,16 +18,26 @@ export fn Normalizer.new(tables: Tables) -> Normalizer fails BadTable {
 // Takes the stream's next bytes, which may end anywhere, and returns the text that's now settled.
 // If it fails, the whole chunk is refused.
 export fn Normalizer.push(edit self, chunk: [u8]) -> Output fails NotUtf8 {
+  // Only bytes that can't be UTF-8 are refused, and that changes nothing.
+  claim succeeds == begins_utf8((old @stream).held() + chunk)
+  claim if fails problem {
+    identical(self, old self) and @stream.is_refused_by(chunk, problem)
+  }
+
+  // Nothing is lost, and nothing changes without a record.
   claim if succeeds { @stream.follows(old @stream, chunk, result) }
-  claim if fails { identical(self, old self) }
 
   @stream.push(chunk, @dictionary)
 }
 
 // Ends the stream, and returns whatever was held. The next push begins a new stream.
 export fn Normalizer.finish(edit self) -> Output fails NotUtf8 {
+  claim succeeds == is_utf8((old @stream).held())
+  claim if fails problem {
+    identical(self, old self) and @stream.is_refused_by([], problem)
+  }
+
   claim if succeeds { (old @stream).ends_with(result) and @stream.is_new() }
-  claim if fails { identical(self, old self) }
 
   @stream.finish(@dictionary)
 }

@@ -49,3 +49,17 @@ test "a stream can't end inside a character" {
   expect normalizer.finish() fails NotUtf8 { offset: 4 }
   expect pushed_in_chunks(edit normalizer, [copy "1万円".bytes[6..]]).text == "10000円"
 }
+
+test "a character of any width may be cut anywhere" {
+  text = each("\u{80}", "\u{7ff}", "\u{800}", "\u{d7ff}", "\u{e000}", "\u{10000}", "\u{10ffff}")
+  var normalizer = Normalizer(sample_tables())
+  expect pushed_in_chunks(edit normalizer, text.bytes.chunks(1).map(byte => copy byte)).text == text
+}
+
+// If these were held, every later chunk would be refused.
+test "bytes that can't begin a character are refused at once" {
+  starts: List<List<u8>> = [[0xc0], [0xf5], [0x80], [0xe0, 0x9f], [0xed, 0xa0], [0xf4, 0x90]]
+  var normalizer = Normalizer(sample_tables())
+  expect normalizer.push(concat(["計", each(starts)])) fails NotUtf8 { offset: 3 }
+  expect normalizer.push("計").text == "計"
+}

@@ -6,6 +6,7 @@ import ./numeral
 import ./output { Offsets, Output, is_faithful, rewrite }
 import ./scanner
 import ./tables { Dictionary }
+import ./utf8 { begins_utf8, is_first_bad_byte }
 
 // The input isn't UTF-8. `offset` is that of the first bad byte, from the start of the stream.
 pub data NotUtf8 { offset: Size }
@@ -25,6 +26,8 @@ pub type Stream {
   offsets: Offsets = Offsets {},
   need: NeedMore = :character,
 } where settled <= buffer.size
+  claim @buffer.is_boundary(@settled)
+  claim @partial_char.is_empty() or not is_utf8(@partial_char)
 
 // Returns the input that has been pushed, and not yet returned.
 pub spec fn Stream.held(self) -> [u8] { @buffer.bytes[@settled..] + @partial_char }
@@ -48,18 +51,24 @@ pub spec fn Stream.ends_with(self, output: Output) -> Bool {
   is_faithful(output, @held(), @offsets)
 }
 
+// Returns true if `problem` names the first bad byte of what's held, with `chunk` after it.
+pub spec fn Stream.is_refused_by(self, chunk: [u8], problem: NotUtf8) -> Bool {
+  is_first_bad_byte(@held() + chunk, problem.offset - @offsets.input)
+}
+
 pub fn Stream.new() -> Stream { Stream {} }
 
 pub fn Stream.push(edit self, chunk: [u8], dictionary: Dictionary) -> Output fails NotUtf8 {
+  claim succeeds == begins_utf8((old self).held() + chunk)
   claim if succeeds { @follows(old self, chunk, result) }
-  claim if fails { identical(self, old self) }
+  claim if fails problem { identical(self, old self) and @is_refused_by(chunk, problem) }
 
   var bytes = copy @partial_char
   bytes.extend(chunk)
-  whole_chars = bytes.trim_partial_char()
-  text = whole_chars.utf8() else fail @not_utf8(bytes)
+  proof utf8.after_whole_chars(@buffer.bytes[@settled..], bytes)
+  text = utf8.whole_chars(bytes) else fail @not_utf8(bytes)
   @buffer.add(text)
-  @partial_char = copy bytes[whole_chars.size..]
+  @partial_char = copy bytes[text.size..]
 
   if @still_needs(@need, dictionary) is some(need) {
     @need = need
@@ -72,10 +81,11 @@ pub fn Stream.push(edit self, chunk: [u8], dictionary: Dictionary) -> Output fai
 }
 
 pub fn Stream.finish(edit self, dictionary: Dictionary) -> Output fails NotUtf8 {
-  claim fails == not (old @partial_char).is_empty()
+  claim succeeds == is_utf8((old self).held())
   claim if succeeds { (old self).ends_with(result) and @is_new() }
-  claim if fails { identical(self, old self) }
+  claim if fails problem { identical(self, old self) and @is_refused_by([], problem) }
 
+  proof utf8.after_whole_chars(@buffer.bytes[@settled..], @partial_char)
   if not @partial_char.is_empty() { fail @not_utf8(@partial_char) }
 
   output = @settle(dictionary, is_complete: true)
@@ -85,8 +95,7 @@ pub fn Stream.finish(edit self, dictionary: Dictionary) -> Output fails NotUtf8 
 
 // `bytes` are those that follow the buffer.
 fn Stream.not_utf8(self, bytes: [u8]) -> NotUtf8 {
-  var at = 0
-  while bytes.decode_char(at) is some((_, size)) { at += size }
+  at = bytes.find_invalid_utf8() else panic("valid text was refused")
   NotUtf8 { offset: @offsets.input + (@buffer.size - @settled) + at }
 }
 
