@@ -43,6 +43,11 @@ pub fn normalize(text: Str) -> Output {
   output.rewrite(text, 0, found.figures, Offsets {})
 }
 
+pub fn append(edit all: Output, next: Output) {
+  all.text.add(next.text)
+  all.records.extend(next.records)
+}
+
 // Returns the normalized text, which must have no flags.
 pub fn converted(text: Str) -> Text {
   result = normalize(text)

@@ -5,7 +5,7 @@ import random
 import /figures { Normalizer }
 import /src/cursor { Cursor }
 import /src/output { Output }
-import /src/samples { normalize, sample_tables }
+import /src/samples { append, normalize, sample_tables }
 import /src/scanner
 import /src/tables { Dictionary }
 
@@ -18,7 +18,7 @@ const contexts =
   "円 円 円 ドル 元 銭 ¥ ¥ $ USD 年 年 月 月 日 令和 平成 R ㋿ 令和5年 4月1日 R5.4.1 3万円"
 
 // An underscore stands for a space, a bar for a tab, and a semicolon for a line break.
-fn jumbles(seed: u64, pieces: Str) -> List<Text> {
+pub fn jumbles(seed: u64, pieces: Str) -> List<Text> {
   var rng = random.new(seed), texts = List<Text>()
   choices =
     pieces.words().map(piece => piece.replace("_", " ").replace("|", "\t").replace(";", "\n"))
@@ -37,14 +37,9 @@ const notes = "1 ２ _ _ _千 _百万 円 円未満 ドル単位 △"
 const scales = "$5万 5万USD 5万円 _ _ _M _b m il lion n T 2"
 const pairs = "$5 ¥3万 R5.4.1 令和5年 及び 及び _もしくは_ 及び2 _ 2 億 ドル 円 年 4月 _USD_ △"
 
-fn any_jumbles(seed: u64) -> List<Text> {
+pub fn any_jumbles(seed: u64) -> List<Text> {
   jumbles(seed, "{numerals} {marks} {contexts}")
     + [rows, notes, scales, pairs].flat_map(pieces => jumbles(seed, pieces))
-}
-
-fn Output.add(edit self, next: Output) {
-  @text.add(next.text)
-  @records.extend(next.records)
 }
 
 test "a stream that's cut anywhere gives what the whole text gives" (seed: u64) {
@@ -53,11 +48,11 @@ test "a stream that's cut anywhere gives what the whole text gives" (seed: u64) 
   var all = Output {}, at = 0
   while at < text.size {
     end = min(at + rng.below(8), text.size)
-    all.add(normalizer.push(text.bytes[at..end]))
+    append(edit all, normalizer.push(text.bytes[at..end]))
     at = end
   }
 
-  all.add(normalizer.finish())
+  append(edit all, normalizer.finish())
   expect all == normalize(text)
 }
 
