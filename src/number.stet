@@ -8,7 +8,7 @@ import ./flag { Flag }
 
 // Returns the exact value of an amount's numeral, in plain form.
 pub fn amount_value(numeral: Str) -> Text fails Flag {
-  chars = spell_out(numeral)
+  chars = folded(numeral)
   if is_vague(chars) or disputed_units.any(unit => numeral.contains(unit)) {
     fail Flag.vague_number
   }
@@ -28,7 +28,7 @@ pub fn amount_value(numeral: Str) -> Text fails Flag {
 
 // Returns the plain number `whole`, with the value of `numeral` as its two decimal places.
 pub fn with_hundredths(whole: Str, numeral: Str) -> Text fails Flag {
-  chars = spell_out(numeral)
+  chars = folded(numeral)
   if is_vague(chars) and not is_zero_padded(chars) { fail Flag.vague_number }
 
   hundredths = decimal.sum_text(read_terms(chars))
@@ -41,25 +41,13 @@ fn is_zero_padded(chars: [Char]) -> Bool { chars is ['〇', digit] and is_kanji_
 // Returns the value of a year, a month or a day, which may begin with a zero.
 pub fn count_value(numeral: Str) -> Int fails Flag {
   if not is_unbroken(numeral) { fail Flag.range }
-  decimal.sum_text(read_terms(spell_out(numeral))).to_int() else fail Flag.no_such_date
+  decimal.sum_text(read_terms(folded(numeral))).to_int() else fail Flag.no_such_date
 }
 
 // Returns true if a numeral is just digits and units, with no separator, link or space.
 pub fn is_unbroken(numeral: Str) -> Bool { numeral.chars.all(char => is_numeral(fold(char))) }
 
-// Folds each character, and writes 廿 as 二十.
-fn spell_out(numeral: Str) -> List<Char> {
-  var chars = List<Char>()
-  for char in numeral.chars {
-    match char {
-      '廿' => chars.extend(['二', '十'])
-      '卅' => chars.extend(['三', '十'])
-      else => chars.push(fold(char))
-    }
-  }
-
-  chars
-}
+fn folded(numeral: Str) -> List<Char> { numeral.chars.map(char => fold(char)) }
 
 fn is_vague(chars: [Char]) -> Bool {
   is_blank_form = chars is ['〇', ..] and chars is not ['〇', '・' | '.', ..]
@@ -147,25 +135,35 @@ fn Reader.take_large_unit(edit self) -> Int {
 // Reads the terms that one large unit multiplies, such as the 2千 and 500 of 2千500万.
 fn Reader.read_section(edit self) -> List<Term> fails Flag {
   var terms = List<Term>()
-  while @symbol() is some(:arabic(_) | :kanji(_) | :small_unit(_)) {
+  while @symbol() is some(:arabic(_) | :kanji(_) | :tens(_) | :small_unit(_)) {
     // Only the last term may have a fraction, since 1.5億3000万 counts some places twice.
     if @has_fraction { fail Flag.malformed_number }
 
-    var term = if @symbol() is some(:small_unit(_)) {
-      Term { digits: ['1'], exponent: 0 }
-    } else {
-      @read_digits()
-    }
-
-    if @symbol() is some(:small_unit(exponent)) {
-      term.exponent += exponent
-      @at += 1
-    }
-
-    terms.push(term)
+    terms.push(@read_term())
   }
 
   terms
+}
+
+// Reads some digits, a small unit or both. 廿 is a whole term, so the 三 of 三廿 doesn't join it.
+fn Reader.read_term(edit self) -> Term fails Flag {
+  if @symbol() is some(:tens(digit)) {
+    @at += 1
+    return Term { digits: [digit], exponent: 1 }
+  }
+
+  var term = if @symbol() is some(:small_unit(_)) {
+    Term { digits: ['1'], exponent: 0 }
+  } else {
+    @read_digits()
+  }
+
+  if @symbol() is some(:small_unit(exponent)) {
+    term.exponent += exponent
+    @at += 1
+  }
+
+  term
 }
 
 // Reads digits of one script, with any commas and fraction, such as 1,234.5 or 三・五.

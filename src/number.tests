@@ -8,6 +8,7 @@ test amount_value {
   "一万〇五百"                   => "10500"
   "壱萬弐阡参百拾"               => "12310"
   "廿五"                         => "25"
+  "百卅万"                       => "1300000"
   "3億5,000万"                   => "350000000"
   "1兆2345億6789万123"           => "1234567890123"
   "1億2千500万"                  => "125000000"
@@ -35,6 +36,11 @@ test "a numeral that breaks the rules is malformed" {
     "", "万", "1億万", "3万2億", "1万2万", "5千万3百万", "十十", "百千", "1億12,345万", "十23",
   ]
   expect amount_value(each(commas.list() + points.list() + units.list())) fails :malformed_number
+}
+
+test "廿 and 卅 aren't the last of several digits" {
+  expect amount_value(each("三廿", "五卅", "1廿", "廿廿", "廿十")) fails :malformed_number
+  expect amount_value("三・廿") fails :range
 }
 
 test "a numeral with no single value is flagged" {
