@@ -13,6 +13,13 @@ pub type Symbol =
 
 // Returns the half-width form of a full-width letter, digit, sign or space.
 pub fn fold(char: Char) -> Char {
+  // The claims on numerals see them folded, so folding mustn't make or change a digit or a unit.
+  claim if '０' <= char <= '９' {
+    Int(result) - Int('0') == Int(char) - Int('０')
+  } else {
+    result == char or not (is_numeral(char) or is_numeral(result))
+  }
+
   match char {
     '！'..='～' => Char(u8(Int(char) - Int('！') + Int('!')))
     '￥' => '¥'

@@ -120,7 +120,7 @@ fn with_point(digits: [Digit], places: Int) -> Text {
   text
 }
 
-proof fn exponents_add(a: Int, b: Int) {
+pub proof fn exponents_add(a: Int, b: Int) {
   require a >= 0, b >= 0
   claim ten_to(a + b) == ten_to(a) * ten_to(b)
 }

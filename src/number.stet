@@ -1,20 +1,26 @@
 // Works out the value of a numeral such as １億２，３４５万 or 二〇二三.
 
+part proofs/number
+
 import ./characters {
   disputed_units, fold, is_kanji_digit, is_numeral, is_unit, is_vague_mark, symbol_of,
 }
-import ./decimal { Digit, Term }
+import ./decimal { Digit, Term, digits_value, scaled_sum, ten_to }
 import ./flag { Flag }
+import ./folded { folded, folded_chars }
+import ./worth { Tally, is_value_of, numeral_worth, tally }
 
 // Returns the exact value of an amount's numeral, in plain form.
 pub fn amount_value(numeral: Str) -> Text fails Flag {
-  chars = folded(numeral)
+  claim if succeeds { is_value_of(result, folded(numeral)) }
+
+  chars = half_width_chars(numeral)
   if is_vague(chars) or disputed_units.any(unit => numeral.contains(unit)) {
     fail Flag.vague_number
   }
 
   if chars.has('\n') { fail Flag.unclear_edge }
-  terms = read_terms(close_spaces(chars))
+  value = value_text(close_spaces(chars))
 
   // Digits that begin with a zero are a code, or the tail of some other number.
   if chars is ['0' | '零', second, ..]
@@ -23,15 +29,15 @@ pub fn amount_value(numeral: Str) -> Text fails Flag {
     fail Flag.malformed_number
   }
 
-  decimal.sum_text(terms)
+  value
 }
 
 // Returns the plain number `whole`, with the value of `numeral` as its two decimal places.
 pub fn with_hundredths(whole: Str, numeral: Str) -> Text fails Flag {
-  chars = folded(numeral)
+  chars = half_width_chars(numeral)
   if is_vague(chars) and not is_zero_padded(chars) { fail Flag.vague_number }
 
-  hundredths = decimal.sum_text(read_terms(chars))
+  hundredths = value_text(chars)
   if whole.has('.') or hundredths.has('.') or hundredths.size > 2 { fail Flag.malformed_number }
   "{whole}.{hundredths.pad_start(2, '0')}"
 }
@@ -41,13 +47,17 @@ fn is_zero_padded(chars: [Char]) -> Bool { chars is ['〇', digit] and is_kanji_
 // Returns the value of a year, a month or a day, which may begin with a zero.
 pub fn count_value(numeral: Str) -> Int fails Flag {
   if not is_unbroken(numeral) { fail Flag.range }
-  decimal.sum_text(read_terms(folded(numeral))).to_int() else fail Flag.no_such_date
+  value_text(half_width_chars(numeral)).to_int() else fail Flag.no_such_date
 }
 
 // Returns true if a numeral is just digits and units, with no separator, link or space.
 pub fn is_unbroken(numeral: Str) -> Bool { numeral.chars.all(char => is_numeral(fold(char))) }
 
-fn folded(numeral: Str) -> List<Char> { numeral.chars.map(char => fold(char)) }
+fn half_width_chars(numeral: Str) -> List<Char> {
+  claim result == folded(numeral) by { folded_chars(numeral) }
+
+  numeral.chars.map(char => fold(char))
+}
 
 fn is_vague(chars: [Char]) -> Bool {
   is_blank_form = chars is ['〇', ..] and chars is not ['〇', '・' | '.', ..]
@@ -69,6 +79,8 @@ const spaced_units: List<Text> = ["千", "万", "百万", "千万", "億", "十�
 // Typesetters put a space wherever digits meet kanji, as in 1 億 2,000 万. Any other space may lie
 // between two numbers, as it does in a table's row.
 fn close_spaces(chars: [Char]) -> List<Char> fails Flag {
+  claim if succeeds { tally(result) == tally(chars) } by { spaces_are_worthless(chars) }
+
   if not chars.has(' ') { return chars }
   if chars.any(char => not is_numeral(char) and char is not (' ' | ',' | '.')) { fail Flag.range }
 
@@ -85,23 +97,42 @@ fn close_spaces(chars: [Char]) -> List<Char> fails Flag {
   chars.filter(char => char != ' ')
 }
 
+fn value_text(chars: [Char]) -> Text fails Flag {
+  claim if succeeds { is_value_of(result, chars) }
+
+  terms = read_terms(chars)
+  text = decimal.sum_text(terms)
+  proof sum_is_value(text, terms, chars)
+  text
+}
+
 type Reader { chars: [Char], at: Size = 0, has_fraction: Bool = false }
 
 // Splits a numeral into terms. 1億2千500万 has 1億, 2千万 and 500万.
 fn read_terms(chars: [Char]) -> List<Term> fails Flag {
   claim if succeeds { not result.is_empty() and decimal.is_descending(result) }
+  claim if succeeds { adds_up_to(result, tally(chars)) }
 
   if joins_numbers(chars) { fail Flag.range }
 
   var reader = Reader { chars }, terms = List<Term>(), unit_above: Int? = none
   while reader.at < chars.size {
+    invariant reader.chars == chars and reader.is_sound()
+    invariant adds_up_to(terms, reader.sum())
+    invariant unit_above == 0 or is_between_sections(reader.sum())
+    invariant unit_above is some(above) and above >= 0 or reader.at == 0
+
+    spec before = reader.sum()
     var section = reader.read_section()
+    spec after = reader.sum()
     unit = reader.take_large_unit()
     if section.is_empty() or (unit_above is some(above) and unit >= above) {
       fail Flag.malformed_number
     }
 
+    spec unscaled = section
     for edit term in section { term.exponent += unit }
+    proof section_adds_up(terms, unscaled, section, unit, before.places, after.places)
     terms.append(section)
     unit_above = unit
   }
@@ -123,10 +154,28 @@ fn joins_numbers(chars: [Char]) -> Bool {
   }
 }
 
-fn Reader.symbol(self) -> characters.Symbol? { symbol_of(try @chars.get(@at)) }
+fn Reader.symbol(self) -> characters.Symbol? {
+  claim if result is some(symbol) { @at < @chars.size and stands_for(@chars[@at], symbol) }
+
+  symbol_of(try @chars.get(@at))
+}
 
 // Returns the unit's power of ten, or 0 if there isn't one here.
 fn Reader.take_large_unit(edit self) -> Int {
+  proved require @is_sound()
+  spec before = (old self).sum()
+  claim @chars == old @chars and @is_sound() and result >= 0
+  claim @sum()
+    == if result == 0 {
+      before
+    } else {
+      Tally {
+        done: before.done + before.pending() * ten_to(result),
+        places: before.places,
+        has_stray: before.has_stray,
+      }
+    }
+
   some(:large_unit(exponent)) = @symbol() else return 0
   @at += 1
   exponent
@@ -134,12 +183,24 @@ fn Reader.take_large_unit(edit self) -> Int {
 
 // Reads the terms that one large unit multiplies, such as the 2千 and 500 of 2千500万.
 fn Reader.read_section(edit self) -> List<Term> fails Flag {
+  proved require @is_sound()
+  spec before = (old self).sum()
+  claim if succeeds { @chars == old @chars and @is_sound() }
+  claim if succeeds and is_between_sections(before) { is_section(result, before, @sum()) }
+
   var terms = List<Term>()
   while @symbol() is some(:arabic(_) | :kanji(_) | :tens(_) | :small_unit(_)) {
+    invariant @chars == old @chars and @is_sound()
+    invariant if is_between_sections(before) {
+      is_section(terms, before, @sum()) and @is_between_terms()
+    }
+
     // Only the last term may have a fraction, since 1.5億3000万 counts some places twice.
     if @has_fraction { fail Flag.malformed_number }
 
-    terms.push(@read_term())
+    term = @read_term()
+    proof if is_between_sections(before) { more_places(terms, 0, @sum().places) }
+    terms.push(term)
   }
 
   terms
@@ -147,6 +208,11 @@ fn Reader.read_section(edit self) -> List<Term> fails Flag {
 
 // Reads some digits, a small unit or both. 廿 is a whole term, so the 三 of 三廿 doesn't join it.
 fn Reader.read_term(edit self) -> Term fails Flag {
+  proved require @is_sound() and not @has_fraction
+  proved require @symbol() is some(:arabic(_) | :kanji(_) | :tens(_) | :small_unit(_))
+  claim if succeeds { @chars == old @chars and @is_sound() and @is_between_terms() }
+  claim if succeeds and (old self).is_between_terms() { is_term(result, (old self).sum(), @sum()) }
+
   if @symbol() is some(:tens(digit)) {
     @at += 1
     return Term { digits: [digit], exponent: 1 }
@@ -168,10 +234,24 @@ fn Reader.read_term(edit self) -> Term fails Flag {
 
 // Reads digits of one script, with any commas and fraction, such as 1,234.5 or 三・五.
 fn Reader.read_digits(edit self) -> Term fails Flag {
+  proved require @is_sound() and not @has_fraction and @symbol() is some(:arabic(_) | :kanji(_))
+  spec before = (old self).sum()
+  claim if succeeds {
+    @chars == old @chars and @is_sound() and @symbol() is not some(:arabic(_) | :kanji(_))
+  }
+
+  claim if succeeds and before.digits is none {
+    result.exponent <= 0
+      and @sum() == with_digits(before, result.digits, -result.exponent, @has_fraction)
+  }
+
   in_kanji = @symbol() is some(:kanji(_))
   var digits = List<Digit>(), places = 0
   first_group = @take_digits(in_kanji, edit digits)
   while @chars.get(@at) == ',' {
+    invariant @chars == old @chars and @is_sound() and not @has_fraction and digits.size > 0
+    invariant if before.digits is none { @sum() == with_digits(before, digits, 0, false) }
+
     @at += 1
     if first_group > 3 or @take_digits(in_kanji, edit digits) != 3 { fail Flag.malformed_number }
   }
@@ -190,8 +270,21 @@ fn Reader.read_digits(edit self) -> Term fails Flag {
 
 // Returns how many digits it added.
 fn Reader.take_digits(edit self, in_kanji: Bool, edit digits: List<Digit>) -> Int {
+  proved require @at <= @chars.size
+  claim @chars == old @chars and @has_fraction == old @has_fraction
+  claim result >= 0
+    and @at == old @at + result
+    and @at <= @chars.size
+    and digits.size == old digits.size + result
+  claim if in_kanji { @symbol() is not some(:kanji(_)) } else { @symbol() is not some(:arabic(_)) }
+  claim has_taken((old self).sum(), old digits, @sum(), digits)
+
   start = @at
   loop {
+    invariant @chars == old @chars and @has_fraction == old @has_fraction
+    invariant start <= @at <= @chars.size and digits.size == old digits.size + @at - start
+    invariant has_taken((old self).sum(), old digits, @sum(), digits)
+
     match @symbol() {
       some(:arabic(digit)) if not in_kanji => digits.push(digit)
       some(:kanji(digit)) if in_kanji => digits.push(digit)
