@@ -125,7 +125,7 @@ pub proof fn exponents_add(a: Int, b: Int) {
   claim ten_to(a + b) == ten_to(a) * ten_to(b)
 }
 
-proof fn value_of_joined(high: [u8], low: [u8]) {
+pub proof fn value_of_joined(high: [u8], low: [u8]) {
   require every byte in low { byte != '.' }
   claim digits_value(high + low) == digits_value(high) * ten_to(low.size) + digits_value(low)
 }

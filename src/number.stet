@@ -8,7 +8,7 @@ import ./characters {
 import ./decimal { Digit, Term, digits_value, scaled_sum, ten_to }
 import ./flag { Flag }
 import ./folded { folded, folded_chars }
-import ./worth { Tally, is_value_of, numeral_worth, tally }
+import ./worth { Tally, Worth, is_value_of, is_worth, plain_worth, tally }
 
 // Returns the exact value of an amount's numeral, in plain form.
 pub fn amount_value(numeral: Str) -> Text fails Flag {
@@ -34,20 +34,34 @@ pub fn amount_value(numeral: Str) -> Text fails Flag {
 
 // Returns the plain number `whole`, with the value of `numeral` as its two decimal places.
 pub fn with_hundredths(whole: Str, numeral: Str) -> Text fails Flag {
+  claim if succeeds and plain_worth(whole) is some(before) {
+    plain_worth(result) is some(after)
+      and after.places == 2
+      and before == Worth { units: after.units / 100, places: 0 }
+      and is_worth(folded(numeral), after.units % 100)
+  }
+
   chars = half_width_chars(numeral)
   if is_vague(chars) and not is_zero_padded(chars) { fail Flag.vague_number }
 
   hundredths = value_text(chars)
   if whole.has('.') or hundredths.has('.') or hundredths.size > 2 { fail Flag.malformed_number }
-  "{whole}.{hundredths.pad_start(2, '0')}"
+  text = "{whole}.{hundredths.pad_start(2, '0')}"
+  proof if plain_worth(whole) is not none { hundredths_add_up(whole, hundredths, text) }
+  text
 }
 
 fn is_zero_padded(chars: [Char]) -> Bool { chars is ['〇', digit] and is_kanji_digit(digit) }
 
 // Returns the value of a year, a month or a day, which may begin with a zero.
 pub fn count_value(numeral: Str) -> Int fails Flag {
+  claim if succeeds { is_worth(folded(numeral), result) }
+
   if not is_unbroken(numeral) { fail Flag.range }
-  value_text(half_width_chars(numeral)).to_int() else fail Flag.no_such_date
+  text = value_text(half_width_chars(numeral))
+  count = text.to_int() else fail Flag.no_such_date
+  proof parses_as_worth(text, count)
+  count
 }
 
 // Returns true if a numeral is just digits and units, with no separator, link or space.

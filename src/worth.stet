@@ -36,6 +36,10 @@ pub spec fn is_value_of(text: [u8], numeral: [Char]) -> Bool {
   plain_worth(text) is some(plain) and numeral_worth(numeral) is some(worth) and plain.equals(worth)
 }
 
+pub spec fn is_worth(numeral: [Char], whole_number: Int) -> Bool {
+  numeral_worth(numeral) is some(worth) and worth.equals(Worth { units: whole_number, places: 0 })
+}
+
 // The running sums of a numeral. Partway through 1億2千500万, `done` is 1億, `section` is 2千 and
 // `digits` is 500. Each is divided by ten to the power `places`.
 pub spec data Tally {

@@ -164,3 +164,40 @@ proof fn sum_is_value(text: [u8], terms: [Term], chars: [Char]) {
   more_places(terms, tally(chars).places, places)
   worth.plain_has_worth(text, places)
 }
+
+proof fn hundredths_add_up(whole: [u8], hundredths: [u8], text: [u8]) {
+  require plain_worth(whole) is not none, not whole.has('.')
+  require plain_worth(hundredths) is not none, not hundredths.has('.'), hundredths.size <= 2
+  require text == whole + ['.'] + hundredths.pad_start(2, '0')
+  claim 0 <= digits_value(hundredths) < 100 and digits_value(whole) >= 0
+  claim plain_worth(text)
+    == Worth { units: digits_value(whole) * 100 + digits_value(hundredths), places: 2 }
+
+  places = hundredths.pad_start(2, '0')
+  prove decimal.is_plain(whole, 0) and decimal.is_plain(hundredths, 0)
+  prove hundredths.char_count() == hundredths.size
+  prove places == if hundredths.size == 1 { ['0'] + hundredths } else { hundredths }
+  prove digits_value(places) == digits_value(hundredths) by {
+    unfold digits_value(places) 3
+    unfold digits_value(hundredths) 3
+  }
+
+  value_of_whole(whole)
+  decimal.value_of_joined(whole + ['.'], places)
+  prove decimal.is_plain(text, 2)
+  worth.plain_has_worth(text, 2)
+}
+
+proof fn parses_as_worth(text: [u8], count: Int) {
+  require plain_worth(text) is not none, parsed_int(text) == count
+  claim plain_worth(text) == Worth { units: count, places: 0 }
+
+  prove decimal.is_plain(text, 0)
+
+  value_of_whole(text)
+}
+
+proof fn value_of_whole(digits: [u8]) {
+  require every digit in digits { '0' <= digit <= '9' }
+  claim digits_value(digits) == value_of_digits(digits, 10)
+}
