@@ -5,6 +5,7 @@
 // text, or gives none.
 
 import ./characters { fold }
+import ./folded { folded, folded_char, folded_slice, index_at, index_bounds }
 
 // What a reader was doing when it ran out of text. Blanks, a numeral or a row of amounts may be any
 // length, so those say enough to carry on without reading them again.
@@ -16,30 +17,86 @@ pub type NeedMore =
   | rest_of_row(Size, NeedMore)  // It has what the row's next number needs too.
 
 // `at` counts bytes, and `is_complete` is true if no more text will follow.
-pub data Cursor { text: Str, at: Size, is_complete: Bool }
+pub data Cursor { text: Str, at: Size, is_complete: Bool } where text.is_boundary(at)
+
+// Returns all the characters of the text, folded.
+pub spec fn Cursor.chars(self) -> [Char] { folded(@text) }
+
+// Returns how many of them come before this position.
+pub spec fn Cursor.index(self) -> Int {
+  opaque
+
+  claim 0 <= result <= @chars().size
+      and (result == 0) == (@at == 0)
+      and (result == @chars().size) == (@at == @text.size) by {
+    index_bounds(@text, @at)
+  }
+
+  index_at(@text, @at)
+}
+
+// Returns true if `end` is here, or further on in the same text.
+pub spec fn Cursor.leads_to(self, end: Cursor) -> Bool {
+  end.text == @text and end.is_complete == @is_complete and @index() <= end.index()
+}
+
+pub spec fn Cursor.chars_to(self, end: Cursor) -> [Char] {
+  if @leads_to(end) { @chars()[@index()..end.index()] } else { [] }
+}
+
+pub proof fn bytes_between(start: Cursor, end: Cursor) {
+  require start.text == end.text
+  claim (start.at < end.at) == (start.index() < end.index())
+    and (start.at == end.at) == (start.index() == end.index())
+  claim if start.leads_to(end) {
+    folded(start.text.bytes[start.at..end.at]) == start.chars_to(end)
+  }
+
+  folded_slice(start.text, min(start.at, end.at), max(start.at, end.at))
+  prove start.index() == index_at(start.text, start.at)
+    and end.index() == index_at(start.text, end.at)
+}
 
 // Returns the character here, folded to half-width. The end of the text reads as a line break.
 pub fn Cursor.char(self) -> Char fails NeedMore {
-  if @text.bytes.decode_char(@at) is some((char, _)) { return fold(char) }
+  claim succeeds == (@index() < @chars().size or @is_complete)
+  claim if succeeds { result == (@chars().get(@index()) else '\n') }
+
+  if @text.bytes.decode_char(@at) is some((char, _)) {
+    proof folded_char(@text, @at, char)
+    return fold(char)
+  }
+
   if @is_complete { '\n' } else { fail NeedMore.character }
 }
 
 // Returns the character before this one, folded. The start of the text reads as a line break.
 pub fn Cursor.previous_char(self) -> Char {
+  claim result == (@chars().get(@index() - 1) else '\n')
+
   var before = @text[..@at]
-  fold(before.next_back() else '\n')
+  last = before.next_back()
+  proof if last is some(char) { folded_char(@text, before.size, char) }
+  fold(last else '\n')
 }
 
 // Steps over the character here, which the caller has already seen.
 pub fn Cursor.next(self) -> Cursor {
-  (_, size) = @text.bytes.decode_char(@at) else panic("stepped over a character that isn't there")
+  claim @leads_to(result) and result.index() == @index() + 1
+
+  (_char, size) =
+    @text.bytes.decode_char(@at) else panic("stepped over a character that isn't there")
+  proof folded_char(@text, @at, _char)
   Cursor { ..self, at: @at + size }
 }
 
 // Steps back a character, unless this is the start of the text.
 pub fn Cursor.previous(self) -> Cursor {
+  claim result.leads_to(self) and result.index() == max(@index() - 1, 0)
+
   var before = @text[..@at]
-  _ = before.next_back()
+  _last = before.next_back()
+  proof if _last is some(char) { folded_char(@text, before.size, char) }
   Cursor { ..self, at: before.size }
 }
 
@@ -103,4 +160,8 @@ pub fn Cursor.skip_blanks(self) -> Cursor fails NeedMore {
 }
 
 // Returns the text from here up to `end`, as it was written.
-pub fn Cursor.text_to(self, end: Cursor) -> Str { @text[@at..end.at] }
+pub fn Cursor.text_to(self, end: Cursor) -> Str {
+  claim if @leads_to(end) { folded(result) == @chars_to(end) } by { bytes_between(self, end) }
+
+  @text[@at..end.at]
+}

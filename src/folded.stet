@@ -5,10 +5,18 @@ import ./characters { fold }
 // Returns the characters of some UTF-8, folded to half-width.
 pub spec fn folded(text: [u8]) -> [Char] {
   decreases text.size
+  claim result.size <= text.size
 
   if text.size == 0 or not utf8_whole(text, 0) { return [] }
   char = Char.of(u32(utf8_point(text, 0))) else never
   [fold(char)] + folded(text[utf8_width(text[0])..])
+}
+
+// Returns how many characters come before the byte `at`.
+pub spec fn index_at(text: [u8], at: Int) -> Int {
+  opaque
+
+  folded(text[..at.clamp(0, text.size)]).size
 }
 
 pub proof fn folded_join(first: [u8], second: [u8]) {
@@ -37,4 +45,50 @@ pub proof fn folded_size(text: Str) {
   claim folded(text).size == text.char_count()
 
   folded_chars(text)
+}
+
+// A slice of the bytes is a slice of the characters.
+pub proof fn folded_slice(text: Str, from: Int, to: Int) {
+  require text.is_boundary(from), text.is_boundary(to), from <= to
+  claim 0 <= index_at(text, from) <= index_at(text, to) <= folded(text).size
+  claim folded(text.bytes[from..to]) == folded(text)[index_at(text, from)..index_at(text, to)]
+  claim (from == to) == (index_at(text, from) == index_at(text, to))
+
+  bytes = text.bytes
+  utf8_part(bytes, 0, from)
+  utf8_part(bytes, 0, to)
+  utf8_part(bytes, from, to)
+  folded_join(bytes[..from], bytes[from..to])
+  folded_join(bytes[..to], bytes[to..])
+  prove bytes[..from] + bytes[from..to] == bytes[..to] and bytes[..to] + bytes[to..] == bytes
+  prove index_at(text, from) == folded(bytes[..from]).size
+    and index_at(text, to) == folded(bytes[..to]).size
+  if from < to { utf8_rest(bytes[from..to]) }
+}
+
+pub proof fn index_bounds(text: Str, at: Int) {
+  require text.is_boundary(at)
+  claim 0 <= index_at(text, at) <= folded(text).size
+  claim (at == 0) == (index_at(text, at) == 0)
+  claim (at == text.size) == (index_at(text, at) == folded(text).size)
+
+  folded_slice(text, 0, at)
+  folded_slice(text, at, text.size)
+  prove index_at(text, 0) == 0 and index_at(text, text.size) == folded(text).size
+}
+
+// Says where the character at the byte `at` is among the folded ones.
+pub proof fn folded_char(text: Str, at: Int, char: Char) {
+  require 0 <= at < text.size, utf8_whole(text, at), Int(char) == utf8_point(text, at)
+
+  spec end = at + utf8_width(text[at])
+  claim text.is_boundary(at) and text.is_boundary(end)
+  claim 0 <= index_at(text, at) < folded(text).size
+    and index_at(text, end) == index_at(text, at) + 1
+  claim folded(text)[index_at(text, at)] == fold(char)
+
+  prove text.is_boundary(at) and text.is_boundary(end)
+  folded_slice(text, at, end)
+  prove utf8_whole(text.bytes[at..end], 0) and utf8_point(text.bytes[at..end], 0) == Int(char)
+  prove folded(text.bytes[at..end]) == [fold(char)] by { unfold folded(text.bytes[at..end]) 2 }
 }
