@@ -84,10 +84,10 @@ pub fn Cursor.previous_char(self) -> Char {
 pub fn Cursor.next(self) -> Cursor {
   claim @leads_to(result) and result.index() == @index() + 1
 
-  (_char, size) =
-    @text.bytes.decode_char(@at) else panic("stepped over a character that isn't there")
+  var rest = @text[@at..]
+  _char = rest.next_char() else panic("stepped over a character that isn't there")
   proof folded_char(@text, @at, _char)
-  Cursor { ..self, at: @at + size }
+  Cursor { ..self, at: @text.size - rest.size }
 }
 
 // Steps back a character, unless this is the start of the text.
