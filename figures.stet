@@ -8,9 +8,13 @@ import ./src/utf8 { begins_utf8 }
 
 // Normalizes one stream of text at a time.
 pub type Normalizer { dictionary: Dictionary, stream: Stream }
+  claim @stream.has_context(@dictionary)
+  claim every method { identical(@dictionary, old @dictionary) }
 
 export fn Normalizer.new(tables: Tables) -> Normalizer fails BadTable {
-  claim if succeeds { result.stream.is_new() }
+  claim if succeeds {
+    result.stream.is_new() and result.dictionary.is_made_from(tables)
+  }
 
   Normalizer { dictionary: Dictionary(tables), stream: Stream() }
 }
@@ -27,6 +31,11 @@ export fn Normalizer.push(edit self, chunk: [u8]) -> Output fails NotUtf8 {
   // Nothing is lost, and nothing changes without a record.
   claim if succeeds { @stream.follows(old @stream, chunk, result) }
 
+  // No rewrite touches an exempt word, whatever is pushed later.
+  claim if succeeds {
+    every record in result.records { @stream.allows(record, @dictionary, is_complete: false) }
+  }
+
   @stream.push(chunk, @dictionary)
 }
 
@@ -38,6 +47,9 @@ export fn Normalizer.finish(edit self) -> Output fails NotUtf8 {
   }
 
   claim if succeeds { (old @stream).ends_with(result) and @stream.is_new() }
+  claim if succeeds {
+    every record in result.records { (old @stream).allows(record, @dictionary, is_complete: true) }
+  }
 
   @stream.finish(@dictionary)
 }

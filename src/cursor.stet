@@ -100,6 +100,20 @@ pub fn Cursor.previous(self) -> Cursor {
   Cursor { ..self, at: before.size }
 }
 
+// Steps back `count` characters, or as many as there are.
+pub fn Cursor.back(self, count: Size) -> Cursor {
+  claim result.leads_to(self) and result.index() == max(@index() - count, 0)
+
+  var cursor = self
+  for _steps in 0..count {
+    invariant cursor.leads_to(self) and cursor.index() == max(@index() - _steps, 0)
+
+    cursor = cursor.previous()
+  }
+
+  cursor
+}
+
 // Returns where `word` ends, if it's here. It has to be folded, and have no line break.
 pub fn Cursor.after(self, word: Str) -> Cursor? fails NeedMore {
   var cursor = self

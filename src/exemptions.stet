@@ -1,17 +1,52 @@
 // Keeps the caller's exempt words, such as 百円ショップ, from being rewritten.
 
-import ./cursor { Cursor, NeedMore }
+import ./cursor { Cursor, NeedMore, bytes_between }
 import ./figure { Figure }
-import ./words { Words }
+import ./folded { folded, folded_join, folded_slice, index_after, index_at }
+import ./words { Words, may_be_at }
+
+// Returns true if no exempt word has any of the bytes `from..to` of `text`. Unless the text is
+// complete, that holds however it goes on.
+pub spec fn is_clear_of(
+  exempt_words: Words,
+  text: [u8],
+  from: Int,
+  to: Int,
+  is_complete: Bool,
+) -> Bool {
+  opaque
+
+  every word: List<Char> {
+    every index in max(index_at(text, from) - word.size + 1, 0)..index_at(text, to) {
+      not (exempt_words.has(word) and may_be_at(word, folded(text), index, is_complete))
+    }
+  }
+}
+
+// Returns true if a rewrite of `figure` would leave each exempt word in `text` as it is.
+pub spec fn spares(figure: Figure, exempt_words: Words, text: Str, is_complete: Bool) -> Bool {
+  figure.outcome is :flagged(_)
+    or not text.is_boundary(figure.end)
+    or is_clear_of(exempt_words, text, figure.start, figure.end, is_complete)
+}
 
 // Returns none if `figure`, which begins at `start`, lies within an exempt word. If it only shares
 // some characters with one, either reading may be right, so it's flagged.
 pub fn apply(figure: Figure, start: Cursor, exempt_words: Words) -> Figure? fails NeedMore {
-  var cursor = start, overlaps = false
-  for _ in 1..exempt_words.longest_size { cursor = cursor.previous() }
+  require figure.start == start.at
+  claim if succeeds and result is some(kept) {
+    (kept == figure or kept.outcome is :flagged(_))
+      and spares(kept, exempt_words, start.text, start.is_complete)
+  }
 
+  var cursor = start.back(max(exempt_words.longest_size - 1, 0)), overlaps = false
   while cursor.at < figure.end {
-    if exempt_words.longest_at(cursor) is some(word) and word.end.at > figure.start {
+    invariant cursor.text == start.text and cursor.is_complete == start.is_complete
+    invariant overlaps or has_none_before(exempt_words, start, cursor.index())
+
+    found = exempt_words.longest_at(cursor)
+    proof if found is some(word) { bytes_between(start, word.end) }
+    if found is some(word) and word.end.at > figure.start {
       if cursor.at <= figure.start and word.end.at >= figure.end { return none }
       overlaps = true
     }
@@ -19,9 +54,73 @@ pub fn apply(figure: Figure, start: Cursor, exempt_words: Words) -> Figure? fail
     cursor = cursor.next()
   }
 
+  proof if not overlaps and start.text.is_boundary(figure.end) {
+    search_is_enough(exempt_words, start, cursor, figure.end)
+  }
+
   if overlaps {
     Figure.flagged(figure.start, figure.end, :overlaps_exempt_word)
   } else {
     figure
   }
+}
+
+// Returns true if no word that begins before the character `limit` runs on past `start`.
+spec fn has_none_before(words: Words, start: Cursor, limit: Int) -> Bool {
+  every word: List<Char> {
+    every index in max(start.index() - word.size + 1, 0)..limit {
+      not (words.has(word) and may_be_at(word, start.chars(), index, start.is_complete))
+    }
+  }
+}
+
+proof fn search_is_enough(words: Words, start: Cursor, end: Cursor, to: Int) {
+  require end.text == start.text,
+    to <= end.at,
+    start.text.is_boundary(to),
+    has_none_before(words, start, end.index())
+  claim is_clear_of(words, start.text, start.at, to, start.is_complete)
+
+  folded_slice(start.text, to, end.at)
+  prove start.index() == index_at(start.text, start.at)
+    and end.index() == index_at(start.text, end.at)
+  unfold is_clear_of(words, start.text, start.at, to, start.is_complete)
+}
+
+// Text that's further back than the longest word makes no difference.
+pub proof fn is_clear_after(
+  earlier: [u8],
+  words: Words,
+  text: Str,
+  from: Int,
+  to: Int,
+  is_complete: Bool,
+) {
+  require is_utf8(earlier), text.is_boundary(from), text.is_boundary(to)
+  require earlier.is_empty() or index_at(text, from) >= words.longest_size
+  require is_clear_of(words, text, from, to, is_complete)
+  claim is_clear_of(
+    words,
+    earlier + text.bytes,
+    earlier.size + from,
+    earlier.size + to,
+    is_complete,
+  )
+
+  whole = earlier + text.bytes
+  shift = folded(earlier).size
+  folded_join(earlier, text)
+  index_after(earlier, text, from)
+  index_after(earlier, text, to)
+  unfold is_clear_of(words, text, from, to, is_complete)
+  prove every word: List<Char> {
+    every index in max(index_at(text, from) + shift - word.size + 1, 0)
+        ..index_at(text, to) + shift {
+      if words.has(word) and may_be_at(word, folded(whole), index, is_complete) {
+        index >= shift and may_be_at(word, folded(text), index - shift, is_complete)
+      }
+    }
+  }
+
+  unfold is_clear_of(words, whole, earlier.size + from, earlier.size + to, is_complete)
 }

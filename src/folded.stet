@@ -41,12 +41,6 @@ pub proof fn folded_chars(text: Str) {
   }
 }
 
-pub proof fn folded_size(text: Str) {
-  claim folded(text).size == text.char_count()
-
-  folded_chars(text)
-}
-
 // A slice of the bytes is a slice of the characters.
 pub proof fn folded_slice(text: Str, from: Int, to: Int) {
   require text.is_boundary(from), text.is_boundary(to), from <= to
@@ -91,4 +85,12 @@ pub proof fn folded_char(text: Str, at: Int, char: Char) {
   folded_slice(text, at, end)
   prove utf8_whole(text.bytes[at..end], 0) and utf8_point(text.bytes[at..end], 0) == Int(char)
   prove folded(text.bytes[at..end]) == [fold(char)] by { unfold folded(text.bytes[at..end]) 2 }
+}
+
+pub proof fn index_after(earlier: [u8], text: [u8], at: Int) {
+  require is_utf8(earlier), 0 <= at <= text.size
+  claim index_at(earlier + text, earlier.size + at) == folded(earlier).size + index_at(text, at)
+
+  folded_join(earlier, text[..at])
+  prove (earlier + text)[..earlier.size + at] == earlier + text[..at]
 }

@@ -38,6 +38,15 @@ pub spec fn is_faithful(output: Output, input: [u8], start: Offsets) -> Bool {
   }
 }
 
+// Returns true if `record` is for `figure`. The byte 0 of `text` is at `base` in the stream.
+pub spec fn Record.is_for(self, figure: Figure, text: Str, base: Int) -> Bool {
+  @offsets.input == base + figure.start
+    and text.slice(figure.start, figure.end) is some(original)
+    and @original == original
+    and @replacement == (figure.plain else original)
+    and @outcome == figure.outcome
+}
+
 // Rewrites `figures`, which are in order, in the part of `text` from the byte `from` on. That part
 // begins at `start` in the stream.
 pub fn rewrite(text: Str, from: Size, figures: [Figure], start: Offsets) -> Output {
@@ -45,9 +54,28 @@ pub fn rewrite(text: Str, from: Size, figures: [Figure], start: Offsets) -> Outp
   require figures.all(figure => text.slice(figure.start, figure.end) is not none)
   claim is_faithful(result, text.bytes[from..], start)
 
+  // Each record is for one of the figures, and only one that's already plain has none.
+  spec base = start.input - from
+  claim every record in result.records {
+    any figure in figures { figure.start >= from and record.is_for(figure, text, base) }
+  }
+
+  claim every figure in figures {
+    figure.plain == text[figure.start..figure.end]
+      or any record in result.records { record.is_for(figure, text, base) }
+  }
+
   var output = Output {}, copied = from
-  for figure in figures {
+  for _at, figure in figures {
     invariant is_faithful(output, text.bytes[from..copied], start)
+    invariant every record in output.records {
+      any done in figures { done.start >= from and record.is_for(done, text, base) }
+    }
+
+    invariant every done in figures[.._at] {
+      done.plain == text[done.start..done.end]
+        or any record in output.records { record.is_for(done, text, base) }
+    }
 
     original = text[figure.start..figure.end]
     if figure.plain == original { continue }

@@ -17,12 +17,20 @@ pub data Scan {
   clear_row_end: Size = 0,
 }
 
+// Returns true if `figure` keeps the rules, in the text that `start` is in.
+pub spec fn is_fair(figure: Figure, start: Cursor, dictionary: Dictionary) -> Bool {
+  exemptions.spares(figure, dictionary.exempt_words, start.text, start.is_complete)
+}
+
 // `follows_amount` says that an amount ends at `start`.
 pub fn scan(start: Cursor, follows_amount: Bool, dictionary: Dictionary) -> Scan {
   claim if start.is_complete { result.end >= start.text.size }
+  claim every figure in result.figures { is_fair(figure, start, dictionary) }
 
   var found = Scan { end: start.at, ends_in_amount: follows_amount }
   while found.end < start.text.size {
+    invariant every figure in found.figures { is_fair(figure, start, dictionary) }
+
     found.step(Cursor { ..start, at: found.end }, dictionary) catch need {
       if start.is_complete { panic("a reader asked for more of a complete text") }
       found.need = need
@@ -36,6 +44,10 @@ pub fn scan(start: Cursor, follows_amount: Bool, dictionary: Dictionary) -> Scan
 // Moves past a figure, a numeral that isn't in one, or a character. If it fails, nothing more
 // is settled.
 fn Scan.step(edit self, cursor: Cursor, dictionary: Dictionary) fails NeedMore {
+  claim every figure in @figures {
+    (old @figures).has(figure) or is_fair(figure, cursor, dictionary)
+  }
+
   (found, is_amount) = match date_at(cursor, dictionary) {
     some(date) => (some(date), false)
     none => (amount_at(cursor, @ends_in_amount, edit @clear_row_end, dictionary), true)

@@ -1,9 +1,12 @@
 // Holds the end of a stream of text until it's clear what the figures in it mean.
 
 import ./amount
-import ./cursor { Cursor, NeedMore }
+import ./cursor { Cursor, NeedMore, bytes_between }
+import ./exemptions { is_clear_after, is_clear_of }
+import ./figure { Figure }
+import ./folded { folded, folded_slice, index_after, index_at }
 import ./numeral
-import ./output { Offsets, Output, is_faithful, rewrite }
+import ./output { Offsets, Output, Record, is_faithful, rewrite }
 import ./scanner
 import ./tables { Dictionary }
 import ./utf8 { begins_utf8, is_first_bad_byte }
@@ -16,6 +19,8 @@ NotUtf8 is Shown {
 }
 
 pub type Stream {
+  // The input that came before the buffer.
+  forgotten: ProofOnly<List<u8>> = proof_only([]),
   // The first `settled` bytes have been returned, and are kept as context for the rest.
   buffer: Text = "",
   settled: Size = 0,
@@ -27,12 +32,18 @@ pub type Stream {
   need: NeedMore = :character,
 } where settled <= buffer.size
   claim @buffer.is_boundary(@settled)
+  claim is_utf8(@forgotten) and @offsets.input == @forgotten.size + @settled
   claim @partial_char.is_empty() or not is_utf8(@partial_char)
+
+// Returns all the whole characters that have been pushed since the stream began.
+pub spec fn Stream.text(self) -> [u8] { @forgotten + @buffer.bytes }
+
+pub spec fn Stream.pushed(self) -> [u8] { @text() + @partial_char }
 
 // Returns the input that has been pushed, and not yet returned.
 pub spec fn Stream.held(self) -> [u8] { @buffer.bytes[@settled..] + @partial_char }
 
-pub spec fn Stream.is_new(self) -> Bool { @held().size == 0 and @offsets == Offsets {} }
+pub spec fn Stream.is_new(self) -> Bool { @pushed().size == 0 and @offsets == Offsets {} }
 
 // Returns true if each byte that `before` held, or that's in `chunk`, is either accounted for in
 // `output` or still held.
@@ -40,7 +51,8 @@ pub spec fn Stream.follows(self, before: Stream, chunk: [u8], output: Output) ->
   input = before.held() + chunk
   returned = @offsets.input - before.offsets.input
 
-  0 <= returned <= input.size
+  @pushed() == before.pushed() + chunk
+    and 0 <= returned <= input.size
     and @held() == input[returned..]
     and is_faithful(output, input[..returned], before.offsets)
     and @offsets.output == before.offsets.output + output.text.size
@@ -56,9 +68,34 @@ pub spec fn Stream.is_refused_by(self, chunk: [u8], problem: NotUtf8) -> Bool {
   is_first_bad_byte(@held() + chunk, problem.offset - @offsets.input)
 }
 
+// Returns true if `record` keeps the rules, given all the text that has been pushed.
+pub spec fn Stream.allows(self, record: Record, dictionary: Dictionary, is_complete: Bool) -> Bool {
+  start = record.offsets.input
+  record.outcome is :flagged(_)
+    or is_clear_of(
+      dictionary.exempt_words,
+      @text(),
+      start,
+      start + record.original.size,
+      is_complete,
+    )
+}
+
+// Returns true if the buffer goes back far enough for the readers.
+pub spec fn Stream.has_context(self, dictionary: Dictionary) -> Bool {
+  @forgotten.is_empty()
+    or index_at(@buffer, @settled) >= max(context_chars, dictionary.exempt_words.longest_size)
+}
+
 pub fn Stream.new() -> Stream { Stream {} }
 
 pub fn Stream.push(edit self, chunk: [u8], dictionary: Dictionary) -> Output fails NotUtf8 {
+  proved require @has_context(dictionary)
+  claim @has_context(dictionary)
+  claim if succeeds {
+    every record in result.records { @allows(record, dictionary, is_complete: false) }
+  }
+
   claim succeeds == begins_utf8((old self).held() + chunk)
   claim if succeeds { @follows(old self, chunk, result) }
   claim if fails problem { identical(self, old self) and @is_refused_by(chunk, problem) }
@@ -69,6 +106,7 @@ pub fn Stream.push(edit self, chunk: [u8], dictionary: Dictionary) -> Output fai
   text = utf8.whole_chars(bytes) else fail @not_utf8(bytes)
   @buffer.add(text)
   @partial_char = copy bytes[text.size..]
+  prove index_at(@buffer, @settled) == index_at(old @buffer, @settled)
 
   if @still_needs(@need, dictionary) is some(need) {
     @need = need
@@ -81,6 +119,12 @@ pub fn Stream.push(edit self, chunk: [u8], dictionary: Dictionary) -> Output fai
 }
 
 pub fn Stream.finish(edit self, dictionary: Dictionary) -> Output fails NotUtf8 {
+  proved require @has_context(dictionary)
+  claim @has_context(dictionary)
+  claim if succeeds {
+    every record in result.records { (old self).allows(record, dictionary, is_complete: true) }
+  }
+
   claim succeeds == is_utf8((old self).held())
   claim if succeeds { (old self).ends_with(result) and @is_new() }
   claim if fails problem { identical(self, old self) and @is_refused_by([], problem) }
@@ -124,11 +168,19 @@ fn Stream.still_needs(self, need: NeedMore, dictionary: Dictionary) -> NeedMore?
 
 // Rewrites as much of the buffer as further text couldn't change.
 fn Stream.settle(edit self, dictionary: Dictionary, is_complete: Bool) -> Output {
+  proved require @has_context(dictionary)
+  claim @has_context(dictionary) and @text() == (old self).text()
+  claim every record in result.records { @allows(record, dictionary, is_complete) }
   claim @follows(old self, [], result)
   claim if is_complete { @held() == old @partial_char }
 
   scan = scanner.scan(@cursor(@settled, is_complete), @settled_ends_in_amount, dictionary)
   output = rewrite(@buffer[..scan.end], @settled, scan.figures, @offsets)
+  prove every record in output.records { @allows(record, dictionary, is_complete) } by {
+    record_is_allowed(self, record, scan.figures, scan.end, dictionary, is_complete)
+  }
+
+  proof folded_slice(@buffer, @settled, scan.end)
   @offsets.input += scan.end - @settled
   @offsets.output += output.text.size
   @settled = scan.end
@@ -139,15 +191,57 @@ fn Stream.settle(edit self, dictionary: Dictionary, is_complete: Bool) -> Output
 
 // Apart from the search for exempt words, no reader looks back more than this many characters.
 const context_chars = 4
-const max_char_size = 4
 
 fn Stream.forget_old_text(edit self, kept_chars: Size) {
   claim @held() == (old self).held() and @offsets == old @offsets
+  claim @text() == (old self).text() and @partial_char == old @partial_char
+  claim identical(self, old self) or index_at(@buffer, @settled) >= kept_chars
 
-  forgotten = @settled - @buffer[..@settled].last_bytes(kept_chars * max_char_size).size
-  if forgotten == 0 { return }
+  kept = @cursor(@settled).back(kept_chars)
+  cut = kept.at
+  if cut == 0 { return }
 
-  @settled -= forgotten
-  @buffer.replace_range(0, forgotten, "")
+  prove cut <= @settled by { bytes_between(kept, @cursor(@settled)) }
+  proof index_after(@buffer.bytes[..cut], @buffer.bytes[cut..], @settled - cut)
+  prove kept.index() == folded(@buffer.bytes[..cut]).size
+    and @cursor(@settled).index() == index_at(@buffer, @settled)
+  prove @buffer.bytes[..cut] + @buffer.bytes[cut..] == @buffer.bytes
+  proof utf8_join(@forgotten, @buffer[..cut])
+  @forgotten = proof_only(@forgotten + @buffer.bytes[..cut])
+  @settled -= cut
+  @buffer.replace_range(0, cut, "")
   @need = :character  // The position that it named has moved.
+}
+
+proof fn record_is_allowed(
+  stream: Stream,
+  record: Record,
+  figures: [Figure],
+  end: Int,
+  dictionary: Dictionary,
+  is_complete: Bool,
+) {
+  require stream.has_context(dictionary), stream.buffer.is_boundary(end)
+  require every figure in figures {
+    scanner.is_fair(figure, stream.cursor(stream.settled, is_complete), dictionary)
+  }
+
+  require any figure in figures {
+    figure.start >= stream.settled
+      and record.is_for(figure, stream.buffer[..end], stream.forgotten.size)
+  }
+
+  claim stream.allows(record, dictionary, is_complete)
+
+  if figures.first_where(
+    figure => figure.start >= stream.settled
+      and record.is_for(figure, stream.buffer[..end], stream.forgotten.size)
+  ) is some(figure) and figure.outcome is not :flagged(_) {
+    prove stream.buffer.is_boundary(figure.start) and stream.buffer.is_boundary(figure.end)
+    folded_slice(stream.buffer, stream.settled, figure.start)
+    is_clear_after(
+      stream.forgotten, dictionary.exempt_words, stream.buffer, figure.start, figure.end,
+      is_complete,
+    )
+  }
 }

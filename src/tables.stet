@@ -3,6 +3,7 @@
 import time
 import ./calendar { Span }
 import ./characters { fold, is_numeral }
+import ./folded { folded }
 import ./words { Words }
 
 // One way to write an era, such as 平成 or H. The days are written as 1989-01-08, and `last_day` is
@@ -49,12 +50,21 @@ pub type Dictionary {
   pub readonly exempt_words: Words = Words(),
 }
 
+pub spec fn Dictionary.is_made_from(self, tables: Tables) -> Bool {
+  every word in tables.exempt_words { @exempt_words.has(folded(word)) }
+}
+
 pub fn Dictionary.new(tables: Tables) -> Dictionary fails BadTable {
+  claim if succeeds { result.is_made_from(tables) }
+
   var dictionary = Dictionary { currencies: tables.currencies }
   for era in tables.eras { dictionary.add_era(era) }
   for row, currency in tables.currencies { dictionary.add_currency(row, currency) }
   for row, word in tables.exempt_words {
+    invariant every done in tables.exempt_words[..row] { dictionary.exempt_words.has(folded(done)) }
+
     if not is_word(word) { fail :unusable_word(word) }
+    proof utf8_rest(word)
     _ = dictionary.exempt_words.add(word, row)
   }
 

@@ -21,6 +21,8 @@ pub data Match { end: Cursor, row: Size }
 // Returns the row of a word that's given as folded characters, or none if it isn't here.
 pub spec fn Words.row_of(self, word: [Char]) -> Size? { row_in(@nodes, word) }
 
+pub spec fn Words.has(self, word: [Char]) -> Bool { word.size > 0 and @row_of(word) is not none }
+
 // Returns true if `word` is in `chars` at `index`, or would be if the right characters followed.
 pub spec fn may_be_at(word: [Char], chars: [Char], index: Int, is_complete: Bool) -> Bool {
   every at in 0..word.size {
