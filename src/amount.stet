@@ -1,13 +1,15 @@
 // Reads an amount, which is a numeral with a currency before or after it, and perhaps a sign.
 
-part row
+part proofs/amount, row
 
-import ./cursor { Cursor, NeedMore }
+import ./amount_meaning { Wording, is_amount, is_minus, is_spaced_minus }
+import ./cursor { Cursor, NeedMore, bytes_between }
 import ./date { begins_year_and_month, date_at }
 import ./doubts
 import ./exemptions
 import ./figure { Amount, Figure }
 import ./flag { Flag }
+import ./folded { folded, is_spaces }
 import ./number
 import ./numeral { after_numeral }
 import ./pair
@@ -29,9 +31,17 @@ type Parts {
 }
 
 // The 45銭 of 123円45銭.
-type Hundredths { numeral: Str, end: Cursor }
+type Hundredths { numeral_start: Cursor, numeral_end: Cursor, word_start: Cursor, end: Cursor }
 
 pub data Word { start: Cursor, end: Cursor, currency: read Currency }
+
+// Returns true if `figure` is flagged, or is the amount that's written where it lies in `text`.
+pub spec fn is_right_amount(figure: Figure, text: Str, dictionary: Dictionary) -> Bool {
+  plain = figure.plain else return true
+  figure.outcome is :amount(amount)
+    and text.slice(figure.start, figure.end) is some(original)
+    and is_amount(folded(original), plain, amount, dictionary)
+}
 
 // Returns the amount that begins at `start`, if there is one. `follows_amount` says that another
 // ends there. `clear_row_end` is where the last row that was found clear ends, which saves reading
@@ -42,6 +52,8 @@ pub fn amount_at(
   edit clear_row_end: Size,
   dictionary: Dictionary,
 ) -> Figure? fails NeedMore {
+  claim if succeeds and result is some(figure) { is_right_amount(figure, start.text, dictionary) }
+
   var parts = try find_numeral(start, follows_amount, dictionary)
   if after_footnote_scale(parts.numeral_start, dictionary) is some(end) {
     return Figure.flagged(start.at, end.at, :unclear_edge)
@@ -62,12 +74,24 @@ pub fn amount_at(
 
   if not parts.has_currency() { return none }
   if parts.doubt() is some(flag) { return Figure.flagged(start.at, parts.end().at, flag) }
-  parts.convert() catch Flag(flag) { Figure.flagged(start.at, parts.end().at, flag) }
+  figure = parts.convert() catch Flag(flag) {
+    return Figure.flagged(start.at, parts.end().at, flag)
+  }
+
+  proof parts_are_amount(parts, figure, dictionary)
+  figure
 }
 
 // Finds a numeral, with any sign and prefix before it.
 fn find_numeral(start: Cursor, follows_amount: Bool, dictionary: Dictionary) -> Parts?
     fails NeedMore {
+  claim if succeeds and result is some(parts) {
+    parts.start == start
+      and parts.has_lead(dictionary)
+      and parts.suffix is none
+      and parts.hundredths is none
+  }
+
   var sign = sign_at(start, follows_amount)
   var numeral_start = sign?.end else start
   prefix = prefix_at(numeral_start, dictionary)
@@ -87,6 +111,10 @@ fn find_numeral(start: Cursor, follows_amount: Bool, dictionary: Dictionary) -> 
 
 // An amount with a prefix may end before a second figure, as in $5及び3万円.
 fn Parts.with_ending(self, dictionary: Dictionary) -> Parts fails NeedMore {
+  claim if succeeds and @has_lead(dictionary) and @suffix is none and @hundredths is none {
+    result.start == @start and result.has_lead(dictionary) and result.has_tail(dictionary)
+  }
+
   if @prefix is some(word)
       and pair.first_end(@numeral_start, @numeral_end, word.currency.code, dictionary)
         is some(end) {
@@ -97,6 +125,10 @@ fn Parts.with_ending(self, dictionary: Dictionary) -> Parts fails NeedMore {
 }
 
 fn Parts.with_suffix(self, dictionary: Dictionary) -> Parts fails NeedMore {
+  claim if succeeds and @has_lead(dictionary) and @suffix is none and @hundredths is none {
+    result.start == @start and result.has_lead(dictionary) and result.has_tail(dictionary)
+  }
+
   suffix = suffix_at(@numeral_end.skip_spaces(), dictionary) else return self
   Parts { ..self, suffix, hundredths: hundredths_after(suffix, dictionary) }
 }
@@ -108,24 +140,31 @@ fn Parts.has_currency(self) -> Bool fails NeedMore {
 }
 
 fn prefix_at(start: Cursor, dictionary: Dictionary) -> Word? fails NeedMore {
+  claim if succeeds and result is some(word) { word.start == start and word.is_prefix(dictionary) }
+
   found = try dictionary.prefixes.longest_at(start)
   if splits_latin_word(start) { return none }
   Word { start, end: found.end, currency: dictionary.currencies[found.row] }
 }
 
 pub fn suffix_at(start: Cursor, dictionary: Dictionary) -> Word? fails NeedMore {
+  claim if succeeds and result is some(word) { word.start == start and word.is_suffix(dictionary) }
+
   found = try dictionary.suffixes.longest_at(start)
   if splits_latin_word(found.end) { return none }
   Word { start, end: found.end, currency: dictionary.currencies[found.row] }
 }
 
 fn hundredths_after(suffix: Word, dictionary: Dictionary) -> Hundredths? fails NeedMore {
+  claim if succeeds and result is some(hundredths) { hundredths.follows(suffix, dictionary) }
+
   words = try dictionary.hundredths.get(suffix.currency.code)
-  start = suffix.end.skip_spaces()
-  numeral_end = try after_numeral(start)
-  found = try words.longest_at(numeral_end.skip_spaces())
+  numeral_start = suffix.end.skip_spaces()
+  numeral_end = try after_numeral(numeral_start)
+  word_start = numeral_end.skip_spaces()
+  found = try words.longest_at(word_start)
   if splits_latin_word(found.end) { return none }
-  Hundredths { numeral: start.text_to(numeral_end), end: found.end }
+  Hundredths { numeral_start, numeral_end, word_start, end: found.end }
 }
 
 const footnote_words: List<Text> = ["未満", "単位"]
@@ -148,6 +187,8 @@ fn Parts.numeral(self) -> Str { @numeral_start.text_to(@numeral_end) }
 
 // Returns a reason to leave the amount alone, whatever its numeral is worth.
 fn Parts.doubt(self) -> Flag? fails NeedMore {
+  claim if succeeds and result is none and @sign is some(sign) { sign.is_clear }
+
   if @sign is some(sign) and not sign.is_clear { return :unclear_sign }
 
   has_unclear_start = match @prefix {
@@ -181,8 +222,13 @@ fn Parts.currency_code(self) -> Text fails Flag {
 }
 
 fn Parts.convert(self) -> Figure fails Flag {
+  claim if succeeds { @is_converted_to(result) }
+
   var digits = number.amount_value(@numeral())
-  if @hundredths is some(hundredths) { digits = number.with_hundredths(digits, hundredths.numeral) }
+  if @hundredths is some(hundredths) {
+    digits =
+      number.with_hundredths(digits, hundredths.numeral_start.text_to(hundredths.numeral_end))
+  }
 
   minus = if @sign is none { "" } else { "-" }
   Figure {

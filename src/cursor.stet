@@ -5,7 +5,7 @@
 // text, or gives none.
 
 import ./characters { fold }
-import ./folded { folded, folded_char, folded_slice, index_at, index_bounds }
+import ./folded { folded, folded_char, folded_slice, index_at, index_bounds, is_spaces }
 
 // What a reader was doing when it ran out of text. Blanks, a numeral or a row of amounts may be any
 // length, so those say enough to carry on without reading them again.
@@ -116,8 +116,15 @@ pub fn Cursor.back(self, count: Size) -> Cursor {
 
 // Returns where `word` ends, if it's here. It has to be folded, and have no line break.
 pub fn Cursor.after(self, word: Str) -> Cursor? fails NeedMore {
+  claim if succeeds and result is some(end) {
+    @leads_to(end) and @chars_to(end) == word.chars.remaining()
+  }
+
   var cursor = self
   for char in word.chars {
+    invariant @leads_to(cursor)
+      and @chars_to(cursor) + _rest.chars.remaining() == word.chars.remaining()
+
     if cursor.char() != char { return none }
     cursor = cursor.next()
   }
@@ -138,6 +145,8 @@ pub fn Cursor.after_in_any_case(self, word: Str) -> Cursor? fails NeedMore {
 
 // Returns where the first of `words` that's here ends.
 pub fn Cursor.after_any(self, words: [Text]) -> Cursor? fails NeedMore {
+  claim if succeeds and result is some(end) { @leads_to(end) }
+
   // Most words differ at once, so that's tested without a call.
   here = @char()
   for word in words {
@@ -155,8 +164,12 @@ pub fn Cursor.after_line_break(self) -> Cursor? fails NeedMore {
 
 // Steps over any spaces here.
 pub fn Cursor.skip_spaces(self) -> Cursor fails NeedMore {
+  claim if succeeds { @leads_to(result) and is_spaces(@chars_to(result)) }
+
   var cursor = self
   while (cursor.char() catch _ { fail NeedMore.rest_of_spaces(cursor.at) }) == ' ' {
+    invariant @leads_to(cursor) and is_spaces(@chars_to(cursor))
+
     cursor = cursor.next()
   }
 
@@ -165,8 +178,14 @@ pub fn Cursor.skip_spaces(self) -> Cursor fails NeedMore {
 
 // Steps over any spaces and tabs here.
 pub fn Cursor.skip_blanks(self) -> Cursor fails NeedMore {
+  claim if succeeds {
+    @leads_to(result) and every char in @chars_to(result) { char is ' ' | '\t' }
+  }
+
   var cursor = self
   while (cursor.char() catch _ { fail NeedMore.rest_of_blanks(cursor.at) }) is ' ' | '\t' {
+    invariant @leads_to(cursor) and every char in @chars_to(cursor) { char is ' ' | '\t' }
+
     cursor = cursor.next()
   }
 

@@ -12,6 +12,10 @@ pub spec fn folded(text: [u8]) -> [Char] {
   [fold(char)] + folded(text[utf8_width(text[0])..])
 }
 
+pub spec fn is_spaces(chars: [Char]) -> Bool {
+  every char in chars { char == ' ' }
+}
+
 // Returns how many characters come before the byte `at`.
 pub spec fn index_at(text: [u8], at: Int) -> Int {
   opaque
@@ -93,4 +97,10 @@ pub proof fn index_after(earlier: [u8], text: [u8], at: Int) {
 
   folded_join(earlier, text[..at])
   prove (earlier + text)[..earlier.size + at] == earlier + text[..at]
+}
+
+pub proof fn folding_makes_no_tab(text: [u8]) {
+  claim if folded(text).has('\t') { text.has('\t') }
+
+  if text.size > 0 and utf8_whole(text, 0) { folding_makes_no_tab(text[utf8_width(text[0])..]) }
 }

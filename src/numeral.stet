@@ -11,6 +11,8 @@ import ./cursor { Cursor, NeedMore }
 
 // Returns where the numeral that begins at `start` ends, or none if there's no numeral there.
 pub fn after_numeral(start: Cursor) -> Cursor? fails NeedMore {
+  claim if succeeds and result is some(end) { start.leads_to(end) and start.index() < end.index() }
+
   if begins_numeral(start) or is_leading_point(start) {
     rest_of_numeral(start.next())
   } else {
@@ -20,8 +22,12 @@ pub fn after_numeral(start: Cursor) -> Cursor? fails NeedMore {
 
 // Returns where a numeral ends, given a place inside it that a NeedMore has named.
 pub fn rest_of_numeral(inside: Cursor) -> Cursor fails NeedMore {
+  claim if succeeds { inside.leads_to(result) }
+
   var cursor = inside
   loop {
+    invariant inside.leads_to(cursor)
+
     next = after_piece(cursor) catch _ { fail NeedMore.rest_of_numeral(cursor.at) }
     cursor = next else return cursor
   }
@@ -29,6 +35,8 @@ pub fn rest_of_numeral(inside: Cursor) -> Cursor fails NeedMore {
 
 // Returns the end of a mark or a word that links two numbers, with a space on either side.
 pub fn after_link(start: Cursor) -> Cursor? fails NeedMore {
+  claim if succeeds and result is some(end) { start.leads_to(end) }
+
   link = skip_space(start)
   end = if link.char() is '~' | '〜' | '∼' | '/' | '、' | '・' | '･' | '→' | '⇒'
       or is_dash(link.char()) {
@@ -74,6 +82,8 @@ fn is_leading_point(cursor: Cursor) -> Bool fails NeedMore {
 
 // Steps over the numeral's next character, and any gap before it. Returns none at its end.
 fn after_piece(cursor: Cursor) -> Cursor? fails NeedMore {
+  claim if succeeds and result is some(end) { cursor.leads_to(end) }
+
   if is_numeral(cursor.char()) or begins_numeral(cursor) { return cursor.next() }
   if cursor.after_any(disputed_units) is some(end) { return end }
 

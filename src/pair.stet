@@ -13,6 +13,8 @@ import ./tables { Dictionary }
 // one that's complete, and that the first can't borrow from. `code` is the first one's currency.
 pub fn first_end(start: Cursor, end: Cursor, code: Str?, dictionary: Dictionary) -> Cursor?
     fails NeedMore {
+  claim if succeeds and result is some(link) { start.leads_to(link) }
+
   (link, second) = try find_conjunction(start, end)
   may_borrow = if suffix_at(end.skip_spaces(), dictionary) is some(suffix) {
     code == suffix.currency.code and may_share_unit(link.previous_char(), end.previous_char())
@@ -26,8 +28,12 @@ pub fn first_end(start: Cursor, end: Cursor, code: Str?, dictionary: Dictionary)
 
 // Returns where the first conjunction before `end` begins and ends.
 fn find_conjunction(start: Cursor, end: Cursor) -> (Cursor, Cursor)? fails NeedMore {
+  claim if succeeds and result is some((link, _)) { start.leads_to(link) }
+
   var cursor = start
   while cursor.at < end.at {
+    invariant start.leads_to(cursor)
+
     if after_conjunction(cursor) is some(after) { return (cursor, after) }
     cursor = cursor.next()
   }

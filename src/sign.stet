@@ -1,13 +1,21 @@
 // Reads the sign of a negative amount. Japanese accounts write it as a triangle.
 
+import ./amount_meaning { is_minus }
 import ./characters { ends_number, is_dash, is_kana, is_katakana, is_latin }
 import ./cursor { Cursor, NeedMore }
+import ./folded { folding_makes_no_tab, is_spaces }
 
 // A sign that isn't `is_clear` may or may not be a minus.
 pub data Sign { end: Cursor, is_clear: Bool }
 
+pub spec fn Sign.begins_at(self, start: Cursor) -> Bool {
+  start.leads_to(@end) and if @is_clear { is_minus(start.chars_to(@end)) }
+}
+
 // Returns the sign that begins at `start`. `follows_amount` says that an amount ends there.
 pub fn sign_at(start: Cursor, follows_amount: Bool) -> Sign? fails NeedMore {
+  claim if succeeds and result is some(sign) { sign.begins_at(start) }
+
   sign = try single_sign_at(start, follows_amount)
   if single_sign_at(sign.end, false) is some(second) { return Sign { ..second, is_clear: false } }
 
@@ -25,6 +33,8 @@ pub fn is_after_number(start: Cursor, follows_amount: Bool) -> Bool {
 }
 
 fn single_sign_at(start: Cursor, follows_amount: Bool) -> Sign? fails NeedMore {
+  claim if succeeds and result is some(sign) { sign.begins_at(start) }
+
   char = start.char()
   if char is not ('△' | '▲' | '▽' | '▼' | 'マ') and not is_dash(char) { return none }
 
@@ -54,6 +64,13 @@ fn single_sign_at(start: Cursor, follows_amount: Bool) -> Sign? fails NeedMore {
 
 // Takes in the blanks after a sign. Before a tab, it may be a table's cell of its own.
 fn with_blanks(sign_end: Cursor, is_clear: Bool) -> Sign fails NeedMore {
+  claim if succeeds {
+    sign_end.leads_to(result.end)
+      and if result.is_clear { is_clear and is_spaces(sign_end.chars_to(result.end)) }
+  }
+
   end = sign_end.skip_blanks()
-  Sign { end, is_clear: is_clear and not sign_end.text_to(end).has('\t') }
+  blanks = sign_end.text_to(end)
+  proof folding_makes_no_tab(blanks)
+  Sign { end, is_clear: is_clear and not blanks.has('\t') }
 }

@@ -50,16 +50,72 @@ pub type Dictionary {
   pub readonly exempt_words: Words = Words(),
 }
 
+// These look up a word that's given as folded characters.
+pub spec fn Dictionary.prefix(self, word: [Char]) -> Currency? {
+  @currencies.get(try @prefixes.row_of(word))
+}
+
+pub spec fn Dictionary.suffix(self, word: [Char]) -> Currency? {
+  @currencies.get(try @suffixes.row_of(word))
+}
+
+pub spec fn Dictionary.is_hundredths(self, word: [Char], code: Str) -> Bool {
+  @hundredths.get(code) is some(words) and words.row_of(word) is not none
+}
+
+pub spec fn Dictionary.era(self, name: [Char]) -> Span? { @eras.get(try @era_names.row_of(name)) }
+
+// Returns true if it has each of the exempt words, and no currency or era but those in `tables`.
 pub spec fn Dictionary.is_made_from(self, tables: Tables) -> Bool {
-  every word in tables.exempt_words { @exempt_words.has(folded(word)) }
+  @currencies == tables.currencies
+    and @has_own_currencies()
+    and @has_only_eras(tables.eras)
+    and every word in tables.exempt_words { @exempt_words.has(folded(word)) }
+}
+
+spec fn Dictionary.has_own_currencies(self) -> Bool {
+  every word: List<Char> {
+    (if @prefix(word) is some(row) { row.is_written(word, :prefix) })
+      and (if @suffix(word) is some(row) { row.is_written(word, :suffix) })
+      and every code: Text {
+        if @hundredths.get(code) is some(words) and words.row_of(word) is some(at) {
+          @currencies.get(at) is some(row)
+            and row.is_written(word, :hundredths)
+            and row.code == code
+        }
+      }
+  }
+}
+
+spec fn Currency.is_written(self, word: [Char], position: Position) -> Bool {
+  folded(@word) == word and @position == position
+}
+
+spec fn Dictionary.has_only_eras(self, eras: [Era]) -> Bool {
+  every name: List<Char> {
+    if @era_names.row_of(name) is some(row) {
+      row < eras.size and folded(eras[row].name) == name and @era(name) == eras[row].span()
+    }
+  }
 }
 
 pub fn Dictionary.new(tables: Tables) -> Dictionary fails BadTable {
   claim if succeeds { result.is_made_from(tables) }
 
   var dictionary = Dictionary { currencies: tables.currencies }
-  for era in tables.eras { dictionary.add_era(era) }
-  for row, currency in tables.currencies { dictionary.add_currency(row, currency) }
+  for _row, era in tables.eras {
+    invariant dictionary.eras.size == _row and dictionary.has_only_eras(tables.eras[.._row])
+    invariant dictionary.has_own_currencies()
+
+    dictionary.add_era(era)
+  }
+
+  for row, currency in tables.currencies {
+    invariant dictionary.has_own_currencies()
+
+    dictionary.add_currency(row, currency)
+  }
+
   for row, word in tables.exempt_words {
     invariant every done in tables.exempt_words[..row] { dictionary.exempt_words.has(folded(done)) }
 
