@@ -1,30 +1,48 @@
 // Reads a date that's written with 年, 月 and 日, or in an era's short form, such as R5.4.1.
 
+part proofs/date
+
+import time
 import ./calendar { Date, Span }
 import ./characters { fold, is_kanji_digit, is_latin, is_numeral }
-import ./cursor { Cursor, NeedMore }
+import ./cursor { Cursor, NeedMore, bytes_between }
+import ./date_meaning { Piece, Wording, is_date, plain_date }
 import ./figure { Figure }
 import ./flag { Flag }
+import ./folded { folded, is_spaces }
 import ./number { count_value, is_unbroken }
 import ./numeral { after_link, after_numeral, rest_of_numeral }
 import ./pair
 import ./tables { Dictionary }
 import ./words { splits_latin_word }
+import ./worth { is_worth }
 
 const min_western_year = 1000
 
 // A numeral and the marker after it, such as 十二月.
-type Field { numeral: Str, end: Cursor }
+type Field { start: Cursor, numeral_end: Cursor, end: Cursor }
 
 // The fields of something that's shaped like a date. It has a year, a month or both.
 type Fields { year: Field?, month: Field?, day: Field? }
 
+// Returns true if `figure` is flagged, or is the date that's written where it lies in `text`.
+pub spec fn is_right_date(figure: Figure, text: Str, dictionary: Dictionary) -> Bool {
+  plain = figure.plain else return true
+  figure.outcome is :date(date)
+    and text.slice(figure.start, figure.end) is some(original)
+    and is_date(folded(original), plain, date, dictionary)
+}
+
 // Returns the date that begins at `start`, if there is one.
 pub fn date_at(start: Cursor, dictionary: Dictionary) -> Figure? fails NeedMore {
+  claim if succeeds and result is some(figure) { is_right_date(figure, start.text, dictionary) }
+
   era_date_at(start, dictionary) else western_date_at(start)
 }
 
 fn era_date_at(start: Cursor, dictionary: Dictionary) -> Figure? fails NeedMore {
+  claim if succeeds and result is some(figure) { is_right_date(figure, start.text, dictionary) }
+
   name = try dictionary.era_names.longest_at(start)
   if splits_latin_word(start) { return none }
 
@@ -50,7 +68,9 @@ fn era_date_at(start: Cursor, dictionary: Dictionary) -> Figure? fails NeedMore 
     return Figure.flagged(start.at, range_end.at, :range)
   }
 
-  date_figure(start, end, () => fields.in_era(dictionary.eras[name.row]))
+  figure = date_figure(start, end, () => fields.in_era(dictionary.eras[name.row]))
+  proof fields_are_date(fields, start, name.end, figure, dictionary)
+  figure
 }
 
 // An era's first year is written 元, which the short form follows with more, as in R元.5.1.
@@ -61,20 +81,33 @@ fn after_era_numeral(start: Cursor) -> Cursor? fails NeedMore {
 // Splits a numeral such as 5.4.1 or 5/4/1. One with fewer parts, or with hyphens, is as likely to
 // be a product's code. The day gets all that's left, so that a range such as 5.4.1〜3 is flagged.
 fn short_form_fields(start: Cursor, end: Cursor) -> Fields? fails NeedMore {
+  claim if succeeds and result is some(fields) and start.leads_to(end) {
+    fields.are_short(start) and fields.year?.start == start
+  }
+
   if is_latin(end.char()) { return none }
 
   first = try separator_before(start, end)
   second = try separator_before(first.next(), end)
+  proof if start.leads_to(end) { bytes_between(second, end) }
   Fields {
-    year: Field { numeral: start.text_to(first), end: first.next() },
-    month: Field { numeral: first.next().text_to(second), end: second.next() },
-    day: Field { numeral: second.next().text_to(end), end },
+    year: Field { start, numeral_end: first, end: first.next() },
+    month: Field { start: first.next(), numeral_end: second, end: second.next() },
+    day: Field { start: second.next(), numeral_end: end, end },
   }
 }
 
 fn separator_before(start: Cursor, end: Cursor) -> Cursor? fails NeedMore {
+  claim if succeeds and result is some(found) {
+    start.leads_to(found)
+      and found.at < end.at
+      and found.chars().get(found.index()) is some('.' | '/')
+  }
+
   var cursor = start
   while cursor.at < end.at {
+    invariant start.leads_to(cursor)
+
     if cursor.char() is '.' | '/' { return cursor }
     cursor = cursor.next()
   }
@@ -91,7 +124,10 @@ fn after_date_sharing_era(first_end: Cursor) -> Cursor? fails NeedMore {
   link_end = try after_link(first_end.after_any(period_words) else first_end)
   start = link_end.after("同") else link_end
   year = try marked(start, try after_numeral(start), '年')
-  if is_four_digits(year.numeral) or year.end.after_any(duration_words) is not none { return none }
+  if is_four_digits(year.numeral()) or year.end.after_any(duration_words) is not none {
+    return none
+  }
+
   fields_from_year(year).end()
 }
 
@@ -105,6 +141,10 @@ fn would_join_number(start: Cursor) -> Bool {
 }
 
 pub fn western_date_at(start: Cursor) -> Figure? fails NeedMore {
+  claim if succeeds and result is some(figure) {
+    every dictionary: Dictionary { is_right_date(figure, start.text, dictionary) }
+  }
+
   numeral_end = try after_numeral(start)
   fields = if marked(start, numeral_end, '年') is some(year) {
     fields_from_year(year)
@@ -114,7 +154,12 @@ pub fn western_date_at(start: Cursor) -> Figure? fails NeedMore {
   }
 
   if not fields.is_date_without_era(start) { return none }
-  date_figure(start, fields.end(), () => fields.without_era())
+  figure = date_figure(start, fields.end(), () => fields.without_era())
+  prove every dictionary: Dictionary { is_right_date(figure, start.text, dictionary) } by {
+    fields_are_date(fields, start, start, figure, dictionary)
+  }
+
+  figure
 }
 
 // Returns true if the numeral at `start` is a year with no era, and a month follows it.
@@ -124,22 +169,30 @@ pub fn begins_year_and_month(start: Cursor, numeral_end: Cursor) -> Bool fails N
 }
 
 fn marked(start: Cursor, numeral_end: Cursor, marker: Char) -> Field? fails NeedMore {
+  claim if succeeds and result is some(field) and start.leads_to(numeral_end) and marker != '\n' {
+    field.start == start and is_marked_after(field, start, marker)
+  }
+
   at_marker = numeral_end.skip_spaces()
   if at_marker.char() != marker { return none }
-  Field { numeral: start.text_to(numeral_end), end: at_marker.next() }
+  Field { start, numeral_end, end: at_marker.next() }
 }
 
 // A date ends before a range or a list, so that the year of 令和5年4〜6月 is still converted.
 fn field_after(previous: Field, marker: Char) -> Field? fails NeedMore {
+  claim if succeeds and marker != '\n' { is_marked_after(result, previous.end, marker) }
+
   start = previous.end.skip_spaces()
   field = try marked(start, try after_numeral(start), marker)
-  if is_unbroken(field.numeral) { field } else { none }
+  if is_unbroken(field.numeral()) { field } else { none }
 }
 
 fn fields_from_year(year: Field) -> Fields fails NeedMore {
   month = field_after(year, '月') else return Fields { year, month: none, day: none }
   Fields { year, month, day: field_after(month, '日') }
 }
+
+fn Field.numeral(self) -> Str { @start.text_to(@numeral_end) }
 
 fn Fields.end(self) -> Cursor {
   (@day else @month else @year else panic("a date has a field")).end
@@ -148,8 +201,8 @@ fn Fields.end(self) -> Cursor {
 // Two fields make a date. One alone is more often a length of time or a name, as 三年 and 五月 are.
 fn Fields.is_date_without_era(self, start: Cursor) -> Bool {
   match (@year, @month, @day) {
-    (some(year), none, _) =>
-      is_four_digits(year.numeral) or (start.previous_char() == '同' and is_unbroken(year.numeral))
+    (some(year), none, _) => is_four_digits(year.numeral())
+      or (start.previous_char() == '同' and is_unbroken(year.numeral()))
     (none, some(month), none) => is_month_in_digits(start.text_to(month.end))
     else => true
   }
@@ -165,8 +218,10 @@ fn is_month_in_digits(month: Str) -> Bool {
 }
 
 fn Fields.in_era(self, era: Span) -> Date fails Flag {
+  claim if succeeds { @mean_in_era(result, era) }
+
   year = @year else panic("an era's date has a year")
-  era_year = if year.numeral == "元" { 1 } else { count_value(year.numeral) }
+  era_year = if year.numeral() == "元" { 1 } else { count_value(year.numeral()) }
 
   // 令和2023年 is a Western year with an era's name before it, and doesn't mean the year 4041.
   if era_year >= min_western_year { fail Flag.outside_era }
@@ -174,13 +229,15 @@ fn Fields.in_era(self, era: Span) -> Date fails Flag {
 }
 
 fn Fields.without_era(self) -> Date fails Flag {
+  claim if succeeds { @mean_without_era(result) }
+
   date = Date { year: value_of(@year), month: value_of(@month), day: value_of(@day) }
   if date.year is some(year) and year < min_western_year { fail Flag.missing_era }
   if date.first_day() is none { fail Flag.no_such_date }
   date
 }
 
-fn value_of(field: Field?) -> Int? fails Flag { count_value((try field).numeral) }
+fn value_of(field: Field?) -> Int? fails Flag { count_value((try field).numeral()) }
 
 fn date_figure(start: Cursor, end: Cursor, read_date: fn() -> Date fails Flag) -> Figure {
   date = read_date() catch flag { return Figure.flagged(start.at, end.at, flag) }
@@ -188,6 +245,8 @@ fn date_figure(start: Cursor, end: Cursor, read_date: fn() -> Date fails Flag) -
 }
 
 fn plain_form(date: Date) -> Text {
+  claim result.bytes == plain_date(date)
+
   var text = ""
   if date.year is some(year) { text.add("{year}年") }
   if date.month is some(month) { text.add("{month}月") }

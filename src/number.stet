@@ -55,7 +55,9 @@ fn is_zero_padded(chars: [Char]) -> Bool { chars is ['〇', digit] and is_kanji_
 
 // Returns the value of a year, a month or a day, which may begin with a zero.
 pub fn count_value(numeral: Str) -> Int fails Flag {
-  claim if succeeds { is_worth(folded(numeral), result) }
+  claim if succeeds {
+    folded(numeral).size > 0 and is_worth(folded(numeral), result)
+  }
 
   if not is_unbroken(numeral) { fail Flag.range }
   text = value_text(half_width_chars(numeral))
@@ -112,7 +114,7 @@ fn close_spaces(chars: [Char]) -> List<Char> fails Flag {
 }
 
 fn value_text(chars: [Char]) -> Text fails Flag {
-  claim if succeeds { is_value_of(result, chars) }
+  claim if succeeds { chars.size > 0 and is_value_of(result, chars) }
 
   terms = read_terms(chars)
   text = decimal.sum_text(terms)
@@ -125,7 +127,7 @@ type Reader { chars: [Char], at: Size = 0, has_fraction: Bool = false }
 // Splits a numeral into terms. 1億2千500万 has 1億, 2千万 and 500万.
 fn read_terms(chars: [Char]) -> List<Term> fails Flag {
   claim if succeeds { not result.is_empty() and decimal.is_descending(result) }
-  claim if succeeds { adds_up_to(result, tally(chars)) }
+  claim if succeeds { chars.size > 0 and adds_up_to(result, tally(chars)) }
 
   if joins_numbers(chars) { fail Flag.range }
 
