@@ -2,7 +2,7 @@
 
 import ./src/flag { Flag }
 import ./src/output { Output }
-import ./src/stream { NotUtf8, Stream }
+import ./src/stream { NotUtf8, Stream, is_true_to_its_text }
 import ./src/tables { BadTable, Dictionary, Tables }
 import ./src/utf8 { begins_utf8 }
 
@@ -31,9 +31,16 @@ export fn Normalizer.push(edit self, chunk: [u8]) -> Output fails NotUtf8 {
   // Nothing is lost, and nothing changes without a record.
   claim if succeeds { @stream.follows(old @stream, chunk, result) }
 
+  // Only an amount or a date is rewritten. Its text, its record and its plain form all agree.
+  claim if succeeds {
+    every record in result.records { is_true_to_its_text(record, @dictionary) }
+  }
+
   // No rewrite touches an exempt word, whatever is pushed later.
   claim if succeeds {
-    every record in result.records { @stream.allows(record, @dictionary, is_complete: false) }
+    every record in result.records {
+      @stream.is_spared_by(record, @dictionary, is_complete: false)
+    }
   }
 
   @stream.push(chunk, @dictionary)
@@ -48,7 +55,13 @@ export fn Normalizer.finish(edit self) -> Output fails NotUtf8 {
 
   claim if succeeds { (old @stream).ends_with(result) and @stream.is_new() }
   claim if succeeds {
-    every record in result.records { (old @stream).allows(record, @dictionary, is_complete: true) }
+    every record in result.records { is_true_to_its_text(record, @dictionary) }
+  }
+
+  claim if succeeds {
+    every record in result.records {
+      (old @stream).is_spared_by(record, @dictionary, is_complete: true)
+    }
   }
 
   @stream.finish(@dictionary)

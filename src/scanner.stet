@@ -1,8 +1,8 @@
 // Goes through the text that has arrived, and finds the figures whose endings are clear.
 
-import ./amount { amount_at }
+import ./amount { amount_at, is_right_amount }
 import ./cursor { Cursor, NeedMore }
-import ./date { date_at }
+import ./date { date_at, is_right_date }
 import ./exemptions
 import ./figure { Figure }
 import ./numeral { after_numeral }
@@ -19,7 +19,8 @@ pub data Scan {
 
 // Returns true if `figure` keeps the rules, in the text that `start` is in.
 pub spec fn is_fair(figure: Figure, start: Cursor, dictionary: Dictionary) -> Bool {
-  exemptions.spares(figure, dictionary.exempt_words, start.text, start.is_complete)
+  (is_right_amount(figure, start.text, dictionary) or is_right_date(figure, start.text, dictionary))
+    and exemptions.spares(figure, dictionary.exempt_words, start.text, start.is_complete)
 }
 
 // `follows_amount` says that an amount ends at `start`.

@@ -1,7 +1,11 @@
 // Holds the end of a stream of text until it's clear what the figures in it mean.
 
+part proofs/stream
+
 import ./amount
+import ./amount_meaning { is_amount }
 import ./cursor { Cursor, NeedMore, bytes_between }
+import ./date_meaning { is_date }
 import ./exemptions { is_clear_after, is_clear_of }
 import ./figure { Figure }
 import ./folded { folded, folded_slice, index_after, index_at }
@@ -68,17 +72,31 @@ pub spec fn Stream.is_refused_by(self, chunk: [u8], problem: NotUtf8) -> Bool {
   is_first_bad_byte(@held() + chunk, problem.offset - @offsets.input)
 }
 
-// Returns true if `record` keeps the rules, given all the text that has been pushed.
-pub spec fn Stream.allows(self, record: Record, dictionary: Dictionary, is_complete: Bool) -> Bool {
+// Returns true if `record` is flagged, or its original and its replacement both say what it does.
+pub spec fn is_true_to_its_text(record: Record, dictionary: Dictionary) -> Bool {
+  original = folded(record.original)
+  match record.outcome {
+    :amount(amount) => is_amount(original, record.replacement, amount, dictionary)
+    :date(date) => is_date(original, record.replacement, date, dictionary)
+    :flagged(_) => true
+  }
+}
+
+// Returns true if `record` changes no part of an exempt word in all that has been pushed.
+pub spec fn Stream.is_spared_by(
+  self,
+  record: Record,
+  dictionary: Dictionary,
+  is_complete: Bool,
+) -> Bool {
   start = record.offsets.input
+  end = start + record.original.size
   record.outcome is :flagged(_)
-    or is_clear_of(
-      dictionary.exempt_words,
-      @text(),
-      start,
-      start + record.original.size,
-      is_complete,
-    )
+    or is_clear_of(dictionary.exempt_words, @text(), start, end, is_complete)
+}
+
+pub spec fn Stream.allows(self, record: Record, dictionary: Dictionary, is_complete: Bool) -> Bool {
+  is_true_to_its_text(record, dictionary) and @is_spared_by(record, dictionary, is_complete)
 }
 
 // Returns true if the buffer goes back far enough for the readers.
@@ -211,37 +229,4 @@ fn Stream.forget_old_text(edit self, kept_chars: Size) {
   @settled -= cut
   @buffer.replace_range(0, cut, "")
   @need = :character  // The position that it named has moved.
-}
-
-proof fn record_is_allowed(
-  stream: Stream,
-  record: Record,
-  figures: [Figure],
-  end: Int,
-  dictionary: Dictionary,
-  is_complete: Bool,
-) {
-  require stream.has_context(dictionary), stream.buffer.is_boundary(end)
-  require every figure in figures {
-    scanner.is_fair(figure, stream.cursor(stream.settled, is_complete), dictionary)
-  }
-
-  require any figure in figures {
-    figure.start >= stream.settled
-      and record.is_for(figure, stream.buffer[..end], stream.forgotten.size)
-  }
-
-  claim stream.allows(record, dictionary, is_complete)
-
-  if figures.first_where(
-    figure => figure.start >= stream.settled
-      and record.is_for(figure, stream.buffer[..end], stream.forgotten.size)
-  ) is some(figure) and figure.outcome is not :flagged(_) {
-    prove stream.buffer.is_boundary(figure.start) and stream.buffer.is_boundary(figure.end)
-    folded_slice(stream.buffer, stream.settled, figure.start)
-    is_clear_after(
-      stream.forgotten, dictionary.exempt_words, stream.buffer, figure.start, figure.end,
-      is_complete,
-    )
-  }
 }
