@@ -6,6 +6,7 @@
 
 import ./characters { fold }
 import ./folded { folded, folded_char, folded_slice, index_at, index_bounds, is_spaces }
+import ./stops { is_enclosed, is_unstopped }
 
 // What a reader was doing when it ran out of text. Blanks, a numeral or a row of amounts may be any
 // length, so those say enough to carry on without reading them again.
@@ -116,12 +117,17 @@ pub fn Cursor.back(self, count: Size) -> Cursor {
 
 // Returns where `word` ends, if it's here. It has to be folded, and have no line break.
 pub fn Cursor.after(self, word: Str) -> Cursor? fails NeedMore {
+  claim if is_enclosed(self) and is_unstopped(word.chars.remaining()) {
+    succeeds and is_enclosed(result)
+  }
+
   claim if succeeds and result is some(end) {
     @leads_to(end) and @chars_to(end) == word.chars.remaining()
   }
 
   var cursor = self
   for char in word.chars {
+    invariant if is_enclosed(self) and is_unstopped(word.chars.remaining()) { is_enclosed(cursor) }
     invariant @leads_to(cursor)
       and @chars_to(cursor) + _rest.chars.remaining() == word.chars.remaining()
 
@@ -134,8 +140,16 @@ pub fn Cursor.after(self, word: Str) -> Cursor? fails NeedMore {
 
 // Does the same for a word in small letters, which may be written with any of them as capitals.
 pub fn Cursor.after_in_any_case(self, word: Str) -> Cursor? fails NeedMore {
+  claim if is_enclosed(self) and is_unstopped(word.chars.remaining()) {
+    succeeds and is_enclosed(result)
+  }
+
   var cursor = self
   for char in word.chars {
+    invariant if is_enclosed(self) and is_unstopped(word.chars.remaining()) {
+      is_enclosed(cursor) and is_unstopped(_rest.chars.remaining())
+    }
+
     if cursor.char().lower_ascii() != char { return none }
     cursor = cursor.next()
   }
@@ -145,6 +159,10 @@ pub fn Cursor.after_in_any_case(self, word: Str) -> Cursor? fails NeedMore {
 
 // Returns where the first of `words` that's here ends.
 pub fn Cursor.after_any(self, words: [Text]) -> Cursor? fails NeedMore {
+  claim if is_enclosed(self) and every word in words { is_unstopped(word.chars.remaining()) } {
+    succeeds and is_enclosed(result)
+  }
+
   claim if succeeds and result is some(end) { @leads_to(end) }
 
   // Most words differ at once, so that's tested without a call.
@@ -164,10 +182,12 @@ pub fn Cursor.after_line_break(self) -> Cursor? fails NeedMore {
 
 // Steps over any spaces here.
 pub fn Cursor.skip_spaces(self) -> Cursor fails NeedMore {
+  claim if is_enclosed(self) { succeeds and is_enclosed(result) }
   claim if succeeds { @leads_to(result) and is_spaces(@chars_to(result)) }
 
   var cursor = self
   while (cursor.char() catch _ { fail NeedMore.rest_of_spaces(cursor.at) }) == ' ' {
+    invariant if is_enclosed(self) { is_enclosed(cursor) }
     invariant @leads_to(cursor) and is_spaces(@chars_to(cursor))
 
     cursor = cursor.next()
@@ -178,12 +198,14 @@ pub fn Cursor.skip_spaces(self) -> Cursor fails NeedMore {
 
 // Steps over any spaces and tabs here.
 pub fn Cursor.skip_blanks(self) -> Cursor fails NeedMore {
+  claim if is_enclosed(self) { succeeds and is_enclosed(result) }
   claim if succeeds {
     @leads_to(result) and every char in @chars_to(result) { char is ' ' | '\t' }
   }
 
   var cursor = self
   while (cursor.char() catch _ { fail NeedMore.rest_of_blanks(cursor.at) }) is ' ' | '\t' {
+    invariant if is_enclosed(self) { is_enclosed(cursor) }
     invariant @leads_to(cursor) and every char in @chars_to(cursor) { char is ' ' | '\t' }
 
     cursor = cursor.next()

@@ -8,9 +8,11 @@ import ./characters {
   disputed_units, is_dash, is_everyday_unit, is_numeral, is_unit, is_vague_mark, symbol_of,
 }
 import ./cursor { Cursor, NeedMore }
+import ./stops { is_enclosed }
 
 // Returns where the numeral that begins at `start` ends, or none if there's no numeral there.
 pub fn after_numeral(start: Cursor) -> Cursor? fails NeedMore {
+  claim if is_enclosed(start) { succeeds and is_enclosed(result) }
   claim if succeeds and result is some(end) { start.leads_to(end) and start.index() < end.index() }
 
   if begins_numeral(start) or is_leading_point(start) {
@@ -22,10 +24,12 @@ pub fn after_numeral(start: Cursor) -> Cursor? fails NeedMore {
 
 // Returns where a numeral ends, given a place inside it that a NeedMore has named.
 pub fn rest_of_numeral(inside: Cursor) -> Cursor fails NeedMore {
+  claim if is_enclosed(inside) { succeeds and is_enclosed(result) }
   claim if succeeds { inside.leads_to(result) }
 
   var cursor = inside
   loop {
+    invariant if is_enclosed(inside) { is_enclosed(cursor) }
     invariant inside.leads_to(cursor)
 
     next = after_piece(cursor) catch _ { fail NeedMore.rest_of_numeral(cursor.at) }
@@ -35,6 +39,7 @@ pub fn rest_of_numeral(inside: Cursor) -> Cursor fails NeedMore {
 
 // Returns the end of a mark or a word that links two numbers, with a space on either side.
 pub fn after_link(start: Cursor) -> Cursor? fails NeedMore {
+  claim if is_enclosed(start) { succeeds and is_enclosed(result) }
   claim if succeeds and result is some(end) { start.leads_to(end) }
 
   link = skip_space(start)
@@ -61,6 +66,8 @@ const conjunctions: List<Text> = [
 
 // Returns the end of a conjunction, with a space on either side.
 pub fn after_conjunction(start: Cursor) -> Cursor? fails NeedMore {
+  claim if is_enclosed(start) { succeeds and is_enclosed(result) }
+
   skip_space(try skip_space(start).after_any(conjunctions))
 }
 
@@ -82,6 +89,7 @@ fn is_leading_point(cursor: Cursor) -> Bool fails NeedMore {
 
 // Steps over the numeral's next character, and any gap before it. Returns none at its end.
 fn after_piece(cursor: Cursor) -> Cursor? fails NeedMore {
+  claim if is_enclosed(cursor) { succeeds and is_enclosed(result) }
   claim if succeeds and result is some(end) { cursor.leads_to(end) }
 
   if is_numeral(cursor.char()) or begins_numeral(cursor) { return cursor.next() }
@@ -96,6 +104,8 @@ fn after_piece(cursor: Cursor) -> Cursor? fails NeedMore {
 
 // A line may have been wrapped inside a numeral, if it ends as 1, or 1億 does.
 fn after_wrapped_line(cursor: Cursor) -> Cursor? fails NeedMore {
+  claim if is_enclosed(cursor) { succeeds and is_enclosed(result) }
+
   if cursor.previous_char() is '万' | '億' | '兆' and cursor.char() != ',' {
     return cursor.after_line_break()
   }
@@ -120,6 +130,8 @@ const qualifiers: List<Text> = ["△", "▲", "▽", "▼", "+", "-", "−", "�
 
 // The end of a range may have a sign or an "about" of its own, as in △3〜△5万円.
 fn after_range_link(cursor: Cursor) -> Cursor? fails NeedMore {
+  claim if is_enclosed(cursor) { succeeds and is_enclosed(result) }
+
   end = try after_link(cursor)
   if end.after_any(qualifiers) is some(rest) { skip_space(rest) } else { end }
 }
@@ -151,8 +163,12 @@ fn ends_short_group(end: Cursor) -> Bool {
 
 // Returns true if exactly three digits begin at `start`.
 fn begins_full_group(start: Cursor) -> Bool fails NeedMore {
+  claim if is_enclosed(start) { succeeds }
+
   var ahead = start, digits = 0
   while digits < 4 and ahead.char().is_digit() {
+    invariant if is_enclosed(start) { is_enclosed(ahead) }
+
     ahead = ahead.next()
     digits += 1
   }

@@ -4,6 +4,7 @@ import ./amount_meaning { is_minus }
 import ./characters { ends_number, is_dash, is_kana, is_katakana, is_latin }
 import ./cursor { Cursor, NeedMore }
 import ./folded { folding_makes_no_tab, is_spaces }
+import ./stops { is_enclosed }
 
 // A sign that isn't `is_clear` may or may not be a minus.
 pub data Sign { end: Cursor, is_clear: Bool }
@@ -14,6 +15,7 @@ pub spec fn Sign.begins_at(self, start: Cursor) -> Bool {
 
 // Returns the sign that begins at `start`. `follows_amount` says that an amount ends there.
 pub fn sign_at(start: Cursor, follows_amount: Bool) -> Sign? fails NeedMore {
+  claim if is_enclosed(start) { succeeds and is_enclosed(result?.end) }
   claim if succeeds and result is some(sign) { sign.begins_at(start) }
 
   sign = try single_sign_at(start, follows_amount)
@@ -33,6 +35,7 @@ pub fn is_after_number(start: Cursor, follows_amount: Bool) -> Bool {
 }
 
 fn single_sign_at(start: Cursor, follows_amount: Bool) -> Sign? fails NeedMore {
+  claim if is_enclosed(start) { succeeds and is_enclosed(result?.end) }
   claim if succeeds and result is some(sign) { sign.begins_at(start) }
 
   char = start.char()

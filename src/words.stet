@@ -5,6 +5,7 @@ part proofs/words
 import ./characters { fold, is_latin }
 import ./cursor { Cursor, NeedMore }
 import ./folded { folded, folded_chars }
+import ./stops { is_enclosed, is_unstopped }
 
 // `longest_size` counts characters.
 pub type Words { nodes: List<Node> = [Node {}], pub readonly longest_size: Size = 0 }
@@ -23,6 +24,8 @@ pub spec fn Words.row_of(self, word: [Char]) -> Size? { row_in(@nodes, word) }
 
 pub spec fn Words.has(self, word: [Char]) -> Bool { word.size > 0 and @row_of(word) is not none }
 
+pub spec fn Words.are_unstopped(self) -> Bool { has_no_stop(@nodes) }
+
 // Returns true if `word` is in `chars` at `index`, or would be if the right characters followed.
 pub spec fn may_be_at(word: [Char], chars: [Char], index: Int, is_complete: Bool) -> Bool {
   every at in 0..word.size {
@@ -31,6 +34,7 @@ pub spec fn may_be_at(word: [Char], chars: [Char], index: Int, is_complete: Bool
 }
 
 pub fn Words.new() -> Words {
+  claim result.are_unstopped()
   claim every word: List<Char> { result.row_of(word) is none }
 
   proof root_is_tree([Node {}])
@@ -39,6 +43,7 @@ pub fn Words.new() -> Words {
 
 // Adds a word, and returns its row. If the word is already here, it keeps the row that it had.
 pub fn Words.add(edit self, word: Str, row: Size) -> Size {
+  claim if (old self).are_unstopped() and is_unstopped(folded(word)) { @are_unstopped() }
   claim result == ((old self).row_of(folded(word)) else row) and @row_of(folded(word)) == result
   claim every other: List<Char> {
     other == folded(word) or @row_of(other) == (old self).row_of(other)
@@ -48,6 +53,7 @@ pub fn Words.add(edit self, word: Str, row: Size) -> Size {
   proof folded_chars(word)
   var node: Size = 0
   for _at, char in chars {
+    invariant if (old self).are_unstopped() and is_unstopped(chars) { has_no_stop(@nodes) }
     invariant is_tree(@nodes) and node_of(@nodes, chars[.._at]) == node
     invariant every other: List<Char> { row_in(@nodes, other) == (old self).row_of(other) }
 
@@ -65,6 +71,7 @@ pub fn Words.add(edit self, word: Str, row: Size) -> Size {
 // Returns the node that `char` leads to from `node`, which it adds if there's none.
 fn child_of(edit nodes: List<Node>, node: Size, char: Char, path: ProofOnly<List<Char>>) -> Size {
   proved require is_tree(nodes) and node_of(nodes, path) == node
+  claim if has_no_stop(old nodes) and is_unstopped([char]) { has_no_stop(nodes) }
   claim is_tree(nodes) and node_of(nodes, path + [char]) == result
   claim every word: List<Char> { row_in(nodes, word) == row_in(old nodes, word) }
 
@@ -79,6 +86,7 @@ fn child_of(edit nodes: List<Node>, node: Size, char: Char, path: ProofOnly<List
 
 // Returns the longest word that begins at `start`.
 pub fn Words.longest_at(self, start: Cursor) -> Match? fails NeedMore {
+  claim if is_enclosed(start) and @are_unstopped() { succeeds and is_enclosed(result?.end) }
   claim if succeeds and result is some(found) {
     start.leads_to(found.end)
       and start.index() < found.end.index()
@@ -97,6 +105,10 @@ pub fn Words.longest_at(self, start: Cursor) -> Match? fails NeedMore {
 
   var node: Size = 0, cursor = start, longest: Match? = none
   while not @nodes[node].children.is_empty() {
+    invariant if is_enclosed(start) and @are_unstopped() {
+      is_enclosed(cursor) and is_enclosed(longest?.end)
+    }
+
     invariant start.leads_to(cursor) and node_of(@nodes, start.chars_to(cursor)) == node
     invariant if longest is some(found) {
       start.leads_to(found.end)

@@ -13,6 +13,10 @@ spec fn row_in(nodes: [Node], word: [Char]) -> Size? {
   (try nodes.get(try node_of(nodes, word))).row
 }
 
+spec fn has_no_stop(nodes: [Node]) -> Bool {
+  every node in nodes { not node.children.has('。') and not node.children.has('\n') }
+}
+
 spec data Path { chars: [Char] }
 
 // Returns true if each child is a node, and no two words lead to the same one.
