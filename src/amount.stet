@@ -14,6 +14,7 @@ import ./number
 import ./numeral { after_numeral }
 import ./pair
 import ./sign { Sign, is_after_number, sign_at }
+import ./stops { ends_by_stop, is_enclosed }
 import ./tables { Currency, Dictionary }
 import ./words { splits_latin_word }
 
@@ -52,6 +53,10 @@ pub fn amount_at(
   edit clear_row_end: Size,
   dictionary: Dictionary,
 ) -> Figure? fails NeedMore {
+  claim if is_enclosed(start) and dictionary.is_unstopped() {
+    succeeds and if result is some(figure) { ends_by_stop(start, figure.end) }
+  }
+
   claim if succeeds and result is some(figure) { is_right_amount(figure, start.text, dictionary) }
 
   var parts = try find_numeral(start, follows_amount, dictionary)
@@ -85,11 +90,12 @@ pub fn amount_at(
 // Finds a numeral, with any sign and prefix before it.
 fn find_numeral(start: Cursor, follows_amount: Bool, dictionary: Dictionary) -> Parts?
     fails NeedMore {
+  claim if is_enclosed(start) and dictionary.is_unstopped() {
+    succeeds and is_enclosed(result?.numeral_end)
+  }
+
   claim if succeeds and result is some(parts) {
-    parts.start == start
-      and parts.has_lead(dictionary)
-      and parts.suffix is none
-      and parts.hundredths is none
+    parts.start == start and parts.is_begun(dictionary)
   }
 
   var sign = sign_at(start, follows_amount)
@@ -111,7 +117,8 @@ fn find_numeral(start: Cursor, follows_amount: Bool, dictionary: Dictionary) -> 
 
 // An amount with a prefix may end before a second figure, as in $5及び3万円.
 fn Parts.with_ending(self, dictionary: Dictionary) -> Parts fails NeedMore {
-  claim if succeeds and @has_lead(dictionary) and @suffix is none and @hundredths is none {
+  claim if @is_enclosed() and dictionary.is_unstopped() { succeeds and result.is_enclosed() }
+  claim if succeeds and @is_begun(dictionary) {
     result.start == @start and result.has_lead(dictionary) and result.has_tail(dictionary)
   }
 
@@ -125,7 +132,8 @@ fn Parts.with_ending(self, dictionary: Dictionary) -> Parts fails NeedMore {
 }
 
 fn Parts.with_suffix(self, dictionary: Dictionary) -> Parts fails NeedMore {
-  claim if succeeds and @has_lead(dictionary) and @suffix is none and @hundredths is none {
+  claim if @is_enclosed() and dictionary.is_unstopped() { succeeds and result.is_enclosed() }
+  claim if succeeds and @is_begun(dictionary) {
     result.start == @start and result.has_lead(dictionary) and result.has_tail(dictionary)
   }
 
@@ -140,6 +148,10 @@ fn Parts.has_currency(self) -> Bool fails NeedMore {
 }
 
 fn prefix_at(start: Cursor, dictionary: Dictionary) -> Word? fails NeedMore {
+  claim if is_enclosed(start) and dictionary.is_unstopped() {
+    succeeds and is_enclosed(result?.end)
+  }
+
   claim if succeeds and result is some(word) { word.start == start and word.is_prefix(dictionary) }
 
   found = try dictionary.prefixes.longest_at(start)
@@ -148,6 +160,10 @@ fn prefix_at(start: Cursor, dictionary: Dictionary) -> Word? fails NeedMore {
 }
 
 pub fn suffix_at(start: Cursor, dictionary: Dictionary) -> Word? fails NeedMore {
+  claim if is_enclosed(start) and dictionary.is_unstopped() {
+    succeeds and is_enclosed(result?.end)
+  }
+
   claim if succeeds and result is some(word) { word.start == start and word.is_suffix(dictionary) }
 
   found = try dictionary.suffixes.longest_at(start)
@@ -156,6 +172,10 @@ pub fn suffix_at(start: Cursor, dictionary: Dictionary) -> Word? fails NeedMore 
 }
 
 fn hundredths_after(suffix: Word, dictionary: Dictionary) -> Hundredths? fails NeedMore {
+  claim if is_enclosed(suffix.end) and dictionary.is_unstopped() {
+    succeeds and is_enclosed(result?.end)
+  }
+
   claim if succeeds and result is some(hundredths) { hundredths.follows(suffix, dictionary) }
 
   words = try dictionary.hundredths.get(suffix.currency.code)
@@ -172,6 +192,9 @@ const footnote_words: List<Text> = ["未満", "単位"]
 // A footnote on a table's scale may begin with its own number, as in ２　百万円未満は切り捨て.
 // Returns where the currency ends, if such a note may begin at `start`.
 fn after_footnote_scale(start: Cursor, dictionary: Dictionary) -> Cursor? fails NeedMore {
+  claim if is_enclosed(start) and dictionary.is_unstopped() { succeeds and is_enclosed(result) }
+  claim if succeeds and result is some(end) { start.leads_to(end) }
+
   if not start.char().is_digit() { return none }
   number_end = if start.next().char().is_digit() { start.next().next() } else { start.next() }
   if number_end.char() != ' ' { return none }
@@ -187,6 +210,7 @@ fn Parts.numeral(self) -> Str { @numeral_start.text_to(@numeral_end) }
 
 // Returns a reason to leave the amount alone, whatever its numeral is worth.
 fn Parts.doubt(self) -> Flag? fails NeedMore {
+  claim if @is_enclosed() { succeeds }
   claim if succeeds and result is none and @sign is some(sign) { sign.is_clear }
 
   if @sign is some(sign) and not sign.is_clear { return :unclear_sign }

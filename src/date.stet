@@ -13,6 +13,7 @@ import ./folded { folded, is_spaces }
 import ./number { count_value, is_unbroken }
 import ./numeral { after_link, after_numeral, rest_of_numeral }
 import ./pair
+import ./stops { ends_by_stop, is_enclosed }
 import ./tables { Dictionary }
 import ./words { splits_latin_word }
 import ./worth { is_worth }
@@ -35,12 +36,20 @@ pub spec fn is_right_date(figure: Figure, text: Str, dictionary: Dictionary) -> 
 
 // Returns the date that begins at `start`, if there is one.
 pub fn date_at(start: Cursor, dictionary: Dictionary) -> Figure? fails NeedMore {
+  claim if is_enclosed(start) and dictionary.is_unstopped() {
+    succeeds and if result is some(figure) { ends_by_stop(start, figure.end) }
+  }
+
   claim if succeeds and result is some(figure) { is_right_date(figure, start.text, dictionary) }
 
   era_date_at(start, dictionary) else western_date_at(start)
 }
 
 fn era_date_at(start: Cursor, dictionary: Dictionary) -> Figure? fails NeedMore {
+  claim if is_enclosed(start) and dictionary.is_unstopped() {
+    succeeds and if result is some(figure) { ends_by_stop(start, figure.end) }
+  }
+
   claim if succeeds and result is some(figure) { is_right_date(figure, start.text, dictionary) }
 
   name = try dictionary.era_names.longest_at(start)
@@ -81,6 +90,8 @@ fn after_era_numeral(start: Cursor) -> Cursor? fails NeedMore {
 // Splits a numeral such as 5.4.1 or 5/4/1. One with fewer parts, or with hyphens, is as likely to
 // be a product's code. The day gets all that's left, so that a range such as 5.4.1〜3 is flagged.
 fn short_form_fields(start: Cursor, end: Cursor) -> Fields? fails NeedMore {
+  claim if is_enclosed(end) and start.leads_to(end) { succeeds and is_enclosed(result?.day?.end) }
+
   claim if succeeds and result is some(fields) and start.leads_to(end) {
     fields.are_short(start) and fields.year?.start == start
   }
@@ -98,6 +109,7 @@ fn short_form_fields(start: Cursor, end: Cursor) -> Fields? fails NeedMore {
 }
 
 fn separator_before(start: Cursor, end: Cursor) -> Cursor? fails NeedMore {
+  claim if start.text == end.text { succeeds }
   claim if succeeds and result is some(found) {
     start.leads_to(found)
       and found.at < end.at
@@ -121,6 +133,9 @@ const duration_words: List<Text> = ["間", "ぶり", "連続", "以内", "後", 
 // The 5年 of 令和3年〜5年 would lose its meaning if the era went. Returns the end of such a date,
 // if there's one after the date that ends at `first_end`.
 fn after_date_sharing_era(first_end: Cursor) -> Cursor? fails NeedMore {
+  claim if is_enclosed(first_end) { succeeds and is_enclosed(result) }
+  claim if succeeds and result is some(end) { first_end.leads_to(end) }
+
   link_end = try after_link(first_end.after_any(period_words) else first_end)
   start = link_end.after("同") else link_end
   year = try marked(start, try after_numeral(start), '年')
@@ -141,6 +156,10 @@ fn would_join_number(start: Cursor) -> Bool {
 }
 
 pub fn western_date_at(start: Cursor) -> Figure? fails NeedMore {
+  claim if is_enclosed(start) {
+    succeeds and if result is some(figure) { ends_by_stop(start, figure.end) }
+  }
+
   claim if succeeds and result is some(figure) {
     every dictionary: Dictionary { is_right_date(figure, start.text, dictionary) }
   }
@@ -169,6 +188,10 @@ pub fn begins_year_and_month(start: Cursor, numeral_end: Cursor) -> Bool fails N
 }
 
 fn marked(start: Cursor, numeral_end: Cursor, marker: Char) -> Field? fails NeedMore {
+  claim if is_enclosed(numeral_end) and marker is '年' | '月' | '日' {
+    succeeds and is_enclosed(result?.end)
+  }
+
   claim if succeeds and result is some(field) and start.leads_to(numeral_end) and marker != '\n' {
     field.start == start and is_marked_after(field, start, marker)
   }
@@ -180,6 +203,10 @@ fn marked(start: Cursor, numeral_end: Cursor, marker: Char) -> Field? fails Need
 
 // A date ends before a range or a list, so that the year of 令和5年4〜6月 is still converted.
 fn field_after(previous: Field, marker: Char) -> Field? fails NeedMore {
+  claim if is_enclosed(previous.end) and marker is '月' | '日' {
+    succeeds and is_enclosed(result?.end)
+  }
+
   claim if succeeds and marker != '\n' { is_marked_after(result, previous.end, marker) }
 
   start = previous.end.skip_spaces()

@@ -5,6 +5,7 @@ import ./characters {
   is_formal_numeral, is_hiragana, is_kana, is_kanji, is_katakana, is_latin, is_unit,
 }
 import ./cursor { Cursor, NeedMore }
+import ./stops { is_enclosed }
 
 // Formal numerals end many words, so 北陸十万円 may be 北陸 and 十万円, or 北 and 陸十万円. But 金
 // is the usual way to introduce one, as in 金参万円.
@@ -27,6 +28,8 @@ pub fn may_be_heading(numeral: Str, suffix_start: Cursor, suffix_end: Cursor) ->
 // Without a suffix, nothing marks where an amount ends. It may have a unit that we don't know, as
 // in $5M.
 pub fn may_have_unknown_unit(numeral_end: Cursor) -> Bool fails NeedMore {
+  claim if is_enclosed(numeral_end) { succeeds }
+
   next = numeral_end.char()
   if is_latin(next) or next is '%' | '日' { return true }
 
@@ -37,6 +40,8 @@ pub fn may_have_unknown_unit(numeral_end: Cursor) -> Bool fails NeedMore {
 // An English scale may follow a suffix too, as in 5 USD M. After a Japanese word, a letter or two
 // is far more often a name, as in 500万円 B社.
 pub fn may_have_scale_after(suffix_end: Cursor) -> Bool fails NeedMore {
+  claim if is_enclosed(suffix_end) { succeeds }
+
   last = suffix_end.previous_char()
   next_word = suffix_end.skip_spaces()
   is_scale_word(next_word)
@@ -49,6 +54,8 @@ const scale_words: List<Text> = [
 
 // These may begin a longer word, as in Millions or bnUSD. In capitals, mn and bn begin names too.
 fn is_scale_word(start: Cursor) -> Bool fails NeedMore {
+  claim if is_enclosed(start) { succeeds }
+
   scale_words.any(word => start.after_in_any_case(word) is not none)
     or start.after("mn") is not none
     or start.after("bn") is not none
@@ -58,6 +65,8 @@ const short_scales: List<Text> = ["k", "m", "mm", "mn", "mns", "mil", "b", "bn",
 
 // These have to be whole words, so that they aren't found in MT or B2B.
 fn is_short_scale(start: Cursor) -> Bool fails NeedMore {
+  claim if is_enclosed(start) { succeeds }
+
   short_scales.any(word => {
     next = (start.after_in_any_case(word) else return false).char()
     not next.is_digit() and unicode.script(next) != :latin

@@ -3,6 +3,7 @@
 import ./cursor { Cursor, NeedMore, bytes_between }
 import ./figure { Figure }
 import ./folded { folded, folded_join, folded_slice, index_after, index_at }
+import ./stops { is_enclosed, ends_by_stop }
 import ./words { Words, may_be_at }
 
 // Returns true if no exempt word has any of the bytes `from..to` of `text`. Unless the text is
@@ -34,6 +35,7 @@ pub spec fn spares(figure: Figure, exempt_words: Words, text: Str, is_complete: 
 // some characters with one, either reading may be right, so it's flagged.
 pub fn apply(figure: Figure, start: Cursor, exempt_words: Words) -> Figure? fails NeedMore {
   require figure.start == start.at
+  claim if ends_by_stop(start, figure.end) and exempt_words.are_unstopped() { succeeds }
   claim if succeeds and result is some(kept) {
     (kept == figure or kept.outcome is :flagged(_))
       and spares(kept, exempt_words, start.text, start.is_complete)
@@ -43,6 +45,10 @@ pub fn apply(figure: Figure, start: Cursor, exempt_words: Words) -> Figure? fail
   while cursor.at < figure.end {
     invariant cursor.text == start.text and cursor.is_complete == start.is_complete
     invariant overlaps or has_none_before(exempt_words, start, cursor.index())
+
+    proof if start.text.is_boundary(figure.end) {
+      bytes_between(cursor, Cursor { ..start, at: figure.end })
+    }
 
     found = exempt_words.longest_at(cursor)
     proof if found is some(word) { bytes_between(start, word.end) }

@@ -3,16 +3,21 @@
 
 import ./amount { suffix_at }
 import ./characters { is_unit }
-import ./cursor { Cursor, NeedMore }
+import ./cursor { Cursor, NeedMore, bytes_between }
 import ./date { western_date_at }
 import ./number { is_unbroken }
 import ./numeral { after_conjunction }
+import ./stops { is_enclosed }
 import ./tables { Dictionary }
 
 // Returns where the first figure ends, if the numeral from `start` to `end` runs on into a second
 // one that's complete, and that the first can't borrow from. `code` is the first one's currency.
 pub fn first_end(start: Cursor, end: Cursor, code: Str?, dictionary: Dictionary) -> Cursor?
     fails NeedMore {
+  claim if is_enclosed(end) and start.leads_to(end) and dictionary.is_unstopped() {
+    succeeds and is_enclosed(result)
+  }
+
   claim if succeeds and result is some(link) { start.leads_to(link) }
 
   (link, second) = try find_conjunction(start, end)
@@ -28,12 +33,17 @@ pub fn first_end(start: Cursor, end: Cursor, code: Str?, dictionary: Dictionary)
 
 // Returns where the first conjunction before `end` begins and ends.
 fn find_conjunction(start: Cursor, end: Cursor) -> (Cursor, Cursor)? fails NeedMore {
+  claim if is_enclosed(end) and start.leads_to(end) {
+    succeeds and (if result is some((link, after)) { is_enclosed(link) and is_enclosed(after) })
+  }
+
   claim if succeeds and result is some((link, _)) { start.leads_to(link) }
 
   var cursor = start
   while cursor.at < end.at {
     invariant start.leads_to(cursor)
 
+    proof if start.leads_to(end) { bytes_between(cursor, end) }
     if after_conjunction(cursor) is some(after) { return (cursor, after) }
     cursor = cursor.next()
   }

@@ -8,6 +8,10 @@ type Row { end: Size, is_clear: Bool }
 
 // Returns the row that begins with `first`.
 fn read_row(first: Parts, dictionary: Dictionary) -> Row fails NeedMore {
+  claim if first.is_enclosed() and first.is_begun(dictionary) and dictionary.is_unstopped() {
+    succeeds and ends_by_stop(first.start, result.end)
+  }
+
   (last, has_signed_word) = last_in_row(first, dictionary)
   var ending = if first.prefix is none {
     last.with_suffix(dictionary)
@@ -32,8 +36,20 @@ fn read_row(first: Parts, dictionary: Dictionary) -> Row fails NeedMore {
 
 // Returns a row's last number, and whether any word after `first` has a sign before it.
 fn last_in_row(first: Parts, dictionary: Dictionary) -> (Parts, Bool) fails NeedMore {
+  claim if succeeds and first.is_begun(dictionary) {
+    result.0.is_begun(dictionary) and result.0.start.text == first.start.text
+  }
+
+  claim if first.is_enclosed() and dictionary.is_unstopped() { succeeds and result.0.is_enclosed() }
+
   var last = first, has_signed_word = false
   while next_in_row(last.numeral_end, dictionary) is some(next) {
+    invariant if first.is_begun(dictionary) {
+      last.is_begun(dictionary) and last.start.text == first.start.text
+    }
+
+    invariant if first.is_enclosed() and dictionary.is_unstopped() { last.is_enclosed() }
+
     if next.prefix is some(word) and word.start.at > next.start.at { has_signed_word = true }
     last = next
   }
@@ -43,8 +59,15 @@ fn last_in_row(first: Parts, dictionary: Dictionary) -> (Parts, Bool) fails Need
 
 // Returns where a row's last number ends, given a place inside it that a NeedMore has named.
 pub fn rest_of_row(inside: Cursor, dictionary: Dictionary) -> Cursor fails NeedMore {
+  claim if is_enclosed(inside) and dictionary.is_unstopped() { succeeds }
+
   var cursor = inside
-  while next_in_row(cursor, dictionary) is some(next) { cursor = next.numeral_end }
+  while next_in_row(cursor, dictionary) is some(next) {
+    invariant if is_enclosed(inside) and dictionary.is_unstopped() { is_enclosed(cursor) }
+
+    cursor = next.numeral_end
+  }
+
   cursor
 }
 
@@ -55,6 +78,14 @@ fn next_in_row(numeral_end: Cursor, dictionary: Dictionary) -> Parts? fails Need
 }
 
 fn find_next(numeral_end: Cursor, dictionary: Dictionary) -> Parts? fails NeedMore {
+  claim if succeeds and result is some(next) {
+    numeral_end.leads_to(next.start) and next.is_begun(dictionary)
+  }
+
+  claim if is_enclosed(numeral_end) and dictionary.is_unstopped() {
+    succeeds and (if result is some(next) { next.is_enclosed() })
+  }
+
   start = numeral_end.skip_spaces()
   follows_amount = start.at == numeral_end.at
   word_start = sign_at(start, follows_amount)?.end else start

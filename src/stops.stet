@@ -1,6 +1,7 @@
 // A stop is the end of a sentence or of a line. No reader passes one, so no text is held past one.
 
 import ./cursor { Cursor }
+import ./folded { index_at }
 
 // A line isn't ended by a break that may have been wrapped into a numeral, as one after 1億 may.
 pub spec fn is_stop(chars: [Char], index: Int) -> Bool {
@@ -42,4 +43,9 @@ pub spec fn last_stop(chars: [Char]) -> Int {
 // Returns true if a stop has arrived at or after `cursor`, or there's no cursor.
 pub spec fn is_enclosed(cursor: Cursor?) -> Bool {
   if cursor is some(place) { place.index() <= last_stop(place.chars()) } else { true }
+}
+
+// Returns true if a stop has arrived after all that comes before the byte `end` of `start`'s text.
+pub spec fn ends_by_stop(start: Cursor, end: Int) -> Bool {
+  start.text.is_boundary(end) and index_at(start.text, end) <= last_stop(start.chars())
 }

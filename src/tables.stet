@@ -3,7 +3,8 @@
 import time
 import ./calendar { Span }
 import ./characters { fold, is_numeral }
-import ./folded { folded }
+import ./folded { folded, folded_chars }
+import ./stops { is_unstopped }
 import ./words { Words }
 
 // One way to write an era, such as 平成 or H. The days are written as 1989-01-08, and `last_day` is
@@ -65,11 +66,28 @@ pub spec fn Dictionary.is_hundredths(self, word: [Char], code: Str) -> Bool {
 
 pub spec fn Dictionary.era(self, name: [Char]) -> Span? { @eras.get(try @era_names.row_of(name)) }
 
+pub spec fn Dictionary.is_unstopped(self) -> Bool {
+  @era_names.are_unstopped()
+    and @prefixes.are_unstopped()
+    and @suffixes.are_unstopped()
+    and @exempt_words.are_unstopped()
+    and every code: Text {
+      if @hundredths.get(code) is some(words) { words.are_unstopped() }
+    }
+}
+
+pub spec fn Tables.has_full_stop(self) -> Bool {
+  @eras.any(era => folded(era.name).has('。'))
+    or @currencies.any(currency => folded(currency.word).has('。'))
+    or @exempt_words.any(word => folded(word).has('。'))
+}
+
 // Returns true if it has each of the exempt words, and no currency or era but those in `tables`.
 pub spec fn Dictionary.is_made_from(self, tables: Tables) -> Bool {
   @currencies == tables.currencies
     and @has_own_currencies()
     and @has_only_eras(tables.eras)
+    and (@is_unstopped() or tables.has_full_stop())
     and every word in tables.exempt_words { @exempt_words.has(folded(word)) }
 }
 
@@ -106,17 +124,20 @@ pub fn Dictionary.new(tables: Tables) -> Dictionary fails BadTable {
   for _row, era in tables.eras {
     invariant dictionary.eras.size == _row and dictionary.has_only_eras(tables.eras[.._row])
     invariant dictionary.has_own_currencies()
+    invariant dictionary.is_unstopped() or tables.has_full_stop()
 
     dictionary.add_era(era)
   }
 
   for row, currency in tables.currencies {
     invariant dictionary.has_own_currencies()
+    invariant dictionary.is_unstopped() or tables.has_full_stop()
 
     dictionary.add_currency(row, currency)
   }
 
   for row, word in tables.exempt_words {
+    invariant dictionary.is_unstopped() or tables.has_full_stop()
     invariant every done in tables.exempt_words[..row] { dictionary.exempt_words.has(folded(done)) }
 
     if not is_word(word) { fail :unusable_word(word) }
@@ -158,6 +179,8 @@ fn Dictionary.add_currency(edit self, row: Size, currency: Currency) fails BadTa
 
 // A space at either end is most likely left over from reading a file, and would stop any match.
 fn is_word(word: Str) -> Bool {
+  claim if result { not folded(word).has('\n') } by { folded_chars(word) }
+
   chars = word.char_list().map(char => fold(char))
   not chars.is_empty()
     and chars.first() != ' '

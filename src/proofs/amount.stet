@@ -48,6 +48,11 @@ spec fn Parts.has_lead(self, dictionary: Dictionary) -> Bool {
     and if @prefix is some(word) { word.is_prefix(dictionary) }
 }
 
+// Returns true if nothing after the numeral has been read yet.
+spec fn Parts.is_begun(self, dictionary: Dictionary) -> Bool {
+  @has_lead(dictionary) and @suffix is none and @hundredths is none
+}
+
 spec fn Parts.has_tail(self, dictionary: Dictionary) -> Bool {
   suffix = @suffix else return @hundredths is none
   are_spaced(@numeral_end, suffix.start)
@@ -119,4 +124,13 @@ proof fn parts_are_amount(parts: Parts, figure: Figure, dictionary: Dictionary) 
     prove wording.plain_form(amount, dictionary) == plain.bytes
     amount_meaning.wording_is_amount(wording, amount, dictionary)
   }
+}
+
+// Returns true if a stop has arrived after all of the parts.
+spec fn Parts.is_enclosed(self) -> Bool {
+  @numeral_start.leads_to(@numeral_end)
+    and is_enclosed(@numeral_end)
+    and is_enclosed(@prefix?.end)
+    and is_enclosed(@suffix?.end)
+    and is_enclosed(@hundredths?.end)
 }
