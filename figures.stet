@@ -9,6 +9,8 @@ import ./src/utf8 { begins_utf8 }
 // Normalizes one stream of text at a time.
 pub type Normalizer { dictionary: Dictionary, stream: Stream }
   claim @stream.has_context(@dictionary)
+  // Nothing is held past the end of a sentence or a line, unless a word in the tables has a 。.
+  claim if @dictionary.is_unstopped() { @stream.holds_no_stop() }
   claim every method { identical(@dictionary, old @dictionary) }
 
 export fn Normalizer.new(tables: Tables) -> Normalizer fails BadTable {

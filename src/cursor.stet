@@ -17,6 +17,15 @@ pub type NeedMore =
   | rest_of_numeral(Size)
   | rest_of_row(Size, NeedMore)  // It has what the row's next number needs too.
 
+// Returns true if it names no place after the byte `end`.
+pub fn NeedMore.is_within(self, end: Size) -> Bool {
+  match self {
+    :character => true
+    :rest_of_spaces(at) | :rest_of_blanks(at) | :rest_of_numeral(at) => at <= end
+    :rest_of_row(at, inner) => at <= end and inner.is_within(end)
+  }
+}
+
 // `at` counts bytes, and `is_complete` is true if no more text will follow.
 pub data Cursor { text: Str, at: Size, is_complete: Bool } where text.is_boundary(at)
 

@@ -6,6 +6,7 @@ import ./date { date_at, is_right_date }
 import ./exemptions
 import ./figure { Figure }
 import ./numeral { after_numeral }
+import ./stops { ends_by_stop, is_enclosed }
 import ./tables { Dictionary }
 
 // The text before `end` is settled. If there's any after it, `need` says what that's waiting for.
@@ -25,6 +26,7 @@ pub spec fn is_fair(figure: Figure, start: Cursor, dictionary: Dictionary) -> Bo
 
 // `follows_amount` says that an amount ends at `start`.
 pub fn scan(start: Cursor, follows_amount: Bool, dictionary: Dictionary) -> Scan {
+  claim if dictionary.is_unstopped() { not ends_by_stop(start, result.end) }
   claim if start.is_complete { result.end >= start.text.size }
   claim every figure in result.figures { is_fair(figure, start, dictionary) }
 
@@ -45,6 +47,7 @@ pub fn scan(start: Cursor, follows_amount: Bool, dictionary: Dictionary) -> Scan
 // Moves past a figure, a numeral that isn't in one, or a character. If it fails, nothing more
 // is settled.
 fn Scan.step(edit self, cursor: Cursor, dictionary: Dictionary) fails NeedMore {
+  claim if is_enclosed(cursor) and dictionary.is_unstopped() { succeeds }
   claim every figure in @figures {
     (old @figures).has(figure) or is_fair(figure, cursor, dictionary)
   }

@@ -8,10 +8,11 @@ import ./cursor { Cursor, NeedMore, bytes_between }
 import ./date_meaning { is_date }
 import ./exemptions { is_clear_after, is_clear_of }
 import ./figure { Figure }
-import ./folded { folded, folded_slice, index_after, index_at }
+import ./folded { folded, folded_join, folded_slice, index_after, index_at, index_bounds }
 import ./numeral
 import ./output { Offsets, Output, Record, is_faithful, rewrite }
 import ./scanner
+import ./stops { ends_by_stop, has_stop, is_stop, last_stop }
 import ./tables { Dictionary }
 import ./utf8 { begins_utf8, is_first_bad_byte }
 
@@ -105,6 +106,9 @@ pub spec fn Stream.has_context(self, dictionary: Dictionary) -> Bool {
     or index_at(@buffer, @settled) >= max(context_chars, dictionary.exempt_words.longest_size)
 }
 
+// Returns true if the text that's held doesn't reach the end of a sentence or a line.
+pub spec fn Stream.holds_no_stop(self) -> Bool { not has_stop(folded(@buffer.bytes[@settled..])) }
+
 pub fn Stream.new() -> Stream { Stream {} }
 
 pub fn Stream.push(edit self, chunk: [u8], dictionary: Dictionary) -> Output fails NotUtf8 {
@@ -114,9 +118,12 @@ pub fn Stream.push(edit self, chunk: [u8], dictionary: Dictionary) -> Output fai
     every record in result.records { @allows(record, dictionary, is_complete: false) }
   }
 
+  claim if (old self).holds_no_stop() and dictionary.is_unstopped() { @holds_no_stop() }
   claim succeeds == begins_utf8((old self).held() + chunk)
   claim if succeeds { @follows(old self, chunk, result) }
   claim if fails problem { identical(self, old self) and @is_refused_by(chunk, problem) }
+
+  if not @need.is_within(@buffer.size) { panic("a reader stopped outside the text") }
 
   var bytes = copy @partial_char
   bytes.extend(chunk)
@@ -127,6 +134,10 @@ pub fn Stream.push(edit self, chunk: [u8], dictionary: Dictionary) -> Output fai
   prove index_at(@buffer, @settled) == index_at(old @buffer, @settled)
 
   if @still_needs(@need, dictionary) is some(need) {
+    proof if (old self).holds_no_stop() and dictionary.is_unstopped() {
+      no_stop_has_arrived(old @buffer, text, @settled)
+    }
+
     @need = need
     return Output {}
   }
@@ -168,6 +179,14 @@ fn Stream.cursor(self, at: Size, is_complete: Bool = false) -> Cursor {
 // Returns what's needed next if the new text only lengthens what `need` was waiting on. This saves
 // scanning a long figure again for each small chunk, which would take quadratic time.
 fn Stream.still_needs(self, need: NeedMore, dictionary: Dictionary) -> NeedMore? {
+  // It never waits for what's past a stop.
+  claim every end: Size {
+    if need.is_within(end) and ends_by_stop(@cursor(0), end) and dictionary.is_unstopped() {
+      result is none
+    }
+  }
+
+  proof stops_are_ahead(@buffer)
   _ = match need {
     :character => return none
     :rest_of_spaces(at) => @cursor(at).skip_spaces()
@@ -189,6 +208,7 @@ fn Stream.settle(edit self, dictionary: Dictionary, is_complete: Bool) -> Output
   proved require @has_context(dictionary)
   claim @has_context(dictionary) and @text() == (old self).text()
   claim every record in result.records { @allows(record, dictionary, is_complete) }
+  claim if dictionary.is_unstopped() { @holds_no_stop() }
   claim @follows(old self, [], result)
   claim if is_complete { @held() == old @partial_char }
 
@@ -199,6 +219,7 @@ fn Stream.settle(edit self, dictionary: Dictionary, is_complete: Bool) -> Output
   }
 
   proof folded_slice(@buffer, @settled, scan.end)
+  proof if dictionary.is_unstopped() { no_stop_is_left(@buffer, scan.end) }
   @offsets.input += scan.end - @settled
   @offsets.output += output.text.size
   @settled = scan.end
@@ -213,6 +234,7 @@ const context_chars = 4
 fn Stream.forget_old_text(edit self, kept_chars: Size) {
   claim @held() == (old self).held() and @offsets == old @offsets
   claim @text() == (old self).text() and @partial_char == old @partial_char
+  claim @buffer.bytes[@settled..] == (old @buffer).bytes[old @settled..]
   claim identical(self, old self) or index_at(@buffer, @settled) >= kept_chars
 
   kept = @cursor(@settled).back(kept_chars)

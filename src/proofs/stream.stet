@@ -37,3 +37,58 @@ proof fn record_is_allowed(
     is_clear_after(stream.forgotten, words, start.text, figure.start, figure.end, is_complete)
   }
 }
+
+proof fn stops_are_ahead(text: Str) {
+  claim every end: Size {
+    every at in 0..end + 1 {
+      if text.is_boundary(at) and text.is_boundary(end) {
+        index_at(text, at) <= index_at(text, end)
+      }
+    }
+  } by {
+    folded_slice(text, at, end)
+  }
+}
+
+proof fn no_stop_is_left(text: Str, end: Int) {
+  require text.is_boundary(end), index_at(text, end) > last_stop(folded(text))
+  claim not has_stop(folded(text.bytes[end..]))
+
+  folded_slice(text, end, text.size)
+  index_bounds(text, text.size)
+  held = folded(text.bytes[end..])
+  prove every index in 0..held.size {
+    if is_stop(held, index) { is_stop(folded(text), index_at(text, end) + index) }
+  }
+}
+
+// A stop that's held has to be in the text that was added.
+proof fn no_stop_has_arrived(before: Str, added: Str, settled: Int) {
+  spec text = before.bytes + added.bytes
+
+  require before.is_boundary(settled), not has_stop(folded(before.bytes[settled..]))
+  require index_at(text, before.size) > last_stop(folded(text))
+
+  claim not has_stop(folded(text[settled..]))
+
+  utf8_part(before, 0, settled)
+  utf8_part(before, settled, before.size)
+  folded_join(before.bytes[settled..], added)
+  folded_join(before.bytes[..settled], text[settled..])
+  folded_join(before.bytes[..settled], before.bytes[settled..])
+  prove text[settled..] == before.bytes[settled..] + added.bytes
+    and before.bytes[..settled] + text[settled..] == text
+  prove before.bytes[..settled] + before.bytes[settled..] == before.bytes
+    and text[..before.size] == before.bytes
+  prove index_at(text, before.size) == folded(before).size
+  earlier = folded(before.bytes[settled..])
+  held = folded(text[settled..])
+  shift = folded(before.bytes[..settled]).size
+  prove every index in 0..earlier.size {
+    if is_stop(held, index) { is_stop(earlier, index) }
+  }
+
+  prove every index in earlier.size..held.size {
+    if is_stop(held, index) { is_stop(folded(text), shift + index) }
+  }
+}
