@@ -23,7 +23,8 @@ pub fn sign_at(start: Cursor, follows_amount: Bool) -> Sign? fails NeedMore {
 
   // The plain form has no place for the "about" in △約100万円.
   if sign.end.char() == '約' {
-    return Sign { end: sign.end.next().skip_blanks(), is_clear: false }
+    rest = sign.end.next().skip_blanks()
+    return Sign { end: single_sign_at(rest, false)?.end else rest, is_clear: false }
   }
 
   sign

@@ -44,6 +44,7 @@ test flagged {
   "2万$-1"              => ("$-1", :unclear_sign)
   "4月1日-1万円"        => ("-1万円", :unclear_sign)
   "△約1万円"            => ("△約1万円", :unclear_sign)
+  "△約▲1万円"           => ("△約▲1万円", :unclear_sign)
   "△ 約 1万円"          => ("△ 約 1万円", :unclear_sign)
   "¥△\t1万"             => ("¥△\t1万", :unclear_sign)
   "5 △\tUSD 1万"        => ("△\tUSD 1万", :unclear_sign)

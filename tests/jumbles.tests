@@ -112,3 +112,44 @@ test "a rewritten figure is never read back as something else" (seed: u64) {
     }
   }
 }
+
+const edges = "△ ▲ ▼ マイナス 約 _ | 1 ２ 五 千 万 , . 1万円 ¥5 ¥ 円 USD 銭"
+
+// An amount's text, and what stands on each side of it.
+data Setting { before: Text, amount: Text, after: Text }
+
+// The claims judge a figure by its own text, so they can't see one that stops short.
+fn amount_settings(seed: u64) -> List<Setting> {
+  dictionary = Dictionary(sample_tables())
+  (any_jumbles(seed) + jumbles(seed, edges)).flat_map(text => {
+    found = scanner.scan(Cursor { text, at: 0, is_complete: true }, false, dictionary)
+    found.figures.filter(figure => figure.outcome is :amount(_)).map(figure => Setting {
+      before: text[..figure.start],
+      amount: text[figure.start..figure.end],
+      after: text[figure.end..],
+    })
+  })
+}
+
+fn Setting.has_lost_sign(self) -> Bool {
+  mark = @before.trim_end_chars(ascii_set(" \t")).trim_suffix("約").trim_end_chars(ascii_set(" \t"))
+  "△ ▲ ▽ ▼ マイナス".words().any(sign => mark.ends_with(sign))
+}
+
+fn meet_in_a_number(left: Str, right: Str) -> Bool {
+  [left.char_list().last(), right.char_list().first()].all(char => {
+    char is some('0'..='9' | '０'..='９' | '一' | '二' | '五' | '十' | '百' | '千' | '万' | '億')
+  })
+}
+
+fn Setting.has_lost_digits(self) -> Bool {
+  meet_in_a_number(@before, @amount) or meet_in_a_number(@amount, @after)
+}
+
+test "no amount is parted from a triangle before it" (seed: u64) {
+  expect amount_settings(seed).filter(setting => setting.has_lost_sign()) == []
+}
+
+test "no amount is only part of a number" (seed: u64) {
+  expect amount_settings(seed).filter(setting => setting.has_lost_digits()) == []
+}
