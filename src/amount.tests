@@ -1,4 +1,5 @@
-import ./samples { converted, flagged, is_left_alone, outcome_of }
+import ./samples { converted, flagged, is_left_alone, normalize, outcome_of }
+import ./tables { Tables }
 
 test converted {
   "売上高は１億２，３４５万円でした。" => "売上高は123450000円でした。"
@@ -12,6 +13,7 @@ test converted {
   "1万円〜2万円"                       => "10000円〜20000円"
   "東京五千円"                         => "東京5000円"
   "1. 100万円"                         => "1. 1000000円"
+  "No.5万円"                           => "No.50000円"
   "2023 100万円"                       => "2023 1000000円"
 }
 
@@ -79,4 +81,36 @@ test "any other line break ends a numeral" {
 test "half of a pair of amounts isn't converted" {
   expect flagged("3億もしくは5億円") == ("3億もしくは5億円", :range)
   expect converted("3万円及び5万円") == "30000円及び50000円"
+}
+
+test "a unit that has no agreed value is flagged" {
+  text = "1{each("恒河沙", "阿僧祇", "那由他", "那由多", "不可思議", "無量大数")}円"
+  expect flagged(text) == (text, :vague_number)
+}
+
+fn with_words(text: Str, currencies: [Currency]) -> Text {
+  normalize(text, Tables { currencies }).text
+}
+
+test "a word for hundredths isn't found inside a longer Latin word" {
+  currencies = [
+    Currency { word: "USD", code: "USD", position: :suffix },
+    Currency { word: "c", code: "USD", position: :hundredths },
+  ]
+
+  expect with_words("1,000 USD 50 c", currencies) == "1000.50USD"
+  expect with_words("1,000 USD 50 cars", currencies) == "1000USD 50 cars"
+}
+
+test "a prefix that only begins a suffix doesn't make a row" {
+  currencies = [
+    Currency { word: "$", code: "USD", position: :prefix },
+    Currency { word: "$△", code: "USD", position: :suffix },
+  ]
+
+  expect with_words("1,000 $△2", currencies) == "1000$△2"
+}
+
+test "a full-width pound sign is a pound sign" {
+  expect with_words("￡１万", [Currency { word: "£", code: "GBP", position: :prefix }]) == "£10000"
 }

@@ -21,6 +21,8 @@ test converted {
   "USD ２０２３年４月１日" => "USD 2023年4月1日"
   "¥R5.4.1"                => "¥2023年4月1日"
   "４．平成元年"           => "４．1989年"
+  "二〇二三年度"           => "2023年度"
+  "No.令和5年"             => "No.2023年"
   "１２月期"               => "12月期"
 }
 
@@ -34,7 +36,7 @@ test "names, lengths of time and plain dates are left alone" {
   names = [
     "四日市", "五月雨", "三日月", "明治大学", "昭和一桁", "大正製薬", "MONTH３年", "３ 月次報告",
   ]
-  lengths = ["三年", "１０年間", "二千年の歴史", "３ヶ月", "５日", "１３月"]
+  lengths = ["三年", "１０年間", "二千年の歴史", "３ヶ月", "５日", "同３〜５年", "１３月"]
   expect is_left_alone(
     each(names.list() + lengths.list() + ["2023年4月1日", "２０２３\u{ff0f}４\u{ff0f}１"])
   )
@@ -55,6 +57,8 @@ test flagged {
   "令和5年十十月"              => ("令和5年十十月", :malformed_number)
   "令和３〜５年"               => ("令和３〜５年", :range)
   "3令和5年"                   => ("令和5年", :unclear_edge)
+  "五令和5年"                  => ("令和5年", :unclear_edge)
+  "令和１．０年"               => ("令和１．０年", :range)
   "1.令和5年"                  => ("令和5年", :unclear_edge)
 }
 
@@ -111,4 +115,14 @@ test "an era's short form is written out" {
 test "half of a pair of years isn't converted" {
   expect flagged("令和5年度及び6年度") == ("令和5年度及び6年", :range)
   expect converted("令和5年度及び令和6年度") == "2023年度及び2024年度"
+}
+
+test "an era stays past any word for a part of its year" {
+  range = "令和3年{each("度末", "度", "期末", "期", "末日", "末", "分")}から5年"
+  expect flagged(range) == (range, :range)
+}
+
+test "a length of time doesn't share the era before it" {
+  length = "、5年" + each("間", "ぶり", "連続", "以内", "後", "前", "目")
+  expect converted("令和3年{length}") == "2021年{length}"
 }

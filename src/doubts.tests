@@ -48,3 +48,16 @@ test "an English scale isn't dropped" {
   expect flagged("1,500 USD million") == ("1,500 USD", :unclear_edge)
   expect converted("USD 1,500 MT") == "USD1500 MT"
 }
+
+test "an amount with no suffix is flagged before what may be its unit" {
+  expect flagged(
+    "$1,500" + each("x", "%", "日", " 月", " mnUSD", " ミリオン", " ビリオン", " mns", " bns")
+  ) == ("$1,500", :unclear_edge)
+}
+
+test "a suffix in kana is treated as one in kanji is" {
+  expect converted("500万ドル B社") == "5000000ドル B社"
+  expect flagged("１　ドルコスト平均法") == ("１　ドル", :unclear_edge)
+}
+
+test "a prefix shows that a scale is an amount" { expect converted("(¥百万)") == "(¥1000000)" }

@@ -44,7 +44,9 @@ test "廿 and 卅 aren't the last of several digits" {
 }
 
 test "a numeral with no single value is flagged" {
-  expect amount_value(each("3〜5万", "3 - 5万", "二、三万", "3・4万", "3分の1")) fails :range
+  expect amount_value(
+    each("3〜5万", "3 - 5万", "二、三万", "3・4万", "3・五万", "3分の1")
+  ) fails :range
   expect amount_value(
     each("数百万", "十数万", "二三万", "五・六億", "〇〇", "〇万", "1○○万")
   ) fails :vague_number

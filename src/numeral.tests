@@ -31,10 +31,20 @@ test numeral_in {
   "1, 234円"           => "1, 234"
   "1 2345円"           => "1"
   "2023 100円"         => "2023"
+  "3 〜5万円"          => "3 〜5万"
+  ".五万円"            => ""
+  "5万 数百人"         => "5万"
   "100 京都"           => "100"
 }
 
 test "a numeral that may go on says where to carry on from" {
   expect after_numeral(Cursor { text: "12,", at: 0, is_complete: false }) fails :rest_of_numeral(2)
   expect rest_of_numeral(Cursor { text: "12,345円", at: 2, is_complete: false }).at == 6
+}
+
+test "each link joins two numbers" {
+  marks = "~ ～ 〜 ∼ / 、 ・ ･ → ⇒ - − ‐ ― ー ｰ"
+  link = each("{marks} から ないし 乃至 または 又は 分の か と や".words().list())
+  qualifier = each("", "△", "▲", "▽", "▼", "+", "-", "−", "マイナス", "約")
+  expect numeral_in("3{link}{qualifier}5万円") == "3{link}{qualifier}5万"
 }

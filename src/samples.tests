@@ -37,9 +37,8 @@ pub fn sample_tables() -> Tables {
   }
 }
 
-pub fn normalize(text: Str) -> Output {
-  found =
-    scanner.scan(Cursor { text, at: 0, is_complete: true }, false, Dictionary(sample_tables()))
+pub fn normalize(text: Str, tables: Tables = sample_tables()) -> Output {
+  found = scanner.scan(Cursor { text, at: 0, is_complete: true }, false, Dictionary(tables))
   output.rewrite(text, 0, found.figures, Offsets {})
 }
 
