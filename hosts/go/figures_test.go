@@ -61,6 +61,43 @@ func TestRecords(t *testing.T) {
 	}
 }
 
+// The import service acts on these names, which the README lists.
+func TestEachFlagHasItsName(t *testing.T) {
+	n, err := New(Tables{
+		Eras:        append([]Era{{"明治", "1868-01-25", "1912-07-29"}}, testTables.Eras...),
+		Currencies:  testTables.Currencies,
+		ExemptWords: []string{"均一"},
+	})
+	if err != nil {
+		t.Fatal(err)
+	}
+	defer n.Close()
+
+	for text, flag := range map[string]string{
+		"1,23円":      "malformed_number",
+		"3〜5万円":      "range",
+		"数百万円":       "vague_number",
+		"1 234円":     "unclear_edge",
+		"▼5万円":       "unclear_sign",
+		"(単位：百万円)":   "unit_heading",
+		"¥5ドル":       "two_currencies",
+		"2023年2月29日": "no_such_date",
+		"令和元年4月":     "outside_era",
+		"23年4月":      "missing_era",
+		"平成30年間":     "span_of_years",
+		"明治5年12月2日":  "lunar_calendar",
+		"均一百円":       "overlaps_exempt_word",
+	} {
+		got := normalize(t, n, text, 2)
+		if got.Text != text || len(got.Records) != 1 {
+			t.Fatalf("%s: got %+v", text, got)
+		}
+		if record := got.Records[0]; record.Flag != flag || record.Amount != nil || record.Date != nil {
+			t.Errorf("%s: got %+v, want %s", text, record, flag)
+		}
+	}
+}
+
 func TestEachTableIsUsed(t *testing.T) {
 	got := normalize(t, newNormalizer(t), "令和2年、百円ショップで百円5銭", 4).Text
 	if got != "2020年、百円ショップで100.05円" {
