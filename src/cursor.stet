@@ -63,8 +63,6 @@ pub proof fn bytes_between(start: Cursor, end: Cursor) {
   }
 
   folded_slice(start.text, min(start.at, end.at), max(start.at, end.at))
-  prove start.index() == index_at(start.text, start.at)
-    and end.index() == index_at(start.text, end.at)
 }
 
 // Returns the character here, folded to half-width. The end of the text reads as a line break.
@@ -115,11 +113,7 @@ pub fn Cursor.back(self, count: Size) -> Cursor {
   claim result.leads_to(self) and result.index() == max(@index() - count, 0)
 
   var cursor = self
-  for _steps in 0..count {
-    invariant cursor.leads_to(self) and cursor.index() == max(@index() - _steps, 0)
-
-    cursor = cursor.previous()
-  }
+  for _steps in 0..count { cursor = cursor.previous() }
 
   cursor
 }
@@ -136,7 +130,6 @@ pub fn Cursor.after(self, word: Str) -> Cursor? fails NeedMore {
 
   var cursor = self
   for char in word.chars {
-    invariant if is_enclosed(self) and is_unstopped(word.chars.remaining()) { is_enclosed(cursor) }
     invariant @leads_to(cursor)
       and @chars_to(cursor) + _rest.chars.remaining() == word.chars.remaining()
 
@@ -197,7 +190,6 @@ pub fn Cursor.skip_spaces(self) -> Cursor fails NeedMore {
   var cursor = self
   while (cursor.char() catch _ { fail NeedMore.rest_of_spaces(cursor.at) }) == ' ' {
     invariant if is_enclosed(self) { is_enclosed(cursor) }
-    invariant @leads_to(cursor) and is_spaces(@chars_to(cursor))
 
     cursor = cursor.next()
   }
@@ -215,7 +207,6 @@ pub fn Cursor.skip_blanks(self) -> Cursor fails NeedMore {
   var cursor = self
   while (cursor.char() catch _ { fail NeedMore.rest_of_blanks(cursor.at) }) is ' ' | '\t' {
     invariant if is_enclosed(self) { is_enclosed(cursor) }
-    invariant @leads_to(cursor) and every char in @chars_to(cursor) { char is ' ' | '\t' }
 
     cursor = cursor.next()
   }

@@ -118,8 +118,6 @@ fn separator_before(start: Cursor, end: Cursor) -> Cursor? fails NeedMore {
 
   var cursor = start
   while cursor.at < end.at {
-    invariant start.leads_to(cursor)
-
     if cursor.char() is '.' | '/' { return cursor }
     cursor = cursor.next()
   }

@@ -101,7 +101,6 @@ fn with_point(digits: [Digit], places: Int) -> Text {
   first = digits.find_where(digit => digit != '0') else digits.size
   var padded = List<Digit>.filled(max(0, places + 1 - (digits.size - first)), '0')
   proof value_of_zeros(padded)
-  proof value_of_joined(padded, digits[first..])
   padded.extend(digits[first..])
 
   var text = ""

@@ -3,7 +3,7 @@
 import ./cursor { Cursor, NeedMore, bytes_between }
 import ./figure { Figure }
 import ./folded { folded, folded_join, folded_slice, index_after, index_at }
-import ./stops { is_enclosed, ends_by_stop }
+import ./stops { ends_by_stop }
 import ./words { Words, may_be_at }
 
 // Returns true if no exempt word has any of the bytes `from..to` of `text`. Unless the text is
@@ -88,9 +88,6 @@ proof fn search_is_enough(words: Words, start: Cursor, end: Cursor, to: Int) {
   claim is_clear_of(words, start.text, start.at, to, start.is_complete)
 
   folded_slice(start.text, to, end.at)
-  prove start.index() == index_at(start.text, start.at)
-    and end.index() == index_at(start.text, end.at)
-  unfold is_clear_of(words, start.text, start.at, to, start.is_complete)
 }
 
 // Text that's further back than the longest word makes no difference.
@@ -118,7 +115,6 @@ pub proof fn is_clear_after(
   folded_join(earlier, text)
   index_after(earlier, text, from)
   index_after(earlier, text, to)
-  unfold is_clear_of(words, text, from, to, is_complete)
   prove every word: List<Char> {
     every index in max(index_at(text, from) + shift - word.size + 1, 0)
         ..index_at(text, to) + shift {
@@ -127,6 +123,4 @@ pub proof fn is_clear_after(
       }
     }
   }
-
-  unfold is_clear_of(words, whole, earlier.size + from, earlier.size + to, is_complete)
 }

@@ -31,18 +31,13 @@ pub proof fn folded_join(first: [u8], second: [u8]) {
     utf8_rest(first)
     width = utf8_width(first[0])
     folded_join(first[width..], second)
-    prove (first + second)[width..] == first[width..] + second
-    prove utf8_whole(first + second, 0) and utf8_point(first + second, 0) == utf8_point(first, 0)
   }
 }
 
 pub proof fn folded_chars(text: Str) {
   claim folded(text) == text.chars.remaining().map(char => fold(char))
 
-  if text.size > 0 {
-    utf8_rest(text)
-    folded_chars(text[utf8_width(text[0])..])
-  }
+  if text.size > 0 { folded_chars(text[utf8_width(text[0])..]) }
 }
 
 // A slice of the bytes is a slice of the characters.
@@ -53,15 +48,9 @@ pub proof fn folded_slice(text: Str, from: Int, to: Int) {
   claim (from == to) == (index_at(text, from) == index_at(text, to))
 
   bytes = text.bytes
-  utf8_part(bytes, 0, from)
-  utf8_part(bytes, 0, to)
   utf8_part(bytes, from, to)
   folded_join(bytes[..from], bytes[from..to])
   folded_join(bytes[..to], bytes[to..])
-  prove bytes[..from] + bytes[from..to] == bytes[..to] and bytes[..to] + bytes[to..] == bytes
-  prove index_at(text, from) == folded(bytes[..from]).size
-    and index_at(text, to) == folded(bytes[..to]).size
-  if from < to { utf8_rest(bytes[from..to]) }
 }
 
 pub proof fn index_bounds(text: Str, at: Int) {
@@ -70,9 +59,7 @@ pub proof fn index_bounds(text: Str, at: Int) {
   claim (at == 0) == (index_at(text, at) == 0)
   claim (at == text.size) == (index_at(text, at) == folded(text).size)
 
-  folded_slice(text, 0, at)
   folded_slice(text, at, text.size)
-  prove index_at(text, 0) == 0 and index_at(text, text.size) == folded(text).size
 }
 
 // Says where the character at the byte `at` is among the folded ones.
@@ -85,18 +72,12 @@ pub proof fn folded_char(text: Str, at: Int, char: Char) {
     and index_at(text, end) == index_at(text, at) + 1
   claim folded(text)[index_at(text, at)] == fold(char)
 
-  prove text.is_boundary(at) and text.is_boundary(end)
   folded_slice(text, at, end)
-  prove utf8_whole(text.bytes[at..end], 0) and utf8_point(text.bytes[at..end], 0) == Int(char)
-  prove folded(text.bytes[at..end]) == [fold(char)] by { unfold folded(text.bytes[at..end]) 2 }
 }
 
 pub proof fn index_after(earlier: [u8], text: [u8], at: Int) {
   require is_utf8(earlier), 0 <= at <= text.size
   claim index_at(earlier + text, earlier.size + at) == folded(earlier).size + index_at(text, at)
-
-  folded_join(earlier, text[..at])
-  prove (earlier + text)[..earlier.size + at] == earlier + text[..at]
 }
 
 pub proof fn folding_makes_no_tab(text: [u8]) {

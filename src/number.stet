@@ -7,7 +7,7 @@ import ./characters {
 }
 import ./decimal { Digit, Term, digits_value, scaled_sum, ten_to }
 import ./flag { Flag }
-import ./folded { folded, folded_chars }
+import ./folded { folded }
 import ./worth { Tally, Worth, is_value_of, is_worth, plain_worth, tally }
 
 // Returns the exact value of an amount's numeral, in plain form.
@@ -70,7 +70,7 @@ pub fn count_value(numeral: Str) -> Int fails Flag {
 pub fn is_unbroken(numeral: Str) -> Bool { numeral.chars.all(char => is_numeral(fold(char))) }
 
 fn half_width_chars(numeral: Str) -> List<Char> {
-  claim result == folded(numeral) by { folded_chars(numeral) }
+  claim result == folded(numeral)
 
   numeral.chars.map(char => fold(char))
 }
@@ -133,10 +133,7 @@ fn read_terms(chars: [Char]) -> List<Term> fails Flag {
 
   var reader = Reader { chars }, terms = List<Term>(), unit_above: Int? = none
   while reader.at < chars.size {
-    invariant reader.chars == chars and reader.is_sound()
-    invariant adds_up_to(terms, reader.sum())
     invariant unit_above == 0 or is_between_sections(reader.sum())
-    invariant unit_above is some(above) and above >= 0 or reader.at == 0
 
     spec before = reader.sum()
     var section = reader.read_section()
@@ -206,7 +203,6 @@ fn Reader.read_section(edit self) -> List<Term> fails Flag {
 
   var terms = List<Term>()
   while @symbol() is some(:arabic(_) | :kanji(_) | :tens(_) | :small_unit(_)) {
-    invariant @chars == old @chars and @is_sound()
     invariant if is_between_sections(before) {
       is_section(terms, before, @sum()) and @is_between_terms()
     }
@@ -297,7 +293,6 @@ fn Reader.take_digits(edit self, in_kanji: Bool, edit digits: List<Digit>) -> In
 
   start = @at
   loop {
-    invariant @chars == old @chars and @has_fraction == old @has_fraction
     invariant start <= @at <= @chars.size and digits.size == old digits.size + @at - start
     invariant has_taken((old self).sum(), old digits, @sum(), digits)
 

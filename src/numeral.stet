@@ -29,9 +29,6 @@ pub fn rest_of_numeral(inside: Cursor) -> Cursor fails NeedMore {
 
   var cursor = inside
   loop {
-    invariant if is_enclosed(inside) { is_enclosed(cursor) }
-    invariant inside.leads_to(cursor)
-
     next = after_piece(cursor) catch _ { fail NeedMore.rest_of_numeral(cursor.at) }
     cursor = next else return cursor
   }

@@ -66,16 +66,8 @@ pub fn rewrite(text: Str, from: Size, figures: [Figure], start: Offsets) -> Outp
   }
 
   var output = Output {}, copied = from
-  for _at, figure in figures {
+  for figure in figures {
     invariant is_faithful(output, text.bytes[from..copied], start)
-    invariant every record in output.records {
-      any done in figures { done.start >= from and record.is_for(done, text, base) }
-    }
-
-    invariant every done in figures[.._at] {
-      done.plain == text[done.start..done.end]
-        or any record in output.records { record.is_for(done, text, base) }
-    }
 
     original = text[figure.start..figure.end]
     if figure.plain == original { continue }

@@ -41,8 +41,6 @@ fn find_conjunction(start: Cursor, end: Cursor) -> (Cursor, Cursor)? fails NeedM
 
   var cursor = start
   while cursor.at < end.at {
-    invariant start.leads_to(cursor)
-
     proof if start.leads_to(end) { bytes_between(cursor, end) }
     if after_conjunction(cursor) is some(after) { return (cursor, after) }
     cursor = cursor.next()

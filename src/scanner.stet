@@ -32,8 +32,6 @@ pub fn scan(start: Cursor, follows_amount: Bool, dictionary: Dictionary) -> Scan
 
   var found = Scan { end: start.at, ends_in_amount: follows_amount }
   while found.end < start.text.size {
-    invariant every figure in found.figures { is_fair(figure, start, dictionary) }
-
     found.step(Cursor { ..start, at: found.end }, dictionary) catch need {
       if start.is_complete { panic("a reader asked for more of a complete text") }
       found.need = need

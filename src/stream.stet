@@ -8,11 +8,11 @@ import ./cursor { Cursor, NeedMore, bytes_between }
 import ./date_meaning { is_date }
 import ./exemptions { is_clear_after, is_clear_of }
 import ./figure { Figure }
-import ./folded { folded, folded_join, folded_slice, index_after, index_at, index_bounds }
+import ./folded { folded, folded_join, folded_slice, index_at }
 import ./numeral
 import ./output { Offsets, Output, Record, is_faithful, rewrite }
 import ./scanner
-import ./stops { ends_by_stop, has_stop, is_stop, last_stop }
+import ./stops { ends_by_stop, has_stop, last_stop }
 import ./tables { Dictionary }
 import ./utf8 { begins_utf8, is_first_bad_byte }
 
@@ -242,11 +242,6 @@ fn Stream.forget_old_text(edit self, kept_chars: Size) {
   if cut == 0 { return }
 
   prove cut <= @settled by { bytes_between(kept, @cursor(@settled)) }
-  proof index_after(@buffer.bytes[..cut], @buffer.bytes[cut..], @settled - cut)
-  prove kept.index() == folded(@buffer.bytes[..cut]).size
-    and @cursor(@settled).index() == index_at(@buffer, @settled)
-  prove @buffer.bytes[..cut] + @buffer.bytes[cut..] == @buffer.bytes
-  proof utf8_join(@forgotten, @buffer[..cut])
   @forgotten = proof_only(@forgotten + @buffer.bytes[..cut])
   @settled -= cut
   @buffer.replace_range(0, cut, "")

@@ -4,7 +4,6 @@ import time
 import ./calendar { Span }
 import ./characters { fold, is_numeral }
 import ./folded { folded, folded_chars }
-import ./stops { is_unstopped }
 import ./words { Words }
 
 // One way to write an era, such as 平成 or H. The days are written as 1989-01-08, and `last_day` is

@@ -18,13 +18,10 @@ pub fn whole_chars(bytes: [u8]) -> Str? {
   }
 
   text = try bytes.trim_partial_char().utf8()
-  prove text.size == bytes.size or is_cut_short(bytes[text.size..])
-  proof if text.size == bytes.size {
-    is_finished_by(bytes, [])
-  } else {
-    can_be_finished(bytes, text.size)
-  }
 
+  // What was trimmed is the start of a real character, so a stream can't be stuck on it.
+  prove text.size == bytes.size or is_cut_short(bytes[text.size..])
+  proof if text.size < bytes.size { can_be_finished(bytes, text.size) }
   text
 }
 
@@ -41,7 +38,6 @@ pub proof fn after_whole_chars(whole: [u8], bytes: [u8]) {
     valid_after(whole, bytes + rest)
   }
 
-  valid_after(whole, bytes)
   prove every at in 0..bytes.size {
     is_utf8((whole + bytes)[..whole.size + at]) == is_utf8(bytes[..at])
   } by {
@@ -53,16 +49,7 @@ proof fn valid_after(whole: [u8], bytes: [u8]) {
   require is_utf8(whole)
   claim is_utf8(whole + bytes) == is_utf8(bytes)
 
-  if whole.size > 0 {
-    utf8_rest(whole)
-    rest = whole[utf8_width(whole[0])..]
-    valid_after(rest, bytes)
-    if is_utf8(bytes) { utf8_join(whole, bytes) }
-    if is_utf8(whole + bytes) {
-      utf8_rest(whole + bytes)
-      prove (whole + bytes)[utf8_width(whole[0])..] == rest + bytes
-    }
-  }
+  if whole.size > 0 { valid_after(whole[utf8_width(whole[0])..], bytes) }
 }
 
 // Returns true if `start` is the beginning of a character, and not the whole of it.
@@ -86,13 +73,5 @@ proof fn can_be_finished(bytes: [u8], cut: Int) {
     0x80,
   ]
   rest = first[bytes.size - cut..utf8_width(lead)]
-  prove utf8_whole(bytes[cut..] + rest, 0)
-  prove is_utf8(bytes[cut..] + rest)
   utf8_join(bytes[..cut], bytes[cut..] + rest)
-  is_finished_by(bytes, rest)
-}
-
-proof fn is_finished_by(bytes: [u8], rest: [u8]) {
-  require rest.size <= 3, is_utf8(bytes + rest)
-  claim begins_utf8(bytes)
 }

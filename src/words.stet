@@ -37,7 +37,6 @@ pub fn Words.new() -> Words {
   claim result.are_unstopped()
   claim every word: List<Char> { result.row_of(word) is none }
 
-  proof root_is_tree([Node {}])
   Words {}
 }
 

@@ -138,9 +138,4 @@ pub proof fn plain_has_worth(text: [u8], places: Int) {
   claim plain_worth(text) == Worth { units: digits_value(text), places }
 
   prove if places > 0 { text[text.size - places - 1] == '.' }
-  prove if text.find_where(byte => byte == '.') is some(point) {
-    places > 0 and point == text.size - places - 1
-  } else {
-    places == 0
-  }
 }

@@ -176,23 +176,15 @@ proof fn hundredths_add_up(whole: [u8], hundredths: [u8], text: [u8]) {
   places = hundredths.pad_start(2, '0')
   prove decimal.is_plain(whole, 0) and decimal.is_plain(hundredths, 0)
   prove hundredths.char_count() == hundredths.size
-  prove places == if hundredths.size == 1 { ['0'] + hundredths } else { hundredths }
-  prove digits_value(places) == digits_value(hundredths) by {
-    unfold digits_value(places) 3
-    unfold digits_value(hundredths) 3
-  }
+  prove digits_value(places) == digits_value(hundredths)
 
   value_of_whole(whole)
-  decimal.value_of_joined(whole + ['.'], places)
-  prove decimal.is_plain(text, 2)
   worth.plain_has_worth(text, 2)
 }
 
 proof fn parses_as_worth(text: [u8], count: Int) {
   require plain_worth(text) is not none, parsed_int(text) == count
   claim plain_worth(text) == Worth { units: count, places: 0 }
-
-  prove decimal.is_plain(text, 0)
 
   value_of_whole(text)
 }

@@ -30,8 +30,6 @@ proof fn record_is_allowed(
       stream.allows(record, dictionary, is_complete)
     }
   } by {
-    prove start.text.is_boundary(figure.start) and start.text.is_boundary(figure.end)
-    prove start.text[figure.start..figure.end] == record.original
     folded_slice(start.text, start.at, figure.start)
     words = dictionary.exempt_words
     is_clear_after(stream.forgotten, words, start.text, figure.start, figure.end, is_complete)
@@ -55,11 +53,6 @@ proof fn no_stop_is_left(text: Str, end: Int) {
   claim not has_stop(folded(text.bytes[end..]))
 
   folded_slice(text, end, text.size)
-  index_bounds(text, text.size)
-  held = folded(text.bytes[end..])
-  prove every index in 0..held.size {
-    if is_stop(held, index) { is_stop(folded(text), index_at(text, end) + index) }
-  }
 }
 
 // A stop that's held has to be in the text that was added.
@@ -71,24 +64,6 @@ proof fn no_stop_has_arrived(before: Str, added: Str, settled: Int) {
 
   claim not has_stop(folded(text[settled..]))
 
-  utf8_part(before, 0, settled)
-  utf8_part(before, settled, before.size)
   folded_join(before.bytes[settled..], added)
   folded_join(before.bytes[..settled], text[settled..])
-  folded_join(before.bytes[..settled], before.bytes[settled..])
-  prove text[settled..] == before.bytes[settled..] + added.bytes
-    and before.bytes[..settled] + text[settled..] == text
-  prove before.bytes[..settled] + before.bytes[settled..] == before.bytes
-    and text[..before.size] == before.bytes
-  prove index_at(text, before.size) == folded(before).size
-  earlier = folded(before.bytes[settled..])
-  held = folded(text[settled..])
-  shift = folded(before.bytes[..settled]).size
-  prove every index in 0..earlier.size {
-    if is_stop(held, index) { is_stop(earlier, index) }
-  }
-
-  prove every index in earlier.size..held.size {
-    if is_stop(held, index) { is_stop(folded(text), shift + index) }
-  }
 }

@@ -38,24 +38,6 @@ spec fn has_no_loose_child(nodes: [Node]) -> Bool {
   }
 }
 
-proof fn has_one_path(nodes: [Node], one: Path, other: Path) {
-  require is_tree(nodes)
-  claim nodes.size > 0 and has_no_loose_child(nodes)
-  claim if node_of(nodes, one.chars) is some(node) {
-    0 <= node < nodes.size and (node_of(nodes, other.chars) == node) == (one.chars == other.chars)
-  }
-
-  unfold is_tree(nodes)
-}
-
-proof fn root_is_tree(nodes: [Node]) {
-  require nodes.size == 1, nodes[0].children.is_empty(), nodes[0].row is none
-  claim is_tree(nodes)
-  claim every word: List<Char> { row_in(nodes, word) is none }
-
-  prove every path: Path { path.chars.size == 0 or node_of(nodes, path.chars) is none }
-}
-
 // Returns true if `after` is `before` with a new child of `parent`.
 spec fn has_new_leaf(before: [Node], after: [Node], parent: Int, char: Char) -> Bool {
   after.size == before.size + 1
@@ -83,9 +65,6 @@ proof fn leaf_was_added(before: [Node], after: [Node], path: [Char], parent: Int
     only_the_leaf_is_new(before, after, path, parent, char, word)
   }
 
-  has_one_path(before, Path { chars: path }, Path { chars: path })
-  only_the_leaf_is_new(before, after, path, parent, char, path + [char])
-  prove has_no_loose_child(after)
   prove every one: Path {
     every other: Path {
       if node_of(after, one.chars) is some(node) and node_of(after, other.chars) == node {
@@ -95,8 +74,6 @@ proof fn leaf_was_added(before: [Node], after: [Node], path: [Char], parent: Int
   } by {
     only_the_leaf_is_new(before, after, path, parent, char, one.chars)
     only_the_leaf_is_new(before, after, path, parent, char, other.chars)
-    has_one_path(before, one, other)
-    has_one_path(before, other, one)
   }
 }
 
@@ -120,13 +97,9 @@ proof fn only_the_leaf_is_new(
 
   claim row_in(after, word) == row_in(before, word)
 
-  has_one_path(before, Path { chars: path }, Path { chars: path })
-  has_one_path(before, Path { chars: word }, Path { chars: path })
   if word.size > 0 {
     front = word[..word.size - 1]
     only_the_leaf_is_new(before, after, path, parent, char, front)
-    has_one_path(before, Path { chars: front }, Path { chars: path })
-    prove (word == path + [char]) == (front == path and word[word.size - 1] == char)
   }
 }
 
@@ -143,16 +116,7 @@ proof fn row_was_set(before: [Node], after: [Node], word: [Char], node: Int) {
     other == word or row_in(after, other) == row_in(before, other)
   } by {
     rows_move_no_node(before, after, other)
-    has_one_path(before, Path { chars: word }, Path { chars: other })
   }
-
-  rows_move_no_node(before, after, word)
-  prove every path: Path { node_of(after, path.chars) == node_of(before, path.chars) } by {
-    rows_move_no_node(before, after, path.chars)
-  }
-
-  unfold is_tree(before)
-  unfold is_tree(after)
 }
 
 proof fn rows_move_no_node(before: [Node], after: [Node], word: [Char]) {
@@ -188,7 +152,5 @@ proof fn search_is_over(nodes: [Node], start: Cursor, end: Cursor, node: Int, wo
       and may_be_at(word, start.chars(), start.index(), start.is_complete)
       and word.size > passed {
     prefix_has_node(nodes, word, passed + 1)
-    prove word[..passed + 1][..passed] == start.chars_to(end)
-    prove nodes[node].children.has(word[passed])
   }
 }
