@@ -43,7 +43,8 @@ pub spec fn Wording.chars(self) -> [Char] {
 }
 
 pub spec fn Wording.means(self, amount: Amount, dictionary: Dictionary) -> Bool {
-  is_spaces(@suffix_gap)
+  @numeral.size > 0
+    and is_spaces(@suffix_gap)
     and is_spaces(@hundredths_gap)
     and is_spaces(@hundredths_word_gap)
     and @has_currency(amount.currency, dictionary)

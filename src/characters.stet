@@ -20,6 +20,9 @@ pub fn fold(char: Char) -> Char {
     result == char or not (is_numeral(char) or is_numeral(result))
   }
 
+  // Nor may it make a sign, a point or a date's marker out of anything but its full-width form.
+  claim result == char or Int(result) == Int(char) - 0xfee0 or result is '¥' | '£' | ' '
+
   match char {
     '！'..='～' => Char(u8(Int(char) - Int('！') + Int('!')))
     '￥' => '¥'

@@ -12,7 +12,9 @@ import ./worth { Tally, Worth, is_value_of, is_worth, plain_worth, tally }
 
 // Returns the exact value of an amount's numeral, in plain form.
 pub fn amount_value(numeral: Str) -> Text fails Flag {
-  claim if succeeds { is_value_of(result, folded(numeral)) }
+  claim if succeeds {
+    folded(numeral).size > 0 and is_value_of(result, folded(numeral))
+  }
 
   chars = half_width_chars(numeral)
   if is_vague(chars) or disputed_units.any(unit => numeral.contains(unit)) {

@@ -102,7 +102,7 @@ spec fn Parts.is_converted_to(self, figure: Figure) -> Bool {
     and (if @suffix is some(word) { word.currency.code == amount.currency })
     and (minus.size > 0) == (@sign is not none)
     and plain.bytes == minus + spelled(@prefix) + digits + spelled(@suffix)
-    and if has_numerals { @wording().has_value(digits) }
+    and if has_numerals { @wording().numeral.size > 0 and @wording().has_value(digits) }
 }
 
 spec fn spelled(word: Word?) -> [u8] {
