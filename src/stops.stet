@@ -1,4 +1,7 @@
 // A stop is the end of a sentence or of a line. No reader passes one, so no text is held past one.
+//
+// Each reader claims that if it starts at or before a stop, it needs no more text, and it ends at
+// or before one too. A new reader with a loop needs the same claim.
 
 import ./cursor { Cursor }
 import ./folded { index_at }

@@ -65,6 +65,7 @@ pub spec fn Dictionary.is_hundredths(self, word: [Char], code: Str) -> Bool {
 
 pub spec fn Dictionary.era(self, name: [Char]) -> Span? { @eras.get(try @era_names.row_of(name)) }
 
+// Returns true if no word has a 。 or a line break, which a search could follow past a stop.
 pub spec fn Dictionary.is_unstopped(self) -> Bool {
   @era_names.are_unstopped()
     and @prefixes.are_unstopped()
@@ -90,6 +91,7 @@ pub spec fn Dictionary.is_made_from(self, tables: Tables) -> Bool {
     and every word in tables.exempt_words { @exempt_words.has(folded(word)) }
 }
 
+// Returns true if each word leads to a row that has that spelling and position.
 spec fn Dictionary.has_own_currencies(self) -> Bool {
   every word: List<Char> {
     (if @prefix(word) is some(row) { row.is_written(word, :prefix) })

@@ -95,8 +95,7 @@ pub fn Words.longest_at(self, start: Cursor) -> Match? fails NeedMore {
   // No longer word is missed, not even one that's still to be finished.
   claim every word: List<Char> {
     if succeeds
-        and word.size > 0
-        and @row_of(word) is not none
+        and @has(word)
         and may_be_at(word, start.chars(), start.index(), start.is_complete) {
       result is some(found) and found.end.index() >= start.index() + word.size
     }
