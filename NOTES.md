@@ -20,10 +20,12 @@ Each says what the library does for now.
 **Amounts**
 - A table's scale doesn't apply to its cells. Under (単位：百万円), a bare △1,234 has no currency, and is left alone with no flag.
 - △ and ▲ mean negative, even though some newspapers use △ for a rise. ▽ and ▼ are flagged, and parentheses aren't a sign.
+- Two signs together are flagged with their amount, even with 約 between them, as in △約▲5万円.
 - A triangle or マイナス that's parted from an amount by tabs, with or without spaces, is flagged with it, since it may be a cell of its own.
 - Units go up to 極 (10^48), and any number of digits may come before one. Those above it, such as 無量大数, are flagged as vague.
 - Decimal places that no unit uses up are kept, so 1.50ドル keeps its zero. △0百万円 becomes -0円, as it stands for a small loss.
 - A point is always a decimal point, and a comma always separates thousands. ・ is a point only between kanji digits.
+- 廿 and 卅 are twenty and thirty, and are flagged straight after a digit, as in 三廿円.
 - Two kanji digits in counting order, as in 二三万円, may be a guess, and are flagged. In a date they're just digits.
 - Numbers joined by a dash, 〜, /, 、, から, と, 及び, もしくは or the like are one figure, and are flagged if they share a currency. 1万円〜2万円 is two amounts.
 - 及び, および, 並びに, ならびに, もしくは, 若しくは and あるいは leave two complete figures apart, as in US$1.5億および2,500万ユーロ. They're one flagged figure if the first may share the second's unit in the same currency, as in $3及び5億ドル, or its 年 or 月.

@@ -63,7 +63,7 @@ func main() {
 ```
 
 - A chunk may end anywhere, even inside a character. Call `Finish` at the end of each file, and the next `Push` begins a new one.
-- A chunk that isn't UTF-8 is refused whole, with the offset of its first bad byte. Convert Shift JIS first.
+- A chunk that isn't UTF-8 is refused whole, with the offset where its first bad character begins. Convert Shift JIS first.
 - A record has its byte offsets in the input and in the output, and either an exact amount with its currency's code, a date, or a flag. A figure that was already plain gets no record.
 - Nothing is built in: only the eras and currencies in your tables count. [tables.json](hosts/go/cmd/normalize/testdata/tables.json) is a set to start from.
 
@@ -88,17 +88,27 @@ The text can't always tell a footnote's number from an amount. One or two digits
 [NOTES.md](NOTES.md) has the finer rules. There's no limit on a figure's size. On text that's dense with figures, it handles 10 to 17 MB a second on one core, and holds only the current chunk and any unfinished figure, or row of amounts such as USD 1 USD 2.
 
 ## What's proved
-These hold for every input, in each call that returns:
-- **Nothing is lost, and nothing changes without a record.** Each byte that's pushed is either still held, or accounted for in that call's output, and `Finish` accounts for the rest. The output differs from the input only where a record says so, and each record's offsets and wording are right.
-- **A flagged figure is unchanged,** and a chunk that's refused changes nothing.
-- **A numeral's parts add up exactly,** at any size: given the 3億 and the 5000万 of a numeral, the plain digits are their sum. Splitting the text into those parts, and adding its sign and any 銭, are only tested.
-- **An era's year becomes the right Western year,** and only if that date existed in that era. The calendar check accepts every such date from 1873 on. Reading the era and the numbers from the text, and writing the result, are only tested.
+These hold for any tables and any text, however it's cut into chunks, in each call that returns. The claims are in [figures.stet](figures.stet).
+- **Nothing is lost, and nothing changes without a record.** Each byte that's pushed is either still held, or accounted for in that call's output, and `Finish` accounts for the rest. The output differs from the input only where a record says so, and each record's offsets and wording are right. A flagged figure is unchanged.
+- **A recorded amount is exactly what its original wording says,** at any size. That covers its digits, the power of each unit, its decimals, any 銭, its sign and its currency. The wording has nothing else in it but spaces.
+- **A recorded date is the one that its original wording gives.** An era's year becomes the right Western year, and only if that date existed in that era.
+- **A record and its replacement say the same thing.** An amount's replacement is the record's own sign and digits, with the table's spelling of its currency's words. A date's is the record's year, month and day.
+- **Nothing is rewritten unless it has a currency or a date in it:** a currency or an era from your tables, or 年 or 月.
+- **No rewrite touches an exempt word,** in full or half width, even one that begins in an earlier chunk or ends in a later one.
+- **No sentence or line is held back.** What's held never includes a 。, or a line's last character and its line break, unless that's 万, 億, 兆 or a comma, where a numeral may be wrapped. This is for tables that have no word with a 。 in it.
+- **A chunk is refused only if it can't be UTF-8,** and always then. The error has the offset of the first bad character, and the stream is as it was. `Finish` fails only inside a character.
+
+Those proofs stop short in three ways, and the tests below cover each:
+- They judge a record by its own wording. They don't show that it took in the whole figure, such as a △ before it or a "million" after it.
+- They'd allow flagging a good figure, or passing it by. The calendar check alone is proved to accept every real date of an era from 1873 on.
+- They'd allow reading a malformed numeral at face value, such as 1,23 as 123.
 
 ## What's only tested
-- Which text is a figure, which figures are flagged, and that names and exempt words are left alone.
-- That each amount gets its own currency, scale and sign, and that half of a pair isn't converted alone. Generated rows, footnotes, triangles, English scales and pairs are checked against what their writer meant.
-- That the result doesn't depend on where chunks are cut, and that a figure isn't held longer than it needs to be.
+- Which text is a figure, where it begins and ends, and which figures are flagged. That includes that a name gets no flag.
+- That each amount takes in its own currency, scale and sign, and that half of a pair isn't converted alone. Generated rows, footnotes, triangles, English scales and pairs are checked against what their writer meant, and generated text is searched for a triangle or digits that an amount left behind.
+- That the result doesn't depend on where chunks are cut, and that a figure isn't held longer than it needs to be within its line. After each chunk, the stream is compared with a fresh scan of all its input, with the usual tables and with generated ones.
 - That a plain form doesn't run into its neighbors and come to mean something else.
-- The Go package, figures of a million digits, and that no call panics or hangs. If one did panic, Go would get an error and that Normalizer would be closed.
+- Which tables are refused, reading an era's days from its row, and that each of your currencies and eras is found.
+- The Go package, figures of a million digits, and that no call panics or hangs. The library checks its own positions in the text as it runs. If a call did panic, Go would get an error and that Normalizer would be closed.
 
 The tests' text was written for them or generated. No real subsidiary's report has been tried.
