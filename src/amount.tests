@@ -114,3 +114,12 @@ test "a prefix that only begins a suffix doesn't make a row" {
 test "a full-width pound sign is a pound sign" {
   expect with_words("￡１万", [Currency { word: "£", code: "GBP", position: :prefix }]) == "£10000"
 }
+
+test "a scale that's parted from its number isn't an amount of its own" {
+  number = each("1,234  ", "1,234\n", "(1,234)", "○○")
+  expect flagged("売上は{number}百万円となり") == ("百万円", :unclear_edge)
+}
+
+test "nor is the rest of a number on an indented line" {
+  expect flagged("売上は12億\n　3,456万円") == ("3,456万円", :unclear_edge)
+}
