@@ -1,0 +1,68 @@
+// Breaks an amount apart as a page's layout might, and expects no piece to pass for an amount.
+
+import /src/samples { amounts_in, converted }
+
+type Group = Int where 1 <= it <= 9999
+type Blank = space | wide_space | line_feed | crlf
+type Gap = List<Blank> where 1 <= it.size <= 4
+
+table Blank.text(self) -> Str {
+  :space      => " "
+  :wide_space => "\u{3000}"
+  :line_feed  => "\n"
+  :crlf       => "\r\n"
+}
+
+fn blanks(gap: Gap) -> Text { gap.map(blank => blank.text()).join("") }
+
+// A bar marks where the amount is broken.
+fn check_break(figure: Str, gap: Gap) {
+  whole = amounts_in("売上は{figure.replace("|", "")}となり")
+  text = "売上は{figure.replace("|", blanks(gap))}となり"
+  expect (text, amounts_in(text).filter(amount => not whole.has(amount))) == (text, [])
+}
+
+test "a break beside a unit gives the whole amount or none" (high: Group, low: Group, gap: Gap) {
+  (first, second) = (high.with_commas(), low.with_commas())
+  figure = each(
+    "{first}|{each("千", "百万", "千万", "十億", "万", "億")}",
+    "△{first}|百万",
+    "{first}億|{second}万",
+    "{first}|億{second}万",
+    "{first}万|{second}",
+    "3千|5百万",
+    "三百二|十万",
+  )
+
+  check_break(figure + each("円", "ドル"), gap)
+}
+
+test "so does a break that leaves a number unfinished" (high: Group, gap: Gap) {
+  figure = each("{high}億3|456万", "{high}億3,4|56万", "1,2|34百万", "1,234,56|7千", "{high}〜|5億")
+  check_break(figure + "円", gap)
+}
+
+test "a scale beside a number that's set apart or withheld is no amount" (count: Group) {
+  number = each("{count.with_commas()}", "○○", "●", "X,XXX", "xx", "××", "＊＊", "□")
+  text = each(number + "\t", "({number})", "（{number}） ", "[{number}]", "【{number}】")
+  expect amounts_in("売上は{text}{each("千", "百万", "千万", "十億")}円となり") == []
+}
+
+test "an amount that can't be the rest of what's before it is converted" (gap: Gap) {
+  (before, amount) = each(
+    ("2023", "５万円"),
+    ("1,234", "五万円"),
+    ("万一", "５万円"),
+    ("3万人", "千万円"),
+    ("3万円", "千万円"),
+    ("3万\t", "５万円"),
+    ("3万", "¥５万"),
+    ("3万", "\t△５万円"),
+    ("(1)", "十万円"),
+    ("●", "十万円"),
+    ("〜", "５万円"),
+  )
+
+  expect converted(before + blanks(gap) + amount)
+    == converted(before) + blanks(gap) + converted(amount)
+}
