@@ -16,6 +16,7 @@ import ./pair
 import ./sign { Sign, is_after_number, sign_at }
 import ./stops { ends_by_stop, is_enclosed }
 import ./tables { Currency, Dictionary }
+import ./trail { Trail }
 import ./words { splits_latin_word }
 
 // The pieces of something that's shaped like an amount. To be one, it needs a prefix or a suffix.
@@ -44,12 +45,12 @@ pub spec fn is_right_amount(figure: Figure, text: Str, dictionary: Dictionary) -
     and is_amount(folded(original), plain, amount, dictionary)
 }
 
-// Returns the amount that begins at `start`, if there is one. `follows_amount` says that another
-// ends there. `clear_row_end` is where the last row that was found clear ends, which saves reading
-// it again for each of its amounts.
+// Returns the amount that begins at `start`, if there is one. `trail` says how the text before it
+// ends. `clear_row_end` is where the last row that was found clear ends, which saves reading it
+// again for each of its amounts.
 pub fn amount_at(
   start: Cursor,
-  follows_amount: Bool,
+  trail: Trail,
   edit clear_row_end: Size,
   dictionary: Dictionary,
 ) -> Figure? fails NeedMore {
@@ -59,7 +60,7 @@ pub fn amount_at(
 
   claim if succeeds and result is some(figure) { is_right_amount(figure, start.text, dictionary) }
 
-  var parts = try find_numeral(start, follows_amount, dictionary)
+  var parts = try find_numeral(start, trail.ends_in_amount, dictionary)
   if after_footnote_scale(parts.numeral_start, dictionary) is some(end) {
     return Figure.flagged(start.at, end.at, :unclear_edge)
   }
@@ -78,7 +79,7 @@ pub fn amount_at(
   }
 
   if not parts.has_currency() { return none }
-  if parts.doubt() is some(flag) { return Figure.flagged(start.at, parts.end().at, flag) }
+  if parts.doubt(trail) is some(flag) { return Figure.flagged(start.at, parts.end().at, flag) }
   figure = parts.convert() catch Flag(flag) {
     return Figure.flagged(start.at, parts.end().at, flag)
   }
@@ -209,7 +210,7 @@ fn Parts.end(self) -> Cursor { @hundredths?.end else @suffix?.end else @numeral_
 fn Parts.numeral(self) -> Str { @numeral_start.text_to(@numeral_end) }
 
 // Returns a reason to leave the amount alone, whatever its numeral is worth.
-fn Parts.doubt(self) -> Flag? fails NeedMore {
+fn Parts.doubt(self, trail: Trail) -> Flag? fails NeedMore {
   claim if @is_enclosed() { succeeds }
   claim if succeeds and result is none and @sign is some(sign) { sign.is_clear }
 
@@ -232,8 +233,9 @@ fn Parts.doubt(self) -> Flag? fails NeedMore {
   // A smaller unit still may follow, as in 1円23銭4厘.
   if @hundredths is not none and after_numeral(@end()) is not none { return :unclear_edge }
 
-  is_bare = @sign is none and @prefix is none
-  if is_bare and doubts.may_be_scale(@numeral(), @start, @end()) { :unit_heading } else { none }
+  if @sign is not none or @prefix is not none { return none }
+  if doubts.may_be_scale(@numeral(), @start, @end()) { return :unit_heading }
+  if trail.may_run_into(@numeral()) { :unclear_edge } else { none }
 }
 
 fn Parts.currency_code(self) -> Text fails Flag {

@@ -92,7 +92,7 @@ fn is_guess(digits: [Char]) -> Bool {
   low != '0' and high == low + 1
 }
 
-const spaced_units: List<Text> = ["千", "万", "百万", "千万", "億", "十億", "兆"]
+pub const spaced_units: List<Text> = ["千", "万", "百万", "千万", "億", "十億", "兆"]
 
 // Typesetters put a space wherever digits meet kanji, as in 1 億 2,000 万. Any other space may lie
 // between two numbers, as it does in a table's row.

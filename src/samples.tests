@@ -6,6 +6,7 @@ import ./flag { Flag }
 import ./output { Offsets, Output }
 import ./scanner
 import ./tables { Currency, Dictionary, Era, Position, Tables }
+import ./trail { Trail }
 
 fn rows(code: Str, position: Position, words: Str) -> List<Currency> {
   words.words().map(word => Currency { word, code, position })
@@ -38,7 +39,7 @@ pub fn sample_tables() -> Tables {
 }
 
 pub fn normalize(text: Str, tables: Tables = sample_tables()) -> Output {
-  found = scanner.scan(Cursor { text, at: 0, is_complete: true }, false, Dictionary(tables))
+  found = scanner.scan(Cursor { text, at: 0, is_complete: true }, Trail {}, Dictionary(tables))
   output.rewrite(text, 0, found.figures, Offsets {})
 }
 

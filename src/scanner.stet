@@ -8,12 +8,13 @@ import ./figure { Figure }
 import ./numeral { after_numeral }
 import ./stops { ends_by_stop, is_enclosed }
 import ./tables { Dictionary }
+import ./trail { Trail }
 
 // The text before `end` is settled. If there's any after it, `need` says what that's waiting for.
 pub data Scan {
   figures: List<Figure> = [],
   end: Size,
-  ends_in_amount: Bool,
+  trail: Trail,
   need: NeedMore = :character,
   clear_row_end: Size = 0,
 }
@@ -24,13 +25,13 @@ pub spec fn is_fair(figure: Figure, start: Cursor, dictionary: Dictionary) -> Bo
     and exemptions.spares(figure, dictionary.exempt_words, start.text, start.is_complete)
 }
 
-// `follows_amount` says that an amount ends at `start`.
-pub fn scan(start: Cursor, follows_amount: Bool, dictionary: Dictionary) -> Scan {
+// `trail` says how the text before `start` ends.
+pub fn scan(start: Cursor, trail: Trail, dictionary: Dictionary) -> Scan {
   claim if dictionary.is_unstopped() { not ends_by_stop(start, result.end) }
   claim if start.is_complete { result.end >= start.text.size }
   claim every figure in result.figures { is_fair(figure, start, dictionary) }
 
-  var found = Scan { end: start.at, ends_in_amount: follows_amount }
+  var found = Scan { end: start.at, trail }
   while found.end < start.text.size {
     found.step(Cursor { ..start, at: found.end }, dictionary) catch need {
       if start.is_complete { panic("a reader asked for more of a complete text") }
@@ -52,17 +53,29 @@ fn Scan.step(edit self, cursor: Cursor, dictionary: Dictionary) fails NeedMore {
 
   (found, is_amount) = match date_at(cursor, dictionary) {
     some(date) => (some(date), false)
-    none => (amount_at(cursor, @ends_in_amount, edit @clear_row_end, dictionary), true)
+    none => (amount_at(cursor, @trail, edit @clear_row_end, dictionary), true)
   }
 
   some(candidate) = found else {
-    @end = (after_numeral(cursor) else cursor.next()).at
-    @ends_in_amount = false
+    numeral_end = after_numeral(cursor)
+    end = numeral_end else cursor.next()
+    @end = end.at
+    @trail = if numeral_end is none {
+      @trail.after_char(end)
+    } else {
+      Trail.after_text(cursor.text_to(end), is_amount: false)
+    }
+
     return
   }
 
   figure = exemptions.apply(candidate, cursor, dictionary.exempt_words)
   @end = candidate.end
-  @ends_in_amount = is_amount and figure is not none
+  @trail = if is_amount and figure is not none {
+    Trail.after_text(cursor.text[cursor.at..candidate.end], is_amount: true)
+  } else {
+    Trail {}
+  }
+
   if figure is some(kept) { @figures.push(kept) }
 }

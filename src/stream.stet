@@ -14,6 +14,7 @@ import ./output { Offsets, Output, Record, is_faithful, rewrite }
 import ./scanner
 import ./stops { ends_by_stop, has_stop, last_stop }
 import ./tables { Dictionary }
+import ./trail { Trail }
 import ./utf8 { begins_utf8, is_first_bad_byte }
 
 // The input isn't UTF-8. `offset` is that of the first bad byte, from the start of the stream.
@@ -29,7 +30,7 @@ pub type Stream {
   // The first `settled` bytes have been returned, and are kept as context for the rest.
   buffer: Text = "",
   settled: Size = 0,
-  settled_ends_in_amount: Bool = false,
+  trail: Trail = Trail {},
   // The first bytes of a character that a chunk ended in.
   partial_char: List<u8> = [],
   // Where the unsettled text begins.
@@ -212,7 +213,7 @@ fn Stream.settle(edit self, dictionary: Dictionary, is_complete: Bool) -> Output
   claim @follows(old self, [], result)
   claim if is_complete { @held() == old @partial_char }
 
-  scan = scanner.scan(@cursor(@settled, is_complete), @settled_ends_in_amount, dictionary)
+  scan = scanner.scan(@cursor(@settled, is_complete), @trail, dictionary)
   output = rewrite(@buffer[..scan.end], @settled, scan.figures, @offsets)
   prove every record in output.records { @allows(record, dictionary, is_complete) } by {
     record_is_allowed(self, record, scan.figures, scan.end, dictionary, is_complete)
@@ -223,7 +224,7 @@ fn Stream.settle(edit self, dictionary: Dictionary, is_complete: Bool) -> Output
   @offsets.input += scan.end - @settled
   @offsets.output += output.text.size
   @settled = scan.end
-  @settled_ends_in_amount = scan.ends_in_amount
+  @trail = scan.trail
   @need = scan.need
   output
 }

@@ -8,11 +8,12 @@ import /src/output { Offsets, Output }
 import /src/samples { append, sample_tables }
 import /src/scanner
 import /src/tables { Currency, Dictionary, Era, Position, Tables }
+import /src/trail { Trail }
 import ./jumbles { any_jumbles, jumbles }
 
 fn settled_part(input: [u8], is_complete: Bool, dictionary: Dictionary) -> Output {
   text = input.trim_partial_char().utf8() else panic("the tests write UTF-8")
-  found = scanner.scan(Cursor { text, at: 0, is_complete }, false, dictionary)
+  found = scanner.scan(Cursor { text, at: 0, is_complete }, Trail {}, dictionary)
   output.rewrite(text[..found.end], 0, found.figures, Offsets {})
 }
 

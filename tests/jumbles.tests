@@ -8,6 +8,7 @@ import /src/output { Output }
 import /src/samples { append, normalize, sample_tables }
 import /src/scanner
 import /src/tables { Dictionary }
+import /src/trail { Trail }
 
 const numerals =
   "1 2 5 0 12 100 ２０２３ ３ 1,234 1.5 一 二 五 〇 十 百 千 万 万 億 京 正 参 廿 𥝱 数 ○"
@@ -35,11 +36,12 @@ pub fn jumbles(seed: u64, pieces: Str) -> List<Text> {
 const rows = "1 1,234 ５万 _ _ _ USD USD _JPY_ _EUR_2 $ 円 セント △ △| - 4月 四日市"
 const notes = "1 ２ _ _ _千 _百万 円 円未満 ドル単位 △"
 const scales = "$5万 5万USD 5万円 _ _ _M _b m il lion n T 2"
+const breaks = "1 1,2 1,234 3億 百万円の 千円 5万円 ¥5 _ _ ; ; | ) ○ 〜"
 const pairs = "$5 ¥3万 R5.4.1 令和5年 及び 及び _もしくは_ 及び2 _ 2 億 ドル 円 年 4月 _USD_ △"
 
 pub fn any_jumbles(seed: u64) -> List<Text> {
   jumbles(seed, "{numerals} {marks} {contexts}")
-    + [rows, notes, scales, pairs].flat_map(pieces => jumbles(seed, pieces))
+    + [rows, notes, scales, breaks, pairs].flat_map(pieces => jumbles(seed, pieces))
 }
 
 test "a stream that's cut anywhere gives what the whole text gives" (seed: u64) {
@@ -97,7 +99,7 @@ test "a rewritten figure is never read back as something else" (seed: u64) {
     output = normalize(text)
     figures = scanner.scan(
       Cursor { text: output.text, at: 0, is_complete: true },
-      false,
+      Trail {},
       dictionary,
     ).figures
     for record in output.records {
@@ -122,7 +124,7 @@ data Setting { before: Text, amount: Text, after: Text }
 fn amount_settings(seed: u64) -> List<Setting> {
   dictionary = Dictionary(sample_tables())
   (any_jumbles(seed) + jumbles(seed, edges)).flat_map(text => {
-    found = scanner.scan(Cursor { text, at: 0, is_complete: true }, false, dictionary)
+    found = scanner.scan(Cursor { text, at: 0, is_complete: true }, Trail {}, dictionary)
     found.figures.filter(figure => figure.outcome is :amount(_)).map(figure => Setting {
       before: text[..figure.start],
       amount: text[figure.start..figure.end],

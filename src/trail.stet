@@ -1,0 +1,64 @@
+// Remembers how the settled text ends, for the amount that comes next.
+//
+// Any number of blanks and line breaks may part an amount from its beginning, as in 1,234 and
+// 百万円 on two lines. That beginning has been returned by then, so only the rest can be flagged.
+
+import ./characters { fold, is_everyday_unit, is_numeral }
+import ./cursor { Cursor }
+import ./number { spaced_units }
+
+pub data Trail { ends_in_amount: Bool = false, loose_end: LooseEnd? = none }
+
+// Something that an amount may be the rest of, with only blanks and line breaks after it.
+pub type LooseEnd =
+  | number      // A unit may go on from it, as from 1,234.
+  | unfinished  // Any numeral may, as from 12億, 1,2 or 3〜.
+  | set_apart   // Only a scale such as 百万 may, as from (1,234), ○○ or a table's cell.
+
+// Returns the trail after a numeral or a figure.
+pub fn Trail.after_text(text: Str, is_amount: Bool) -> Trail {
+  Trail { ends_in_amount: is_amount, loose_end: loose_end_of(text) }
+}
+
+fn loose_end_of(text: Str) -> LooseEnd? {
+  var rest = text
+  if not is_numeral(fold(try rest.next_back())) { return none }
+
+  // The last digits can't end a number if a unit is before them, or they're too few for a comma.
+  rest = text
+  var digits = 0
+  while rest.next_back().map(fold) is some(char) {
+    if char == ',' {
+      if digits < 3 { return :unfinished }
+    } else if char.is_digit() {
+      digits += 1
+    } else {
+      return if is_everyday_unit(char) { :unfinished } else { :number }
+    }
+  }
+
+  :number
+}
+
+// Returns the trail after the character that ends at `end`, which is in no numeral or figure.
+pub fn Trail.after_char(self, end: Cursor) -> Trail {
+  loose_end: LooseEnd? = match end.previous_char() {
+    ' ' | '\r' | '\n' => @loose_end
+    '○' | '◯' | '●' | '□' | '■' | '×' | 'X' | 'x' | '*' | '_' => :set_apart
+    _ if @loose_end is none => none
+    '\t' | ')' | ']' | '】' | '〕' => :set_apart
+    '~' | '〜' | '∼' if @loose_end != :set_apart => :unfinished
+    else => none
+  }
+
+  Trail { loose_end }
+}
+
+// Returns true if `numeral`, which has no sign or prefix, may be the rest of an earlier one.
+pub fn Trail.may_run_into(self, numeral: Str) -> Bool {
+  match @loose_end else return false {
+    :number => numeral.chars.first() is some(first) and is_everyday_unit(first)
+    :unfinished => true
+    :set_apart => spaced_units.has(numeral)
+  }
+}
