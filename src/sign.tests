@@ -55,3 +55,15 @@ test "a triangle in the cell before an amount may be its sign" {
   expect flagged("営業損益\t△\t1,234百万円") == ("△\t1,234百万円", :unclear_sign)
   expect converted("営業損益\t△1,234百万円") == "営業損益\t-1234000000円"
 }
+
+test "a loss isn't recorded as a profit for how its sign is typed" {
+  figure = each("Δ1,234百万円", "ﾏｲﾅｽ5万円", "△およそ5万円", "△(5万円")
+  expect flagged(figure) == (figure, :unclear_sign)
+}
+
+test "nor for what follows its sign" {
+  expect flagged("営業損益は△\n1,234百万円") == ("1,234百万円", :unclear_sign)
+  expect converted("△\u{2003}5万円") == "-50000円"
+}
+
+test "a margin either way isn't a loss" { expect flagged("+/-5万円") == ("-5万円", :unclear_sign) }
