@@ -20,6 +20,8 @@ Each says what the library does for now.
 **Amounts**
 - A table's scale doesn't apply to its cells. Under (単位：百万円), a bare △1,234 has no currency, and is left alone with no flag.
 - △ and ▲ mean negative, even though some newspapers use △ for a rise. ▽ and ▼ are flagged, and parentheses aren't a sign.
+- What only looks like a sign or goes both ways is flagged with its amount, as Δ, ⊿, ﾏｲﾅｽ, ± and +/- are. So is a sign that 約, およそ, おおよそ, 金 or an opening bracket parts from its amount.
+- An amount is flagged if it begins a line, and the line before ends in a triangle or マイナス.
 - Two signs together are flagged with their amount, even with 約 between them, as in △約▲5万円.
 - A triangle or マイナス that's parted from an amount by tabs, with or without spaces, is flagged with it, since it may be a cell of its own.
 - Units go up to 極 (10^48), and any number of digits may come before one. Those above it, such as 無量大数, are flagged as vague.
@@ -33,7 +35,7 @@ Each says what the library does for now.
 - One or two digits, spaces, and 千, 百万 or 十億 with a currency are flagged if 未満 or 単位 follows at once, since the digits may be a footnote's number.
 - An amount is flagged if thousand, million, billion, trillion, mn or bn follows it, in any capitals. So it is if K, M, MM, B, mil or bil follows as a whole word, with no letter or digit after it.
 - A hyphen straight after a number or an amount, or with a space after it, is punctuation. After a Latin letter or a date, it's flagged.
-- Spaces inside a figure are dropped. Within a numeral they must stand wherever digits meet a unit, as in 1 億 2,000 万円, or it's flagged.
+- Spaces of any width, or of none, count alike. Inside a figure they're dropped. Within a numeral they must stand wherever digits meet a unit, as in 1 億 2,000 万円, or it's flagged.
 - A line break ends a numeral, except after 万, 億, 兆 or a thousands comma, where one that goes on is flagged.
 - An amount is flagged if it may be the rest of a number that spaces or line breaks part it from. That's one that begins with a unit, after any number, and any amount after an unfinished number such as 12億, 1,2 or 3〜. An amount with a sign or a prefix begins afresh.
 - A scale such as 百万円 is flagged after a number in brackets or in the cell before it, and after a withheld one such as ○○ or XX.

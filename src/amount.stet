@@ -233,9 +233,9 @@ fn Parts.doubt(self, trail: Trail) -> Flag? fails NeedMore {
   // A smaller unit still may follow, as in 1円23銭4厘.
   if @hundredths is not none and after_numeral(@end()) is not none { return :unclear_edge }
 
-  if @sign is not none or @prefix is not none { return none }
-  if doubts.may_be_scale(@numeral(), @start, @end()) { return :unit_heading }
-  if trail.may_run_into(@numeral()) { :unclear_edge } else { none }
+  if @sign is not none { return none }
+  if @prefix is none and doubts.may_be_scale(@numeral(), @start, @end()) { return :unit_heading }
+  trail.doubt(@numeral(), has_prefix: @prefix is not none)
 }
 
 fn Parts.currency_code(self) -> Text fails Flag {

@@ -27,7 +27,8 @@ pub fn fold(char: Char) -> Char {
     '！'..='～' => Char(u8(Int(char) - Int('！') + Int('!')))
     '￥' => '¥'
     '￡' => '£'
-    '\u{3000}' | '\u{a0}' | '\u{2009}' | '\u{202f}' => ' '
+    '\u{3000}' | '\u{a0}' | '\u{1680}' | '\u{202f}' | '\u{205f}' => ' '
+    '\u{2000}'..='\u{200b}' | '\u{2060}' => ' '  // The last two of these have no width.
     else => char
   }
 }
@@ -104,4 +105,11 @@ pub fn is_katakana(char: Char) -> Bool { char is 'ァ'..='ヺ' | 'ー' | 'ｦ'..
 pub fn is_kana(char: Char) -> Bool { is_hiragana(char) or is_katakana(char) }
 
 // People also type the long vowel mark for a dash.
-pub fn is_dash(char: Char) -> Bool { char is '-' | '−' | '‐'..='―' | 'ー' | 'ｰ' }
+pub fn is_dash(char: Char) -> Bool { char is '-' | '−' | '‐'..='―' | '﹣' | '➖' | 'ー' | 'ｰ' }
+
+// This includes what people type for one, such as the Greek Δ.
+pub fn is_triangle(char: Char) -> Bool {
+  char is '△' | '▲' | '▽' | '▼' | '▵' | '▴' | '▿' | '▾' | 'Δ' | '∆' | '∇' | '⊿' | '◢'
+}
+
+pub const minus_words: List<Text> = ["マイナス", "ﾏｲﾅｽ"]

@@ -3,8 +3,9 @@
 // Any number of blanks and line breaks may part an amount from its beginning, as in 1,234 and
 // 百万円 on two lines. That beginning has been returned by then, so only the rest can be flagged.
 
-import ./characters { fold, is_everyday_unit, is_numeral }
+import ./characters { fold, is_everyday_unit, is_numeral, is_triangle, minus_words }
 import ./cursor { Cursor }
+import ./flag { Flag }
 import ./number { spaced_units }
 
 pub data Trail { ends_in_amount: Bool = false, loose_end: LooseEnd? = none }
@@ -14,6 +15,7 @@ pub type LooseEnd =
   | number      // A unit may go on from it, as from 1,234.
   | unfinished  // Any numeral may, as from 12億, 1,2 or 3〜.
   | set_apart   // Only a scale such as 百万 may, as from (1,234), ○○ or a table's cell.
+  | sign        // It's on an earlier line than the amount.
 
 // Returns the trail after a numeral or a figure.
 pub fn Trail.after_text(text: Str, is_amount: Bool) -> Trail {
@@ -42,10 +44,14 @@ fn loose_end_of(text: Str) -> LooseEnd? {
 
 // Returns the trail after the character that ends at `end`, which is in no numeral or figure.
 pub fn Trail.after_char(self, end: Cursor) -> Trail {
-  loose_end: LooseEnd? = match end.previous_char() {
+  char = end.previous_char()
+  loose_end: LooseEnd? = match char {
     ' ' | '\r' | '\n' => @loose_end
+    '\t' if @loose_end == :sign => :sign
+    'ス' | 'ｽ' if minus_words.any(word => end.text[..end.at].ends_with(word)) => :sign
+    _ if is_triangle(char) => :sign
     '○' | '◯' | '●' | '□' | '■' | '×' | 'X' | 'x' | '*' | '_' => :set_apart
-    _ if @loose_end is none => none
+    _ if @loose_end is none | some(:sign) => none
     '\t' | ')' | ']' | '】' | '〕' => :set_apart
     '~' | '〜' | '∼' if @loose_end != :set_apart => :unfinished
     else => none
@@ -54,11 +60,14 @@ pub fn Trail.after_char(self, end: Cursor) -> Trail {
   Trail { loose_end }
 }
 
-// Returns true if `numeral`, which has no sign or prefix, may be the rest of an earlier one.
-pub fn Trail.may_run_into(self, numeral: Str) -> Bool {
-  match @loose_end else return false {
+// Returns a flag if an amount with no sign of its own may be the rest of something earlier.
+pub fn Trail.doubt(self, numeral: Str, has_prefix: Bool) -> Flag? {
+  may_go_on = match try @loose_end {
+    :sign => return :unclear_sign
     :number => numeral.chars.first() is some(first) and is_everyday_unit(first)
     :unfinished => true
     :set_apart => spaced_units.has(numeral)
   }
+
+  if may_go_on and not has_prefix { :unclear_edge } else { none }
 }
