@@ -61,3 +61,8 @@ test "a suffix in kana is treated as one in kanji is" {
 }
 
 test "a prefix shows that a scale is an amount" { expect converted("(¥百万)") == "(¥1000000)" }
+
+test "a scale isn't dropped for how it's set off or shortened" {
+  expect flagged("US$1,500" + each("  百万", "（千）", "-million", " mln"))
+    == ("US$1,500", :unclear_edge)
+}
