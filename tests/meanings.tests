@@ -137,6 +137,28 @@ test "an amount is never recorded without its English scale" (
   expect flagged(text + each("", ".", "の増加")) == (figure, :unclear_edge)
 }
 
+test "nor without one that's set off or shortened in another way" (money: Money, side: Side) {
+  scale = each(
+    each(" ", "\t", "-", " (", "（") + each("million", "Thousands", "bn", "crore", "lakhs"),
+    " " + each("mln bln tn trn Mio. Mrd".words().list()),
+    each("(", " （") + each("千", "万", "百万", "億") + ")",
+  )
+
+  expect amounts_in(money.written(side) + scale) == []
+}
+
+test "an amount with no suffix isn't recorded without the rest of its numeral" (money: Money) {
+  gap = "  " + spaces(money.gap)
+  expect amounts_in(money.written(:before) + gap + each("千", "万", "百万", "億ドル")) == []
+  expect amounts_in("{money.word()}{money.thousands}億{gap}2,000万") == []
+}
+
+test "a note or a cell after an amount leaves it converted" (money: Money, side: Side) {
+  note = each("（千円未満切捨て）", "（千葉）", " (M)", "-B", "\tB", "\t千葉", "  東京")
+  figure = Money { ..money, in_kanji_units: false }.written(side)
+  expect amounts_in(figure + note).first() == money.meaning()
+}
+
 test "any other word leaves an amount converted" (money: Money, side: Side, capitals: Capitals) {
   word = each("mt cif kg mmbtu milk bill billing by b2b".words().list())
   expect amounts_in("{money.written(side)} {in_capitals(word, capitals)}") == [money.meaning()]
