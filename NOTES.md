@@ -33,7 +33,8 @@ Each says what the library does for now.
 - 及び, および, 並びに, ならびに, もしくは, 若しくは and あるいは leave two complete figures apart, as in US$1.5億および2,500万ユーロ. They're one flagged figure if the first may share the second's unit in the same currency, as in $3及び5億ドル, or its 年 or 月.
 - 千円, 百万円 and 十億円 with no digit are amounts only if they have a sign, a prefix, or hiragana beside them.
 - One or two digits, spaces, and 千, 百万 or 十億 with a currency are flagged if 未満 or 単位 follows at once, since the digits may be a footnote's number.
-- An amount is flagged if thousand, million, billion, trillion, mn or bn follows it, in any capitals. So it is if K, M, MM, B, mil or bil follows as a whole word, with no letter or digit after it.
+- An amount is flagged if thousand, million, billion, trillion, lakh, crore, mn or bn follows it, in any capitals, even after a tab, a hyphen or an opening bracket. So it is if K, M, MM, B, mil, bil, mln, bln, tn, trn, Mio or Mrd follows as a whole word, with no letter or digit after it.
+- An amount is flagged before a scale in brackets, such as （百万）. One with no suffix is flagged if its numeral may go on after spaces, as in $5　　百万.
 - A hyphen straight after a number or an amount, or with a space after it, is punctuation. After a Latin letter or a date, it's flagged.
 - Spaces of any width, or of none, count alike. Inside a figure they're dropped. Within a numeral they must stand wherever digits meet a unit, as in 1 億 2,000 万円, or it's flagged.
 - A line break ends a numeral, except after 万, 億, 兆 or a thousands comma, where one that goes on is flagged.

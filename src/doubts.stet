@@ -2,9 +2,11 @@
 
 import unicode
 import ./characters {
-  is_formal_numeral, is_hiragana, is_kana, is_kanji, is_katakana, is_latin, is_unit,
+  is_everyday_unit, is_formal_numeral, is_hiragana, is_kana, is_kanji, is_katakana, is_latin,
+  is_unit,
 }
 import ./cursor { Cursor, NeedMore }
+import ./number { spaced_units }
 import ./stops { is_enclosed }
 
 // Formal numerals end many words, so 北陸十万円 may be 北陸 and 十万円, or 北 and 陸十万円. But 金
@@ -34,7 +36,10 @@ pub fn may_have_unknown_unit(numeral_end: Cursor) -> Bool fails NeedMore {
   if is_latin(next) or next is '%' | '日' { return true }
 
   next_word = numeral_end.skip_spaces()
-  next_word.char() is '年' | '月' or is_scale_word(next_word) or is_short_scale(next_word)
+  first = next_word.char()
+  may_go_on =
+    is_everyday_unit(first) or (is_everyday_unit(numeral_end.previous_char()) and first.is_digit())
+  may_go_on or first is '年' | '月' or has_scale_after(numeral_end) or is_short_scale(next_word)
 }
 
 // An English scale may follow a suffix too, as in 5 USD M. After a Japanese word, a letter or two
@@ -43,13 +48,25 @@ pub fn may_have_scale_after(suffix_end: Cursor) -> Bool fails NeedMore {
   claim if is_enclosed(suffix_end) { succeeds }
 
   last = suffix_end.previous_char()
-  next_word = suffix_end.skip_spaces()
-  is_scale_word(next_word)
-    or (is_short_scale(next_word) and not is_kanji(last) and not is_kana(last))
+  has_scale_after(suffix_end)
+    or (is_short_scale(suffix_end.skip_spaces()) and not is_kanji(last) and not is_kana(last))
+}
+
+// A scale may be set off, as in $5-million or $5 (百万).
+fn has_scale_after(end: Cursor) -> Bool fails NeedMore {
+  claim if is_enclosed(end) { succeeds }
+
+  next = end.skip_blanks()
+  if next.after("(") is some(inside) {
+    return is_scale_word(inside)
+      or spaced_units.any(unit => inside.after(unit) is some(rest) and rest.char() == ')')
+  }
+
+  is_scale_word(next.after("-") else next)
 }
 
 const scale_words: List<Text> = [
-  "thousand", "million", "billion", "trillion", "ミリオン", "ビリオン",
+  "thousand", "million", "billion", "trillion", "lakh", "crore", "ミリオン", "ビリオン",
 ]
 
 // These may begin a longer word, as in Millions or bnUSD. In capitals, mn and bn begin names too.
@@ -61,7 +78,10 @@ fn is_scale_word(start: Cursor) -> Bool fails NeedMore {
     or start.after("bn") is not none
 }
 
-const short_scales: List<Text> = ["k", "m", "mm", "mn", "mns", "mil", "b", "bn", "bns", "bil"]
+const short_scales: List<Text> = [
+  "k", "m", "mm", "mn", "mns", "mil", "b", "bn", "bns", "bil", "mln", "mio", "bln", "mrd", "tn",
+  "trn",
+]
 
 // These have to be whole words, so that they aren't found in MT or B2B.
 fn is_short_scale(start: Cursor) -> Bool fails NeedMore {
