@@ -126,3 +126,7 @@ test "a length of time doesn't share the era before it" {
   length = "、5年" + each("間", "ぶり", "連続", "以内", "後", "前", "目")
   expect converted("令和3年{length}") == "2021年{length}"
 }
+
+test "a short date doesn't take its day from the next word" {
+  expect flagged("R5.4.2十勝支店") == ("R5.4.2十", :unclear_edge)
+}
