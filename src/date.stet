@@ -4,7 +4,7 @@ part proofs/date
 
 import time
 import ./calendar { Date, Span }
-import ./characters { fold, is_kanji_digit, is_latin, is_numeral }
+import ./characters { fold, is_kanji, is_kanji_digit, is_katakana, is_latin, is_numeral }
 import ./cursor { Cursor, NeedMore, bytes_between }
 import ./date_meaning { Piece, Wording, is_date, plain_date }
 import ./figure { Figure }
@@ -68,7 +68,10 @@ fn era_date_at(start: Cursor, dictionary: Dictionary) -> Figure? fails NeedMore 
 
   end = fields.end()
 
-  if would_join_number(start) { return Figure.flagged(start.at, end.at, :unclear_edge) }
+  if would_join_number(start) or fields.may_end_in_word() {
+    return Figure.flagged(start.at, end.at, :unclear_edge)
+  }
+
   if fields.month is none and end.char() is '代' | '間' {
     return Figure.flagged(start.at, end.next().at, :span_of_years)
   }
@@ -221,6 +224,16 @@ fn Field.numeral(self) -> Str { @start.text_to(@numeral_end) }
 
 fn Fields.end(self) -> Cursor {
   (@day else @month else @year else panic("a date has a field")).end
+}
+
+// No 日 closes a short form, so its day may take the 十 of R5.4.2十勝支店.
+fn Fields.may_end_in_word(self) -> Bool fails NeedMore {
+  day = @day else return false
+  last = day.end.previous_char()
+  if last.is_digit() or not is_numeral(last) { return false }
+
+  next = day.end.char()
+  is_kanji(next) or is_katakana(next) or day.numeral().chars.any(char => fold(char).is_digit())
 }
 
 // Two fields make a date. One alone is more often a length of time or a name, as 三年 and 五月 are.
