@@ -130,3 +130,7 @@ test "a length of time doesn't share the era before it" {
 test "a short date doesn't take its day from the next word" {
   expect flagged("R5.4.2十勝支店") == ("R5.4.2十", :unclear_edge)
 }
+
+test "a product's letter isn't an era" {
+  expect flagged("プランS 3年契約") == ("S 3年", :unclear_edge)
+}
