@@ -28,3 +28,20 @@ test "a name after a date never changes its day" (day: Day) {
   wrong = dates_in(text).filter(found => found != Date { year: 2023, month: 4, day: meant })
   expect (text, wrong.size) == (text, 0)
 }
+
+type Years = Int where 2 <= it <= 30
+
+test "a name that ends in an era's letter keeps it before a length of time" (years: Years) {
+  name = each("プラン", "タイプ", "ﾌﾟﾗﾝ", "Type-", "TYPE_", "MONT") + each("S", "H", "Ｒ")
+  text = name + each("", " ", "\u{3000}") + "{years}年" + each("", "契約", "保証")
+  expect normalize(text).text == text
+}
+
+test "an era's letter still counts where it begins a word or a fuller date" (years: Years) {
+  text = each(
+    each("", "は", "決算", "(", "プラン ", "2-", "H2年度/") + each("H{years}年度", "H {years} 年"),
+    each("スタート", "Start-") + each("H{years}.4.1", "H{years}年4月", "平成{years}年"),
+  )
+
+  expect dates_in(text).last()?.year == 1988 + years
+}
