@@ -53,6 +53,7 @@ Each says what the library does for now.
 - 平成35年, which old contracts use, is flagged if the table gives 平成 a last day, and otherwise converted.
 - 令和5年度 becomes 2023年度, and its record has just the year.
 - An era's short form needs three parts with points or slashes, as in R5.4.1. It's flagged if its day may end in the next word, as in R5.4.2十勝支店.
+- An era's letter and a year with no month are flagged if the letter may end a name, as in プランS 3年契約 and Type-H 10年保証.
 - An era's year of 1000 or more is flagged, as 令和2023年 is a slip.
 - A date ends before a range of months or days, so 令和5年4〜6月 becomes 2023年4〜6月.
 

@@ -68,7 +68,8 @@ fn era_date_at(start: Cursor, dictionary: Dictionary) -> Figure? fails NeedMore 
 
   end = fields.end()
 
-  if would_join_number(start) or fields.may_end_in_word() {
+  is_in_name = fields.month is none and may_end_name(start)
+  if is_in_name or would_join_number(start) or fields.may_end_in_word() {
     return Figure.flagged(start.at, end.at, :unclear_edge)
   }
 
@@ -154,6 +155,13 @@ fn would_join_number(start: Cursor) -> Bool {
   characters.ends_number(before)
     or is_kanji_digit(before)
     or (start.text[..start.at].ends_with(".") and is_numeral(start.previous().previous_char()))
+}
+
+// An era's letter may end a product's name, as in プランS 3年契約 or Type-H 10年保証.
+fn may_end_name(start: Cursor) -> Bool fails NeedMore {
+  before = start.previous_char()
+  is_joined = before is '-' | '_' and is_latin(start.previous().previous_char())
+  is_latin(start.char()) and (is_katakana(before) or is_joined)
 }
 
 pub fn western_date_at(start: Cursor) -> Figure? fails NeedMore {
