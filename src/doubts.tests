@@ -66,3 +66,5 @@ test "a scale isn't dropped for how it's set off or shortened" {
   expect flagged("US$1,500" + each("  百万", "（千）", "-million", " mln"))
     == ("US$1,500", :unclear_edge)
 }
+
+test "a loan's term isn't money" { expect flagged("USD 3ヶ月物") == ("USD 3", :unclear_edge) }
