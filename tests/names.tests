@@ -1,7 +1,7 @@
 // Puts figures beside ordinary words and names, and expects no record that the writer didn't mean.
 
 import /src/calendar { Date }
-import /src/samples { normalize }
+import /src/samples { amounts_in, normalize }
 
 type Day = Int where 1 <= it <= 28
 
@@ -44,4 +44,16 @@ test "an era's letter still counts where it begins a word or a fuller date" (yea
   )
 
   expect dates_in(text).last()?.year == 1988 + years
+}
+
+test "a length of time or a count after a currency isn't an amount" (count: Years) {
+  counter = each(
+    "年物 ヶ月物 ヵ月 か月 カ月 ケ月 箇月 ｶ月 ｹ月 週間 日 件 社 株 名 人 個 回 %".words().list()
+  )
+  expect amounts_in("{each("USD ", "EUR\u{3000}")}{count}{counter}") == []
+}
+
+test "an amount stays one before any other word" (count: Years) {
+  word = each("から", "か", "カード払い", "相当", "規模", " 件名", "/人")
+  expect amounts_in("USD {count}{word}") == ["{count} USD"]
 }
