@@ -27,13 +27,17 @@ pub fn may_be_heading(numeral: Str, suffix_start: Cursor, suffix_end: Cursor) ->
     and (is_kanji(suffix_end.char()) or is_katakana(suffix_end.char()))
 }
 
+const counters: List<Text> = [
+  "%", "日", "週", "ヶ月", "ヵ月", "か月", "カ月", "ケ月", "箇月", "ｶ月", "ｹ月", "件", "社", "株",
+  "名", "人", "個", "回",
+]
+
 // Without a suffix, nothing marks where an amount ends. It may have a unit that we don't know, as
-// in $5M.
+// in $5M, or count something else, as in USD 3ヶ月物.
 pub fn may_have_unknown_unit(numeral_end: Cursor) -> Bool fails NeedMore {
   claim if is_enclosed(numeral_end) { succeeds }
 
-  next = numeral_end.char()
-  if is_latin(next) or next is '%' | '日' { return true }
+  if is_latin(numeral_end.char()) or numeral_end.after_any(counters) is not none { return true }
 
   next_word = numeral_end.skip_spaces()
   first = next_word.char()
