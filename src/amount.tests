@@ -123,3 +123,8 @@ test "a scale that's parted from its number isn't an amount of its own" {
 test "nor is the rest of a number on an indented line" {
   expect flagged("売上は12億\n　3,456万円") == ("3,456万円", :unclear_edge)
 }
+
+test "the digits after an unusual separator aren't converted alone" {
+  expect flagged("1'234万円") == ("1'234万円", :malformed_number)
+  expect flagged(each("1､234万円", "1·5億円")).1 == :range
+}
