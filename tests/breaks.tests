@@ -66,3 +66,16 @@ test "an amount that can't be the rest of what's before it is converted" (gap: G
   expect converted(before + blanks(gap) + amount)
     == converted(before) + blanks(gap) + converted(amount)
 }
+
+test "no mark that may separate digits gives an amount from one side of it" (high: Group) {
+  mark = each(", ， . ． 、 ､ ・ ･ · ‧ ∙ ' ＇ ’ ‘ ´ ‚ _ ＿".words().list())
+  figure = each("{high}|234万円", "{high}|234|567 EUR", "USD {high}|234")
+  meant = amounts_in(figure.replace("|", ",")) + amounts_in(figure.replace("|", "."))
+  text = figure.replace("|", mark)
+  expect (text, amounts_in(text).filter(amount => not meant.has(amount))) == (text, [])
+}
+
+test "such a mark is punctuation anywhere else" {
+  (before, after) = each(("'", "'"), ("‘", "’"), ("A_", "_B"), ("1円､", "､"), ("·", "·"))
+  expect converted(before + each("¥５万", "５万円") + after).contains("50000")
+}
