@@ -26,7 +26,7 @@ Each says what the library does for now.
 - A triangle or マイナス that's parted from an amount by tabs, with or without spaces, is flagged with it, since it may be a cell of its own.
 - Units go up to 極 (10^48), and any number of digits may come before one. Those above it, such as 無量大数, are flagged as vague.
 - Decimal places that no unit uses up are kept, so 1.50ドル keeps its zero. △0百万円 becomes -0円, as it stands for a small loss.
-- A point is always a decimal point, and a comma always separates thousands. ・ is a point only between kanji digits.
+- A point is always a decimal point, and a comma always separates thousands. ・ is a point only between kanji digits. Another mark for thousands, as in 1'234円, is flagged as malformed.
 - 廿 and 卅 are twenty and thirty, and are flagged straight after a digit, as in 三廿円.
 - Two kanji digits in counting order, as in 二三万円, may be a guess, and are flagged. In a date they're just digits.
 - Numbers joined by a dash, 〜, /, 、, から, と, 及び, もしくは or the like are one figure, and are flagged if they share a currency. 1万円〜2万円 is two amounts.

@@ -107,6 +107,9 @@ pub fn is_kana(char: Char) -> Bool { is_hiragana(char) or is_katakana(char) }
 // People also type the long vowel mark for a dash.
 pub fn is_dash(char: Char) -> Bool { char is '-' | '−' | '‐'..='―' | '﹣' | '➖' | 'ー' | 'ｰ' }
 
+// Other countries put these where a comma would be, as in 1'234.
+pub fn is_foreign_separator(char: Char) -> Bool { char is '\'' | '’' | '‘' | '´' | '‚' | '_' }
+
 // This includes what people type for one, such as the Greek Δ.
 pub fn is_triangle(char: Char) -> Bool {
   char is '△' | '▲' | '▽' | '▼' | '▵' | '▴' | '▿' | '▾' | 'Δ' | '∆' | '∇' | '⊿' | '◢'

@@ -3,7 +3,8 @@
 part proofs/number
 
 import ./characters {
-  disputed_units, fold, is_kanji_digit, is_numeral, is_unit, is_vague_mark, symbol_of,
+  disputed_units, fold, is_foreign_separator, is_kanji_digit, is_numeral, is_unit, is_vague_mark,
+  symbol_of,
 }
 import ./decimal { Digit, Term, digits_value, scaled_sum, ten_to }
 import ./flag { Flag }
@@ -131,6 +132,7 @@ fn read_terms(chars: [Char]) -> List<Term> fails Flag {
   claim if succeeds { not result.is_empty() and decimal.is_descending(result) }
   claim if succeeds { chars.size > 0 and adds_up_to(result, tally(chars)) }
 
+  if chars.any(is_foreign_separator) { fail Flag.malformed_number }
   if joins_numbers(chars) { fail Flag.range }
 
   var reader = Reader { chars }, terms = List<Term>(), unit_above: Int? = none

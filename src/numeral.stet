@@ -5,7 +5,8 @@
 
 import unicode
 import ./characters {
-  disputed_units, is_dash, is_everyday_unit, is_numeral, is_unit, is_vague_mark, symbol_of,
+  disputed_units, is_dash, is_everyday_unit, is_foreign_separator, is_numeral, is_unit,
+  is_vague_mark, symbol_of,
 }
 import ./cursor { Cursor, NeedMore }
 import ./stops { is_enclosed }
@@ -40,7 +41,8 @@ pub fn after_link(start: Cursor) -> Cursor? fails NeedMore {
   claim if succeeds and result is some(end) { start.leads_to(end) }
 
   link = skip_space(start)
-  end = if link.char() is '~' | '〜' | '∼' | '/' | '、' | '・' | '･' | '→' | '⇒'
+  end = if link.char() is '~' | '〜' | '∼' | '/' | '、' | '､' | '・' | '･' | '·' | '‧' | '∙' | '→'
+        | '⇒'
       or is_dash(link.char()) {
     link.next()
   } else {
@@ -114,6 +116,10 @@ fn after_wrapped_line(cursor: Cursor) -> Cursor? fails NeedMore {
 
 // A separator that's doubled, or a comma with a space after it, may be a typing slip.
 fn after_separator(cursor: Cursor) -> Cursor? fails NeedMore {
+  if is_foreign_separator(cursor.char()) and begins_full_group(cursor.next()) {
+    return cursor.next()
+  }
+
   if cursor.char() is not (',' | '.') { return none }
   next = cursor.next()
   if next.char() is ',' | '.' or (cursor.char() == ',' and splits_group(cursor, next)) {

@@ -38,7 +38,7 @@ const notes = "1 ２ _ _ _千 _百万 円 円未満 ドル単位 △"
 const scales = "$5万 5万USD 5万円 _ _ _M _b m il lion n T 2 ( ) - | 百万"
 
 const breaks =
-  "1 1,2 1,234 3億 百万円の 千円 5万円 ¥5 _ _ ; ; | ( ) ○ 〜 △ Δ マイナス プラス ・ およそ"
+  "1 1,2 1,234 3億 百万円の 千円 5万円 ¥5 _ _ ; ; | ( ) ' ○ 〜 △ Δ マイナス プラス ・ およそ"
 
 const pairs = "$5 ¥3万 R5.4.1 令和5年 及び 及び _もしくは_ 及び2 _ 2 億 ドル 円 年 4月 _USD_ △"
 
