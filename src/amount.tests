@@ -128,3 +128,7 @@ test "the digits after an unusual separator aren't converted alone" {
   expect flagged("1'234万円") == ("1'234万円", :malformed_number)
   expect flagged(each("1､234万円", "1·5億円")).1 == :range
 }
+
+test "a rate keeps its yen if later hundredths rely on them" {
+  expect flagged("1ドル=145円20銭〜30銭") == ("145円20銭〜30銭", :range)
+}

@@ -134,3 +134,8 @@ test "a short date doesn't take its day from the next word" {
 test "a product's letter isn't an era" {
   expect flagged("プランS 3年契約") == ("S 3年", :unclear_edge)
 }
+
+test "an era stays for a year after a comma, or after a half-year" {
+  range = each("令和5年，6年", "令和5年度上期〜6年")
+  expect flagged(range + "度") == (range, :range)
+}
