@@ -190,6 +190,35 @@ test "two years that share an era are flagged together" (first: EraYear, second:
   expect flagged(text) == (text, :range)
 }
 
+test "so they are after any part of a year, or a comma" (first: EraYear, second: EraYear) {
+  part = each("上期 下期 上半期 下半期 第1四半期 第４四半期 第二四半期 上期末 春 秋".words().list())
+  start = each(
+    each("年", "年度") + part + each("〜", "から", "より"),
+    each("年", "年度") + each(",", "，", ", ", "より"),
+    "年4月1日" + each("（土）〜", "(月)から", "より"),
+  )
+
+  text = "平成{first}{start}{second}年"
+  expect flagged(text) == (text, :range)
+}
+
+test "a date in a list of fields doesn't lend its era" (year: EraYear, term: EraYear) {
+  expect converted("平成{year}年4月1日,{term}年") == "{1988 + year}年4月1日,{term}年"
+}
+
+type Hundredths = Int where 0 <= it <= 99
+
+test "two hundredths that share an amount are flagged together" (
+  first: Hundredths,
+  second: Hundredths,
+) {
+  (word, small) = each(("円", "銭"), ("ドル", "セント"))
+  lead = "145{word}{first}{small}" + any_link("〜 ― - 、 / から ないし {conjunctions}")
+  text = "{lead}{second}{small}"
+  expect flagged(text) == (text, :range)
+  expect amounts_in("{lead}146{word}{second}{small}").size == 2
+}
+
 // A last 千 may be shared, as in $3及び5千USD, or begin a word, as in ¥5千葉. So these have none.
 fn complete_figures(money: Money, another: Str) -> List<Text> {
   plain = Money { ..money, in_kanji_units: false }
