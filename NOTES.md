@@ -41,7 +41,7 @@ Each says what the library does for now.
 - A line break ends a numeral, except after 万, 億, 兆 or a thousands comma, where one that goes on is flagged.
 - An amount is flagged if it may be the rest of a number that spaces or line breaks part it from. That's one that begins with a unit, after any number, and any amount after an unfinished number such as 12億, 1,2 or 3〜. An amount with a sign or a prefix begins afresh.
 - A scale such as 百万円 is flagged after a number in brackets or in the cell before it, and after a withheld one such as ○○ or XX.
-- A word for hundredths counts only after an amount whose suffix is in the same currency.
+- A word for hundredths counts only after an amount whose suffix is in the same currency. A range of them, as in 145円20銭〜30銭, is flagged whole.
 
 **Rows**
 - A row is two or more numbers that are joined by words which the tables allow on either side, such as USD, with at most spaces and a sign between. Any currency may begin or end it, and a word for hundredths may end it. It's held until its end is clear.
@@ -56,6 +56,7 @@ Each says what the library does for now.
 - An era's short form needs three parts with points or slashes, as in R5.4.1. It's flagged if its day may end in the next word, as in R5.4.2十勝支店.
 - An era's letter and a year with no month are flagged if the letter may end a name, as in プランS 3年契約 and Type-H 10年保証.
 - An era's year of 1000 or more is flagged, as 令和2023年 is a slip.
+- An era's date is flagged with a short year that's linked to it, as numbers are, or by より, or by a comma if the date has no month. A word such as 度, 上期, 第1四半期, 末 or （土） may stand before the link.
 - A date ends before a range of months or days, so 令和5年4〜6月 becomes 2023年4〜6月.
 
 **Tables**

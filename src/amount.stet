@@ -11,7 +11,7 @@ import ./figure { Amount, Figure }
 import ./flag { Flag }
 import ./folded { folded, is_spaces }
 import ./number
-import ./numeral { after_numeral }
+import ./numeral { after_link, after_numeral }
 import ./pair
 import ./sign { Sign, is_after_number, sign_at }
 import ./stops { ends_by_stop, is_enclosed }
@@ -79,6 +79,10 @@ pub fn amount_at(
   }
 
   if not parts.has_currency() { return none }
+  if parts.after_second_hundredths(dictionary) is some(end) {
+    return Figure.flagged(start.at, end.at, :range)
+  }
+
   if parts.doubt(trail) is some(flag) { return Figure.flagged(start.at, parts.end().at, flag) }
   figure = parts.convert() catch Flag(flag) {
     return Figure.flagged(start.at, parts.end().at, flag)
@@ -186,6 +190,14 @@ fn hundredths_after(suffix: Word, dictionary: Dictionary) -> Hundredths? fails N
   found = try words.longest_at(word_start)
   if splits_latin_word(found.end) { return none }
   Hundredths { numeral_start, numeral_end, word_start, end: found.end }
+}
+
+// The 30銭 of 145円20銭〜30銭 would lose its meaning if the 20銭 became decimal places.
+fn Parts.after_second_hundredths(self, dictionary: Dictionary) -> Cursor? fails NeedMore {
+  claim if @is_enclosed() and dictionary.is_unstopped() { succeeds and is_enclosed(result) }
+
+  link_end = try after_link(try @hundredths?.end)
+  hundredths_after(Word { ..try @suffix, end: link_end }, dictionary)?.end
 }
 
 const footnote_words: List<Text> = ["未満", "単位"]

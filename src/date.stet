@@ -77,7 +77,7 @@ fn era_date_at(start: Cursor, dictionary: Dictionary) -> Figure? fails NeedMore 
     return Figure.flagged(start.at, end.next().at, :span_of_years)
   }
 
-  if after_date_sharing_era(end) is some(range_end) {
+  if after_date_sharing_era(end, has_month: fields.month is not none) is some(range_end) {
     return Figure.flagged(start.at, range_end.at, :range)
   }
 
@@ -129,16 +129,24 @@ fn separator_before(start: Cursor, end: Cursor) -> Cursor? fails NeedMore {
   none
 }
 
-const period_words: List<Text> = ["度末", "度", "期末", "期", "末日", "末", "分"]
+const year_parts: List<Text> = ["上期", "下期", "上半期", "下半期", "春", "夏", "秋", "冬"]
+
+const period_words: List<Text> = [
+  "期末", "期", "末日", "末", "分", "(月)", "(火)", "(水)", "(木)", "(金)", "(土)", "(日)",
+]
+
 const duration_words: List<Text> = ["間", "ぶり", "連続", "以内", "後", "前", "目"]
 
 // The 5年 of 令和3年〜5年 would lose its meaning if the era went. Returns the end of such a date,
 // if there's one after the date that ends at `first_end`.
-fn after_date_sharing_era(first_end: Cursor) -> Cursor? fails NeedMore {
+fn after_date_sharing_era(first_end: Cursor, has_month: Bool) -> Cursor? fails NeedMore {
   claim if is_enclosed(first_end) { succeeds and is_enclosed(result) }
   claim if succeeds and result is some(end) { first_end.leads_to(end) }
 
-  link_end = try after_link(first_end.after_any(period_words) else first_end)
+  // After a fuller date, a comma is more likely to begin another field.
+  link = after_period(first_end)
+  comma_end = if has_month { none } else { link.after(", ") else link.after(",") }
+  link_end = try (after_link(link) else link.after("より") else comma_end)
   start = link_end.after("同") else link_end
   year = try marked(start, try after_numeral(start), '年')
   if is_four_digits(year.numeral()) or year.end.after_any(duration_words) is not none {
@@ -146,6 +154,21 @@ fn after_date_sharing_era(first_end: Cursor) -> Cursor? fails NeedMore {
   }
 
   fields_from_year(year).end()
+}
+
+// Steps over any words that narrow a date down, such as the 度上期末 of 令和5年度上期末.
+fn after_period(date_end: Cursor) -> Cursor fails NeedMore {
+  claim if is_enclosed(date_end) { succeeds and is_enclosed(result) }
+  claim if succeeds { date_end.leads_to(result) }
+
+  year_end = date_end.after("度") else date_end
+  part_end = year_end.after_any(year_parts) else after_quarter(year_end) else year_end
+  part_end.after_any(period_words) else part_end
+}
+
+fn after_quarter(start: Cursor) -> Cursor? fails NeedMore {
+  number = try start.after("第")
+  if is_numeral(number.char()) { number.next().after("四半期") } else { none }
 }
 
 // An era's name turns into digits, which mustn't seem to be the rest of a number before them. The
