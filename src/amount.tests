@@ -132,3 +132,8 @@ test "the digits after an unusual separator aren't converted alone" {
 test "a rate keeps its yen if later hundredths rely on them" {
   expect flagged("1ドル=145円20銭〜30銭") == ("145円20銭〜30銭", :range)
 }
+
+test "an amount that can't be converted isn't passed by" {
+  expect flagged("損失は100万余円") == ("100万余円", :vague_number)
+  expect flagged("売上は1.5 million USDです") == ("1.5 million USD", :unclear_edge)
+}
