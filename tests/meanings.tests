@@ -1,6 +1,7 @@
 // Writes out figures whose meaning is known, in each of the ways that a report might, and expects
 // the records to say what the writer meant, or else to flag the figure.
 
+import /src/flag { Flag }
 import /src/samples { amounts_in, converted, flagged }
 
 type Code = usd | jpy | eur
@@ -162,6 +163,23 @@ test "a note or a cell after an amount leaves it converted" (money: Money, side:
 test "any other word leaves an amount converted" (money: Money, side: Side, capitals: Capitals) {
   word = each("mt cif kg mmbtu milk bill billing by b2b".words().list())
   expect amounts_in("{money.written(side)} {in_capitals(word, capitals)}") == [money.meaning()]
+}
+
+test "a word between a number and its currency gets them flagged" (money: Money) {
+  (word, flag) = each(
+    (each("余", "数", "何"), Flag.vague_number),
+    (
+      each("", " ") + each("million Billion thousand bn mn k M MM mln".words().list()),
+      Flag.unclear_edge,
+    ),
+  )
+
+  figure = money.numeral() + word + each(" {money.word()}", "円", "ドル")
+  expect flagged("計{figure}です") == (figure, flag)
+}
+
+test "unless that currency begins the next amount" (money: Money) {
+  expect amounts_in("10 {each("M", "k", "余")} {money.written(:before)}") == [money.meaning()]
 }
 
 const conjunctions = "及び および 並びに ならびに もしくは 若しくは あるいは"
