@@ -36,6 +36,7 @@ Each says what the library does for now.
 - An amount is flagged if thousand, million, billion, trillion, lakh, crore, mn or bn follows it, in any capitals, even after a tab, a hyphen or an opening bracket. So it is if K, M, MM, B, mil, bil, mln, bln, tn, trn, Mio or Mrd follows as a whole word, with no letter or digit after it.
 - An amount is flagged before a scale in brackets, such as （百万）. One with no suffix is flagged if its numeral may go on after spaces, as in $5　　百万.
 - An amount with no suffix is flagged straight before a common counter, as in USD 3ヶ月物 or USD 2件.
+- A number is flagged with its suffix if an English scale or a vague word parts them, as in 1.5 million USD and 100万余円.
 - A hyphen straight after a number or an amount, or with a space after it, is punctuation. After a Latin letter or a date, it's flagged.
 - Spaces of any width, or of none, count alike. Inside a figure they're dropped. Within a numeral they must stand wherever digits meet a unit, as in 1 億 2,000 万円, or it's flagged.
 - A line break ends a numeral, except after 万, 億, 兆 or a thousands comma, where one that goes on is flagged.

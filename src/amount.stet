@@ -1,8 +1,9 @@
 // Reads an amount, which is a numeral with a currency before or after it, and perhaps a sign.
 
-part proofs/amount, row
+part proofs/amount, row, stray
 
 import ./amount_meaning { Wording, is_amount, is_minus, is_spaced_minus }
+import ./characters { is_vague_mark }
 import ./cursor { Cursor, NeedMore, bytes_between }
 import ./date { begins_year_and_month, date_at }
 import ./doubts
@@ -78,7 +79,7 @@ pub fn amount_at(
     parts = parts.with_ending(dictionary)
   }
 
-  if not parts.has_currency() { return none }
+  if not parts.has_currency() { return stray_word_figure(parts, dictionary) }
   if parts.after_second_hundredths(dictionary) is some(end) {
     return Figure.flagged(start.at, end.at, :range)
   }

@@ -69,7 +69,7 @@ fn has_scale_after(end: Cursor) -> Bool fails NeedMore {
   is_scale_word(next.after("-") else next)
 }
 
-const scale_words: List<Text> = [
+pub const scale_words: List<Text> = [
   "thousand", "million", "billion", "trillion", "lakh", "crore", "ミリオン", "ビリオン",
 ]
 
@@ -82,7 +82,7 @@ fn is_scale_word(start: Cursor) -> Bool fails NeedMore {
     or start.after("bn") is not none
 }
 
-const short_scales: List<Text> = [
+pub const short_scales: List<Text> = [
   "k", "m", "mm", "mn", "mns", "mil", "b", "bn", "bns", "bil", "mln", "mio", "bln", "mrd", "tn",
   "trn",
 ]

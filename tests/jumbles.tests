@@ -35,7 +35,7 @@ pub fn jumbles(seed: u64, pieces: Str) -> List<Text> {
 // A rule that takes several pieces in the right order is seldom met among all of them.
 const rows = "1 1,234 ５万 _ _ _ USD USD _JPY_ _EUR_2 $ 円 セント △ △| - 4月 四日市"
 const notes = "1 ２ _ _ _千 _百万 円 円未満 ドル単位 △"
-const scales = "$5万 5万USD 5万円 _ _ _M _b m il lion n T 2 ( ) - | 百万"
+const scales = "$5万 5万USD 5万円 _ _ _M _b m il lion n T 2 ( ) - | 百万 5 余 USD 円"
 
 const breaks =
   "1 1,2 1,234 3億 百万円の 千円 5万円 ¥5 _ _ ; ; | ( ) ' ○ 〜 △ Δ マイナス プラス ・ およそ"
