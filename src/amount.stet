@@ -15,7 +15,7 @@ import ./number
 import ./numeral { after_link, after_numeral }
 import ./pair
 import ./sign { Sign, is_after_number, sign_at }
-import ./stops { ends_by_stop, is_enclosed }
+import ./stops { ends_by_stop, is_enclosed, is_unstopped }
 import ./tables { Currency, Dictionary }
 import ./trail { Trail }
 import ./words { splits_latin_word }
@@ -196,6 +196,7 @@ fn hundredths_after(suffix: Word, dictionary: Dictionary) -> Hundredths? fails N
 // The 30銭 of 145円20銭〜30銭 would lose its meaning if the 20銭 became decimal places.
 fn Parts.after_second_hundredths(self, dictionary: Dictionary) -> Cursor? fails NeedMore {
   claim if @is_enclosed() and dictionary.is_unstopped() { succeeds and is_enclosed(result) }
+  claim if succeeds and result is some(end) { @end().leads_to(end) }
 
   link_end = try after_link(try @hundredths?.end)
   hundredths_after(Word { ..try @suffix, end: link_end }, dictionary)?.end

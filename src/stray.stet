@@ -29,14 +29,26 @@ fn after_scale_and_suffix(start: Cursor, dictionary: Dictionary) -> Cursor? fail
   // Most words differ at once, so that's tested without a call.
   first = start.char().lower_ascii()
   for word in english_scales {
-    if word.chars.first() == first
-        and start.after_in_any_case(word) is some(word_end)
-        and after_spare_suffix(word_end.after("s") else word_end, dictionary) is some(end) {
+    if word.chars.first() == first and after_word_and_suffix(start, word, dictionary) is some(end) {
       return end
     }
   }
 
   none
+}
+
+fn after_word_and_suffix(start: Cursor, word: Str, dictionary: Dictionary) -> Cursor?
+    fails NeedMore {
+  claim if is_enclosed(start)
+      and dictionary.is_unstopped()
+      and is_unstopped(word.chars.remaining()) {
+    succeeds and is_enclosed(result)
+  }
+
+  claim if succeeds and result is some(end) { start.leads_to(end) }
+
+  word_end = try start.after_in_any_case(word)
+  after_spare_suffix(word_end.after("s") else word_end, dictionary)
 }
 
 // Returns the end of a suffix that doesn't begin the next amount, as USD does in 10 M USD 1,500.
