@@ -40,7 +40,7 @@ Each says what the library does for now.
 - A hyphen straight after a number or an amount, or with a space after it, is punctuation. After a Latin letter or a date, it's flagged.
 - Spaces of any width, or of none, count alike. Inside a figure they're dropped. Within a numeral they must stand wherever digits meet a unit, as in 1 億 2,000 万円, or it's flagged.
 - A line break ends a numeral, except after 万, 億, 兆 or a thousands comma, where one that goes on is flagged.
-- An amount is flagged if it may be the rest of a number that spaces or line breaks part it from. That's one that begins with a unit, after any number, and any amount after an unfinished number such as 12億, 1,2 or 3〜. An amount with a sign or a prefix begins afresh.
+- An amount is flagged if it may be the rest of a number that spaces or line breaks part it from. That's one that begins with a unit, after any number, any amount after an unfinished number such as 12億 or 3〜, and one that fills a short group, as 34万円 does after 1,2. An amount with a sign or a prefix begins afresh.
 - A scale such as 百万円 is flagged after a number in brackets or in the cell before it, and after a withheld one such as ○○ or XX.
 - A word for hundredths counts only after an amount whose suffix is in the same currency. A range of them, as in 145円20銭〜30銭, is flagged whole.
 

@@ -12,10 +12,11 @@ pub data Trail { ends_in_amount: Bool = false, loose_end: LooseEnd? = none }
 
 // Something that an amount may be the rest of, with only blanks and line breaks after it.
 pub type LooseEnd =
-  | number      // A unit may go on from it, as from 1,234.
-  | unfinished  // Any numeral may, as from 12億, 1,2 or 3〜.
-  | set_apart   // Only a scale such as 百万 may, as from (1,234), ○○ or a table's cell.
-  | sign        // It's on an earlier line than the amount.
+  | number            // A unit may go on from it, as from 1,234.
+  | unfinished        // Any numeral may, as from 12億 or 3〜.
+  | short_group(Int)  // So may the digits that its last group lacks, as 34 may from 1,2.
+  | set_apart         // Only a scale such as 百万 may, as from (1,234), ○○ or a table's cell.
+  | sign              // It's on an earlier line than the amount.
 
 // Returns the trail after a numeral or a figure.
 pub fn Trail.after_text(text: Str, is_amount: Bool) -> Trail {
@@ -31,7 +32,7 @@ fn loose_end_of(text: Str) -> LooseEnd? {
   var digits = 0
   while rest.next_back().map(fold) is some(char) {
     if char == ',' {
-      if digits < 3 { return :unfinished }
+      if digits < 3 { return :short_group(3 - digits) }
     } else if char.is_digit() {
       digits += 1
     } else {
@@ -64,10 +65,20 @@ pub fn Trail.after_char(self, end: Cursor) -> Trail {
 pub fn Trail.doubt(self, numeral: Str, has_prefix: Bool) -> Flag? {
   may_go_on = match try @loose_end {
     :sign => return :unclear_sign
-    :number => numeral.chars.first() is some(first) and is_everyday_unit(first)
+    :number => begins_with_unit(numeral)
+    :short_group(lacking) => begins_with_unit(numeral) or leading_digits(numeral) == lacking
     :unfinished => true
     :set_apart => spaced_units.has(numeral)
   }
 
   if may_go_on and not has_prefix { :unclear_edge } else { none }
+}
+
+fn begins_with_unit(numeral: Str) -> Bool {
+  numeral.chars.first() is some(first) and is_everyday_unit(first)
+}
+
+fn leading_digits(numeral: Str) -> Int {
+  chars = numeral.char_list()
+  chars.find_where(char => not fold(char).is_digit()) else chars.size
 }

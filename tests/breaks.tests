@@ -53,6 +53,8 @@ test "an amount that can't be the rest of what's before it is converted" (gap: G
     ("2023", "５万円"),
     ("1,234", "五万円"),
     ("万一", "５万円"),
+    ("A,10,2", "1,500円"),
+    ("注1,2", "５万円"),
     ("3万人", "千万円"),
     ("3万円", "千万円"),
     ("3万\t", "５万円"),
