@@ -135,6 +135,9 @@ const period_words: List<Text> = [
   "期末", "期", "末日", "末", "分", "(月)", "(火)", "(水)", "(木)", "(金)", "(土)", "(日)",
 ]
 
+// Between a fuller date and a year alone, these lead to a term, as in 令和5年4月1日より1年.
+const weak_links: List<Text> = ["より", ", ", ","]
+
 const duration_words: List<Text> = ["間", "ぶり", "連続", "以内", "後", "前", "目"]
 
 // The 5年 of 令和3年〜5年 would lose its meaning if the era went. Returns the end of such a date,
@@ -143,17 +146,17 @@ fn after_date_sharing_era(first_end: Cursor, has_month: Bool) -> Cursor? fails N
   claim if is_enclosed(first_end) { succeeds and is_enclosed(result) }
   claim if succeeds and result is some(end) { first_end.leads_to(end) }
 
-  // After a fuller date, a comma is more likely to begin another field.
   link = after_period(first_end)
-  comma_end = if has_month { none } else { link.after(", ") else link.after(",") }
-  link_end = try (after_link(link) else link.after("より") else comma_end)
+  firm_link_end = after_link(link)
+  link_end = try (firm_link_end else link.after_any(weak_links))
   start = link_end.after("同") else link_end
   year = try marked(start, try after_numeral(start), '年')
   if is_four_digits(year.numeral()) or year.end.after_any(duration_words) is not none {
     return none
   }
 
-  fields_from_year(year).end()
+  second = fields_from_year(year)
+  if firm_link_end is none and has_month and second.month is none { none } else { second.end() }
 }
 
 // Steps over any words that narrow a date down, such as the 度上期末 of 令和5年度上期末.

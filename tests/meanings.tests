@@ -213,15 +213,20 @@ test "so they are after any part of a year, or a comma" (first: EraYear, second:
   start = each(
     each("年", "年度") + part + each("〜", "から", "より"),
     each("年", "年度") + each(",", "，", ", ", "より"),
-    "年4月1日" + each("（土）〜", "(月)から", "より"),
+    "年4月1日" + each("（土）〜", "(月)から"),
   )
 
   text = "平成{first}{start}{second}年"
   expect flagged(text) == (text, :range)
 }
 
-test "a date in a list of fields doesn't lend its era" (year: EraYear, term: EraYear) {
-  expect converted("平成{year}年4月1日,{term}年") == "{1988 + year}年4月1日,{term}年"
+test "after a comma or より, a date lends its era to a date and not to a term" (
+  year: EraYear,
+  term: EraYear,
+) {
+  rest = "年4月1日{each(",", "より")}{term}年"
+  expect converted("平成{year}{rest}") == "{1988 + year}{rest}"
+  expect flagged("平成{year}{rest}3月") == ("平成{year}{rest}3月", :range)
 }
 
 type Hundredths = Int where 0 <= it <= 99
