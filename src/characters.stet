@@ -21,7 +21,11 @@ pub fn fold(char: Char) -> Char {
   }
 
   // Nor may it make a sign, a point or a date's marker out of anything but its full-width form.
-  claim result == char or Int(result) == Int(char) - 0xfee0 or result is '¥' | '£' | ' '
+  // And only a blank may become a space, since a figure's spaces are dropped.
+  claim result == char
+    or Int(result) == Int(char) - 0xfee0
+    or (char, result) is ('￥', '¥') | ('￡', '£')
+    or (result == ' ' and (char.is_space() or char is '\u{200b}' | '\u{2060}'))
 
   match char {
     '！'..='～' => Char(u8(Int(char) - Int('！') + Int('!')))
