@@ -1,10 +1,18 @@
 # Notes
 
 ## Open questions
-Each says what the library does for now.
+Each says what the library does for now. In the first six, a wrong figure can get through with no flag.
+- **Are reports wrapped in the middle of a figure?** A line break is taken to end one unless the text shows otherwise. So 12 and 34万円 on two lines give 340000円, and US$1,500 with million or 百万 on the next line gives 1500 dollars. Catching the first would flag every amount after a line that ends in a digit, and the second would hold lines back.
+- **Should $ and ¥ be doubted beside a country's name or another currency?** They mean what the tables say, so 豪$1,000 and $1,000 CAD are US dollars, and CNY ¥1,000 is yen. Adding 豪$ and CNY ¥ as prefixes, and CAD as a suffix, mends each.
+- **Is a triangle after an amount its sign?** It isn't, so 100万円▲ is recorded as positive, as 100万円減 is.
+- **Is − before a tab or a line break a sign?** It isn't, since a dash in a cell of its own usually means nil. The amount after it is recorded as positive.
+- **Is T a scale?** It isn't, since it also means tons, so USD 1.5 T is recorded as 1.5 dollars.
+- **Is a four-digit year always a Western one?** It is, so 仏暦２５６６年 and ３０００年の歴史 are recorded as the years 2566 and 3000.
+- **Should an era stay for a short year that no link joins to it,** as in a table's next cell or in 令和5年度予算と6年度予算? It doesn't. The first year is converted, and the second is left alone.
+- **Is 令和5（2023）年 a date?** It's left alone with no flag, and a month and a day after it are recorded with no year.
+- **Should a date in a file's name or a URL be rewritten?** It is if it has an era, so R5.4.1.pdf becomes 2023年4月1日.pdf.
 - **Does a row go on past a word that has only one side,** such as 円 or $? It doesn't: such a word can only begin or end a row. So in 1万円 10 USD 1,500, the 1万円 is converted and the rest is flagged.
 - **Is an English scale flagged after a suffix too?** It is, as in 1,500 USD million. But after a suffix in kanji or kana, the short ones such as M and B aren't taken for a scale, so 500万円 B社 is converted.
-- **Is − before a tab a sign?** It isn't, since a dash in a cell of its own usually means nil. The amount after it is recorded as positive.
 
 ## Rules that must always hold
 1. **A recorded amount is one that the writer wrote,** to the last digit and with its own currency, scale and sign, however large it is.

@@ -69,11 +69,11 @@ func main() {
 
 | Flag | Examples |
 |-|-|
-| `malformed_number` | 1,23円, 3万2億円, 007円 |
-| `range` | 3〜5万円, 二、三万円, 令和3年〜5年, 令和5年度及び6年度 |
-| `vague_number` | 数百万円, 二三万円, 〇〇円 |
-| `unclear_edge` | 1 234円, 北陸十万円, $5M, US$1,500 Million, 10 USD 1,500 |
-| `unclear_sign` | ▼5万円, △▲5万円, △ and 5万円 with a tab between |
+| `malformed_number` | 1,23円, 1'234円, 3万2億円, 007円 |
+| `range` | 3〜5万円, 二、三万円, 令和3年〜5年, 令和5年度及び6年度, 145円20銭〜30銭 |
+| `vague_number` | 数百万円, 100万余円, 二三万円, 〇〇円 |
+| `unclear_edge` | 1 234円, 北陸十万円, $5M, US$1,500 Million, 10 USD 1,500, USD 3ヶ月物, the 百万円 of (1,234)百万円の |
+| `unclear_sign` | ▼5万円, Δ5万円, ±5万円, △▲5万円, △ and 5万円 with a tab between |
 | `unit_heading` | (単位：百万円) |
 | `two_currencies` | $5円 |
 | `no_such_date` | 2023年2月29日 |
@@ -85,7 +85,11 @@ func main() {
 
 The text can't always tell a footnote's number from an amount. One or two digits, spaces, and 千, 百万 or 十億 with a currency are flagged `unclear_edge` if 未満 or 単位 follows at once, as in （注）２　百万円未満, even where an amount was meant. With any other wording, such as （注）２　百万円で表示, or with no space, the footnote's number is read as part of an amount, and isn't flagged.
 
-[NOTES.md](NOTES.md) has the finer rules. There's no limit on a figure's size. On text that's dense with figures, it handles 10 to 17 MB a second on one core, and holds only the current chunk and any unfinished figure, or row of amounts such as USD 1 USD 2.
+Join wrapped lines before you push them, if you can. A figure that's wrapped is flagged only where the text shows it, as when a line ends in 12億 or △, or the next begins with 百万円. With 12 on one line and 34万円 on the next, the 34万円 is converted.
+
+List each kind of dollar or yen that your reports use, such as 豪$ or CNY ¥. Otherwise its $ or ¥ may be read alone, as the tables give it.
+
+[NOTES.md](NOTES.md) has the finer rules. There's no limit on a figure's size. On text that's dense with figures, it handles about 10 MB a second on one core, and holds only the current chunk and any unfinished figure, or row of amounts such as USD 1 USD 2.
 
 ## What's proved
 These hold for any tables and any text, however it's cut into chunks, in each call that returns. The claims are in [figures.stet](figures.stet).
@@ -105,7 +109,7 @@ Those proofs stop short in three ways, and the tests below cover each:
 
 ## What's only tested
 - Which text is a figure, where it begins and ends, and which figures are flagged. That includes that a name gets no flag.
-- That each amount takes in its own currency, scale and sign, and that half of a pair isn't converted alone. Generated rows, footnotes, triangles, English scales and pairs are checked against what their writer meant, and generated text is searched for a triangle or digits that an amount left behind.
+- That each amount takes in its own currency, scale and sign, and that half of a pair isn't converted alone. Generated rows, footnotes, signs, scales, pairs, broken numbers and names beside figures are checked against what their writer meant, and generated text is searched for a triangle or digits that an amount left behind.
 - That the result doesn't depend on where chunks are cut, and that a figure isn't held longer than it needs to be within its line. After each chunk, the stream is compared with a fresh scan of all its input, with the usual tables and with generated ones.
 - That a plain form doesn't run into its neighbors and come to mean something else.
 - Which tables are refused, reading an era's days from its row, and that each of your currencies and eras is found.
