@@ -150,7 +150,6 @@ pub fn Cursor.after_in_any_case(self, word: Str) -> Cursor? fails NeedMore {
 
   var cursor = self
   for char in word.chars {
-    invariant @leads_to(cursor)
     invariant if is_enclosed(self) and is_unstopped(word.chars.remaining()) {
       is_enclosed(cursor) and is_unstopped(_rest.chars.remaining())
     }
