@@ -40,6 +40,8 @@ func TestLongFiguresInSmallChunks(t *testing.T) {
 	cells := "△" + strings.Repeat("\t ", size/2) + "1万円"
 	pairs := strings.Repeat("1及び", size/4) + "1円"
 	unclearRow := strings.Repeat("1 USD ", size/6) + "1"
+	parted := "1,234" + spaces + strings.Repeat("\n", size) + "百万円の"
+	scaled := "1.5" + spaces + "million" + spaces + "USD" + spaces
 
 	n := newNormalizer(t)
 	for name, texts := range map[string][2]string{
@@ -52,6 +54,8 @@ func TestLongFiguresInSmallChunks(t *testing.T) {
 		"signs":       {triangles, triangles},
 		"cells":       {cells, cells},
 		"pairs":       {"¥" + pairs, "¥" + pairs},
+		"parted":      {parted, parted},
+		"scaled":      {scaled, scaled},
 		"prefix row":  {strings.Repeat("USD 1 ", size/6), strings.Repeat("USD1 ", size/6)},
 		"suffix row":  {strings.Repeat("1 USD ", size/6), strings.Repeat("1USD ", size/6)},
 		"unclear row": {unclearRow, unclearRow},
