@@ -68,3 +68,21 @@ test "a scale isn't dropped for how it's set off or shortened" {
 }
 
 test "a loan's term isn't money" { expect flagged("USD 3ヶ月物") == ("USD 3", :unclear_edge) }
+
+test "yuan aren't recorded as yen" {
+  (text, amount) = each(
+    ("CNY ¥1,000", "¥1,000"),
+    ("人民元¥1,000", "¥1,000"),
+    ("CNY △¥1,000", "△¥1,000"),
+    ("¥1,000（CNY）", "¥1,000"),
+  )
+
+  expect flagged(text) == (amount, :two_currencies)
+}
+
+test "a word that names no second currency leaves an amount converted" {
+  expect converted("USD $1,000") == "USD $1000"
+  expect converted("1,000 CNY ¥20,000") == "1000CNY ¥20000"
+  expect converted("ハンドル ¥12,000") == "ハンドル ¥12000"
+  expect converted("100万円（ドル換算）") == "1000000円（ドル換算）"
+}

@@ -34,7 +34,8 @@ pub fn sample_tables() -> Tables {
       + rows("JPY", :hundredths, "銭")
       + rows("USD", :hundredths, "セント")
       + rows("EUR", :hundredths, "セント")
-      + rows("CNY", :suffix, "元"),
+      + rows("CNY", :prefix, "CNY")
+      + rows("CNY", :suffix, "元 人民元 CNY"),
   }
 }
 
