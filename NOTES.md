@@ -1,9 +1,8 @@
 # Notes
 
 ## Open questions
-Each says what the library does for now. In the first six, a wrong figure can get through with no flag.
+Each says what the library does for now. In the first five, a wrong figure can get through with no flag.
 - **Are reports wrapped in the middle of a figure?** A line break is taken to end one unless the text shows otherwise. So 12 and 34万円 on two lines give 340000円, and US$1,500 with million or 百万 on the next line gives 1500 dollars. Catching the first would flag every amount after a line that ends in a digit, and the second would hold lines back.
-- **Should $ and ¥ be doubted beside a country's name or another currency?** They mean what the tables say, so 豪$1,000 and $1,000 CAD are US dollars, and CNY ¥1,000 is yen. Adding 豪$ and CNY ¥ as prefixes, and CAD as a suffix, mends each.
 - **Is a triangle after an amount its sign?** It isn't, so 100万円▲ is recorded as positive, as 100万円減 is.
 - **Is − before a tab or a line break a sign?** It isn't, since a dash in a cell of its own usually means nil. The amount after it is recorded as positive.
 - **Is T a scale?** It isn't, since it also means tons, so USD 1.5 T is recorded as 1.5 dollars.
@@ -50,6 +49,9 @@ Each says what the library does for now. In the first six, a wrong figure can ge
 - A line break ends a numeral, except after 万, 億, 兆 or a thousands comma, where one that goes on is flagged.
 - An amount is flagged if it may be the rest of a number that spaces or line breaks part it from. That's one that begins with a unit, after any number, any amount after an unfinished number such as 12億 or 3〜, and one that fills a short group, as 34万円 does after 1,2. An amount with a sign or a prefix begins afresh.
 - A scale such as 百万円 is flagged after a number in brackets or in the cell before it, and after a withheld one such as ○○ or XX.
+- An amount is flagged if a word that the tables give only to other currencies stands before its prefix, with at most spaces and a sign between, or alone in round brackets straight after it. A word for hundredths counts too. One that has a number of its own doesn't, nor does the end of a longer katakana or Latin word, and a prefix that the tables list whole wins.
+- A suffix that contradicts or repeats its number's prefix isn't surely that number's own. So both amounts of CNY ¥1,000 CNY ¥2,000 are flagged.
+- A word that the tables lack casts no doubt, so 豪$1,000 and $1,000 CAD are US dollars.
 - A word for hundredths counts only after an amount whose suffix is in the same currency. A range of them, as in 145円20銭〜30銭, is flagged whole.
 
 **Rows**

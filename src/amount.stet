@@ -36,7 +36,7 @@ type Parts {
 // The 45銭 of 123円45銭.
 type Hundredths { numeral_start: Cursor, numeral_end: Cursor, word_start: Cursor, end: Cursor }
 
-pub data Word { start: Cursor, end: Cursor, currency: read Currency }
+pub data Word { start: Cursor, end: Cursor, row: Size, currency: read Currency }
 
 // Returns true if `figure` is flagged, or is the amount that's written where it lies in `text`.
 pub spec fn is_right_amount(figure: Figure, text: Str, dictionary: Dictionary) -> Bool {
@@ -69,7 +69,13 @@ pub fn amount_at(
   is_in_row = next_in_row(parts.numeral_end, dictionary) is not none
   if is_in_row and start.at >= clear_row_end {
     row = read_row(parts, dictionary)
-    if not row.is_clear { return Figure.flagged(start.at, row.end, :unclear_edge) }
+    if not row.is_clear {
+      return Figure {
+        ..Figure.flagged(start.at, row.end, :unclear_edge),
+        spare_word: row.spare_word,
+      }
+    }
+
     clear_row_end = row.end
   }
 
@@ -84,11 +90,8 @@ pub fn amount_at(
     return Figure.flagged(start.at, end.at, :range)
   }
 
-  if parts.doubt(trail) is some(flag) { return Figure.flagged(start.at, parts.end().at, flag) }
-  figure = parts.convert() catch Flag(flag) {
-    return Figure.flagged(start.at, parts.end().at, flag)
-  }
-
+  if parts.doubt(trail, dictionary) is some(flag) { return parts.flagged(flag) }
+  figure = parts.convert() catch Flag(flag) { return parts.flagged(flag) }
   proof parts_are_amount(parts, figure, dictionary)
   figure
 }
@@ -162,7 +165,7 @@ fn prefix_at(start: Cursor, dictionary: Dictionary) -> Word? fails NeedMore {
 
   found = try dictionary.prefixes.longest_at(start)
   if splits_latin_word(start) { return none }
-  Word { start, end: found.end, currency: dictionary.currencies[found.row] }
+  Word { start, end: found.end, row: found.row, currency: dictionary.currencies[found.row] }
 }
 
 pub fn suffix_at(start: Cursor, dictionary: Dictionary) -> Word? fails NeedMore {
@@ -174,7 +177,7 @@ pub fn suffix_at(start: Cursor, dictionary: Dictionary) -> Word? fails NeedMore 
 
   found = try dictionary.suffixes.longest_at(start)
   if splits_latin_word(found.end) { return none }
-  Word { start, end: found.end, currency: dictionary.currencies[found.row] }
+  Word { start, end: found.end, row: found.row, currency: dictionary.currencies[found.row] }
 }
 
 fn hundredths_after(suffix: Word, dictionary: Dictionary) -> Hundredths? fails NeedMore {
@@ -223,11 +226,25 @@ fn Parts.end(self) -> Cursor { @hundredths?.end else @suffix?.end else @numeral_
 
 fn Parts.numeral(self) -> Str { @numeral_start.text_to(@numeral_end) }
 
+fn Parts.flagged(self, flag: Flag) -> Figure {
+  Figure { ..Figure.flagged(@start.at, @end().at, flag), spare_word: @spare_word() }
+}
+
+// A suffix that contradicts its prefix, or repeats it, may begin the next amount. The second CNY of
+// CNY ¥1,000 CNY ¥2,000 does.
+fn Parts.spare_word(self) -> Size? {
+  (prefix, suffix) = (try @prefix, try @suffix)
+  is_spare = prefix.currency.code != suffix.currency.code
+    or prefix.currency.word.starts_with(suffix.currency.word)
+  if is_spare and @hundredths is none { suffix.row } else { none }
+}
+
 // Returns a reason to leave the amount alone, whatever its numeral is worth.
-fn Parts.doubt(self, trail: Trail) -> Flag? fails NeedMore {
-  claim if @is_enclosed() { succeeds }
+fn Parts.doubt(self, trail: Trail, dictionary: Dictionary) -> Flag? fails NeedMore {
+  claim if @is_enclosed() and dictionary.is_unstopped() { succeeds }
   claim if succeeds and result is none and @sign is some(sign) { sign.is_clear }
 
+  if @is_beside_other_currency(trail, dictionary) { return :two_currencies }
   if @sign is some(sign) and not sign.is_clear { return :unclear_sign }
 
   has_unclear_start = match @prefix {
@@ -252,8 +269,23 @@ fn Parts.doubt(self, trail: Trail) -> Flag? fails NeedMore {
   trail.doubt(@numeral(), has_prefix: @prefix is not none)
 }
 
+// Yuan are written with ¥ too, as in CNY ¥1,000 and ¥1,000（CNY）.
+fn Parts.is_beside_other_currency(self, trail: Trail, dictionary: Dictionary) -> Bool
+    fails NeedMore {
+  claim if @is_enclosed() and dictionary.is_unstopped() { succeeds }
+
+  code = @first_word().currency.code
+  (@prefix is not none
+      and trail.loose_word is some(word)
+      and not dictionary.can_mean(word.row, code))
+    or (doubts.currency_in_brackets(@end(), dictionary) is some(row)
+      and not dictionary.can_mean(row, code))
+}
+
+fn Parts.first_word(self) -> Word { @prefix else @suffix else panic("an amount has a currency") }
+
 fn Parts.currency_code(self) -> Text fails Flag {
-  word = @prefix else @suffix else panic("an amount has a currency")
+  word = @first_word()
   if @suffix is some(suffix) and suffix.currency.code != word.currency.code {
     fail Flag.two_currencies
   }
@@ -276,6 +308,7 @@ fn Parts.convert(self) -> Figure fails Flag {
     end: @end().at,
     outcome: :amount(Amount { value: "{minus}{digits}", currency: @currency_code() }),
     plain: "{minus}{spelling(@prefix)}{digits}{spelling(@suffix)}",
+    spare_word: @spare_word(),
   }
 }
 

@@ -8,6 +8,7 @@ import ./characters {
 import ./cursor { Cursor, NeedMore }
 import ./number { spaced_units }
 import ./stops { is_enclosed }
+import ./tables { Dictionary }
 
 // Formal numerals end many words, so 北陸十万円 may be 北陸 and 十万円, or 北 and 陸十万円. But 金
 // is the usual way to introduce one, as in 金参万円.
@@ -18,6 +19,15 @@ pub fn may_begin_in_word(numeral_start: Cursor) -> Bool fails NeedMore {
 
 // HK$ isn't the table's $.
 pub fn may_be_longer_prefix(prefix_start: Cursor) -> Bool { is_latin(prefix_start.previous_char()) }
+
+// Returns the row of a currency's word that's alone in round brackets at `start`.
+pub fn currency_in_brackets(start: Cursor, dictionary: Dictionary) -> Size? fails NeedMore {
+  claim if is_enclosed(start) and dictionary.is_unstopped() { succeeds }
+
+  inside = try start.after("(")
+  word = try dictionary.currency_words.longest_at(inside.skip_spaces())
+  if word.end.skip_spaces().char() == ')' { word.row } else { none }
+}
 
 // A short number and a space may begin a heading, as in 1 円相場.
 pub fn may_be_heading(numeral: Str, suffix_start: Cursor, suffix_end: Cursor) -> Bool

@@ -10,8 +10,14 @@ pub data Amount { value: Text, currency: Text }
 pub type Outcome = amount(Amount) | date(Date) | flagged(Flag)
 
 // A figure, with the bytes that it covers and its plain form.
-pub data Figure { start: Size, end: Size, outcome: Outcome, plain: Text? }
-  where (plain is none) == (outcome is :flagged(_))
+pub data Figure {
+  start: Size,
+  end: Size,
+  outcome: Outcome,
+  plain: Text?,
+  // The row of a currency's word that ends it, and that may belong to the next amount instead.
+  spare_word: Size? = none,
+} where (plain is none) == (outcome is :flagged(_))
 
 pub fn Figure.flagged(start: Size, end: Size, flag: Flag) -> Figure {
   Figure { start, end, outcome: :flagged(flag), plain: none }

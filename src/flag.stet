@@ -8,7 +8,7 @@ pub type Flag =
   | vague_number
   // It could begin or end somewhere else, as in 1 234円, 北陸十万円 or $5M.
   | unclear_edge
-  // It names one currency before the number and another after it, as in $5円.
+  // It names two currencies, as in $5円, CNY ¥5 or ¥5（CNY）.
   | two_currencies
   // It may or may not be negative, as in ▼5万円 or △▲5万円.
   | unclear_sign

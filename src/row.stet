@@ -4,7 +4,7 @@
 part of amount
 
 // A row that isn't `is_clear` can be read in two ways.
-type Row { end: Size, is_clear: Bool }
+type Row { end: Size, is_clear: Bool, spare_word: Size? }
 
 // Returns the row that begins with `first`.
 fn read_row(first: Parts, dictionary: Dictionary) -> Row fails NeedMore {
@@ -31,7 +31,8 @@ fn read_row(first: Parts, dictionary: Dictionary) -> Row fails NeedMore {
   }
 
   // The last numeral may run on into a date, as in 1,500、2023年4月, which mustn't lose its year.
-  Row { end: date_at(last.numeral_start, dictionary)?.end else ending.end().at, is_clear }
+  end = date_at(last.numeral_start, dictionary)?.end else ending.end().at
+  Row { end, is_clear, spare_word: ending.spare_word() }
 }
 
 // Returns a row's last number, and whether any word after `first` has a sign before it.

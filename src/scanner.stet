@@ -8,7 +8,7 @@ import ./figure { Figure }
 import ./numeral { after_numeral }
 import ./stops { ends_by_stop, is_enclosed }
 import ./tables { Dictionary }
-import ./trail { Trail }
+import ./trail { LooseWord, Trail }
 
 // The text before `end` is settled. If there's any after it, `need` says what that's waiting for.
 pub data Scan {
@@ -59,13 +59,13 @@ fn Scan.step(edit self, cursor: Cursor, dictionary: Dictionary) fails NeedMore {
   some(candidate) = found else {
     numeral_end = after_numeral(cursor)
     end = numeral_end else cursor.next()
-    @end = end.at
     @trail = if numeral_end is none {
-      @trail.after_char(end)
+      @trail.after_char(cursor, dictionary)
     } else {
       Trail.after_text(cursor.text_to(end), is_amount: false)
     }
 
+    @end = end.at
     return
   }
 
@@ -77,5 +77,6 @@ fn Scan.step(edit self, cursor: Cursor, dictionary: Dictionary) fails NeedMore {
     Trail {}
   }
 
+  @trail.loose_word = candidate.spare_word.map(row => LooseWord { row })
   if figure is some(kept) { @figures.push(kept) }
 }

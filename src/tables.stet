@@ -47,7 +47,15 @@ pub type Dictionary {
   pub readonly suffixes: Words = Words(),
   // These are kept by code, since dollars and euros both have セント.
   pub readonly hundredths: Map<Text, Words> = Map(),
+  // These are the words of all three positions.
+  pub readonly currency_words: Words = Words(),
   pub readonly exempt_words: Words = Words(),
+}
+
+// Returns true if any row gives `code` the word that's in `row`. セント has several codes.
+pub fn Dictionary.can_mean(self, row: Size, code: Str) -> Bool {
+  word = @currencies[row].word.chars.map(char => fold(char))
+  @currencies.any(other => other.code == code and other.word.chars.map(char => fold(char)) == word)
 }
 
 // These look up a word that's given as folded characters.
@@ -70,6 +78,7 @@ pub spec fn Dictionary.is_unstopped(self) -> Bool {
   @era_names.are_unstopped()
     and @prefixes.are_unstopped()
     and @suffixes.are_unstopped()
+    and @currency_words.are_unstopped()
     and @exempt_words.are_unstopped()
     and every code: Text {
       if @hundredths.get(code) is some(words) { words.are_unstopped() }
@@ -169,6 +178,7 @@ fn Dictionary.add_currency(edit self, row: Size, currency: Currency) fails BadTa
   word = currency.word
   if not is_word(word) or is_numeral(fold(word.char_list()[0])) { fail :unusable_word(word) }
 
+  _ = @currency_words.add(word, row)
   kept = match currency.position {
     :prefix => @prefixes.add(word, row)
     :suffix => @suffixes.add(word, row)

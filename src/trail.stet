@@ -3,12 +3,25 @@
 // Any number of blanks and line breaks may part an amount from its beginning, as in 1,234 and
 // 百万円 on two lines. That beginning has been returned by then, so only the rest can be flagged.
 
-import ./characters { fold, is_everyday_unit, is_numeral, is_triangle, minus_words }
-import ./cursor { Cursor }
+import ./characters {
+  fold, is_dash, is_everyday_unit, is_katakana, is_numeral, is_triangle, minus_words,
+}
+import ./cursor { Cursor, NeedMore }
 import ./flag { Flag }
 import ./number { spaced_units }
+import ./stops { is_enclosed }
+import ./tables { Dictionary }
+import ./words { splits_latin_word }
 
-pub data Trail { ends_in_amount: Bool = false, loose_end: LooseEnd? = none }
+pub data Trail {
+  ends_in_amount: Bool = false,
+  loose_end: LooseEnd? = none,
+  loose_word: LooseWord? = none,
+}
+
+// A currency's word that has no number of its own, with at most spaces and a sign after it. The
+// scanner has yet to pass its last `unread` bytes, in which no shorter word counts.
+pub data LooseWord { row: Size, unread: Size = 0 }
 
 // Something that an amount may be the rest of, with only blanks and line breaks after it.
 pub type LooseEnd =
@@ -43,9 +56,11 @@ fn loose_end_of(text: Str) -> LooseEnd? {
   :number
 }
 
-// Returns the trail after the character that ends at `end`, which is in no numeral or figure.
-pub fn Trail.after_char(self, end: Cursor) -> Trail {
-  char = end.previous_char()
+// Returns the trail after the character at `start`, which is in no numeral or figure.
+pub fn Trail.after_char(self, start: Cursor, dictionary: Dictionary) -> Trail fails NeedMore {
+  claim if is_enclosed(start) and dictionary.is_unstopped() { succeeds }
+
+  (char, end) = (start.char(), start.next())
   loose_end: LooseEnd? = match char {
     ' ' | '\r' | '\n' => @loose_end
     '\t' if @loose_end == :sign => :sign
@@ -58,7 +73,29 @@ pub fn Trail.after_char(self, end: Cursor) -> Trail {
     else => none
   }
 
-  Trail { loose_end }
+  loose_word: LooseWord? = if @loose_word is some(word) and word.unread > 0 {
+    LooseWord { ..word, unread: word.unread - (end.at - start.at) }
+  } else if dictionary.currency_words.longest_at(start) is some(found) {
+    // Any suffix after a number is in a figure by now, but the セント of 50セント isn't.
+    has_number = dictionary.currencies[found.row].position == :hundredths
+      and @loose_end is not (none | some(:sign))
+    if has_number or ends_longer_word(start) {
+      none
+    } else {
+      LooseWord { row: found.row, unread: found.end.at - end.at }
+    }
+  } else if char is ' ' | '+' or (is_dash(char) and not is_katakana(char)) {
+    @loose_word
+  } else {
+    none
+  }
+
+  Trail { loose_end, loose_word }
+}
+
+// The ドル of ハンドル is no currency.
+fn ends_longer_word(start: Cursor) -> Bool fails NeedMore {
+  splits_latin_word(start) or (is_katakana(start.previous_char()) and is_katakana(start.char()))
 }
 
 // Returns a flag if an amount with no sign of its own may be the rest of something earlier.

@@ -40,8 +40,13 @@ test "so does one that's alone in brackets after an amount" {
 }
 
 test "no amount in a list of yuan is recorded as yen" (first: Thousands, second: Thousands) {
-  yuan = each("CNY ¥", "人民元¥", "ＣＮＹ △￥") + "{second},000"
-  lead = each("CNY ¥", "CNY ", "$", "USD 1 EUR ", "CNY 1 CNY ", "¥1,2,")
+  // 人民元 would be the suffix of CNY 1,000, and so have a number of its own.
+  (lead, prefix) = each(
+    (each("CNY ¥", "$", "USD 1 EUR ", "¥1,2,"), each("CNY ¥", "人民元¥", "ＣＮＹ △￥")),
+    (each("CNY ", "CNY 1 CNY "), each("CNY ¥", "ＣＮＹ △￥")),
+  )
+
+  yuan = "{prefix}{second},000"
   text = "{lead}{first},000{each(" ", "、", "\t", "\n")}{yuan}"
   expect (text, amounts_in(text).filter(amount => amount.ends_with("JPY"))) == (text, [])
 }

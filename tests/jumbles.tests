@@ -42,10 +42,13 @@ const breaks =
 
 const pairs = "$5 ¥3万 R5.4.1 令和5年 及び 及び _もしくは_ 及び2 _ 2 億 ドル 円 年 4月 _USD_ △"
 const periods = "令和5年 6年 4月 度 上期 第 1 四半期 (土) , _ より 〜 5円2銭 3 銭"
+const currencies = "CNY CNY 人民元 米 ドル ハン セント US $ ¥ ¥5 ¥1,000 5 _ _ △ + - ( ) ;"
 
 pub fn any_jumbles(seed: u64) -> List<Text> {
   jumbles(seed, "{numerals} {marks} {contexts}")
-    + [rows, notes, scales, breaks, pairs, periods].flat_map(pieces => jumbles(seed, pieces))
+    + [rows, notes, scales, breaks, pairs, periods, currencies].flat_map(
+      pieces => jumbles(seed, pieces)
+    )
 }
 
 test "a stream that's cut anywhere gives what the whole text gives" (seed: u64) {
