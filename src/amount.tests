@@ -137,3 +137,23 @@ test "an amount that can't be converted isn't passed by" {
   expect flagged("損失は100万余円") == ("100万余円", :vague_number)
   expect flagged("売上は1.5 million USDです") == ("1.5 million USD", :unclear_edge)
 }
+
+test "a wrapped amount isn't recorded in part" {
+  (text, rest) = each(
+    ("△５６\n７百万円", "７百万円"),
+    ("売上高は1.\n5億円", "5億円"),
+    ("売上高は1\n,234百万円", "234百万円"),
+  )
+
+  expect flagged(text) == (rest, :unclear_edge)
+}
+
+test "nor is it lost" {
+  expect flagged(each("売上高は1,234百万\n円となり", "45,678千\n円")) == ("円", :unclear_edge)
+}
+
+test "a blank line, a sign or a prefix begins afresh" {
+  expect converted("数量 12\n\n34万円") == "数量 12\n\n340000円"
+  expect converted("数量 12\n△34万円") == "数量 12\n-340000円"
+  expect converted("USD 1億\nUSD 2億") == "USD100000000\nUSD200000000"
+}
