@@ -1,6 +1,6 @@
 // Breaks an amount apart as a page's layout might, and expects no piece to pass for an amount.
 
-import /src/samples { amounts_in, converted }
+import /src/samples { amounts_in, converted, flagged, is_left_alone, normalize }
 
 type Group = Int where 1 <= it <= 9999
 type Blank = space | wide_space | line_feed | crlf
@@ -80,4 +80,56 @@ test "no mark that may separate digits gives an amount from one side of it" (hig
 test "such a mark is punctuation anywhere else" {
   (before, after) = each(("'", "'"), ("‘", "’"), ("A_", "_B"), ("1円､", "､"), ("·", "·"))
   expect converted(before + each("¥５万", "５万円") + after).contains("50000")
+}
+
+fn any_line_break() -> Str { each("\n", "\r\n") }
+
+test "a wrap anywhere in an amount's digits, or after its unit, gets a flag" (
+  high: Group,
+  is_wide: Bool,
+) {
+  digits = each("{high}", "{(high * 1000 + 234).with_commas()}", "{high}.25")
+  numeral = in_width(digits, is_wide) + each("千", "百万", "億")
+  (chars, line_break) = (numeral.char_list(), any_line_break())
+  for at in 1..=chars.size {
+    (head, tail) = (Text.from_chars(chars[..at]), Text.from_chars(chars[at..]))
+    text = "損益は△{head}{line_break}{tail}円となり"
+    outcomes = normalize(text).records.map(record => record.outcome)
+    expect (text, outcomes is [:flagged(_)]) == (text, true)
+  }
+}
+
+fn in_width(digits: Str, is_wide: Bool) -> Text {
+  if not is_wide { return digits }
+  Text.from_chars(digits.chars.map(char => Char.of(u32(Int(char) + 0xfee0)) else panic("ASCII")))
+}
+
+test "an amount that can't go on from a line's last digit is converted" {
+  line_break = any_line_break()
+  (line, next) = each(
+    (each("12", "１２．"), each(line_break, " ", "\u{3000}", "\t", "△", "¥", "、") + "34万円"),
+    (each("12", "12."), "三十四万円"),
+    (each("12 ", "十二", "No.", "12..", "12。", ""), "34万円"),
+  )
+
+  expect converted(line + line_break + next) == line + line_break + converted(next)
+}
+
+test "any suffix that's wrapped from its unit is flagged" {
+  numeral = each("1,234" + each("千", "百万", " 億", "兆", "京"), "三千", "五十", "12億3,456")
+  suffix = each("円", "米ドル", "ＵＳＤ", "人民元")
+  text = numeral + any_line_break() + suffix + each("", "となり", " 2023年4月")
+  expect flagged(text) == (suffix, :unclear_edge)
+}
+
+test "a currency that can't be wrapped from a unit isn't" {
+  line_break = any_line_break()
+  text = each(
+    each("1,234", "東京", "修正", "万一", "3万人", "3〜", "1億 ", "1億{line_break}")
+      + line_break
+      + "円",
+    "1億{line_break}" + each(" 円", "¥", "EUROPE", "USD5", "銭"),
+  )
+
+  expect is_left_alone(text)
 }
