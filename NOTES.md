@@ -1,8 +1,7 @@
 # Notes
 
 ## Open questions
-Each says what the library does for now. In the first five, a wrong figure can get through with no flag.
-- **Are reports wrapped in the middle of a figure?** A line break is taken to end one unless the text shows otherwise. So 12 and 34万円 on two lines give 340000円, and US$1,500 with million or 百万 on the next line gives 1500 dollars. Catching the first would flag every amount after a line that ends in a digit, and the second would hold lines back.
+Each says what the library does for now. In the first four, a wrong figure can get through with no flag.
 - **Is a triangle after an amount its sign?** It isn't, so 100万円▲ is recorded as positive, as 100万円減 is.
 - **Is − before a tab or a line break a sign?** It isn't, since a dash in a cell of its own usually means nil. The amount after it is recorded as positive.
 - **Is T a scale?** It isn't, since it also means tons, so USD 1.5 T is recorded as 1.5 dollars.
@@ -47,6 +46,9 @@ Each says what the library does for now. In the first five, a wrong figure can g
 - A hyphen straight after a number or an amount, or with a space after it, is punctuation. After a Latin letter or a date, it's flagged.
 - Spaces of any width, or of none, count alike. Inside a figure they're dropped. Within a numeral they must stand wherever digits meet a unit, as in 1 億 2,000 万円, or it's flagged.
 - A line break ends a numeral, except after 万, 億, 兆 or a thousands comma, where one that goes on is flagged.
+- Where a line ends in an Arabic digit, or in one and a point, an amount is flagged if its Arabic digits begin the next line, or follow a comma that begins it. A blank line, an indent, a sign or a prefix begins afresh.
+- Where a line ends in a number with a unit, such as 45,678千 or 12億3,456, a suffix that begins the next line is flagged, unless it's the prefix of a number there. The record has just the suffix.
+- No line is held back to see whether an amount goes on. So US$1,500 with million or 百万 on the next line gives 1500 dollars.
 - An amount is flagged if it may be the rest of a number that spaces or line breaks part it from. That's one that begins with a unit, after any number, any amount after an unfinished number such as 12億 or 3〜, and one that fills a short group, as 34万円 does after 1,2. An amount with a sign or a prefix begins afresh.
 - A scale such as 百万円 is flagged after a number in brackets or in the cell before it, and after a withheld one such as ○○ or XX.
 - An amount is flagged if a word that the tables give only to other currencies stands before its prefix, with at most spaces and a sign between, or alone in round brackets straight after it. A word for hundredths counts too. One that has a number of its own doesn't, nor does the end of a longer katakana or Latin word, and a prefix that the tables list whole wins.

@@ -19,6 +19,7 @@ import ./stops { ends_by_stop, is_enclosed, is_unstopped }
 import ./tables { Currency, Dictionary }
 import ./trail { Trail }
 import ./words { splits_latin_word }
+import ./wraps
 
 // The pieces of something that's shaped like an amount. To be one, it needs a prefix or a suffix.
 type Parts {
@@ -249,7 +250,7 @@ fn Parts.doubt(self, trail: Trail, dictionary: Dictionary) -> Flag? fails NeedMo
 
   has_unclear_start = match @prefix {
     some(prefix) => doubts.may_be_longer_prefix(prefix.start)
-    none => doubts.may_begin_in_word(@numeral_start)
+    none => doubts.may_begin_in_word(@numeral_start) or wraps.may_continue_digits(@start)
   }
 
   has_unclear_end = match @suffix {

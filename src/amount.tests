@@ -74,8 +74,8 @@ test "the last part of a longer figure isn't converted alone" {
 }
 
 test "any other line break ends a numeral" {
-  expect converted("12\n34万円、1,\n2万円、¥1万\n次は¥2万")
-    == "12\n340000円、1,\n20000円、¥10000\n次は¥20000"
+  expect converted("1,\n2万円、¥1万\n次は¥2万") == "1,\n20000円、¥10000\n次は¥20000"
+  expect flagged("12\n34万円") == ("34万円", :unclear_edge)
 }
 
 test "half of a pair of amounts isn't converted" {

@@ -9,6 +9,7 @@ import ./numeral { after_numeral }
 import ./stops { ends_by_stop, is_enclosed }
 import ./tables { Dictionary }
 import ./trail { LooseWord, Trail }
+import ./wraps { wrapped_suffix_at }
 
 // The text before `end` is settled. If there's any after it, `need` says what that's waiting for.
 pub data Scan {
@@ -51,9 +52,12 @@ fn Scan.step(edit self, cursor: Cursor, dictionary: Dictionary) fails NeedMore {
     (old @figures).has(figure) or is_fair(figure, cursor, dictionary)
   }
 
-  (found, is_amount) = match date_at(cursor, dictionary) {
-    some(date) => (some(date), false)
-    none => (amount_at(cursor, @trail, edit @clear_row_end, dictionary), true)
+  (found, is_amount) = if date_at(cursor, dictionary) is some(date) {
+    (some(date), false)
+  } else if amount_at(cursor, @trail, edit @clear_row_end, dictionary) is some(amount) {
+    (some(amount), true)
+  } else {
+    (wrapped_suffix_at(cursor, @trail, dictionary), false)
   }
 
   some(candidate) = found else {

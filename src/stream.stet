@@ -230,7 +230,7 @@ fn Stream.settle(edit self, dictionary: Dictionary, is_complete: Bool) -> Output
 }
 
 // Apart from the search for exempt words, no reader looks back more than this many characters.
-const context_chars = 4
+const context_chars = 5
 
 fn Stream.forget_old_text(edit self, kept_chars: Size) {
   claim @held() == (old self).held() and @offsets == old @offsets

@@ -65,8 +65,13 @@ test "an amount that can't be the rest of what's before it is converted" (gap: G
     ("〜", "５万円"),
   )
 
-  expect converted(before + blanks(gap) + amount)
-    == converted(before) + blanks(gap) + converted(amount)
+  text = before + blanks(gap) + amount
+  may_be_wrapped = gap is [:line_feed | :crlf] and before is "2023" | "A,10,2" | "注1,2"
+  if may_be_wrapped {
+    expect flagged(text) == (amount, :unclear_edge)
+  } else {
+    expect converted(text) == converted(before) + blanks(gap) + converted(amount)
+  }
 }
 
 test "no mark that may separate digits gives an amount from one side of it" (high: Group) {

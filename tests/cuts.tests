@@ -95,3 +95,8 @@ test "a reader that looks back over several wide characters still sees them" {
   tables = Tables { eras: sample_tables().eras, currencies }
   check_cuts(each("5円１２３4 567円", "計𥝱.令和5年"), tables, 1)
 }
+
+test "the digit that ends a line is still seen after a point, a CRLF and a comma" {
+  tables = Tables { ..sample_tables(), exempt_words: [] }
+  check_cuts("売上高は１．\r\n，５億円", tables, 1)
+}
