@@ -67,3 +67,12 @@ test "nor for what follows its sign" {
 }
 
 test "a margin either way isn't a loss" { expect flagged("+/-5万円") == ("-5万円", :unclear_sign) }
+
+test "a triangle straight after an amount may be its sign" {
+  expect flagged(each("前期比100万円▲。", "100万円▲5%")) == ("100万円", :unclear_sign)
+}
+
+test "one that's set off from it isn't" {
+  expect converted("100万円 ▲200万円") == "1000000円 -2000000円"
+  expect converted("100万円（▲5%）") == "1000000円（▲5%）"
+}
