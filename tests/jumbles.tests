@@ -160,6 +160,13 @@ test "no amount is parted from a triangle before it" (seed: u64) {
   expect amount_settings(seed).filter(setting => setting.has_lost_sign()) == []
 }
 
+test "no amount has a triangle straight after it" (seed: u64) {
+  triangles = "△ ▲ ▽ ▼".words().list()
+  expect amount_settings(seed).filter(setting => {
+    triangles.any(triangle => setting.after.starts_with(triangle))
+  }) == []
+}
+
 test "no amount is only part of a number" (seed: u64) {
   expect amount_settings(seed).filter(setting => setting.has_lost_digits()) == []
 }

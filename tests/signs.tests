@@ -1,7 +1,7 @@
 // Writes a sign in each way that a report might, and expects no record to get it wrong.
 
 import unicode
-import /src/samples { amounts_in }
+import /src/samples { amounts_in, normalize }
 
 const minuses = "△ ▲ ▽ ▼ Δ ∆ ⊿ ▵ ▴ ▿ ▾ ◢ ∇ マイナス ﾏｲﾅｽ"
 
@@ -41,4 +41,17 @@ test "a sign that goes both ways gives no amount" {
 test "a triangle that belongs to something else leaves an amount positive" {
   before = each("当期純利益又は純損失（△）　", "△1,234円\n", "△印\n", "△\n計 ", "△/")
   expect has_profit(before + any_amount())
+}
+
+test "a triangle after an amount gets it flagged, whatever follows" {
+  amount = each("５万円", "100円", "1,234 USD", "¥５万", "$5", "△５万円", "1円23銭")
+  text = amount + each("△", "▲", "▽", "▼") + each("", "。", "\n", "5%", "２万円", " ¥２万", "USD 2")
+  output = normalize(text)
+  expect output.text == text
+  expect output.records.first()?.outcome is some(:flagged(:unclear_sign))
+}
+
+test "a space or a bracket parts such a triangle from the amount" {
+  text = "５万円" + each(" ", "\u{3000}", "\t", "\n", "(", "（", "）") + each("△", "▲", "▽", "▼")
+  expect amounts_in(text) == ["50000 JPY"]
 }
