@@ -1,8 +1,7 @@
 # Notes
 
 ## Open questions
-Each says what the library does for now. In the first four, a wrong figure can get through with no flag.
-- **Is a triangle after an amount its sign?** It isn't, so 100万円▲ is recorded as positive, as 100万円減 is.
+Each says what the library does for now. In the first three, a wrong figure can get through with no flag.
 - **Is − before a tab or a line break a sign?** It isn't, since a dash in a cell of its own usually means nil. The amount after it is recorded as positive.
 - **Is T a scale?** It isn't, since it also means tons, so USD 1.5 T is recorded as 1.5 dollars.
 - **Is a four-digit year always a Western one?** It is, so 仏暦２５６６年 and ３０００年の歴史 are recorded as the years 2566 and 3000.
@@ -28,6 +27,7 @@ Each says what the library does for now. In the first four, a wrong figure can g
 - △ and ▲ mean negative, even though some newspapers use △ for a rise. ▽ and ▼ are flagged, and parentheses aren't a sign.
 - What only looks like a sign or goes both ways is flagged with its amount, as Δ, ⊿, ﾏｲﾅｽ, ± and +/- are. So is a sign that 約, およそ, おおよそ, 金 or an opening bracket parts from its amount.
 - An amount is flagged if it begins a line, and the line before ends in a triangle or マイナス.
+- An amount is flagged if △, ▲, ▽ or ▼ comes straight after it, whatever follows. With a space or a bracket between it's converted, as it is before any other mark or word, such as the 減 of 100万円減.
 - Two signs together are flagged with their amount, even with 約 between them, as in △約▲5万円.
 - A triangle or マイナス that's parted from an amount by tabs, with or without spaces, is flagged with it, since it may be a cell of its own.
 - Units go up to 極 (10^48), and any number of digits may come before one. Those above it, such as 無量大数, are flagged as vague.

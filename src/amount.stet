@@ -247,6 +247,7 @@ fn Parts.doubt(self, trail: Trail, dictionary: Dictionary) -> Flag? fails NeedMo
 
   if @is_beside_other_currency(trail, dictionary) { return :two_currencies }
   if @sign is some(sign) and not sign.is_clear { return :unclear_sign }
+  if @end().char() is '△' | '▲' | '▽' | '▼' { return :unclear_sign }  // As in 前期比100万円▲.
 
   has_unclear_start = match @prefix {
     some(prefix) => doubts.may_be_longer_prefix(prefix.start)

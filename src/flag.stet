@@ -10,7 +10,7 @@ pub type Flag =
   | unclear_edge
   // It names two currencies, as in $5円, CNY ¥5 or ¥5（CNY）.
   | two_currencies
-  // It may or may not be negative, as in ▼5万円 or △▲5万円.
+  // It may or may not be negative, as in ▼5万円, △▲5万円 or 5万円▲.
   | unclear_sign
   // It may be the scale of a table, as in (単位：百万円).
   | unit_heading

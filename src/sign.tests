@@ -1,5 +1,5 @@
 import ./figure { Amount }
-import ./samples { converted, flagged, is_left_alone, outcome_of }
+import ./samples { converted, flagged, is_left_alone, normalize, outcome_of }
 
 test converted {
   "△１，２３４百万円"  => "-1234000000円"
@@ -39,7 +39,6 @@ test flagged {
   "比ー1万円"           => ("ー1万円", :unclear_sign)
   "A-1万円"             => ("-1万円", :unclear_sign)
   "5△1万円"             => ("△1万円", :unclear_sign)
-  "5円△1万円"           => ("△1万円", :unclear_sign)
   "プラスマイナス1万円" => ("マイナス1万円", :unclear_sign)
   "2万$-1"              => ("$-1", :unclear_sign)
   "4月1日-1万円"        => ("-1万円", :unclear_sign)
@@ -75,4 +74,10 @@ test "a triangle straight after an amount may be its sign" {
 test "one that's set off from it isn't" {
   expect converted("100万円 ▲200万円") == "1000000円 -2000000円"
   expect converted("100万円（▲5%）") == "1000000円（▲5%）"
+}
+
+test "one between two amounts may be the sign of either" {
+  records = normalize("5円△1万円").records
+  expect records.map(record => record.original) == ["5円", "△1万円"]
+  expect records.all(record => record.outcome == :flagged(:unclear_sign))
 }
