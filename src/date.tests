@@ -1,5 +1,5 @@
 import time
-import ./samples { converted, flagged, is_left_alone, outcome_of }
+import ./samples { converted, flagged, is_left_alone, normalize, outcome_of }
 
 test converted {
   "令和５年４月１日付"     => "2023年4月1日付"
@@ -138,4 +138,21 @@ test "a product's letter isn't an era" {
 test "an era stays for a year after a comma, or after a half-year" {
   range = each("令和5年，6年", "令和5年度上期〜6年")
   expect flagged(range + "度") == (range, :range)
+}
+
+test "a fiscal year doesn't lose its era without a flag" {
+  headings = normalize("令和3年度 4年度 5年度")
+  expect headings.text == "2021年度 4年度 5年度"
+  expect headings.records.map(record => record.original) == ["令和3年", "4年", "5年"]
+  expect headings.records.map(record => record.outcome)
+    == [:date(Date { year: 2021 }), :flagged(:missing_era), :flagged(:missing_era)]
+
+  first = normalize("平成30年度 元年度")
+  expect first.text == "2018年度 元年度"
+  expect first.records.map(record => record.original) == ["平成30年", "元年"]
+  expect first.records[1].outcome == :flagged(:missing_era)
+}
+
+test "a count of fiscal years needs no era" {
+  expect is_left_alone(each("第２年度", "3年度目", "初年度"))
 }
