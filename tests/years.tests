@@ -1,0 +1,48 @@
+// Writes years that don't say which Western year they are, and expects a flag on each.
+
+import /src/samples { flagged, is_left_alone, normalize }
+
+const kanji_digits = "〇一二三四五六七八九"
+
+fn in_digits(number: Int, digits: Str) -> Text {
+  Text.from_chars("{number}".bytes.map(digit => digits.char_list()[Int(digit - '0')]))
+}
+
+fn in_any_digits(number: Int) -> Text {
+  in_digits(number, each("0123456789", "０１２３４５６７８９", kanji_digits))
+}
+
+// A number below 100 may also be written with 十.
+fn in_any_numerals(number: Int) -> Text {
+  if number < 10 or each(true, false) { return in_any_digits(number) }
+  tens = if number < 20 { "" } else { in_digits(number / 10, kanji_digits) }
+  ones = if number % 10 == 0 { "" } else { in_digits(number % 10, kanji_digits) }
+  "{tens}十{ones}"
+}
+
+type ShortYear = Int where 1 <= it <= 99
+
+test "a short fiscal year is flagged wherever it stands" (number: ShortYear) {
+  year = each(in_any_numerals(number), "元", "3〜{number}", "{number} ") + "年"
+  before = each("", "令和3年度 ", "令和3年度\t", "令和3年度予算と", "令和3年度、4年度、", "天保")
+  output = normalize("{before}{year}度の")
+  expect output.text.ends_with("{year}度の")
+  expect output.records.last()?.original == year
+  expect output.records.last()?.outcome is some(:flagged(:missing_era))
+}
+
+test "one that's linked to an era's year is still flagged with it" (number: ShortYear) {
+  range = "令和3年度{each("〜", "、", "及び")}{in_any_numerals(number)}年"
+  expect flagged(range + "度") == (range, :range)
+}
+
+test "an ordinal, a length of time or a longer number is left alone" (number: ShortYear) {
+  short = in_any_numerals(number)
+  expect is_left_alone(
+    each(
+      each("第", "第 ", "第1〜") + short + "年度",
+      short + each("年度目", "年", "年間", "度"),
+      each("{number + 99}", "2,0{number.zero_pad(2)}", "百") + "年度",
+    )
+  )
+}
