@@ -5,7 +5,6 @@ Each says what the library does for now. In the first three, a wrong figure can 
 - **Is − before a tab or a line break a sign?** It isn't, since a dash in a cell of its own usually means nil. The amount after it is recorded as positive.
 - **Is T a scale?** It isn't, since it also means tons, so USD 1.5 T is recorded as 1.5 dollars.
 - **Is a four-digit year always a Western one?** It is, so 仏暦２５６６年 and ３０００年の歴史 are recorded as the years 2566 and 3000.
-- **Should an era stay for a short year that no link joins to it,** as in a table's next cell or in 令和5年度予算と6年度予算? It doesn't. The first year is converted, and the second is left alone.
 - **Is 令和5（2023）年 a date?** It's left alone with no flag, and a month and a day after it are recorded with no year.
 - **Should a date in a file's name or a URL be rewritten?** It is if it has an era, so R5.4.1.pdf becomes 2023年4月1日.pdf.
 - **Does a row go on past a word that has only one side,** such as 円 or $? It doesn't: such a word can only begin or end a row. So in 1万円 10 USD 1,500, the 1万円 is converted and the rest is flagged.
@@ -66,6 +65,8 @@ Each says what the library does for now. In the first three, a wrong figure can 
 - 2023/4/1 has no era and no 年 or 月, and is left alone, since it may be a code, an address or part of a URL.
 - 平成35年, which old contracts use, is flagged if the table gives 平成 a last day, and otherwise converted.
 - 令和5年度 becomes 2023年度, and its record has just the year.
+- 元 or a number below 100 with no era is flagged before 年度, unless 第 comes before it, with at most one space, or 目 straight after. A range or a list that ends in one, such as 4・5年度, is flagged whole.
+- An era doesn't stay for a short year that no link joins to it, as in a table's next cell. Before a plain 年, that year is left alone, since it may be a length of time.
 - An era's short form needs three parts with points or slashes, as in R5.4.1. It's flagged if its day may end in the next word, as in R5.4.2十勝支店.
 - An era's letter and a year with no month are flagged if the letter may end a name, as in プランS 3年契約 and Type-H 10年保証.
 - An era's year of 1000 or more is flagged, as 令和2023年 is a slip.

@@ -216,6 +216,33 @@ pub fn western_date_at(start: Cursor) -> Figure? fails NeedMore {
   figure
 }
 
+// Returns the flagged figure, if a fiscal year that lacks its era begins at `start`, as 4年度 does.
+// 第2年度 and 3年度目 only count years.
+pub fn short_fiscal_year_at(start: Cursor) -> Figure? fails NeedMore {
+  claim if is_enclosed(start) {
+    succeeds and if result is some(figure) { ends_by_stop(start, figure.end) }
+  }
+
+  claim if succeeds and result is some(figure) { figure.plain is none }
+
+  numeral_end = if start.char() == '元' { start.next() } else { try after_numeral(start) }
+  year = try marked(start, numeral_end, '年')
+  word_end = try year.end.after("度")
+
+  before = if start.previous_char() == ' ' { start.previous() } else { start }
+  is_count = before.previous_char() == '第' or word_end.char() == '目'
+  if is_count or not ends_in_short_year(year.numeral()) { return none }
+  Figure.flagged(start.at, year.end.at, :missing_era)
+}
+
+// A numeral may be a range or a list, such as 3〜5. But the 023 of 2,023 is no year.
+fn ends_in_short_year(numeral: Str) -> Bool {
+  chars = numeral.char_list().map(fold)
+  last = chars[(chars.find_last_where(char => not is_numeral(char)) else -1) + 1..]
+  if last is ['0', _, _] and last.size < chars.size { return false }
+  numeral == "元" or (count_value(Text.from_chars(last)) catch _ { return false }) < 100
+}
+
 // Returns true if the numeral at `start` is a year with no era, and a month follows it.
 pub fn begins_year_and_month(start: Cursor, numeral_end: Cursor) -> Bool fails NeedMore {
   year = marked(start, numeral_end, '年') else return false

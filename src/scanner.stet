@@ -2,7 +2,7 @@
 
 import ./amount { amount_at, is_right_amount }
 import ./cursor { Cursor, NeedMore }
-import ./date { date_at, is_right_date }
+import ./date { date_at, is_right_date, short_fiscal_year_at }
 import ./exemptions
 import ./figure { Figure }
 import ./numeral { after_numeral }
@@ -57,7 +57,7 @@ fn Scan.step(edit self, cursor: Cursor, dictionary: Dictionary) fails NeedMore {
   } else if amount_at(cursor, @trail, edit @clear_row_end, dictionary) is some(amount) {
     (some(amount), true)
   } else {
-    (wrapped_suffix_at(cursor, @trail, dictionary), false)
+    (short_fiscal_year_at(cursor) else wrapped_suffix_at(cursor, @trail, dictionary), false)
   }
 
   some(candidate) = found else {
