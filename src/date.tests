@@ -156,3 +156,10 @@ test "a fiscal year doesn't lose its era without a flag" {
 test "a count of fiscal years needs no era" {
   expect is_left_alone(each("第２年度", "3年度目", "初年度"))
 }
+
+test "a Thai year isn't a Western one" {
+  expect flagged("仏暦２５６６年４月１日") == ("２５６６年４月１日", :missing_era)
+  expect flagged("2566年4月1日") == ("2566年4月1日", :missing_era)
+  expect flagged("２２００年") == ("２２００年", :missing_era)
+  expect converted("２１９９年") == "2199年"
+}
