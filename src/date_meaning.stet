@@ -44,13 +44,18 @@ pub spec fn Wording.means(self, date: Date, dictionary: Dictionary) -> Bool {
     and @month.is_count(date.month)
     and @day.is_count(date.day)
     and if @era.size == 0 {
-      @year.is_count(date.year) and any real: time.Date { date.covers(real) }
+      @year.is_count(date.year) and is_western(date) and any real: time.Date { date.covers(real) }
     } else {
       dictionary.era(@era) is some(era)
         and date.year is some(year)
         and @year.is_era_year(year - era.first_day.year + 1)
         and any real: time.Date { era.has(real) and date.covers(real) }
     }
+}
+
+// Any other year that's written with no era is counted in some other way, as Thailand's are.
+pub spec fn is_western(date: Date) -> Bool {
+  if date.year is some(year) { 1000 <= year < 2200 } else { true }
 }
 
 // It has 年, 月 or both, and a day only after a month.

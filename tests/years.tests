@@ -1,6 +1,6 @@
 // Writes years that don't say which Western year they are, and expects a flag on each.
 
-import /src/samples { flagged, is_left_alone, normalize }
+import /src/samples { converted, flagged, is_left_alone, normalize }
 
 const kanji_digits = "〇一二三四五六七八九"
 
@@ -45,4 +45,18 @@ test "an ordinal, a length of time or a longer number is left alone" (number: Sh
       each("{number + 99}", "2,0{number.zero_pad(2)}", "百") + "年度",
     )
   )
+}
+
+type WesternYear = Int where 1000 <= it <= 2199
+type LateYear = Int where 2200 <= it <= 9999
+
+// The Thai year 2567 had a 29 February, so no Western calendar can judge such a date.
+test "a date with a late year and no era is flagged" (year: LateYear) {
+  date = in_any_digits(year) + each("年", "年4月", "年４月１日", "年2月29日")
+  expect flagged(each("", "仏暦", "皇紀") + date) == (date, :missing_era)
+}
+
+test "an earlier year is a Western one" (year: WesternYear) {
+  rest = each("年", "年度", "年4月1日")
+  expect converted(in_any_digits(year) + rest) == "{year}{rest}"
 }

@@ -71,6 +71,7 @@ spec fn Fields.mean_without_era(self, date: Date) -> Bool {
   has_count(@year, date.year)
     and has_count(@month, date.month)
     and has_count(@day, date.day)
+    and date_meaning.is_western(date)
     and any real: time.Date { date.covers(real) }
 }
 
