@@ -1,10 +1,9 @@
 # Notes
 
 ## Open questions
-Each says what the library does for now. In the first three, a wrong figure can get through with no flag.
+Each says what the library does for now. In the first two, a wrong figure can get through with no flag.
 - **Is − before a tab or a line break a sign?** It isn't, since a dash in a cell of its own usually means nil. The amount after it is recorded as positive.
 - **Is T a scale?** It isn't, since it also means tons, so USD 1.5 T is recorded as 1.5 dollars.
-- **Is a four-digit year always a Western one?** It is, so 仏暦２５６６年 and ３０００年の歴史 are recorded as the years 2566 and 3000.
 - **Is 令和5（2023）年 a date?** It's left alone with no flag, and a month and a day after it are recorded with no year.
 - **Should a date in a file's name or a URL be rewritten?** It is if it has an era, so R5.4.1.pdf becomes 2023年4月1日.pdf.
 - **Does a row go on past a word that has only one side,** such as 円 or $? It doesn't: such a word can only begin or end a row. So in 1万円 10 USD 1,500, the 1万円 is converted and the rest is flagged.
@@ -62,6 +61,7 @@ Each says what the library does for now. In the first three, a wrong figure can 
 
 **Dates**
 - With no era, a date is a year of four digits, a year and a month, a month and a day, or a month in Arabic digits. So 三年, 五月 and 5日 are left alone.
+- A date with no era and a year of 2200 or more is flagged, even if it's already plain, as 2566年4月1日 and 3000年の歴史 are. Any year from 1000 to 2199 is taken for a Western one.
 - 2023/4/1 has no era and no 年 or 月, and is left alone, since it may be a code, an address or part of a URL.
 - 平成35年, which old contracts use, is flagged if the table gives 平成 a last day, and otherwise converted.
 - 令和5年度 becomes 2023年度, and its record has just the year.

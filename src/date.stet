@@ -20,6 +20,9 @@ import ./worth { is_worth }
 
 const min_western_year = 1000
 
+// A later year with no era is counted in another way, as the Thai year 2566 is.
+const max_western_year = 2199
+
 // A numeral and the marker after it, such as 十二月.
 type Field { start: Cursor, numeral_end: Cursor, end: Cursor }
 
@@ -331,7 +334,10 @@ fn Fields.without_era(self) -> Date fails Flag {
   claim if succeeds { @mean_without_era(result) }
 
   date = Date { year: value_of(@year), month: value_of(@month), day: value_of(@day) }
-  if date.year is some(year) and year < min_western_year { fail Flag.missing_era }
+  if date.year is some(year) and not (min_western_year <= year <= max_western_year) {
+    fail Flag.missing_era
+  }
+
   if date.first_day() is none { fail Flag.no_such_date }
   date
 }

@@ -20,7 +20,7 @@ pub type Flag =
   | outside_era
   // It has a month, and is from before Japan took up the Gregorian calendar in 1873.
   | lunar_calendar
-  // Its year is short, and has no era that the table knows, as in 23年4月 or 4年度.
+  // Its year is short or far off, and has no era that the table knows, as in 4年度 or 2566年.
   | missing_era
   // It counts an era's years, and names no one year, as in 昭和50年代 or 平成30年間.
   | span_of_years
