@@ -163,3 +163,8 @@ test "a Thai year isn't a Western one" {
   expect flagged("２２００年") == ("２２００年", :missing_era)
   expect converted("２１９９年") == "2199年"
 }
+
+test "a misspelled decade isn't one year" {
+  expect flagged("昭和五十年台の") == ("昭和五十年台", :span_of_years)
+  expect converted("令和5年台風7号") == "2023年台風7号"
+}
