@@ -60,3 +60,19 @@ test "an earlier year is a Western one" (year: WesternYear) {
   rest = each("年", "年度", "年4月1日")
   expect converted(in_any_digits(year) + rest) == "{year}{rest}"
 }
+
+test "an era's year before 台 is a decade just if it's a multiple of ten" {
+  number = each(1..=63)
+  year = "昭和{in_any_numerals(number)}年"
+  text = year + "台" + each("", "の", "風")
+  if number % 10 == 0 {
+    expect flagged(text) == (year + "台", :span_of_years)
+  } else {
+    expect converted(text) == text.replace(year, "{1925 + number}年")
+  }
+}
+
+test "a first year or a month before 台 is no decade" {
+  expect converted("令和元年台風19号") == "2019年台風19号"
+  expect converted("平成30年9月台風") == "2018年9月台風"
+}
