@@ -69,6 +69,7 @@ Each says what the library does for now. In the first two, a wrong figure can ge
 - An era doesn't stay for a short year that no link joins to it, as in a table's next cell. Before a plain 年, that year is left alone, since it may be a length of time.
 - An era's short form needs three parts with points or slashes, as in R5.4.1. It's flagged if its day may end in the next word, as in R5.4.2十勝支店.
 - An era's letter and a year with no month are flagged if the letter may end a name, as in プランS 3年契約 and Type-H 10年保証.
+- An era's year that's a multiple of ten is flagged before 年台, as any is before 年代. Others are converted, as in 令和5年台風7号.
 - An era's year of 1000 or more is flagged, as 令和2023年 is a slip.
 - An era's date is flagged with a short year that's linked to it, as numbers are, or by より or a comma. A word such as 度, 上期, 第1四半期, 末 or （土） may stand before the link. But after a month, より or a comma and a year alone are a term, as in 令和5年4月1日より1年.
 - A date ends before a range of months or days, so 令和5年4〜6月 becomes 2023年4〜6月.

@@ -76,7 +76,9 @@ fn era_date_at(start: Cursor, dictionary: Dictionary) -> Figure? fails NeedMore 
     return Figure.flagged(start.at, end.at, :unclear_edge)
   }
 
-  if fields.month is none and end.char() is '代' | '間' {
+  // 年台 is a common slip for 年代, but the 台 of 令和5年台風 begins a word.
+  if fields.month is none
+      and (end.char() is '代' | '間' or (end.char() == '台' and fields.has_round_year())) {
     return Figure.flagged(start.at, end.next().at, :span_of_years)
   }
 
@@ -288,6 +290,11 @@ fn Field.numeral(self) -> Str { @start.text_to(@numeral_end) }
 
 fn Fields.end(self) -> Cursor {
   (@day else @month else @year else panic("a date has a field")).end
+}
+
+fn Fields.has_round_year(self) -> Bool {
+  year = value_of(@year) catch _ { return false }
+  year is some(count) and count % 10 == 0
 }
 
 // No 日 closes a short form, so its day may take the 十 of R5.4.2十勝支店.

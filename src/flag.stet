@@ -22,7 +22,7 @@ pub type Flag =
   | lunar_calendar
   // Its year is short or far off, and has no era that the table knows, as in 4年度 or 2566年.
   | missing_era
-  // It counts an era's years, and names no one year, as in 昭和50年代 or 平成30年間.
+  // It counts an era's years, and names no one year, as in 昭和50年代, 昭和50年台 or 平成30年間.
   | span_of_years
   // Part of it may belong to an exempt word, as the 一 of 均一百円 does.
   | overlaps_exempt_word
