@@ -251,7 +251,7 @@ fn Parts.doubt(self, trail: Trail, dictionary: Dictionary) -> Flag? fails NeedMo
 
   has_unclear_start = match @prefix {
     some(prefix) => doubts.may_be_longer_prefix(prefix.start)
-    none => doubts.may_begin_in_word(@numeral_start) or wraps.may_continue_digits(@start)
+    none => doubts.may_begin_in_word(@numeral_start) or wraps.may_continue_digits(@numeral_start)
   }
 
   has_unclear_end = match @suffix {
