@@ -222,16 +222,18 @@ pub fn western_date_at(start: Cursor) -> Figure? fails NeedMore {
 }
 
 // Returns the flagged figure, if a fiscal year that lacks its era begins at `start`, as 4年度 does.
-// 第2年度 and 3年度目 only count years.
-pub fn short_fiscal_year_at(start: Cursor) -> Figure? fails NeedMore {
-  claim if is_enclosed(start) {
+// 第2年度 and 3年度目 only count years. `numeral_end` is that of any numeral at `start`.
+pub fn short_fiscal_year_at(start: Cursor, numeral_end: Cursor?) -> Figure? fails NeedMore {
+  claim if is_enclosed(start)
+      and is_enclosed(numeral_end)
+      and (if numeral_end is some(end) { start.leads_to(end) }) {
     succeeds and if result is some(figure) { ends_by_stop(start, figure.end) }
   }
 
   claim if succeeds and result is some(figure) { figure.plain is none }
 
-  numeral_end = if start.char() == '元' { start.next() } else { try after_numeral(start) }
-  year = try marked(start, numeral_end, '年')
+  year_end = if start.char() == '元' { start.next() } else { try numeral_end }
+  year = try marked(start, year_end, '年')
   word_end = try year.end.after("度")
 
   before = if start.previous_char() == ' ' { start.previous() } else { start }

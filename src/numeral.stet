@@ -71,11 +71,12 @@ pub fn after_conjunction(start: Cursor) -> Cursor? fails NeedMore {
 }
 
 fn begins_numeral(cursor: Cursor) -> Bool fails NeedMore {
-  match symbol_of(cursor.char()) {
-    some(:large_unit(_)) => is_everyday_unit(cursor.char())
+  char = cursor.char()
+  match symbol_of(char) {
+    some(:large_unit(_)) => is_everyday_unit(char)
     some(:circle) => false
     some(_) => true
-    none => is_vague_mark(cursor.char()) and is_unit(cursor.next().char())
+    none => is_vague_mark(char) and is_unit(cursor.next().char())
   }
 }
 

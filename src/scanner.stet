@@ -52,16 +52,18 @@ fn Scan.step(edit self, cursor: Cursor, dictionary: Dictionary) fails NeedMore {
     (old @figures).has(figure) or is_fair(figure, cursor, dictionary)
   }
 
+  var numeral_end: Cursor? = none
   (found, is_amount) = if date_at(cursor, dictionary) is some(date) {
     (some(date), false)
   } else if amount_at(cursor, @trail, edit @clear_row_end, dictionary) is some(amount) {
     (some(amount), true)
   } else {
-    (short_fiscal_year_at(cursor) else wrapped_suffix_at(cursor, @trail, dictionary), false)
+    numeral_end = after_numeral(cursor)
+    year = short_fiscal_year_at(cursor, numeral_end)
+    (year else wrapped_suffix_at(cursor, @trail, dictionary), false)
   }
 
   some(candidate) = found else {
-    numeral_end = after_numeral(cursor)
     end = numeral_end else cursor.next()
     @trail = if numeral_end is none {
       @trail.after_char(cursor, dictionary)
