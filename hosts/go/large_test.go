@@ -42,6 +42,10 @@ func TestLongFiguresInSmallChunks(t *testing.T) {
 	unclearRow := strings.Repeat("1 USD ", size/6) + "1"
 	parted := "1,234" + spaces + strings.Repeat("\n", size) + "百万円の"
 	scaled := "1.5" + spaces + "million" + spaces + "USD" + spaces
+	loose := strings.Repeat("ドル ", size/3) + spaces + "¥1万"
+	bracketed := "1万円(" + spaces + "ドル" + spaces + ")"
+	wrapped := nines + "\n" + nines + "万円、" + nines + "千\n円"
+	fiscal := nines + "年度" + strings.Repeat("1、", size/2) + "1年度"
 
 	n := newNormalizer(t)
 	for name, texts := range map[string][2]string{
@@ -56,6 +60,10 @@ func TestLongFiguresInSmallChunks(t *testing.T) {
 		"pairs":       {"¥" + pairs, "¥" + pairs},
 		"parted":      {parted, parted},
 		"scaled":      {scaled, scaled},
+		"loose word":  {loose, loose},
+		"bracketed":   {bracketed, bracketed},
+		"wrapped":     {wrapped, wrapped},
+		"fiscal":      {fiscal, fiscal},
 		"prefix row":  {strings.Repeat("USD 1 ", size/6), strings.Repeat("USD1 ", size/6)},
 		"suffix row":  {strings.Repeat("1 USD ", size/6), strings.Repeat("1USD ", size/6)},
 		"unclear row": {unclearRow, unclearRow},
