@@ -2,12 +2,9 @@
 
 ## Open questions
 Each says what the library does for now. In the first two, a wrong figure can get through with no flag.
-- **Is − before a tab or a line break a sign?** It isn't, since a dash in a cell of its own usually means nil. The amount after it is recorded as positive.
-- **Is T a scale?** It isn't, since it also means tons, so USD 1.5 T is recorded as 1.5 dollars.
-- **Is 令和5（2023）年 a date?** It's left alone with no flag, and a month and a day after it are recorded with no year.
-- **Should a date in a file's name or a URL be rewritten?** It is if it has an era, so R5.4.1.pdf becomes 2023年4月1日.pdf.
-- **Does a row go on past a word that has only one side,** such as 円 or $? It doesn't: such a word can only begin or end a row. So in 1万円 10 USD 1,500, the 1万円 is converted and the rest is flagged.
-- **Is an English scale flagged after a suffix too?** It is, as in 1,500 USD million. But after a suffix in kanji or kana, the short ones such as M and B aren't taken for a scale, so 500万円 B社 is converted.
+- **Should a currency in brackets count after a space,** as in ¥1,000 (CNY)? It doesn't, as the brackets have to come straight after the amount. So that's recorded as yen.
+- **Should 目 keep a fiscal year from being flagged where it begins a word,** as in 4年度目標? It does, so 令和3年度目標 4年度目標 loses its era.
+- **Should the end of a kanji word count as another currency's word?** It does, since only katakana and Latin words are let off. So 金銭 $5,000 is flagged for its 銭, even if 金銭 is exempt.
 
 ## Rules that must always hold
 1. **A recorded amount is one that the writer wrote,** to the last digit and with its own currency, scale and sign, however large it is.
@@ -28,6 +25,7 @@ Each says what the library does for now. In the first two, a wrong figure can ge
 - An amount is flagged if △, ▲, ▽ or ▼ comes straight after it, whatever follows. With a space or a bracket between it's converted, as it is before any other mark or word, such as the 減 of 100万円減.
 - Two signs together are flagged with their amount, even with 約 between them, as in △約▲5万円.
 - A triangle or マイナス that's parted from an amount by tabs, with or without spaces, is flagged with it, since it may be a cell of its own.
+- − before a tab or a line break isn't a sign, since a dash in a cell of its own usually means nil.
 - Units go up to 極 (10^48), and any number of digits may come before one. Those above it, such as 無量大数, are flagged as vague.
 - Decimal places that no unit uses up are kept, so 1.50ドル keeps its zero. △0百万円 becomes -0円, as it stands for a small loss.
 - A point is always a decimal point, and a comma always separates thousands. ・ is a point only between kanji digits. Another mark for thousands, as in 1'234円, is flagged as malformed.
@@ -37,7 +35,8 @@ Each says what the library does for now. In the first two, a wrong figure can ge
 - 及び, および, 並びに, ならびに, もしくは, 若しくは and あるいは leave two complete figures apart, as in US$1.5億および2,500万ユーロ. They're one flagged figure if the first may share the second's unit in the same currency, as in $3及び5億ドル, or its 年 or 月.
 - 千円, 百万円 and 十億円 with no digit are amounts only if they have a sign, a prefix, or hiragana beside them.
 - One or two digits, spaces, and 千, 百万 or 十億 with a currency are flagged if 未満 or 単位 follows at once, since the digits may be a footnote's number.
-- An amount is flagged if thousand, million, billion, trillion, lakh, crore, mn or bn follows it, in any capitals, even after a tab, a hyphen or an opening bracket. So it is if K, M, MM, B, mil, bil, mln, bln, tn, trn, Mio or Mrd follows as a whole word, with no letter or digit after it.
+- An amount is flagged if thousand, million, billion, trillion, lakh, crore, mn or bn follows it, in any capitals, even after a tab, a hyphen or an opening bracket. So it is if K, M, MM, B, mil, bil, mln, bln, tn, trn, Mio or Mrd follows as a whole word, with no letter or digit after it. T isn't a scale, since it also means tons.
+- Those scales count after a suffix too, as in 1,500 USD million. But the short ones don't after a suffix in kanji or kana, so 500万円 B社 is converted.
 - An amount is flagged before a scale in brackets, such as （百万）. One with no suffix is flagged if its numeral may go on after spaces, as in $5　　百万.
 - An amount with no suffix is flagged straight before a common counter, as in USD 3ヶ月物 or USD 2件.
 - A number is flagged with its suffix if an English scale or a vague word parts them, as in 1.5 million USD and 100万余円.
@@ -57,12 +56,15 @@ Each says what the library does for now. In the first two, a wrong figure can ge
 **Rows**
 - A row is two or more numbers that are joined by words which the tables allow on either side, such as USD, with at most spaces and a sign between. Any currency may begin or end it, and a word for hundredths may end it. It's held until its end is clear.
 - If a row begins with a currency and ends with a number, each word belongs to the number after it. If it begins with a number and ends with a currency, each belongs to the number before it. Any other row is flagged whole, and so is one where a sign parts a word from its number, as in 1 △USD 2 USD.
+- A word that has only one side, such as 円 or $, can only begin or end a row. So in 1万円 10 USD 1,500, the 1万円 is converted and the rest is flagged.
 - A date and a numeral within an exempt word aren't numbers of a row.
 
 **Dates**
 - With no era, a date is a year of four digits, a year and a month, a month and a day, or a month in Arabic digits. So 三年, 五月 and 5日 are left alone.
 - A date with no era and a year of 2200 or more is flagged, even if it's already plain, as 2566年4月1日 and 3000年の歴史 are. Any year from 1000 to 2199 is taken for a Western one.
 - 2023/4/1 has no era and no 年 or 月, and is left alone, since it may be a code, an address or part of a URL.
+- A date with an era is rewritten even in a file's name or a URL.
+- 令和5（2023）年 is left alone with no flag, and a month and a day after it are recorded with no year.
 - 平成35年, which old contracts use, is flagged if the table gives 平成 a last day, and otherwise converted.
 - 令和5年度 becomes 2023年度, and its record has just the year.
 - 元 or a number below 100 with no era is flagged before 年度, unless 第 comes before it, with at most one space, or 目 straight after. A range or a list that ends in one, such as 4・5年度, is flagged whole.

@@ -72,30 +72,53 @@ func main() {
 | `malformed_number` | 1,23円, 1'234円, 3万2億円, 007円 |
 | `range` | 3〜5万円, 二、三万円, 令和3年〜5年, 令和5年度及び6年度, 145円20銭〜30銭 |
 | `vague_number` | 数百万円, 100万余円, 二三万円, 〇〇円 |
-| `unclear_edge` | 1 234円, 北陸十万円, $5M, US$1,500 Million, 10 USD 1,500, USD 3ヶ月物, the 百万円 of (1,234)百万円の |
-| `unclear_sign` | ▼5万円, Δ5万円, ±5万円, △▲5万円, △ and 5万円 with a tab between |
+| `unclear_edge` | 1 234円, 北陸十万円, $5M, US$1,500 Million, 10 USD 1,500, USD 3ヶ月物, the 百万円 of (1,234)百万円の, the rest of a wrapped amount |
+| `unclear_sign` | ▼5万円, Δ5万円, ±5万円, △▲5万円, 5万円▲, △ and 5万円 with a tab between |
 | `unit_heading` | (単位：百万円) |
-| `two_currencies` | $5円 |
+| `two_currencies` | $5円, CNY ¥1,000, ¥1,000（CNY） |
 | `no_such_date` | 2023年2月29日 |
 | `outside_era` | 令和元年4月, 昭和65年 |
-| `missing_era` | 23年4月, 同25年 |
-| `span_of_years` | 昭和50年代, 平成30年間 |
+| `missing_era` | 23年4月, 同25年, 4年度, 2566年4月1日 |
+| `span_of_years` | 昭和50年代, 昭和50年台, 平成30年間 |
 | `lunar_calendar` | 明治5年12月2日 |
 | `overlaps_exempt_word` | 均一百円, if 均一 is exempt |
 
-The text can't always tell a footnote's number from an amount. One or two digits, spaces, and 千, 百万 or 十億 with a currency are flagged `unclear_edge` if 未満 or 単位 follows at once, as in （注）２　百万円未満, even where an amount was meant. With any other wording, such as （注）２　百万円で表示, or with no space, the footnote's number is read as part of an amount, and isn't flagged.
-
-Join wrapped lines before you push them, if you can. A figure that's wrapped is flagged only where the text shows it, as when a line ends in 12億 or △, or the next begins with 百万円. With 12 on one line and 34万円 on the next, the 34万円 is converted.
-
-List each kind of dollar or yen that your reports use, such as 豪$ or CNY ¥. Otherwise its $ or ¥ may be read alone, as the tables give it.
-
 [NOTES.md](NOTES.md) has the finer rules. There's no limit on a figure's size. On text that's dense with figures, it handles about 10 MB a second on one core, and holds only the current chunk and any unfinished figure, or row of amounts such as USD 1 USD 2.
+
+## What can get through with no flag
+**Wraps.** Join wrapped lines before you push them, if you can. An amount is flagged if its digits begin a line after one that ends in a digit, so some good amounts are too. So is a suffix on the line after 1,234百万, and an amount after a line that ends in 12億 or △. These wraps are still missed, where ⏎ is a line break:
+
+| Wrap | Example | What's recorded |
+|-|-|-|
+| After a prefix and some digits | ¥1,234⏎,567, US$1,500⏎million, US$1,500⏎百万 | The first line's amount |
+| With a space beside the break, or a blank line | 12 ⏎34万円, 12⏎⏎34万円 | 34万円 |
+| After a kanji digit | 三⏎五万円 | 五万円 |
+| Between an amount and its minus or its closing triangle | −⏎5万円, 5万円⏎▲ | A positive amount |
+| Inside a prefix, or after another currency's word | HK⏎$1,000, CNY⏎¥1,000 | US dollars, or yen |
+| Before hundredths | 1,234円⏎50銭 | 1,234円 |
+| Between digits and their suffix, after a prefix, or inside a suffix | 1,234⏎円, 百二十五⏎円, $⏎1,000, 5万ド⏎ル | Nothing |
+| Between a unit and an indented suffix | 1,234百万⏎　円 | Nothing |
+| Inside a date | 2023年1⏎２月1日, 令和⏎5年 | 2月1日, or nothing |
+
+**Currencies.** A word that your tables lack casts no doubt, so 豪$1,000 and $1,000 CAD are US dollars, and RMB ¥1,000 is yen. List each kind of dollar or yen that your reports use. A listed word is missed too if a tab or a colon parts it from the amount, or a space comes before its bracket, as in CNY：¥1,000 and ¥1,000 (CNY).
+
+**Signs.** An amount is recorded as positive after − and a tab, before a word as in 100万円減, and before any mark but △, ▲, ▽ or ▼, as in 100万円Δ. So it is if a space or a bracket comes before the triangle, as in 100万円（▲）.
+
+**Scales.** T isn't one, so USD 1.5 T is 1.5 dollars. Nor is M or B after a suffix in kanji or kana, as in 1,500ドル M.
+
+**Footnotes.** The text can't always tell a footnote's number from an amount. One or two digits, spaces, and 千, 百万 or 十億 with a currency are flagged `unclear_edge` if 未満 or 単位 follows at once, as in （注）２　百万円未満, even where an amount was meant. With any other wording, such as （注）２　百万円で表示, or with no space, the footnote's number is read as part of an amount, and isn't flagged.
+
+**Dates.**
+- Any year from 1000 to 2199 with no era is taken for a Western one, as in ヒジュラ暦１４４５年 and ２０００年の歴史.
+- A short year that no link joins to an era's year loses that era before a plain 年 or before 年度目. So 令和3年 4年 becomes 2021年 4年, and 4年度目標 isn't flagged.
+- 令和5（2023）年 is passed by, and a month and a day after it are recorded with no year.
+- A file's name or a URL is rewritten if it has an era's date, so R5.4.1.pdf becomes 2023年4月1日.pdf.
 
 ## What's proved
 These hold for any tables and any text, however it's cut into chunks, in each call that returns. The claims are in [figures.stet](figures.stet).
 - **Nothing is lost, and nothing changes without a record.** Each byte that's pushed is either still held, or accounted for in that call's output, and `Finish` accounts for the rest. The output differs from the input only where a record says so, and each record's offsets and wording are right. A flagged figure is unchanged.
 - **A recorded amount is exactly what its original wording says,** at any size. That covers its digits, the power of each unit, its decimals, any 銭, its sign and its currency. The wording has nothing else in it but spaces.
-- **A recorded date is the one that its original wording gives.** An era's year becomes the right Western year, and only if that date existed in that era.
+- **A recorded date is the one that its original wording gives.** An era's year becomes the right Western year, and only if that date existed in that era. A year with no era is recorded only if it's from 1000 to 2199.
 - **A record and its replacement say the same thing.** An amount's replacement is the record's own sign and digits, with the table's spelling of its currency's words. A date's is the record's year, month and day.
 - **Nothing is rewritten unless it has a currency or a date in it:** a currency or an era from your tables, or 年 or 月.
 - **No rewrite touches an exempt word,** in full or half width, even one that begins in an earlier chunk or ends in a later one.
@@ -109,7 +132,7 @@ Those proofs stop short in three ways, and the tests below cover each:
 
 ## What's only tested
 - Which text is a figure, where it begins and ends, and which figures are flagged. That includes that a name gets no flag.
-- That each amount takes in its own currency, scale and sign, and that half of a pair isn't converted alone. Generated rows, footnotes, signs, scales, pairs, broken numbers and names beside figures are checked against what their writer meant, and generated text is searched for a triangle or digits that an amount left behind.
+- That each amount takes in its own currency, scale and sign, and that half of a pair isn't converted alone. Generated rows, footnotes, signs, scales, pairs, broken and wrapped numbers, short years, and names and other currencies beside figures are checked against what their writer meant, and generated text is searched for a triangle or digits that an amount left behind.
 - That the result doesn't depend on where chunks are cut, and that a figure isn't held longer than it needs to be within its line. After each chunk, the stream is compared with a fresh scan of all its input, with the usual tables and with generated ones.
 - That a plain form doesn't run into its neighbors and come to mean something else.
 - Which tables are refused, reading an era's days from its row, and that each of your currencies and eras is found.

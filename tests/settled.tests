@@ -1,0 +1,20 @@
+// The owner has settled these readings, though each can be wrong. README.md warns of them.
+
+import /src/samples { converted, is_left_alone }
+
+test converted {
+  "豪$1,000"                => "豪$1000"
+  "$1,000 CAD"              => "$1000 CAD"
+  "RMB ¥1,000"              => "RMB ¥1000"
+  "−\t5万円"                => "−\t50000円"
+  "−\n5万円"                => "−\n50000円"
+  "100万円減"               => "1000000円減"
+  "USD 1.5 T"               => "USD1.5 T"
+  "US$1,500\nmillion"       => "US$1500\nmillion"
+  "US$1,500\n百万"          => "US$1500\n百万"
+  "令和3年 4年"             => "2021年 4年"
+  "令和5（2023）年４月１日" => "令和5（2023）年4月1日"
+  "R5.4.1.pdf"              => "2023年4月1日.pdf"
+}
+
+test "a suffix that's wrapped from plain digits is passed by" { expect is_left_alone("1,234\n円") }
