@@ -1,24 +1,25 @@
 # Notes
 
 ## Open questions
-Each says what the library does for now. In the first two, a wrong figure can get through with no flag.
-- **Should a currency in brackets count after a space,** as in ¥1,000 (CNY)? It doesn't, as the brackets have to come straight after the amount. So that's recorded as yen.
-- **Should 目 keep a fiscal year from being flagged where it begins a word,** as in 4年度目標? It does, so 令和3年度目標 4年度目標 loses its era.
-- **Should the end of a kanji word count as another currency's word?** It does, since only katakana and Latin words are let off. So 金銭 $5,000 is flagged for its 銭, even if 金銭 is exempt.
+Each says what the library does for now.
+- **Should a unit be flagged in what's nearly a heading,** such as （単位：千万円、％）? It's read as any other text is. So 億円 is flagged as malformed there, and 千万円 becomes 10000000円.
+- **Should a cell such as Δ58 or ー58 be flagged?** Δ is a letter and ー is kana, so it isn't a number cell, and gets no record.
+- **May a cell be held past a 。?** It isn't, since no sentence is held back. So a cell is judged at the first 。 after a digit, and 1。 is flagged even if a word follows. A record begins after any earlier 。.
 
 ## Rules that must always hold
-1. **A recorded amount is one that the writer wrote,** to the last digit and with its own currency, scale and sign, however large it is.
+1. **A recorded amount is one that the writer wrote,** to the last digit and with its own currency, scale and sign, however large it is. A number cell's currency and scale are those of its own table's heading.
 2. **A converted date is the date that was written,** and is one that existed in its era.
 3. **Nothing is lost, and nothing changes without a record.** Putting each record's original wording back gives the input, byte for byte.
 4. **A figure that's malformed, or can be read in two ways, stays as it was,** and is flagged. No part of it is rewritten.
-5. **Names are safe.** Numerals with no currency or date beside them are left alone, and an exempt word is never rewritten.
-6. **It doesn't matter where the stream is cut.** Any chunks give the same text and the same records, and a figure is held only until its ending is clear.
+5. **Names are safe.** Numerals with no currency or date beside them are left alone, unless they're a table's number cell. An exempt word is never rewritten.
+6. **It doesn't matter where the stream is cut.** Any chunks give the same text and the same records, and a figure is held only until its ending is clear. No sentence or line is held back, however long a table is.
+7. **Every number cell of a table gets one record, unless it's exempt.** That's a flag, or exactly its number times its table's unit. No heading reaches beyond its table.
+8. **Nothing is scaled twice,** even if the output is pushed again.
 
 ## Other rules
 **The plain form** has half-width digits with no commas, `-` for a negative, and dates as 2023年4月1日. The currency's word stays on its side of the number, so ¥1200 and 1200円 both occur, and the record gives the code.
 
 **Amounts**
-- A table's scale doesn't apply to its cells. Under (単位：百万円), a bare △1,234 has no currency, and is left alone with no flag.
 - △ and ▲ mean negative, even though some newspapers use △ for a rise. ▽ and ▼ are flagged, and parentheses aren't a sign.
 - What only looks like a sign or goes both ways is flagged with its amount, as Δ, ⊿, ﾏｲﾅｽ, ± and +/- are. So is a sign that 約, およそ, おおよそ, 金 or an opening bracket parts from its amount.
 - An amount is flagged if it begins a line, and the line before ends in a triangle or マイナス.
@@ -48,7 +49,7 @@ Each says what the library does for now. In the first two, a wrong figure can ge
 - No line is held back to see whether an amount goes on. So US$1,500 with million or 百万 on the next line gives 1500 dollars.
 - An amount is flagged if it may be the rest of a number that spaces or line breaks part it from. That's one that begins with a unit, after any number, any amount after an unfinished number such as 12億 or 3〜, and one that fills a short group, as 34万円 does after 1,2. An amount with a sign or a prefix begins afresh.
 - A scale such as 百万円 is flagged after a number in brackets or in the cell before it, and after a withheld one such as ○○ or XX.
-- An amount is flagged if a word that the tables give only to other currencies stands before its prefix, with at most spaces and a sign between, or alone in round brackets straight after it. A word for hundredths counts too. One that has a number of its own doesn't, nor does the end of a longer katakana or Latin word, and a prefix that the tables list whole wins.
+- An amount is flagged if a word that the tables give only to other currencies stands before its prefix, with at most spaces and a sign between, or alone in round brackets after it, with at most spaces between. A word for hundredths counts too. One that has a number of its own doesn't, nor does the end of a longer katakana or Latin word, and a prefix that the tables list whole wins. The end of a kanji word does count, so 金銭 $5,000 is flagged.
 - A suffix that contradicts or repeats its number's prefix isn't surely that number's own. So both amounts of CNY ¥1,000 CNY ¥2,000 are flagged.
 - A word that the tables lack casts no doubt, so 豪$1,000 and $1,000 CAD are US dollars.
 - A word for hundredths counts only after an amount whose suffix is in the same currency. A range of them, as in 145円20銭〜30銭, is flagged whole.
@@ -67,7 +68,7 @@ Each says what the library does for now. In the first two, a wrong figure can ge
 - 令和5（2023）年 is left alone with no flag, and a month and a day after it are recorded with no year.
 - 平成35年, which old contracts use, is flagged if the table gives 平成 a last day, and otherwise converted.
 - 令和5年度 becomes 2023年度, and its record has just the year.
-- 元 or a number below 100 with no era is flagged before 年度, unless 第 comes before it, with at most one space, or 目 straight after. A range or a list that ends in one, such as 4・5年度, is flagged whole.
+- 元 or a number below 100 with no era is flagged before 年度, unless 第 comes before it, with at most one space, or 目 straight after that doesn't begin 目標. A range or a list that ends in one, such as 4・5年度, is flagged whole.
 - An era doesn't stay for a short year that no link joins to it, as in a table's next cell. Before a plain 年, that year is left alone, since it may be a length of time.
 - An era's short form needs three parts with points or slashes, as in R5.4.1. It's flagged if its day may end in the next word, as in R5.4.2十勝支店.
 - An era's letter and a year with no month are flagged if the letter may end a name, as in プランS 3年契約 and Type-H 10年保証.
@@ -76,7 +77,18 @@ Each says what the library does for now. In the first two, a wrong figure can ge
 - An era's date is flagged with a short year that's linked to it, as numbers are, or by より or a comma. A word such as 度, 上期, 第1四半期, 末 or （土） may stand before the link. But after a month, より or a comma and a year alone are a term, as in 令和5年4月1日より1年.
 - A date ends before a range of months or days, so 令和5年4〜6月 becomes 2023年4〜6月.
 
-**Tables**
+**Headings and cells**
+- A heading is 単位 or 金額単位, a colon and a unit. It has to be its line's last text, and only the line's first cell may have other text. Its unit is flagged if it has a scale, even if there are no label words.
+- A heading's brackets are a matching pair of (), [], <>, 【】, 〔〕, 〈〉 or 《》. Spaces may stand between its parts, and between a scale and its currency.
+- A table begins on the next line that isn't blank. It ends at a blank line, a line with no tab, or any 単位, even in an exempt word. The cells before that 単位 on its line are still the table's.
+- A number cell is any but its line's first that has an Arabic digit, and no letter of any script, kanji, kana, % or currency from the tables.
+- It's flagged `other_unit` if a cell to its left or above it has a label word, or is or has alone in round brackets a unit or a prefix that differs from the heading's. A prefix has no scale, so （¥） differs from 千円.
+- A label word doesn't count within an exempt word, and % doesn't straight after an Arabic digit.
+- Otherwise it's flagged `unclear_cell` unless it's one well-formed number, perhaps after △, ▲, - or − and spaces. So it is if it's just four digits from 1900 to 2199, or if a triangle or マイナス ends the text before it on its line.
+- A flagged figure that would run on into a number cell ends before it, so ¥△ and 40 with a tab between get a flag each.
+- 千万円 is flagged `unit_heading` where it's a table's cell, or is alone in round brackets in one. If it were rewritten, a second push would scale the cells that it marks.
+
+**The caller's tables**
 - The longest word wins, and full and half width match each other, apart from katakana. A currency is written as its table first spells it.
 - A currency or an era in Latin letters isn't found inside a longer Latin word.
 - A figure that lies within an exempt word gets no record, and one that only overlaps it is flagged.
