@@ -75,7 +75,7 @@ func main() {
 | `unclear_edge` | 1 234円, 北陸十万円, $5M, US$1,500 Million, 10 USD 1,500, USD 3ヶ月物, the 百万円 of (1,234)百万円の, the rest of a wrapped amount |
 | `unclear_sign` | ▼5万円, Δ5万円, ±5万円, △▲5万円, 5万円▲, △ and 5万円 with a tab between |
 | `unit_heading` | (単位：百万円) |
-| `two_currencies` | $5円, CNY ¥1,000, ¥1,000（CNY） |
+| `two_currencies` | $5円, CNY ¥1,000, ¥1,000 (CNY) |
 | `no_such_date` | 2023年2月29日 |
 | `outside_era` | 令和元年4月, 昭和65年 |
 | `missing_era` | 23年4月, 同25年, 4年度, 2566年4月1日 |
@@ -100,7 +100,7 @@ func main() {
 | Between a unit and an indented suffix | 1,234百万⏎　円 | Nothing |
 | Inside a date | 2023年1⏎２月1日, 令和⏎5年 | 2月1日, or nothing |
 
-**Currencies.** A word that your tables lack casts no doubt, so 豪$1,000 and $1,000 CAD are US dollars, and RMB ¥1,000 is yen. List each kind of dollar or yen that your reports use. A listed word is missed too if a tab or a colon parts it from the amount, or a space comes before its bracket, as in CNY：¥1,000 and ¥1,000 (CNY).
+**Currencies.** A word that your tables lack casts no doubt, so 豪$1,000 and $1,000 CAD are US dollars, and RMB ¥1,000 is yen. List each kind of dollar or yen that your reports use. A listed word is missed too if a tab or a colon parts it from the amount, as in CNY：¥1,000.
 
 **Signs.** An amount is recorded as positive after − and a tab, before a word as in 100万円減, and before any mark but △, ▲, ▽ or ▼, as in 100万円Δ. So it is if a space or a bracket comes before the triangle, as in 100万円（▲）.
 

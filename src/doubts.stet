@@ -20,11 +20,11 @@ pub fn may_begin_in_word(numeral_start: Cursor) -> Bool fails NeedMore {
 // HK$ isn't the table's $.
 pub fn may_be_longer_prefix(prefix_start: Cursor) -> Bool { is_latin(prefix_start.previous_char()) }
 
-// Returns the row of a currency's word that's alone in round brackets at `start`.
+// Returns the row of a currency's word that's alone in round brackets, after any spaces at `start`.
 pub fn currency_in_brackets(start: Cursor, dictionary: Dictionary) -> Size? fails NeedMore {
   claim if is_enclosed(start) and dictionary.is_unstopped() { succeeds }
 
-  inside = try start.after("(")
+  inside = try start.skip_spaces().after("(")
   word = try dictionary.currency_words.longest_at(inside.skip_spaces())
   if word.end.skip_spaces().char() == ')' { word.row } else { none }
 }

@@ -75,6 +75,8 @@ test "yuan aren't recorded as yen" {
     ("人民元¥1,000", "¥1,000"),
     ("CNY △¥1,000", "△¥1,000"),
     ("¥1,000（CNY）", "¥1,000"),
+    ("¥1,000 (CNY)", "¥1,000"),
+    ("金銭 $5,000", "$5,000"),
   )
 
   expect flagged(text) == (amount, :two_currencies)

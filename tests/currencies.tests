@@ -31,7 +31,7 @@ test "a word before a prefix has to agree with it" {
 test "so does one that's alone in brackets after an amount" {
   (word, (open, close)) = (any_word(), each(("(", ")"), ("（", "）"), ("（ ", " )")))
   (amount, code) = each(("¥５万", "JPY"), ("△５万円", "JPY"), ("5ドル20セント", "USD"))
-  text = amount + open + word + close
+  text = amount + each("", " ", "\u{3000} ") + open + word + close
   if can_mean(word, code) {
     expect amounts_in(text) == amounts_in(amount)
   } else {
@@ -67,6 +67,8 @@ test "a word that has a number, or stands further off, casts no doubt" {
 
   expect amounts_in("{before} ¥５万").last() == "50000 JPY"
 }
+
+test "nor does one in the next cell" { expect amounts_in("５万円\t(CNY)") == ["50000 JPY"] }
 
 test "nor does one that isn't alone in its brackets" {
   note = each("（ドル換算）", "(500ドル)", "（ハンドル）", "(EUROPE)", "（ドル", "（）")
