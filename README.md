@@ -110,7 +110,7 @@ func main() {
 
 **Dates.**
 - Any year from 1000 to 2199 with no era is taken for a Western one, as in ヒジュラ暦１４４５年 and ２０００年の歴史.
-- A short year that no link joins to an era's year loses that era before a plain 年 or before 年度目. So 令和3年 4年 becomes 2021年 4年, and 4年度目標 isn't flagged.
+- A short year that no link joins to an era's year loses that era before a plain 年 or before 年度目. So 令和3年 4年 becomes 2021年 4年, and 4年度目的 isn't flagged, though 4年度目標 is.
 - 令和5（2023）年 is passed by, and a month and a day after it are recorded with no year.
 - A file's name or a URL is rewritten if it has an era's date, so R5.4.1.pdf becomes 2023年4月1日.pdf.
 

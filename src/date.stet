@@ -222,7 +222,8 @@ pub fn western_date_at(start: Cursor) -> Figure? fails NeedMore {
 }
 
 // Returns the flagged figure, if a fiscal year that lacks its era begins at `start`, as 4年度 does.
-// 第2年度 and 3年度目 only count years. `numeral_end` is that of any numeral at `start`.
+// 第2年度 and 3年度目 only count years, but the 目 of 4年度目標 begins a word. `numeral_end` is
+// that of any numeral at `start`.
 pub fn short_fiscal_year_at(start: Cursor, numeral_end: Cursor?) -> Figure? fails NeedMore {
   claim if is_enclosed(start)
       and is_enclosed(numeral_end)
@@ -237,7 +238,8 @@ pub fn short_fiscal_year_at(start: Cursor, numeral_end: Cursor?) -> Figure? fail
   word_end = try year.end.after("度")
 
   before = if start.previous_char() == ' ' { start.previous() } else { start }
-  is_count = before.previous_char() == '第' or word_end.char() == '目'
+  is_count =
+    before.previous_char() == '第' or (word_end.char() == '目' and word_end.after("目標") is none)
   if is_count or not ends_in_short_year(year.numeral()) { return none }
   Figure.flagged(start.at, year.end.at, :missing_era)
 }

@@ -157,6 +157,14 @@ test "a count of fiscal years needs no era" {
   expect is_left_alone(each("第２年度", "3年度目", "初年度"))
 }
 
+test "a fiscal year's target needs one" {
+  output = normalize("令和3年度目標 4年度目標")
+  expect output.text == "2021年度目標 4年度目標"
+  expect output.records.map(record => record.original) == ["令和3年", "4年"]
+  expect output.records[1].outcome == :flagged(:missing_era)
+  expect is_left_alone("第4年度目標")
+}
+
 test "a Thai year isn't a Western one" {
   expect flagged("仏暦２５６６年４月１日") == ("２５６６年４月１日", :missing_era)
   expect flagged("2566年4月1日") == ("2566年4月1日", :missing_era)

@@ -41,7 +41,7 @@ const breaks =
   "1 1,2 1,234 3億 百万円の 千円 5万円 ¥5 _ _ ; ; | ( ) ' ○ 〜 △ Δ マイナス プラス ・ およそ"
 
 const pairs = "$5 ¥3万 R5.4.1 令和5年 及び 及び _もしくは_ 及び2 _ 2 億 ドル 円 年 4月 _USD_ △"
-const periods = "令和5年 6年 4月 度 年度 元 目 上期 第 1 四半期 (土) , _ より 〜 5円2銭 3 銭"
+const periods = "令和5年 6年 4月 度 年度 元 目 標 上期 第 1 四半期 (土) , _ より 〜 5円2銭 3 銭"
 const currencies = "CNY CNY 人民元 米 ドル ハン セント US $ ¥ ¥5 ¥1,000 5 _ _ △ + - ( ) ;"
 const wraps = "1 ２ 5千 1億 東京 . , ; ; _ 円 USD CNY ¥5 5万円"
 
