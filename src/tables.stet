@@ -1,4 +1,5 @@
-// The caller's tables of eras, currencies and exempt words, checked and made quick to search.
+// The caller's tables of eras, currencies, exempt words and label words, checked and made quick to
+// search.
 
 import time
 import ./calendar { Span }
@@ -23,6 +24,8 @@ pub data Tables {
   eras: List<Era> = [],
   currencies: List<Currency> = [],
   exempt_words: List<Text> = [],
+  // These mark a count or a rate in a report's table. While there are none, no table is read.
+  label_words: List<Text> = [],
 }
 
 // A row that can't be used. Each case holds the row's word.
@@ -50,6 +53,7 @@ pub type Dictionary {
   // These are the words of all three positions.
   pub readonly currency_words: Words = Words(),
   pub readonly exempt_words: Words = Words(),
+  pub readonly label_words: Words = Words(),
 }
 
 // Returns true if any row gives `code` the word that's in `row`. セント has several codes.
@@ -91,13 +95,15 @@ pub spec fn Tables.has_full_stop(self) -> Bool {
     or @exempt_words.any(word => folded(word).has('。'))
 }
 
-// Returns true if it has each of the exempt words, and no currency or era but those in `tables`.
+// Returns true if it has each of the exempt and label words, and no currency or era but those in
+// `tables`.
 pub spec fn Dictionary.is_made_from(self, tables: Tables) -> Bool {
   @currencies == tables.currencies
     and @has_own_currencies()
     and @has_only_eras(tables.eras)
     and (@is_unstopped() or tables.has_full_stop())
     and every word in tables.exempt_words { @exempt_words.has(folded(word)) }
+    and every word in tables.label_words { @label_words.has(folded(word)) }
 }
 
 // Returns true if each word leads to a row that has that spelling and position.
@@ -146,16 +152,31 @@ pub fn Dictionary.new(tables: Tables) -> Dictionary fails BadTable {
     dictionary.add_currency(row, currency)
   }
 
-  for row, word in tables.exempt_words {
-    invariant dictionary.is_unstopped() or tables.has_full_stop()
-    invariant every done in tables.exempt_words[..row] { dictionary.exempt_words.has(folded(done)) }
+  dictionary.exempt_words = checked_words(tables.exempt_words)
+  dictionary.label_words = checked_words(tables.label_words)
+  dictionary
+}
+
+fn checked_words(list: [Text]) -> Words fails BadTable {
+  claim if succeeds {
+    every word in list { result.has(folded(word)) }
+  }
+
+  claim if succeeds {
+    result.are_unstopped() or list.any(word => folded(word).has('。'))
+  }
+
+  var words = Words()
+  for row, word in list {
+    invariant words.are_unstopped() or list.any(other => folded(other).has('。'))
+    invariant every done in list[..row] { words.has(folded(done)) }
 
     if not is_word(word) { fail :unusable_word(word) }
     proof utf8_rest(word)
-    _ = dictionary.exempt_words.add(word, row)
+    _ = words.add(word, row)
   }
 
-  dictionary
+  words
 }
 
 fn Dictionary.add_era(edit self, era: Era) fails BadTable {

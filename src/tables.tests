@@ -39,3 +39,9 @@ test "a name may be listed twice, but not for two eras" {
 test "an exempt word can't be empty" {
   expect Dictionary(Tables { exempt_words: ["一円", ""] }) fails :unusable_word("")
 }
+
+test "a label word is refused as an exempt word is" {
+  word = each("", " 率", "率\u{3000}", "率\t比")
+  expect Dictionary(Tables { label_words: ["%", word] }) fails :unusable_word(_)
+  expect Dictionary(Tables { label_words: ["%", "％"] }) succeeds
+}

@@ -31,6 +31,7 @@ func (l *lender) tables(tables Tables) C.figures_Tables {
 	lent.eras.data, lent.eras.size = lendList(l, tables.Eras, l.era)
 	lent.currencies.data, lent.currencies.size = lendList(l, tables.Currencies, l.currency)
 	lent.exempt_words.data, lent.exempt_words.size = lendList(l, tables.ExemptWords, l.text)
+	lent.label_words.data, lent.label_words.size = lendList(l, tables.LabelWords, l.text)
 	return lent
 }
 

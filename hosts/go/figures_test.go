@@ -12,6 +12,7 @@ var testTables = Tables{
 	Eras:        []Era{{"平成", "1989-01-08", "2019-04-30"}, {"令和", "2019-05-01", ""}},
 	Currencies:  []Currency{{"¥", "JPY", Prefix}, {"円", "JPY", Suffix}, {"ドル", "USD", Suffix}, {"銭", "JPY", Hundredths}, {"USD", "USD", Prefix}, {"USD", "USD", Suffix}},
 	ExemptWords: []string{"百円ショップ"},
+	LabelWords:  []string{"率"},
 }
 
 func newNormalizer(t testing.TB) *Normalizer {
@@ -108,6 +109,7 @@ func TestEachTableIsUsed(t *testing.T) {
 func TestBadTables(t *testing.T) {
 	for want, tables := range map[string]Tables{
 		`"" can't be used`:          {Currencies: []Currency{{"", "JPY", Suffix}}},
+		`"率 " can't be used`:        {LabelWords: []string{"率 "}},
 		`"¥" is given two`:          {Currencies: []Currency{{"¥", "JPY", Prefix}, {"¥", "CNY", Prefix}}},
 		`unknown position "middle"`: {Currencies: []Currency{{"円", "JPY", "middle"}}},
 		`the days of "令和"`:          {Eras: []Era{{"令和", "2019-05-01", "2019-04-30"}}},

@@ -9,6 +9,9 @@ type Tables struct {
 	Currencies []Currency `json:"currencies"`
 	// ExemptWords are never rewritten, even if they look like figures, as 百円ショップ does.
 	ExemptWords []string `json:"exempt_words"`
+	// LabelWords mark a count or a rate in a report's table, as 率 does. While there are none, no
+	// table's cells are read by its heading.
+	LabelWords []string `json:"label_words"`
 }
 
 // Era is one way to write an era, such as 平成 or H. The days are written as "1989-01-08". With no

@@ -50,5 +50,20 @@
     "円滑",
     "四日市",
     "八日市"
+  ],
+  "label_words": [
+    "%",
+    "率",
+    "比",
+    "員数",
+    "人数",
+    "件数",
+    "株式数",
+    "数量",
+    "当たり",
+    "単価",
+    "番号",
+    "コード",
+    "注記"
   ]
 }
