@@ -184,6 +184,11 @@ pub fn Cursor.after_line_break(self) -> Cursor? fails NeedMore {
   if feed.char() == '\n' and feed.at < @text.size { feed.next() } else { none }
 }
 
+// Returns true if a line break is here, or the text ends.
+pub fn Cursor.is_at_line_end(self) -> Bool fails NeedMore {
+  (@after("\r") else self).char() == '\n'
+}
+
 // Steps over any spaces here.
 pub fn Cursor.skip_spaces(self) -> Cursor fails NeedMore {
   claim if is_enclosed(self) { succeeds and is_enclosed(result) }

@@ -6,6 +6,7 @@ import ./date { date_at, is_right_date, short_fiscal_year_at }
 import ./exemptions
 import ./figure { Figure }
 import ./numeral { after_numeral }
+import ./sheet { Sheet }
 import ./stops { ends_by_stop, is_enclosed }
 import ./tables { Dictionary }
 import ./trail { LooseWord, Trail }
@@ -16,6 +17,7 @@ pub data Scan {
   figures: List<Figure> = [],
   end: Size,
   trail: Trail,
+  sheet: Sheet,
   need: NeedMore = :character,
   clear_row_end: Size = 0,
 }
@@ -26,13 +28,18 @@ pub spec fn is_fair(figure: Figure, start: Cursor, dictionary: Dictionary) -> Bo
     and exemptions.spares(figure, dictionary.exempt_words, start.text, start.is_complete)
 }
 
-// `trail` says how the text before `start` ends.
-pub fn scan(start: Cursor, trail: Trail, dictionary: Dictionary) -> Scan {
+// `trail` and `sheet` say how the text before `start` ends.
+pub fn scan(
+  start: Cursor,
+  trail: Trail,
+  dictionary: Dictionary,
+  take sheet: Sheet = Sheet(),
+) -> Scan {
   claim if dictionary.is_unstopped() { not ends_by_stop(start, result.end) }
   claim if start.is_complete { result.end >= start.text.size }
   claim every figure in result.figures { is_fair(figure, start, dictionary) }
 
-  var found = Scan { end: start.at, trail }
+  var found = Scan { end: start.at, trail, sheet }
   while found.end < start.text.size {
     found.step(Cursor { ..start, at: found.end }, dictionary) catch need {
       if start.is_complete { panic("a reader asked for more of a complete text") }
@@ -44,9 +51,34 @@ pub fn scan(start: Cursor, trail: Trail, dictionary: Dictionary) -> Scan {
   found
 }
 
-// Moves past a figure, a numeral that isn't in one, or a character. If it fails, nothing more
-// is settled.
+// Moves past the next piece of the text. If it fails, nothing more is settled.
 fn Scan.step(edit self, cursor: Cursor, dictionary: Dictionary) fails NeedMore {
+  claim if is_enclosed(cursor) and dictionary.is_unstopped() { succeeds }
+  claim every figure in @figures {
+    (old @figures).has(figure) or is_fair(figure, cursor, dictionary)
+  }
+
+  if @sheet.heading_at(cursor, dictionary) is some((found, line_end)) {
+    if not found.unit.scale.is_empty() {
+      @keep(Figure.flagged(cursor.at, found.end.at, :unit_heading), cursor, dictionary)
+    }
+
+    @end = line_end.at
+    @trail = Trail {}
+  } else {
+    @step_in_prose(cursor, dictionary)
+  }
+
+  @sheet.follow(cursor.text[cursor.at..@end])
+}
+
+// Adds a figure that begins at `start`, unless it's exempt.
+fn Scan.keep(edit self, figure: Figure, start: Cursor, dictionary: Dictionary) fails NeedMore {
+  if exemptions.apply(figure, start, dictionary.exempt_words) is some(kept) { @figures.push(kept) }
+}
+
+// Moves past a figure, a numeral that isn't in one, or a character.
+fn Scan.step_in_prose(edit self, cursor: Cursor, dictionary: Dictionary) fails NeedMore {
   claim if is_enclosed(cursor) and dictionary.is_unstopped() { succeeds }
   claim every figure in @figures {
     (old @figures).has(figure) or is_fair(figure, cursor, dictionary)

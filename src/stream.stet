@@ -12,6 +12,7 @@ import ./folded { folded, folded_join, folded_slice, index_at }
 import ./numeral
 import ./output { Offsets, Output, Record, is_faithful, rewrite }
 import ./scanner
+import ./sheet { Sheet }
 import ./stops { ends_by_stop, has_stop, last_stop }
 import ./tables { Dictionary }
 import ./trail { Trail }
@@ -31,6 +32,7 @@ pub type Stream {
   buffer: Text = "",
   settled: Size = 0,
   trail: Trail = Trail {},
+  sheet: Sheet = Sheet(),
   // The first bytes of a character that a chunk ended in.
   partial_char: List<u8> = [],
   // Where the unsettled text begins.
@@ -213,7 +215,8 @@ fn Stream.settle(edit self, dictionary: Dictionary, is_complete: Bool) -> Output
   claim @follows(old self, [], result)
   claim if is_complete { @held() == old @partial_char }
 
-  scan = scanner.scan(@cursor(@settled, is_complete), @trail, dictionary)
+  sheet = replace(edit @sheet, Sheet())
+  scan = scanner.scan(@cursor(@settled, is_complete), @trail, dictionary, sheet)
   output = rewrite(@buffer[..scan.end], @settled, scan.figures, @offsets)
   prove every record in output.records { @allows(record, dictionary, is_complete) } by {
     record_is_allowed(self, record, scan.figures, scan.end, dictionary, is_complete)
@@ -226,6 +229,7 @@ fn Stream.settle(edit self, dictionary: Dictionary, is_complete: Bool) -> Output
   @settled = scan.end
   @trail = scan.trail
   @need = scan.need
+  @sheet = take scan.sheet
   output
 }
 

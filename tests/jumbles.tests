@@ -18,11 +18,14 @@ const marks = "_ _ | ; , . ． ・ 、 / 〜 - － ー △ ▲ ▼ マイナス 
 const contexts =
   "円 円 円 ドル 元 銭 ¥ ¥ $ USD 年 年 月 月 日 令和 平成 R ㋿ 令和5年 4月1日 R5.4.1 3万円"
 
-// An underscore stands for a space, a bar for a tab, and a semicolon for a line break.
+// An underscore stands for a space, a bar for a tab, a semicolon for a line feed, and a caret for a
+// carriage return.
 pub fn jumbles(seed: u64, pieces: Str) -> List<Text> {
   var rng = random.new(seed), texts = List<Text>()
-  choices =
-    pieces.words().map(piece => piece.replace("_", " ").replace("|", "\t").replace(";", "\n"))
+  choices = pieces.words().map(piece => {
+    piece.replace("_", " ").replace("|", "\t").replace(";", "\n").replace("^", "\r")
+  })
+
   for _ in 0..40 {
     var text = ""
     for _ in 0..rng.below(12) + 1 { text.add(choices[rng.below(choices.size)]) }
@@ -44,10 +47,11 @@ const pairs = "$5 ¥3万 R5.4.1 令和5年 及び 及び _もしくは_ 及び2 
 const periods = "令和5年 6年 4月 度 年度 元 目 標 上期 第 1 四半期 (土) , _ より 〜 5円2銭 3 銭"
 const currencies = "CNY CNY 人民元 米 ドル ハン セント US $ ¥ ¥5 ¥1,000 5 _ _ △ + - ( ) ;"
 const wraps = "1 ２ 5千 1億 東京 . , ; ; _ 円 USD CNY ¥5 5万円"
+const headings = "単位: (単位: (単位:千万円) 単位:円 金額 千 万 円 USD ) _ | ; ^ 。"
 
 pub fn any_jumbles(seed: u64) -> List<Text> {
   jumbles(seed, "{numerals} {marks} {contexts}")
-    + [rows, notes, scales, breaks, pairs, periods, currencies, wraps].flat_map(
+    + [rows, notes, scales, breaks, pairs, periods, currencies, wraps, headings].flat_map(
       pieces => jumbles(seed, pieces)
     )
 }
@@ -71,7 +75,8 @@ test "nothing is held past the end of a line or a sentence" (seed: u64) {
   ending = each("\n", "。")
   for text in any_jumbles(seed) {
     // A numeral may be wrapped onto the next line, which then settles it.
-    may_wrap = ending == "\n" and text.char_list().last() is some(',' | '万' | '億')
+    may_wrap =
+      ending == "\n" and text.trim_suffix("\r").char_list().last() is some(',' | '万' | '億')
     chunk = if may_wrap { "{text}\n\n" } else { text + ending }
     expect normalizer.push(chunk).text.ends_with(ending)
   }

@@ -1,0 +1,34 @@
+import ./samples { converted, flagged, is_left_alone, normalize, sample_tables }
+import ./tables { Tables }
+
+test "a heading stays as written, and its unit is flagged if it has a scale" {
+  unit = each("千", "万", "百万", "千万", "億", "十億", "兆") + each("円", "米ドル", " ＵＳＤ")
+  text = "（単位：{unit}）" + each("", "\n", "\r\n")
+  expect flagged(text) == (unit, :unit_heading)
+  expect normalize(text, Tables { ..sample_tables(), label_words: [] }) == normalize(text)
+}
+
+test "one with no scale has no record" { expect is_left_alone("（単位：円）\n") }
+
+test "a heading may have spaces and brackets, and text in its line's first cell" {
+  (open, close) =
+    each(("", ""), ("(", ")"), ("（ ", "　）"), ("【", "】"), ("［", "］"), ("＜", "＞"))
+  heading = open + each("単位", "金額単位") + each(":", " ： ") + "千万円" + close
+  text = each("", "損益計算書", "計画\t", "\t \t ") + heading + each("", " \t\t\n")
+  expect flagged(text) == ("千万円", :unit_heading)
+}
+
+test "what's nearly a heading is read as any other text is" {
+  text = each(
+    each("単位 千万円", "単位：千万円です", "（単位：千万円、％）", "（単位：千万円）\t注"),
+    each("単位：千万円）", "（単位：千万円］", "単位：\t千万円", "単 位：千万円"),
+    each("科目\t金額（単位：千万円）", "科目\t注\t単位：千万円", "科目\t（単位：千万円"),
+  )
+
+  expect converted(text) == text.replace("千万円", "10000000円")
+}
+
+test "an exempt unit has no record" {
+  tables = Tables { ..sample_tables(), exempt_words: ["千万円"] }
+  expect normalize("単位：千万円", tables).records == []
+}
