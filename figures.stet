@@ -33,7 +33,8 @@ export fn Normalizer.push(edit self, chunk: [u8]) -> Output fails NotUtf8 {
   // Nothing is lost, and nothing changes without a record.
   claim if succeeds { @stream.follows(old @stream, chunk, result) }
 
-  // Only an amount or a date is rewritten. Its text, its record and its plain form all agree.
+  // Only an amount or a date is rewritten. Its text, its record and its plain form all agree. A
+  // table's cell is read with its heading's unit after it.
   claim if succeeds {
     every record in result.records { is_true_to_its_text(record, @dictionary) }
   }

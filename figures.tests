@@ -63,3 +63,12 @@ test "bytes that can't begin a character are refused at once" {
   expect normalizer.push(concat(["計", each(starts)])) fails NotUtf8 { offset: 3 }
   expect normalizer.push("計").text == "計"
 }
+
+test "a table's cell is held until it ends, and no heading outlasts its stream" {
+  var normalizer = Normalizer(sample_tables())
+  expect normalizer.push("（金額単位：千円）").text == "（金額単位："
+  expect normalizer.push("\n甲\t1 ").text == "千円）\n甲\t"
+  expect normalizer.push("\t2\n").text == "1000円 \t2000円\n"
+  expect normalizer.finish() == Output {}
+  expect pushed_in_chunks(edit normalizer, [copy "乙\t2".bytes]) == Output { text: "乙\t2" }
+}

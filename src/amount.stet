@@ -2,7 +2,7 @@
 
 part proofs/amount, row, stray
 
-import ./amount_meaning { Wording, is_amount, is_minus, is_spaced_minus }
+import ./amount_meaning { Wording, is_amount, is_minus, is_spaced_minus, unit_of }
 import ./characters { is_vague_mark }
 import ./cursor { Cursor, NeedMore, bytes_between }
 import ./date { begins_year_and_month, date_at }
@@ -44,7 +44,7 @@ pub spec fn is_right_amount(figure: Figure, text: Str, dictionary: Dictionary) -
   plain = figure.plain else return true
   figure.outcome is :amount(amount)
     and text.slice(figure.start, figure.end) is some(original)
-    and is_amount(folded(original), plain, amount, dictionary)
+    and is_amount(folded(original) + unit_of(figure.heading), plain, amount, dictionary)
 }
 
 // Returns the amount that begins at `start`, if there is one. `trail` says how the text before it
@@ -95,6 +95,42 @@ pub fn amount_at(
   figure = parts.convert() catch Flag(flag) { return parts.flagged(flag) }
   proof parts_are_amount(parts, figure, dictionary)
   figure
+}
+
+// Returns the amount that's the whole of `text`, if that's one number with a suffix, perhaps after
+// a minus and spaces. Nothing stands around it to cast doubt.
+pub fn whole_amount(text: Str, dictionary: Dictionary) -> Figure? {
+  claim if result is some(figure) {
+    figure.outcome is :amount(amount)
+      and figure.plain is some(plain)
+      and is_amount(folded(text), plain, amount, dictionary)
+  }
+
+  start = Cursor { text, at: 0, is_complete: true }
+  parts = try (signed_parts(start, dictionary) catch _ { panic("a complete text was cut short") })
+  if parts.suffix is none or parts.end().at < text.size { return none }
+  figure = parts.convert() catch _ { return none }
+  proof parts_are_amount(parts, figure, dictionary)
+  figure
+}
+
+fn signed_parts(start: Cursor, dictionary: Dictionary) -> Parts? fails NeedMore {
+  claim if succeeds and result is some(parts) {
+    parts.start == start
+      and parts.has_lead(dictionary)
+      and parts.has_tail(dictionary)
+      and if parts.sign is some(sign) { sign.is_clear }
+  }
+
+  sign: Sign? = if start.char() is '△' | '▲' | '−' | '-' {
+    Sign { end: start.next().skip_spaces(), is_clear: true }
+  } else {
+    none
+  }
+
+  numeral_start = sign?.end else start
+  numeral_end = try after_numeral(numeral_start)
+  Parts { start, sign, prefix: none, numeral_start, numeral_end }.with_suffix(dictionary)
 }
 
 // Finds a numeral, with any sign and prefix before it.

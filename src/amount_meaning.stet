@@ -1,8 +1,8 @@
 // Says what a converted amount has to mean, for claims to compare the code with. Its characters
 // are folded.
 
-import ./figure { Amount }
-import ./folded { is_spaces }
+import ./figure { Amount, Heading }
+import ./folded { folded, is_spaces }
 import ./tables { Dictionary }
 import ./worth { is_value_of, is_worth, plain_worth }
 
@@ -34,6 +34,11 @@ pub spec fn is_amount(
       and wording.means(amount, dictionary)
       and replacement == wording.plain_form(amount, dictionary)
   }
+}
+
+// A table's cell is read as if its heading's unit were written after it.
+pub spec fn unit_of(heading: Heading?) -> [Char] {
+  if heading is some(found) { folded(found.unit) } else { [] }
 }
 
 pub spec fn Wording.chars(self) -> [Char] {

@@ -8,20 +8,22 @@ import ./characters { fold }
 import ./folded { folded, folded_char, folded_slice, index_at, index_bounds, is_spaces }
 import ./stops { is_enclosed, is_unstopped }
 
-// What a reader was doing when it ran out of text. Blanks, a numeral or a row of amounts may be any
-// length, so those say enough to carry on without reading them again.
+// What a reader was doing when it ran out of text. Blanks, a numeral, a cell or a row of amounts
+// may be any length, so those say enough to carry on without reading them again.
 pub type NeedMore =
   | character
   | rest_of_spaces(Size)
   | rest_of_blanks(Size)
   | rest_of_numeral(Size)
+  | rest_of_cell(Size)
   | rest_of_row(Size, NeedMore)  // It has what the row's next number needs too.
 
 // Returns true if it names no place after the byte `end`.
 pub fn NeedMore.is_within(self, end: Size) -> Bool {
   match self {
     :character => true
-    :rest_of_spaces(at) | :rest_of_blanks(at) | :rest_of_numeral(at) => at <= end
+    :rest_of_spaces(at) | :rest_of_blanks(at) | :rest_of_numeral(at) | :rest_of_cell(at) =>
+      at <= end
     :rest_of_row(at, inner) => at <= end and inner.is_within(end)
   }
 }
@@ -188,6 +190,8 @@ pub fn Cursor.after_line_break(self) -> Cursor? fails NeedMore {
 pub fn Cursor.is_at_line_end(self) -> Bool fails NeedMore {
   (@after("\r") else self).char() == '\n'
 }
+
+pub fn Cursor.is_at_cell_end(self) -> Bool fails NeedMore { @char() == '\t' or @is_at_line_end() }
 
 // Steps over any spaces here.
 pub fn Cursor.skip_spaces(self) -> Cursor fails NeedMore {

@@ -6,6 +6,9 @@ import ./flag { Flag }
 // `value` is exact, and is written as -1234.50 is. `currency` is a code from the caller's table.
 pub data Amount { value: Text, currency: Text }
 
+// The unit in a table's heading, as it was written, and its byte offset in the whole input.
+pub data Heading { unit: Text, offset: Size }
+
 // What a figure was found to mean.
 pub type Outcome = amount(Amount) | date(Date) | flagged(Flag)
 
@@ -17,6 +20,8 @@ pub data Figure {
   plain: Text?,
   // The row of a currency's word that ends it, and that may belong to the next amount instead.
   spare_word: Size? = none,
+  // Only a table's cell that was converted has one.
+  heading: Heading? = none,
 } where (plain is none) == (outcome is :flagged(_))
 
 pub fn Figure.flagged(start: Size, end: Size, flag: Flag) -> Figure {

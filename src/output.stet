@@ -1,12 +1,18 @@
 // Puts figures' plain forms into the text, and keeps a record of each.
 
-import ./figure { Figure, Outcome }
+import ./figure { Figure, Heading, Outcome }
 
 // Byte counts from the start of the whole input, and of the whole output.
 pub data Offsets { input: Size = 0, output: Size = 0 }
 
-// A figure that was rewritten or flagged.
-pub data Record { offsets: Offsets, original: Text, replacement: Text, outcome: Outcome }
+// A figure that was rewritten or flagged. A table's cell that was converted has its `heading`.
+pub data Record {
+  offsets: Offsets,
+  original: Text,
+  replacement: Text,
+  outcome: Outcome,
+  heading: Heading?,
+}
 
 // The next stretch of normalized text, and the records for it, in order.
 pub data Output { text: Text = "", records: List<Record> = [] }
@@ -45,6 +51,7 @@ pub spec fn Record.is_for(self, figure: Figure, text: Str, base: Int) -> Bool {
     and @original == original
     and @replacement == (figure.plain else original)
     and @outcome == figure.outcome
+    and @heading == figure.heading
 }
 
 // Rewrites `figures`, which are in order, in the part of `text` from the byte `from` on. That part
@@ -80,7 +87,14 @@ pub fn rewrite(text: Str, from: Size, figures: [Figure], start: Offsets) -> Outp
 
     replacement: Text = figure.plain else original
     output.text.add(replacement)
-    output.records.push(Record { offsets, original, replacement, outcome: figure.outcome })
+    output.records.push(Record {
+      offsets,
+      original,
+      replacement,
+      outcome: figure.outcome,
+      heading: figure.heading,
+    })
+
     copied = figure.end
   }
 

@@ -4,7 +4,7 @@ import ./amount { amount_at, is_right_amount }
 import ./cursor { Cursor, NeedMore }
 import ./date { date_at, is_right_date, short_fiscal_year_at }
 import ./exemptions
-import ./figure { Figure }
+import ./figure { Figure, Heading }
 import ./numeral { after_numeral }
 import ./sheet { Sheet }
 import ./stops { ends_by_stop, is_enclosed }
@@ -28,12 +28,14 @@ pub spec fn is_fair(figure: Figure, start: Cursor, dictionary: Dictionary) -> Bo
     and exemptions.spares(figure, dictionary.exempt_words, start.text, start.is_complete)
 }
 
-// `trail` and `sheet` say how the text before `start` ends.
+// `trail` and `sheet` say how the text before `start` ends. The byte 0 of its text is at `base` in
+// the stream.
 pub fn scan(
   start: Cursor,
   trail: Trail,
   dictionary: Dictionary,
   take sheet: Sheet = Sheet(),
+  base: Size = 0,
 ) -> Scan {
   claim if dictionary.is_unstopped() { not ends_by_stop(start, result.end) }
   claim if start.is_complete { result.end >= start.text.size }
@@ -41,7 +43,7 @@ pub fn scan(
 
   var found = Scan { end: start.at, trail, sheet }
   while found.end < start.text.size {
-    found.step(Cursor { ..start, at: found.end }, dictionary) catch need {
+    found.step(Cursor { ..start, at: found.end }, base, dictionary) catch need {
       if start.is_complete { panic("a reader asked for more of a complete text") }
       found.need = need
       break
@@ -52,7 +54,7 @@ pub fn scan(
 }
 
 // Moves past the next piece of the text. If it fails, nothing more is settled.
-fn Scan.step(edit self, cursor: Cursor, dictionary: Dictionary) fails NeedMore {
+fn Scan.step(edit self, cursor: Cursor, base: Size, dictionary: Dictionary) fails NeedMore {
   claim if is_enclosed(cursor) and dictionary.is_unstopped() { succeeds }
   claim every figure in @figures {
     (old @figures).has(figure) or is_fair(figure, cursor, dictionary)
@@ -63,8 +65,17 @@ fn Scan.step(edit self, cursor: Cursor, dictionary: Dictionary) fails NeedMore {
       @keep(Figure.flagged(cursor.at, found.end.at, :unit_heading), cursor, dictionary)
     }
 
+    heading = Heading { unit: cursor.text_to(found.end), offset: base + cursor.at }
+    @sheet.begin_table(heading, dictionary)
     @end = line_end.at
     @trail = Trail {}
+    return
+  }
+
+  if @sheet.cell_at(cursor, dictionary) is some(cell) {
+    @keep(cell, cursor, dictionary)
+    @end = cell.end
+    @trail = @trail.after_cell(cursor.text[cursor.at..cell.end], dictionary)
   } else {
     @step_in_prose(cursor, dictionary)
   }
@@ -97,12 +108,7 @@ fn Scan.step_in_prose(edit self, cursor: Cursor, dictionary: Dictionary) fails N
 
   some(candidate) = found else {
     end = numeral_end else cursor.next()
-    @trail = if numeral_end is none {
-      @trail.after_char(cursor, dictionary)
-    } else {
-      Trail.after_text(cursor.text_to(end), is_amount: false)
-    }
-
+    @trail = @trail.after_plain(cursor, numeral_end, dictionary)
     @end = end.at
     return
   }

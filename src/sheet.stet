@@ -1,35 +1,135 @@
-// Follows the settled text as the lines and cells of a spreadsheet, where tabs part the cells.
+// Follows the settled text as the lines and cells of a spreadsheet, where tabs part the cells, and
+// keeps track of the table that they're in.
 
-import ./characters { fold }
+import ./amount { is_right_amount }
+import ./cell { after_number_cell, is_wording }
+import ./characters { fold, is_triangle, minus_words }
 import ./cursor { Cursor, NeedMore }
+import ./figure { Figure, Heading }
 import ./heading { Lead, UnitMatch }
 import ./tables { Dictionary }
 
-pub type Sheet { line: Line = Line {} }
+pub type Sheet { line: Line = Line {}, current: Table? = none }
 
 // The current line so far. It `has_later_text` if any cell but its first has text.
-type Line { column: Size = 0, has_later_text: Bool = false, lead: Lead = Lead {} }
+type Line {
+  column: Size = 0,
+  has_text: Bool = false,
+  has_later_text: Bool = false,
+  lead: Lead = Lead {},
+}
+
+// A table `has_begun` once a line of it has ended.
+type Table {
+  heading: Heading,
+  has_begun: Bool = false,
+  // The current cell so far.
+  cell: Text = "",
+  place: Place = :settled,
+  // The line so far ends in a triangle or マイナス, and perhaps blanks.
+  ends_in_sign: Bool = false,
+}
+
+// What the current cell has so far.
+type Place =
+  | start       // Only spaces.
+  | marks       // No digit or wording, so it may still turn out to be a number cell.
+  | after_stop  // The same, and it ends in a 。, where it couldn't be held to find out.
+  | settled     // It has had its record, or isn't a number cell.
 
 pub fn Sheet.new() -> Sheet { Sheet {} }
 
 // Returns a heading's unit and the end of its line, if that unit begins at `start`.
 pub fn Sheet.heading_at(self, start: Cursor, dictionary: Dictionary) -> (UnitMatch, Cursor)?
     fails NeedMore {
+  from start, dictionary
+
   @line.lead.heading_at(start, is_in_first_cell: @line.column == 0, dictionary)
+}
+
+// Moves to the end of a heading's line. The line break then counts as a blank line's.
+pub fn Sheet.begin_table(edit self, take heading: Heading, dictionary: Dictionary) {
+  is_read = dictionary.label_words.longest_size > 0
+  self = Sheet { current: if is_read { Table { heading } } else { none } }
+}
+
+// Returns the figure for a number cell of a table, if one's text begins at `start`.
+pub fn Sheet.cell_at(self, start: Cursor, dictionary: Dictionary) -> Figure? fails NeedMore {
+  some(current) = @current else return none
+  if current.place is not (:start | :after_stop) or start.char() == ' ' { return none }
+  end = try after_number_cell(start, dictionary)
+
+  if current.place == :start
+      and not current.ends_in_sign
+      and cell.converted(start, end, current.heading, dictionary) is some(figure) {
+    return figure
+  }
+
+  Figure.flagged(start.at, end.at, :unclear_cell)
 }
 
 // Moves past text that has been settled.
 pub fn Sheet.follow(edit self, text: Str) {
-  for char in text.chars { @line = @line.after(fold(char)) }
+  for char in text.chars {
+    folded = fold(char)
+    if edit @current is some(current) {
+      if current.is_ended_by(folded, @line) { @current = none } else { current.add(folded, @line) }
+    }
+
+    @line = @line.after(folded)
+  }
 }
+
+fn is_text(char: Char) -> Bool { char is not (' ' | '\t' | '\r') }
 
 fn Line.after(self, char: Char) -> Line {
   if char == '\n' { return Line {} }
 
-  is_text = char is not (' ' | '\t' | '\r')
   Line {
     column: if char == '\t' { @column + 1 } else { @column },
-    has_later_text: @has_later_text or (is_text and @column > 0),
+    has_text: @has_text or is_text(char),
+    has_later_text: @has_later_text or (is_text(char) and @column > 0),
     lead: @lead.after(char, is_alone: not @has_later_text),
+  }
+}
+
+// `char` is folded, and comes after `line`.
+fn Table.is_ended_by(self, char: Char, line: Line) -> Bool {
+  match char {
+    '位' => line.lead.stage == :tan
+    '\n' if line.has_text => line.column == 0
+    '\n' => @has_begun
+    else => false
+  }
+}
+
+fn Table.add(edit self, char: Char, line: Line) {
+  match char {
+    '\n' => {
+      @cell.clear()
+      @has_begun = line.has_text
+      @place = :settled
+      @ends_in_sign = false
+    }
+    '\t' => {
+      @cell.clear()
+      @place = :start
+    }
+    else => {
+      @cell.push_char(char)
+      @place = @place.after(char)
+      if char != ' ' {
+        @ends_in_sign = is_triangle(char) or minus_words.any(word => @cell.ends_with(word))
+      }
+    }
+  }
+}
+
+fn Place.after(self, char: Char) -> Place {
+  if self == :settled or char.is_digit() or is_wording(char) { return :settled }
+  match char {
+    ' ' => self
+    '。' => :after_stop
+    else => :marks
   }
 }

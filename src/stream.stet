@@ -3,7 +3,8 @@
 part proofs/stream
 
 import ./amount
-import ./amount_meaning { is_amount }
+import ./amount_meaning { is_amount, unit_of }
+import ./cell
 import ./cursor { Cursor, NeedMore, bytes_between }
 import ./date_meaning { is_date }
 import ./exemptions { is_clear_after, is_clear_of }
@@ -78,7 +79,7 @@ pub spec fn Stream.is_refused_by(self, chunk: [u8], problem: NotUtf8) -> Bool {
 
 // Returns true if `record` is flagged, or its original and its replacement both say what it does.
 pub spec fn is_true_to_its_text(record: Record, dictionary: Dictionary) -> Bool {
-  original = folded(record.original)
+  original = folded(record.original) + unit_of(record.heading)
   match record.outcome {
     :amount(amount) => is_amount(original, record.replacement, amount, dictionary)
     :date(date) => is_date(original, record.replacement, date, dictionary)
@@ -195,6 +196,7 @@ fn Stream.still_needs(self, need: NeedMore, dictionary: Dictionary) -> NeedMore?
     :rest_of_spaces(at) => @cursor(at).skip_spaces()
     :rest_of_blanks(at) => @cursor(at).skip_blanks()
     :rest_of_numeral(at) => numeral.rest_of_numeral(@cursor(at))
+    :rest_of_cell(at) => cell.rest_of_cell(@cursor(at), dictionary)
     :rest_of_row(at, inner) => {
       if @still_needs(inner, dictionary) is some(next) { return NeedMore.rest_of_row(at, next) }
       amount.rest_of_row(@cursor(at), dictionary)
@@ -215,8 +217,9 @@ fn Stream.settle(edit self, dictionary: Dictionary, is_complete: Bool) -> Output
   claim @follows(old self, [], result)
   claim if is_complete { @held() == old @partial_char }
 
+  base = @offsets.input - @settled
   sheet = replace(edit @sheet, Sheet())
-  scan = scanner.scan(@cursor(@settled, is_complete), @trail, dictionary, sheet)
+  scan = scanner.scan(@cursor(@settled, is_complete), @trail, dictionary, sheet, base)
   output = rewrite(@buffer[..scan.end], @settled, scan.figures, @offsets)
   prove every record in output.records { @allows(record, dictionary, is_complete) } by {
     record_is_allowed(self, record, scan.figures, scan.end, dictionary, is_complete)

@@ -9,6 +9,7 @@ import ./characters {
 import ./cursor { Cursor, NeedMore }
 import ./flag { Flag }
 import ./number { spaced_units }
+import ./numeral { after_numeral }
 import ./stops { is_enclosed }
 import ./tables { Dictionary }
 import ./words { splits_latin_word }
@@ -56,8 +57,31 @@ fn loose_end_of(text: Str) -> LooseEnd? {
   :number
 }
 
+// Returns the trail after a table's number cell, which is what that text would leave anywhere else.
+pub fn Trail.after_cell(self, cell: Str, dictionary: Dictionary) -> Trail {
+  var trail = self, cursor = Cursor { text: cell, at: 0, is_complete: true }
+  {
+    while cursor.at < cell.size {
+      numeral_end = after_numeral(cursor)
+      trail = trail.after_plain(cursor, numeral_end, dictionary)
+      cursor = numeral_end else cursor.next()
+    }
+  } catch _ {
+    panic("a complete text was cut short")
+  }
+
+  trail
+}
+
+// Returns the trail after a numeral that isn't in a figure, or else the character at `start`.
+pub fn Trail.after_plain(self, start: Cursor, numeral_end: Cursor?, dictionary: Dictionary) -> Trail
+    fails NeedMore {
+  end = numeral_end else return @after_char(start, dictionary)
+  Trail.after_text(start.text_to(end), is_amount: false)
+}
+
 // Returns the trail after the character at `start`, which is in no numeral or figure.
-pub fn Trail.after_char(self, start: Cursor, dictionary: Dictionary) -> Trail fails NeedMore {
+fn Trail.after_char(self, start: Cursor, dictionary: Dictionary) -> Trail fails NeedMore {
   claim if is_enclosed(start) and dictionary.is_unstopped() { succeeds }
 
   (char, end) = (start.char(), start.next())

@@ -1,0 +1,67 @@
+// Reads a table's number cell, which has an Arabic digit, and no letter, kanji, kana, % or
+// currency.
+
+import unicode
+import ./amount { is_right_amount }
+import ./characters { fold, is_kana, is_kanji }
+import ./cursor { Cursor, NeedMore }
+import ./figure { Figure, Heading }
+import ./stops { is_enclosed }
+import ./tables { Dictionary }
+
+// Returns the end of the cell whose text begins at `start`, less any spaces, if it's a number cell.
+// No sentence is held back, so a cell is taken to end with its first 。.
+pub fn after_number_cell(start: Cursor, dictionary: Dictionary) -> Cursor? fails NeedMore {
+  claim if is_enclosed(start) and dictionary.is_unstopped() {
+    succeeds and if result is some(end) { is_enclosed(end.previous()) }
+  }
+
+  var end = rest_of_cell(start, dictionary)
+  if not start.text_to(end).chars.any(char => fold(char).is_digit()) { return none }
+  if end.char() == '。' { return end.next() }
+  if not end.is_at_cell_end() { return none }
+
+  while end.previous_char() == ' ' { end = end.previous() }
+  end
+}
+
+// Steps over all that a number cell may have, as far as a 。.
+pub fn rest_of_cell(inside: Cursor, dictionary: Dictionary) -> Cursor fails NeedMore {
+  claim if is_enclosed(inside) and dictionary.is_unstopped() { succeeds and is_enclosed(result) }
+  claim if succeeds { inside.leads_to(result) }
+
+  var cursor = inside
+  while goes_on(cursor, dictionary) catch _ { fail NeedMore.rest_of_cell(cursor.at) } {
+    cursor = cursor.next()
+  }
+
+  cursor
+}
+
+fn goes_on(cursor: Cursor, dictionary: Dictionary) -> Bool fails NeedMore {
+  char = cursor.char()
+  not (char == '。' or is_wording(char) or cursor.is_at_cell_end())
+    and dictionary.currency_words.longest_at(cursor) is none
+}
+
+pub fn is_wording(char: Char) -> Bool {
+  char == '%' or unicode.is_letter(char) or is_kanji(char) or is_kana(char)
+}
+
+// Returns the number cell from `start` to `end` as an amount in the unit of `heading`, or none if
+// it isn't clearly one.
+pub fn converted(start: Cursor, end: Cursor, heading: Heading, dictionary: Dictionary) -> Figure? {
+  claim if result is some(figure) {
+    is_right_amount(figure, start.text, dictionary) and figure.heading == heading
+  }
+
+  number = start.text_to(end)
+  if may_be_year(number) { return none }
+  figure = try amount.whole_amount(number + heading.unit, dictionary)
+  Figure { ..figure, start: start.at, end: end.at, heading }
+}
+
+fn may_be_year(number: Str) -> Bool {
+  number.chars.map(fold) is ['1', '9', '0'..='9', '0'..='9']
+    | ['2', '0' | '1', '0'..='9', '0'..='9']
+}

@@ -1,0 +1,138 @@
+import ./figure { Heading }
+import ./output { Output }
+import ./samples { normalize, sample_tables }
+import ./tables { Tables }
+
+// An arrow stands for a tab, and ⏎ for either line break.
+fn pasted(text: Str, line_break: Str) -> Text { text.replace("→", "\t").replace("⏎", line_break) }
+
+fn shown(text: Str, line_break: Str) -> Text { text.replace("\t", "→").replace(line_break, "⏎") }
+
+// Returns the normalized text, and each record as its wording and its flag or currency.
+fn read(text: Str, tables: Tables = sample_tables()) -> (Text, Text) {
+  line_break = each("\n", "\r\n")
+  output = normalize(pasted(text, line_break), tables)
+  records = output.records.map(record => match record.outcome {
+    :amount(amount) => "{record.original}={amount.currency}"
+    :date(_) => "{record.original}=date"
+    :flagged(flag) => "{record.original}={flag.name}"
+  })
+
+  (shown(output.text, line_break), shown(records.join(" "), line_break))
+}
+
+const statement = "損益計算書（単位：百万円）⏎⏎科目→令和4年度→令和5年度⏎売上高→12,345→１３，５７９⏎営業損益→－→△ 58⏎"
+
+test "a table's number cells are converted by its heading, and only once" {
+  plain = "損益計算書（単位：百万円）⏎⏎科目→2022年度→2023年度⏎売上高→12345000000円→13579000000円⏎営業損益→－→-58000000円⏎"
+  expect read(statement)
+    == (plain, "百万円=unit_heading 令和4年=date 令和5年=date 12,345=JPY １３，５７９=JPY △ 58=JPY")
+  expect read(plain) == (plain, "百万円=unit_heading")
+}
+
+test "a converted cell's record gives its heading's unit and offset" {
+  heading = some(Heading { unit: "百万円", offset: 27 })
+  expect normalize(pasted(statement, "\n")).records.map(record => record.heading)
+    == [none, none, none, heading, heading, heading]
+}
+
+test "no table is read while there are no label words" {
+  expect read(statement, Tables { ..sample_tables(), label_words: [] })
+    == (
+      statement.replace("令和4", "2022").replace("令和5", "2023"),
+      "百万円=unit_heading 令和4年=date 令和5年=date",
+    )
+}
+
+test "a first cell, or one with its own currency, isn't scaled" {
+  text = "→→(単位:千米ドル)→⏎1→北米→1,750.5→0→3万円"
+  expect read(text)
+    == (
+      "→→(単位:千米ドル)→⏎1→北米→1750500米ドル→0米ドル→30000円",
+      "千米ドル=unit_heading 1,750.5=USD 0=USD 3万円=JPY",
+    )
+  expect normalize(pasted(text, "\n")).records.last()?.heading is none
+}
+
+test "a heading needs no brackets or scale" {
+  expect read("単位：億円⏎計→1.5") == ("単位：億円⏎計→150000000円", "億円=unit_heading 1.5=JPY")
+  expect read("計画→（金額単位：円）⏎計→-1200") == ("計画→（金額単位：円）⏎計→-1200円", "-1200=JPY")
+}
+
+test "a cell that isn't clearly one amount is flagged" {
+  text = "（単位：千円）⏎計→2023→2,023→(120)→1,23→▼5→※1 650→△→40"
+  flags = ["(120)", "1,23", "▼5", "※1 650", "40"].map(cell => "{cell}=unclear_cell").join(" ")
+  expect read(text)
+    == (text.replace("2,023", "2023000円"), "千円=unit_heading 2023=unclear_cell 2,023=JPY {flags}")
+}
+
+// Returns the records after the heading's, for some rows in thousands of yen.
+fn records_in(rows: Str, tables: Tables = sample_tables()) -> Text {
+  read("（単位：千円）⏎{rows}", tables).1.trim_prefix("千円=unit_heading").trim()
+}
+
+test "a table ends at a blank line, a line with no tab or any 単位" {
+  ending = each("→→⏎", "⏎", " ⏎", "注⏎", "（単位：千株）→⏎", "丙→百株単位⏎", "単位")
+  expect records_in("甲→1⏎{ending}乙→2") == "1=JPY"
+  expect records_in("甲→1→単位→2") == "1=JPY"
+  expect records_in("注⏎乙→2") == ""
+}
+
+test "the next heading begins a table of its own" {
+  expect read("（単位：千円）⏎甲→1⏎（単位：百万円）⏎ →⏎乙→2").0
+    == "（単位：千円）⏎甲→1000円⏎（単位：百万円）⏎ →⏎乙→2000000円"
+}
+
+test "some tables aren't read" {
+  text = each(
+    each("（単位：千円、％）", "（単位：千バーツ）", "科目→金額（単位：千円）") + "⏎甲→1",
+    "（単位：千円）⏎甲 1",
+  )
+
+  (plain, records) = read(text)
+  expect plain == text and not records.contains("1=")
+}
+
+test "a cell's spaces stay, and a minus may have some after it" {
+  sign = each("△", "▲", "-", "－", "−") + each("", " \u{3000}")
+  expect read("単位：円⏎甲→ {sign}1.50　→") == ("単位：円⏎甲→ -1.50円　→", "{sign}1.50=JPY")
+}
+
+test "a year is just four digits from 1900 to 2199" {
+  year = each("1900", "２１９９")
+  expect records_in("甲→{year}") == "{year}=unclear_cell"
+  number = each("1899", "2200", "△2023", "2023.0", "12023")
+  expect records_in("甲→{number}") == "{number}=JPY"
+}
+
+test "anything but one well-formed number is unclear" {
+  cell = each("007", ".5", "5.", "1 234", "1 2", "3〜5", "+5", "△△5", "5△", "–5", "2023/4/1", "£5")
+  expect records_in("甲→{cell}⏎") == "{cell}=unclear_cell"
+}
+
+test "a cell after a sign is unclear, if they're on one line" {
+  sign = each("△", "▼ ", "マイナス", "ﾏｲﾅｽ", "増減は▲")
+  expect records_in("{sign}→{each("", " → ")}40→5") == "40=unclear_cell 5=JPY"
+  expect records_in("甲→{sign}⏎→40") == "40=JPY"
+  expect records_in("甲→−→40") == "40=JPY"
+}
+
+test "a cell with wording or a currency is no number cell" {
+  expect records_in("甲→{each("5%", "５ ％", "5千", "5a", "Δ5", "5ｹ", "5〇", "$5", "5 €", "－")}")
+    == ""
+}
+
+test "an exempt cell has no record, and one that overlaps an exempt word is flagged" {
+  tables = Tables { ..sample_tables(), exempt_words: ["109", "7-11"] }
+  expect records_in("甲→109→7-11→1,109→19", tables) == "1,109=overlaps_exempt_word 19=JPY"
+}
+
+test "a cell is judged at its first 。 after a digit" {
+  expect records_in("甲→1。→。→※。 2→3。です→注。4→5")
+    == "1。=unclear_cell 2=unclear_cell 3。=unclear_cell 5=JPY"
+}
+
+test "a number cell still casts doubt on an amount after it" {
+  expect records_in("甲→(1)→百万円の") == "(1)=unclear_cell 百万円=unclear_edge"
+  expect records_in("甲→1⏎2万円→") == "1=JPY 2万円=unclear_edge"
+}
