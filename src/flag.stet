@@ -26,5 +26,8 @@ pub type Flag =
   | span_of_years
   // Part of it may belong to an exempt word, as the 一 of 均一百円 does.
   | overlaps_exempt_word
+  // It's a table's cell that may not be in the heading's unit, as one under 構成比 or （USD）
+  // isn't.
+  | other_unit
   // It's a table's cell that isn't one plain number, or may be a year, as in (120) or 2023.
   | unclear_cell

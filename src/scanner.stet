@@ -66,7 +66,7 @@ fn Scan.step(edit self, cursor: Cursor, base: Size, dictionary: Dictionary) fail
     }
 
     heading = Heading { unit: cursor.text_to(found.end), offset: base + cursor.at }
-    @sheet.begin_table(heading, dictionary)
+    @sheet.begin_table(heading, found.unit, dictionary)
     @end = line_end.at
     @trail = Trail {}
     return
@@ -80,7 +80,7 @@ fn Scan.step(edit self, cursor: Cursor, base: Size, dictionary: Dictionary) fail
     @step_in_prose(cursor, dictionary)
   }
 
-  @sheet.follow(cursor.text[cursor.at..@end])
+  @sheet.follow(cursor.text[cursor.at..@end], dictionary)
 }
 
 // Adds a figure that begins at `start`, unless it's exempt.

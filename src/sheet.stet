@@ -6,7 +6,8 @@ import ./cell { after_number_cell, is_wording }
 import ./characters { fold, is_triangle, minus_words }
 import ./cursor { Cursor, NeedMore }
 import ./figure { Figure, Heading }
-import ./heading { Lead, UnitMatch }
+import ./heading { Lead, Unit, UnitMatch }
+import ./labels { marks_other_unit }
 import ./tables { Dictionary }
 
 pub type Sheet { line: Line = Line {}, current: Table? = none }
@@ -22,7 +23,11 @@ type Line {
 // A table `has_begun` once a line of it has ended.
 type Table {
   heading: Heading,
+  unit: Unit,
   has_begun: Bool = false,
+  // These have a cell that marks another unit, such as 構成比 or 北米（USD）.
+  marked_columns: Set<Size> = Set(),
+  is_row_marked: Bool = false,
   // The current cell so far.
   cell: Text = "",
   place: Place = :settled,
@@ -48,9 +53,14 @@ pub fn Sheet.heading_at(self, start: Cursor, dictionary: Dictionary) -> (UnitMat
 }
 
 // Moves to the end of a heading's line. The line break then counts as a blank line's.
-pub fn Sheet.begin_table(edit self, take heading: Heading, dictionary: Dictionary) {
+pub fn Sheet.begin_table(
+  edit self,
+  take heading: Heading,
+  take unit: Unit,
+  dictionary: Dictionary,
+) {
   is_read = dictionary.label_words.longest_size > 0
-  self = Sheet { current: if is_read { Table { heading } } else { none } }
+  self = Sheet { current: if is_read { Table { heading, unit } } else { none } }
 }
 
 // Returns the figure for a number cell of a table, if one's text begins at `start`.
@@ -58,6 +68,10 @@ pub fn Sheet.cell_at(self, start: Cursor, dictionary: Dictionary) -> Figure? fai
   some(current) = @current else return none
   if current.place is not (:start | :after_stop) or start.char() == ' ' { return none }
   end = try after_number_cell(start, dictionary)
+
+  if current.is_row_marked or current.marked_columns.has(@line.column) {
+    return Figure.flagged(start.at, end.at, :other_unit)
+  }
 
   if current.place == :start
       and not current.ends_in_sign
@@ -69,11 +83,15 @@ pub fn Sheet.cell_at(self, start: Cursor, dictionary: Dictionary) -> Figure? fai
 }
 
 // Moves past text that has been settled.
-pub fn Sheet.follow(edit self, text: Str) {
+pub fn Sheet.follow(edit self, text: Str, dictionary: Dictionary) {
   for char in text.chars {
     folded = fold(char)
     if edit @current is some(current) {
-      if current.is_ended_by(folded, @line) { @current = none } else { current.add(folded, @line) }
+      if current.is_ended_by(folded, @line) {
+        @current = none
+      } else {
+        current.add(folded, @line, dictionary)
+      }
     }
 
     @line = @line.after(folded)
@@ -103,16 +121,17 @@ fn Table.is_ended_by(self, char: Char, line: Line) -> Bool {
   }
 }
 
-fn Table.add(edit self, char: Char, line: Line) {
+fn Table.add(edit self, char: Char, line: Line, dictionary: Dictionary) {
   match char {
     '\n' => {
-      @cell.clear()
+      @end_cell(line.column, dictionary)
       @has_begun = line.has_text
+      @is_row_marked = false
       @place = :settled
       @ends_in_sign = false
     }
     '\t' => {
-      @cell.clear()
+      @end_cell(line.column, dictionary)
       @place = :start
     }
     else => {
@@ -123,6 +142,15 @@ fn Table.add(edit self, char: Char, line: Line) {
       }
     }
   }
+}
+
+fn Table.end_cell(edit self, column: Size, dictionary: Dictionary) {
+  if marks_other_unit(@cell, @unit, dictionary) {
+    @marked_columns.add(column)
+    @is_row_marked = true
+  }
+
+  @cell.clear()
 }
 
 fn Place.after(self, char: Char) -> Place {

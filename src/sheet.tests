@@ -136,3 +136,56 @@ test "a number cell still casts doubt on an amount after it" {
   expect records_in("甲→(1)→百万円の") == "(1)=unclear_cell 百万円=unclear_edge"
   expect records_in("甲→1⏎2万円→") == "1=JPY 2万円=unclear_edge"
 }
+
+test "a cell that isn't in the heading's unit is flagged" {
+  rows = "科目→金額→構成比⏎利益率→5.0%→1.5⏎売上→1,200→45.2⏎従業員数→30⏎北米（USD）→7⏎単体（円）→9⏎国内（千円）→8"
+  expect read("（単位：千円）⏎{rows}").0
+    == "（単位：千円）⏎" + rows.replace("1,200", "1200000円").replace("8", "8000円")
+  expect records_in(rows)
+    == "1.5=other_unit 1,200=JPY 45.2=other_unit 30=other_unit 7=other_unit 9=other_unit 千円=unit_heading 8=JPY"
+}
+
+test "a mark reaches just the cells to its right and below it" {
+  mark = each(
+    each(sample_tables().label_words),
+    each("（％）", "5 %", "ｘ比y", "円", " ¥ ", "米ドル", "US$", "北米（ ＵＳＤ ）", "(注)(JPY)計"),
+  )
+
+  expect records_in("甲→1→2→3⏎乙→4→{mark}→→(5)⏎丙→6⏎丁→7→8→9")
+    == "1=JPY 2=JPY 3=JPY 4=JPY (5)=other_unit 6=JPY 7=JPY 8=other_unit 9=JPY"
+}
+
+test "a unit differs in its scale or its currency" {
+  unit = each("万円", "百万円", "千ドル", "千 USD")
+  expect records_in("{each(unit, "国内（{unit}）")}→1").ends_with(" 1=other_unit")
+}
+
+test "what only looks like a mark is none" {
+  cell = each(
+    "5%",
+    "５％",
+    "円建て",
+    "（円建て）",
+    "北米［USD］",
+    "(USD",
+    "銭",
+    "（千 JPY）",
+    "千日本円",
+  )
+  expect records_in("甲→{cell}→1⏎乙→2").ends_with("1=JPY 2=JPY")
+  expect read("単位：円⏎¥→（JPY）→1").1 == "1=JPY"
+}
+
+test "a label word within an exempt word is no mark, and one that only overlaps it is" {
+  tables = Tables { ..sample_tables(), exempt_words: ["日比谷", "日本人"] }
+  expect records_in("日比谷店→1⏎日本人数→2⏎日比谷比→3", tables) == "1=JPY 2=other_unit 3=other_unit"
+}
+
+test "a number cell's label word marks other cells, and not itself" {
+  tables = Tables { ..sample_tables(), label_words: ["#"] }
+  expect records_in("甲→#1→2", tables) == "#1=unclear_cell 2=other_unit"
+}
+
+test "a mark in another table, or on the heading's line, doesn't count" {
+  expect records_in("甲→比率⏎利益率の表（単位：円）⏎乙→1") == "1=JPY"
+}
