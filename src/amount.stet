@@ -282,7 +282,10 @@ fn Parts.doubt(self, trail: Trail, dictionary: Dictionary) -> Flag? fails NeedMo
   claim if succeeds and result is none and @sign is some(sign) { sign.is_clear }
 
   if @is_beside_other_currency(trail, dictionary) { return :two_currencies }
-  if @sign is some(sign) and not sign.is_clear { return :unclear_sign }
+  if @sign is some(sign) and (not sign.is_clear or trail.loose_end == :cell_sign) {
+    return :unclear_sign
+  }
+
   if @end().char() is '△' | '▲' | '▽' | '▼' { return :unclear_sign }  // As in 前期比100万円▲.
 
   has_unclear_start = match @prefix {

@@ -6,7 +6,7 @@ import ./amount { is_right_amount }
 import ./characters { fold, is_kana, is_kanji }
 import ./cursor { Cursor, NeedMore }
 import ./figure { Figure, Heading }
-import ./stops { is_enclosed }
+import ./stops { ends_by_stop, is_enclosed }
 import ./tables { Dictionary }
 
 // Returns the end of the cell whose text begins at `start`, less any spaces, if it's a number cell.
@@ -23,6 +23,27 @@ pub fn after_number_cell(start: Cursor, dictionary: Dictionary) -> Cursor? fails
 
   while end.previous_char() == ' ' { end = end.previous() }
   end
+}
+
+// Returns where the text before a number cell ends, if one begins between `start` and the byte
+// `end`.
+pub fn before_number_cell(start: Cursor, end: Size, dictionary: Dictionary) -> Cursor?
+    fails NeedMore {
+  claim if ends_by_stop(start, end) and dictionary.is_unstopped() {
+    succeeds and is_enclosed(result)
+  }
+
+  claim if succeeds and result is some(found) { start.leads_to(found) }
+
+  var cursor = start, text_end = start
+  while cursor.at < end {
+    char = cursor.char()
+    cursor = cursor.next()
+    if char == '\t' and after_number_cell(cursor, dictionary) is not none { return text_end }
+    if char is not (' ' | '\t') { text_end = cursor }
+  }
+
+  none
 }
 
 // Steps over all that a number cell may have, as far as a 。.

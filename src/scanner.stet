@@ -106,13 +106,14 @@ fn Scan.step_in_prose(edit self, cursor: Cursor, dictionary: Dictionary) fails N
     (year else wrapped_suffix_at(cursor, @trail, dictionary), false)
   }
 
-  some(candidate) = found else {
+  some(whole) = found else {
     end = numeral_end else cursor.next()
     @trail = @trail.after_plain(cursor, numeral_end, dictionary)
     @end = end.at
     return
   }
 
+  candidate = @sheet.fit(whole, cursor, dictionary)
   figure = exemptions.apply(candidate, cursor, dictionary.exempt_words)
   @end = candidate.end
   @trail = if is_amount and figure is not none {

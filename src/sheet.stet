@@ -2,7 +2,7 @@
 // keeps track of the table that they're in.
 
 import ./amount { is_right_amount }
-import ./cell { after_number_cell, is_wording }
+import ./cell { after_number_cell, before_number_cell, is_wording }
 import ./characters { fold, is_triangle, minus_words }
 import ./cursor { Cursor, NeedMore }
 import ./figure { Figure, Heading }
@@ -80,6 +80,20 @@ pub fn Sheet.cell_at(self, start: Cursor, dictionary: Dictionary) -> Figure? fai
   }
 
   Figure.flagged(start.at, end.at, :unclear_cell)
+}
+
+// Returns a figure that was found at `start` as in any other text, as it stands in a table.
+pub fn Sheet.fit(self, take figure: Figure, start: Cursor, dictionary: Dictionary) -> Figure
+    fails NeedMore {
+  if @current is none { return figure }
+
+  // A sign takes in the tabs after it, but a number cell has a record of its own.
+  if figure.outcome is :flagged(flag)
+      and before_number_cell(start, figure.end, dictionary) is some(end) {
+    return Figure.flagged(start.at, end.at, flag)
+  }
+
+  figure
 }
 
 // Moves past text that has been settled.

@@ -189,3 +189,21 @@ test "a number cell's label word marks other cells, and not itself" {
 test "a mark in another table, or on the heading's line, doesn't count" {
   expect records_in("甲→比率⏎利益率の表（単位：円）⏎乙→1") == "1=JPY"
 }
+
+test "so it does if it ends in a sign or a thousands comma" {
+  (lead, amount) = each(("", "3万円"), ("", "△3万円"), ("約", "3万円"), ("（およそ ", "¥3万"))
+  cell = each("5▲", "5±", "5△(")
+  expect records_in("甲→{cell}→{lead}{amount}") == "{cell}=unclear_cell {amount}=unclear_sign"
+  expect records_in("甲→5▲→売上3万円") == "5▲=unclear_cell 3万円=JPY"
+  expect records_in("甲→1,⏎234万円→5") == "1,=unclear_cell 234万円=unclear_edge 5=JPY"
+}
+
+test "a figure ends before a number cell, and may still take in any other" {
+  expect records_in("甲→¥△ → →40 (1)→5") == "¥△=unclear_sign 40 (1)=unclear_cell 5=JPY"
+  expect records_in("甲→△→40円→5") == "△→40円=unclear_sign 5=JPY"
+}
+
+test "a line break and a tab within a figure still count" {
+  expect records_in("甲→→比率→1億⏎2万円→3→4") == "1億⏎2万円=unclear_edge 3=JPY 4=other_unit"
+  expect records_in("甲→→比率⏎△→1円→2") == "△→1円=unclear_sign 2=other_unit"
+}

@@ -37,6 +37,11 @@ fn after_filler(sign_end: Cursor) -> Cursor? fails NeedMore {
   end.skip_blanks()
 }
 
+// Returns true if `char` may be part of what stands between a sign and its amount.
+pub fn may_follow_sign(char: Char) -> Bool {
+  char is ' ' | '\t' | '(' or filler_words.any(word => word.chars.has(char))
+}
+
 // Straight after a number, a dash marks a range. So a minus can't be written there either.
 pub fn is_after_number(start: Cursor, follows_amount: Bool) -> Bool {
   follows_amount or ends_number(start.previous_char())

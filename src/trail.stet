@@ -10,6 +10,7 @@ import ./cursor { Cursor, NeedMore }
 import ./flag { Flag }
 import ./number { spaced_units }
 import ./numeral { after_numeral }
+import ./sign { may_follow_sign }
 import ./stops { is_enclosed }
 import ./tables { Dictionary }
 import ./words { splits_latin_word }
@@ -31,6 +32,7 @@ pub type LooseEnd =
   | short_group(Int)  // So may the digits that its last group lacks, as 34 may from 1,2.
   | set_apart         // Only a scale such as 百万 may, as from (1,234), ○○ or a table's cell.
   | sign              // It's on an earlier line than the amount.
+  | cell_sign         // It ends a number cell, and a word such as 約 may follow it too.
 
 // Returns the trail after a numeral or a figure.
 pub fn Trail.after_text(text: Str, is_amount: Bool) -> Trail {
@@ -57,13 +59,19 @@ fn loose_end_of(text: Str) -> LooseEnd? {
   :number
 }
 
-// Returns the trail after a table's number cell, which is what that text would leave anywhere else.
+// Returns the trail after a table's number cell. Anywhere else, a sign or a thousands comma at its
+// end would be in one flagged figure with the amount after it.
 pub fn Trail.after_cell(self, cell: Str, dictionary: Dictionary) -> Trail {
+  if cell.char_list().map(fold) is [.., '0'..='9', ','] {
+    return Trail { loose_end: :short_group(3) }
+  }
+
   var trail = self, cursor = Cursor { text: cell, at: 0, is_complete: true }
   {
     while cursor.at < cell.size {
       numeral_end = after_numeral(cursor)
       trail = trail.after_plain(cursor, numeral_end, dictionary)
+      if trail.loose_end == :sign or cursor.char() is '±' | '∓' { trail.loose_end = :cell_sign }
       cursor = numeral_end else cursor.next()
     }
   } catch _ {
@@ -86,12 +94,14 @@ fn Trail.after_char(self, start: Cursor, dictionary: Dictionary) -> Trail fails 
 
   (char, end) = (start.char(), start.next())
   loose_end: LooseEnd? = match char {
+    _ if @loose_end == :cell_sign and may_follow_sign(char) => :cell_sign
+    '\r' | '\n' if @loose_end == :cell_sign => :sign
     ' ' | '\r' | '\n' => @loose_end
     '\t' if @loose_end == :sign => :sign
     'ス' | 'ｽ' if minus_words.any(word => end.text[..end.at].ends_with(word)) => :sign
     _ if is_triangle(char) => :sign
     '○' | '◯' | '●' | '□' | '■' | '×' | 'X' | 'x' | '*' | '_' => :set_apart
-    _ if @loose_end is none | some(:sign) => none
+    _ if @loose_end is none | some(:sign | :cell_sign) => none
     '\t' | ')' | ']' | '】' | '〕' => :set_apart
     '~' | '〜' | '∼' if @loose_end != :set_apart => :unfinished
     else => none
@@ -102,7 +112,7 @@ fn Trail.after_char(self, start: Cursor, dictionary: Dictionary) -> Trail fails 
   } else if dictionary.currency_words.longest_at(start) is some(found) {
     // Any suffix after a number is in a figure by now, but the セント of 50セント isn't.
     has_number = dictionary.currencies[found.row].position == :hundredths
-      and @loose_end is not (none | some(:sign))
+      and @loose_end is not (none | some(:sign | :cell_sign))
     if has_number or ends_longer_word(start) {
       none
     } else {
@@ -125,7 +135,7 @@ fn ends_longer_word(start: Cursor) -> Bool fails NeedMore {
 // Returns a flag if an amount with no sign of its own may be the rest of something earlier.
 pub fn Trail.doubt(self, numeral: Str, has_prefix: Bool) -> Flag? {
   may_go_on = match try @loose_end {
-    :sign => return :unclear_sign
+    :sign | :cell_sign => return :unclear_sign
     :number => begins_with_unit(numeral)
     :short_group(lacking) => begins_with_unit(numeral) or leading_digits(numeral) == lacking
     :unfinished => true
