@@ -53,7 +53,8 @@ fn is_other_unit(edge: Cursor, unit: Unit, is_in_brackets: Bool, dictionary: Dic
       and is_closed(prefix.end, is_in_brackets))
 }
 
-fn is_closed(end: Cursor, is_in_brackets: Bool) -> Bool fails NeedMore {
+// Returns true if only spaces come between `end` and a closing bracket, or else the cell's end.
+pub fn is_closed(end: Cursor, is_in_brackets: Bool) -> Bool fails NeedMore {
   edge = end.skip_spaces()
   if is_in_brackets { edge.char() == ')' } else { edge.is_at_cell_end() }
 }

@@ -6,8 +6,8 @@ import ./cell { after_number_cell, before_number_cell, is_wording }
 import ./characters { fold, is_triangle, minus_words }
 import ./cursor { Cursor, NeedMore }
 import ./figure { Figure, Heading }
-import ./heading { Lead, Unit, UnitMatch }
-import ./labels { marks_other_unit }
+import ./heading { Lead, Unit, UnitMatch, unit_at }
+import ./labels { is_closed, marks_other_unit }
 import ./tables { Dictionary }
 
 pub type Sheet { line: Line = Line {}, current: Table? = none }
@@ -93,7 +93,20 @@ pub fn Sheet.fit(self, take figure: Figure, start: Cursor, dictionary: Dictionar
     return Figure.flagged(start.at, end.at, flag)
   }
 
+  // 千万円 would become an amount, and then mark no cells if the output were pushed again.
+  if figure.outcome is :amount(_) and @has_lone_unit(start, dictionary) {
+    return Figure.flagged(start.at, figure.end, :unit_heading)
+  }
+
   figure
+}
+
+// Returns true if a unit at `start` is a whole cell of a table, or is alone in round brackets.
+fn Sheet.has_lone_unit(self, start: Cursor, dictionary: Dictionary) -> Bool fails NeedMore {
+  is_in_brackets = @line.lead.stage == :bracket and @line.lead.closer == ')'
+  (is_in_brackets or not @line.has_text or @current?.place == :start)
+    and unit_at(start, dictionary) is some(found)
+    and is_closed(found.end, is_in_brackets)
 }
 
 // Moves past text that has been settled.

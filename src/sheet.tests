@@ -207,3 +207,10 @@ test "a line break and a tab within a figure still count" {
   expect records_in("甲→→比率→1億⏎2万円→3→4") == "1億⏎2万円=unclear_edge 3=JPY 4=other_unit"
   expect records_in("甲→→比率⏎△→1円→2") == "△→1円=unclear_sign 2=other_unit"
 }
+
+test "a unit that marks cells isn't rewritten, so it still marks them in a second push" {
+  cell = each("千万円", " 千万円 ", "海外（千万円）", "( 千万円 )の")
+  text = "（単位：千円）⏎{each("", "甲→")}{cell}→5"
+  expect read(text) == (text, "千円=unit_heading 千万円=unit_heading 5=other_unit")
+  expect records_in("千万円の→賞金千万円→(千万円超)→5") == "千万円=JPY 千万円=JPY 千万円=JPY 5=JPY"
+}
