@@ -95,6 +95,9 @@ func copyRecord(record *C.figures_Record) Record {
 		Original:     copyText(record.original),
 		Replacement:  copyText(record.replacement),
 	}
+	if heading := &record.heading; heading.is_some {
+		copied.Heading = &Heading{Unit: copyText(heading.value.unit), InputOffset: int64(heading.value.offset)}
+	}
 
 	outcome := unsafe.Pointer(&record.outcome.anon0)
 	switch record.outcome.kind {

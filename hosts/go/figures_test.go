@@ -62,6 +62,24 @@ func TestRecords(t *testing.T) {
 	}
 }
 
+func TestTableRecords(t *testing.T) {
+	const text = "計1万円\n（単位：百万円）\n損益\t△ 58\t(3)\n利益率\t1.5"
+	want := Output{"計10000円\n（単位：百万円）\n損益\t-58000000円\t(3)\n利益率\t1.5", []Record{
+		{InputOffset: 3, OutputOffset: 3, Original: "1万円", Replacement: "10000円", Amount: &Amount{"10000", "JPY"}},
+		{InputOffset: 23, OutputOffset: 24, Original: "百万円", Replacement: "百万円", Flag: "unit_heading"},
+		{InputOffset: 43, OutputOffset: 44, Original: "△ 58", Replacement: "-58000000円", Amount: &Amount{"-58000000", "JPY"}, Heading: &Heading{"百万円", 23}},
+		{InputOffset: 50, OutputOffset: 57, Original: "(3)", Replacement: "(3)", Flag: "unclear_cell"},
+		{InputOffset: 64, OutputOffset: 71, Original: "1.5", Replacement: "1.5", Flag: "other_unit"},
+	}}
+
+	n := newNormalizer(t)
+	for chunkSize := 1; chunkSize <= len(text); chunkSize++ {
+		if got := normalize(t, n, text, chunkSize); !reflect.DeepEqual(got, want) {
+			t.Fatalf("in chunks of %d: got %+v", chunkSize, got)
+		}
+	}
+}
+
 // The import service acts on these names, which the README lists.
 func TestEachFlagHasItsName(t *testing.T) {
 	n, err := New(Tables{

@@ -75,6 +75,41 @@ func TestLongFiguresInSmallChunks(t *testing.T) {
 	}
 }
 
+// So would these if a cell, or the table's marked columns, were read or copied again.
+func TestLongTablesInSmallChunks(t *testing.T) {
+	const size = 1_000_000
+	const heading = "（単位：千円）\n"
+	repeat := strings.Repeat
+	nines, spaces, tabs := repeat("9", size), repeat(" ", size), repeat("\t", size)
+	padded := "（" + spaces + "単位" + spaces + "：" + spaces + "千" + spaces + "円" + spaces + "）" + tabs + repeat("\n", size)
+
+	n := newNormalizer(t)
+	for name, c := range map[string]struct {
+		text, plain string // The text is unchanged if plain is empty.
+		records     int
+	}{
+		"rows":      {heading + repeat("甲\t1\r\n", size/5), heading + repeat("甲\t1000円\r\n", size/5), 1 + size/5},
+		"columns":   {heading + repeat("\t1", size/2), heading + repeat("\t1000円", size/2), 1 + size/2},
+		"marks":     {heading + repeat("\t率", size/4) + "\n" + repeat("\t1", size/4), "", 1 + size/4},
+		"digits":    {heading + "\t△" + spaces + nines + spaces, heading + "\t-" + nines + "000円" + spaces, 2},
+		"heading":   {padded + "\t1", padded + "\t1000円", 2},
+		"headings":  {repeat(heading, size/8), "", size / 8},
+		"unclear":   {heading + "\t" + repeat("(1) ", size/4), "", 2},
+		"wording":   {heading + "\t" + repeat("(1) ", size/4) + "注\t1", heading + "\t" + repeat("(1) ", size/4) + "注\t1000円", 2},
+		"stops":     {heading + "\t" + repeat("※。", size/2) + "1", "", 2},
+		"brackets":  {heading + repeat("(", size) + spaces + "ドル" + spaces + ")\t1", "", 2},
+		"sign":      {heading + "¥△" + tabs + nines + repeat("※1", size/2), "", 3},
+		"lone unit": {heading + "(千万円" + spaces + ")\t1", "", 3},
+	} {
+		if c.plain == "" {
+			c.plain = c.text
+		}
+		if got := normalize(t, n, c.text, 4); got.Text != c.plain || len(got.Records) != c.records {
+			t.Errorf("%s: got %d bytes and %d records", name, len(got.Text), len(got.Records))
+		}
+	}
+}
+
 const (
 	line      = "令和５年４月１日、千代田区の三菱商事は当期の売上高を１２億３，４５６万円と発表しました。\n"
 	plainLine = "2023年4月1日、千代田区の三菱商事は当期の売上高を1234560000円と発表しました。\n"

@@ -44,8 +44,8 @@ type Output struct {
 	Records []Record
 }
 
-// Record describes a figure that was rewritten or flagged. Exactly one of its last fields is set.
-// The offsets count bytes from the start of the stream's input and of its output.
+// Record describes a figure that was rewritten or flagged. Exactly one of Amount, Date and Flag
+// is set. The offsets count bytes from the start of the stream's input and of its output.
 type Record struct {
 	InputOffset  int64  `json:"input_offset"`
 	OutputOffset int64  `json:"output_offset"`
@@ -55,6 +55,16 @@ type Record struct {
 	Amount *Amount `json:"amount,omitempty"`
 	Date   *Date   `json:"date,omitempty"`
 	Flag   string  `json:"flag,omitempty"` // Why it was left as it was, such as "range".
+
+	// Heading is set if the Amount is a table's cell, which takes its unit from there.
+	Heading *Heading `json:"heading,omitempty"`
+}
+
+// Heading gives the unit in a table's heading as it was written, such as "百万円", and where that
+// unit begins in the stream's input.
+type Heading struct {
+	Unit        string `json:"unit"`
+	InputOffset int64  `json:"input_offset"`
 }
 
 // Amount has an exact decimal Value, such as "-1234.50", which big.Rat's SetString can read.
