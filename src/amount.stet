@@ -67,8 +67,16 @@ pub fn amount_at(
     return Figure.flagged(start.at, end.at, :unclear_edge)
   }
 
-  is_in_row = next_in_row(parts.numeral_end, dictionary) is not none
-  if is_in_row and start.at >= clear_row_end {
+  // A row that was found clear doesn't have to be waited for.
+  is_judged = start.at < clear_row_end
+  next = if is_judged {
+    find_next(parts.numeral_end, dictionary)
+  } else {
+    next_in_row(parts.numeral_end, dictionary)
+  }
+
+  is_in_row = next is not none
+  if is_in_row and not is_judged {
     row = read_row(parts, dictionary)
     if not row.is_clear {
       return Figure {

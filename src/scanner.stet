@@ -36,12 +36,13 @@ pub fn scan(
   dictionary: Dictionary,
   take sheet: Sheet = Sheet(),
   base: Size = 0,
+  clear_row_end: Size = 0,
 ) -> Scan {
   claim if dictionary.is_unstopped() { not ends_by_stop(start, result.end) }
   claim if start.is_complete { result.end >= start.text.size }
   claim every figure in result.figures { is_fair(figure, start, dictionary) }
 
-  var found = Scan { end: start.at, trail, sheet }
+  var found = Scan { end: start.at, trail, sheet, clear_row_end }
   while found.end < start.text.size {
     found.step(Cursor { ..start, at: found.end }, base, dictionary) catch need {
       if start.is_complete { panic("a reader asked for more of a complete text") }

@@ -34,6 +34,8 @@ pub type Stream {
   settled: Size = 0,
   trail: Trail = Trail {},
   sheet: Sheet = Sheet(),
+  // This many of the unsettled bytes are the rest of a row that was found clear.
+  clear_row_rest: Size = 0,
   // The first bytes of a character that a chunk ended in.
   partial_char: List<u8> = [],
   // Where the unsettled text begins.
@@ -219,7 +221,8 @@ fn Stream.settle(edit self, dictionary: Dictionary, is_complete: Bool) -> Output
 
   base = @offsets.input - @settled
   sheet = replace(edit @sheet, Sheet())
-  scan = scanner.scan(@cursor(@settled, is_complete), @trail, dictionary, sheet, base)
+  start = @cursor(@settled, is_complete)
+  scan = scanner.scan(start, @trail, dictionary, sheet, base, @settled + @clear_row_rest)
   output = rewrite(@buffer[..scan.end], @settled, scan.figures, @offsets)
   prove every record in output.records { @allows(record, dictionary, is_complete) } by {
     record_is_allowed(self, record, scan.figures, scan.end, dictionary, is_complete)
@@ -232,6 +235,7 @@ fn Stream.settle(edit self, dictionary: Dictionary, is_complete: Bool) -> Output
   @settled = scan.end
   @trail = scan.trail
   @need = scan.need
+  @clear_row_rest = max(scan.clear_row_end - scan.end, 0)
   @sheet = take scan.sheet
   output
 }

@@ -100,3 +100,14 @@ test "the digit that ends a line is still seen after a point, a CRLF and a comma
   tables = Tables { ..sample_tables(), exempt_words: [] }
   check_cuts("売上高は１．\r\n，５億円", tables, 1)
 }
+
+test "a row that was found clear isn't judged again from its middle" {
+  (text, words) = each(
+    ("2USD2USD1 USD 1 USD 4月USD1 USD 3 USD", "D1|USD 4月USD1"),
+    ("4 USD 6USD53 USD  4USD5USD5", "USD5USD5社|USD53 USD  4"),
+  )
+
+  currencies = Position.all.map(position => Currency { word: "USD", code: "USD", position })
+    + words.split('|').map(word => Currency { word, code: "USD", position: :suffix })
+  check_cuts(text, Tables { currencies }, each(1, 2))
+}
