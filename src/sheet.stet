@@ -8,6 +8,7 @@ import ./cursor { Cursor, NeedMore }
 import ./figure { Figure, Heading }
 import ./heading { Lead, Unit, UnitMatch, unit_at }
 import ./labels { is_closed, marks_other_unit }
+import ./sign { may_follow_sign }
 import ./tables { Dictionary }
 
 pub type Sheet { line: Line = Line {}, current: Table? = none }
@@ -31,7 +32,7 @@ type Table {
   // The current cell so far.
   cell: Text = "",
   place: Place = :settled,
-  // The line so far ends in a triangle or マイナス, and perhaps blanks.
+  // The line so far ends in a triangle or マイナス, and perhaps blanks or a word such as 約.
   ends_in_sign: Bool = false,
 }
 
@@ -164,7 +165,7 @@ fn Table.add(edit self, char: Char, line: Line, dictionary: Dictionary) {
     else => {
       @cell.push_char(char)
       @place = @place.after(char)
-      if char != ' ' {
+      if not may_follow_sign(char) {
         @ends_in_sign = is_triangle(char) or minus_words.any(word => @cell.ends_with(word))
       }
     }

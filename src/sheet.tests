@@ -111,7 +111,7 @@ test "anything but one well-formed number is unclear" {
 }
 
 test "a cell after a sign is unclear, if they're on one line" {
-  sign = each("△", "▼ ", "マイナス", "ﾏｲﾅｽ", "増減は▲")
+  sign = each("△", "▼ ", "マイナス", "ﾏｲﾅｽ", "増減は▲", "△約", "△（")
   expect records_in("{sign}→{each("", " → ")}40→5") == "40=unclear_cell 5=JPY"
   expect records_in("甲→{sign}⏎→40") == "40=JPY"
   expect records_in("甲→−→40") == "40=JPY"

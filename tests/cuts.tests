@@ -10,6 +10,7 @@ import /src/scanner
 import /src/tables { Currency, Dictionary, Era, Position, Tables }
 import /src/trail { Trail }
 import ./jumbles { any_jumbles, jumbles }
+import ./sheets { any_sheets }
 
 fn settled_part(input: [u8], is_complete: Bool, dictionary: Dictionary) -> Output {
   text = input.trim_partial_char().utf8() else panic("the tests write UTF-8")
@@ -52,17 +53,19 @@ fn odd_tables(edit rng: random.Rng, text: Str) -> Tables {
       code: "USD",
       position,
     }),
+    label_words: ["率"],
   }
 
   for _ in 0..rng.below(6) {
     var next = copy tables
     word = excerpt(edit rng, text, if rng.below(2) == 0 { 3 } else { 24 })
     position = Position.all[rng.below(3)]
-    match rng.below(7) {
+    match rng.below(8) {
       0 => next.eras.push(Era { name: word, first_day: "1989-01-08" })
       1 => next.exempt_words.push(word)
       2 => next.exempt_words.push(word + "社")
       3 => next.currencies.push(Currency { word: word + "社", code: "USD", position })
+      4 => next.label_words.push(word)
       else => next.currencies.push(Currency { word, code: "USD", position })
     }
 
@@ -81,6 +84,14 @@ test "so it does with any tables" (seed: u64) {
   var rng = random.new(seed)
   for text in jumbles(seed, rows) + jumbles(seed, others) {
     check_cuts(text, odd_tables(edit rng, text), rng.below(4) + 1)
+  }
+}
+
+test "so it does in a table" (seed: u64) {
+  var rng = random.new(seed)
+  for text in any_sheets(seed) {
+    tables = if rng.below(2) == 0 { sample_tables() } else { odd_tables(edit rng, text) }
+    check_cuts(text, tables, rng.below(8) + 1)
   }
 }
 
