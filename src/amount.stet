@@ -2,7 +2,7 @@
 
 part proofs/amount, row, stray
 
-import ./amount_meaning { Wording, is_amount, is_minus, is_spaced_minus, unit_of }
+import ./amount_meaning { Wording, is_amount, is_minus, is_spaced_minus, with_unit }
 import ./characters { is_vague_mark }
 import ./cursor { Cursor, NeedMore, bytes_between }
 import ./date { begins_year_and_month, date_at }
@@ -44,7 +44,7 @@ pub spec fn is_right_amount(figure: Figure, text: Str, dictionary: Dictionary) -
   plain = figure.plain else return true
   figure.outcome is :amount(amount)
     and text.slice(figure.start, figure.end) is some(original)
-    and is_amount(folded(original) + unit_of(figure.heading), plain, amount, dictionary)
+    and is_amount(with_unit(folded(original), figure.heading), plain, amount, dictionary)
 }
 
 // Returns the amount that begins at `start`, if there is one. `trail` says how the text before it

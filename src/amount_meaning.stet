@@ -37,8 +37,8 @@ pub spec fn is_amount(
 }
 
 // A table's cell is read as if its heading's unit were written after it.
-pub spec fn unit_of(heading: Heading?) -> [Char] {
-  if heading is some(found) { folded(found.unit) } else { [] }
+pub spec fn with_unit(original: [Char], heading: Heading?) -> [Char] {
+  if heading is some(found) { original + folded(found.unit) } else { original }
 }
 
 pub spec fn Wording.chars(self) -> [Char] {

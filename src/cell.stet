@@ -4,17 +4,20 @@
 import unicode
 import ./amount { is_right_amount }
 import ./characters { fold, is_kana, is_kanji }
-import ./cursor { Cursor, NeedMore }
+import ./cursor { Cursor, NeedMore, bytes_between }
 import ./figure { Figure, Heading }
-import ./stops { ends_by_stop, is_enclosed }
+import ./folded { folded_join }
+import ./stops { ends_by_stop, is_enclosed, is_enclosed_up_to }
 import ./tables { Dictionary }
 
 // Returns the end of the cell whose text begins at `start`, less any spaces, if it's a number cell.
 // No sentence is held back, so a cell is taken to end with its first 。.
 pub fn after_number_cell(start: Cursor, dictionary: Dictionary) -> Cursor? fails NeedMore {
   claim if is_enclosed(start) and dictionary.is_unstopped() {
-    succeeds and if result is some(end) { is_enclosed(end.previous()) }
+    succeeds and if result is some(end) { is_enclosed_up_to(start, end.at) }
   }
+
+  claim if succeeds and result is some(end) { end.text == start.text }
 
   var end = rest_of_cell(start, dictionary)
   if not start.text_to(end).chars.any(char => fold(char).is_digit()) { return none }
@@ -37,6 +40,9 @@ pub fn before_number_cell(start: Cursor, end: Size, dictionary: Dictionary) -> C
 
   var cursor = start, text_end = start
   while cursor.at < end {
+    invariant start.leads_to(text_end) and text_end.leads_to(cursor)
+
+    proof if start.text.is_boundary(end) { bytes_between(cursor, Cursor { ..start, at: end }) }
     char = cursor.char()
     cursor = cursor.next()
     if char == '\t' and after_number_cell(cursor, dictionary) is not none { return text_end }
@@ -78,6 +84,7 @@ pub fn converted(start: Cursor, end: Cursor, heading: Heading, dictionary: Dicti
 
   number = start.text_to(end)
   if may_be_year(number) { return none }
+  proof folded_join(number, heading.unit)
   figure = try amount.whole_amount(number + heading.unit, dictionary)
   Figure { ..figure, start: start.at, end: end.at, heading }
 }

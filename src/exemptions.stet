@@ -5,7 +5,7 @@ part proofs/exemptions
 import ./cursor { Cursor, NeedMore, bytes_between }
 import ./figure { Figure }
 import ./folded { folded, folded_join, folded_slice, index_after, index_at }
-import ./stops { ends_by_stop }
+import ./stops { is_enclosed_up_to }
 import ./words { Words, may_be_at }
 
 // Returns true if no exempt word has any of the bytes `from..to` of `text`. Unless the text is
@@ -37,7 +37,7 @@ pub spec fn spares(figure: Figure, exempt_words: Words, text: Str, is_complete: 
 // some characters with one, either reading may be right, so it's flagged.
 pub fn apply(figure: Figure, start: Cursor, exempt_words: Words) -> Figure? fails NeedMore {
   require figure.start == start.at
-  claim if ends_by_stop(start, figure.end) and exempt_words.are_unstopped() { succeeds }
+  claim if is_enclosed_up_to(start, figure.end) and exempt_words.are_unstopped() { succeeds }
   claim if succeeds and result is some(kept) {
     (kept == figure or kept.outcome is :flagged(_))
       and spares(kept, exempt_words, start.text, start.is_complete)

@@ -60,6 +60,7 @@ table closing_bracket(char: Char) -> Char? {
 // What may be the start of a heading. It `is_alone` if no cell but its line's first has text before
 // it.
 pub data Lead { stage: Stage = :nothing, closer: Char? = none, is_alone: Bool = false }
+  where closer is not some('\n' | '。')
 
 // Returns the lead after a folded character. `is_alone` is for a lead that begins with it.
 pub fn Lead.after(self, char: Char, is_alone: Bool) -> Lead {

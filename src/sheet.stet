@@ -9,6 +9,7 @@ import ./figure { Figure, Heading }
 import ./heading { Lead, Unit, UnitMatch, unit_at }
 import ./labels { is_closed, marks_other_unit }
 import ./sign { may_follow_sign }
+import ./stops { ends_by_stop, is_enclosed, is_enclosed_up_to }
 import ./tables { Dictionary }
 
 pub type Sheet { line: Line = Line {}, current: Table? = none }
@@ -66,6 +67,12 @@ pub fn Sheet.begin_table(
 
 // Returns the figure for a number cell of a table, if one's text begins at `start`.
 pub fn Sheet.cell_at(self, start: Cursor, dictionary: Dictionary) -> Figure? fails NeedMore {
+  claim if is_enclosed(start) and dictionary.is_unstopped() {
+    succeeds and if result is some(figure) { is_enclosed_up_to(start, figure.end) }
+  }
+
+  claim if succeeds and result is some(figure) { is_right_amount(figure, start.text, dictionary) }
+
   some(current) = @current else return none
   if current.place is not (:start | :after_stop) or start.char() == ' ' { return none }
   end = try after_number_cell(start, dictionary)
@@ -86,6 +93,12 @@ pub fn Sheet.cell_at(self, start: Cursor, dictionary: Dictionary) -> Figure? fai
 // Returns a figure that was found at `start` as in any other text, as it stands in a table.
 pub fn Sheet.fit(self, take figure: Figure, start: Cursor, dictionary: Dictionary) -> Figure
     fails NeedMore {
+  claim if is_enclosed(start) and ends_by_stop(start, figure.end) and dictionary.is_unstopped() {
+    succeeds and ends_by_stop(start, result.end)
+  }
+
+  claim if succeeds { result == figure or result.plain is none }
+
   if @current is none { return figure }
 
   // A sign takes in the tabs after it, but a number cell has a record of its own.

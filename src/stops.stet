@@ -48,6 +48,11 @@ pub spec fn is_enclosed(cursor: Cursor?) -> Bool {
   if cursor is some(place) { place.index() <= last_stop(place.chars()) } else { true }
 }
 
+// Returns true if a stop has arrived at or after the last character before the byte `end`.
+pub spec fn is_enclosed_up_to(start: Cursor, end: Int) -> Bool {
+  start.text.is_boundary(end) and index_at(start.text, end) <= last_stop(start.chars()) + 1
+}
+
 // Returns true if a stop has arrived after all that comes before the byte `end` of `start`'s text.
 pub spec fn ends_by_stop(start: Cursor, end: Int) -> Bool {
   start.text.is_boundary(end) and index_at(start.text, end) <= last_stop(start.chars())

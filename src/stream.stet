@@ -3,7 +3,7 @@
 part proofs/stream
 
 import ./amount
-import ./amount_meaning { is_amount, unit_of }
+import ./amount_meaning { is_amount, with_unit }
 import ./cell
 import ./cursor { Cursor, NeedMore, bytes_between }
 import ./date_meaning { is_date }
@@ -81,9 +81,10 @@ pub spec fn Stream.is_refused_by(self, chunk: [u8], problem: NotUtf8) -> Bool {
 
 // Returns true if `record` is flagged, or its original and its replacement both say what it does.
 pub spec fn is_true_to_its_text(record: Record, dictionary: Dictionary) -> Bool {
-  original = folded(record.original) + unit_of(record.heading)
+  original = folded(record.original)
   match record.outcome {
-    :amount(amount) => is_amount(original, record.replacement, amount, dictionary)
+    :amount(amount) =>
+      is_amount(with_unit(original, record.heading), record.replacement, amount, dictionary)
     :date(date) => is_date(original, record.replacement, date, dictionary)
     :flagged(_) => true
   }

@@ -97,6 +97,7 @@ spec fn Parts.is_converted_to(self, figure: Figure) -> Bool {
 
   figure.start == @start.at
     and figure.end == @end().at
+    and figure.heading is none
     and (@prefix is not none or @suffix is not none)
     and (if @prefix is some(word) { word.currency.code == amount.currency })
     and (if @suffix is some(word) { word.currency.code == amount.currency })
