@@ -39,6 +39,11 @@ export fn Normalizer.push(edit self, chunk: [u8]) -> Output fails NotUtf8 {
     every record in result.records { is_true_to_its_text(record, @dictionary) }
   }
 
+  // The unit that a cell's record gives is in the input, where the record says.
+  claim if succeeds {
+    every record in result.records { @stream.has_heading_of(record) }
+  }
+
   // No rewrite touches an exempt word, whatever is pushed later.
   claim if succeeds {
     every record in result.records {
@@ -65,6 +70,10 @@ export fn Normalizer.finish(edit self) -> Output fails NotUtf8 {
     every record in result.records {
       (old @stream).is_spared_by(record, @dictionary, is_complete: true)
     }
+  }
+
+  claim if succeeds {
+    every record in result.records { (old @stream).has_heading_of(record) }
   }
 
   @stream.finish(@dictionary)

@@ -61,6 +61,7 @@ pub fn amount_at(
   }
 
   claim if succeeds and result is some(figure) { is_right_amount(figure, start.text, dictionary) }
+  claim if succeeds { result?.heading is none }
 
   var parts = try find_numeral(start, trail.ends_in_amount, dictionary)
   if after_footnote_scale(parts.numeral_start, dictionary) is some(end) {

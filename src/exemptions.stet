@@ -39,7 +39,7 @@ pub fn apply(figure: Figure, start: Cursor, exempt_words: Words) -> Figure? fail
   require figure.start == start.at
   claim if is_enclosed_up_to(start, figure.end) and exempt_words.are_unstopped() { succeeds }
   claim if succeeds and result is some(kept) {
-    (kept == figure or kept.outcome is :flagged(_))
+    (kept == figure or (kept.outcome is :flagged(_) and kept.heading is none))
       and spares(kept, exempt_words, start.text, start.is_complete)
   }
 

@@ -9,6 +9,16 @@ pub data Amount { value: Text, currency: Text }
 // The unit in a table's heading, as it was written, and its byte offset in the whole input.
 pub data Heading { unit: Text, offset: Size }
 
+// Returns true if there's no heading, or its unit is written at its offset. The byte 0 of `text` is
+// at `base` in the input.
+pub spec fn is_written_in(heading: Heading?, text: [u8], base: Int) -> Bool {
+  found = heading else return true
+  at = found.offset - base
+  0 <= at
+    and at + found.unit.size <= text.size
+    and text[at..at + found.unit.size] == found.unit.bytes
+}
+
 // What a figure was found to mean.
 pub type Outcome = amount(Amount) | date(Date) | flagged(Flag)
 

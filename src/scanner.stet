@@ -4,7 +4,7 @@ import ./amount { amount_at, is_right_amount }
 import ./cursor { Cursor, NeedMore }
 import ./date { date_at, is_right_date, short_fiscal_year_at }
 import ./exemptions
-import ./figure { Figure, Heading }
+import ./figure { Figure, Heading, is_written_in }
 import ./numeral { after_numeral }
 import ./sheet { Sheet }
 import ./stops { ends_by_stop, is_enclosed }
@@ -28,6 +28,12 @@ pub spec fn is_fair(figure: Figure, start: Cursor, dictionary: Dictionary) -> Bo
     and exemptions.spares(figure, dictionary.exempt_words, start.text, start.is_complete)
 }
 
+// Returns true if `heading` is one that was `known` already, or is in the text that begins at
+// `base`.
+pub spec fn is_found(heading: Heading?, known: Heading?, text: Str, base: Int) -> Bool {
+  heading == known or is_written_in(heading, text, base)
+}
+
 // `trail` and `sheet` say how the text before `start` ends. The byte 0 of its text is at `base` in
 // the stream.
 pub fn scan(
@@ -41,6 +47,10 @@ pub fn scan(
   claim if dictionary.is_unstopped() { not ends_by_stop(start, result.end) }
   claim if start.is_complete { result.end >= start.text.size }
   claim every figure in result.figures { is_fair(figure, start, dictionary) }
+
+  spec known = (old sheet).heading()
+  claim is_found(result.sheet.heading(), known, start.text, base)
+  claim every figure in result.figures { is_found(figure.heading, known, start.text, base) }
 
   var found = Scan { end: start.at, trail, sheet, clear_row_end }
   while found.end < start.text.size {
@@ -59,6 +69,12 @@ fn Scan.step(edit self, cursor: Cursor, base: Size, dictionary: Dictionary) fail
   claim if is_enclosed(cursor) and dictionary.is_unstopped() { succeeds }
   claim every figure in @figures {
     (old @figures).has(figure) or is_fair(figure, cursor, dictionary)
+  }
+
+  spec known = (old @sheet).heading()
+  claim is_found(@sheet.heading(), known, cursor.text, base)
+  claim every figure in @figures {
+    (old @figures).has(figure) or figure.heading is none or figure.heading == known
   }
 
   if @sheet.heading_at(cursor, dictionary) is some((found, line_end)) {
@@ -95,6 +111,8 @@ fn Scan.step_in_prose(edit self, cursor: Cursor, dictionary: Dictionary) fails N
   claim every figure in @figures {
     (old @figures).has(figure) or is_fair(figure, cursor, dictionary)
   }
+
+  claim every figure in @figures { (old @figures).has(figure) or figure.heading is none }
 
   var numeral_end: Cursor? = none
   (found, is_amount) = if date_at(cursor, dictionary) is some(date) {

@@ -44,6 +44,8 @@ type Place =
   | after_stop  // The same, and it ends in a 。, where it couldn't be held to find out.
   | settled     // It has had its record, or isn't a number cell.
 
+pub spec fn Sheet.heading(self) -> Heading? { @current?.heading }
+
 pub fn Sheet.new() -> Sheet { Sheet {} }
 
 // Returns a heading's unit and the end of its line, if that unit begins at `start`.
@@ -72,6 +74,7 @@ pub fn Sheet.cell_at(self, start: Cursor, dictionary: Dictionary) -> Figure? fai
   }
 
   claim if succeeds and result is some(figure) { is_right_amount(figure, start.text, dictionary) }
+  claim if succeeds { result?.heading is none or result?.heading == @heading() }
 
   some(current) = @current else return none
   if current.place is not (:start | :after_stop) or start.char() == ' ' { return none }
@@ -97,7 +100,9 @@ pub fn Sheet.fit(self, take figure: Figure, start: Cursor, dictionary: Dictionar
     succeeds and ends_by_stop(start, result.end)
   }
 
-  claim if succeeds { result == figure or result.plain is none }
+  claim if succeeds {
+    result == figure or (result.plain is none and result.heading is none)
+  }
 
   if @current is none { return figure }
 
@@ -125,6 +130,8 @@ fn Sheet.has_lone_unit(self, start: Cursor, dictionary: Dictionary) -> Bool fail
 
 // Moves past text that has been settled.
 pub fn Sheet.follow(edit self, text: Str, dictionary: Dictionary) {
+  claim @heading() is none or @heading() == (old self).heading()
+
   for char in text.chars {
     folded = fold(char)
     if edit @current is some(current) {

@@ -8,7 +8,7 @@ import ./cell
 import ./cursor { Cursor, NeedMore, bytes_between }
 import ./date_meaning { is_date }
 import ./exemptions { is_clear_after, is_clear_of }
-import ./figure { Figure }
+import ./figure { Figure, is_written_in }
 import ./folded { folded, folded_join, folded_slice, index_at }
 import ./numeral
 import ./output { Offsets, Output, Record, is_faithful, rewrite }
@@ -45,6 +45,7 @@ pub type Stream {
   claim @buffer.is_boundary(@settled)
   claim is_utf8(@forgotten) and @offsets.input == @forgotten.size + @settled
   claim @partial_char.is_empty() or not is_utf8(@partial_char)
+  claim is_written_in(@sheet.heading(), @forgotten + @buffer.bytes, 0)
 
 // Returns all the whole characters that have been pushed since the stream began.
 pub spec fn Stream.text(self) -> [u8] { @forgotten + @buffer.bytes }
@@ -103,6 +104,11 @@ pub spec fn Stream.is_spared_by(
     or is_clear_of(dictionary.exempt_words, @text(), start, end, is_complete)
 }
 
+// Returns true if any heading that `record` gives is in the input, at the offset that it gives.
+pub spec fn Stream.has_heading_of(self, record: Record) -> Bool {
+  is_written_in(record.heading, @text(), 0)
+}
+
 pub spec fn Stream.allows(self, record: Record, dictionary: Dictionary, is_complete: Bool) -> Bool {
   is_true_to_its_text(record, dictionary) and @is_spared_by(record, dictionary, is_complete)
 }
@@ -123,6 +129,10 @@ pub fn Stream.push(edit self, chunk: [u8], dictionary: Dictionary) -> Output fai
   claim @has_context(dictionary)
   claim if succeeds {
     every record in result.records { @allows(record, dictionary, is_complete: false) }
+  }
+
+  claim if succeeds {
+    every record in result.records { @has_heading_of(record) }
   }
 
   claim if (old self).holds_no_stop() and dictionary.is_unstopped() { @holds_no_stop() }
@@ -159,6 +169,10 @@ pub fn Stream.finish(edit self, dictionary: Dictionary) -> Output fails NotUtf8 
   claim @has_context(dictionary)
   claim if succeeds {
     every record in result.records { (old self).allows(record, dictionary, is_complete: true) }
+  }
+
+  claim if succeeds {
+    every record in result.records { (old self).has_heading_of(record) }
   }
 
   claim succeeds == is_utf8((old self).held())
@@ -216,6 +230,7 @@ fn Stream.settle(edit self, dictionary: Dictionary, is_complete: Bool) -> Output
   proved require @has_context(dictionary)
   claim @has_context(dictionary) and @text() == (old self).text()
   claim every record in result.records { @allows(record, dictionary, is_complete) }
+  claim every record in result.records { @has_heading_of(record) }
   claim if dictionary.is_unstopped() { @holds_no_stop() }
   claim @follows(old self, [], result)
   claim if is_complete { @held() == old @partial_char }
