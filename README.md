@@ -9,6 +9,7 @@ A library for Go programs. It finds amounts and dates in streaming Japanese busi
 | USD 1,000 JPY △145,000 | USD1000 -JPY145000 |
 | 百二十三円四十五銭 | 123.45円 |
 | 平成元年二月二十八日, R6.4.30 | 1989年2月28日, 2024年4月30日 |
+| △1,234 in a table's cell, under （単位：百万円） | -1234000000円 |
 | 三菱, 五十嵐, 三千五百人 | The same, as they have no currency or date |
 | 1,23円, ３〜５億円, 数千万円, 令和5年2月29日 | The same, and each is flagged |
 
@@ -21,7 +22,7 @@ cd hosts/go/cmd/normalize
 go run . testdata/tables.json < testdata/report.txt
 ```
 
-That prints a sample report in plain form, and its records as JSON on standard error. test/hosts.sh runs the Go tests.
+That prints a sample report in plain form, and its records as JSON on standard error. Its last four tables show cells that are converted and flagged, a count of shops that becomes money, and two tables that aren't read. test/hosts.sh runs the Go tests.
 
 ## Call it from Go
 The Go module is hosts/go. Add it to your go.mod with `require figures v0.0.0` and `replace figures => PATH/hosts/go`.
@@ -64,7 +65,7 @@ func main() {
 
 - A chunk may end anywhere, even inside a character. Call `Finish` at the end of each file, and the next `Push` begins a new one.
 - A chunk that isn't UTF-8 is refused whole, with the offset where its first bad character begins. Convert Shift JIS first.
-- A record has its byte offsets in the input and in the output, and either an exact amount with its currency's code, a date, or a flag. A figure that was already plain gets no record.
+- A record has its byte offsets in the input and in the output, and either an exact amount with its currency's code, a date, or a flag. A converted cell's also has a `Heading`, with its unit's wording and input offset. A figure that was already plain gets no record.
 - Nothing is built in: only the eras and currencies in your tables count. [tables.json](hosts/go/cmd/normalize/testdata/tables.json) is a set to start from.
 
 | Flag | Examples |
@@ -74,7 +75,7 @@ func main() {
 | `vague_number` | 数百万円, 100万余円, 二三万円, 〇〇円 |
 | `unclear_edge` | 1 234円, 北陸十万円, $5M, US$1,500 Million, 10 USD 1,500, USD 3ヶ月物, the 百万円 of (1,234)百万円の, the rest of a wrapped amount |
 | `unclear_sign` | ▼5万円, Δ5万円, ±5万円, △▲5万円, 5万円▲, △ and 5万円 with a tab between |
-| `unit_heading` | (単位：百万円) |
+| `unit_heading` | (単位：百万円), 単位：億円 |
 | `two_currencies` | $5円, CNY ¥1,000, ¥1,000 (CNY) |
 | `no_such_date` | 2023年2月29日 |
 | `outside_era` | 令和元年4月, 昭和65年 |
@@ -82,8 +83,33 @@ func main() {
 | `span_of_years` | 昭和50年代, 昭和50年台, 平成30年間 |
 | `lunar_calendar` | 明治5年12月2日 |
 | `overlaps_exempt_word` | 均一百円, if 均一 is exempt |
+| `other_unit` | A number cell to the right of or below 構成比, 従業員数 or 北米（USD） |
+| `unclear_cell` | A number cell such as (120), 1,23, ※1 650 or 2023 |
 
-[NOTES.md](NOTES.md) has the finer rules. There's no limit on a figure's size. On text that's dense with figures, it handles about 10 MB a second on one core, and holds only the current chunk and any unfinished figure, or row of amounts such as USD 1 USD 2.
+[NOTES.md](NOTES.md) has the finer rules. There's no limit on a figure's size. On text that's dense with figures, it handles about 10 MB a second on one core, and holds only the current chunk and any unfinished figure, or row of amounts such as USD 1 USD 2. In a table it also keeps the heading's unit, the current cell, and which columns are marked.
+
+## Tables from a spreadsheet
+Where tabs part the cells, a bare number is read by its table's heading. That's only done if your tables have `LabelWords`, which mark a count or a rate, as 率 and 員数 do. Here → stands for a tab:
+
+```text
+損益計算書（単位：百万円）       損益計算書（単位：百万円）
+科目→金額→構成比                 科目→金額→構成比
+売上高→12,345→100.0              売上高→12345000000円→100.0
+営業損益→△ 58→0.5                営業損益→-58000000円→0.5
+```
+
+- **A heading** is 単位 or 金額単位, a colon and a unit, perhaps with spaces and in brackets. A unit is a currency's suffix, perhaps after 千, 万, 百万, 千万, 億, 十億 or 兆. The heading stays as written.
+- **Its table** begins on the next line that isn't blank. It ends at a blank line, a line with no tab, any 単位, or the stream's end.
+- **A number cell** is any but its line's first that has an Arabic digit, and no letter, kanji, kana, % or currency. Other cells are never scaled.
+- It's flagged `other_unit` if a cell to its left or above it has a label word or names another unit, and `unclear_cell` if it isn't one plain number, may be a year, or follows a triangle. Otherwise it's converted.
+
+**A count or a rate with no label word becomes money, with no flag.** The text can't always show what a number counts, so 14 under 店舗 in a table of 千円 becomes 14000円. So does a number under a unit that your tables lack, such as （千株） or （バーツ）, or under one that isn't alone in its cell or in round brackets. List the words that your reports use.
+
+**These tables aren't read,** and their bare numbers get no record:
+- One that's set out with spaces, commas or ruled lines.
+- One whose heading has more than a unit, as （単位：千円、％） does, or has no 単位 and colon, or a currency that your tables lack, as （単位：千バーツ） does.
+- One whose heading has text after it on its line, or before it in any cell but the first, as 科目→金額（単位：千円） does.
+- One that a line with no tab, such as a date, parts from its heading. Nor is the rest of a table after such a line, a blank line or a 単位.
 
 ## What can get through with no flag
 **Wraps.** Join wrapped lines before you push them, if you can. An amount is flagged if its digits begin a line after one that ends in a digit, so some good amounts are too. So is a suffix on the line after 1,234百万, and an amount after a line that ends in 12億 or △. These wraps are still missed, where ⏎ is a line break:
@@ -117,10 +143,11 @@ func main() {
 ## What's proved
 These hold for any tables and any text, however it's cut into chunks, in each call that returns. The claims are in [figures.stet](figures.stet).
 - **Nothing is lost, and nothing changes without a record.** Each byte that's pushed is either still held, or accounted for in that call's output, and `Finish` accounts for the rest. The output differs from the input only where a record says so, and each record's offsets and wording are right. A flagged figure is unchanged.
-- **A recorded amount is exactly what its original wording says,** at any size. That covers its digits, the power of each unit, its decimals, any 銭, its sign and its currency. The wording has nothing else in it but spaces.
+- **A recorded amount is exactly what its original wording says,** at any size. That covers its digits, the power of each unit, its decimals, any 銭, its sign and its currency. The wording has nothing else in it but spaces. A table's cell is worth exactly what it would say with its record's unit written after it.
+- **The unit that a cell's record gives is in the input,** at the offset that the record gives. That it's the heading of the cell's own table is only tested.
 - **A recorded date is the one that its original wording gives.** An era's year becomes the right Western year, and only if that date existed in that era. A year with no era is recorded only if it's from 1000 to 2199.
 - **A record and its replacement say the same thing.** An amount's replacement is the record's own sign and digits, with the table's spelling of its currency's words. A date's is the record's year, month and day.
-- **Nothing is rewritten unless it has a currency or a date in it:** a currency or an era from your tables, or 年 or 月.
+- **Nothing is rewritten unless it has a currency or a date in it,** or in the unit that its record gives: a currency or an era from your tables, or 年 or 月.
 - **No rewrite touches an exempt word,** in full or half width, even one that begins in an earlier chunk or ends in a later one.
 - **No sentence or line is held back.** What's held never includes a 。, or a line's last character and its line break, unless that's 万, 億, 兆 or a comma, where a numeral may be wrapped. This is for tables that have no word with a 。 in it.
 - **A chunk is refused only if it can't be UTF-8,** and always then. The error has the offset of the first bad character, and the stream is as it was. `Finish` fails only inside a character.
@@ -133,9 +160,10 @@ Those proofs stop short in three ways, and the tests below cover each:
 ## What's only tested
 - Which text is a figure, where it begins and ends, and which figures are flagged. That includes that a name gets no flag.
 - That each amount takes in its own currency, scale and sign, and that half of a pair isn't converted alone. Generated rows, footnotes, signs, scales, pairs, broken and wrapped numbers, short years, and names and other currencies beside figures are checked against what their writer meant, and generated text is searched for a triangle or digits that an amount left behind.
+- Which text is a heading, a table or a number cell, that each number cell gets one record by its own table's heading, and which cells are flagged. Generated tables are compared with a slow model of the rules, and their output is pushed again to check that nothing is scaled twice.
 - That the result doesn't depend on where chunks are cut, and that a figure isn't held longer than it needs to be within its line. After each chunk, the stream is compared with a fresh scan of all its input, with the usual tables and with generated ones.
 - That a plain form doesn't run into its neighbors and come to mean something else.
 - Which tables are refused, reading an era's days from its row, and that each of your currencies and eras is found.
-- The Go package, figures of a million digits, and that no call panics or hangs. The library checks its own positions in the text as it runs. If a call did panic, Go would get an error and that Normalizer would be closed.
+- The Go package, figures and tables of a million characters, and that no call panics or hangs. The library checks its own positions in the text as it runs. If a call did panic, Go would get an error and that Normalizer would be closed.
 
 The tests' text was written for them or generated. No real subsidiary's report has been tried.

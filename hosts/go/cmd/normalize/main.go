@@ -1,5 +1,6 @@
 // Normalize rewrites the figures in standard input, and writes the text to standard output. It
-// writes each record to standard error, as a line of JSON.
+// writes each record to standard error, as a line of JSON. If the tables have label words, it
+// also converts the cells under a heading such as （単位：百万円）.
 //
 //	normalize TABLES.json < report.txt > plain.txt 2> records.jsonl
 package main
