@@ -1,5 +1,4 @@
 import ./figure { Heading }
-import ./output { Output }
 import ./samples { normalize, sample_tables }
 import ./tables { Tables }
 

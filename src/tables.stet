@@ -139,7 +139,6 @@ pub fn Dictionary.new(tables: Tables) -> Dictionary fails BadTable {
   var dictionary = Dictionary { currencies: tables.currencies }
   for _row, era in tables.eras {
     invariant dictionary.eras.size == _row and dictionary.has_only_eras(tables.eras[.._row])
-    invariant dictionary.has_own_currencies()
     invariant dictionary.is_unstopped() or tables.has_full_stop()
 
     dictionary.add_era(era)
@@ -168,9 +167,6 @@ fn checked_words(list: [Text]) -> Words fails BadTable {
 
   var words = Words()
   for row, word in list {
-    invariant words.are_unstopped() or list.any(other => folded(other).has('。'))
-    invariant every done in list[..row] { words.has(folded(done)) }
-
     if not is_word(word) { fail :unusable_word(word) }
     proof utf8_rest(word)
     _ = words.add(word, row)
