@@ -85,7 +85,7 @@ Each says what the library does for now.
 - It's flagged `other_unit` if a cell to its left or above it has a label word, or is or has alone in round brackets a unit or a prefix that differs from the heading's. A prefix has no scale, so （¥） differs from 千円.
 - A label word doesn't count within an exempt word, and % doesn't straight after an Arabic digit.
 - Otherwise it's flagged `unclear_cell` unless it's one well-formed number, perhaps after △, ▲, - or − and spaces. So it is if it's just four digits from 1900 to 2199, or if a triangle or マイナス ends the text before it on its line, even with 約, an opening bracket or the like between.
-- A flagged figure that would run on into a number cell ends before it, so ¥△ and 40 with a tab between get a flag each. One that would begin in a number cell, as after 5▲ or 1, does, is flagged from its own cell on.
+- A flagged figure that would run on into a number cell ends before it, so ¥△ and 40 with a tab between get a flag each. And an amount is still flagged if it may go on from a number cell's closing triangle or comma, as from 5▲.
 - 千万円 is flagged `unit_heading` where it's a table's cell, or is alone in round brackets in one. If it were rewritten, a second push would scale the cells that it marks.
 
 **The caller's tables**

@@ -86,7 +86,7 @@ func main() {
 | `other_unit` | A number cell to the right of or below 構成比, 従業員数 or 北米（USD） |
 | `unclear_cell` | A number cell such as (120), 1,23, ※1 650 or 2023 |
 
-[NOTES.md](NOTES.md) has the finer rules. There's no limit on a figure's size. On text that's dense with figures, it handles about 10 MB a second on one core, and holds only the current chunk and any unfinished figure, or row of amounts such as USD 1 USD 2. In a table it also keeps the heading's unit, the current cell, and which columns are marked.
+[NOTES.md](NOTES.md) has the finer rules. There's no limit on a figure's size. On text that's dense with figures, it handles about 10 MB a second on one core, and holds only the current chunk and any unfinished figure, or row of amounts such as USD 1 USD 2. In a table it also keeps the heading's unit, the current cell, and which columns are marked. Each converted cell's record has a copy of that unit, with any spaces in it.
 
 ## Tables from a spreadsheet
 Where tabs part the cells, a bare number is read by its table's heading. That's only done if your tables have `LabelWords`, which mark a count or a rate, as 率 and 員数 do. Here → stands for a tab:
