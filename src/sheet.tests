@@ -104,6 +104,29 @@ test "a year is just four digits from 1900 to 2199" {
   expect records_in("甲→{number}") == "{number}=JPY"
 }
 
+test "a year and a month with a point between may be a date" {
+  dates = "（単位：百万円）⏎科目→2023.3→２０２４．０３→2024.12⏎"
+  expect read("{dates}売上高→1,000→1,100→1,200")
+    == (
+      "{dates}売上高→1000000000円→1100000000円→1200000000円",
+      "百万円=unit_heading 2023.3=unclear_cell ２０２４．０３=unclear_cell 2024.12=unclear_cell 1,000=JPY 1,100=JPY 1,200=JPY",
+    )
+}
+
+test "so may six or eight digits, even if the month lacks that day" {
+  dates = "（単位：千円）⏎甲社→20230401→202304→20230231→"
+  expect read("{dates}1,100")
+    == (
+      "{dates}1100000円",
+      "千円=unit_heading 20230401=unclear_cell 202304=unclear_cell 20230231=unclear_cell 1,100=JPY",
+    )
+}
+
+test "a cell that's only nearly such a date is an amount" {
+  expect read("（単位：千円）⏎計→2,023.3→△2023.3→2023.13→2023.0→202313→20230432→23.3").0
+    == "（単位：千円）⏎計→2023300円→-2023300円→2023130円→2023000円→202313000円→20230432000円→23300円"
+}
+
 test "anything but one well-formed number is unclear" {
   cell = each("007", ".5", "5.", "1 234", "1 2", "3〜5", "+5", "△△5", "5△", "–5", "2023/4/1", "£5")
   expect records_in("甲→{cell}⏎") == "{cell}=unclear_cell"
