@@ -2,7 +2,7 @@
 
 import ./src/flag { Flag }
 import ./src/output { Output }
-import ./src/stream { NotUtf8, Stream, is_true_to_its_text }
+import ./src/stream { NotUtf8, Stream, is_true_to_its_text, makes_money_of_date }
 import ./src/tables { BadTable, Dictionary, Tables }
 import ./src/utf8 { begins_utf8 }
 
@@ -39,6 +39,11 @@ export fn Normalizer.push(edit self, chunk: [u8]) -> Output fails NotUtf8 {
     every record in result.records { is_true_to_its_text(record, @dictionary) }
   }
 
+  // A table's cell that may be a date never becomes an amount.
+  claim if succeeds {
+    every record in result.records { not makes_money_of_date(record) }
+  }
+
   // The unit that a cell's record gives is in the input, where the record says.
   claim if succeeds {
     every record in result.records { @stream.has_heading_of(record) }
@@ -64,6 +69,10 @@ export fn Normalizer.finish(edit self) -> Output fails NotUtf8 {
   claim if succeeds { (old @stream).ends_with(result) and @stream.is_new() }
   claim if succeeds {
     every record in result.records { is_true_to_its_text(record, @dictionary) }
+  }
+
+  claim if succeeds {
+    every record in result.records { not makes_money_of_date(record) }
   }
 
   claim if succeeds {

@@ -3,6 +3,7 @@
 part proofs/amount, row, stray
 
 import ./amount_meaning { Wording, is_amount, is_minus, is_spaced_minus, with_unit }
+import ./cell_meaning { is_scaled_date }
 import ./characters { is_vague_mark }
 import ./cursor { Cursor, NeedMore, bytes_between }
 import ./date { begins_year_and_month, date_at }
@@ -45,6 +46,7 @@ pub spec fn is_right_amount(figure: Figure, text: Str, dictionary: Dictionary) -
   figure.outcome is :amount(amount)
     and text.slice(figure.start, figure.end) is some(original)
     and is_amount(with_unit(folded(original), figure.heading), plain, amount, dictionary)
+    and not is_scaled_date(folded(original), figure.heading)
 }
 
 // Returns the amount that begins at `start`, if there is one. `trail` says how the text before it

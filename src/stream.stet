@@ -5,6 +5,7 @@ part proofs/stream
 import ./amount
 import ./amount_meaning { is_amount, with_unit }
 import ./cell
+import ./cell_meaning { is_scaled_date }
 import ./cursor { Cursor, NeedMore, bytes_between }
 import ./date_meaning { is_date }
 import ./exemptions { is_clear_after, is_clear_of }
@@ -91,6 +92,10 @@ pub spec fn is_true_to_its_text(record: Record, dictionary: Dictionary) -> Bool 
   }
 }
 
+pub spec fn makes_money_of_date(record: Record) -> Bool {
+  record.outcome is :amount(_) and is_scaled_date(folded(record.original), record.heading)
+}
+
 // Returns true if `record` changes no part of an exempt word in all that has been pushed.
 pub spec fn Stream.is_spared_by(
   self,
@@ -110,7 +115,9 @@ pub spec fn Stream.has_heading_of(self, record: Record) -> Bool {
 }
 
 pub spec fn Stream.allows(self, record: Record, dictionary: Dictionary, is_complete: Bool) -> Bool {
-  is_true_to_its_text(record, dictionary) and @is_spared_by(record, dictionary, is_complete)
+  is_true_to_its_text(record, dictionary)
+    and not makes_money_of_date(record)
+    and @is_spared_by(record, dictionary, is_complete)
 }
 
 // Returns true if the buffer goes back far enough for the readers.

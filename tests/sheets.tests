@@ -113,6 +113,22 @@ fn are_digits(text: Str) -> Bool {
   not text.is_empty() and text.bytes.all(byte => byte.is_digit())
 }
 
+fn may_be_date(cell: Str) -> Bool {
+  year = cell.first_bytes(4)
+  if not (are_digits(year) and year.size == 4 and "1900" <= year <= "2199") { return false }
+
+  rest = cell[4..]
+  for month in 1..=12 {
+    padded = month.zero_pad(2)
+    if ["", ".{month}", ".{padded}", padded].any(ending => rest == ending) { return true }
+    for day in 1..=31 {
+      if rest == padded + day.zero_pad(2) { return true }
+    }
+  }
+
+  false
+}
+
 // Moves the point of a well-formed number.
 fn scaled(cell: Str, zeros: Int) -> Text? {
   signless = ["△", "▲", "-", "−"].filter_map(sign => cell.strip_prefix(sign)).first()
@@ -141,8 +157,8 @@ fn reading(rows: [List<Cell>], column: Int, heading: Heading, unit: Unit) -> Rea
 
   left = row[..column].map(other => other.text).join("")
   before = left.replace("約", "").replace("(", "").replace(" ", "")
-  is_unclear = ["△", "▲", "▼", "マイナス"].any(sign => before.ends_with(sign))
-    or (are_digits(cell.text) and cell.text.size == 4 and "1900" <= cell.text <= "2199")
+  is_unclear =
+    ["△", "▲", "▼", "マイナス"].any(sign => before.ends_with(sign)) or may_be_date(cell.text)
   if not is_unclear and scaled(cell.text, unit.zeros) is some(value) {
     Reading { ..flagged, result: "{value}{unit.word} {value} {unit.code}", heading }
   } else {
@@ -186,8 +202,17 @@ fn pick(edit rng: random.Rng, pieces: Str) -> Text {
   choices[rng.below(choices.size)].replace("_", " ").replace("|", "\t")
 }
 
+// Each part is often just inside or just outside what a date may have.
+fn near_date(edit rng: random.Rng) -> Text {
+  year = pick(edit rng, "1899 1900 2023 2023 ２０２４ 2199 2200 2,023 △2023 23")
+  month = rng.below(14).zero_pad(rng.below(2) + 1)
+  day = if rng.below(3) == 0 { rng.below(33).zero_pad(2) } else { "" }
+  year + (if rng.below(2) == 0 { pick(edit rng, ". ．") } else { "" }) + month + day
+}
+
 fn any_cell(edit rng: random.Rng) -> Text {
   if rng.below(2) == 0 { return pick(edit rng, numbers) }
+  if rng.below(6) == 0 { return near_date(edit rng) }
 
   var cell = ""
   for _ in 0..rng.below(4) { cell.add(pick(edit rng, scraps)) }
@@ -260,4 +285,16 @@ test "a second push scales nothing" (seed: u64) {
     again = normalize(normalize(text).text)
     expect (text, again.records.filter(record => record.heading is not none)) == (text, [])
   }
+}
+
+test "each number that's near a date gets the model's record" {
+  var endings = List<Text>()
+  for month in 0..20 {
+    endings.extend(["{month}", ".{month}", ".0{month}", month.zero_pad(2)])
+    for day in 0..42 { endings.push(month.zero_pad(2) + day.zero_pad(2)) }
+  }
+
+  year = each("1899", "1900", "２０２３", "2199", "2200")
+  text = "単位:千円\n" + endings.map(ending => "\t{year}{ending}\n").join("")
+  expect normalize(text).records[1..].map(record => record.reading()) == model(text)
 }
