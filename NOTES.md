@@ -15,6 +15,7 @@ Each says what the library does for now.
 6. **It doesn't matter where the stream is cut.** Any chunks give the same text and the same records, and a figure is held only until its ending is clear. No sentence or line is held back, however long a table is.
 7. **Every number cell of a table gets one record, unless it's exempt.** That's a flag, or exactly its number times its table's unit. No heading reaches beyond its table.
 8. **Nothing is scaled twice,** even if the output is pushed again.
+9. **A cell that may be a date is never recorded as an amount.** Headings and cells, below, says which may be.
 
 ## Other rules
 **The plain form** has half-width digits with no commas, `-` for a negative, and dates as 2023年4月1日. The currency's word stays on its side of the number, so ¥1200 and 1200円 both occur, and the record gives the code.
@@ -84,7 +85,8 @@ Each says what the library does for now.
 - A number cell is any but its line's first that has an Arabic digit, and no letter of any script, kanji, kana, % or currency from the tables.
 - It's flagged `other_unit` if a cell to its left or above it has a label word, or is or has alone in round brackets a unit or a prefix that differs from the heading's. A prefix has no scale, so （¥） differs from 千円.
 - A label word doesn't count within an exempt word, and % doesn't straight after an Arabic digit.
-- Otherwise it's flagged `unclear_cell` unless it's one well-formed number, perhaps after △, ▲, - or − and spaces. So it is if it's just four digits from 1900 to 2199, or if a triangle or マイナス ends the text before it on its line, even with 約, an opening bracket or the like between.
+- Otherwise it's flagged `unclear_cell` unless it's one well-formed number, perhaps after △, ▲, - or − and spaces. So it is if it may be a date, or if a triangle or マイナス ends the text before it on its line, even with 約, an opening bracket or the like between.
+- A number cell may be a date if it's just four digits from 1900 to 2199, in either width. They may be alone, or before a point and a month from 1 to 12 with or without a leading zero, or before a month from 01 to 12 and perhaps a day from 01 to 31, whether or not that month has the day.
 - A flagged figure that would run on into a number cell ends before it, so ¥△ and 40 with a tab between get a flag each. And an amount is still flagged if it may go on from a number cell's closing triangle or comma, as from 5▲.
 - 千万円 is flagged `unit_heading` where it's a table's cell, or is alone in round brackets in one. If it were rewritten, a second push would scale the cells that it marks.
 

@@ -84,7 +84,7 @@ func main() {
 | `lunar_calendar` | 明治5年12月2日 |
 | `overlaps_exempt_word` | 均一百円, if 均一 is exempt |
 | `other_unit` | A number cell to the right of or below 構成比, 従業員数 or 北米（USD） |
-| `unclear_cell` | A number cell such as (120), 1,23, ※1 650 or 2023 |
+| `unclear_cell` | A number cell such as (120), 1,23, ※1 650, 2023 or 2023.3 |
 
 [NOTES.md](NOTES.md) has the finer rules. There's no limit on a figure's size. On text that's dense with figures, it handles about 10 MB a second on one core, and holds only the current chunk and any unfinished figure, or row of amounts such as USD 1 USD 2. In a table it also keeps the heading's unit, the current cell, and which columns are marked. Each converted cell's record has a copy of that unit, with any spaces in it.
 
@@ -101,9 +101,12 @@ Where tabs part the cells, a bare number is read by its table's heading. That's 
 - **A heading** is 単位 or 金額単位, a colon and a unit, perhaps with spaces and in brackets. A unit is a currency's suffix, perhaps after 千, 万, 百万, 千万, 億, 十億 or 兆. The heading stays as written.
 - **Its table** begins on the next line that isn't blank. It ends at a blank line, a line with no tab, any 単位, or the stream's end.
 - **A number cell** is any but its line's first that has an Arabic digit, and no letter, kanji, kana, % or currency. Other cells are never scaled.
-- It's flagged `other_unit` if a cell to its left or above it has a label word or names another unit, and `unclear_cell` if it isn't one plain number, may be a year, or follows a triangle. Otherwise it's converted.
+- It's flagged `other_unit` if a cell to its left or above it has a label word or names another unit, and `unclear_cell` if it isn't one plain number, may be a date, or follows a triangle. Otherwise it's converted.
+- **It may be a date** if it's just a year from 1900 to 2199, alone or as in 2023.3, 2023.03, 202303 or 20230301. Any day from 01 to 31 counts, and so does an amount that only looks like such a date.
 
 **A count or a rate with no label word becomes money, with no flag.** The text can't always show what a number counts, so 14 under 店舗 in a table of 千円 becomes 14000円. So does a number under a unit that your tables lack, such as （千株） or （バーツ）, or under one that isn't alone in its cell or in round brackets. List the words that your reports use.
+
+**Any other date that looks like a number becomes money, with no flag.** So 23.3 and 230401 in a table of 千円 become 23300円 and 230401000円.
 
 **These tables aren't read,** and their bare numbers get no record:
 - One that's set out with spaces, commas or ruled lines.
@@ -144,6 +147,7 @@ Where tabs part the cells, a bare number is read by its table's heading. That's 
 These hold for any tables and any text, however it's cut into chunks, in each call that returns. The claims are in [figures.stet](figures.stet).
 - **Nothing is lost, and nothing changes without a record.** Each byte that's pushed is either still held, or accounted for in that call's output, and `Finish` accounts for the rest. The output differs from the input only where a record says so, and each record's offsets and wording are right. A flagged figure is unchanged.
 - **A recorded amount is exactly what its original wording says,** at any size. That covers its digits, the power of each unit, its decimals, any 銭, its sign and its currency. The wording has nothing else in it but spaces. A table's cell is worth exactly what it would say with its record's unit written after it.
+- **A cell is never given its heading's unit if its recorded wording may be a date,** by the rule above. That the record takes in the whole cell, and that such a cell is flagged, are only tested.
 - **The unit that a cell's record gives is in the input,** at the offset that the record gives. That it's the heading of the cell's own table is only tested.
 - **A recorded date is the one that its original wording gives.** An era's year becomes the right Western year, and only if that date existed in that era. A year with no era is recorded only if it's from 1000 to 2199.
 - **A record and its replacement say the same thing.** An amount's replacement is the record's own sign and digits, with the table's spelling of its currency's words. A date's is the record's year, month and day.

@@ -3,10 +3,11 @@
 
 import unicode
 import ./amount { is_right_amount }
+import ./cell_meaning { is_date_in_digits }
 import ./characters { fold, is_kana, is_kanji }
 import ./cursor { Cursor, NeedMore, bytes_between }
 import ./figure { Figure, Heading }
-import ./folded { folded_join }
+import ./folded { folded, folded_chars, folded_join }
 import ./stops { ends_by_stop, is_enclosed, is_enclosed_up_to }
 import ./tables { Dictionary }
 
@@ -83,13 +84,34 @@ pub fn converted(start: Cursor, end: Cursor, heading: Heading, dictionary: Dicti
   }
 
   number = start.text_to(end)
-  if may_be_year(number) { return none }
+  if may_be_date(number) { return none }
   proof folded_join(number, heading.unit)
   figure = try amount.whole_amount(number + heading.unit, dictionary)
   Figure { ..figure, start: start.at, end: end.at, heading }
 }
 
-fn may_be_year(number: Str) -> Bool {
-  number.chars.map(fold) is ['1', '9', '0'..='9', '0'..='9']
-    | ['2', '0' | '1', '0'..='9', '0'..='9']
+// The text can't tell 2023, 2023.3 or 20230401 from an amount. A day needn't be in its month.
+fn may_be_date(number: Str) -> Bool {
+  claim result == is_date_in_digits(folded(number))
+
+  chars = number.char_list().map(fold)
+  proof folded_chars(number)
+  if chars.size < 4 or not is_year(chars[..4]) { return false }
+
+  match chars[4..] {
+    [] | ['.', '1'..='9'] => true
+    ['.', tens, ones] | [tens, ones] => is_month(tens, ones)
+    [tens, ones, day_tens, day_ones] => is_month(tens, ones) and is_day(day_tens, day_ones)
+    else => false
+  }
+}
+
+fn is_year(chars: [Char]) -> Bool {
+  chars is ['1', '9', '0'..='9', '0'..='9'] | ['2', '0' | '1', '0'..='9', '0'..='9']
+}
+
+fn is_month(tens: Char, ones: Char) -> Bool { (tens, ones) is ('0', '1'..='9') | ('1', '0'..='2') }
+
+fn is_day(tens: Char, ones: Char) -> Bool {
+  (tens, ones) is ('0', '1'..='9') | ('1' | '2', '0'..='9') | ('3', '0' | '1')
 }
