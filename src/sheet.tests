@@ -140,8 +140,21 @@ test "a cell after a sign is unclear, if they're on one line" {
 }
 
 test "a cell with wording or a currency is no number cell" {
-  expect records_in("甲→{each("5%", "５ ％", "5千", "5a", "Δ5", "5ｹ", "5〇", "$5", "5 €", "－")}")
+  expect records_in("甲→{each("5%", "５ ％", "5千", "5a", "δ5", "5ｹ", "5〇", "$5", "5 €", "－")}")
     == ""
+}
+
+test "a cell with a sign that's a letter or kana is flagged" {
+  text = "（単位：千円）⏎計→Δ58→ー58→マイナス 58→ー→5→ルート7"
+  expect read(text)
+    == (
+      text.replace("→5→", "→5000円→"),
+      "千円=unit_heading Δ58=unclear_cell ー58=unclear_cell マイナス 58=unclear_cell 5=JPY",
+    )
+}
+
+test "another unit comes before a date or such a sign" {
+  expect records_in("利益率→2023.3→Δ1.5") == "2023.3=other_unit Δ1.5=other_unit"
 }
 
 test "an exempt cell has no record, and one that overlaps an exempt word is flagged" {
