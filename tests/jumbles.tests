@@ -48,7 +48,7 @@ const periods = "令和5年 6年 4月 度 年度 元 目 標 上期 第 1 四半
 const currencies = "CNY CNY 人民元 米 ドル ハン セント US $ ¥ ¥5 ¥1,000 5 _ _ △ + - ( ) ;"
 const wraps = "1 ２ 5千 1億 東京 . , ; ; _ 円 USD CNY ¥5 5万円"
 const headings = "単位: (単位: (単位:千万円) 単位:円 金額 千 万 円 USD ) _ | ; ^ 。"
-const cells = "| | | 1 2 1,234 , . _ ; ^ 。 △ ( ) 約 ¥ 円 USD 3万円 千万円 率 %"
+const cells = "| | | 1 2 1,234 , . _ ; ^ 。 △ Δ ー マイナス マイ ( ) 約 ¥ 円 USD 3万円 千万円 率 %"
 
 pub fn any_jumbles(seed: u64) -> List<Text> {
   jumbles(seed, "{numerals} {marks} {contexts}")

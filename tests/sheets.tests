@@ -89,8 +89,11 @@ fn heading_of(line: [Cell]) -> (Heading, Unit)? {
 }
 
 fn Cell.is_number(self) -> Bool {
+  var rest = copy @text
+  for sign in "マイナス ﾏｲﾅｽ Δ ー ｰ".words() { rest = rest.replace(sign, "_") }
+
   @text.chars.any(char => char.is_digit())
-    and not @text.chars.any(char => unicode.is_letter(char) or char == '%')
+    and not rest.chars.any(char => unicode.is_letter(char) or char == '%')
     and not known.currencies.any(currency => @text.contains(currency.word))
 }
 
@@ -157,8 +160,8 @@ fn reading(rows: [List<Cell>], column: Int, heading: Heading, unit: Unit) -> Rea
 
   left = row[..column].map(other => other.text).join("")
   before = left.replace("約", "").replace("(", "").replace(" ", "")
-  is_unclear =
-    ["△", "▲", "▼", "マイナス"].any(sign => before.ends_with(sign)) or may_be_date(cell.text)
+  is_unclear = ["△", "▲", "▼", "Δ", "マイナス", "ﾏｲﾅｽ"].any(sign => before.ends_with(sign))
+    or may_be_date(cell.text)
   if not is_unclear and scaled(cell.text, unit.zeros) is some(value) {
     Reading { ..flagged, result: "{value}{unit.word} {value} {unit.code}", heading }
   } else {
@@ -193,9 +196,10 @@ fn model(text: Str) -> List<Reading> {
 // An underscore stands for a space.
 const headings = "（単位：千円） 表_単位:百万_ＵＳＤ_ 計画|(_金額単位_:_億ドル)| ||単位:円 単位:千万円 甲|乙|単位:兆円 |額(単位:万円) (単位:千円、%)"
 
-const numbers = "1 0 ２３ 1,234 1.5 0.0120 △7 -_8 −9 2023 2,023 12345678901234567890"
+const numbers =
+  "1 0 ２３ 1,234 1.5 0.0120 △7 -_8 −9 Δ58 ー58 ﾏｲﾅｽ_5 2023 2,023 12345678901234567890"
 
-const scraps = "1 5 , . _ _ △ ▼ - ± ( ) ( ) ※ % 率 日比谷 甲 円 千円 万 億 千万円 USD ¥ $ 3万円 234万円 マイナス 約 令和5年 年 (千円) (ドル) 単位"
+const scraps = "1 5 , . _ _ △ ▼ - ± ( ) ( ) ※ % 率 日比谷 甲 円 千円 万 億 千万円 USD ¥ $ 3万円 234万円 マイナス ﾏｲﾅｽ マイ ナス Δ ー ｰ 約 令和5年 年 (千円) (ドル) 単位"
 
 fn pick(edit rng: random.Rng, pieces: Str) -> Text {
   choices = pieces.words().list()

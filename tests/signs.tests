@@ -1,8 +1,12 @@
 // Writes a sign in each way that a report might, and expects no record to get it wrong.
 
 import unicode
+import /src/characters { minus_words }
+import /src/cursor { Cursor }
 import /src/flag { Flag }
 import /src/samples { amounts_in, normalize }
+import /src/sign { sign_at }
+import ./jumbles { jumbles }
 
 const minuses = "△ ▲ ▽ ▼ Δ ∆ ⊿ ▵ ▴ ▿ ▾ ◢ ∇ マイナス ﾏｲﾅｽ"
 
@@ -59,4 +63,56 @@ test "a triangle after an amount gets it flagged, whatever follows" {
 test "a space or a bracket parts such a triangle from the amount" {
   text = "５万円" + each(" ", "\u{3000}", "\t", "\n", "(", "（", "）") + each("△", "▲", "▽", "▼")
   expect amounts_in(text) == ["50000 JPY"]
+}
+
+// These are found by asking the reader of signs, so one that it learns later is tried too.
+fn known_signs() -> List<Text> {
+  var found = copy minus_words
+  for point in 0..0x20000 {
+    text = "{Char.of(u32(point)) else continue}"
+    if sign_at(Cursor { text, at: 0, is_complete: true }, false) is not none { found.push(text) }
+  }
+
+  found
+}
+
+// Returns the records for some rows of a table, apart from its heading's.
+fn cell_records(rows: Str) -> List<(Text, Text)> {
+  normalize("単位：円\n甲\t{rows}").records.filter_map(record => match record.outcome {
+    :amount(amount) if record.heading is not none => (record.original, amount.value)
+    :flagged(flag) if flag is :unclear_cell | :other_unit => (record.original, Text(flag.name))
+    else => none
+  })
+}
+
+test "a cell with anything that prose takes for a sign is a loss, or is flagged" {
+  signs = known_signs()
+  expect minuses.words().all(minus => signs.has(minus))
+
+  for sign in signs {
+    is_minus = "△ ▲ - － −".words().has(sign)
+    for cell in ["{sign}58", "{sign} 58"] {
+      expect cell_records(cell) == [(cell, if is_minus { "-58" } else { "unclear_cell" })]
+    }
+
+    for cell in ["58{sign}", "5{sign}8", "({sign}58)", "{sign}{sign}58"] {
+      expect cell_records(cell) == [(cell, "unclear_cell")]
+    }
+  }
+}
+
+fn with_marks_for_letters(text: Str) -> Text {
+  text
+    .replace("マイナス", "⊿")
+    .replace("ﾏｲﾅｽ", "⊿")
+    .replace("Δ", "⊿")
+    .replace("ー", "–")
+    .replace("ｰ", "–")
+}
+
+test "a sign that's a letter or kana counts in a table as any other mark does" (seed: u64) {
+  for rows in jumbles(seed, "| | 1 58 _ 。 。 ( 率 マイナス マイ ナス ﾏｲﾅｽ ﾅｽ Δ ー ｰ") {
+    found = cell_records(rows).map(((cell, result)) => (with_marks_for_letters(cell), result))
+    expect (rows, found) == (rows, cell_records(with_marks_for_letters(rows)))
+  }
 }
