@@ -3,7 +3,6 @@
 ## Open questions
 Each says what the library does for now.
 - **Should a unit be flagged in what's nearly a heading,** such as （単位：千万円、％）? It's read as any other text is. So 億円 is flagged as malformed there, and 千万円 becomes 10000000円.
-- **Should a cell such as Δ58 or ー58 be flagged?** Δ is a letter and ー is kana, so it isn't a number cell, and gets no record.
 - **May a cell be held past a 。?** It isn't, since no sentence is held back. So a cell is judged at the first 。 after a digit, and 1。 is flagged even if a word follows. A record begins after any earlier 。.
 
 ## Rules that must always hold
@@ -82,7 +81,7 @@ Each says what the library does for now.
 - A heading is 単位 or 金額単位, a colon and a unit. It has to be its line's last text, and only the line's first cell may have other text. Its unit is flagged if it has a scale, even if there are no label words.
 - A heading's brackets are a matching pair of (), [], <>, 【】, 〔〕, 〈〉 or 《》. Spaces may stand between its parts, and between a scale and its currency.
 - A table begins on the next line that isn't blank. It ends at a blank line, a line with no tab, or any 単位, even in an exempt word. The cells before that 単位 on its line are still the table's.
-- A number cell is any but its line's first that has an Arabic digit, and no letter of any script, kanji, kana, % or currency from the tables.
+- A number cell is any but its line's first that has an Arabic digit, and no letter of any script, kanji, kana, % or currency from the tables. Δ, ー, ｰ, マイナス and ﾏｲﾅｽ don't count as letters or kana, wherever they are in it, but a cell with one is never converted.
 - It's flagged `other_unit` if a cell to its left or above it has a label word, or is or has alone in round brackets a unit or a prefix that differs from the heading's. A prefix has no scale, so （¥） differs from 千円.
 - A label word doesn't count within an exempt word, and % doesn't straight after an Arabic digit.
 - Otherwise it's flagged `unclear_cell` unless it's one well-formed number, perhaps after △, ▲, - or − and spaces. So it is if it may be a date, or if a triangle or マイナス ends the text before it on its line, even with 約, an opening bracket or the like between.

@@ -84,7 +84,7 @@ func main() {
 | `lunar_calendar` | 明治5年12月2日 |
 | `overlaps_exempt_word` | 均一百円, if 均一 is exempt |
 | `other_unit` | A number cell to the right of or below 構成比, 従業員数 or 北米（USD） |
-| `unclear_cell` | A number cell such as (120), 1,23, ※1 650, 2023 or 2023.3 |
+| `unclear_cell` | A number cell such as (120), 1,23, ※1 650, Δ58, 2023 or 2023.3 |
 
 [NOTES.md](NOTES.md) has the finer rules. There's no limit on a figure's size. On text that's dense with figures, it handles about 10 MB a second on one core, and holds only the current chunk and any unfinished figure, or row of amounts such as USD 1 USD 2. In a table it also keeps the heading's unit, the current cell, and which columns are marked. Each converted cell's record has a copy of that unit, with any spaces in it.
 
@@ -100,7 +100,7 @@ Where tabs part the cells, a bare number is read by its table's heading. That's 
 
 - **A heading** is 単位 or 金額単位, a colon and a unit, perhaps with spaces and in brackets. A unit is a currency's suffix, perhaps after 千, 万, 百万, 千万, 億, 十億 or 兆. The heading stays as written.
 - **Its table** begins on the next line that isn't blank. It ends at a blank line, a line with no tab, any 単位, or the stream's end.
-- **A number cell** is any but its line's first that has an Arabic digit, and no letter, kanji, kana, % or currency. Other cells are never scaled.
+- **A number cell** is any but its line's first that has an Arabic digit, and no letter, kanji, kana, % or currency. Δ, ー, ｰ, マイナス and ﾏｲﾅｽ don't count as letters or kana, so Δ58 is one, and is flagged. Other cells are never scaled.
 - It's flagged `other_unit` if a cell to its left or above it has a label word or names another unit, and `unclear_cell` if it isn't one plain number, may be a date, or follows a triangle. Otherwise it's converted.
 - **It may be a date** if it's just a year from 1900 to 2199, alone or as in 2023.3, 2023.03, 202303 or 20230301. Any day from 01 to 31 counts, and so does an amount that only looks like such a date.
 

@@ -1,10 +1,10 @@
 // Reads a table's number cell, which has an Arabic digit, and no letter, kanji, kana, % or
-// currency.
+// currency. A sign doesn't count as a letter or kana, even if it's Δ, ー or マイナス.
 
 import unicode
 import ./amount { is_right_amount }
 import ./cell_meaning { is_date_in_digits }
-import ./characters { fold, is_kana, is_kanji }
+import ./characters { fold, is_dash, is_kana, is_kanji, is_triangle, minus_words }
 import ./cursor { Cursor, NeedMore, bytes_between }
 import ./figure { Figure, Heading }
 import ./folded { folded, folded_chars, folded_join }
@@ -59,21 +59,25 @@ pub fn rest_of_cell(inside: Cursor, dictionary: Dictionary) -> Cursor fails Need
   claim if succeeds { inside.leads_to(result) }
 
   var cursor = inside
-  while goes_on(cursor, dictionary) catch _ { fail NeedMore.rest_of_cell(cursor.at) } {
-    cursor = cursor.next()
+  loop {
+    next = after_mark(cursor, dictionary) catch _ { fail NeedMore.rest_of_cell(cursor.at) }
+    cursor = next else return cursor
   }
-
-  cursor
 }
 
-fn goes_on(cursor: Cursor, dictionary: Dictionary) -> Bool fails NeedMore {
+// Steps over a character that a number cell may have, or over the whole of a word such as マイナス.
+fn after_mark(cursor: Cursor, dictionary: Dictionary) -> Cursor? fails NeedMore {
   char = cursor.char()
-  not (char == '。' or is_wording(char) or cursor.is_at_cell_end())
-    and dictionary.currency_words.longest_at(cursor) is none
+  if char == '。' or cursor.is_at_cell_end() { return none }
+
+  end = if is_wording(char) { try cursor.after_any(minus_words) } else { cursor.next() }
+  if dictionary.currency_words.longest_at(cursor) is none { end } else { none }
 }
 
+// Δ is a letter and ー is kana, but people type them for signs.
 pub fn is_wording(char: Char) -> Bool {
-  char == '%' or unicode.is_letter(char) or is_kanji(char) or is_kana(char)
+  (char == '%' or unicode.is_letter(char) or is_kanji(char) or is_kana(char))
+    and not (is_triangle(char) or is_dash(char))
 }
 
 // Returns the number cell from `start` to `end` as an amount in the unit of `heading`, or none if

@@ -33,6 +33,8 @@ type Table {
   // The current cell so far.
   cell: Text = "",
   place: Place = :settled,
+  // How many of its characters are wording. Those of マイナス stop counting once it's whole.
+  wording_count: Size = 0,
   // The line so far ends in a triangle or マイナス, and perhaps blanks or a word such as 約.
   ends_in_sign: Bool = false,
 }
@@ -40,7 +42,7 @@ type Table {
 // What the current cell has so far.
 type Place =
   | start       // Only spaces.
-  | marks       // No digit or wording, so it may still turn out to be a number cell.
+  | marks       // No digit, so with no wording it may still turn out to be a number cell.
   | after_stop  // The same, and it ends in a 。, where it couldn't be held to find out.
   | settled     // It has had its record, or isn't a number cell.
 
@@ -77,7 +79,8 @@ pub fn Sheet.cell_at(self, start: Cursor, dictionary: Dictionary) -> Figure? fai
   claim if succeeds { result?.heading is none or result?.heading == @heading() }
 
   some(current) = @current else return none
-  if current.place is not (:start | :after_stop) or start.char() == ' ' { return none }
+  if current.place is not (:start | :after_stop) or current.wording_count > 0 { return none }
+  if start.char() == ' ' { return none }
   end = try after_number_cell(start, dictionary)
 
   if current.is_row_marked or current.marked_columns.has(@line.column) {
@@ -185,8 +188,13 @@ fn Table.add(edit self, char: Char, line: Line, dictionary: Dictionary) {
     else => {
       @cell.push_char(char)
       @place = @place.after(char)
-      if not may_follow_sign(char) {
-        @ends_in_sign = is_triangle(char) or minus_words.any(word => @cell.ends_with(word))
+      if is_wording(char) { @wording_count += 1 }
+
+      if minus_words.first_where(word => @cell.ends_with(word)) is some(word) {
+        @wording_count -= word.char_count()
+        @ends_in_sign = true
+      } else if not may_follow_sign(char) {
+        @ends_in_sign = is_triangle(char)
       }
     }
   }
@@ -199,10 +207,11 @@ fn Table.end_cell(edit self, column: Size, dictionary: Dictionary) {
   }
 
   @cell.clear()
+  @wording_count = 0
 }
 
 fn Place.after(self, char: Char) -> Place {
-  if self == :settled or char.is_digit() or is_wording(char) { return :settled }
+  if self == :settled or char.is_digit() { return :settled }
   match char {
     ' ' => self
     '。' => :after_stop

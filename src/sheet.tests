@@ -165,6 +165,8 @@ test "an exempt cell has no record, and one that overlaps an exempt word is flag
 test "a cell is judged at its first 。 after a digit" {
   expect records_in("甲→1。→。→※。 2→3。です→注。4→5")
     == "1。=unclear_cell 2=unclear_cell 3。=unclear_cell 5=JPY"
+  expect records_in("甲→マイナス。1→Δ。2→マイ。3→マイ。ナス4→注マイナス。5")
+    == "1=unclear_cell 2=unclear_cell"
 }
 
 test "a number cell still casts doubt on an amount after it" {
@@ -227,7 +229,7 @@ test "a mark in another table, or on the heading's line, doesn't count" {
 
 test "so it does if it ends in a sign or a thousands comma" {
   (lead, amount) = each(("", "3万円"), ("", "△3万円"), ("約", "3万円"), ("（およそ ", "¥3万"))
-  cell = each("5▲", "5±", "5△(")
+  cell = each("5▲", "5±", "5△(", "5Δ", "5マイナス")
   expect records_in("甲→{cell}→{lead}{amount}") == "{cell}=unclear_cell {amount}=unclear_sign"
   expect records_in("甲→5▲→売上3万円") == "5▲=unclear_cell 3万円=JPY"
   expect records_in("甲→1,⏎234万円→5") == "1,=unclear_cell 234万円=unclear_edge 5=JPY"

@@ -97,6 +97,7 @@ func TestLongTablesInSmallChunks(t *testing.T) {
 		"unclear":   {heading + "\t" + repeat("(1) ", size/4), "", 2},
 		"wording":   {heading + "\t" + repeat("(1) ", size/4) + "注\t1", heading + "\t" + repeat("(1) ", size/4) + "注\t1000円", 2},
 		"stops":     {heading + "\t" + repeat("※。", size/2) + "1", "", 2},
+		"minuses":   {heading + "\t" + repeat("マイナスΔー", size/6) + "1", "", 2},
 		"brackets":  {heading + repeat("(", size) + spaces + "ドル" + spaces + ")\t1", "", 2},
 		"sign":      {heading + "¥△" + tabs + nines + repeat("※1", size/2), "", 3},
 		"lone unit": {heading + "(千万円" + spaces + ")\t1", "", 3},
