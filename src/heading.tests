@@ -18,17 +18,29 @@ test "a heading may have spaces and brackets, and text in its line's first cell"
   expect flagged(text) == ("千万円", :unit_heading)
 }
 
-test "what's nearly a heading is read as any other text is" {
-  text = each(
-    each("単位 千万円", "単位：千万円です", "（単位：千万円、％）", "（単位：千万円）\t注"),
-    each("単位：千万円）", "（単位：千万円］", "単位：\t千万円", "単 位：千万円"),
+test "a unit with a scale is flagged in what's nearly a heading, and no table is read" {
+  line = each(
+    each("単位：千万円です", "単位： 千万円です", "（単位：千万円、％）", "（単位：千万円）\t注"),
+    each("単位：千万円）", "（単位：千万円］"),
     each("科目\t金額（単位：千万円）", "科目\t注\t単位：千万円", "科目\t（単位：千万円"),
   )
 
+  unit = each("千万円", "億円", "百万円")
+  expect flagged(line.replace("千万円", unit) + each("", "\n甲\t1")) == (unit, :unit_heading)
+}
+
+test "what isn't such a unit, straight after 単位 and a colon, is read as any other text is" {
+  text = each("単位 千万円", "単位：\t千万円", "単 位：千万円", "資本金は千万円です")
   expect converted(text) == text.replace("千万円", "10000000円")
+  expect converted("取引単位：5千万円") == "取引単位：50000000円"
+  expect is_left_alone("（単位：円、％）")
+}
+
+test "a dash straight after such a unit is still punctuation" {
+  expect normalize("単位：百万円-5万円").text == "単位：百万円-50000円"
 }
 
 test "an exempt unit has no record" {
   tables = Tables { ..sample_tables(), exempt_words: ["千万円"] }
-  expect normalize("単位：千万円", tables).records == []
+  expect normalize("単位：千万円" + each("", "、％"), tables).records == []
 }
