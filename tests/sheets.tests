@@ -194,14 +194,14 @@ fn model(text: Str) -> List<Reading> {
 }
 
 // An underscore stands for a space.
-const headings = "（単位：千円） 表_単位:百万_ＵＳＤ_ 計画|(_金額単位_:_億ドル)| ||単位:円 単位:千万円 甲|乙|単位:兆円 |額(単位:万円) (単位:千円、%)"
+const headings = "（単位：千円） 表_単位:百万_ＵＳＤ_ 計画|(_金額単位_:_億ドル)| ||単位:円 単位:千万円 甲|乙|単位:兆円 |額(単位:万円) (単位:千円、%) (単位:千万円、%) 甲|額(単位:_千万_USD)|1"
 
 const numbers =
   "1 0 ２３ 1,234 1.5 0.0120 △7 -_8 −9 Δ58 ー58 ﾏｲﾅｽ_5 2023 2,023 12345678901234567890"
 
 const scraps = "1 5 , . _ _ △ ▼ - ± ( ) ( ) ※ % 率 日比谷 甲 円 千円 万 億 千万円 USD ¥ $ 3万円 234万円 マイナス ﾏｲﾅｽ マイ ナス Δ ー ｰ 約 令和5年 年 (千円) (ドル) 単位"
 
-fn pick(edit rng: random.Rng, pieces: Str) -> Text {
+pub fn pick(edit rng: random.Rng, pieces: Str) -> Text {
   choices = pieces.words().list()
   choices[rng.below(choices.size)].replace("_", " ").replace("|", "\t")
 }
