@@ -2,8 +2,7 @@
 
 ## Open questions
 Each says what the library does for now.
-- **Should a unit be flagged in what's nearly a heading,** such as （単位：千万円、％）? It's read as any other text is. So 億円 is flagged as malformed there, and 千万円 becomes 10000000円.
-- **May a cell be held past a 。?** It isn't, since no sentence is held back. So a cell is judged at the first 。 after a digit, and 1。 is flagged even if a word follows. A record begins after any earlier 。.
+- **Should a unit with another scale be flagged after 単位 and a colon,** as in （単位：十万円） or （単位：千億円）? Only a heading's seven scales are, so these become 100000円 and 100000000000円. A second unit is read as any other text is too, so the 千万円 of （単位：円、千万円） becomes 10000000円.
 
 ## Rules that must always hold
 1. **A recorded amount is one that the writer wrote,** to the last digit and with its own currency, scale and sign, however large it is. A number cell's currency and scale are those of its own table's heading.
@@ -78,11 +77,13 @@ Each says what the library does for now.
 - A date ends before a range of months or days, so 令和5年4〜6月 becomes 2023年4〜6月.
 
 **Headings and cells**
-- A heading is 単位 or 金額単位, a colon and a unit. It has to be its line's last text, and only the line's first cell may have other text. Its unit is flagged if it has a scale, even if there are no label words.
+- A heading is 単位 or 金額単位, a colon and a unit. It has to be its line's last text, and only the line's first cell may have other text.
+- A unit with a scale is flagged `unit_heading` wherever it follows 単位 and a colon, with at most spaces between, even if its line is no heading or there are no label words. The record has just the unit, and a number after it doesn't share its currency, so the 1,500 of 単位：千USD 1,500 is left alone.
 - A heading's brackets are a matching pair of (), [], <>, 【】, 〔〕, 〈〉 or 《》. Spaces may stand between its parts, and between a scale and its currency.
 - A table begins on the next line that isn't blank. It ends at a blank line, a line with no tab, or any 単位, even in an exempt word. The cells before that 単位 on its line are still the table's.
 - A number cell is any but its line's first that has an Arabic digit, and no letter of any script, kanji, kana, % or currency from the tables. Δ, ー, ｰ, マイナス and ﾏｲﾅｽ don't count as letters or kana, wherever they are in it, but a cell with one is never converted.
-- It's flagged `other_unit` if a cell to its left or above it has a label word, or is or has alone in round brackets a unit or a prefix that differs from the heading's. A prefix has no scale, so （¥） differs from 千円.
+- No sentence is held back, so a cell is judged at its first 。 after a digit, and 1。 is flagged even if a word follows. A record begins after any earlier 。.
+- A number cell is flagged `other_unit` if a cell to its left or above it has a label word, or is or has alone in round brackets a unit or a prefix that differs from the heading's. A prefix has no scale, so （¥） differs from 千円.
 - A label word doesn't count within an exempt word, and % doesn't straight after an Arabic digit.
 - Otherwise it's flagged `unclear_cell` unless it's one well-formed number, perhaps after △, ▲, - or − and spaces. So it is if it may be a date, or if a triangle or マイナス ends the text before it on its line, even with 約, an opening bracket or the like between.
 - A number cell may be a date if it's just four digits from 1900 to 2199, in either width. They may be alone, or before a point and a month from 1 to 12 with or without a leading zero, or before a month from 01 to 12 and perhaps a day from 01 to 31, whether or not that month has the day.

@@ -75,7 +75,7 @@ func main() {
 | `vague_number` | 数百万円, 100万余円, 二三万円, 〇〇円 |
 | `unclear_edge` | 1 234円, 北陸十万円, $5M, US$1,500 Million, 10 USD 1,500, USD 3ヶ月物, the 百万円 of (1,234)百万円の, the rest of a wrapped amount |
 | `unclear_sign` | ▼5万円, Δ5万円, ±5万円, △▲5万円, 5万円▲, △ and 5万円 with a tab between |
-| `unit_heading` | (単位：百万円), 単位：億円 |
+| `unit_heading` | (単位：百万円), 単位：億円, （単位：千万円、％） |
 | `two_currencies` | $5円, CNY ¥1,000, ¥1,000 (CNY) |
 | `no_such_date` | 2023年2月29日 |
 | `outside_era` | 令和元年4月, 昭和65年 |
@@ -98,7 +98,7 @@ Where tabs part the cells, a bare number is read by its table's heading. That's 
 営業損益→△ 58→0.5                営業損益→-58000000円→0.5
 ```
 
-- **A heading** is 単位 or 金額単位, a colon and a unit, perhaps with spaces and in brackets. A unit is a currency's suffix, perhaps after 千, 万, 百万, 千万, 億, 十億 or 兆. The heading stays as written.
+- **A heading** is 単位 or 金額単位, a colon and a unit, perhaps with spaces and in brackets. A unit is a currency's suffix, perhaps after 千, 万, 百万, 千万, 億, 十億 or 兆. The heading stays as written. A unit with one of those scales is flagged `unit_heading` wherever it follows 単位 and a colon, even if its table isn't read.
 - **Its table** begins on the next line that isn't blank. It ends at a blank line, a line with no tab, any 単位, or the stream's end.
 - **A number cell** is any but its line's first that has an Arabic digit, and no letter, kanji, kana, % or currency. Δ, ー, ｰ, マイナス and ﾏｲﾅｽ don't count as letters or kana, so Δ58 is one, and is flagged. Other cells are never scaled.
 - It's flagged `other_unit` if a cell to its left or above it has a label word or names another unit, and `unclear_cell` if it isn't one plain number, may be a date, or follows a triangle. Otherwise it's converted.
@@ -135,6 +135,8 @@ Where tabs part the cells, a bare number is read by its table's heading. That's 
 
 **Scales.** T isn't one, so USD 1.5 T is 1.5 dollars. Nor is M or B after a suffix in kanji or kana, as in 1,500ドル M.
 
+**Units.** One with any other scale than a heading's seven may be read as an amount, so （単位：十万円） becomes （単位：100000円）. So may a second unit, as the 千万円 of （単位：円、千万円） is.
+
 **Footnotes.** The text can't always tell a footnote's number from an amount. One or two digits, spaces, and 千, 百万 or 十億 with a currency are flagged `unclear_edge` if 未満 or 単位 follows at once, as in （注）２　百万円未満, even where an amount was meant. With any other wording, such as （注）２　百万円で表示, or with no space, the footnote's number is read as part of an amount, and isn't flagged.
 
 **Dates.**
@@ -165,6 +167,7 @@ Those proofs stop short in three ways, and the tests below cover each:
 - Which text is a figure, where it begins and ends, and which figures are flagged. That includes that a name gets no flag.
 - That each amount takes in its own currency, scale and sign, and that half of a pair isn't converted alone. Generated rows, footnotes, signs, scales, pairs, broken and wrapped numbers, short years, and names and other currencies beside figures are checked against what their writer meant, and generated text is searched for a triangle or digits that an amount left behind.
 - Which text is a heading, a table or a number cell, that each number cell gets one record by its own table's heading, and which cells are flagged. Generated tables are compared with a slow model of the rules, and their output is pushed again to check that nothing is scaled twice.
+- That a unit with a scale is flagged after 単位 and a colon, which is tried in generated surroundings, and that a cell gets a record with any sign that's known in prose.
 - That the result doesn't depend on where chunks are cut, and that a figure isn't held longer than it needs to be within its line. After each chunk, the stream is compared with a fresh scan of all its input, with the usual tables and with generated ones.
 - That a plain form doesn't run into its neighbors and come to mean something else.
 - Which tables are refused, reading an era's days from its row, and that each of your currencies and eras is found.

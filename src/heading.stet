@@ -22,6 +22,18 @@ pub fn unit_at(start: Cursor, dictionary: Dictionary) -> UnitMatch? fails NeedMo
 
   claim if succeeds and result is some(found) { start.leads_to(found.end) }
 
+  if scaled_unit_at(start, dictionary) is some(found) { return found }
+  suffix = try suffix_at(start, dictionary)
+  UnitMatch { unit: Unit { scale: "", code: suffix.currency.code }, end: suffix.end }
+}
+
+pub fn scaled_unit_at(start: Cursor, dictionary: Dictionary) -> UnitMatch? fails NeedMore {
+  claim if is_enclosed(start) and dictionary.is_unstopped() {
+    succeeds and is_enclosed(result?.end)
+  }
+
+  claim if succeeds and result is some(found) { start.leads_to(found.end) }
+
   for scale in spaced_units {
     if start.after(scale) is some(scale_end)
         and suffix_at(scale_end.skip_spaces(), dictionary) is some(suffix) {
@@ -29,8 +41,7 @@ pub fn unit_at(start: Cursor, dictionary: Dictionary) -> UnitMatch? fails NeedMo
     }
   }
 
-  suffix = try suffix_at(start, dictionary)
-  UnitMatch { unit: Unit { scale: "", code: suffix.currency.code }, end: suffix.end }
+  none
 }
 
 // How much of （金額単位： the text ends in. Each case names the last part that has been seen.

@@ -36,6 +36,10 @@ test "what isn't such a unit, straight after 単位 and a colon, is read as any 
   expect is_left_alone("（単位：円、％）")
 }
 
+test "such a unit keeps its currency from a number after it" {
+  expect flagged("単位：千USD 1,500") == ("千USD", :unit_heading)
+}
+
 test "a dash straight after such a unit is still punctuation" {
   expect normalize("単位：百万円-5万円").text == "単位：百万円-50000円"
 }

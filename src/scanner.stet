@@ -115,7 +115,9 @@ fn Scan.step_in_prose(edit self, cursor: Cursor, dictionary: Dictionary) fails N
   claim every figure in @figures { (old @figures).has(figure) or figure.heading is none }
 
   var numeral_end: Cursor? = none
-  (found, is_amount) = if date_at(cursor, dictionary) is some(date) {
+  (found, is_amount) = if @sheet.stated_unit_at(cursor, dictionary) is some(unit) {
+    (some(unit), true)  // It ends as an amount does, so a dash after it is no sign.
+  } else if date_at(cursor, dictionary) is some(date) {
     (some(date), false)
   } else if amount_at(cursor, @trail, edit @clear_row_end, dictionary) is some(amount) {
     (some(amount), true)

@@ -6,7 +6,7 @@ import ./cell { after_number_cell, before_number_cell, is_wording }
 import ./characters { fold, is_triangle, minus_words }
 import ./cursor { Cursor, NeedMore }
 import ./figure { Figure, Heading }
-import ./heading { Lead, Unit, UnitMatch, unit_at }
+import ./heading { Lead, Unit, UnitMatch, scaled_unit_at, unit_at }
 import ./labels { is_closed, marks_other_unit }
 import ./sign { may_follow_sign }
 import ./stops { ends_by_stop, is_enclosed, is_enclosed_up_to }
@@ -56,6 +56,20 @@ pub fn Sheet.heading_at(self, start: Cursor, dictionary: Dictionary) -> (UnitMat
   from start, dictionary
 
   @line.lead.heading_at(start, is_in_first_cell: @line.column == 0, dictionary)
+}
+
+// Returns the flagged figure, if a unit with a scale begins at `start`, after 単位 and a colon.
+// That isn't an amount, even if its line is no heading.
+pub fn Sheet.stated_unit_at(self, start: Cursor, dictionary: Dictionary) -> Figure? fails NeedMore {
+  claim if is_enclosed(start) and dictionary.is_unstopped() {
+    succeeds and if result is some(figure) { ends_by_stop(start, figure.end) }
+  }
+
+  claim if succeeds and result is some(figure) { figure.plain is none and figure.heading is none }
+
+  if @line.lead.stage != :colon { return none }
+  found = try scaled_unit_at(start, dictionary)
+  Figure.flagged(start.at, found.end.at, :unit_heading)
 }
 
 // Moves to the end of a heading's line. The line break then counts as a blank line's.

@@ -93,6 +93,7 @@ func TestLongTablesInSmallChunks(t *testing.T) {
 		"marks":     {heading + repeat("\t率", size/4) + "\n" + repeat("\t1", size/4), "", 1 + size/4},
 		"digits":    {heading + "\t△" + spaces + nines + spaces, heading + "\t-" + nines + "000円" + spaces, 2},
 		"heading":   {padded + "\t1", padded + "\t1000円", 2},
+		"near one":  {"単位" + spaces + "：" + spaces + "千万" + spaces + "円" + spaces + "、％\n\t1", "", 1},
 		"headings":  {repeat(heading, size/8), "", size / 8},
 		"unclear":   {heading + "\t" + repeat("(1) ", size/4), "", 2},
 		"wording":   {heading + "\t" + repeat("(1) ", size/4) + "注\t1", heading + "\t" + repeat("(1) ", size/4) + "注\t1000円", 2},
