@@ -106,6 +106,8 @@ Where tabs part the cells, a bare number is read by its table's heading. That's 
 
 **A count or a rate with no label word becomes money, with no flag.** The text can't always show what a number counts, so 14 under 店舗 in a table of 千円 becomes 14000円. So does a number under a unit that your tables lack, such as （千株） or （バーツ）, or under one that isn't alone in its cell or in round brackets. List the words that your reports use.
 
+**A label word or another unit marks only its own line and column.** It doesn't reach the other columns or lines that a merged cell covered, or the lines under a subheading such as 米国子会社（千米ドル）. Those cells become money in the heading's unit, with no flag.
+
 **Any other date that looks like a number becomes money, with no flag.** So 23.3 and 230401 in a table of 千円 become 23300円 and 230401000円.
 
 **These tables aren't read,** and their bare numbers get no record:

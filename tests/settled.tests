@@ -1,6 +1,6 @@
 // The owner has settled these readings, though each can be wrong. README.md warns of them.
 
-import /src/samples { converted, is_left_alone }
+import /src/samples { amounts_in, converted, is_left_alone }
 
 test converted {
   "豪$1,000"                => "豪$1000"
@@ -18,3 +18,8 @@ test converted {
 }
 
 test "a suffix that's wrapped from plain digits is passed by" { expect is_left_alone("1,234\n円") }
+
+test "a mark doesn't reach the rest of a merged cell, or the lines under a subheading" {
+  rows = each("科目\t構成比\t\n甲\t1\t2", "従業員数\t1\n\t2", "米国子会社（千米ドル）\t\n売上高\t2")
+  expect amounts_in("（単位：千円）\n{rows}") == ["2000 JPY"]
+}
