@@ -102,7 +102,7 @@ Where tabs part the cells, a bare number is read by its table's heading. That's 
 - **Its table** begins on the next line that isn't blank. It ends at a blank line, a line with no tab, any 単位, or the stream's end.
 - **A number cell** is any but its line's first that has an Arabic digit, and no letter, kanji, kana, % or currency. Δ, ー, ｰ, マイナス and ﾏｲﾅｽ don't count as letters or kana, so Δ58 is one, and is flagged. Other cells are never scaled.
 - It's flagged `other_unit` if a cell to its left or above it has a label word or names another unit, and `unclear_cell` if it isn't one plain number, may be a date, or follows a triangle. Otherwise it's converted.
-- **It may be a date** if it's just a year from 1900 to 2199, alone or as in 2023.3, 2023.03, 202303 or 20230301. Any day from 01 to 31 counts, and so does an amount that only looks like such a date.
+- **It may be a date** if it's just a year from 1900 to 2199, alone or as in 2023.3, 2023.03, 202303 or 20230301. The day may be any from 01 to 31. So an amount of 202303 with no sign or comma is flagged too.
 
 **A count or a rate with no label word becomes money, with no flag.** The text can't always show what a number counts, so 14 under 店舗 in a table of 千円 becomes 14000円. So does a number under a unit that your tables lack, such as （千株） or （バーツ）, or under one that isn't alone in its cell or in round brackets. List the words that your reports use.
 
