@@ -134,6 +134,7 @@ fn Scan.step_in_prose(edit self, cursor: Cursor, dictionary: Dictionary) fails N
     return
   }
 
+  prove whole.heading is none
   candidate = @sheet.fit(whole, cursor, dictionary)
   figure = exemptions.apply(candidate, cursor, dictionary.exempt_words)
   @end = candidate.end
