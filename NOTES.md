@@ -2,7 +2,8 @@
 
 ## Open questions
 Each says what the library does for now.
-- **Should a unit with another scale be flagged after 単位 and a colon,** as in （単位：十万円） or （単位：千億円）? Only a heading's seven scales are, so these become 100000円 and 100000000000円. A second unit is read as any other text is too, so the 千万円 of （単位：円、千万円） becomes 10000000円.
+- **Should the Western year win where the era's contradicts it?** The ticket on years written both ways says just to keep the Western one, but rules 2 and 4 outrank it. So 令和5（2024）年 stays and is flagged `no_such_date`, a name that callers already know. 平成31（2019）年5月1日 and 平成35（2023）年 are flagged `outside_era`, and 明治5（1872）年12月2日 `lunar_calendar`, as they are with no brackets.
+- **Is 二千二十三 a Western year of four digits,** as in 令和五年（二千二十三年）? It's taken for one, since 二千二十三年四月 is a date too.
 
 ## Rules that must always hold
 1. **A recorded amount is one that the writer wrote,** to the last digit and with its own currency, scale and sign, however large it is. A number cell's currency and scale are those of its own table's heading.
@@ -64,7 +65,10 @@ Each says what the library does for now.
 - A date with no era and a year of 2200 or more is flagged, even if it's already plain, as 2566年4月1日 and 3000年の歴史 are. Any year from 1000 to 2199 is taken for a Western one.
 - 2023/4/1 has no era and no 年 or 月, and is left alone, since it may be a code, an address or part of a URL.
 - A date with an era is rewritten even in a file's name or a URL.
-- 令和5（2023）年 is left alone with no flag, and a month and a day after it are recorded with no year.
+- A year that's written both ways, as 令和5（2023）年, 2023（令和5）年, 令和5年（2023年） or 2023年（令和5年）, is one date with any month and day after it, and has one record. The Western year has four digits. The brackets are round, in either width, with any spaces beside them. A 度 after it stays.
+- Such a date is flagged whole if its two years differ, and wherever its era's date would be, as in 昭和50年（1975年）代. So it is with a linked short year, even one with brackets of its own, as in 令和3（2021）年〜5（2023）年, and if its Western year ends a longer numeral, as in 2021〜2023（令和5）年.
+- A currency's prefix before such a date doesn't make it an amount, even if it has no month.
+- Brackets that hold more than the year, or that follow 年度, a month, a day or a range of an era's years, aren't part of a date. What's in them is read by itself.
 - 平成35年, which old contracts use, is flagged if the table gives 平成 a last day, and otherwise converted.
 - 令和5年度 becomes 2023年度, and its record has just the year.
 - 元 or a number below 100 with no era is flagged before 年度, unless 第 comes before it, with at most one space, or 目 straight after that doesn't begin 目標. A range or a list that ends in one, such as 4・5年度, is flagged whole.
@@ -79,6 +83,7 @@ Each says what the library does for now.
 **Headings and cells**
 - A heading is 単位 or 金額単位, a colon and a unit. It has to be its line's last text, and only the line's first cell may have other text.
 - A unit with a scale is flagged `unit_heading` wherever it follows 単位 and a colon, with at most spaces between, even if its line is no heading or there are no label words. The record has just the unit, and a number after it doesn't share its currency, so the 1,500 of 単位：千USD 1,500 is left alone.
+- Only a heading's seven scales are flagged in that way. Any other unit, as in （単位：10億円）, and a second one, as in （単位：円、千万円）, are read as any other text is.
 - A heading's brackets are a matching pair of (), [], <>, 【】, 〔〕, 〈〉 or 《》. Spaces may stand between its parts, and between a scale and its currency.
 - A table begins on the next line that isn't blank. It ends at a blank line, a line with no tab, or any 単位, even in an exempt word. The cells before that 単位 on its line are still the table's.
 - A number cell is any but its line's first that has an Arabic digit, and no letter of any script, kanji, kana, % or currency from the tables. Δ, ー, ｰ, マイナス and ﾏｲﾅｽ don't count as letters or kana, wherever they are in it, but a cell with one is never converted.
