@@ -137,7 +137,7 @@ Where tabs part the cells, a bare number is read by its table's heading. That's 
 
 **Scales.** T isn't one, so USD 1.5 T is 1.5 dollars. Nor is M or B after a suffix in kanji or kana, as in 1,500ドル M.
 
-**Units.** One with any other scale than a heading's seven may be read as an amount, so （単位：十万円） becomes （単位：100000円）. So may a second unit, as the 千万円 of （単位：円、千万円） is.
+**Units.** One with any other scale than a heading's seven may be read as an amount, so （単位：10億円） becomes （単位：1000000000円）, and （単位：十万円） becomes （単位：100000円）. So may a second unit, as the 千万円 of （単位：円、千万円） is.
 
 **Footnotes.** The text can't always tell a footnote's number from an amount. One or two digits, spaces, and 千, 百万 or 十億 with a currency are flagged `unclear_edge` if 未満 or 単位 follows at once, as in （注）２　百万円未満, even where an amount was meant. With any other wording, such as （注）２　百万円で表示, or with no space, the footnote's number is read as part of an amount, and isn't flagged.
 

@@ -15,6 +15,8 @@ test converted {
   "令和3年 4年"             => "2021年 4年"
   "令和5（2023）年４月１日" => "令和5（2023）年4月1日"
   "R5.4.1.pdf"              => "2023年4月1日.pdf"
+  "（単位：10億円）"        => "（単位：1000000000円）"
+  "（単位：十万円）"        => "（単位：100000円）"
 }
 
 test "a suffix that's wrapped from plain digits is passed by" { expect is_left_alone("1,234\n円") }
