@@ -69,26 +69,31 @@ fn era_date_at(start: Cursor, dictionary: Dictionary) -> Figure? fails NeedMore 
     try short_form_fields(year_start, numeral_end)
   }
 
-  end = fields.end()
+  if fields.flagged_in_context(start) is some(flagged) { return flagged }
+  figure = date_figure(start, fields.end(), () => fields.in_era(dictionary.eras[name.row]))
+  proof fields_are_date(fields, start, name.end, figure, dictionary)
+  figure
+}
 
-  is_in_name = fields.month is none and may_end_name(start)
-  if is_in_name or would_join_number(start) or fields.may_end_in_word() {
+// Returns the flagged figure, if what's around an era's date at `start` casts doubt on it.
+fn Fields.flagged_in_context(self, start: Cursor) -> Figure? fails NeedMore {
+  end = @end()
+
+  is_in_name = @month is none and may_end_name(start)
+  if is_in_name or would_join_number(start) or @may_end_in_word() {
     return Figure.flagged(start.at, end.at, :unclear_edge)
   }
 
   // 年台 is a common slip for 年代, but the 台 of 令和5年台風 begins a word.
-  if fields.month is none
-      and (end.char() is '代' | '間' or (end.char() == '台' and fields.has_round_year())) {
+  if @month is none and (end.char() is '代' | '間' or (end.char() == '台' and @has_round_year())) {
     return Figure.flagged(start.at, end.next().at, :span_of_years)
   }
 
-  if after_date_sharing_era(end, has_month: fields.month is not none) is some(range_end) {
+  if after_date_sharing_era(end, has_month: @month is not none) is some(range_end) {
     return Figure.flagged(start.at, range_end.at, :range)
   }
 
-  figure = date_figure(start, end, () => fields.in_era(dictionary.eras[name.row]))
-  proof fields_are_date(fields, start, name.end, figure, dictionary)
-  figure
+  none
 }
 
 // An era's first year is written 元, which the short form follows with more, as in R元.5.1.
