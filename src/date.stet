@@ -1,10 +1,10 @@
 // Reads a date that's written with 年, 月 and 日, or in an era's short form, such as R5.4.1.
 
-part proofs/date
+part dual_year, proofs/date
 
 import time
 import ./calendar { Date, Span }
-import ./characters { fold, is_kanji, is_kanji_digit, is_katakana, is_latin, is_numeral }
+import ./characters { fold, is_kanji, is_kanji_digit, is_katakana, is_latin, is_numeral, is_unit }
 import ./cursor { Cursor, NeedMore, bytes_between }
 import ./date_meaning { Piece, Wording, is_date, plain_date }
 import ./figure { Figure }
@@ -60,6 +60,12 @@ fn era_date_at(start: Cursor, dictionary: Dictionary) -> Figure? fails NeedMore 
 
   year_start = name.end.skip_spaces()
   numeral_end = try after_era_numeral(year_start)
+  if is_era_year(year_start.text_to(numeral_end))
+      and western_in_brackets(numeral_end) is some(western) {
+    in_era = Field { start: year_start, numeral_end, end: western.end }
+    return dual_date(start, DualYear { era_row: name.row, in_era, western }, dictionary)
+  }
+
   fields = if pair.first_end(year_start, numeral_end, none, dictionary) is some(first_end)
       and short_form_fields(year_start, first_end) is some(first) {
     first

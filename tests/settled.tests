@@ -3,20 +3,19 @@
 import /src/samples { amounts_in, converted, is_left_alone }
 
 test converted {
-  "豪$1,000"                => "豪$1000"
-  "$1,000 CAD"              => "$1000 CAD"
-  "RMB ¥1,000"              => "RMB ¥1000"
-  "−\t5万円"                => "−\t50000円"
-  "−\n5万円"                => "−\n50000円"
-  "100万円減"               => "1000000円減"
-  "USD 1.5 T"               => "USD1.5 T"
-  "US$1,500\nmillion"       => "US$1500\nmillion"
-  "US$1,500\n百万"          => "US$1500\n百万"
-  "令和3年 4年"             => "2021年 4年"
-  "令和5（2023）年４月１日" => "令和5（2023）年4月1日"
-  "R5.4.1.pdf"              => "2023年4月1日.pdf"
-  "（単位：10億円）"        => "（単位：1000000000円）"
-  "（単位：十万円）"        => "（単位：100000円）"
+  "豪$1,000"          => "豪$1000"
+  "$1,000 CAD"        => "$1000 CAD"
+  "RMB ¥1,000"        => "RMB ¥1000"
+  "−\t5万円"          => "−\t50000円"
+  "−\n5万円"          => "−\n50000円"
+  "100万円減"         => "1000000円減"
+  "USD 1.5 T"         => "USD1.5 T"
+  "US$1,500\nmillion" => "US$1500\nmillion"
+  "US$1,500\n百万"    => "US$1500\n百万"
+  "令和3年 4年"       => "2021年 4年"
+  "R5.4.1.pdf"        => "2023年4月1日.pdf"
+  "（単位：10億円）"  => "（単位：1000000000円）"
+  "（単位：十万円）"  => "（単位：100000円）"
 }
 
 test "a suffix that's wrapped from plain digits is passed by" { expect is_left_alone("1,234\n円") }

@@ -1,0 +1,59 @@
+// A dual year is written in both calendars, with the second in brackets, as in 令和5（2023）年 or
+// 2023年（令和5年）. It's read as its era's year is, and the Western year has to agree with that.
+
+part of date
+
+// Both fields end where the whole year does, after its closing bracket and its last 年.
+type DualYear { era_row: Size, in_era: Field, western: Field }
+
+// An opening bracket. If it follows a 年, the last 年 is inside it too.
+type Bracket { inside: Cursor, follows_marker: Bool }
+
+// Returns the date that begins with `year`, at `start`.
+fn dual_date(start: Cursor, year: DualYear, dictionary: Dictionary) -> Figure fails NeedMore {
+  fields = fields_from_year(year.in_era)
+  if fields.flagged_in_context(start) is some(flagged) { return flagged }
+
+  date_figure(start, fields.end(), () => {
+    western_year = count_value(year.western.numeral())
+    date = fields.in_era(dictionary.eras[year.era_row])
+    if date.year != western_year { fail Flag.no_such_date }
+    date
+  })
+}
+
+// Returns the Western year, if it's in brackets after the numeral of an era's year.
+fn western_in_brackets(era_numeral_end: Cursor) -> Field? fails NeedMore {
+  bracket = try bracket_after(era_numeral_end)
+  numeral_end = try after_numeral(bracket.inside)
+  if not is_western_year(bracket.inside.text_to(numeral_end)) { return none }
+  Field { start: bracket.inside, numeral_end, end: try bracket.close(numeral_end) }
+}
+
+fn bracket_after(numeral_end: Cursor) -> Bracket? fails NeedMore {
+  marker_end = after_mark(numeral_end, '年')
+  inside = try after_mark(marker_end else numeral_end, '(')
+  Bracket { inside: inside.skip_spaces(), follows_marker: marker_end is not none }
+}
+
+// Returns where the whole year ends, if the brackets hold no more than it.
+fn Bracket.close(self, numeral_end: Cursor) -> Cursor? fails NeedMore {
+  (first, last) = if @follows_marker { ('年', ')') } else { (')', '年') }
+  after_mark(try after_mark(numeral_end, first), last)
+}
+
+// Steps over any spaces, and then `mark`.
+fn after_mark(start: Cursor, mark: Char) -> Cursor? fails NeedMore {
+  at_mark = start.skip_spaces()
+  if at_mark.char() == mark { at_mark.next() } else { none }
+}
+
+// A range such as 4〜5 is more than a year.
+fn is_era_year(numeral: Str) -> Bool { numeral == "元" or is_unbroken(numeral) }
+
+// Its four digits may be written with units, as in 二千二十三.
+fn is_western_year(numeral: Str) -> Bool {
+  is_four_digits(numeral)
+    or (numeral.chars.any(is_unit)
+      and 1000 <= (count_value(numeral) catch _ { return false }) <= 9999)
+}

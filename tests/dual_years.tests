@@ -1,0 +1,74 @@
+// Years that are written both ways, as in 令和5（2023）年.
+
+import /src/calendar { Date }
+import /src/samples { converted, flagged, is_left_alone, normalize, outcome_of }
+
+fn originals(text: Str) -> List<Text> { normalize(text).records.map(record => record.original) }
+
+// Returns the plain form of a text that has one record, of all of it.
+fn whole_date(text: Str) -> Text {
+  expect originals(text) == [text]
+  converted(text)
+}
+
+test whole_date {
+  "令和5（2023）年４月１日"           => "2023年4月1日"
+  "令和5年（2023年）4月1日"           => "2023年4月1日"
+  "昭和60 （ 1985 ） 年"              => "1985年"
+  "令和 元 年　（ ２０１９ 年 ) 5 月" => "2019年5月"
+  "令和五年（二千二十三年）"          => "2023年"
+  "明治5（1872）年"                   => "1872年"
+}
+
+test "a year and its brackets are one date with the month and the day" {
+  text = "契約日は令和5（2023）年4月1日です"
+  expect converted(text) == "契約日は2023年4月1日です"
+  expect originals(text) == ["令和5（2023）年4月1日"]
+  expect outcome_of(each(text, "令和5年（2023年）4月1日"))
+    == :date(Date { year: 2023, month: 4, day: 1 })
+}
+
+test "a space or a 度 after the date stays" {
+  expect converted("平成10年（1998年） 設立") == "1998年 設立"
+
+  fiscal = "令和5（2023）年度の売上は3億円"
+  expect converted(fiscal) == "2023年度の売上は300000000円"
+  expect originals(fiscal) == ["令和5（2023）年", "3億円"]
+  expect normalize(fiscal).records[0].outcome == :date(Date { year: 2023 })
+}
+
+test "each end of a range is a date" {
+  range = "令和3（2021）年4月〜令和5（2023）年3月"
+  expect converted(range) == "2021年4月〜2023年3月"
+  expect originals(range) == ["令和3（2021）年4月", "令和5（2023）年3月"]
+}
+
+test flagged {
+  "令和5（2024）年４月１日" => ("令和5（2024）年４月１日", :no_such_date)
+  "令和5年（２５６６年）"   => ("令和5年（２５６６年）", :no_such_date)
+  "令和5（2023）年2月29日"  => ("令和5（2023）年2月29日", :no_such_date)
+  "平成31（2019）年5月1日"  => ("平成31（2019）年5月1日", :outside_era)
+  "平成35（2023）年"        => ("平成35（2023）年", :outside_era)
+  "明治5（1872）年12月2日"  => ("明治5（1872）年12月2日", :lunar_calendar)
+  "令和十十（2023）年"      => ("令和十十（2023）年", :malformed_number)
+  "昭和50年（1975年）代"    => ("昭和50年（1975年）代", :span_of_years)
+  "令和3（2021）年〜5年"    => ("令和3（2021）年〜5年", :range)
+  "3令和5（2023）年"        => ("令和5（2023）年", :unclear_edge)
+}
+
+// These brackets are no part of a date.
+test converted {
+  "令和5年度（2024年3月期）" => "2023年度（2024年3月期）"
+  "令和5年度（2023年）"      => "2023年度（2023年）"
+  "令和5年4月（2023年）"     => "2023年4月（2023年）"
+  "令和5年（2023年4月）"     => "2023年（2023年4月）"
+  "令和5年（2023年度）"      => "2023年（2023年度）"
+  "令和5年（2023）"          => "2023年（2023）"
+  "令和5年（3年）"           => "2023年（3年）"
+  "令和5年\t（2023年）"      => "2023年\t（2023年）"
+}
+
+test "what only looks like a dual year has no record" {
+  expect is_left_alone(each("第5（2023）号", "令和5（2023）", "令和5（2023年）", "令和5[2023]年"))
+  expect is_left_alone(each("令和5（23）年", "令和5（02023）年", "令和3〜5（2023）年"))
+}
