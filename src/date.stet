@@ -45,7 +45,7 @@ pub fn date_at(start: Cursor, dictionary: Dictionary) -> Figure? fails NeedMore 
 
   claim if succeeds and result is some(figure) { is_right_date(figure, start.text, dictionary) }
 
-  era_date_at(start, dictionary) else western_date_at(start)
+  era_date_at(start, dictionary) else western_date_at(start, dictionary)
 }
 
 fn era_date_at(start: Cursor, dictionary: Dictionary) -> Figure? fails NeedMore {
@@ -206,16 +206,18 @@ fn may_end_name(start: Cursor) -> Bool fails NeedMore {
   is_latin(start.char()) and (is_katakana(before) or is_joined)
 }
 
-pub fn western_date_at(start: Cursor) -> Figure? fails NeedMore {
-  claim if is_enclosed(start) {
+pub fn western_date_at(start: Cursor, dictionary: Dictionary) -> Figure? fails NeedMore {
+  claim if is_enclosed(start) and dictionary.is_unstopped() {
     succeeds and if result is some(figure) { ends_by_stop(start, figure.end) }
   }
 
-  claim if succeeds and result is some(figure) {
-    every dictionary: Dictionary { is_right_date(figure, start.text, dictionary) }
-  }
+  claim if succeeds and result is some(figure) { is_right_date(figure, start.text, dictionary) }
 
   numeral_end = try after_numeral(start)
+  if with_era_in_brackets(start, numeral_end, dictionary) is some(year) {
+    return dual_date(start, year, dictionary)
+  }
+
   fields = if marked(start, numeral_end, '年') is some(year) {
     fields_from_year(year)
   } else {
@@ -225,10 +227,7 @@ pub fn western_date_at(start: Cursor) -> Figure? fails NeedMore {
 
   if not fields.is_date_without_era(start) { return none }
   figure = date_figure(start, fields.end(), () => fields.without_era())
-  prove every dictionary: Dictionary { is_right_date(figure, start.text, dictionary) } by {
-    fields_are_date(fields, start, start, figure, dictionary)
-  }
-
+  proof fields_are_date(fields, start, start, figure, dictionary)
   figure
 }
 

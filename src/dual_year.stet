@@ -7,7 +7,7 @@ part of date
 type DualYear { era_row: Size, in_era: Field, western: Field }
 
 // An opening bracket. If it follows a 年, the last 年 is inside it too.
-type Bracket { inside: Cursor, follows_marker: Bool }
+type Bracket { end: Cursor, follows_marker: Bool }
 
 // Returns the date that begins with `year`, at `start`.
 fn dual_date(start: Cursor, year: DualYear, dictionary: Dictionary) -> Figure fails NeedMore {
@@ -25,15 +25,35 @@ fn dual_date(start: Cursor, year: DualYear, dictionary: Dictionary) -> Figure fa
 // Returns the Western year, if it's in brackets after the numeral of an era's year.
 fn western_in_brackets(era_numeral_end: Cursor) -> Field? fails NeedMore {
   bracket = try bracket_after(era_numeral_end)
-  numeral_end = try after_numeral(bracket.inside)
-  if not is_western_year(bracket.inside.text_to(numeral_end)) { return none }
-  Field { start: bracket.inside, numeral_end, end: try bracket.close(numeral_end) }
+  start = bracket.end.skip_spaces()
+  numeral_end = try after_numeral(start)
+  if not is_western_year(start.text_to(numeral_end)) { return none }
+  Field { start, numeral_end, end: try bracket.close(numeral_end) }
+}
+
+// Returns the dual year, if the numeral at `start` is a Western year with an era's in brackets.
+fn with_era_in_brackets(start: Cursor, numeral_end: Cursor, dictionary: Dictionary) -> DualYear?
+    fails NeedMore {
+  bracket = try bracket_after(numeral_end)
+  if not is_western_year(start.text_to(numeral_end)) { return none }
+
+  name = try dictionary.era_names.longest_at(bracket.end.skip_spaces())
+  era_start = name.end.skip_spaces()
+  era_end = try after_era_numeral(era_start)
+  if not is_era_year(era_start.text_to(era_end)) { return none }
+
+  end = try bracket.close(era_end)
+  DualYear {
+    era_row: name.row,
+    in_era: Field { start: era_start, numeral_end: era_end, end },
+    western: Field { start, numeral_end, end },
+  }
 }
 
 fn bracket_after(numeral_end: Cursor) -> Bracket? fails NeedMore {
   marker_end = after_mark(numeral_end, '年')
-  inside = try after_mark(marker_end else numeral_end, '(')
-  Bracket { inside: inside.skip_spaces(), follows_marker: marker_end is not none }
+  end = try after_mark(marker_end else numeral_end, '(')
+  Bracket { end, follows_marker: marker_end is not none }
 }
 
 // Returns where the whole year ends, if the brackets hold no more than it.

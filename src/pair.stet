@@ -24,7 +24,7 @@ pub fn first_end(start: Cursor, end: Cursor, code: Str?, dictionary: Dictionary)
   may_borrow = if suffix_at(end.skip_spaces(), dictionary) is some(suffix) {
     code == suffix.currency.code and may_share_unit(link.previous_char(), end.previous_char())
   } else {
-    _ = try western_date_at(second)
+    _ = try western_date_at(second, dictionary)
     may_share_marker(start.text_to(link), second.text_to(end))
   }
 

@@ -18,13 +18,19 @@ test whole_date {
   "令和 元 年　（ ２０１９ 年 ) 5 月" => "2019年5月"
   "令和五年（二千二十三年）"          => "2023年"
   "明治5（1872）年"                   => "1872年"
+  "２０２３（令和５）年４月"          => "2023年4月"
+  "二〇二三（令和五）年四月一日"      => "2023年4月1日"
+  "二千二十三（令和五）年四月"        => "2023年4月"
+  "2023(R5)年"                        => "2023年"
+  "2023年（令和5年）4月1日"           => "2023年4月1日"
+  "2019（令和元）年10月1日"           => "2019年10月1日"
 }
 
 test "a year and its brackets are one date with the month and the day" {
   text = "契約日は令和5（2023）年4月1日です"
   expect converted(text) == "契約日は2023年4月1日です"
   expect originals(text) == ["令和5（2023）年4月1日"]
-  expect outcome_of(each(text, "令和5年（2023年）4月1日"))
+  expect outcome_of(each(text, "令和5年（2023年）4月1日", "2023年（令和5年）4月1日"))
     == :date(Date { year: 2023, month: 4, day: 1 })
 }
 
@@ -44,16 +50,19 @@ test "each end of a range is a date" {
 }
 
 test flagged {
-  "令和5（2024）年４月１日" => ("令和5（2024）年４月１日", :no_such_date)
-  "令和5年（２５６６年）"   => ("令和5年（２５６６年）", :no_such_date)
-  "令和5（2023）年2月29日"  => ("令和5（2023）年2月29日", :no_such_date)
-  "平成31（2019）年5月1日"  => ("平成31（2019）年5月1日", :outside_era)
-  "平成35（2023）年"        => ("平成35（2023）年", :outside_era)
-  "明治5（1872）年12月2日"  => ("明治5（1872）年12月2日", :lunar_calendar)
-  "令和十十（2023）年"      => ("令和十十（2023）年", :malformed_number)
-  "昭和50年（1975年）代"    => ("昭和50年（1975年）代", :span_of_years)
-  "令和3（2021）年〜5年"    => ("令和3（2021）年〜5年", :range)
-  "3令和5（2023）年"        => ("令和5（2023）年", :unclear_edge)
+  "令和5（2024）年４月１日"  => ("令和5（2024）年４月１日", :no_such_date)
+  "令和5年（２５６６年）"    => ("令和5年（２５６６年）", :no_such_date)
+  "令和5（2023）年2月29日"   => ("令和5（2023）年2月29日", :no_such_date)
+  "平成31（2019）年5月1日"   => ("平成31（2019）年5月1日", :outside_era)
+  "平成35（2023）年"         => ("平成35（2023）年", :outside_era)
+  "明治5（1872）年12月2日"   => ("明治5（1872）年12月2日", :lunar_calendar)
+  "令和十十（2023）年"       => ("令和十十（2023）年", :malformed_number)
+  "昭和50年（1975年）代"     => ("昭和50年（1975年）代", :span_of_years)
+  "令和3（2021）年〜5年"     => ("令和3（2021）年〜5年", :range)
+  "3令和5（2023）年"         => ("令和5（2023）年", :unclear_edge)
+  "2023年（令和4年）"        => ("2023年（令和4年）", :no_such_date)
+  "2019（令和元）年4月"      => ("2019（令和元）年4月", :outside_era)
+  "2021（令和3）年度から5年" => ("2021（令和3）年度から5年", :range)
 }
 
 // These brackets are no part of a date.
@@ -66,9 +75,14 @@ test converted {
   "令和5年（2023）"          => "2023年（2023）"
   "令和5年（3年）"           => "2023年（3年）"
   "令和5年\t（2023年）"      => "2023年\t（2023年）"
+  "2023年（令和4年は赤字）"  => "2023年（2022年は赤字）"
+  "2023年度（令和5年度）"    => "2023年度（2023年度）"
+  "2023年4月1日（令和5年）"  => "2023年4月1日（2023年）"
+  "3年（令和5年）"           => "3年（2023年）"
 }
 
 test "what only looks like a dual year has no record" {
   expect is_left_alone(each("第5（2023）号", "令和5（2023）", "令和5（2023年）", "令和5[2023]年"))
   expect is_left_alone(each("令和5（23）年", "令和5（02023）年", "令和3〜5（2023）年"))
+  expect is_left_alone(each("2023（令和5）", "2023（令和4・5）年", "1832（天保3）年", "23（R5）年"))
 }
