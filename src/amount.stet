@@ -6,7 +6,7 @@ import ./amount_meaning { Wording, is_amount, is_minus, is_spaced_minus, with_un
 import ./cell_meaning { is_scaled_date }
 import ./characters { is_vague_mark }
 import ./cursor { Cursor, NeedMore, bytes_between }
-import ./date { begins_year_and_month, date_at }
+import ./date { date_at, is_surely_year }
 import ./doubts
 import ./exemptions
 import ./figure { Amount, Figure }
@@ -97,7 +97,7 @@ pub fn amount_at(
     parts = parts.with_ending(dictionary)
   }
 
-  if not parts.has_currency() { return stray_word_figure(parts, dictionary) }
+  if not parts.has_currency(dictionary) { return stray_word_figure(parts, dictionary) }
   if parts.after_second_hundredths(dictionary) is some(end) {
     return Figure.flagged(start.at, end.at, :range)
   }
@@ -199,9 +199,9 @@ fn Parts.with_suffix(self, dictionary: Dictionary) -> Parts fails NeedMore {
 }
 
 // A table's heading may put a currency before a date, as in USD 2023年4月.
-fn Parts.has_currency(self) -> Bool fails NeedMore {
+fn Parts.has_currency(self, dictionary: Dictionary) -> Bool fails NeedMore {
   @suffix is not none
-    or (@prefix is not none and not begins_year_and_month(@numeral_start, @numeral_end))
+    or (@prefix is not none and not is_surely_year(@numeral_start, @numeral_end, dictionary))
 }
 
 fn prefix_at(start: Cursor, dictionary: Dictionary) -> Word? fails NeedMore {

@@ -262,8 +262,11 @@ fn ends_in_short_year(numeral: Str) -> Bool {
   numeral == "元" or (count_value(Text.from_chars(last)) catch _ { return false }) < 100
 }
 
-// Returns true if the numeral at `start` is a year with no era, and a month follows it.
-pub fn begins_year_and_month(start: Cursor, numeral_end: Cursor) -> Bool fails NeedMore {
+// Returns true if the numeral at `start` can only be a year, as a month or an era's year follows
+// it.
+pub fn is_surely_year(start: Cursor, numeral_end: Cursor, dictionary: Dictionary) -> Bool
+    fails NeedMore {
+  if with_era_in_brackets(start, numeral_end, dictionary) is not none { return true }
   year = marked(start, numeral_end, '年') else return false
   field_after(year, '月') is not none
 }

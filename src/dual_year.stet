@@ -32,10 +32,11 @@ fn western_in_brackets(era_numeral_end: Cursor) -> Field? fails NeedMore {
 }
 
 // Returns the dual year, if the numeral at `start` is a Western year with an era's in brackets.
+// A numeral that only ends in one, as 2021〜2023 does, is taken too, so that it's flagged whole.
 fn with_era_in_brackets(start: Cursor, numeral_end: Cursor, dictionary: Dictionary) -> DualYear?
     fails NeedMore {
   bracket = try bracket_after(numeral_end)
-  if not is_western_year(start.text_to(numeral_end)) { return none }
+  if not ends_in_western_year(start.text_to(numeral_end)) { return none }
 
   name = try dictionary.era_names.longest_at(bracket.end.skip_spaces())
   era_start = name.end.skip_spaces()
@@ -76,4 +77,12 @@ fn is_western_year(numeral: Str) -> Bool {
   is_four_digits(numeral)
     or (numeral.chars.any(is_unit)
       and 1000 <= (count_value(numeral) catch _ { return false }) <= 9999)
+}
+
+fn ends_in_western_year(numeral: Str) -> Bool {
+  chars = numeral.char_list().map(fold)
+  is_arabic = chars.last() is some('0'..='9')
+  edge = chars.find_last_where(char => not is_numeral(char) or char.is_digit() != is_arabic)
+  is_western_year(numeral)
+    or (edge is some(at) and is_western_year(Text.from_chars(chars[at + 1..])))
 }

@@ -86,3 +86,18 @@ test "what only looks like a dual year has no record" {
   expect is_left_alone(each("令和5（23）年", "令和5（02023）年", "令和3〜5（2023）年"))
   expect is_left_alone(each("2023（令和5）", "2023（令和4・5）年", "1832（天保3）年", "23（R5）年"))
 }
+
+test "a currency before a dual year doesn't make it an amount" {
+  year = each("2023（令和5）年", "2023年（令和5年）")
+  rest = each("", "度", "4月")
+  expect converted("USD {year}{rest}") == "USD 2023年{rest}"
+  expect converted("1,500 USD {year}{rest}") == "1500USD 2023年{rest}"
+  expect converted("$5万及び{year}{rest}") == "$50000及び2023年{rest}"
+}
+
+test "a Western year that ends a longer numeral is flagged with it" {
+  figure =
+    each("2021〜2023（令和5）年４月", "1,500、2023年（令和5年）", "二〇二二・二〇二三（R5）年")
+  expect flagged(each("", "$") + figure) == (figure, :range)
+  expect flagged("統一2023年（令和5年）") == ("一2023年（令和5年）", :unclear_edge)
+}
