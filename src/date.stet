@@ -75,14 +75,18 @@ fn era_date_at(start: Cursor, dictionary: Dictionary) -> Figure? fails NeedMore 
     try short_form_fields(year_start, numeral_end)
   }
 
-  if fields.flagged_in_context(start) is some(flagged) { return flagged }
+  if fields.flagged_in_context(start, dictionary, is_dual: false) is some(flagged) {
+    return flagged
+  }
+
   figure = date_figure(start, fields.end(), () => fields.in_era(dictionary.eras[name.row]))
   proof fields_are_date(fields, start, name.end, figure, dictionary)
   figure
 }
 
 // Returns the flagged figure, if what's around an era's date at `start` casts doubt on it.
-fn Fields.flagged_in_context(self, start: Cursor) -> Figure? fails NeedMore {
+fn Fields.flagged_in_context(self, start: Cursor, dictionary: Dictionary, is_dual: Bool) -> Figure?
+    fails NeedMore {
   end = @end()
 
   is_in_name = @month is none and may_end_name(start)
@@ -95,7 +99,8 @@ fn Fields.flagged_in_context(self, start: Cursor) -> Figure? fails NeedMore {
     return Figure.flagged(start.at, end.next().at, :span_of_years)
   }
 
-  if after_date_sharing_era(end, has_month: @month is not none) is some(range_end) {
+  if after_date_sharing_era(end, dictionary, is_dual, has_month: @month is not none)
+      is some(range_end) {
     return Figure.flagged(start.at, range_end.at, :range)
   }
 
@@ -158,15 +163,29 @@ const duration_words: List<Text> = ["間", "ぶり", "連続", "以内", "後", 
 
 // The 5年 of 令和3年〜5年 would lose its meaning if the era went. Returns the end of such a date,
 // if there's one after the date that ends at `first_end`.
-fn after_date_sharing_era(first_end: Cursor, has_month: Bool) -> Cursor? fails NeedMore {
-  claim if is_enclosed(first_end) { succeeds and is_enclosed(result) }
+fn after_date_sharing_era(
+  first_end: Cursor,
+  dictionary: Dictionary,
+  is_dual: Bool,
+  has_month: Bool,
+) -> Cursor? fails NeedMore {
+  claim if is_enclosed(first_end) and dictionary.is_unstopped() { succeeds and is_enclosed(result) }
   claim if succeeds and result is some(end) { first_end.leads_to(end) }
 
   link = after_period(first_end)
   firm_link_end = after_link(link)
   link_end = try (firm_link_end else link.after_any(weak_links))
   start = link_end.after("同") else link_end
-  year = try marked(start, try after_numeral(start), '年')
+  numeral_end = try after_numeral(start)
+  if with_era_in_brackets(start, numeral_end, dictionary) is not none { return none }
+
+  // After a dual year, a short one may have brackets too, as in 令和3（2021）年〜5（2023）年.
+  year = if is_dual and western_in_brackets(numeral_end) is some(western) {
+    Field { start, numeral_end, end: western.end }
+  } else {
+    try marked(start, numeral_end, '年')
+  }
+
   if is_four_digits(year.numeral()) or year.end.after_any(duration_words) is not none {
     return none
   }

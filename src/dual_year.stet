@@ -12,7 +12,7 @@ type Bracket { end: Cursor, follows_marker: Bool }
 // Returns the date that begins with `year`, at `start`.
 fn dual_date(start: Cursor, year: DualYear, dictionary: Dictionary) -> Figure fails NeedMore {
   fields = fields_from_year(year.in_era)
-  if fields.flagged_in_context(start) is some(flagged) { return flagged }
+  if fields.flagged_in_context(start, dictionary, is_dual: true) is some(flagged) { return flagged }
 
   date_figure(start, fields.end(), () => {
     western_year = count_value(year.western.numeral())

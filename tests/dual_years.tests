@@ -101,3 +101,17 @@ test "a Western year that ends a longer numeral is flagged with it" {
   expect flagged(each("", "$") + figure) == (figure, :range)
   expect flagged("統一2023年（令和5年）") == ("一2023年（令和5年）", :unclear_edge)
 }
+
+test "an era stays for a short year that has brackets of its own" {
+  range = each("令和3（2021）年〜5（2023）年", "令和3年（2021年）4月から同5年（２０２３年）３月")
+  expect flagged(range + "まで") == (range, :range)
+}
+
+test "that's only so after a dual year" {
+  expect converted("令和3年〜5（2023）年") == "2021年〜5（2023）年"
+}
+
+test "a dual year needs no era from the date before it" {
+  first = each("令和三年", "二千二十一年（令和三年）")
+  expect converted("{first}から二千二十三年（令和五年）") == "2021年から2023年"
+}
