@@ -297,6 +297,9 @@ fn Parts.doubt(self, trail: Trail, dictionary: Dictionary) -> Flag? fails NeedMo
     return :unclear_sign
   }
 
+  // As after any other date, a hyphen may only be a separator.
+  if trail.ends_in_date_bracket and @start.char() == '-' { return :unclear_sign }
+
   if @end().char() is '△' | '▲' | '▽' | '▼' { return :unclear_sign }  // As in 前期比100万円▲.
 
   has_unclear_start = match @prefix {

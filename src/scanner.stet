@@ -138,10 +138,11 @@ fn Scan.step_in_prose(edit self, cursor: Cursor, dictionary: Dictionary) fails N
   candidate = @sheet.fit(whole, cursor, dictionary)
   figure = exemptions.apply(candidate, cursor, dictionary.exempt_words)
   @end = candidate.end
+  text = cursor.text[cursor.at..candidate.end]
   @trail = if is_amount and figure is not none {
-    Trail.after_text(cursor.text[cursor.at..candidate.end], is_amount: true)
+    Trail.after_text(text, is_amount: true)
   } else {
-    Trail {}
+    Trail.after_other_figure(text)
   }
 
   @trail.loose_word = candidate.spare_word.map(row => LooseWord { row })

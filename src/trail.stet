@@ -17,6 +17,8 @@ import ./words { splits_latin_word }
 
 pub data Trail {
   ends_in_amount: Bool = false,
+  // It ends as 2023年（令和5年） does, so its last character doesn't show that it's a date.
+  ends_in_date_bracket: Bool = false,
   loose_end: LooseEnd? = none,
   loose_word: LooseWord? = none,
 }
@@ -37,6 +39,13 @@ pub type LooseEnd =
 // Returns the trail after a numeral or a figure.
 pub fn Trail.after_text(text: Str, is_amount: Bool) -> Trail {
   Trail { ends_in_amount: is_amount, loose_end: loose_end_of(text) }
+}
+
+// Returns the trail after a figure that's exempt, or isn't an amount. Only a date has a 年 before
+// its closing bracket.
+pub fn Trail.after_other_figure(text: Str) -> Trail {
+  var rest = text
+  Trail { ends_in_date_bracket: rest.next_back().map(fold) == ')' and rest.contains("年") }
 }
 
 fn loose_end_of(text: Str) -> LooseEnd? {

@@ -115,3 +115,16 @@ test "a dual year needs no era from the date before it" {
   first = each("令和三年", "二千二十一年（令和三年）")
   expect converted("{first}から二千二十三年（令和五年）") == "2021年から2023年"
 }
+
+test "a hyphen after a dual year may be no minus" {
+  year = each("令和5（2023）年", "2023（令和5）年", "令和5年(2023年 )", "2023年（令和5年）")
+  amount = each("-", "－") + each("5万円", "¥5万")
+  output = normalize(year + amount)
+  expect output.text == "2023年{amount}"
+  expect output.records[1].outcome == :flagged(:unclear_sign)
+  expect converted("{year}△5万円、{year} -5万円") == "2023年-50000円、2023年 -50000円"
+}
+
+test "after any other bracket it is one" {
+  expect converted("損益（令和5年）-5万円") == "損益（2023年）-50000円"
+}
