@@ -9,7 +9,7 @@ import /src/samples { append, sample_tables }
 import /src/scanner
 import /src/tables { Currency, Dictionary, Era, Position, Tables }
 import /src/trail { Trail }
-import ./jumbles { any_jumbles, jumbles }
+import ./jumbles { any_jumbles, dual_years, jumbles }
 import ./sheets { any_sheets }
 
 fn settled_part(input: [u8], is_complete: Bool, dictionary: Dictionary) -> Output {
@@ -82,7 +82,7 @@ test "each chunk returns what a fresh scan would settle" (seed: u64) {
 
 test "so it does with any tables" (seed: u64) {
   var rng = random.new(seed)
-  for text in jumbles(seed, rows) + jumbles(seed, others) {
+  for text in jumbles(seed, rows) + jumbles(seed, others) + jumbles(seed, dual_years) {
     check_cuts(text, odd_tables(edit rng, text), rng.below(4) + 1)
   }
 }

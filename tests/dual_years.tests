@@ -1,7 +1,10 @@
 // Years that are written both ways, as in 令和5（2023）年.
 
+import time
+import /figures { Normalizer }
 import /src/calendar { Date }
-import /src/samples { converted, flagged, is_left_alone, normalize, outcome_of }
+import /src/samples { converted, flagged, is_left_alone, normalize, outcome_of, sample_tables }
+import ./years { in_any_digits, in_any_numerals }
 
 fn originals(text: Str) -> List<Text> { normalize(text).records.map(record => record.original) }
 
@@ -127,4 +130,78 @@ test "a hyphen after a dual year may be no minus" {
 
 test "after any other bracket it is one" {
   expect converted("損益（令和5年）-5万円") == "損益（2023年）-50000円"
+}
+
+test "a dual year is held until its ending is clear, and no longer" {
+  var normalizer = Normalizer(sample_tables())
+  expect normalizer.push("設立は2023年（令和5年） ").text == "設立は"
+  expect normalizer.push("4月です").text == "2023年4月です"
+  expect normalizer.push("2023年（令和4年は").text == "2023年（2022年は"
+  expect normalizer.push("第5（").text == "第5（"
+}
+
+// An underscore stands for a place where spaces may be.
+const forms: List<Text> = ["E_(_W_)_年", "W_(_E_)_年", "E_年_(_W_年_)", "W_年_(_E_年_)"]
+
+type Gap = Int where 0 <= it <= 2
+
+// How a writer sets out the brackets.
+data Layout { gaps: [Gap; 5], opens_wide: Bool, closes_wide: Bool }
+
+fn Layout.in_any_form(self, era_year: Str, western_year: Str) -> Text {
+  var text = ""
+  for index, piece in each(forms).split('_').list() {
+    if index > 0 { text.add(["", " ", "\u{3000} "][@gaps[index - 1]]) }
+    text.add(match piece {
+      "E" => era_year
+      "W" => western_year
+      "(" if @opens_wide => "（"
+      ")" if @closes_wide => "）"
+      else => piece
+    })
+  }
+
+  text
+}
+
+// This model knows each era by the year that it's counted from, and by its first and last days.
+table Era | word: Str | year_zero: Int | first: Str   | last: Str {
+  taisho  | "大正"    | 1911           | "1912-07-30" | "1926-12-24"
+  showa   | "昭和"    | 1925           | "1926-12-25" | "1989-01-07"
+  heisei  | "Ｈ"      | 1988           | "1989-01-08" | "2019-04-30"
+  reiwa   | "㋿"      | 2018           | "2019-05-01" | "9999-12-31"
+}
+
+type EarlyYear = Int where 1 <= it <= 15
+
+test "each form is one date in any numerals and layout" (
+  era: Era,
+  count: EarlyYear,
+  layout: Layout,
+) {
+  year = era.year_zero + count
+  numeral = if count == 1 and each(true, false) { "元" } else { in_any_numerals(count) }
+  expect whole_date(layout.in_any_form(era.word + numeral, in_any_digits(year))) == "{year}年"
+}
+
+type EraYear = Int where 1 <= it <= 65
+type DayOfYear = Int where 0 <= it <= 364
+
+test "a date is converted just if its years agree and it was in its era" (
+  era: Era,
+  drawn: EraYear,
+  days: DayOfYear,
+  layout: Layout,
+) {
+  count = each(drawn, 1, 15, 31, 64)
+  year = era.year_zero + count
+  day = time.Date { year, month: 1, day: 1 }.plus_days(days) else panic("in range")
+  slip = each(0, -1, 1, 543)
+  rest = "{day.month}月{day.day}日"
+  text = layout.in_any_form("{era.word}{count}", "{year + slip}") + rest
+  if slip == 0 and era.first <= "{day}" <= era.last {
+    expect whole_date(text) == "{year}年{rest}"
+  } else {
+    expect flagged(text).0 == text
+  }
 }

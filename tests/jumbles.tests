@@ -48,13 +48,26 @@ const periods = "令和5年 6年 4月 度 年度 元 目 標 上期 第 1 四半
 const currencies = "CNY CNY 人民元 米 ドル ハン セント US $ ¥ ¥5 ¥1,000 5 _ _ △ + - ( ) ;"
 const wraps = "1 ２ 5千 1億 東京 . , ; ; _ 円 USD CNY ¥5 5万円"
 const headings = "単位: (単位: (単位:千万円) 単位:円 金額 千 万 円 USD ) _ | ; ^ 。"
+
+pub const dual_years =
+  "令和5(2023)年 2023年（R5年） 2023( 令和5年( 5( 2023 R5 令和元 年 ( ) 年) )年 _ 4月 〜 -5円 USD"
+
 const cells = "| | | 1 2 1,234 , . _ ; ^ 。 △ Δ ー マイナス マイ ( ) 約 ¥ 円 USD 3万円 千万円 率 %"
 
 pub fn any_jumbles(seed: u64) -> List<Text> {
   jumbles(seed, "{numerals} {marks} {contexts}")
-    + [rows, notes, scales, breaks, pairs, periods, currencies, wraps, headings].flat_map(
-      pieces => jumbles(seed, pieces)
-    )
+    + [
+      rows,
+      notes,
+      scales,
+      breaks,
+      pairs,
+      periods,
+      currencies,
+      wraps,
+      headings,
+      dual_years,
+    ].flat_map(pieces => jumbles(seed, pieces))
     + jumbles(seed, cells).map(text => "単位:千円\n\t{text}")
 }
 

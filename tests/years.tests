@@ -8,12 +8,12 @@ fn in_digits(number: Int, digits: Str) -> Text {
   Text.from_chars("{number}".bytes.map(digit => digits.char_list()[Int(digit - '0')]))
 }
 
-fn in_any_digits(number: Int) -> Text {
+pub fn in_any_digits(number: Int) -> Text {
   in_digits(number, each("0123456789", "０１２３４５６７８９", kanji_digits))
 }
 
 // A number below 100 may also be written with 十.
-fn in_any_numerals(number: Int) -> Text {
+pub fn in_any_numerals(number: Int) -> Text {
   if number < 10 or each(true, false) { return in_any_digits(number) }
   tens = if number < 20 { "" } else { in_digits(number / 10, kanji_digits) }
   ones = if number % 10 == 0 { "" } else { in_digits(number % 10, kanji_digits) }

@@ -62,6 +62,21 @@ func TestRecords(t *testing.T) {
 	}
 }
 
+func TestYearsWrittenBothWays(t *testing.T) {
+	const text = "令和5（2023）年4月1日と2023年（令和4年）"
+	want := Output{"2023年4月1日と2023年（令和4年）", []Record{
+		{Original: "令和5（2023）年4月1日", Replacement: "2023年4月1日", Date: &Date{2023, 4, 1}},
+		{InputOffset: 31, OutputOffset: 18, Original: "2023年（令和4年）", Replacement: "2023年（令和4年）", Flag: "no_such_date"},
+	}}
+
+	n := newNormalizer(t)
+	for chunkSize := 1; chunkSize <= len(text); chunkSize++ {
+		if got := normalize(t, n, text, chunkSize); !reflect.DeepEqual(got, want) {
+			t.Fatalf("in chunks of %d: got %+v", chunkSize, got)
+		}
+	}
+}
+
 func TestTableRecords(t *testing.T) {
 	const text = "計1万円\n（単位：百万円）\n損益\t△ 58\t(3)\n利益率\t1.5"
 	want := Output{"計10000円\n（単位：百万円）\n損益\t-58000000円\t(3)\n利益率\t1.5", []Record{

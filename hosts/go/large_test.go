@@ -46,6 +46,9 @@ func TestLongFiguresInSmallChunks(t *testing.T) {
 	bracketed := "1万円(" + spaces + "ドル" + spaces + ")"
 	wrapped := nines + "\n" + nines + "万円、" + nines + "千\n円"
 	fiscal := nines + "年度" + strings.Repeat("1、", size/2) + "1年度"
+	eraFirst := strings.Join([]string{"令和", "5", "（", "2023", "）", "年", "4月"}, spaces)
+	westernFirst := strings.Join([]string{"2023", "年", "（", "令和", "5", "年", "）", ""}, spaces)
+	longYears := "令和5（" + nines + "）年、2023（令和" + nines + "）年" + strings.Repeat("令和5（2023（", size/8)
 
 	n := newNormalizer(t)
 	for name, texts := range map[string][2]string{
@@ -64,6 +67,9 @@ func TestLongFiguresInSmallChunks(t *testing.T) {
 		"bracketed":   {bracketed, bracketed},
 		"wrapped":     {wrapped, wrapped},
 		"fiscal":      {fiscal, fiscal},
+		"era first":   {eraFirst, "2023年4月"},
+		"era second":  {westernFirst, "2023年" + spaces},
+		"long years":  {longYears, longYears},
 		"prefix row":  {strings.Repeat("USD 1 ", size/6), strings.Repeat("USD1 ", size/6)},
 		"suffix row":  {strings.Repeat("1 USD ", size/6), strings.Repeat("1USD ", size/6)},
 		"unclear row": {unclearRow, unclearRow},
