@@ -289,7 +289,7 @@ fn Parts.spare_word(self) -> Size? {
 
 // Returns a reason to leave the amount alone, whatever its numeral is worth.
 fn Parts.doubt(self, trail: Trail, dictionary: Dictionary) -> Flag? fails NeedMore {
-  claim if @is_enclosed() and dictionary.is_unstopped() { succeeds }
+  claim if is_enclosed(@start) and @is_enclosed() and dictionary.is_unstopped() { succeeds }
   claim if succeeds and result is none and @sign is some(sign) { sign.is_clear }
 
   if @is_beside_other_currency(trail, dictionary) { return :two_currencies }

@@ -1,12 +1,14 @@
 // Reads a date that's written with 年, 月 and 日, or in an era's short form, such as R5.4.1.
 
-part dual_year, proofs/date
+part dual_year, proofs/date, proofs/dual_year
 
 import time
 import ./calendar { Date, Span }
 import ./characters { fold, is_kanji, is_kanji_digit, is_katakana, is_latin, is_numeral, is_unit }
 import ./cursor { Cursor, NeedMore, bytes_between }
-import ./date_meaning { Piece, Wording, is_date, plain_date }
+import ./date_meaning {
+  DualWording, Piece, Wording, are_brackets, is_closing, is_date, is_opening, plain_date, unspaced,
+}
 import ./figure { Figure }
 import ./flag { Flag }
 import ./folded { folded, is_spaces }
@@ -15,7 +17,7 @@ import ./numeral { after_link, after_numeral, rest_of_numeral }
 import ./pair
 import ./stops { ends_by_stop, is_enclosed }
 import ./tables { Dictionary }
-import ./words { splits_latin_word }
+import ./words { Match, splits_latin_word }
 import ./worth { is_worth }
 
 const min_western_year = 1000
@@ -44,6 +46,7 @@ pub fn date_at(start: Cursor, dictionary: Dictionary) -> Figure? fails NeedMore 
   }
 
   claim if succeeds and result is some(figure) { is_right_date(figure, start.text, dictionary) }
+  claim if succeeds { result?.heading is none }
 
   era_date_at(start, dictionary) else western_date_at(start, dictionary)
 }
@@ -54,6 +57,7 @@ fn era_date_at(start: Cursor, dictionary: Dictionary) -> Figure? fails NeedMore 
   }
 
   claim if succeeds and result is some(figure) { is_right_date(figure, start.text, dictionary) }
+  claim if succeeds { result?.heading is none }
 
   name = try dictionary.era_names.longest_at(start)
   if splits_latin_word(start) { return none }
@@ -63,7 +67,7 @@ fn era_date_at(start: Cursor, dictionary: Dictionary) -> Figure? fails NeedMore 
   if is_era_year(year_start.text_to(numeral_end))
       and western_in_brackets(numeral_end) is some(western) {
     in_era = Field { start: year_start, numeral_end, end: western.end }
-    return dual_date(start, DualYear { era_row: name.row, in_era, western }, dictionary)
+    return dual_date(start, DualYear { name_start: start, name, in_era, western }, dictionary)
   }
 
   fields = if pair.first_end(year_start, numeral_end, none, dictionary) is some(first_end)
@@ -87,8 +91,13 @@ fn era_date_at(start: Cursor, dictionary: Dictionary) -> Figure? fails NeedMore 
 // Returns the flagged figure, if what's around an era's date at `start` casts doubt on it.
 fn Fields.flagged_in_context(self, start: Cursor, dictionary: Dictionary, is_dual: Bool) -> Figure?
     fails NeedMore {
-  end = @end()
+  claim if is_enclosed(@end()) and start.leads_to(@end()) and dictionary.is_unstopped() {
+    succeeds and if result is some(figure) { ends_by_stop(start, figure.end) }
+  }
 
+  claim if succeeds and result is some(figure) { figure.plain is none and figure.heading is none }
+
+  end = @end()
   is_in_name = @month is none and may_end_name(start)
   if is_in_name or would_join_number(start) or @may_end_in_word() {
     return Figure.flagged(start.at, end.at, :unclear_edge)
@@ -231,6 +240,7 @@ pub fn western_date_at(start: Cursor, dictionary: Dictionary) -> Figure? fails N
   }
 
   claim if succeeds and result is some(figure) { is_right_date(figure, start.text, dictionary) }
+  claim if succeeds { result?.heading is none }
 
   numeral_end = try after_numeral(start)
   if with_era_in_brackets(start, numeral_end, dictionary) is some(year) {
