@@ -9,6 +9,7 @@ A library for Go programs. It finds amounts and dates in streaming Japanese busi
 | USD 1,000 JPY △145,000 | USD1000 -JPY145000 |
 | 百二十三円四十五銭 | 123.45円 |
 | 平成元年二月二十八日, R6.4.30 | 1989年2月28日, 2024年4月30日 |
+| 令和5（2023）年4月1日, 2023年（令和5年）4月1日 | 2023年4月1日 for each |
 | △1,234 in a table's cell, under （単位：百万円） | -1234000000円 |
 | 三菱, 五十嵐, 三千五百人 | The same, as they have no currency or date |
 | 1,23円, ３〜５億円, 数千万円, 令和5年2月29日 | The same, and each is flagged |
@@ -71,14 +72,14 @@ func main() {
 | Flag | Examples |
 |-|-|
 | `malformed_number` | 1,23円, 1'234円, 3万2億円, 007円 |
-| `range` | 3〜5万円, 二、三万円, 令和3年〜5年, 令和5年度及び6年度, 145円20銭〜30銭 |
+| `range` | 3〜5万円, 二、三万円, 令和3年〜5年, 令和5年度及び6年度, 令和3（2021）年〜5（2023）年, 145円20銭〜30銭 |
 | `vague_number` | 数百万円, 100万余円, 二三万円, 〇〇円 |
 | `unclear_edge` | 1 234円, 北陸十万円, $5M, US$1,500 Million, 10 USD 1,500, USD 3ヶ月物, the 百万円 of (1,234)百万円の, the rest of a wrapped amount |
 | `unclear_sign` | ▼5万円, Δ5万円, ±5万円, △▲5万円, 5万円▲, △ and 5万円 with a tab between |
 | `unit_heading` | (単位：百万円), 単位：億円, （単位：千万円、％） |
 | `two_currencies` | $5円, CNY ¥1,000, ¥1,000 (CNY) |
-| `no_such_date` | 2023年2月29日 |
-| `outside_era` | 令和元年4月, 昭和65年 |
+| `no_such_date` | 2023年2月29日, 令和5（2024）年 |
+| `outside_era` | 令和元年4月, 昭和65年, 平成35（2023）年 |
 | `missing_era` | 23年4月, 同25年, 4年度, 2566年4月1日 |
 | `span_of_years` | 昭和50年代, 昭和50年台, 平成30年間 |
 | `lunar_calendar` | 明治5年12月2日 |
@@ -87,6 +88,13 @@ func main() {
 | `unclear_cell` | A number cell such as (120), 1,23, ※1 650, Δ58, 2023 or 2023.3 |
 
 [NOTES.md](NOTES.md) has the finer rules. There's no limit on a figure's size. On text that's dense with figures, it handles about 10 MB a second on one core, and holds only the current chunk and any unfinished figure, or row of amounts such as USD 1 USD 2. In a table it also keeps the heading's unit, the current cell, and which columns are marked. Each converted cell's record has a copy of that unit, with any spaces in it.
+
+## A year that's written both ways
+令和5（2023）年, 2023（令和5）年, 令和5年（2023年） and 2023年（令和5年） each become 2023年. Any month and day after one are part of the same date, whose one record has all of its wording. The Western year has four digits. The brackets are round, in either width, and may have spaces beside them.
+
+**If the two years differ, the date stays as written,** and is flagged `no_such_date`. It's also flagged wherever its era's date would be, as 平成31（2019）年5月1日 is.
+
+Brackets that hold more than the year, or that follow 年度, a month or a day, aren't part of a date. So 2023年度（令和5年度） becomes 2023年度（2023年度）.
 
 ## Tables from a spreadsheet
 Where tabs part the cells, a bare number is read by its table's heading. That's only done if your tables have `LabelWords`, which mark a count or a rate, as 率 and 員数 do. Here → stands for a tab:
@@ -144,7 +152,7 @@ Where tabs part the cells, a bare number is read by its table's heading. That's 
 **Dates.**
 - Any year from 1000 to 2199 with no era is taken for a Western one, as in ヒジュラ暦１４４５年 and ２０００年の歴史.
 - A short year that no link joins to an era's year loses that era before a plain 年 or before 年度目. So 令和3年 4年 becomes 2021年 4年, and 4年度目的 isn't flagged, though 4年度目標 is.
-- 令和5（2023）年 is passed by, and a month and a day after it are recorded with no year.
+- A year with brackets before its 年 is passed by unless it has one of the forms above. So 令和5（23）年, 令和5［2023］年 and 2023（同5）年 are, and a month and a day after one are recorded with no year.
 - A file's name or a URL is rewritten if it has an era's date, so R5.4.1.pdf becomes 2023年4月1日.pdf.
 
 ## What's proved
@@ -153,7 +161,7 @@ These hold for any tables and any text, however it's cut into chunks, in each ca
 - **A recorded amount is exactly what its original wording says,** at any size. That covers its digits, the power of each unit, its decimals, any 銭, its sign and its currency. The wording has nothing else in it but spaces. A table's cell is worth exactly what it would say with its record's unit written after it.
 - **A cell is never given its heading's unit if its recorded wording may be a date,** by the rule above. That the record takes in the whole cell, and that such a cell is flagged, are only tested.
 - **The unit that a cell's record gives is in the input,** at the offset that the record gives. That it's the heading of the cell's own table is only tested.
-- **A recorded date is the one that its original wording gives.** An era's year becomes the right Western year, and only if that date existed in that era. A year with no era is recorded only if it's from 1000 to 2199.
+- **A recorded date is the one that its original wording gives.** An era's year becomes the right Western year, and only if that date existed in that era. If the year is written both ways, each of them gives the record's year. A year with no era is recorded only if it's from 1000 to 2199.
 - **A record and its replacement say the same thing.** An amount's replacement is the record's own sign and digits, with the table's spelling of its currency's words. A date's is the record's year, month and day.
 - **Nothing is rewritten unless it has a currency or a date in it,** or in the unit that its record gives: a currency or an era from your tables, or 年 or 月.
 - **No rewrite touches an exempt word,** in full or half width, even one that begins in an earlier chunk or ends in a later one.
@@ -168,6 +176,7 @@ Those proofs stop short in three ways, and the tests below cover each:
 ## What's only tested
 - Which text is a figure, where it begins and ends, and which figures are flagged. That includes that a name gets no flag.
 - That each amount takes in its own currency, scale and sign, and that half of a pair isn't converted alone. Generated rows, footnotes, signs, scales, pairs, broken and wrapped numbers, short years, and names and other currencies beside figures are checked against what their writer meant, and generated text is searched for a triangle or digits that an amount left behind.
+- That a year which is written both ways is found, and is converted or flagged whole. Generated dates in each form are checked against a model of the eras.
 - Which text is a heading, a table or a number cell, that each number cell gets one record by its own table's heading, and which cells are flagged. Generated tables are compared with a slow model of the rules, and their output is pushed again to check that nothing is scaled twice.
 - That a unit with a scale is flagged after 単位 and a colon, which is tried in generated surroundings, and that a cell gets a record with any sign that's known in prose.
 - That the result doesn't depend on where chunks are cut, and that a figure isn't held longer than it needs to be within its line. After each chunk, the stream is compared with a fresh scan of all its input, with the usual tables and with generated ones.
