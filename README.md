@@ -64,7 +64,7 @@ func main() {
 }
 ```
 
-- A chunk may end anywhere, even inside a character. Call `Finish` at the end of each file, and the next `Push` begins a new one.
+- A chunk may end anywhere, even inside a character. Call `Finish` at the end of each file. If it succeeds, the next `Push` begins a new one.
 - A chunk that isn't UTF-8 is refused whole, with the offset where its first bad character begins. Convert Shift JIS first.
 - A record has its byte offsets in the input and in the output, and either an exact amount with its currency's code, a date, or a flag. A converted cell's also has a `Heading`, with its unit's wording and input offset. A figure that was already plain gets no record.
 - Nothing is built in: only the eras and currencies in your tables count. [tables.json](hosts/go/cmd/normalize/testdata/tables.json) is a set to start from.
@@ -157,20 +157,22 @@ Where tabs part the cells, a bare number is read by its table's heading. That's 
 
 ## What's proved
 These hold for any tables and any text, however it's cut into chunks, in each call that returns. The claims are in [figures.stet](figures.stet).
-- **Nothing is lost, and nothing changes without a record.** Each byte that's pushed is either still held, or accounted for in that call's output, and `Finish` accounts for the rest. The output differs from the input only where a record says so, and each record's offsets and wording are right. A flagged figure is unchanged.
-- **A recorded amount is exactly what its original wording says,** at any size. That covers its digits, the power of each unit, its decimals, any 銭, its sign and its currency. The wording has nothing else in it but spaces. A table's cell is worth exactly what it would say with its record's unit written after it.
-- **A cell is never given its heading's unit if its recorded wording may be a date,** by the rule above. That the record takes in the whole cell, and that such a cell is flagged, are only tested.
-- **The unit that a cell's record gives is in the input,** at the offset that the record gives. That it's the heading of the cell's own table is only tested.
-- **A recorded date is the one that its original wording gives.** An era's year becomes the right Western year, and only if that date existed in that era. If the year is written both ways, each of them gives the record's year. A year with no era is recorded only if it's from 1000 to 2199.
-- **A record and its replacement say the same thing.** An amount's replacement is the record's own sign and digits, with the table's spelling of its currency's words. A date's is the record's year, month and day.
-- **Nothing is rewritten unless it has a currency or a date in it,** or in the unit that its record gives: a currency or an era from your tables, or 年 or 月.
-- **No rewrite touches an exempt word,** in full or half width, even one that begins in an earlier chunk or ends in a later one.
-- **No sentence or line is held back.** What's held never includes a 。, or a line's last character and its line break, unless that's 万, 億, 兆 or a comma, where a numeral may be wrapped. This is for tables that have no word with a 。 in it.
-- **A chunk is refused only if it can't be UTF-8,** and always then. The error has the offset of the first bad character, and the stream is as it was. `Finish` fails only inside a character.
+- **Nothing is lost, and nothing changes without a record.** Each byte that you push is accounted for in the output of that call or a later one, once `Finish` has succeeded. The output differs from the input only where a record says so, and each record's offsets and wording are right. A flagged figure is unchanged.
+- **A recorded amount is exactly what its original wording says,** at any size. That covers its digits, the power of each unit, its decimals, any 銭, its sign and its currency. The wording has nothing else in it but spaces.
+- **A converted cell is worth exactly its number in the unit that its record gives,** and that unit is in the input, at the record's offset for it.
+- **A cell isn't converted if its wording may be a date,** as 2023, 2023.3 and 20230301 may. [Tables from a spreadsheet](#tables-from-a-spreadsheet) lists the forms.
+- **A recorded date is the one that its original wording gives.** An era's year becomes the right Western year, and only if that date existed in that era. If the year is written both ways, the two agree. A year with no era is recorded only if it's from 1000 to 2199.
+- **A record and its replacement say the same thing.** An amount's replacement is the record's own sign and digits, with its currency spelled as in your tables. A date's is the record's year, month and day.
+- **Nothing is rewritten unless it has 年, 月, or a currency or an era from your tables.** A cell's currency is in its unit.
+- **No rewrite touches an exempt word,** even one that begins in an earlier chunk or ends in a later one. Its digits may be in either width. That its Latin letters and signs may be too is only tested. Its katakana have to be as you listed them, so 百円ショップ doesn't protect 百円ｼｮｯﾌﾟ.
+- **Text isn't held back past a 。 or the end of a line.** There are two exceptions: a line that ends in 万, 億, 兆 or a comma, where a numeral may be wrapped, and tables that have a word with a 。 in it.
+- **A chunk is refused exactly when the stream can't be UTF-8 with it added.** The error has the offset of the first bad character, and the stream is as it was.
+- **`Finish` fails only if the file ends inside a character.** The stream then stays open, so what's held isn't returned, and the next file's text is refused. Use a new Normalizer.
 
-Those proofs stop short in three ways, and the tests below cover each:
-- They judge a record by its own wording. They don't show that it took in the whole figure, such as a △ before it or a "million" after it.
-- They'd allow flagging a good figure, or passing it by. The calendar check alone is proved to accept every real date of an era from 1873 on.
+Those proofs stop short in four ways. The tests below try each, but [REVIEWS.md](REVIEWS.md) has wrong records that they missed.
+- They judge a record by its own wording. They don't show that it took in the whole figure or cell, such as a sign before it or a "million" after it. Nor do they show that the writer meant a figure, and not a name or a unit.
+- They don't show that a cell's unit is the heading of the cell's own table.
+- They'd allow flagging a good figure, or passing any figure by with no flag. The calendar check alone is proved to accept every real date of an era from 1873 on.
 - They'd allow reading a malformed numeral at face value, such as 1,23 as 123.
 
 ## What's only tested
