@@ -53,3 +53,67 @@ Each of these could hurt a user, but may be what you want.
 - Tables: 14 under 店舗 and the date 23.3 become money, and so do the lines under `米国子会社（千米ドル）`, in yen.
 - Half-width katakana: `百円ｼｮｯﾌﾟ` is rewritten though 百円ショップ is exempt, and a column under `北米（千ﾄﾞﾙ）` becomes yen.
 - Others: `USD 1.5 T` is 1.5 dollars, `（注）２　百万円で表示` is 2000000円, and `R5.4.1.pdf` becomes `2023年4月1日.pdf`.
+
+## 2027-01-07, second review, at 9bbc21b
+This looks where the review above didn't, and repeats none of its findings. The examples were run and are written in the same way.
+
+### What I tried
+- About 700 texts by hand: words that begin with a unit, ranges, each kind of bracket, damage from PDFs and OCR, spaced labels, other line endings, and tables with ten more currencies.
+- 200,000 amounts of up to 52 digits in five styles, built from a known answer. Each was exact, apart from 289 that were flagged, such as those with the exempt 万一 in them.
+- Every day of each sample era's years, up to 2059, in kanji and in the short form. All 385,698 were converted or flagged rightly.
+- 1,500,000 random texts, with their output pushed again. It changed for 26, where a figure that was first left as written was then converted. Nothing was scaled twice.
+- 200,000 exempt words with 5,000 currencies and label words, and a table of 16,000 columns. Neither was slow.
+
+### Bugs, worst first
+**1. A price is multiplied by 10,000 if the next word begins with 万.**
+- Input: `入場料 ¥7,500　万博会場で支払う`. It's the same in `保険料 ¥3,000 万が一に備える` and `¥3,000　万代支店`.
+- Right: 7500 yen, or a flag of `unclear_edge`, as `¥3,000　千葉支店` gets. Rule 1 in NOTES.md says that an amount has its own scale, and rule 5 that names are safe.
+- Got: `入場料 ¥75000000博会場で支払う`, with a record of 75000000 JPY and no flag. The word has lost its first character.
+- Other units do it before kana: `US$100京セラ` gives `US$1000000000000000000セラ`.
+
+**2. The top of a range is recorded as negative if a word or a bracket comes before the dash.**
+- Input: `500万円以上－1,000万円未満`, `月額30万円（税込）－50万円（税込）` and `1,000円／個－1,200円／個`.
+- Right: both ends are positive, as in `30万円－50万円`, or the second is flagged, as in `1,000円／kg－1,200円／kg`. Nobody wrote a negative, and rule 4 flags what can be read in two ways.
+- Got: `5000000円以上-10000000円未満`, with a record of -10000000 JPY and no flag. The others record -500000 and -1200.
+
+**3. A loss is recorded as a profit if any bracket but a round one follows its triangle.**
+- Input: `営業損益は△【500万円】`, `△［500万円］` and `△「500万円」`. So is `△約（500万円）`, though its bracket is round.
+- Right: a flag of `unclear_sign`, as `△（5万円）` gets. NOTES.md says that a sign is flagged if 約 "or an opening bracket parts" it from its amount, and says "round" wherever it means only those.
+- Got: `営業損益は△【5000000円】`, with a record of +5000000 JPY and no flag.
+
+**4. A scale in brackets after an amount is dropped if it names its currency.**
+- Input: `US$1,500（百万ドル）` and `¥1,500（千円）`. So is that of `USD 1,500［千］`.
+- Right: the amount is flagged, as in `US$1,500（百万）`. NOTES.md says "An amount is flagged before a scale in brackets", and itself calls 百万円 a scale.
+- Got: a record of 1500 USD for 1.5 billion dollars. The 百万ドル has a separate `unit_heading` flag, as any table's unit has, but the amount has none.
+
+**5. Part of a numeral is recorded as all of it, if the rest is a look-alike from a PDF.** Text that's copied from a PDF often has the radicals ⼆ (U+2F06), ⼋ (U+2F0B) and ⼗ (U+2F17) in place of 二, 八 and 十.
+- Input: `⼆⼗五万円`, `金⼋千万円` and `令和五年⼗二月一日`.
+- Right: 250000 yen, 80000000 yen and 1 December 2023, or a flag for each. Rules 1, 2 and 4 allow nothing else, and README.md's gaps don't have this one.
+- Got: records of 50000 yen, 10000000 yen, and 2023 and then 1 February, with no flag.
+
+**6. Half of a range is converted if its dash is ─ (U+2500),** which looks like ― and is often typed for it.
+- Input: `純利益は100─200億円` and `US$1,000─2,000万`.
+- Right: each stays as written and is flagged `range`, as `100―200億円` is. NOTES.md says so of numbers joined by a dash "or the like".
+- Got: `純利益は100─20000000000円`, and a record of 1000 USD where 10 million was meant, with no flag. `3、または5億円` and `3〜およそ5億円` lose their shared 億 too.
+
+**7. An era's letter is found after a slash.** This is close to bug 4 above, but has no space before the letter.
+- Input: `A/R 1年超の残高` and `B/S 5年推移`, which are about receivables and a balance sheet.
+- Right: each stays as written, as `Type-H 10年保証` does.
+- Got: `A/2019年超の残高` and `B/1930年推移`, each recorded as a date with no flag.
+
+**8. A short date that ends in 日 gets a second one.**
+- Input: `R5.4.1日現在`.
+- Right: `2023年4月1日現在`, or a flag.
+- Got: `2023年4月1日日現在`. The record's date is right.
+
+### For the owner to decide
+README.md names none of these, or only implies it. Each gives a wrong record with no flag on it.
+- **A label that's spaced out isn't seen,** though statements often space theirs. Under 千円, the 100 below `数　量` becomes 100000円, and so does one beside `従　業　員　数`. A second heading such as `（単　位：百万円）→` doesn't end the table either, so its cells are read in the first one's 千円.
+- **A column's own unit is missed unless a heading could have it.** Under 百万円, 12 below `中計（10億円）` becomes 12000000円, and 145.2 below `為替（円/ドル）` becomes 145200000円. So are `（1,000ドル）` and `円　銭` missed.
+- **A stray space in a numeral leaves part of it recorded.** `1 ,234万円` records 2340000 yen, `1 . 5億円` 500000000, `1 0 0 万円` 0, and `¥1,234 ,567` 1234. `令和５年１ ２月１日` records 1 February. The first could be flagged, as `1, 234万円` is, but the others may be two numbers.
+- **A page break hides a wrap.** With a form feed at the start of the second line, as PDF tools write, `1億⏎5000万円` records 50000000 yen, and `△⏎5万円` is positive. Both are flagged without it.
+- **A scale before a prefix is dropped.** `千US$1,500` records 1500 dollars, though `千USD 1,500` is flagged.
+- **A sign or a currency in brackets before an amount is dropped.** `(-)US$1,000` is positive, and `（CNY）¥1,000` is yen.
+- **A company named like an era gives a date.** `明治 3年連続増益` becomes `1870年連続増益`.
+- **A section's number becomes an amount.** `１　ドルの動向` becomes `1ドルの動向`, recorded as one dollar.
+- **A currency with no code is accepted.** Its records have an empty currency, and two such words count as the same one, so `$5万円` is converted.
