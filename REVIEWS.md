@@ -59,6 +59,7 @@ This looks where the review above didn't, and repeats none of its findings. The 
 
 ### What I tried
 - About 700 texts by hand: words that begin with a unit, ranges, each kind of bracket, damage from PDFs and OCR, spaced labels, other line endings, and tables with ten more currencies.
+- About 250 more in a later session, which also ran the examples below again, whole and a byte at a time: words that begin with a currency, vague and withheld digits, Windows paths, and ranges across two eras.
 - 200,000 amounts of up to 52 digits in five styles, built from a known answer. Each was exact, apart from 289 that were flagged, such as those with the exempt 万一 in them.
 - Every day of each sample era's years, up to 2059, in kanji and in the short form. All 385,698 were converted or flagged rightly.
 - 1,500,000 random texts, with their output pushed again. It changed for 26, where a figure that was first left as written was then converted. Nothing was scaled twice.
@@ -85,29 +86,46 @@ This looks where the review above didn't, and repeats none of its findings. The 
 - Input: `US$1,500（百万ドル）` and `¥1,500（千円）`. So is that of `USD 1,500［千］`.
 - Right: the amount is flagged, as in `US$1,500（百万）`. NOTES.md says "An amount is flagged before a scale in brackets", and itself calls 百万円 a scale.
 - Got: a record of 1500 USD for 1.5 billion dollars. The 百万ドル has a separate `unit_heading` flag, as any table's unit has, but the amount has none.
+- `USD 1,500 (M)` and `USD 1,500（ 百万 ）` record 1500 dollars too, with no flag at all.
 
-**5. Part of a numeral is recorded as all of it, if the rest is a look-alike from a PDF.** Text that's copied from a PDF often has the radicals ⼆ (U+2F06), ⼋ (U+2F0B) and ⼗ (U+2F17) in place of 二, 八 and 十.
+**5. A count becomes money if a space and a word that begins like a currency follow it.**
+- Input: `販売台数は米国 1,200　ユーロ圏 3,400`, `社員数 1,200　ドルトムント支店` and `来場者 3万　円山公園`.
+- Right: each stays as written, as `販売台数は米国 200　ユーロ圏 3,400` does, with a flag of `unclear_edge`. Nobody wrote an amount, and rule 5 says that names are safe.
+- Got: `販売台数は米国 1200ユーロ圏 3,400`, with a record of 1200 EUR and no flag. The others record 1200 USD and 30000 JPY.
+- Input: the numbered list `1 大林組 500万円　2 銭高組 300万円`.
+- Right: the first amount is 5000000 yen, or is flagged, and the name 銭高組 stays.
+- Got: `1 大林組 5000000.02円高組 3000000円`, with no flag. `100万ドル　2 セントラル硝子` in such a list gives `1000000.02ドルラル硝子`.
+
+**6. Part of a numeral is recorded as all of it, if the rest is a look-alike from a PDF.** Text that's copied from a PDF often has the radicals ⼆ (U+2F06), ⼋ (U+2F0B) and ⼗ (U+2F17) in place of 二, 八 and 十.
 - Input: `⼆⼗五万円`, `金⼋千万円` and `令和五年⼗二月一日`.
 - Right: 250000 yen, 80000000 yen and 1 December 2023, or a flag for each. Rules 1, 2 and 4 allow nothing else, and README.md's gaps don't have this one.
 - Got: records of 50000 yen, 10000000 yen, and 2023 and then 1 February, with no flag.
 
-**6. Half of a range is converted if its dash is ─ (U+2500),** which looks like ― and is often typed for it.
+**7. Half of a range is converted if its dash is ─ (U+2500),** which looks like ― and is often typed for it.
 - Input: `純利益は100─200億円` and `US$1,000─2,000万`.
 - Right: each stays as written and is flagged `range`, as `100―200億円` is. NOTES.md says so of numbers joined by a dash "or the like".
 - Got: `純利益は100─20000000000円`, and a record of 1000 USD where 10 million was meant, with no flag. `3、または5億円` and `3〜およそ5億円` lose their shared 億 too.
 
-**7. An era's letter is found after a slash.** This is close to bug 4 above, but has no space before the letter.
+**8. A vague or withheld amount is recorded as an exact one.**
+- Input: `損失は数１０億円に上る`, `何100万円` and `1億数1000万円`.
+- Right: a flag of `vague_number`, as `数十億円` and `1億数千万円` get. They mean the same, and rule 1 says that a recorded amount is one that the writer wrote.
+- Got: `損失は数1000000000円に上る`, with a record of exactly 1000000000 JPY and no flag. The last records 10000000 yen for more than 100 million.
+- Input: `契約額は○千億円です`, and the same with `○百億円` or `○十万円`.
+- Right: a flag, as `○千万円` and `○十億円` get.
+- Got: `契約額は○100000000000円です`, with a record of that many yen and no flag. `¥1,234,●●●` likewise records 1234 yen, and `1●0万円` records 0.
+
+**9. An era's letter is found after a slash.** This is close to the first review's bug 4, but has no space before the letter.
 - Input: `A/R 1年超の残高` and `B/S 5年推移`, which are about receivables and a balance sheet.
 - Right: each stays as written, as `Type-H 10年保証` does.
 - Got: `A/2019年超の残高` and `B/1930年推移`, each recorded as a date with no flag.
 
-**8. A short date that ends in 日 gets a second one.**
+**10. A short date that ends in 日 gets a second one.**
 - Input: `R5.4.1日現在`.
 - Right: `2023年4月1日現在`, or a flag.
 - Got: `2023年4月1日日現在`. The record's date is right.
 
 ### For the owner to decide
-README.md names none of these, or only implies it. Each gives a wrong record with no flag on it.
+README.md names none of these, or only implies it. Each gives a wrong or partial record with no flag on it.
 - **A label that's spaced out isn't seen,** though statements often space theirs. Under 千円, the 100 below `数　量` becomes 100000円, and so does one beside `従　業　員　数`. A second heading such as `（単　位：百万円）→` doesn't end the table either, so its cells are read in the first one's 千円.
 - **A column's own unit is missed unless a heading could have it.** Under 百万円, 12 below `中計（10億円）` becomes 12000000円, and 145.2 below `為替（円/ドル）` becomes 145200000円. So are `（1,000ドル）` and `円　銭` missed.
 - **A stray space in a numeral leaves part of it recorded.** `1 ,234万円` records 2340000 yen, `1 . 5億円` 500000000, `1 0 0 万円` 0, and `¥1,234 ,567` 1234. `令和５年１ ２月１日` records 1 February. The first could be flagged, as `1, 234万円` is, but the others may be two numbers.
@@ -117,3 +135,8 @@ README.md names none of these, or only implies it. Each gives a wrong record wit
 - **A company named like an era gives a date.** `明治 3年連続増益` becomes `1870年連続増益`.
 - **A section's number becomes an amount.** `１　ドルの動向` becomes `1ドルの動向`, recorded as one dollar.
 - **A currency with no code is accepted.** Its records have an empty currency, and two such words count as the same one, so `$5万円` is converted.
+- **A Windows path's ¥ is read as yen.** `C:¥資料¥２０２３０４０１¥報告.xlsx` records 20230401 yen, and `C:¥営業¥一ノ瀬¥見積.xlsx` becomes `C:¥営業¥1ノ瀬¥見積.xlsx`.
+- **A prefix that's written after its number takes the next number.** `1,500€ 12台` records 12 euros.
+- **An invisible variation selector hides a sign.** `▲500万円` with U+FE0E after its triangle is positive, and so is `➖500万円` with the U+FE0F that an emoji may have.
+- **A version becomes a date.** `ファームウェアR2.1.3` becomes `ファームウェア2020年1月3日`.
+- **A range across two eras is half converted** if its years share a 年. `平成30〜令和2年度` becomes `平成30〜2020年度`, and its first year has no record.
