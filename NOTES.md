@@ -1,9 +1,7 @@
 # Notes
 
 ## Open questions
-Each says what the library does for now.
-- **Should the Western year win where the era's contradicts it?** The ticket on years written both ways says just to keep the Western one, but rules 2 and 4 outrank it. So 令和5（2024）年 stays and is flagged `no_such_date`, a name that callers already know. 平成31（2019）年5月1日 and 平成35（2023）年 are flagged `outside_era`, and 明治5（1872）年12月2日 `lunar_calendar`, as they are with no brackets.
-- **Is 二千二十三 a Western year of four digits,** as in 令和五年（二千二十三年）? It's taken for one, since 二千二十三年四月 is a date too.
+None.
 
 ## Rules that must always hold
 1. **A recorded amount is one that the writer wrote,** to the last digit and with its own currency, scale and sign, however large it is. A number cell's currency and scale are those of its own table's heading.
@@ -65,7 +63,7 @@ Each says what the library does for now.
 - A date with no era and a year of 2200 or more is flagged, even if it's already plain, as 2566年4月1日 and 3000年の歴史 are. Any year from 1000 to 2199 is taken for a Western one.
 - 2023/4/1 has no era and no 年 or 月, and is left alone, since it may be a code, an address or part of a URL.
 - A date with an era is rewritten even in a file's name or a URL.
-- A year that's written both ways, as 令和5（2023）年, 2023（令和5）年, 令和5年（2023年） or 2023年（令和5年）, is one date with any month and day after it, and has one record. The Western year has four digits. The brackets are round, in either width, with any spaces beside them. A 度 after it stays.
+- A year that's written both ways, as 令和5（2023）年, 2023（令和5）年, 令和5年（2023年） or 2023年（令和5年）, is one date with any month and day after it, and has one record. The Western year has four digits, and may be written as 二千二十三 is. The brackets are round, in either width, with any spaces beside them. A 度 after it stays.
 - Such a date is flagged whole if its two years differ, and wherever its era's date would be, as in 昭和50年（1975年）代. So it is with a linked short year, even one with brackets of its own, as in 令和3（2021）年〜5（2023）年, and if its Western year ends a longer numeral, as in 2021〜2023（令和5）年.
 - A currency's prefix before such a date doesn't make it an amount, even if it has no month.
 - Brackets that hold more than the year, or that follow 年度, a month, a day or a range of an era's years, aren't part of a date. What's in them is read by itself.
