@@ -81,3 +81,10 @@ test "one between two amounts may be the sign of either" {
   expect records.map(record => record.original) == ["5円", "△1万円"]
   expect records.all(record => record.outcome == :flagged(:unclear_sign))
 }
+
+test "a long vowel mark after a particle may be a minus" {
+  expect flagged("営業利益はー500万円でした") == ("ー500万円", :unclear_sign)
+  expect flagged("営業利益がｰ約500万円") == ("ｰ約500万円", :unclear_sign)
+  expect flagged("営業利益はー$500") == ("ー$500", :unclear_sign)
+  expect converted("コーヒー500万円") == "コーヒー5000000円"
+}
