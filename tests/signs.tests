@@ -21,6 +21,29 @@ test "no way to type a minus makes its amount positive" {
   expect (text, has_profit(text)) == (text, false)
 }
 
+// The characters come from Unicode, and not from the library's own lists.
+fn hiragana() -> List<Text> {
+  var found: List<Text> = ["か\u{3099}"]  // A voiced one may be written as two characters.
+  for point in 0x3000..0x3100 {
+    char = Char.of(u32(point)) else continue
+    if unicode.script(char) == :hiragana { found.push("{char}") }
+  }
+
+  found
+}
+
+test "nor does any hiragana before the minus" {
+  minus = each("{minuses} - － − ‐ ‑ – — ― ﹣ ➖ ー ｰ".words().list())
+  figure = minus + each("", "約") + any_amount()
+  expect (figure, hiragana().filter(kana => has_profit("損益{kana}{figure}"))) == (figure, [])
+}
+
+test "a long vowel mark that ends a word in katakana leaves an amount positive" {
+  figure = each("ー", "ｰ") + any_amount()
+  endings = "ァ ヒ ガ カ\u{3099} ハ\u{309a} ヴ ン ヺ ｦ ﾋ ｶﾞ ﾊﾟ".words()
+  expect (figure, endings.filter(ending => not has_profit(ending + figure))) == (figure, [])
+}
+
 // The blanks come from Unicode, and not from the library's own list.
 fn blanks() -> List<Text> {
   var found: List<Text> = ["\t", "\n", "\r\n", " \n\u{3000}", "\u{200b}", "\u{2060}"]
