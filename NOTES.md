@@ -20,6 +20,7 @@ None.
 **Amounts**
 - △ and ▲ mean negative, even though some newspapers use △ for a rise. ▽ and ▼ are flagged, and parentheses aren't a sign.
 - What only looks like a sign or goes both ways is flagged with its amount, as Δ, ⊿, ﾏｲﾅｽ, ± and +/- are. So is a sign that 約, およそ, おおよそ, 金 or an opening bracket parts from its amount.
+- ー and ｰ look like a sign after hiragana, as they do after a kanji. After katakana they're a long vowel.
 - An amount is flagged if it begins a line, and the line before ends in a triangle or マイナス.
 - An amount is flagged if △, ▲, ▽ or ▼ comes straight after it, whatever follows. With a space or a bracket between it's converted, as it is before any other mark or word, such as the 減 of 100万円減.
 - Two signs together are flagged with their amount, even with 約 between them, as in △約▲5万円.

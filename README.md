@@ -75,7 +75,7 @@ func main() {
 | `range` | 3〜5万円, 二、三万円, 令和3年〜5年, 令和5年度及び6年度, 令和3（2021）年〜5（2023）年, 145円20銭〜30銭 |
 | `vague_number` | 数百万円, 100万余円, 二三万円, 〇〇円 |
 | `unclear_edge` | 1 234円, 北陸十万円, $5M, US$1,500 Million, 10 USD 1,500, USD 3ヶ月物, the 百万円 of (1,234)百万円の, the rest of a wrapped amount |
-| `unclear_sign` | ▼5万円, Δ5万円, ±5万円, △▲5万円, 5万円▲, △ and 5万円 with a tab between |
+| `unclear_sign` | ▼5万円, Δ5万円, the ー5万円 of 利益はー5万円, ±5万円, △▲5万円, 5万円▲, △ and 5万円 with a tab between |
 | `unit_heading` | (単位：百万円), 単位：億円, （単位：千万円、％） |
 | `two_currencies` | $5円, CNY ¥1,000, ¥1,000 (CNY) |
 | `no_such_date` | 2023年2月29日, 令和5（2024）年 |
@@ -141,7 +141,7 @@ Where tabs part the cells, a bare number is read by its table's heading. That's 
 
 **Currencies.** A word that your tables lack casts no doubt, so 豪$1,000 and $1,000 CAD are US dollars, and RMB ¥1,000 is yen. List each kind of dollar or yen that your reports use. A listed word is missed too if a tab or a colon parts it from the amount, as in CNY：¥1,000.
 
-**Signs.** An amount is recorded as positive after − and a tab, before a word as in 100万円減, and before any mark but △, ▲, ▽ or ▼, as in 100万円Δ. So it is if a space or a bracket comes before the triangle, as in 100万円（▲）.
+**Signs.** An amount is recorded as positive after − and a tab, before a word as in 100万円減, and before any mark but △, ▲, ▽ or ▼, as in 100万円Δ. So it is if a space or a bracket comes before the triangle, as in 100万円（▲）. After katakana, ー and ｰ are taken for a long vowel, so コストー500万円 is positive too.
 
 **Scales.** T isn't one, so USD 1.5 T is 1.5 dollars. Nor is M or B after a suffix in kanji or kana, as in 1,500ドル M.
 

@@ -1,7 +1,7 @@
 // Reads the sign of a negative amount. Japanese accounts write it as a triangle.
 
 import ./amount_meaning { is_minus }
-import ./characters { ends_number, is_dash, is_kana, is_katakana, is_latin, is_triangle }
+import ./characters { ends_number, is_dash, is_katakana, is_latin, is_triangle }
 import ./cursor { Cursor, NeedMore }
 import ./folded { folding_makes_no_tab, is_spaces }
 import ./stops { is_enclosed }
@@ -79,9 +79,15 @@ fn single_sign_at(start: Cursor, follows_amount: Bool) -> Sign? fails NeedMore {
       end: start.next(),
       is_clear: not (is_latin(before) or before is '年' | '月' | '日' or follows_plus(start)),
     }
-    'ー' | 'ｰ' if is_kana(before) => none  // It lengthens a vowel, as in コーヒー500円.
+    'ー' | 'ｰ' if follows_katakana(start) => none  // It lengthens a vowel, as in コーヒー500円.
     else => Sign { end: start.next(), is_clear: false }
   }
+}
+
+// A kana's voicing mark may be a character of its own, which hiragana share.
+fn follows_katakana(start: Cursor) -> Bool {
+  kana_end = if start.previous_char() is '\u{3099}'..='゜' { start.previous() } else { start }
+  is_katakana(kana_end.previous_char())
 }
 
 // A minus may be half of +/- or プラス・マイナス.

@@ -8,6 +8,7 @@ test converted {
   "RMB ¥1,000"        => "RMB ¥1000"
   "−\t5万円"          => "−\t50000円"
   "−\n5万円"          => "−\n50000円"
+  "コストー500万円"   => "コストー5000000円"
   "100万円減"         => "1000000円減"
   "USD 1.5 T"         => "USD1.5 T"
   "US$1,500\nmillion" => "US$1500\nmillion"
