@@ -251,3 +251,26 @@ test "a unit that marks cells isn't rewritten, so it still marks them in a secon
   expect read(text) == (text, "千円=unit_heading 千万円=unit_heading 5=other_unit")
   expect records_in("千万円の→賞金千万円→(千万円超)→5") == "千万円=JPY 千万円=JPY 千万円=JPY 5=JPY"
 }
+
+test "a cell with a prefix may or may not have its table's scale" {
+  sales = "（単位：千ドル）⏎売上高→$1,500→△US$ 20→$(30)→$1500⏎"
+  flags = ["$1,500", "△US$ 20", "$(30)", "$1500"].map(cell => "{cell}=unclear_cell").join(" ")
+  expect read("{sales}原価→1,000→2→3→4")
+    == (
+      "{sales}原価→1000000ドル→2000ドル→3000ドル→4000ドル",
+      "千ドル=unit_heading {flags} 1,000=USD 2=USD 3=USD 4=USD",
+    )
+}
+
+test "another unit comes before a prefix, and a cell with any wording is read as prose is" {
+  expect read("（単位：千ドル）⏎単価→$15⏎備考→$1.5百万→1,500ドル→約$2,000")
+    == (
+      "（単位：千ドル）⏎単価→$15⏎備考→$1500000→1500ドル→約$2000",
+      "千ドル=unit_heading $15=other_unit $1.5百万=USD 1,500ドル=USD $2,000=USD",
+    )
+}
+
+test "so is one with a prefix in a line's first cell, or under a heading with no scale" {
+  expect read("（単位：ドル）⏎売上高→$1,500") == ("（単位：ドル）⏎売上高→$1500", "$1,500=USD")
+  expect records_in("$1,500→2") == "$1,500=USD 2=JPY"
+}
