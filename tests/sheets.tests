@@ -88,13 +88,25 @@ fn heading_of(line: [Cell]) -> (Heading, Unit)? {
   (Heading { unit: wording, offset }, unit)
 }
 
-fn Cell.is_number(self) -> Bool {
-  var rest = copy @text
+fn has_digit(text: Str) -> Bool { text.chars.any(char => char.is_digit()) }
+
+fn is_bare_number(text: Str) -> Bool {
+  var rest = copy text
   for sign in "マイナス ﾏｲﾅｽ Δ ー ｰ".words() { rest = rest.replace(sign, "_") }
 
-  @text.chars.any(char => char.is_digit())
+  has_digit(text)
     and not rest.chars.any(char => unicode.is_letter(char) or char == '%')
-    and not known.currencies.any(currency => @text.contains(currency.word))
+    and not known.currencies.any(currency => text.contains(currency.word))
+}
+
+const prefixes = known.currencies.filter(row => row.position == :prefix).map(row => row.word)
+
+fn Cell.is_number(self, unit: Unit) -> Bool {
+  is_bare_number(@text)
+    or (unit.zeros > 0 and prefixes.any(prefix => {
+      (before, some(after)) = @text.cut_text(prefix) else return false
+      not has_digit(before) and is_bare_number("{before}_{after}")
+    }))
 }
 
 fn Cell.marks(self, unit: Unit) -> Bool {
@@ -183,7 +195,7 @@ fn model(text: Str) -> List<Reading> {
       rows.push(row)
       end = row.find_where(cell => cell.text.contains("単位"))
       for column in 1..(end else row.size) {
-        if row[column].is_number() { readings.push(reading(rows, column, heading, unit)) }
+        if row[column].is_number(unit) { readings.push(reading(rows, column, heading, unit)) }
       }
 
       if end is not none { break }
@@ -196,10 +208,9 @@ fn model(text: Str) -> List<Reading> {
 // An underscore stands for a space.
 const headings = "（単位：千円） 表_単位:百万_ＵＳＤ_ 計画|(_金額単位_:_億ドル)| ||単位:円 単位:千万円 甲|乙|単位:兆円 |額(単位:万円) (単位:千円、%) (単位:千万円、%) 甲|額(単位:_千万_USD)|1"
 
-const numbers =
-  "1 0 ２３ 1,234 1.5 0.0120 △7 -_8 −9 Δ58 ー58 ﾏｲﾅｽ_5 2023 2,023 12345678901234567890"
+const numbers = "1 0 ２３ 1,234 1.5 0.0120 △7 -_8 −9 Δ58 ー58 ﾏｲﾅｽ_5 2023 2,023 12345678901234567890 $1,500 △US$_20"
 
-const scraps = "1 5 , . _ _ △ ▼ - ± ( ) ( ) ※ % 率 日比谷 甲 円 千円 万 億 千万円 USD ¥ $ 3万円 234万円 マイナス ﾏｲﾅｽ マイ ナス Δ ー ｰ 約 令和5年 年 (千円) (ドル) 単位"
+const scraps = "1 5 , . _ _ △ ▼ - ± ( ) ( ) ※ % 率 日比谷 甲 円 千円 万 億 千万円 USD ¥ $ US$ 3万円 234万円 マイナス ﾏｲﾅｽ マイ ナス Δ ー ｰ 約 令和5年 年 (千円) (ドル) 単位"
 
 pub fn pick(edit rng: random.Rng, pieces: Str) -> Text {
   choices = pieces.words().list()
@@ -288,6 +299,22 @@ test "a second push scales nothing" (seed: u64) {
   for text in any_sheets(seed) {
     again = normalize(normalize(text).text)
     expect (text, again.records.filter(record => record.heading is not none)) == (text, [])
+  }
+}
+
+test "under a scale, a prefix and a number are flagged and never an amount" (seed: u64) {
+  var rng = random.new(seed)
+  for prefix in prefixes + ["￥", "ＵＳ＄"] {
+    heading =
+      "（単位：{pick(edit rng, "千 万 百万 千万 億 十億 兆")}{pick(edit rng, "円 ドル EUR")}）\n"
+    before = "{heading}甲\t{any_cell(edit rng).replace("単位", "")}\t"
+    number = pick(edit rng, "0 5 1500 1,500 １．５ 2023 △5 (30) 12345678901234567890")
+    cell = pick(edit rng, "# △# -# (# #_ ▲_#_").replace("#", prefix) + number
+    text = before + cell + pick(edit rng, "| |5 |百万 _|円").repeat(rng.below(2))
+    place = Reading { offset: before.size, original: cell, result: "" }
+    found = normalize(text).records.filter(record => record.reading().overlaps(place))
+    expect (text, found.map(record => (record.original, record.outcome is :flagged(_))))
+      == (text, [(cell, true)])
   }
 }
 
