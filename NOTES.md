@@ -1,7 +1,8 @@
 # Notes
 
 ## Open questions
-None.
+Each says what the library does for now.
+- **Does the rule on a cell with a prefix reach a line's first cell, or a table that isn't read?** The ticket says that under a scale, a cell that's just a prefix and a number is never an amount, and gets there by making it a number cell. A first cell is a label, and is never a number cell or scaled. So its $1,500 is still 1500 dollars, as is any under a heading whose table isn't read, such as （単位：US$百万） or （単位：千ドル、％）.
 
 ## Rules that must always hold
 1. **A recorded amount is one that the writer wrote,** to the last digit and with its own currency, scale and sign, however large it is. A number cell's currency and scale are those of its own table's heading.
@@ -13,6 +14,7 @@ None.
 7. **Every number cell of a table gets one record, unless it's exempt.** That's a flag, or exactly its number times its table's unit. No heading reaches beyond its table.
 8. **Nothing is scaled twice,** even if the output is pushed again.
 9. **A cell that may be a date is never recorded as an amount.** Headings and cells, below, says which may be.
+10. **Under a heading with a scale, a cell that's just a prefix and a number is never recorded as an amount.** The open question above says which cells that covers.
 
 ## Other rules
 **The plain form** has half-width digits with no commas, `-` for a negative, and dates as 2023年4月1日. The currency's word stays on its side of the number, so ¥1200 and 1200円 both occur, and the record gives the code.
@@ -86,6 +88,7 @@ None.
 - A heading's brackets are a matching pair of (), [], <>, 【】, 〔〕, 〈〉 or 《》. Spaces may stand between its parts, and between a scale and its currency.
 - A table begins on the next line that isn't blank. It ends at a blank line, a line with no tab, or any 単位, even in an exempt word. The cells before that 単位 on its line are still the table's.
 - A number cell is any but its line's first that has an Arabic digit, and no letter of any script, kanji, kana, % or currency from the tables. Δ, ー, ｰ, マイナス and ﾏｲﾅｽ don't count as letters or kana, wherever they are in it, but a cell with one is never converted.
+- Under a heading with a scale, one prefix of any currency before a cell's first digit doesn't keep it from being a number cell, but it's never converted. So $1,500, △US$ 20 and $(30) are flagged, and $1.5百万 and 約$2,000 are read as any other text is.
 - No sentence is held back, so a cell is judged at its first 。 after a digit, and 1。 is flagged even if a word follows. A record begins after any earlier 。.
 - A number cell is flagged `other_unit` if a cell to its left or above it has a label word, or is or has alone in round brackets a unit or a prefix that differs from the heading's. A prefix has no scale, so （¥） differs from 千円.
 - A label word doesn't count within an exempt word, and % doesn't straight after an Arabic digit.

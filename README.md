@@ -85,7 +85,7 @@ func main() {
 | `lunar_calendar` | 明治5年12月2日 |
 | `overlaps_exempt_word` | 均一百円, if 均一 is exempt |
 | `other_unit` | A number cell to the right of or below 構成比, 従業員数 or 北米（USD） |
-| `unclear_cell` | A number cell such as (120), 1,23, ※1 650, Δ58, 2023 or 2023.3 |
+| `unclear_cell` | A number cell such as (120), 1,23, ※1 650, Δ58, 2023 or 2023.3, or $1,500 under a scale |
 
 [NOTES.md](NOTES.md) has the finer rules. There's no limit on a figure's size. On text that's dense with figures, it handles about 10 MB a second on one core, and holds only the current chunk and any unfinished figure, or row of amounts such as USD 1 USD 2. In a table it also keeps the heading's unit, the current cell, and which columns are marked. Each converted cell's record has a copy of that unit, with any spaces in it.
 
@@ -110,6 +110,7 @@ Where tabs part the cells, a bare number is read by its table's heading. That's 
 - **Its table** begins on the next line that isn't blank. It ends at a blank line, a line with no tab, any 単位, or the stream's end.
 - **A number cell** is any but its line's first that has an Arabic digit, and no letter, kanji, kana, % or currency. Δ, ー, ｰ, マイナス and ﾏｲﾅｽ don't count as letters or kana, so Δ58 is one, and is flagged. Other cells are never scaled.
 - It's flagged `other_unit` if a cell to its left or above it has a label word or names another unit, and `unclear_cell` if it isn't one plain number, may be a date, or follows a triangle. Otherwise it's converted.
+- **Under a heading with a scale, it may have one prefix** of any currency before its first digit, as $1,500 and △US$ 20 do. The text can't show whether the scale applies, so such a cell is always flagged. In a line's first cell, under a heading with no scale, or in a table that isn't read, $1,500 is 1500 dollars.
 - **It may be a date** if it's just a year from 1900 to 2199, alone or as in 2023.3, 2023.03, 202303 or 20230301. The day may be any from 01 to 31. So an amount of 202303 with no sign or comma is flagged too.
 
 **A count or a rate with no label word becomes money, with no flag.** The text can't always show what a number counts, so 14 under 店舗 in a table of 千円 becomes 14000円. So does a number under a unit that your tables lack, such as （千株） or （バーツ）, or under one that isn't alone in its cell or in round brackets. List the words that your reports use.

@@ -1,5 +1,7 @@
 // Reads a table's number cell, which has an Arabic digit, and no letter, kanji, kana, % or
-// currency. A sign doesn't count as a letter or kana, even if it's Δ, ー or マイナス.
+// currency. A sign doesn't count as a letter or kana, even if it's Δ, ー or マイナス. If it
+// `may_have_prefix`, as it may under a scale, one prefix before its first digit doesn't count
+// either.
 
 import unicode
 import ./amount { is_right_amount }
@@ -13,7 +15,8 @@ import ./tables { Dictionary }
 
 // Returns the end of the cell whose text begins at `start`, less any spaces, if it's a number cell.
 // No sentence is held back, so a cell is taken to end with its first 。.
-pub fn after_number_cell(start: Cursor, dictionary: Dictionary) -> Cursor? fails NeedMore {
+pub fn after_number_cell(start: Cursor, may_have_prefix: Bool, dictionary: Dictionary) -> Cursor?
+    fails NeedMore {
   claim if is_enclosed(start) and dictionary.is_unstopped() {
     succeeds and if result is some(end) { is_enclosed_up_to(start, end.at) }
   }
@@ -21,7 +24,13 @@ pub fn after_number_cell(start: Cursor, dictionary: Dictionary) -> Cursor? fails
   claim if succeeds and result is some(end) { end.text == start.text }
 
   var end = rest_of_cell(start, dictionary)
-  if not start.text_to(end).chars.any(char => fold(char).is_digit()) { return none }
+  if not has_digit(start.text_to(end)) {
+    if not may_have_prefix { return none }
+    prefix = try dictionary.prefixes.longest_at(end)
+    end = rest_of_cell(prefix.end, dictionary)
+    if not has_digit(prefix.end.text_to(end)) { return none }
+  }
+
   if end.char() == '。' { return end.next() }
   if not end.is_at_cell_end() { return none }
 
@@ -29,10 +38,27 @@ pub fn after_number_cell(start: Cursor, dictionary: Dictionary) -> Cursor? fails
   end
 }
 
+fn has_digit(text: Str) -> Bool { text.chars.any(char => fold(char).is_digit()) }
+
+// Returns true if a cell that begins with `lead` would be a number cell if a digit came next.
+pub fn may_lead_number(lead: Str, may_have_prefix: Bool, dictionary: Dictionary) -> Bool {
+  text = lead.replace("。", " ") + "0"
+  start = Cursor { text, at: 0, is_complete: true }
+  end = after_number_cell(start, may_have_prefix, dictionary) catch _ {
+    panic("a complete text was cut short")
+  }
+
+  end is not none
+}
+
 // Returns where the text before a number cell ends, if one begins between `start` and the byte
 // `end`.
-pub fn before_number_cell(start: Cursor, end: Size, dictionary: Dictionary) -> Cursor?
-    fails NeedMore {
+pub fn before_number_cell(
+  start: Cursor,
+  end: Size,
+  may_have_prefix: Bool,
+  dictionary: Dictionary,
+) -> Cursor? fails NeedMore {
   claim if ends_by_stop(start, end) and dictionary.is_unstopped() {
     succeeds and is_enclosed(result)
   }
@@ -46,14 +72,17 @@ pub fn before_number_cell(start: Cursor, end: Size, dictionary: Dictionary) -> C
     proof if start.text.is_boundary(end) { bytes_between(cursor, Cursor { ..start, at: end }) }
     char = cursor.char()
     cursor = cursor.next()
-    if char == '\t' and after_number_cell(cursor, dictionary) is not none { return text_end }
+    if char == '\t' and after_number_cell(cursor, may_have_prefix, dictionary) is not none {
+      return text_end
+    }
+
     if char is not (' ' | '\t') { text_end = cursor }
   }
 
   none
 }
 
-// Steps over all that a number cell may have, as far as a 。.
+// Steps over all that a number cell may have, as far as a 。 or a currency.
 pub fn rest_of_cell(inside: Cursor, dictionary: Dictionary) -> Cursor fails NeedMore {
   claim if is_enclosed(inside) and dictionary.is_unstopped() { succeeds and is_enclosed(result) }
   claim if succeeds { inside.leads_to(result) }

@@ -29,5 +29,6 @@ pub type Flag =
   // It's a table's cell that may not be in the heading's unit, as one under 構成比 or （USD）
   // isn't.
   | other_unit
-  // It's a table's cell that isn't one plain number, or may be a date, as in (120) or 2023.3.
+  // It's a table's cell that isn't one plain number, or may be a date, as in (120), $5 or
+  // 2023.3.
   | unclear_cell

@@ -2,7 +2,7 @@
 // keeps track of the table that they're in.
 
 import ./amount { is_right_amount }
-import ./cell { after_number_cell, before_number_cell, is_wording }
+import ./cell { after_number_cell, before_number_cell, is_wording, may_lead_number }
 import ./characters { fold, is_triangle, minus_words }
 import ./cursor { Cursor, NeedMore }
 import ./figure { Figure, Heading }
@@ -33,7 +33,8 @@ type Table {
   // The current cell so far.
   cell: Text = "",
   place: Place = :settled,
-  // How many of its characters are wording. Those of マイナス stop counting once it's whole.
+  // How many of its characters are wording. Those of マイナス stop counting once it's whole, and
+  // those of a prefix at the next 。.
   wording_count: Size = 0,
   // The line so far ends in a triangle or マイナス, and perhaps blanks or a word such as 約.
   ends_in_sign: Bool = false,
@@ -95,7 +96,7 @@ pub fn Sheet.cell_at(self, start: Cursor, dictionary: Dictionary) -> Figure? fai
   some(current) = @current else return none
   if current.place is not (:start | :after_stop) or current.wording_count > 0 { return none }
   if start.char() == ' ' { return none }
-  end = try after_number_cell(start, dictionary)
+  end = try after_number_cell(start, current.has_scale(), dictionary)
 
   if current.is_row_marked or current.marked_columns.has(@line.column) {
     return Figure.flagged(start.at, end.at, :other_unit)
@@ -121,11 +122,11 @@ pub fn Sheet.fit(self, take figure: Figure, start: Cursor, dictionary: Dictionar
     result == figure or (result.plain is none and result.heading is none)
   }
 
-  if @current is none { return figure }
+  some(current) = @current else return figure
 
   // A sign takes in the tabs after it, but a number cell has a record of its own.
   if figure.outcome is :flagged(flag)
-      and before_number_cell(start, figure.end, dictionary) is some(end) {
+      and before_number_cell(start, figure.end, current.has_scale(), dictionary) is some(end) {
     return Figure.flagged(start.at, end.at, flag)
   }
 
@@ -176,6 +177,8 @@ fn Line.after(self, char: Char) -> Line {
   }
 }
 
+fn Table.has_scale(self) -> Bool { not @unit.scale.is_empty() }
+
 // `char` is folded, and comes after `line`.
 fn Table.is_ended_by(self, char: Char, line: Line) -> Bool {
   match char {
@@ -209,6 +212,14 @@ fn Table.add(edit self, char: Char, line: Line, dictionary: Dictionary) {
         @ends_in_sign = true
       } else if not may_follow_sign(char) {
         @ends_in_sign = is_triangle(char)
+      }
+
+      if char == '。' and @place == :after_stop and @wording_count > 0 {
+        if may_lead_number(@cell, @has_scale(), dictionary) {
+          @wording_count = 0
+        } else {
+          @place = :settled
+        }
       }
     }
   }

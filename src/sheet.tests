@@ -139,9 +139,10 @@ test "a cell after a sign is unclear, if they're on one line" {
   expect records_in("甲→−→40") == "40=JPY"
 }
 
-test "a cell with wording or a currency is no number cell" {
-  expect records_in("甲→{each("5%", "５ ％", "5千", "5a", "δ5", "5ｹ", "5〇", "$5", "5 €", "－")}")
-    == ""
+test "a cell with wording, or any currency but one prefix, is no number cell" {
+  expect records_in(
+    "甲→{each("5%", "５ ％", "5千", "5a", "δ5", "5ｹ", "5〇", "$$5", "USD $5", "5 €", "－")}"
+  ) == ""
 }
 
 test "a cell with a sign that's a letter or kana is flagged" {
@@ -273,4 +274,11 @@ test "another unit comes before a prefix, and a cell with any wording is read as
 test "so is one with a prefix in a line's first cell, or under a heading with no scale" {
   expect read("（単位：ドル）⏎売上高→$1,500") == ("（単位：ドル）⏎売上高→$1500", "$1,500=USD")
   expect records_in("$1,500→2") == "$1,500=USD 2=JPY"
+}
+
+test "a cell with a prefix has one record, even after a sign or with a 。 in it" {
+  expect records_in("甲→△→US$ 40→5") == "△=unclear_sign US$ 40=unclear_cell 5=JPY"
+  expect records_in("甲→$1。→※。$2→US$。3→※。USD。。4→ドル。5→USD。EUR。6")
+    == "$1。=unclear_cell $2=unclear_cell 3=unclear_cell 4=unclear_cell"
+  expect read("単位：円⏎甲→US$。3").1 == ""
 }

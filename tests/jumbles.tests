@@ -52,7 +52,8 @@ const headings = "単位: (単位: (単位:千万円) 単位:円 金額 千 万 
 pub const dual_years =
   "令和5(2023)年 2023年（R5年） 2023( 令和5年( 5( 2023 R5 令和元 年 ( ) 年) )年 _ 4月 〜 -5円 USD"
 
-const cells = "| | | 1 2 1,234 , . _ ; ^ 。 △ Δ ー マイナス マイ ( ) 約 ¥ 円 USD 3万円 千万円 率 %"
+const cells =
+  "| | | 1 2 1,234 , . _ ; ^ 。 △ Δ ー マイナス マイ ( ) 約 ¥ US$ 円 USD 3万円 千万円 率 %"
 
 pub fn any_jumbles(seed: u64) -> List<Text> {
   jumbles(seed, "{numerals} {marks} {contexts}")
