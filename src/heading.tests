@@ -48,3 +48,14 @@ test "an exempt unit has no record" {
   tables = Tables { ..sample_tables(), exempt_words: ["千万円"] }
   expect normalize("単位：千万円" + each("", "、％"), tables).records == []
 }
+
+test "a prefix and a scale are a unit, though they make no heading" {
+  expect flagged("（単位：US$百万）\n売上高\t1,500") == ("US$百万", :unit_heading)
+  expect flagged("（単位：千US$）") == ("千US$", :unit_heading)
+  expect flagged("売上高 USD百万") == ("USD百万", :unit_heading)
+}
+
+test "a prefix and any other numeral are an amount" {
+  expect converted("US$1百万") == "US$1000000"
+  expect converted("¥千五百") == "¥1500"
+}

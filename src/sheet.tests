@@ -282,3 +282,14 @@ test "a cell with a prefix has one record, even after a sign or with a 。 in it
     == "$1。=unclear_cell $2=unclear_cell 3=unclear_cell 4=unclear_cell"
   expect read("単位：円⏎甲→US$。3").1 == ""
 }
+
+test "a unit that's written with a prefix is flagged, and marks cells if it differs" {
+  labels = "（単位：百万円）⏎科目→本社→北米（千US$）→欧州（EUR 百万）→USD千→国内（¥百万）⏎"
+  flags =
+    ["百万円", "千US$", "EUR 百万", "USD千", "¥百万"].map(unit => "{unit}=unit_heading").join(" ")
+  expect read("{labels}売上高→1→2→3→4→5")
+    == (
+      "{labels}売上高→1000000円→2→3→4→5000000円",
+      "{flags} 1=JPY 2=other_unit 3=other_unit 4=other_unit 5=JPY",
+    )
+}
