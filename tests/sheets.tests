@@ -51,8 +51,9 @@ fn lines_of(text: Str) -> List<List<Cell>> {
 }
 
 fn unit_of(text: Str, position: Position = :suffix) -> Unit? {
-  for (scale, zeros) in scales.first_items(if position == :suffix { scales.size } else { 1 }) {
-    word = (text.strip_prefix(scale) else continue).trim()
+  for (scale, zeros) in scales {
+    before_scale = if position == :prefix { text.strip_suffix(scale) } else { none }
+    word = (text.strip_prefix(scale) else before_scale else continue).trim()
     if known.currencies.first_where(row => row.word == word and row.position == position)
         is some(row) {
       return Unit { zeros, word, code: row.code }
@@ -206,11 +207,11 @@ fn model(text: Str) -> List<Reading> {
 }
 
 // An underscore stands for a space.
-const headings = "（単位：千円） 表_単位:百万_ＵＳＤ_ 計画|(_金額単位_:_億ドル)| ||単位:円 単位:千万円 甲|乙|単位:兆円 |額(単位:万円) (単位:千円、%) (単位:千万円、%) 甲|額(単位:_千万_USD)|1"
+const headings = "（単位：千円） 表_単位:百万_ＵＳＤ_ 計画|(_金額単位_:_億ドル)| ||単位:円 単位:千万円 甲|乙|単位:兆円 |額(単位:万円) (単位:千円、%) (単位:千万円、%) (単位:US$百万) 単位:千¥ 甲|額(単位:_千万_USD)|1"
 
 const numbers = "1 0 ２３ 1,234 1.5 0.0120 △7 -_8 −9 Δ58 ー58 ﾏｲﾅｽ_5 2023 2,023 12345678901234567890 $1,500 △US$_20"
 
-const scraps = "1 5 , . _ _ △ ▼ - ± ( ) ( ) ※ % 率 日比谷 甲 円 千円 万 億 千万円 USD ¥ $ US$ 3万円 234万円 マイナス ﾏｲﾅｽ マイ ナス Δ ー ｰ 約 令和5年 年 (千円) (ドル) 単位"
+const scraps = "1 5 , . _ _ △ ▼ - ± ( ) ( ) ※ % 率 日比谷 甲 円 千円 万 億 千万円 USD ¥ $ US$ 3万円 234万円 マイナス ﾏｲﾅｽ マイ ナス Δ ー ｰ 約 令和5年 年 (千円) (ドル) (¥千) (百万_US$) €千万 単位"
 
 pub fn pick(edit rng: random.Rng, pieces: Str) -> Text {
   choices = pieces.words().list()
