@@ -35,7 +35,7 @@ Each says what the library does for now.
 - Two kanji digits in counting order, as in 二三万円, may be a guess, and are flagged. In a date they're just digits.
 - Numbers joined by a dash, 〜, /, 、, から, と, 及び, もしくは or the like are one figure, and are flagged if they share a currency. 1万円〜2万円 is two amounts.
 - 及び, および, 並びに, ならびに, もしくは, 若しくは and あるいは leave two complete figures apart, as in US$1.5億および2,500万ユーロ. They're one flagged figure if the first may share the second's unit in the same currency, as in $3及び5億ドル, or its 年 or 月.
-- 千円, 百万円 and 十億円 with no digit are amounts only if they have a sign, a prefix, or hiragana beside them.
+- 千円, 百万円 and 十億円 with no digit are amounts only if they have a sign, a prefix as well, or hiragana beside them.
 - One or two digits, spaces, and 千, 百万 or 十億 with a currency are flagged if 未満 or 単位 follows at once, since the digits may be a footnote's number.
 - An amount is flagged if thousand, million, billion, trillion, lakh, crore, mn or bn follows it, in any capitals, even after a tab, a hyphen or an opening bracket. So it is if K, M, MM, B, mil, bil, mln, bln, tn, trn, Mio or Mrd follows as a whole word, with no letter or digit after it. T isn't a scale, since it also means tons.
 - Those scales count after a suffix too, as in 1,500 USD million. But the short ones don't after a suffix in kanji or kana, so 500万円 B社 is converted.
@@ -84,13 +84,15 @@ Each says what the library does for now.
 **Headings and cells**
 - A heading is 単位 or 金額単位, a colon and a unit. It has to be its line's last text, and only the line's first cell may have other text.
 - A unit with a scale is flagged `unit_heading` wherever it follows 単位 and a colon, with at most spaces between, even if its line is no heading or there are no label words. The record has just the unit, and a number after it doesn't share its currency, so the 1,500 of 単位：千USD 1,500 is left alone.
+- A prefix and just one of a heading's seven scales, in either order and with any spaces between, is a unit too, though it makes no heading. It's flagged `unit_heading` after 単位 and a colon, and alone in round brackets or in a table's cell. Elsewhere it's flagged so if it would be an amount and has no sign or suffix. So in prose, US$百万 is flagged, 千US$ is left alone, and △US$百万 and $百万ドル are amounts.
+- Such a unit is flagged `unclear_sign` with a sign that only its bracket or a tab parts it from, as in △（US$百万）.
 - Only a heading's seven scales are flagged in that way. Any other unit, as in （単位：10億円）, and a second one, as in （単位：円、千万円）, are read as any other text is.
 - A heading's brackets are a matching pair of (), [], <>, 【】, 〔〕, 〈〉 or 《》. Spaces may stand between its parts, and between a scale and its currency.
 - A table begins on the next line that isn't blank. It ends at a blank line, a line with no tab, or any 単位, even in an exempt word. The cells before that 単位 on its line are still the table's.
 - A number cell is any but its line's first that has an Arabic digit, and no letter of any script, kanji, kana, % or currency from the tables. Δ, ー, ｰ, マイナス and ﾏｲﾅｽ don't count as letters or kana, wherever they are in it, but a cell with one is never converted.
 - Under a heading with a scale, one prefix of any currency before a cell's first digit doesn't keep it from being a number cell, but it's never converted. So $1,500, △US$ 20 and $(30) are flagged, and $1.5百万 and 約$2,000 are read as any other text is.
 - No sentence is held back, so a cell is judged at its first 。 after a digit, and 1。 is flagged even if a word follows. A record begins after any earlier 。.
-- A number cell is flagged `other_unit` if a cell to its left or above it has a label word, or is or has alone in round brackets a unit or a prefix that differs from the heading's. A prefix has no scale, so （¥） differs from 千円.
+- A number cell is flagged `other_unit` if a cell to its left or above it has a label word, or is or has alone in round brackets a unit or a prefix that differs from the heading's. A prefix by itself has no scale, so （¥） differs from 千円.
 - A label word doesn't count within an exempt word, and % doesn't straight after an Arabic digit.
 - Otherwise it's flagged `unclear_cell` unless it's one well-formed number, perhaps after △, ▲, - or − and spaces. So it is if it may be a date, or if a triangle or マイナス ends the text before it on its line, even with 約, an opening bracket or the like between.
 - A number cell may be a date if it's just four digits from 1900 to 2199, in either width. They may be alone, or before a point and a month from 1 to 12 with or without a leading zero, or before a month from 01 to 12 and perhaps a day from 01 to 31, whether or not that month has the day.

@@ -76,7 +76,7 @@ func main() {
 | `vague_number` | 数百万円, 100万余円, 二三万円, 〇〇円 |
 | `unclear_edge` | 1 234円, 北陸十万円, $5M, US$1,500 Million, 10 USD 1,500, USD 3ヶ月物, the 百万円 of (1,234)百万円の, the rest of a wrapped amount |
 | `unclear_sign` | ▼5万円, Δ5万円, the ー5万円 of 利益はー5万円, ±5万円, △▲5万円, 5万円▲, △ and 5万円 with a tab between |
-| `unit_heading` | (単位：百万円), 単位：億円, （単位：千万円、％） |
+| `unit_heading` | (単位：百万円), 単位：億円, （単位：千万円、％）, （千US$）, USD百万 |
 | `two_currencies` | $5円, CNY ¥1,000, ¥1,000 (CNY) |
 | `no_such_date` | 2023年2月29日, 令和5（2024）年 |
 | `outside_era` | 令和元年4月, 昭和65年, 平成35（2023）年 |
@@ -107,7 +107,8 @@ Where tabs part the cells, a bare number is read by its table's heading. That's 
 ```
 
 - **A heading** is 単位 or 金額単位, a colon and a unit, perhaps with spaces and in brackets. A unit is a currency's suffix, perhaps after 千, 万, 百万, 千万, 億, 十億 or 兆. The heading stays as written. A unit with one of those scales is flagged `unit_heading` wherever it follows 単位 and a colon, even if its table isn't read.
-- **Its table** begins on the next line that isn't blank. It ends at a blank line, a line with no tab, any 単位, or the stream's end.
+- **A prefix and one of those scales,** as in US$百万 or 千US$, are a unit too. It stays as written, and is flagged `unit_heading` after 単位 and a colon, alone in round brackets or in a table's cell, and wherever else it would be an amount with no sign or suffix. Alone in a cell or in round brackets, it marks its line and column if its currency or scale isn't the heading's. **But a heading still needs a suffix for its table to be read.**
+- **A heading's table** begins on the next line that isn't blank. It ends at a blank line, a line with no tab, any 単位, or the stream's end.
 - **A number cell** is any but its line's first that has an Arabic digit, and no letter, kanji, kana, % or currency. Δ, ー, ｰ, マイナス and ﾏｲﾅｽ don't count as letters or kana, so Δ58 is one, and is flagged. Other cells are never scaled.
 - It's flagged `other_unit` if a cell to its left or above it has a label word or names another unit, and `unclear_cell` if it isn't one plain number, may be a date, or follows a triangle. Otherwise it's converted.
 - **Under a heading with a scale, it may have one prefix** of any currency before its first digit, as $1,500 and △US$ 20 do. The text can't show whether the scale applies, so such a cell is always flagged. In a line's first cell, under a heading with no scale, or in a table that isn't read, $1,500 is 1500 dollars.
@@ -122,6 +123,7 @@ Where tabs part the cells, a bare number is read by its table's heading. That's 
 **These tables aren't read,** and their bare numbers get no record:
 - One that's set out with spaces, commas or ruled lines.
 - One whose heading has more than a unit, as （単位：千円、％） does, or has no 単位 and colon, or a currency that your tables lack, as （単位：千バーツ） does.
+- One whose heading's unit has no suffix, as （単位：US$百万） and （単位：千US$） don't.
 - One whose heading has text after it on its line, or before it in any cell but the first, as 科目→金額（単位：千円） does.
 - One that a line with no tab, such as a date, parts from its heading. Nor is the rest of a table after such a line, a blank line or a 単位.
 
@@ -181,7 +183,7 @@ Those proofs stop short in four ways. The tests below try each, but [REVIEWS.md]
 - That each amount takes in its own currency, scale and sign, and that half of a pair isn't converted alone. Generated rows, footnotes, signs, scales, pairs, broken and wrapped numbers, short years, and names and other currencies beside figures are checked against what their writer meant, and generated text is searched for a triangle or digits that an amount left behind.
 - That a year which is written both ways is found, and is converted or flagged whole. Generated dates in each form are checked against a model of the eras.
 - Which text is a heading, a table or a number cell, that each number cell gets one record by its own table's heading, and which cells are flagged. Generated tables are compared with a slow model of the rules, and their output is pushed again to check that nothing is scaled twice.
-- That a unit with a scale is flagged after 単位 and a colon, which is tried in generated surroundings, and that a cell gets a record with any sign that's known in prose.
+- That a unit with a scale is flagged after 単位 and a colon, and one with a prefix in brackets and cells too, which is tried in generated surroundings. That a cell with a prefix is flagged under a scale, and that a cell gets a record with any sign that's known in prose.
 - That the result doesn't depend on where chunks are cut, and that a figure isn't held longer than it needs to be within its line. After each chunk, the stream is compared with a fresh scan of all its input, with the usual tables and with generated ones.
 - That a plain form doesn't run into its neighbors and come to mean something else.
 - Which tables are refused, reading an era's days from its row, and that each of your currencies and eras is found.

@@ -104,6 +104,7 @@ pub fn amount_at(
 
   if parts.doubt(trail, dictionary) is some(flag) { return parts.flagged(flag) }
   figure = parts.convert() catch Flag(flag) { return parts.flagged(flag) }
+  if parts.is_unit() { return parts.flagged(:unit_heading) }
   proof parts_are_amount(parts, figure, dictionary)
   figure
 }
@@ -204,7 +205,7 @@ fn Parts.has_currency(self, dictionary: Dictionary) -> Bool fails NeedMore {
     or (@prefix is not none and not is_surely_year(@numeral_start, @numeral_end, dictionary))
 }
 
-fn prefix_at(start: Cursor, dictionary: Dictionary) -> Word? fails NeedMore {
+pub fn prefix_at(start: Cursor, dictionary: Dictionary) -> Word? fails NeedMore {
   claim if is_enclosed(start) and dictionary.is_unstopped() {
     succeeds and is_enclosed(result?.end)
   }
@@ -273,6 +274,11 @@ fn after_footnote_scale(start: Cursor, dictionary: Dictionary) -> Cursor? fails 
 fn Parts.end(self) -> Cursor { @hundredths?.end else @suffix?.end else @numeral_end }
 
 fn Parts.numeral(self) -> Str { @numeral_start.text_to(@numeral_end) }
+
+// Nobody writes an amount as US$百万, which is a prefix and a scale with nothing else.
+fn Parts.is_unit(self) -> Bool {
+  @sign is none and @suffix is none and number.spaced_units.has(@numeral())
+}
 
 fn Parts.flagged(self, flag: Flag) -> Figure {
   Figure { ..Figure.flagged(@start.at, @end().at, flag), spare_word: @spare_word() }

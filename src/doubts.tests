@@ -60,7 +60,10 @@ test "a suffix in kana is treated as one in kanji is" {
   expect flagged("１　ドルコスト平均法") == ("１　ドル", :unclear_edge)
 }
 
-test "a prefix shows that a scale is an amount" { expect converted("(¥百万)") == "(¥1000000)" }
+test "a prefix and a suffix show that a scale is an amount" {
+  expect converted("(¥百万円)") == "(¥1000000円)"
+  expect flagged("(¥百万)") == ("¥百万", :unit_heading)
+}
 
 test "a scale isn't dropped for how it's set off or shortened" {
   expect flagged("US$1,500" + each("  百万", "（千）", "-million", " mln"))

@@ -12,7 +12,7 @@ pub type Flag =
   | two_currencies
   // It may or may not be negative, as in ▼5万円, △▲5万円 or 5万円▲.
   | unclear_sign
-  // It may be the scale of a table, as in (単位：百万円).
+  // It may be the scale of a table, as in (単位：百万円) or US$百万.
   | unit_heading
   // The calendar has no such day, as in 2023年2月29日.
   | no_such_date

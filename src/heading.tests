@@ -59,3 +59,18 @@ test "a prefix and any other numeral are an amount" {
   expect converted("US$1百万") == "US$1000000"
   expect converted("¥千五百") == "¥1500"
 }
+
+test "so are a prefix and a scale with a sign or a suffix" {
+  expect converted("△US$百万、¥▲千、$百万ドル") == "-US$1000000、-¥1000、$1000000ドル"
+  expect converted("単位：¥千五百") == "単位：¥1500"
+}
+
+test "elsewhere, a prefix and a scale that would be no amount are read as any other text is" {
+  expect is_left_alone(
+    each("売上高 千US$", "（千US$建て）", "［千US$］", "甲\t千US$\t", "（千EUROPE）")
+  )
+  expect normalize("単位：円\n千US$\n単位：千EUROPE").records == []
+  expect flagged("計 ¥万") == ("¥万", :malformed_number)
+  expect flagged("（HK$百万）") == ("$百万", :unclear_edge)
+  expect flagged("△（US$百万）") == ("△（US$百万", :unclear_sign)
+}

@@ -3,7 +3,7 @@
 import ./cursor { Cursor, NeedMore }
 import ./exemptions
 import ./figure { Figure }
-import ./heading { Unit, unit_at }
+import ./heading { Unit, prefixed_unit_at, unit_at }
 import ./tables { Dictionary }
 
 // Returns true if a whole cell has a label word, or names a unit that isn't its table's `unit`.
@@ -48,6 +48,9 @@ fn is_other_unit(edge: Cursor, unit: Unit, is_in_brackets: Bool, dictionary: Dic
   (unit_at(start, dictionary) is some(found)
       and found.unit != unit
       and is_closed(found.end, is_in_brackets))
+    or (prefixed_unit_at(start, dictionary) is some(prefixed)
+      and prefixed.unit != unit
+      and is_closed(prefixed.end, is_in_brackets))
     or (dictionary.prefixes.longest_at(start) is some(prefix)
       and Unit { scale: "", code: dictionary.currencies[prefix.row].code } != unit
       and is_closed(prefix.end, is_in_brackets))

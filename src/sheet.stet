@@ -6,7 +6,7 @@ import ./cell { after_number_cell, before_number_cell, is_wording, may_lead_numb
 import ./characters { fold, is_triangle, minus_words }
 import ./cursor { Cursor, NeedMore }
 import ./figure { Figure, Heading }
-import ./heading { Lead, Unit, UnitMatch, scaled_unit_at, unit_at }
+import ./heading { Lead, Unit, UnitMatch, prefixed_unit_at, scaled_unit_at, unit_at }
 import ./labels { is_closed, marks_other_unit }
 import ./sign { may_follow_sign }
 import ./stops { ends_by_stop, is_enclosed, is_enclosed_up_to }
@@ -60,7 +60,7 @@ pub fn Sheet.heading_at(self, start: Cursor, dictionary: Dictionary) -> (UnitMat
 }
 
 // Returns the flagged figure, if a unit with a scale begins at `start`, after 単位 and a colon.
-// That isn't an amount, even if its line is no heading.
+// That isn't an amount, even if its line is no heading. Nor is a lone one that has a prefix.
 pub fn Sheet.stated_unit_at(self, start: Cursor, dictionary: Dictionary) -> Figure? fails NeedMore {
   claim if is_enclosed(start) and dictionary.is_unstopped() {
     succeeds and if result is some(figure) { ends_by_stop(start, figure.end) }
@@ -68,9 +68,35 @@ pub fn Sheet.stated_unit_at(self, start: Cursor, dictionary: Dictionary) -> Figu
 
   claim if succeeds and result is some(figure) { figure.plain is none and figure.heading is none }
 
-  if @line.lead.stage != :colon { return none }
-  found = try scaled_unit_at(start, dictionary)
+  found = if @line.lead.stage == :colon {
+    try (scaled_unit_at(start, dictionary) else prefixed_unit_at(start, dictionary))
+  } else {
+    try @lone_prefixed_unit_at(start, dictionary)
+  }
+
   Figure.flagged(start.at, found.end.at, :unit_heading)
+}
+
+// Returns such a unit as US$百万, if it's alone in round brackets or is a whole cell of a table.
+fn Sheet.lone_prefixed_unit_at(self, start: Cursor, dictionary: Dictionary) -> UnitMatch?
+    fails NeedMore {
+  is_in_brackets = @line.lead.opens_brackets()
+  if not (is_in_brackets or @begins_cell()) { return none }
+  found = try prefixed_unit_at(start, dictionary)
+
+  // A line with no tab is no part of a table.
+  is_alone = if is_in_brackets or @line.column > 0 {
+    is_closed(found.end, is_in_brackets)
+  } else {
+    found.end.skip_spaces().char() == '\t'
+  }
+
+  if is_alone { found } else { none }
+}
+
+// Returns true if there's a table, and its current cell has only spaces so far.
+fn Sheet.begins_cell(self) -> Bool {
+  @current is some(current) and (not @line.has_text or current.place == :start)
 }
 
 // Moves to the end of a heading's line. The line break then counts as a blank line's.
@@ -140,8 +166,8 @@ pub fn Sheet.fit(self, take figure: Figure, start: Cursor, dictionary: Dictionar
 
 // Returns true if a unit at `start` is a whole cell of a table, or is alone in round brackets.
 fn Sheet.has_lone_unit(self, start: Cursor, dictionary: Dictionary) -> Bool fails NeedMore {
-  is_in_brackets = @line.lead.stage == :bracket and @line.lead.closer == ')'
-  (is_in_brackets or not @line.has_text or @current?.place == :start)
+  is_in_brackets = @line.lead.opens_brackets()
+  (is_in_brackets or @begins_cell())
     and unit_at(start, dictionary) is some(found)
     and is_closed(found.end, is_in_brackets)
 }

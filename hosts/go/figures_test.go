@@ -46,12 +46,12 @@ func normalize(t testing.TB, n *Normalizer, text string, chunkSize int) Output {
 }
 
 func TestRecords(t *testing.T) {
-	const text = "三菱は１．５億ドル、3〜5万円、¥千、平成元年二月"
-	want := Output{"三菱は150000000ドル、3〜5万円、¥1000、1989年2月", []Record{
+	const text = "三菱は１．５億ドル、3〜5万円、¥百、平成元年二月"
+	want := Output{"三菱は150000000ドル、3〜5万円、¥100、1989年2月", []Record{
 		{InputOffset: 9, OutputOffset: 9, Original: "１．５億ドル", Replacement: "150000000ドル", Amount: &Amount{"150000000", "USD"}},
 		{InputOffset: 30, OutputOffset: 27, Original: "3〜5万円", Replacement: "3〜5万円", Flag: "range"},
-		{InputOffset: 44, OutputOffset: 41, Original: "¥千", Replacement: "¥1000", Amount: &Amount{"1000", "JPY"}},
-		{InputOffset: 52, OutputOffset: 50, Original: "平成元年二月", Replacement: "1989年2月", Date: &Date{1989, 2, 0}},
+		{InputOffset: 44, OutputOffset: 41, Original: "¥百", Replacement: "¥100", Amount: &Amount{"100", "JPY"}},
+		{InputOffset: 52, OutputOffset: 49, Original: "平成元年二月", Replacement: "1989年2月", Date: &Date{1989, 2, 0}},
 	}}
 
 	n := newNormalizer(t)
