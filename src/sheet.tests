@@ -293,3 +293,18 @@ test "a unit that's written with a prefix is flagged, and marks cells if it diff
       "{flags} 1=JPY 2=other_unit 3=other_unit 4=other_unit 5=JPY",
     )
 }
+
+test "a label word that's spaced out still marks cells" {
+  text = "（単位：千円）⏎品名→数　量→金　額⏎鋼材→100→1,500⏎従 業 員 数→7→8"
+  expect read(text)
+    == (
+      text.replace("1,500", "1500000円"),
+      "千円=unit_heading 100=other_unit 1,500=JPY 7=other_unit 8=other_unit",
+    )
+}
+
+test "a heading that's spaced out still ends a table, and begins its own" {
+  expect read("（単位：千円）⏎甲→1⏎（単　位：百万円）→⏎乙→2").0
+    == "（単位：千円）⏎甲→1000円⏎（単　位：百万円）→⏎乙→2000000円"
+  expect read("（金 額 単 位：千万円）⏎甲→1").0 == "（金 額 単 位：千万円）⏎甲→10000000円"
+}
