@@ -32,6 +32,8 @@ const scales: List<(Text, Int)> = [
 
 fn narrow(text: Str) -> Text { Text.from_chars(text.chars.map(fold)) }
 
+fn unspaced(text: Str) -> Text { text.replace(" ", "") }
+
 fn lines_of(text: Str) -> List<List<Cell>> {
   var lines = List<List<Cell>>(), line_start = 0
   for line in text.split('\n') {
@@ -71,8 +73,8 @@ fn heading_of(line: [Cell]) -> (Heading, Unit)? {
 
   cell = line[column]
   (before, rest) = cell.text.cut_last(':')
-  name = try before.trim().strip_suffix("単位")
-  other = name.trim_suffix("金額").trim()
+  lead = unspaced(before)
+  other = (try lead.strip_suffix("単位")).trim_suffix("金額")
   (other_text, after) = if (try rest).ends_with(")") {
     (try other.strip_suffix("("), (try rest).trim_suffix(")"))
   } else {
@@ -113,7 +115,7 @@ fn Cell.is_number(self, unit: Unit) -> Bool {
 fn Cell.marks(self, unit: Unit) -> Bool {
   var rest = @text.replace("日比谷", "_")
   for digit in 0..10 { rest = rest.replace("{digit}%", "_") }
-  if known.label_words.any(word => rest.contains(word)) { return true }
+  if known.label_words.any(word => unspaced(rest).contains(word)) { return true }
 
   var names = [@text].list()
   for at, part in @text.split('(').list() {
@@ -194,7 +196,7 @@ fn model(text: Str) -> List<Reading> {
       if is_blank or row.size == 1 { break }
 
       rows.push(row)
-      end = row.find_where(cell => cell.text.contains("単位"))
+      end = row.find_where(cell => unspaced(cell.text).contains("単位"))
       for column in 1..(end else row.size) {
         if row[column].is_number(unit) { readings.push(reading(rows, column, heading, unit)) }
       }
@@ -207,11 +209,11 @@ fn model(text: Str) -> List<Reading> {
 }
 
 // An underscore stands for a space.
-const headings = "（単位：千円） 表_単位:百万_ＵＳＤ_ 計画|(_金額単位_:_億ドル)| ||単位:円 単位:千万円 甲|乙|単位:兆円 |額(単位:万円) (単位:千円、%) (単位:千万円、%) (単位:US$百万) 単位:千¥ 甲|額(単位:_千万_USD)|1"
+const headings = "（単位：千円） 表_単位:百万_ＵＳＤ_ 計画|(_金額単位_:_億ドル)| ||単位:円 単位:千万円 甲|乙|単位:兆円 |額(単位:万円) (単位:千円、%) (単位:千万円、%) |(金_額_単__位:万円) (単位:US$百万) 単位:千¥ 甲|額(単位:_千万_USD)|1"
 
 const numbers = "1 0 ２３ 1,234 1.5 0.0120 △7 -_8 −9 Δ58 ー58 ﾏｲﾅｽ_5 2023 2,023 12345678901234567890 $1,500 △US$_20"
 
-const scraps = "1 5 , . _ _ △ ▼ - ± ( ) ( ) ※ % 率 日比谷 甲 円 千円 万 億 千万円 USD ¥ $ US$ 3万円 234万円 マイナス ﾏｲﾅｽ マイ ナス Δ ー ｰ 約 令和5年 年 (千円) (ドル) (¥千) (百万_US$) €千万 単位"
+const scraps = "1 5 , . _ _ △ ▼ - ± ( ) ( ) ※ % 率 日比谷 甲 円 千円 万 億 千万円 USD ¥ $ US$ 3万円 234万円 マイナス ﾏｲﾅｽ マイ ナス Δ ー ｰ 約 令和5年 年 (千円) (ドル) (¥千) (百万_US$) €千万 数 量 数_量 日_比谷 単 位 単位"
 
 pub fn pick(edit rng: random.Rng, pieces: Str) -> Text {
   choices = pieces.words().list()
@@ -316,6 +318,37 @@ test "under a scale, a prefix and a number are flagged and never an amount" (see
     found = normalize(text).records.filter(record => record.reading().overlaps(place))
     expect (text, found.map(record => (record.original, record.outcome is :flagged(_))))
       == (text, [(cell, true)])
+  }
+}
+
+fn spaced_out(edit rng: random.Rng, word: Str) -> Text {
+  var text = ""
+  for char in word.chars {
+    if not text.is_empty() {
+      text.add(pick(edit rng, "_ \u{3000} \u{a0} \u{2003} \u{200b}").repeat(rng.below(3)))
+    }
+
+    text.push_char(char)
+  }
+
+  text
+}
+
+fn results_of(text: Str) -> List<(Text, Text)> {
+  normalize(text).records.map(record => (record.original, record.reading().result))
+}
+
+test "spaces within a label word, 単位 or 金額単位 change no record" (seed: u64) {
+  var rng = random.new(seed)
+  for sheet in any_sheets(seed) {
+    label = known.label_words[rng.below(known.label_words.size)]
+    text = sheet.replace("率", label) + "\n（注）２　百万円単位で表示"
+    var spaced = copy text
+    for word in [label[..], "金額単位", "単位"] {
+      spaced = spaced.replace(word, spaced_out(edit rng, word))
+    }
+
+    expect (spaced, results_of(spaced)) == (spaced, results_of(text))
   }
 }
 
