@@ -83,6 +83,7 @@ Each says what the library does for now.
 
 **Headings and cells**
 - A heading is 単位 or 金額単位, a colon and a unit. It has to be its line's last text, and only the line's first cell may have other text.
+- Spaces of any width between the characters of a label word, 単位 or 金額単位 make no difference, but a tab or a line break parts them. That goes for the spaces in a label word as the tables list it, and for the 単位 of a footnote. A currency or an exempt word has to be written as it's listed.
 - A unit with a scale is flagged `unit_heading` wherever it follows 単位 and a colon, with at most spaces between, even if its line is no heading or there are no label words. The record has just the unit, and a number after it doesn't share its currency, so the 1,500 of 単位：千USD 1,500 is left alone.
 - A prefix and just one of a heading's seven scales, in either order and with any spaces between, is a unit too, though it makes no heading. It's flagged `unit_heading` after 単位 and a colon, and alone in round brackets or in a table's cell. Elsewhere it's flagged so if it would be an amount and has no sign or suffix. So in prose, US$百万 is flagged, 千US$ is left alone, and △US$百万 and $百万ドル are amounts.
 - Such a unit is flagged `unclear_sign` with a sign that only its bracket or a tab parts it from, as in △（US$百万）.

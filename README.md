@@ -113,6 +113,7 @@ Where tabs part the cells, a bare number is read by its table's heading. That's 
 - It's flagged `other_unit` if a cell to its left or above it has a label word or names another unit, and `unclear_cell` if it isn't one plain number, may be a date, or follows a triangle. Otherwise it's converted.
 - **Under a heading with a scale, it may have one prefix** of any currency before its first digit, as $1,500 and △US$ 20 do. The text can't show whether the scale applies, so such a cell is always flagged. In a line's first cell, under a heading with no scale, or in a table that isn't read, $1,500 is 1500 dollars.
 - **It may be a date** if it's just a year from 1900 to 2199, alone or as in 2023.3, 2023.03, 202303 or 20230301. The day may be any from 01 to 31. So an amount of 202303 with no sign or comma is flagged too.
+- **A label may be spaced out.** 数　量 counts as 数量 does, and 単　位 as 単位. A currency or an exempt word that's spaced out isn't found.
 
 **A count or a rate with no label word becomes money, with no flag.** The text can't always show what a number counts, so 14 under 店舗 in a table of 千円 becomes 14000円. So does a number under a unit that your tables lack, such as （千株） or （バーツ）, or under one that isn't alone in its cell or in round brackets. List the words that your reports use.
 
@@ -182,7 +183,7 @@ Those proofs stop short in four ways. The tests below try each, but [REVIEWS.md]
 - Which text is a figure, where it begins and ends, and which figures are flagged. That includes that a name gets no flag.
 - That each amount takes in its own currency, scale and sign, and that half of a pair isn't converted alone. Generated rows, footnotes, signs, scales, pairs, broken and wrapped numbers, short years, and names and other currencies beside figures are checked against what their writer meant, and generated text is searched for a triangle or digits that an amount left behind.
 - That a year which is written both ways is found, and is converted or flagged whole. Generated dates in each form are checked against a model of the eras.
-- Which text is a heading, a table or a number cell, that each number cell gets one record by its own table's heading, and which cells are flagged. Generated tables are compared with a slow model of the rules, and their output is pushed again to check that nothing is scaled twice.
+- Which text is a heading, a table or a number cell, that each number cell gets one record by its own table's heading, and which cells are flagged. Generated tables are compared with a slow model of the rules, and their output is pushed again to check that nothing is scaled twice. They're also read with their label words and 単位 spaced out.
 - That a unit with a scale is flagged after 単位 and a colon, and one with a prefix in brackets and cells too, which is tried in generated surroundings. That a cell with a prefix is flagged under a scale, and that a cell gets a record with any sign that's known in prose.
 - That the result doesn't depend on where chunks are cut, and that a figure isn't held longer than it needs to be within its line. After each chunk, the stream is compared with a fresh scan of all its input, with the usual tables and with generated ones.
 - That a plain form doesn't run into its neighbors and come to mean something else.

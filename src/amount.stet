@@ -254,8 +254,6 @@ fn Parts.after_second_hundredths(self, dictionary: Dictionary) -> Cursor? fails 
   hundredths_after(Word { ..try @suffix, end: link_end }, dictionary)?.end
 }
 
-const footnote_words: List<Text> = ["未満", "単位"]
-
 // A footnote on a table's scale may begin with its own number, as in ２　百万円未満は切り捨て.
 // Returns where the currency ends, if such a note may begin at `start`.
 fn after_footnote_scale(start: Cursor, dictionary: Dictionary) -> Cursor? fails NeedMore {
@@ -268,7 +266,9 @@ fn after_footnote_scale(start: Cursor, dictionary: Dictionary) -> Cursor? fails 
 
   unit_end = try number_end.skip_spaces().after_any(doubts.heading_units)
   suffix = try suffix_at(unit_end.skip_spaces(), dictionary)
-  if suffix.end.after_any(footnote_words) is none { none } else { suffix.end }
+  is_note = suffix.end.after("未満") is not none
+    or (suffix.end.after("単") is some(rest) and rest.skip_spaces().char() == '位')
+  if is_note { suffix.end } else { none }
 }
 
 fn Parts.end(self) -> Cursor { @hundredths?.end else @suffix?.end else @numeral_end }

@@ -76,17 +76,18 @@ fn scale_at(start: Cursor) -> (Text, Cursor)? fails NeedMore {
   none
 }
 
-// How much of （金額単位： the text ends in. Each case names the last part that has been seen.
+// How much of （金額単位： the text ends in. Each case names the last part that has been seen, and
+// spaces may follow any.
 pub type Stage = nothing | bracket | kin | kingaku | tan | tani | colon
 
 table next_stage(stage: Stage, char: Char) -> Stage? {
-  :bracket or :tani or :colon | ' '  => stage
-  :bracket                    | '金' => :kin
-  :kin                        | '額' => :kingaku
-  :bracket or :kingaku        | '単' => :tan
-  :tan                        | '位' => :tani
-  :tani                       | ':'  => :colon
-  _                           | _    => none
+  _                    | ' '  => stage
+  :bracket             | '金' => :kin
+  :kin                 | '額' => :kingaku
+  :bracket or :kingaku | '単' => :tan
+  :tan                 | '位' => :tani
+  :tani                | ':'  => :colon
+  _                    | _    => none
 }
 
 table closing_bracket(char: Char) -> Char? {

@@ -13,7 +13,8 @@ test "one with no scale has no record" { expect is_left_alone("（単位：円�
 test "a heading may have spaces and brackets, and text in its line's first cell" {
   (open, close) =
     each(("", ""), ("(", ")"), ("（ ", "　）"), ("【", "】"), ("［", "］"), ("＜", "＞"))
-  heading = open + each("単位", "金額単位") + each(":", " ： ") + "千万円" + close
+  heading =
+    open + each("単位", "金額単位", "単　位", "金 額  単 位") + each(":", " ： ") + "千万円" + close
   text = each("", "損益計算書", "計画\t", "\t \t ") + heading + each("", " \t\t\n")
   expect flagged(text) == ("千万円", :unit_heading)
 }
@@ -30,7 +31,7 @@ test "a unit with a scale is flagged in what's nearly a heading, and no table is
 }
 
 test "what isn't such a unit, straight after 単位 and a colon, is read as any other text is" {
-  text = each("単位 千万円", "単位：\t千万円", "単 位：千万円", "資本金は千万円です")
+  text = each("単位 千万円", "単位：\t千万円", "単\t位：千万円", "資本金は千万円です")
   expect converted(text) == text.replace("千万円", "10000000円")
   expect converted("取引単位：5千万円") == "取引単位：50000000円"
   expect is_left_alone("（単位：円、％）")

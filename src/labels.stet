@@ -31,7 +31,7 @@ fn has_mark(start: Cursor, unit: Unit, dictionary: Dictionary) -> Bool fails Nee
 
 // The % of 5.0% only says what that one number is, and the 比 of an exempt 日比谷 says nothing.
 fn is_label_word(start: Cursor, dictionary: Dictionary) -> Bool fails NeedMore {
-  end = (dictionary.label_words.longest_at(start) else return false).end
+  end = (dictionary.label_words.longest_spaced_at(start) else return false).end
   if start.char() == '%' and end.at == start.next().at and start.previous_char().is_digit() {
     return false
   }

@@ -308,3 +308,18 @@ test "a heading that's spaced out still ends a table, and begins its own" {
     == "（単位：千円）⏎甲→1000円⏎（単　位：百万円）→⏎乙→2000000円"
   expect read("（金 額 単 位：千万円）⏎甲→1").0 == "（金 額 単 位：千万円）⏎甲→10000000円"
 }
+
+test "a tab or a line break parts a label word or 単位" {
+  expect records_in("数→量→1⏎単→位→2⏎甲→数⏎量→3→単⏎位→4") == "1=JPY 2=JPY 3=JPY 4=JPY"
+}
+
+test "a currency or an exempt word that's spaced out isn't found" {
+  tables = Tables { ..sample_tables(), exempt_words: ["日比谷"] }
+  expect records_in("北米（ド ル）→1⏎日 比 谷→2", tables) == "1=JPY 2=other_unit"
+}
+
+test "a label word's own spaces make no difference either" {
+  tables = Tables { ..sample_tables(), label_words: [each("per share", "数　量")] }
+  expect records_in("{each("per share 数　量", "pershare 数量", "per  sha re 数 量")}→1", tables)
+    == "1=other_unit"
+}

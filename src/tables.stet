@@ -53,6 +53,7 @@ pub type Dictionary {
   // These are the words of all three positions.
   pub readonly currency_words: Words = Words(),
   pub readonly exempt_words: Words = Words(),
+  // These are kept without their spaces, which make no difference to them.
   pub readonly label_words: Words = Words(),
 }
 
@@ -103,7 +104,7 @@ pub spec fn Dictionary.is_made_from(self, tables: Tables) -> Bool {
     and @has_only_eras(tables.eras)
     and (@is_unstopped() or tables.has_full_stop())
     and every word in tables.exempt_words { @exempt_words.has(folded(word)) }
-    and every word in tables.label_words { @label_words.has(folded(word)) }
+    and every word in tables.label_words { @label_words.has(folded(unspaced(word))) }
 }
 
 // Returns true if each word leads to a row that has that spelling and position.
@@ -152,8 +153,16 @@ pub fn Dictionary.new(tables: Tables) -> Dictionary fails BadTable {
   }
 
   dictionary.exempt_words = checked_words(tables.exempt_words)
-  dictionary.label_words = checked_words(tables.label_words)
+  if tables.label_words.first_where(word => not is_word(word)) is some(word) {
+    fail :unusable_word(word)
+  }
+
+  dictionary.label_words = checked_words(tables.label_words.map(word => unspaced(word)))
   dictionary
+}
+
+fn unspaced(word: Str) -> Text {
+  Text.from_chars(word.char_list().filter(char => fold(char) != ' '))
 }
 
 fn checked_words(list: [Text]) -> Words fails BadTable {

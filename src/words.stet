@@ -138,6 +138,20 @@ pub fn Words.longest_at(self, start: Cursor) -> Match? fails NeedMore {
   longest
 }
 
+// Does the same for words that have no spaces, but may be written with any between their
+// characters.
+pub fn Words.longest_spaced_at(self, start: Cursor) -> Match? fails NeedMore {
+  var node: Size = 0, cursor = start, longest: Match? = none
+  while @nodes[node].children.get(cursor.char()) is some(child) {
+    node = child
+    end = cursor.next()
+    if @nodes[node].row is some(row) { longest = Match { end, row } }
+    cursor = end.skip_spaces()
+  }
+
+  longest
+}
+
 // A word in Latin letters has to stand alone, so that EUR isn't found in AMATEUR or EUROPE.
 pub fn splits_latin_word(edge: Cursor) -> Bool fails NeedMore {
   is_latin(edge.previous_char()) and is_latin(edge.char())

@@ -37,7 +37,7 @@ pub fn jumbles(seed: u64, pieces: Str) -> List<Text> {
 
 // A rule that takes several pieces in the right order is seldom met among all of them.
 const rows = "1 1,234 ５万 _ _ _ USD USD _JPY_ _EUR_2 $ 円 セント △ △| - 4月 四日市"
-const notes = "1 ２ _ _ _千 _百万 円 円未満 ドル単位 △"
+const notes = "1 ２ _ _ _千 _百万 円 円未満 ドル単位 円単 位 △"
 const scales = "$5万 5万USD 5万円 _ _ _M _b m il lion n T 2 ( ) - | 百万 5 余 USD 円"
 
 const breaks =
@@ -47,7 +47,7 @@ const pairs = "$5 ¥3万 R5.4.1 令和5年 及び 及び _もしくは_ 及び2 
 const periods = "令和5年 6年 4月 度 年度 元 目 標 上期 第 1 四半期 (土) , _ より 〜 5円2銭 3 銭"
 const currencies = "CNY CNY 人民元 米 ドル ハン セント US $ ¥ ¥5 ¥1,000 5 _ _ △ + - ( ) ;"
 const wraps = "1 ２ 5千 1億 東京 . , ; ; _ 円 USD CNY ¥5 5万円"
-const headings = "単位: (単位: (単位:千万円) 単位:円 金額 千 万 円 USD US$ ( ) _ | ; ^ 。"
+const headings = "単位: (単位: (単位:千万円) 単位:円 金額 単_ 位: 千 万 円 USD US$ ( ) _ | ; ^ 。"
 
 pub const dual_years =
   "令和5(2023)年 2023年（R5年） 2023( 令和5年( 5( 2023 R5 令和元 年 ( ) 年) )年 _ 4月 〜 -5円 USD"
