@@ -91,3 +91,17 @@ test "a word that names no second currency leaves an amount converted" {
   expect converted("ハンドル ¥12,000") == "ハンドル ¥12000"
   expect converted("100万円（ドル換算）") == "1000000円（ドル換算）"
 }
+
+test "a price doesn't take the next word's first character for its unit" {
+  expect flagged("入場料 ¥7,500　万博会場") == ("¥7,500　万", :unclear_edge)
+  expect flagged("¥500 兆候") == ("¥500 兆", :unclear_edge)
+  expect flagged("¥500 万以上") == ("¥500 万", :unclear_edge)
+  expect flagged("¥3,000 万が一に備える") == ("¥3,000 万", :overlaps_exempt_word)
+}
+
+test "it does before kana or a suffix, with no space, or in a longer scale" {
+  expect converted("¥500 万の予算") == "¥5000000の予算"
+  expect converted("¥500万以上") == "¥5000000以上"
+  expect converted("US$1.5 百万以上") == "US$1500000以上"
+  expect converted("$5 万ドル") == "$50000ドル"
+}
