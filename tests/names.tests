@@ -1,6 +1,7 @@
 // Puts figures beside ordinary words and names, and expects no record that the writer didn't mean.
 
 import /src/calendar { Date }
+import /src/characters { is_numeral }
 import /src/samples { amounts_in, normalize }
 
 type Day = Int where 1 <= it <= 28
@@ -56,4 +57,29 @@ test "a length of time or a count after a currency isn't an amount" (count: Year
 test "an amount stays one before any other word" (count: Years) {
   word = each("から", "か", "カード払い", "相当", "規模", " 件名", "/人")
   expect amounts_in("USD {count}{word}") == ["{count} USD"]
+}
+
+// These are found by asking the reader of numerals, so one that it learns later is tried too.
+fn numeral_chars() -> List<Char> {
+  var found = List<Char>()
+  for point in 0x80..0x30000 {
+    if Char.of(u32(point)) is some(char) and is_numeral(char) { found.push(char) }
+  }
+
+  found
+}
+
+const first_chars = numeral_chars()
+
+test "a word in kanji after a price and a space is never rewritten, whatever it begins with" {
+  (price, meant) =
+    each(("¥7,500", "7500 JPY"), ("△US$ 1.5", "-1.5 USD"), ("EUR 3 億 20", "300000020 EUR"))
+  space = each(" ", "\u{3000}", "\u{a0}", "\u{200b}", "  ")
+  for first in first_chars {
+    for rest in ["博会場", "代支店", "候", "々", "𠮷"] {
+      text = "{price}{space}{first}{rest}"
+      expect (text, amounts_in(text).filter(amount => amount != meant)) == (text, [])
+      expect normalize(text).text.ends_with("{space}{first}{rest}")
+    }
+  }
 }
