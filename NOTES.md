@@ -41,6 +41,7 @@ Each says what the library does for now.
 - Those scales count after a suffix too, as in 1,500 USD million. But the short ones don't after a suffix in kanji or kana, so 500万円 B社 is converted.
 - An amount is flagged before a scale in brackets, such as （百万）. One with no suffix is flagged if its numeral may go on after spaces, as in $5　　百万.
 - An amount with no suffix is flagged straight before a common counter, as in USD 3ヶ月物 or USD 2件.
+- An amount with no suffix is flagged if it ends in a space and then just 万, 億 or 兆, and a kanji comes straight after that, as in ¥7,500　万博会場 and ¥500 万以上.
 - A number is flagged with its suffix if an English scale or a vague word parts them, as in 1.5 million USD and 100万余円.
 - A hyphen straight after a number or an amount, or with a space after it, is punctuation. After a Latin letter or a date, it's flagged.
 - Spaces of any width, or of none, count alike. Inside a figure they're dropped. Within a numeral they must stand wherever digits meet a unit, as in 1 億 2,000 万円, or it's flagged.

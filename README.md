@@ -74,7 +74,7 @@ func main() {
 | `malformed_number` | 1,23円, 1'234円, 3万2億円, 007円 |
 | `range` | 3〜5万円, 二、三万円, 令和3年〜5年, 令和5年度及び6年度, 令和3（2021）年〜5（2023）年, 145円20銭〜30銭 |
 | `vague_number` | 数百万円, 100万余円, 二三万円, 〇〇円 |
-| `unclear_edge` | 1 234円, 北陸十万円, $5M, US$1,500 Million, 10 USD 1,500, USD 3ヶ月物, the 百万円 of (1,234)百万円の, the rest of a wrapped amount |
+| `unclear_edge` | 1 234円, 北陸十万円, $5M, US$1,500 Million, 10 USD 1,500, USD 3ヶ月物, ¥7,500　万博会場, the 百万円 of (1,234)百万円の, the rest of a wrapped amount |
 | `unclear_sign` | ▼5万円, Δ5万円, the ー5万円 of 利益はー5万円, ±5万円, △▲5万円, 5万円▲, △ and 5万円 with a tab between |
 | `unit_heading` | (単位：百万円), 単位：億円, （単位：千万円、％）, （千US$）, USD百万 |
 | `two_currencies` | $5円, CNY ¥1,000, ¥1,000 (CNY) |
@@ -148,6 +148,8 @@ Where tabs part the cells, a bare number is read by its table's heading. That's 
 **Signs.** An amount is recorded as positive after − and a tab, before a word as in 100万円減, and before any mark but △, ▲, ▽ or ▼, as in 100万円Δ. So it is if a space or a bracket comes before the triangle, as in 100万円（▲）. After katakana, ー and ｰ are taken for a long vowel, so コストー500万円 is positive too.
 
 **Scales.** T isn't one, so USD 1.5 T is 1.5 dollars. Nor is M or B after a suffix in kanji or kana, as in 1,500ドル M.
+
+**A word that begins with 万, 億 or 兆.** An amount with no suffix is flagged if it ends in a space and just one of those, and a kanji comes straight after, as in ¥7,500　万博会場 or even ¥500 万以上. With no space, or before kana, the character is still read as a unit. So ¥7,500万博会場 is 75000000 yen, and ¥500 兆しがある is 500 trillion. List such words as exempt, as the sample does 万が一.
 
 **Units.** One with any other scale than a heading's seven may be read as an amount, so （単位：10億円） becomes （単位：1000000000円）, and （単位：十万円） becomes （単位：100000円）. So may a second unit, as the 千万円 of （単位：円、千万円） is.
 

@@ -107,10 +107,13 @@ fn is_short_scale(start: Cursor) -> Bool fails NeedMore {
   })
 }
 
-// An amount with no suffix may take its last character from the next word, as in ¥5千葉.
+// An amount with no suffix may take its last character from the next word, as in ¥5千葉. But 万,
+// 億 and 兆 are usually units, so they're doubted only after a space, as in ¥5 万博.
 pub fn may_end_in_word(numeral_end: Cursor) -> Bool fails NeedMore {
   match numeral_end.previous_char() {
-    '0'..='9' | '万' | '億' | '兆' => false
+    '0'..='9' => false
+    '万' | '億' | '兆' =>
+      numeral_end.previous().previous_char() == ' ' and is_kanji(numeral_end.char())
     '正' => true  // After an amount, this also means "exactly".
     else => is_kanji(numeral_end.char())
   }

@@ -23,7 +23,7 @@ pub fn sample_tables() -> Tables {
       + eras("昭和 S", "1926-12-25", "1989-01-07")
       + eras("平成 H", "1989-01-08", "2019-04-30")
       + eras("令和 令 R ㋿", "2019-05-01", ""),
-    exempt_words: "百円ショップ 100円ショップ 関東一円 昭和三十年会 一元化 万一 均一 四日市 株式会社むかしむかしの十円".words()
+    exempt_words: "百円ショップ 100円ショップ 関東一円 昭和三十年会 一元化 万一 万が一 均一 四日市 株式会社むかしむかしの十円".words()
       .map(word => Text(word)),
     label_words: "% 率 比 員数 人数 件数 株式数 数量 当たり 単価 番号 コード 注記".words()
       .map(word => Text(word)),

@@ -10,6 +10,8 @@ test converted {
   "−\n5万円"          => "−\n50000円"
   "コストー500万円"   => "コストー5000000円"
   "100万円減"         => "1000000円減"
+  "¥7,500万博会場"    => "¥75000000博会場"
+  "¥500 兆しがある"   => "¥500000000000000しがある"
   "USD 1.5 T"         => "USD1.5 T"
   "US$1,500\nmillion" => "US$1500\nmillion"
   "US$1,500\n百万"    => "US$1500\n百万"

@@ -47,6 +47,7 @@
     "統一",
     "唯一",
     "万一",
+    "万が一",
     "円滑",
     "四日市",
     "八日市"
