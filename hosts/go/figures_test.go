@@ -12,7 +12,7 @@ var testTables = Tables{
 	Eras:        []Era{{"平成", "1989-01-08", "2019-04-30"}, {"令和", "2019-05-01", ""}},
 	Currencies:  []Currency{{"¥", "JPY", Prefix}, {"円", "JPY", Suffix}, {"ドル", "USD", Suffix}, {"銭", "JPY", Hundredths}, {"USD", "USD", Prefix}, {"USD", "USD", Suffix}},
 	ExemptWords: []string{"百円ショップ"},
-	LabelWords:  []string{"率"},
+	LabelWords:  []string{"率", "数量"},
 }
 
 func newNormalizer(t testing.TB) *Normalizer {

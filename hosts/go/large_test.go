@@ -46,6 +46,7 @@ func TestLongFiguresInSmallChunks(t *testing.T) {
 	bracketed := "1万円(" + spaces + "ドル" + spaces + ")"
 	wrapped := nines + "\n" + nines + "万円、" + nines + "千\n円"
 	fiscal := nines + "年度" + strings.Repeat("1、", size/2) + "1年度"
+	footnote := "2 百万円単" + spaces + "位"
 	eraFirst := strings.Join([]string{"令和", "5", "（", "2023", "）", "年", "4月"}, spaces)
 	westernFirst := strings.Join([]string{"2023", "年", "（", "令和", "5", "年", "）", ""}, spaces)
 	longYears := "令和5（" + nines + "）年、2023（令和" + nines + "）年" + strings.Repeat("令和5（2023（", size/8)
@@ -70,6 +71,7 @@ func TestLongFiguresInSmallChunks(t *testing.T) {
 		"era first":   {eraFirst, "2023年4月"},
 		"era second":  {westernFirst, "2023年" + spaces},
 		"long years":  {longYears, longYears},
+		"footnote":    {footnote, footnote},
 		"prefix row":  {strings.Repeat("USD 1 ", size/6), strings.Repeat("USD1 ", size/6)},
 		"suffix row":  {strings.Repeat("1 USD ", size/6), strings.Repeat("1USD ", size/6)},
 		"unclear row": {unclearRow, unclearRow},
@@ -94,20 +96,26 @@ func TestLongTablesInSmallChunks(t *testing.T) {
 		text, plain string // The text is unchanged if plain is empty.
 		records     int
 	}{
-		"rows":      {heading + repeat("甲\t1\r\n", size/5), heading + repeat("甲\t1000円\r\n", size/5), 1 + size/5},
-		"columns":   {heading + repeat("\t1", size/2), heading + repeat("\t1000円", size/2), 1 + size/2},
-		"marks":     {heading + repeat("\t率", size/4) + "\n" + repeat("\t1", size/4), "", 1 + size/4},
-		"digits":    {heading + "\t△" + spaces + nines + spaces, heading + "\t-" + nines + "000円" + spaces, 2},
-		"heading":   {padded + "\t1", padded + "\t1000円", 2},
-		"near one":  {"単位" + spaces + "：" + spaces + "千万" + spaces + "円" + spaces + "、％\n\t1", "", 1},
-		"headings":  {repeat(heading, size/8), "", size / 8},
-		"unclear":   {heading + "\t" + repeat("(1) ", size/4), "", 2},
-		"wording":   {heading + "\t" + repeat("(1) ", size/4) + "注\t1", heading + "\t" + repeat("(1) ", size/4) + "注\t1000円", 2},
-		"stops":     {heading + "\t" + repeat("※。", size/2) + "1", "", 2},
-		"minuses":   {heading + "\t" + repeat("マイナスΔー", size/6) + "1", "", 2},
-		"brackets":  {heading + repeat("(", size) + spaces + "ドル" + spaces + ")\t1", "", 2},
-		"sign":      {heading + "¥△" + tabs + nines + repeat("※1", size/2), "", 3},
-		"lone unit": {heading + "(千万円" + spaces + ")\t1", "", 3},
+		"rows":         {heading + repeat("甲\t1\r\n", size/5), heading + repeat("甲\t1000円\r\n", size/5), 1 + size/5},
+		"columns":      {heading + repeat("\t1", size/2), heading + repeat("\t1000円", size/2), 1 + size/2},
+		"marks":        {heading + repeat("\t率", size/4) + "\n" + repeat("\t1", size/4), "", 1 + size/4},
+		"digits":       {heading + "\t△" + spaces + nines + spaces, heading + "\t-" + nines + "000円" + spaces, 2},
+		"heading":      {padded + "\t1", padded + "\t1000円", 2},
+		"near one":     {"単位" + spaces + "：" + spaces + "千万" + spaces + "円" + spaces + "、％\n\t1", "", 1},
+		"headings":     {repeat(heading, size/8), "", size / 8},
+		"unclear":      {heading + "\t" + repeat("(1) ", size/4), "", 2},
+		"wording":      {heading + "\t" + repeat("(1) ", size/4) + "注\t1", heading + "\t" + repeat("(1) ", size/4) + "注\t1000円", 2},
+		"stops":        {heading + "\t" + repeat("※。", size/2) + "1", "", 2},
+		"minuses":      {heading + "\t" + repeat("マイナスΔー", size/6) + "1", "", 2},
+		"brackets":     {heading + repeat("(", size) + spaces + "ドル" + spaces + ")\t1", "", 2},
+		"sign":         {heading + "¥△" + tabs + nines + repeat("※1", size/2), "", 3},
+		"lone unit":    {heading + "(千万円" + spaces + ")\t1", "", 3},
+		"prefix":       {heading + "\t△" + spaces + "USD" + spaces + nines + spaces, "", 2},
+		"prefixes":     {heading + repeat("\t¥1", size/3), "", 1 + size/3},
+		"prefix stops": {heading + "\t" + repeat("※。", size/4) + "USD" + repeat("。", size/2) + "1\t" + repeat("USD。", size/4), "", 2},
+		"prefix units": {heading + "(" + spaces + "USD" + spaces + "百万" + spaces + ")\t千" + spaces + "¥" + spaces + "\t1", "", 4},
+		"spaced lead":  {strings.Join([]string{"金", "額", "単", "位：円\n\t1"}, spaces), strings.Join([]string{"金", "額", "単", "位：円\n\t1円"}, spaces), 1},
+		"spaced label": {heading + repeat("数 ", size/2) + spaces + "量" + spaces + "\t1", "", 2},
 	} {
 		if c.plain == "" {
 			c.plain = c.text
