@@ -104,7 +104,9 @@ pub spec fn Dictionary.is_made_from(self, tables: Tables) -> Bool {
     and @has_only_eras(tables.eras)
     and (@is_unstopped() or tables.has_full_stop())
     and every word in tables.exempt_words { @exempt_words.has(folded(word)) }
-    and every word in tables.label_words { @label_words.has(folded(unspaced(word))) }
+    and every word in tables.label_words {
+      @label_words.has(folded(word).filter(char => char != ' '))
+    }
 }
 
 // Returns true if each word leads to a row that has that spelling and position.
@@ -162,7 +164,23 @@ pub fn Dictionary.new(tables: Tables) -> Dictionary fails BadTable {
 }
 
 fn unspaced(word: Str) -> Text {
-  Text.from_chars(word.char_list().filter(char => fold(char) != ' '))
+  claim folded(result) == folded(word).filter(char => char != ' ')
+
+  chars = word.char_list().map(char => fold(char)).filter(char => char != ' ')
+  text = Text.from_chars(chars)
+  proof folded_chars(word)
+  proof folded_chars(text)
+  prove chars == folded(word).filter(char => char != ' ')
+  prove text.char_list().map(char => Int(u32(char))) == chars.map(char => Int(u32(char)))
+  prove text.char_list().size == chars.size
+  prove every at in 0..chars.size { text.char_list()[at] == chars[at] } by {
+    prove text.char_list().map(char => Int(u32(char)))[at] == chars.map(char => Int(u32(char)))[at]
+  }
+
+  prove text.chars.remaining() == chars
+  prove every char in chars { fold(char) == char }
+  prove chars.map(char => fold(char)) == chars
+  text
 }
 
 fn checked_words(list: [Text]) -> Words fails BadTable {
