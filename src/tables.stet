@@ -163,6 +163,7 @@ pub fn Dictionary.new(tables: Tables) -> Dictionary fails BadTable {
   dictionary
 }
 
+// Returns a word folded, and with no spaces.
 fn unspaced(word: Str) -> Text {
   claim folded(result) == folded(word).filter(char => char != ' ')
 
@@ -170,15 +171,12 @@ fn unspaced(word: Str) -> Text {
   text = Text.from_chars(chars)
   proof folded_chars(word)
   proof folded_chars(text)
-  prove chars == folded(word).filter(char => char != ' ')
-  prove text.char_list().map(char => Int(u32(char))) == chars.map(char => Int(u32(char)))
-  prove text.char_list().size == chars.size
+
+  // Text.from_chars only claims that the code points are the same.
   prove every at in 0..chars.size { text.char_list()[at] == chars[at] } by {
     prove text.char_list().map(char => Int(u32(char)))[at] == chars.map(char => Int(u32(char)))[at]
   }
 
-  prove text.chars.remaining() == chars
-  prove every char in chars { fold(char) == char }
   prove chars.map(char => fold(char)) == chars
   text
 }
