@@ -1,4 +1,7 @@
 # Reviews
+Each review describes the commit that it names. These findings have since been fixed, within the limits that README.md gives:
+- From the first, bugs 1 and 3, and the cell with a currency sign.
+- From the second, bug 1, and the label that's spaced out.
 
 ## 2027-01-07, at 39efaf1
 Each example is a whole stream, pushed from Go to a release build with the sample tables. → stands for a tab, and ⏎ for a line break.
