@@ -1,9 +1,5 @@
 # Notes
 
-## Open questions
-Each says what the library does for now.
-- **Does the rule on a cell with a prefix reach a line's first cell, or a table that isn't read?** The ticket says that under a scale, a cell that's just a prefix and a number is never an amount, and gets there by making it a number cell. A first cell is a label, and is never a number cell or scaled. So its $1,500 is still 1500 dollars, as is any under a heading whose table isn't read, such as （単位：US$百万） or （単位：千ドル、％）.
-
 ## Rules that must always hold
 1. **A recorded amount is one that the writer wrote,** to the last digit and with its own currency, scale and sign, however large it is. A number cell's currency and scale are those of its own table's heading.
 2. **A converted date is the date that was written,** and is one that existed in its era.
@@ -14,14 +10,14 @@ Each says what the library does for now.
 7. **Every number cell of a table gets one record, unless it's exempt.** That's a flag, or exactly its number times its table's unit. No heading reaches beyond its table.
 8. **Nothing is scaled twice,** even if the output is pushed again.
 9. **A cell that may be a date is never recorded as an amount.** Headings and cells, below, says which may be.
-10. **Under a heading with a scale, a cell that's just a prefix and a number is never recorded as an amount.** The open question above says which cells that covers.
+10. **Under a heading with a scale, a number cell that's just a prefix and a number is never recorded as an amount.** That reaches neither a line's first cell nor a table that isn't read.
 
 ## Other rules
 **The plain form** has half-width digits with no commas, `-` for a negative, and dates as 2023年4月1日. The currency's word stays on its side of the number, so ¥1200 and 1200円 both occur, and the record gives the code.
 
 **Amounts**
 - △ and ▲ mean negative, even though some newspapers use △ for a rise. ▽ and ▼ are flagged, and parentheses aren't a sign.
-- What only looks like a sign or goes both ways is flagged with its amount, as Δ, ⊿, ﾏｲﾅｽ, ± and +/- are. So is a sign that 約, およそ, おおよそ, 金 or an opening bracket parts from its amount.
+- What only looks like a sign or goes both ways is flagged with its amount, as Δ, ⊿, ﾏｲﾅｽ, ± and +/- are. So is a sign that's parted from its amount by a round opening bracket, by 約, およそ, おおよそ or 金, or by the bracket and then the word.
 - ー and ｰ look like a sign after hiragana, as they do after a kanji. After katakana they're a long vowel.
 - An amount is flagged if it begins a line, and the line before ends in a triangle or マイナス.
 - An amount is flagged if △, ▲, ▽ or ▼ comes straight after it, whatever follows. With a space or a bracket between it's converted, as it is before any other mark or word, such as the 減 of 100万円減.
@@ -33,13 +29,13 @@ Each says what the library does for now.
 - A point is always a decimal point, and a comma always separates thousands. ・ is a point only between kanji digits. Another mark for thousands, as in 1'234円, is flagged as malformed.
 - 廿 and 卅 are twenty and thirty, and are flagged straight after a digit, as in 三廿円.
 - Two kanji digits in counting order, as in 二三万円, may be a guess, and are flagged. In a date they're just digits.
-- Numbers joined by a dash, 〜, /, 、, から, と, 及び, もしくは or the like are one figure, and are flagged if they share a currency. 1万円〜2万円 is two amounts.
+- Numbers joined by a dash (-, −, U+2010 to U+2015, ﹣, ➖, ー or ｰ), by one of 〜 ~ ∼ / 、 ､ ・ ･ · ‧ ∙ → ⇒, or by から, ないし, 乃至, または, 又は, 分の, か, と, や or a word of the next rule are one figure, and are flagged if they share a currency. 1万円〜2万円 is two amounts.
 - 及び, および, 並びに, ならびに, もしくは, 若しくは and あるいは leave two complete figures apart, as in US$1.5億および2,500万ユーロ. They're one flagged figure if the first may share the second's unit in the same currency, as in $3及び5億ドル, or its 年 or 月.
 - 千円, 百万円 and 十億円 with no digit are amounts only if they have a sign, a prefix as well, or hiragana beside them.
 - One or two digits, spaces, and 千, 百万 or 十億 with a currency are flagged if 未満 or 単位 follows at once, since the digits may be a footnote's number.
 - An amount is flagged if thousand, million, billion, trillion, lakh, crore, mn or bn follows it, in any capitals, even after a tab, a hyphen or an opening bracket. So it is if K, M, MM, B, mil, bil, mln, bln, tn, trn, Mio or Mrd follows as a whole word, with no letter or digit after it. T isn't a scale, since it also means tons.
 - Those scales count after a suffix too, as in 1,500 USD million. But the short ones don't after a suffix in kanji or kana, so 500万円 B社 is converted.
-- An amount is flagged before a scale in brackets, such as （百万）. One with no suffix is flagged if its numeral may go on after spaces, as in $5　　百万.
+- An amount is flagged before round brackets that hold just one of a heading's scales, with no space or currency, such as （百万）. One with no suffix is flagged if its numeral may go on after spaces, as in $5　　百万.
 - An amount with no suffix is flagged straight before a common counter, as in USD 3ヶ月物 or USD 2件.
 - An amount with no suffix is flagged if it ends in a space and then just 万, 億 or 兆, and a kanji comes straight after that, as in ¥7,500　万博会場 and ¥500 万以上.
 - A number is flagged with its suffix if an English scale or a vague word parts them, as in 1.5 million USD and 100万余円.
