@@ -1,12 +1,9 @@
-import ./src/samples { normalize, sample_tables }
+import ./src/samples { append, normalize, sample_tables }
 
 fn pushed_in_chunks(edit normalizer: Normalizer, chunks: [List<u8>]) -> Output {
   var all = Output {}
-  for part in chunks.map(chunk => normalizer.push(chunk)) + [normalizer.finish()] {
-    all.text.add(part.text)
-    all.records.extend(part.records)
-  }
-
+  for chunk in chunks { append(edit all, normalizer.push(chunk)) }
+  append(edit all, normalizer.finish())
   all
 }
 

@@ -1,7 +1,7 @@
 // Tables and helpers that the tests share.
 
 import ./cursor { Cursor }
-import ./figure { Outcome }
+import ./figure { Figure, Outcome }
 import ./flag { Flag }
 import ./output { Offsets, Output }
 import ./scanner
@@ -41,9 +41,19 @@ pub fn sample_tables() -> Tables {
   }
 }
 
+// Blanks are hard to see in a test, so _ may stand for a space, → for a tab, ⏎ for a line break and
+// ␍ for a carriage return.
+pub fn with_blanks(text: Str, line_break: Str = "\n") -> Text {
+  text.replace("_", " ").replace("→", "\t").replace("⏎", line_break).replace("␍", "\r")
+}
+
+// Unlike the records, these include the figures that are already plain.
+pub fn figures_in(text: Str, dictionary: Dictionary) -> List<Figure> {
+  scanner.scan(Cursor { text, at: 0, is_complete: true }, Trail {}, dictionary).figures
+}
+
 pub fn normalize(text: Str, tables: Tables = sample_tables()) -> Output {
-  found = scanner.scan(Cursor { text, at: 0, is_complete: true }, Trail {}, Dictionary(tables))
-  output.rewrite(text, 0, found.figures, Offsets {})
+  output.rewrite(text, 0, figures_in(text, Dictionary(tables)), Offsets {})
 }
 
 pub fn append(edit all: Output, next: Output) {

@@ -1,16 +1,13 @@
 import ./figure { Heading }
-import ./samples { normalize, sample_tables }
+import ./samples { normalize, sample_tables, with_blanks }
 import ./tables { Tables }
-
-// An arrow stands for a tab, and ⏎ for either line break.
-fn pasted(text: Str, line_break: Str) -> Text { text.replace("→", "\t").replace("⏎", line_break) }
 
 fn shown(text: Str, line_break: Str) -> Text { text.replace("\t", "→").replace(line_break, "⏎") }
 
 // Returns the normalized text, and each record as its wording and its flag or currency.
 fn read(text: Str, tables: Tables = sample_tables()) -> (Text, Text) {
   line_break = each("\n", "\r\n")
-  output = normalize(pasted(text, line_break), tables)
+  output = normalize(with_blanks(text, line_break), tables)
   records = output.records.map(record => match record.outcome {
     :amount(amount) => "{record.original}={amount.currency}"
     :date(_) => "{record.original}=date"
@@ -31,7 +28,7 @@ test "a table's number cells are converted by its heading, and only once" {
 
 test "a converted cell's record gives its heading's unit and offset" {
   heading = some(Heading { unit: "百万円", offset: 27 })
-  expect normalize(pasted(statement, "\n")).records.map(record => record.heading)
+  expect normalize(with_blanks(statement)).records.map(record => record.heading)
     == [none, none, none, heading, heading, heading]
 }
 
@@ -50,7 +47,7 @@ test "a first cell, or one with its own currency, isn't scaled" {
       "→→(単位:千米ドル)→⏎1→北米→1750500米ドル→0米ドル→30000円",
       "千米ドル=unit_heading 1,750.5=USD 0=USD 3万円=JPY",
     )
-  expect normalize(pasted(text, "\n")).records.last()?.heading is none
+  expect normalize(with_blanks(text, "\n")).records.last()?.heading is none
 }
 
 test "a heading needs no brackets or scale" {

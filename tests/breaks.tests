@@ -1,24 +1,16 @@
 // Breaks an amount apart as a page's layout might, and expects no piece to pass for an amount.
 
 import /src/samples { amounts_in, converted, flagged, is_left_alone, normalize }
+import ./writing { Blank, in_width, written_blanks }
 
 type Group = Int where 1 <= it <= 9999
-type Blank = space | wide_space | line_feed | crlf
-type Gap = List<Blank> where 1 <= it.size <= 4
-
-table Blank.text(self) -> Str {
-  :space      => " "
-  :wide_space => "\u{3000}"
-  :line_feed  => "\n"
-  :crlf       => "\r\n"
-}
-
-fn blanks(gap: Gap) -> Text { gap.map(blank => blank.text()).join("") }
+type SpaceOrBreak = Blank where it != :tab
+type Gap = List<SpaceOrBreak> where 1 <= it.size <= 4
 
 // A bar marks where the amount is broken.
 fn check_break(figure: Str, gap: Gap) {
   whole = amounts_in("売上は{figure.replace("|", "")}となり")
-  text = "売上は{figure.replace("|", blanks(gap))}となり"
+  text = "売上は{figure.replace("|", written_blanks(gap))}となり"
   expect (text, amounts_in(text).filter(amount => not whole.has(amount))) == (text, [])
 }
 
@@ -65,12 +57,12 @@ test "an amount that can't be the rest of what's before it is converted" (gap: G
     ("〜", "５万円"),
   )
 
-  text = before + blanks(gap) + amount
+  text = before + written_blanks(gap) + amount
   may_be_wrapped = gap is [:line_feed | :crlf] and before is "2023" | "A,10,2" | "注1,2"
   if may_be_wrapped {
     expect flagged(text) == (amount, :unclear_edge)
   } else {
-    expect converted(text) == converted(before) + blanks(gap) + converted(amount)
+    expect converted(text) == converted(before) + written_blanks(gap) + converted(amount)
   }
 }
 
@@ -102,11 +94,6 @@ test "a wrap anywhere in an amount's digits, or after its unit, gets a flag" (
     outcomes = normalize(text).records.map(record => record.outcome)
     expect (text, outcomes is [:flagged(_)]) == (text, true)
   }
-}
-
-fn in_width(digits: Str, is_wide: Bool) -> Text {
-  if not is_wide { return digits }
-  Text.from_chars(digits.chars.map(char => Char.of(u32(Int(char) + 0xfee0)) else panic("ASCII")))
 }
 
 test "an amount that can't go on from a line's last digit is converted" {

@@ -35,7 +35,7 @@ fn check_cuts(text: Str, tables: Tables, chunk_size: Int) {
 const rows = "1_USD_ 2USD 3_USD △ - _ USD 4 USD5 _USD_6 c 及び 年 4月"
 
 const others =
-  "1 2 ５万 1,234 1 2 _ _ _ USD USD USD US $ 円 c △ - − 及び 、 年 月 R . 𥝱 é 百万 未満 |"
+  "1 2 ５万 1,234 1 2 _ _ _ USD USD USD US $ 円 c △ - − 及び 、 年 月 R . 𥝱 é 百万 未満 →"
 
 // Returns a few characters from somewhere in `text`.
 fn excerpt(edit rng: random.Rng, text: Str, max_size: Int) -> Text {

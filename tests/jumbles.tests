@@ -3,32 +3,25 @@
 
 import random
 import /figures { Normalizer }
-import /src/cursor { Cursor }
 import /src/output { Output }
-import /src/samples { append, normalize, sample_tables }
-import /src/scanner
+import /src/samples { append, figures_in, normalize, sample_tables }
 import /src/tables { Dictionary }
-import /src/trail { Trail }
+import ./writing { pick }
 
 const numerals =
   "1 2 5 0 12 100 ２０２３ ３ 1,234 1.5 一 二 五 〇 十 百 千 万 万 億 京 正 参 廿 𥝱 数 ○"
 
-const marks = "_ _ | ; , . ． ・ 、 / 〜 - － ー △ ▲ ▼ マイナス 約 から と 及び は A % 葉 度 代 間 同 金 ショップ 均 関東 市"
+const marks = "_ _ → ⏎ , . ． ・ 、 / 〜 - － ー △ ▲ ▼ マイナス 約 から と 及び は A % 葉 度 代 間 同 金 ショップ 均 関東 市"
 
 const contexts =
   "円 円 円 ドル 元 銭 ¥ ¥ $ USD 年 年 月 月 日 令和 平成 R ㋿ 令和5年 4月1日 R5.4.1 3万円"
 
-// An underscore stands for a space, a bar for a tab, a semicolon for a line feed, and a caret for a
-// carriage return.
+// Returns texts that are each a few of the `pieces`, which are written as `pick` takes them.
 pub fn jumbles(seed: u64, pieces: Str) -> List<Text> {
   var rng = random.new(seed), texts = List<Text>()
-  choices = pieces.words().map(piece => {
-    piece.replace("_", " ").replace("|", "\t").replace(";", "\n").replace("^", "\r")
-  })
-
   for _ in 0..40 {
     var text = ""
-    for _ in 0..rng.below(12) + 1 { text.add(choices[rng.below(choices.size)]) }
+    for _ in 0..rng.below(12) + 1 { text.add(pick(edit rng, pieces)) }
     texts.push(text)
   }
 
@@ -36,24 +29,24 @@ pub fn jumbles(seed: u64, pieces: Str) -> List<Text> {
 }
 
 // A rule that takes several pieces in the right order is seldom met among all of them.
-const rows = "1 1,234 ５万 _ _ _ USD USD _JPY_ _EUR_2 $ 円 セント △ △| - 4月 四日市"
+const rows = "1 1,234 ５万 _ _ _ USD USD _JPY_ _EUR_2 $ 円 セント △ △→ - 4月 四日市"
 const notes = "1 ２ _ _ _千 _百万 円 円未満 ドル単位 円単 位 △"
-const scales = "$5万 5万USD 5万円 _ _ _M _b m il lion n T 2 ( ) - | 百万 5 余 USD 円"
+const scales = "$5万 5万USD 5万円 _ _ _M _b m il lion n T 2 ( ) - → 百万 5 余 USD 円"
 
 const breaks =
-  "1 1,2 1,234 3億 百万円の 千円 5万円 ¥5 _ _ ; ; | ( ) ' ○ 〜 △ Δ マイナス プラス ・ およそ"
+  "1 1,2 1,234 3億 百万円の 千円 5万円 ¥5 _ _ ⏎ ⏎ → ( ) ' ○ 〜 △ Δ マイナス プラス ・ およそ"
 
 const pairs = "$5 ¥3万 R5.4.1 令和5年 及び 及び _もしくは_ 及び2 _ 2 億 ドル 円 年 4月 _USD_ △"
 const periods = "令和5年 6年 4月 度 年度 元 目 標 上期 第 1 四半期 (土) , _ より 〜 5円2銭 3 銭"
-const currencies = "CNY CNY 人民元 米 ドル ハン セント US $ ¥ ¥5 ¥1,000 5 _ _ △ + - ( ) ;"
-const wraps = "1 ２ 5千 1億 東京 . , ; ; _ 円 USD CNY ¥5 5万円"
-const headings = "単位: (単位: (単位:千万円) 単位:円 金額 単_ 位: 千 万 円 USD US$ ( ) _ | ; ^ 。"
+const currencies = "CNY CNY 人民元 米 ドル ハン セント US $ ¥ ¥5 ¥1,000 5 _ _ △ + - ( ) ⏎"
+const wraps = "1 ２ 5千 1億 東京 . , ⏎ ⏎ _ 円 USD CNY ¥5 5万円"
+const headings = "単位: (単位: (単位:千万円) 単位:円 金額 単_ 位: 千 万 円 USD US$ ( ) _ → ⏎ ␍ 。"
 
 pub const dual_years =
   "令和5(2023)年 2023年（R5年） 2023( 令和5年( 5( 2023 R5 令和元 年 ( ) 年) )年 _ 4月 〜 -5円 USD"
 
 const cells =
-  "| | | 1 2 1,234 , . _ ; ^ 。 △ Δ ー マイナス マイ ( ) 約 ¥ US$ 円 USD 3万円 千万円 率 %"
+  "→ → → 1 2 1,234 , . _ ⏎ ␍ 。 △ Δ ー マイナス マイ ( ) 約 ¥ US$ 円 USD 3万円 千万円 率 %"
 
 pub fn any_jumbles(seed: u64) -> List<Text> {
   jumbles(seed, "{numerals} {marks} {contexts}")
@@ -126,11 +119,7 @@ test "a rewritten figure is never read back as something else" (seed: u64) {
   dictionary = Dictionary(sample_tables())
   for text in any_jumbles(seed) {
     output = normalize(text)
-    figures = scanner.scan(
-      Cursor { text: output.text, at: 0, is_complete: true },
-      Trail {},
-      dictionary,
-    ).figures
+    figures = figures_in(output.text, dictionary)
     for record in output.records {
       if record.outcome is :flagged(_) { continue }  // It wasn't rewritten.
       start = record.offsets.output
@@ -153,8 +142,8 @@ data Setting { before: Text, amount: Text, after: Text }
 fn amount_settings(seed: u64) -> List<Setting> {
   dictionary = Dictionary(sample_tables())
   (any_jumbles(seed) + jumbles(seed, edges)).flat_map(text => {
-    found = scanner.scan(Cursor { text, at: 0, is_complete: true }, Trail {}, dictionary)
-    found.figures.filter(figure => figure.outcome is :amount(_)).map(figure => Setting {
+    amounts = figures_in(text, dictionary).filter(figure => figure.outcome is :amount(_))
+    amounts.map(figure => Setting {
       before: text[..figure.start],
       amount: text[figure.start..figure.end],
       after: text[figure.end..],

@@ -3,6 +3,7 @@
 
 import /src/flag { Flag }
 import /src/samples { amounts_in, converted, flagged }
+import ./writing { Blank, in_width, written_blanks }
 
 type Code = usd | jpy | eur
 type Side = before | after
@@ -62,20 +63,13 @@ test "a row with a number or a currency to spare is flagged whole" (row: Row, co
 
 type NoteNumber = Int where 0 <= it <= 99
 
-fn widened(text: Str, is_wide: Bool) -> Text {
-  if not is_wide { return text }
-  Text.from_chars(
-    text.char_list().map(char => Char.of(u32(Int(char) + 0xfee0)) else panic("ASCII"))
-  )
-}
-
 test "a numbered note on a table's scale has no amount" (
   note: NoteNumber,
   is_wide: Bool,
   gap: Gap,
 ) {
   scale = each("千", "百万", "十億") + each("円", " 円", "米ドル", "USD")
-  figure = "{widened("{note}", is_wide)}{spaces(gap)} {scale}"
+  figure = "{in_width("{note}", is_wide)}{spaces(gap)} {scale}"
   text = each("", "（注）", "※") + figure + each("未満は切り捨て", "単位で表示")
   expect flagged(text) == (figure, :unclear_edge)
 }
@@ -89,23 +83,15 @@ test "a spaced amount that can't be such a note is converted" (number: NoteNumbe
   expect amounts_in("{number} 千万円未満") == ["{number * 10_000_000} JPY"]
 }
 
-type Blank = space | wide_space | tab
-
-table Blank.text(self) -> Str {
-  :space      => " "
-  :wide_space => "\u{3000}"
-  :tab        => "\t"
-}
+type SpaceOrTab = Blank where it is :space | :wide_space | :tab
 
 test "no blanks after a sign make its amount positive" (
   money: Money,
   side: Side,
-  blanks: List<Blank>,
+  blanks: List<SpaceOrTab>,
 ) {
   sign = each("△", "▲", "▽", "▼", "マイナス")
-  figure = sign
-    + blanks.map(blank => blank.text()).join("")
-    + Money { ..money, is_negative: false }.written(side)
+  figure = sign + written_blanks(blanks) + Money { ..money, is_negative: false }.written(side)
   text = each("", "損益\t", "12\t") + figure
   if blanks.has(:tab) or sign is "▽" | "▼" {
     expect flagged(text) == (figure, :unclear_sign)
@@ -134,7 +120,7 @@ test "an amount is never recorded without its English scale" (
 ) {
   scale = each("thousand million millions billion trillion mn bn k m mm b mil bil".words().list())
   figure = money.written(side)
-  text = "{figure} {spaces(money.gap)}{widened(in_capitals(scale, capitals), is_wide)}"
+  text = "{figure} {spaces(money.gap)}{in_width(in_capitals(scale, capitals), is_wide)}"
   expect flagged(text + each("", ".", "の増加")) == (figure, :unclear_edge)
 }
 

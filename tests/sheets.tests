@@ -8,6 +8,7 @@ import /src/figure { Heading }
 import /src/output { Record }
 import /src/samples { normalize, sample_tables }
 import /src/tables { Position, Tables }
+import ./writing { pick }
 
 // `text` is folded, and `original` isn't. Both leave out the spaces around the cell.
 data Cell { offset: Int, original: Text, text: Text }
@@ -208,17 +209,11 @@ fn model(text: Str) -> List<Reading> {
   readings
 }
 
-// An underscore stands for a space.
-const headings = "（単位：千円） 表_単位:百万_ＵＳＤ_ 計画|(_金額単位_:_億ドル)| ||単位:円 単位:千万円 甲|乙|単位:兆円 |額(単位:万円) (単位:千円、%) (単位:千万円、%) |(金_額_単__位:万円) (単位:US$百万) 単位:千¥ 甲|額(単位:_千万_USD)|1"
+const headings = "（単位：千円） 表_単位:百万_ＵＳＤ_ 計画→(_金額単位_:_億ドル)→ →→単位:円 単位:千万円 甲→乙→単位:兆円 →額(単位:万円) (単位:千円、%) (単位:千万円、%) →(金_額_単__位:万円) (単位:US$百万) 単位:千¥ 甲→額(単位:_千万_USD)→1"
 
 const numbers = "1 0 ２３ 1,234 1.5 0.0120 △7 -_8 −9 Δ58 ー58 ﾏｲﾅｽ_5 2023 2,023 12345678901234567890 $1,500 △US$_20"
 
 const scraps = "1 5 , . _ _ △ ▼ - ± ( ) ( ) ※ % 率 日比谷 甲 円 千円 万 億 千万円 USD ¥ $ US$ 3万円 234万円 マイナス ﾏｲﾅｽ マイ ナス Δ ー ｰ 約 令和5年 年 (千円) (ドル) (¥千) (百万_US$) €千万 数 量 数_量 日_比谷 単 位 単位"
-
-pub fn pick(edit rng: random.Rng, pieces: Str) -> Text {
-  choices = pieces.words().list()
-  choices[rng.below(choices.size)].replace("_", " ").replace("|", "\t")
-}
 
 // Each part is often just inside or just outside what a date may have.
 fn near_date(edit rng: random.Rng) -> Text {
@@ -313,7 +308,7 @@ test "under a scale, a prefix and a number are flagged and never an amount" (see
     before = "{heading}甲\t{any_cell(edit rng).replace("単位", "")}\t"
     number = pick(edit rng, "0 5 1500 1,500 １．５ 2023 △5 (30) 12345678901234567890")
     cell = pick(edit rng, "# △# -# (# #_ ▲_#_").replace("#", prefix) + number
-    text = before + cell + pick(edit rng, "| |5 |百万 _|円").repeat(rng.below(2))
+    text = before + cell + pick(edit rng, "→ →5 →百万 _→円").repeat(rng.below(2))
     place = Reading { offset: before.size, original: cell, result: "" }
     found = normalize(text).records.filter(record => record.reading().overlaps(place))
     expect (text, found.map(record => (record.original, record.outcome is :flagged(_))))

@@ -134,7 +134,7 @@ fn with_marks_for_letters(text: Str) -> Text {
 }
 
 test "a sign that's a letter or kana counts in a table as any other mark does" (seed: u64) {
-  for rows in jumbles(seed, "| | 1 58 _ 。 。 ( 率 マイナス マイ ナス ﾏｲﾅｽ ﾅｽ Δ ー ｰ") {
+  for rows in jumbles(seed, "→ → 1 58 _ 。 。 ( 率 マイナス マイ ナス ﾏｲﾅｽ ﾅｽ Δ ー ｰ") {
     found = cell_records(rows).map(((cell, result)) => (with_marks_for_letters(cell), result))
     expect (rows, found) == (rows, cell_records(with_marks_for_letters(rows)))
   }

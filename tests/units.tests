@@ -7,7 +7,7 @@ import /src/output { Record }
 import /src/samples { normalize, sample_tables }
 import /src/tables { Tables }
 import ./jumbles { any_jumbles }
-import ./sheets { pick }
+import ./writing { pick }
 
 const scales = "千 万 百万 千万 億 十億 兆"
 const prefixes = "¥ ￥ $ US$ € USD ＪＰＹ CNY"
@@ -24,6 +24,18 @@ fn any_prefixed_unit(edit rng: random.Rng) -> Text {
 
 fn any_spaces(edit rng: random.Rng) -> Text { pick(edit rng, "_ \u{3000}").repeat(rng.below(3)) }
 
+// Returns the records that have any part of `unit`, where it stands between the other two.
+fn records_of(
+  before: Str,
+  unit: Str,
+  after: Str,
+  tables: Tables = sample_tables(),
+) -> List<(Text, Outcome)> {
+  normalize(before + unit + after, tables).records
+    .filter(record => record.overlaps(before.size, before.size + unit.size))
+    .map(record => (record.original, record.outcome))
+}
+
 fn Record.overlaps(self, start: Int, end: Int) -> Bool {
   @offsets.input < end and start < @offsets.input + @original.size
 }
@@ -39,19 +51,10 @@ test "a unit with a scale is flagged after 単位 and a colon, whatever is aroun
 
     // USD is no currency if another Latin letter follows at once.
     gap = if unit.ends_with("USD") or unit.ends_with("ＪＰＹ") { " " } else { "" }
-    text = before + unit + gap + texts[rng.below(texts.size)]
-    found = normalize(text, tables).records
-      .filter(record => record.overlaps(before.size, before.size + unit.size))
-      .map(record => (record.original, record.outcome))
-    expect (text, found) == (text, [(unit, :flagged(:unit_heading))])
+    after = gap + texts[rng.below(texts.size)]
+    expect (before, after, records_of(before, unit, after, tables))
+      == (before, after, [(unit, :flagged(:unit_heading))])
   }
-}
-
-// Returns the records that have any part of `unit`, where it stands between the other two.
-fn records_of(before: Str, unit: Str, after: Str) -> List<(Text, Outcome)> {
-  normalize(before + unit + after).records
-    .filter(record => record.overlaps(before.size, before.size + unit.size))
-    .map(record => (record.original, record.outcome))
 }
 
 test "so is a prefix with a scale, there or alone in round brackets or a cell" (seed: u64) {
