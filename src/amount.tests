@@ -73,7 +73,7 @@ test "the last part of a longer figure isn't converted alone" {
   expect flagged(text) == (text, flag)
 }
 
-test "any other line break ends a numeral" {
+test "a line break ends a numeral that doesn't go on from a unit or a thousands comma" {
   expect converted("1,\n2万円、¥1万\n次は¥2万") == "1,\n20000円、¥10000\n次は¥20000"
   expect flagged("12\n34万円") == ("34万円", :unclear_edge)
 }
@@ -120,7 +120,7 @@ test "a scale that's parted from its number isn't an amount of its own" {
   expect flagged("売上は{number}百万円となり") == ("百万円", :unclear_edge)
 }
 
-test "nor is the rest of a number on an indented line" {
+test "the rest of a number on an indented line isn't an amount of its own" {
   expect flagged("売上は12億\n　3,456万円") == ("3,456万円", :unclear_edge)
 }
 
@@ -148,7 +148,7 @@ test "a wrapped amount isn't recorded in part" {
   expect flagged(text) == (rest, :unclear_edge)
 }
 
-test "nor is it lost" {
+test "an amount whose suffix is wrapped from its unit isn't lost" {
   expect flagged(each("売上高は1,234百万\n円となり", "45,678千\n円")) == ("円", :unclear_edge)
 }
 

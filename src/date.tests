@@ -157,7 +157,7 @@ test "a count of fiscal years needs no era" {
   expect is_left_alone(each("第２年度", "3年度目", "初年度"))
 }
 
-test "a fiscal year's target needs one" {
+test "a fiscal year's target needs an era" {
   output = normalize("令和3年度目標 4年度目標")
   expect output.text == "2021年度目標 4年度目標"
   expect output.records.map(record => record.original) == ["令和3年", "4年"]

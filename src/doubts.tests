@@ -99,7 +99,7 @@ test "a price doesn't take the next word's first character for its unit" {
   expect flagged("¥3,000 万が一に備える") == ("¥3,000 万", :overlaps_exempt_word)
 }
 
-test "it does before kana or a suffix, with no space, or in a longer scale" {
+test "a price keeps its unit before kana or a suffix, with no space, or in a longer scale" {
   expect converted("¥500 万の予算") == "¥5000000の予算"
   expect converted("¥500万以上") == "¥5000000以上"
   expect converted("US$1.5 百万以上") == "US$1500000以上"

@@ -8,7 +8,7 @@ test "a heading stays as written, and its unit is flagged if it has a scale" {
   expect normalize(text, Tables { ..sample_tables(), label_words: [] }) == normalize(text)
 }
 
-test "one with no scale has no record" { expect is_left_alone("（単位：円）\n") }
+test "a heading with no scale has no record" { expect is_left_alone("（単位：円）\n") }
 
 test "a heading may have spaces and brackets, and text in its line's first cell" {
   (open, close) =
@@ -30,18 +30,18 @@ test "a unit with a scale is flagged in what's nearly a heading, and no table is
   expect flagged(line.replace("千万円", unit) + each("", "\n甲\t1")) == (unit, :unit_heading)
 }
 
-test "what isn't such a unit, straight after 単位 and a colon, is read as any other text is" {
+test "only a scaled unit that's straight after 単位 and a colon is flagged for being there" {
   text = each("単位 千万円", "単位：\t千万円", "単\t位：千万円", "資本金は千万円です")
   expect converted(text) == text.replace("千万円", "10000000円")
   expect converted("取引単位：5千万円") == "取引単位：50000000円"
   expect is_left_alone("（単位：円、％）")
 }
 
-test "such a unit keeps its currency from a number after it" {
+test "a unit after 単位 and a colon keeps its currency from a number after it" {
   expect flagged("単位：千USD 1,500") == ("千USD", :unit_heading)
 }
 
-test "a dash straight after such a unit is still punctuation" {
+test "a dash straight after a flagged unit is punctuation" {
   expect normalize("単位：百万円-5万円").text == "単位：百万円-50000円"
 }
 
@@ -56,17 +56,17 @@ test "a prefix and a scale are a unit, though they make no heading" {
   expect flagged("売上高 USD百万") == ("USD百万", :unit_heading)
 }
 
-test "a prefix and any other numeral are an amount" {
+test "a prefix and a numeral that's more than a scale are an amount" {
   expect converted("US$1百万") == "US$1000000"
   expect converted("¥千五百") == "¥1500"
 }
 
-test "so are a prefix and a scale with a sign or a suffix" {
+test "a prefix and a scale are an amount if they have a sign or a suffix" {
   expect converted("△US$百万、¥▲千、$百万ドル") == "-US$1000000、-¥1000、$1000000ドル"
   expect converted("単位：¥千五百") == "単位：¥1500"
 }
 
-test "elsewhere, a prefix and a scale that would be no amount are read as any other text is" {
+test "in prose, a prefix and a scale that would be no amount aren't flagged as a unit" {
   expect is_left_alone(
     each("売上高 千US$", "（千US$建て）", "［千US$］", "甲\t千US$\t", "（千EUROPE）")
   )

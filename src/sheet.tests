@@ -79,7 +79,7 @@ test "the next heading begins a table of its own" {
     == "（単位：千円）⏎甲→1000円⏎（単位：百万円）⏎ →⏎乙→2000000円"
 }
 
-test "some tables aren't read" {
+test "a table isn't read if its heading has no plain unit or isn't alone, or it has no tabs" {
   text = each(
     each("（単位：千円、％）", "（単位：千バーツ）", "科目→金額（単位：千円）") + "⏎甲→1",
     "（単位：千円）⏎甲 1",
@@ -94,7 +94,7 @@ test "a cell's spaces stay, and a minus may have some after it" {
   expect read("単位：円⏎甲→ {sign}1.50　→") == ("単位：円⏎甲→ -1.50円　→", "{sign}1.50=JPY")
 }
 
-test "a year is just four digits from 1900 to 2199" {
+test "a cell may be a year if it's just four digits from 1900 to 2199" {
   year = each("1900", "２１９９")
   expect records_in("甲→{year}") == "{year}=unclear_cell"
   number = each("1899", "2200", "△2023", "2023.0", "12023")
@@ -110,7 +110,7 @@ test "a year and a month with a point between may be a date" {
     )
 }
 
-test "so may six or eight digits, even if the month lacks that day" {
+test "a cell of six or eight digits may be a date, even if the month lacks that day" {
   dates = "（単位：千円）⏎甲社→20230401→202304→20230231→"
   expect read("{dates}1,100")
     == (
@@ -119,12 +119,12 @@ test "so may six or eight digits, even if the month lacks that day" {
     )
 }
 
-test "a cell that's only nearly such a date is an amount" {
+test "a cell that's only nearly a date is an amount" {
   expect read("（単位：千円）⏎計→2,023.3→△2023.3→2023.13→2023.0→202313→20230432→23.3").0
     == "（単位：千円）⏎計→2023300円→-2023300円→2023130円→2023000円→202313000円→20230432000円→23300円"
 }
 
-test "anything but one well-formed number is unclear" {
+test "a number cell with anything but one well-formed number is unclear" {
   cell = each("007", ".5", "5.", "1 234", "1 2", "3〜5", "+5", "△△5", "5△", "–5", "2023/4/1", "£5")
   expect records_in("甲→{cell}⏎") == "{cell}=unclear_cell"
 }
@@ -151,7 +151,7 @@ test "a cell with a sign that's a letter or kana is flagged" {
     )
 }
 
-test "another unit comes before a date or such a sign" {
+test "a marked cell is flagged other_unit, even if it may be a date or has an odd sign" {
   expect records_in("利益率→2023.3→Δ1.5") == "2023.3=other_unit Δ1.5=other_unit"
 }
 
@@ -167,7 +167,7 @@ test "a cell is judged at its first 。 after a digit" {
     == "1=unclear_cell 2=unclear_cell"
 }
 
-test "a number cell still casts doubt on an amount after it" {
+test "a number cell casts doubt on an amount that may be the rest of it" {
   expect records_in("甲→(1)→百万円の") == "(1)=unclear_cell 百万円=unclear_edge"
   expect records_in("甲→1⏎2万円→") == "1=JPY 2万円=unclear_edge"
 }
@@ -225,7 +225,7 @@ test "a mark in another table, or on the heading's line, doesn't count" {
   expect records_in("甲→比率⏎利益率の表（単位：円）⏎乙→1") == "1=JPY"
 }
 
-test "so it does if it ends in a sign or a thousands comma" {
+test "a number cell that ends in a sign or a thousands comma casts doubt on the next amount" {
   (lead, amount) = each(("", "3万円"), ("", "△3万円"), ("約", "3万円"), ("（およそ ", "¥3万"))
   cell = each("5▲", "5±", "5△(", "5Δ", "5マイナス")
   expect records_in("甲→{cell}→{lead}{amount}") == "{cell}=unclear_cell {amount}=unclear_sign"
@@ -260,7 +260,7 @@ test "a cell with a prefix may or may not have its table's scale" {
     )
 }
 
-test "another unit comes before a prefix, and a cell with any wording is read as prose is" {
+test "a marked cell with a prefix is flagged other_unit, and one with wording is prose" {
   expect read("（単位：千ドル）⏎単価→$15⏎備考→$1.5百万→1,500ドル→約$2,000")
     == (
       "（単位：千ドル）⏎単価→$15⏎備考→$1500000→1500ドル→約$2000",
@@ -268,7 +268,7 @@ test "another unit comes before a prefix, and a cell with any wording is read as
     )
 }
 
-test "so is one with a prefix in a line's first cell, or under a heading with no scale" {
+test "a prefix and a number are read as prose is in a first cell, or under no scale" {
   expect read("（単位：ドル）⏎売上高→$1,500") == ("（単位：ドル）⏎売上高→$1500", "$1,500=USD")
   expect records_in("$1,500→2") == "$1,500=USD 2=JPY"
 }
@@ -315,7 +315,7 @@ test "a currency or an exempt word that's spaced out isn't found" {
   expect records_in("北米（ド ル）→1⏎日 比 谷→2", tables) == "1=JPY 2=other_unit"
 }
 
-test "a label word's own spaces make no difference either" {
+test "the spaces that a label word is listed with make no difference" {
   tables = Tables { ..sample_tables(), label_words: [each("per share", "数　量")] }
   expect records_in("{each("per share 数　量", "pershare 数量", "per  sha re 数 量")}→1", tables)
     == "1=other_unit"

@@ -60,7 +60,7 @@ test "a loss isn't recorded as a profit for how its sign is typed" {
   expect flagged(figure) == (figure, :unclear_sign)
 }
 
-test "nor for what follows its sign" {
+test "a loss isn't recorded as a profit for the blanks that follow its sign" {
   expect flagged("営業損益は△\n1,234百万円") == ("1,234百万円", :unclear_sign)
   expect converted("△\u{2003}5万円") == "-50000円"
 }
@@ -71,12 +71,12 @@ test "a triangle straight after an amount may be its sign" {
   expect flagged(each("前期比100万円▲。", "100万円▲5%")) == ("100万円", :unclear_sign)
 }
 
-test "one that's set off from it isn't" {
+test "a triangle that's set off from the amount before it isn't that amount's sign" {
   expect converted("100万円 ▲200万円") == "1000000円 -2000000円"
   expect converted("100万円（▲5%）") == "1000000円（▲5%）"
 }
 
-test "one between two amounts may be the sign of either" {
+test "a triangle between two amounts may be the sign of either" {
   records = normalize("5円△1万円").records
   expect records.map(record => record.original) == ["5円", "△1万円"]
   expect records.all(record => record.outcome == :flagged(:unclear_sign))

@@ -29,7 +29,10 @@ test "a break beside a unit gives the whole amount or none" (high: Group, low: G
   check_break(figure + each("円", "ドル"), gap)
 }
 
-test "so does a break that leaves a number unfinished" (high: Group, gap: Gap) {
+test "a break that leaves a number unfinished gives the whole amount or none" (
+  high: Group,
+  gap: Gap,
+) {
   figure = each("{high}億3|456万", "{high}億3,4|56万", "1,2|34百万", "1,234,56|7千", "{high}〜|5億")
   check_break(figure + "円", gap)
 }
@@ -74,7 +77,7 @@ test "no mark that may separate digits gives an amount from one side of it" (hig
   expect (text, amounts_in(text).filter(amount => not meant.has(amount))) == (text, [])
 }
 
-test "such a mark is punctuation anywhere else" {
+test "a mark that may separate digits is punctuation beside an amount" {
   (before, after) = each(("'", "'"), ("‘", "’"), ("A_", "_B"), ("1円､", "､"), ("·", "·"))
   expect converted(before + each("¥５万", "５万円") + after).contains("50000")
 }
@@ -114,7 +117,7 @@ test "any suffix that's wrapped from its unit is flagged" {
   expect flagged(text) == (suffix, :unclear_edge)
 }
 
-test "a currency that can't be wrapped from a unit isn't" {
+test "a currency that can't have been wrapped from a unit is left alone" {
   line_break = any_line_break()
   text = each(
     each("1,234", "東京", "修正", "万一", "3万人", "3〜", "1億 ", "1億{line_break}")

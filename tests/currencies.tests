@@ -16,7 +16,7 @@ fn can_mean(word: Str, code: Str) -> Bool {
   sample_tables().currencies.any(currency => currency.word == word and currency.code == code)
 }
 
-test "a word before a prefix has to agree with it" {
+test "a currency's word before a prefix has to agree with it" {
   (word, prefix) = (any_word(), any_prefix())
   (gap, sign) = each((" ", ""), ("\u{3000}  ", ""), (" ", "△"), ("", "▲ "), (" +", ""), (" - ", ""))
   amount = "{sign}{prefix.word}５万"
@@ -28,7 +28,7 @@ test "a word before a prefix has to agree with it" {
   }
 }
 
-test "so does one that's alone in brackets after an amount" {
+test "a currency that's alone in brackets after an amount has to agree with it" {
   (word, (open, close)) = (any_word(), each(("(", ")"), ("（", "）"), ("（ ", " )")))
   (amount, code) = each(("¥５万", "JPY"), ("△５万円", "JPY"), ("5ドル20セント", "USD"))
   text = amount + each("", " ", "\u{3000} ") + open + word + close
@@ -51,7 +51,7 @@ test "no amount in a list of yuan is recorded as yen" (first: Thousands, second:
   expect (text, amounts_in(text).filter(amount => amount.ends_with("JPY"))) == (text, [])
 }
 
-test "a word that has a number, or stands further off, casts no doubt" {
+test "a currency that has its own number, or stands further off, casts no doubt on an amount" {
   before = each(
     each(
       "1,000 CNY",
@@ -68,9 +68,11 @@ test "a word that has a number, or stands further off, casts no doubt" {
   expect amounts_in("{before} ¥５万").last() == "50000 JPY"
 }
 
-test "nor does one in the next cell" { expect amounts_in("５万円\t(CNY)") == ["50000 JPY"] }
+test "a currency in the next cell casts no doubt on an amount" {
+  expect amounts_in("５万円\t(CNY)") == ["50000 JPY"]
+}
 
-test "nor does one that isn't alone in its brackets" {
+test "a currency that isn't alone in its brackets casts no doubt on an amount" {
   note = each("（ドル換算）", "(500ドル)", "（ハンドル）", "(EUROPE)", "（ドル", "（）")
   expect amounts_in("５万円{note}").first() == "50000 JPY"
 }
@@ -83,7 +85,7 @@ fn outcomes_with(text: Str, rows: [(Str, Str, Position)]) -> List<Outcome> {
 
 fn thousand(currency: Str) -> Outcome { :amount(Amount { value: "1000", currency }) }
 
-test "a prefix that the tables list whole still wins" {
+test "a prefix that the tables list whole wins over the two currencies in it" {
   rows = [("CNY ¥", "CNY", Position.prefix)]
   expect outcomes_with("CNY ¥1,000", rows) == [thousand("CNY")]
   expect not outcomes_with("CNY ¥1,000 CNY ¥1,000", rows).has(thousand("JPY"))

@@ -80,14 +80,14 @@ test "each chunk returns what a fresh scan would settle" (seed: u64) {
   for text in any_jumbles(seed) { check_cuts(text, sample_tables(), rng.below(8) + 1) }
 }
 
-test "so it does with any tables" (seed: u64) {
+test "with any eras and words, each chunk returns what a fresh scan would settle" (seed: u64) {
   var rng = random.new(seed)
   for text in jumbles(seed, rows) + jumbles(seed, others) + jumbles(seed, dual_years) {
     check_cuts(text, odd_tables(edit rng, text), rng.below(4) + 1)
   }
 }
 
-test "so it does in a table" (seed: u64) {
+test "in a table, each chunk returns what a fresh scan would settle" (seed: u64) {
   var rng = random.new(seed)
   for text in any_sheets(seed) {
     tables = if rng.below(2) == 0 { sample_tables() } else { odd_tables(edit rng, text) }

@@ -37,7 +37,7 @@ test "a year and its brackets are one date with the month and the day" {
     == :date(Date { year: 2023, month: 4, day: 1 })
 }
 
-test "a space or a 度 after the date stays" {
+test "a space or a 度 after a dual year stays" {
   expect converted("平成10年（1998年） 設立") == "1998年 設立"
 
   fiscal = "令和5（2023）年度の売上は3億円"
@@ -46,7 +46,7 @@ test "a space or a 度 after the date stays" {
   expect normalize(fiscal).records[0].outcome == :date(Date { year: 2023 })
 }
 
-test "each end of a range is a date" {
+test "each end of a range of dual years is a date" {
   range = "令和3（2021）年4月〜令和5（2023）年3月"
   expect converted(range) == "2021年4月〜2023年3月"
   expect originals(range) == ["令和3（2021）年4月", "令和5（2023）年3月"]
@@ -110,7 +110,7 @@ test "an era stays for a short year that has brackets of its own" {
   expect flagged(range + "まで") == (range, :range)
 }
 
-test "that's only so after a dual year" {
+test "a short year with brackets isn't linked to a year that's written only one way" {
   expect converted("令和3年〜5（2023）年") == "2021年〜5（2023）年"
 }
 
@@ -128,7 +128,7 @@ test "a hyphen after a dual year may be no minus" {
   expect converted("{year}△5万円、{year} -5万円") == "2023年-50000円、2023年 -50000円"
 }
 
-test "after any other bracket it is one" {
+test "a hyphen is a minus after a bracket that isn't a dual year's" {
   expect converted("損益（令和5年）-5万円") == "損益（2023年）-50000円"
 }
 
@@ -174,7 +174,7 @@ table Era | word: Str | year_zero: Int | first: Str   | last: Str {
 
 type EarlyYear = Int where 1 <= it <= 15
 
-test "each form is one date in any numerals and layout" (
+test "each form of a dual year is one date in any numerals and layout" (
   era: Era,
   count: EarlyYear,
   layout: Layout,

@@ -74,7 +74,7 @@ test "a numbered note on a table's scale has no amount" (
   expect flagged(text) == (figure, :unclear_edge)
 }
 
-test "a spaced amount that can't be such a note is converted" (number: NoteNumber) {
+test "a spaced amount that can't be a numbered note is converted" (number: NoteNumber) {
   (unit, factor) = each(("千", 1000), ("百万", 1_000_000), ("十億", 1_000_000_000))
   expect amounts_in("{number} {unit}円の増加") == ["{number * factor} JPY"]
   expect amounts_in("{number}{unit}円未満") == ["{number * factor} JPY"]
@@ -124,7 +124,10 @@ test "an amount is never recorded without its English scale" (
   expect flagged(text + each("", ".", "の増加")) == (figure, :unclear_edge)
 }
 
-test "nor without one that's set off or shortened in another way" (money: Money, side: Side) {
+test "an amount is never recorded without a scale that's set off or shortened" (
+  money: Money,
+  side: Side,
+) {
   scale = each(
     each(" ", "\t", "-", " (", "（") + each("million", "Thousands", "bn", "crore", "lakhs"),
     " " + each("mln bln tn trn Mio. Mrd".words().list()),
@@ -146,7 +149,11 @@ test "a note or a cell after an amount leaves it converted" (money: Money, side:
   expect amounts_in(figure + note).first() == money.meaning()
 }
 
-test "any other word leaves an amount converted" (money: Money, side: Side, capitals: Capitals) {
+test "an English word that isn't a scale leaves an amount converted" (
+  money: Money,
+  side: Side,
+  capitals: Capitals,
+) {
   word = each("mt cif kg mmbtu milk bill billing by b2b".words().list())
   expect amounts_in("{money.written(side)} {in_capitals(word, capitals)}") == [money.meaning()]
 }
@@ -164,7 +171,7 @@ test "a word between a number and its currency gets them flagged" (money: Money)
   expect flagged("計{figure}です") == (figure, flag)
 }
 
-test "unless that currency begins the next amount" (money: Money) {
+test "a currency after a number and a word may begin the next amount" (money: Money) {
   expect amounts_in("10 {each("M", "k", "余")} {money.written(:before)}") == [money.meaning()]
 }
 
@@ -194,7 +201,10 @@ test "two years that share an era are flagged together" (first: EraYear, second:
   expect flagged(text) == (text, :range)
 }
 
-test "so they are after any part of a year, or a comma" (first: EraYear, second: EraYear) {
+test "two years share an era across any part of a year, or a comma" (
+  first: EraYear,
+  second: EraYear,
+) {
   part = each("上期 下期 上半期 下半期 第1四半期 第４四半期 第二四半期 上期末 春 秋".words().list())
   start = each(
     each("年", "年度") + part + each("〜", "から", "より"),

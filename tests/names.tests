@@ -38,7 +38,7 @@ test "a name that ends in an era's letter keeps it before a length of time" (yea
   expect normalize(text).text == text
 }
 
-test "an era's letter still counts where it begins a word or a fuller date" (years: Years) {
+test "an era's letter counts where it begins a word or a fuller date" (years: Years) {
   text = each(
     each("", "は", "決算", "(", "プラン ", "2-", "H2年度/") + each("H{years}年度", "H {years} 年"),
     each("スタート", "Start-") + each("H{years}.4.1", "H{years}年4月", "平成{years}年"),
@@ -54,7 +54,7 @@ test "a length of time or a count after a currency isn't an amount" (count: Year
   expect amounts_in("{each("USD ", "EUR\u{3000}")}{count}{counter}") == []
 }
 
-test "an amount stays one before any other word" (count: Years) {
+test "an amount is converted before a word that isn't a counter" (count: Years) {
   word = each("から", "か", "カード払い", "相当", "規模", " 件名", "/人")
   expect amounts_in("USD {count}{word}") == ["{count} USD"]
 }

@@ -32,7 +32,7 @@ fn hiragana() -> List<Text> {
   found
 }
 
-test "nor does any hiragana before the minus" {
+test "no hiragana before a minus makes its amount positive" {
   minus = each("{minuses} - － − ‐ ‑ – — ― ﹣ ➖ ー ｰ".words().list())
   figure = minus + each("", "約") + any_amount()
   expect (figure, hiragana().filter(kana => has_profit("損益{kana}{figure}"))) == (figure, [])
@@ -56,7 +56,7 @@ fn blanks() -> List<Text> {
   found
 }
 
-test "no kind of blank after a minus does" {
+test "no kind of blank after a minus makes its amount positive" {
   (minus, amount) = (each(minuses.words().list()), any_amount())
   expect blanks().filter(blank => has_profit("損益{minus}{blank}{amount}")) == []
 }
@@ -83,7 +83,7 @@ test "a triangle after an amount gets it flagged, whatever follows" {
   expect output.records[0].outcome == :flagged(flag)
 }
 
-test "a space or a bracket parts such a triangle from the amount" {
+test "a space or a bracket parts an amount from a triangle after it" {
   text = "５万円" + each(" ", "\u{3000}", "\t", "\n", "(", "（", "）") + each("△", "▲", "▽", "▼")
   expect amounts_in(text) == ["50000 JPY"]
 }

@@ -57,7 +57,9 @@ test "a unit with a scale is flagged after 単位 and a colon, whatever is aroun
   }
 }
 
-test "so is a prefix with a scale, there or alone in round brackets or a cell" (seed: u64) {
+test "a prefix with a scale is flagged after 単位, or alone in round brackets or a cell" (
+  seed: u64,
+) {
   var rng = random.new(seed)
   (open, close) = each(
     ("単位：", each("、", "）", " ", "\n")),

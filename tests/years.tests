@@ -31,7 +31,7 @@ test "a short fiscal year is flagged wherever it stands" (number: ShortYear) {
   expect output.records.last()?.outcome is some(:flagged(:missing_era))
 }
 
-test "one that's linked to an era's year is still flagged with it" (number: ShortYear) {
+test "a short fiscal year that's linked to an era's year is flagged with it" (number: ShortYear) {
   range = "令和3年度{each("〜", "、", "及び")}{in_any_numerals(number)}年"
   expect flagged(range + "度") == (range, :range)
 }
@@ -56,7 +56,7 @@ test "a date with a late year and no era is flagged" (year: LateYear) {
   expect flagged(each("", "仏暦", "皇紀") + date) == (date, :missing_era)
 }
 
-test "an earlier year is a Western one" (year: WesternYear) {
+test "a year from 1000 to 2199 with no era is a Western one" (year: WesternYear) {
   rest = each("年", "年度", "年4月1日")
   expect converted(in_any_digits(year) + rest) == "{year}{rest}"
 }
