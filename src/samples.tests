@@ -91,3 +91,24 @@ pub fn amounts_in(text: Str) -> List<Text> {
     "{amount.value} {amount.currency}"
   })
 }
+
+// Returns the normalized text, and each record as its wording and its flag or currency. Tabs and
+// line breaks are written as → and ⏎, and both kinds of line break are tried.
+pub fn read_sheet(text: Str, tables: Tables = sample_tables()) -> (Text, Text) {
+  line_break = each("\n", "\r\n")
+  output = normalize(with_blanks(text, line_break), tables)
+  records = output.records.map(record => match record.outcome {
+    :amount(amount) => "{record.original}={amount.currency}"
+    :date(_) => "{record.original}=date"
+    :flagged(flag) => "{record.original}={flag.name}"
+  })
+
+  (shown(output.text, line_break), shown(records.join(" "), line_break))
+}
+
+fn shown(text: Str, line_break: Str) -> Text { text.replace("\t", "→").replace(line_break, "⏎") }
+
+// Returns the records after the heading's, for some rows in thousands of yen.
+pub fn records_in(rows: Str, tables: Tables = sample_tables()) -> Text {
+  read_sheet("（単位：千円）⏎{rows}", tables).1.trim_prefix("千円=unit_heading").trim()
+}
