@@ -110,3 +110,14 @@ test "a cell with a prefix has one record, even after a sign or with a 。 in it
     == "$1。=unclear_cell $2=unclear_cell 3=unclear_cell 4=unclear_cell"
   expect read_sheet("単位：円⏎甲→US$。3").1 == ""
 }
+
+test "a sign and a prefix may come before a number cell's 。, and wording may not" {
+  cells = "（単位：千円）⏎甲→マイナス$。5→$マイナス。6→$注。7→"
+  expect read_sheet("{cells}8")
+    == ("{cells}8000円", "千円=unit_heading 5=unclear_cell 6=unclear_cell 8=JPY")
+}
+
+test "a currency's symbol before a 。 counts only if there's wording beside it or after it" {
+  expect read_sheet("単位：円⏎甲→$。5").1 == "5=unclear_cell"
+  expect records_in("甲→$。$。5→USD。$。6→$。USD。7→$USD。8") == "5=unclear_cell 6=unclear_cell"
+}

@@ -35,11 +35,29 @@ test converted {
   "(一千円)"       => "(1000円)"
 }
 
+test "an amount with several doubts is flagged for the one that's asked first" {
+  expect flagged("▼2 百万円未満") == ("▼2 百万円", :unclear_edge)
+  expect flagged("1円2銭〜3銭（USD）") == ("1円2銭〜3銭", :range)
+  expect flagged("▼千円（USD）") == ("▼千円", :two_currencies)
+  expect flagged("▼千円 million") == ("▼千円", :unclear_sign)
+  expect flagged("千円 million") == ("千円", :unclear_edge)
+  expect flagged("△\n千円") == ("千円", :unit_heading)
+  expect flagged("△\n1,23円") == ("1,23円", :unclear_sign)
+  expect flagged("△\n¥千") == ("¥千", :unclear_sign)
+}
+
 test "a footnote's number isn't money" {
   expect flagged("（注）２　百万円未満を切り捨てて表示しております。")
     == ("２　百万円", :unclear_edge)
   expect converted("5 百万円の増加") == "5000000円の増加"
   expect converted("2百万円未満") == "2000000円未満"
+}
+
+test "only 千, 百万 and 十億 are taken for a scale in prose or in a footnote" {
+  expect converted("売上 千万円") == "売上 10000000円"
+  expect flagged("売上 十億円") == ("十億円", :unit_heading)
+  expect converted("12 万円未満") == "120000円未満"
+  expect flagged("12 十億USD単　位") == ("12 十億USD", :unclear_edge)
 }
 
 test "an English scale isn't dropped" {

@@ -1,4 +1,6 @@
-import ./samples { converted, flagged, is_left_alone, normalize, sample_tables }
+import ./samples {
+  amounts_in, converted, flagged, is_left_alone, normalize, read_sheet, sample_tables,
+}
 import ./tables { Tables }
 
 test "a heading stays as written, and its unit is flagged if it has a scale" {
@@ -43,6 +45,8 @@ test "a unit after 単位 and a colon keeps its currency from a number after it"
 
 test "a dash straight after a flagged unit is punctuation" {
   expect normalize("単位：百万円-5万円").text == "単位：百万円-50000円"
+  expect read_sheet("単位：千US$-5万円") == ("単位：千US$-50000円", "千US$=unit_heading 5万円=JPY")
+  expect amounts_in("単位：千US$-5万円") == ["50000 JPY"]
 }
 
 test "an exempt unit has no record" {

@@ -66,6 +66,22 @@ test "a unit that's written with a prefix is flagged, and marks cells if it diff
     )
 }
 
+test "a unit is compared with the heading's by its scale and its currency, however it's written" {
+  rows = "（単位：千円）⏎（千万ドル）→1⏎（万 €）→2⏎（ EUR ）→3⏎"
+  expect read_sheet("{rows}（千 ¥）→4⏎（JPY千）→5")
+    == (
+      "{rows}（千 ¥）→4000円⏎（JPY千）→5000円",
+      "千円=unit_heading 千万ドル=unit_heading 1=other_unit 万 €=unit_heading 2=other_unit 3=other_unit 千 ¥=unit_heading 4=JPY JPY千=unit_heading 5=JPY",
+    )
+}
+
+test "on a line with no tab, a lone unit is flagged only if it would be an amount" {
+  expect read_sheet("単位：円⏎千万円⏎") == ("単位：円⏎千万円⏎", "千万円=unit_heading")
+  expect read_sheet("単位：円⏎千万US$⏎") == ("単位：円⏎千万US$⏎", "")
+  expect read_sheet("単位：円⏎千万US$→1")
+    == ("単位：円⏎千万US$→1", "千万US$=unit_heading 1=other_unit")
+}
+
 test "a unit that marks cells isn't rewritten, so it still marks them in a second push" {
   cell = each("千万円", " 千万円 ", "海外（千万円）", "( 千万円 )の")
   text = "（単位：千円）⏎{each("", "甲→")}{cell}→5"

@@ -1,5 +1,5 @@
 import ./figure { Amount }
-import ./samples { converted, flagged, is_left_alone, normalize, outcome_of }
+import ./samples { converted, flagged, is_left_alone, normalize, outcome_of, read_sheet }
 
 test converted {
   "△１，２３４百万円"  => "-1234000000円"
@@ -87,4 +87,13 @@ test "a long vowel mark after a particle may be a minus" {
   expect flagged("営業利益がｰ約500万円") == ("ｰ約500万円", :unclear_sign)
   expect flagged("営業利益はー$500") == ("ー$500", :unclear_sign)
   expect converted("コーヒー500万円") == "コーヒー5000000円"
+}
+
+test "a mark that's a sign in one place needn't be one in another" {
+  expect converted("5万円▴") == "50000円▴"
+  expect flagged("▴5万円") == ("▴5万円", :unclear_sign)
+  expect converted("マイナス58円") == "-58円"
+
+  text = "（単位：円）⏎甲→マイナス58→5∓→3万円"
+  expect read_sheet(text) == (text, "マイナス58=unclear_cell 5∓=unclear_cell 3万円=unclear_sign")
 }

@@ -3,7 +3,10 @@
 import time
 import /figures { Normalizer }
 import /src/calendar { Date }
-import /src/samples { converted, flagged, is_left_alone, normalize, outcome_of, sample_tables }
+import /src/samples {
+  converted, flagged, is_left_alone, normalize, outcome_of, read_sheet, sample_tables,
+}
+import /src/tables { Currency, Tables }
 import ./years { in_any_digits, in_any_numerals }
 
 fn originals(text: Str) -> List<Text> { normalize(text).records.map(record => record.original) }
@@ -126,6 +129,18 @@ test "a hyphen after a dual year may be no minus" {
   expect output.text == "2023年{amount}"
   expect output.records[1].outcome == :flagged(:unclear_sign)
   expect converted("{year}△5万円、{year} -5万円") == "2023年-50000円、2023年 -50000円"
+}
+
+test "a hyphen after a dual year that's flagged may be no minus" {
+  text = "令和5年（2024年）-5万円"
+  expect read_sheet(text) == (text, "令和5年（2024年）=no_such_date -5万円=unclear_sign")
+}
+
+test "a hyphen may be no minus after a wrapped or exempt currency that ends as a dual year does" {
+  var tables = Tables { ..sample_tables(), exempt_words: ["百円(年)"] }
+  tables.currencies.push(Currency { word: "円(年)", code: "JPY", position: :suffix })
+  text = each("1億⏎円(年)", "百円(年)") + "-2億円"
+  expect read_sheet(text, tables).1.ends_with("-2億円=unclear_sign")
 }
 
 test "a hyphen is a minus after a bracket that isn't a dual year's" {
