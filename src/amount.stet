@@ -5,7 +5,7 @@ part proofs/amount, row, stray
 import ./amount_meaning { Wording, is_amount, is_minus, is_spaced_minus, with_unit }
 import ./cell_meaning { is_scaled_date }
 import ./characters { is_vague_mark }
-import ./cursor { Cursor, NeedMore, bytes_between }
+import ./cursor { Cursor, NeedMore, bytes_between, read_whole }
 import ./date { date_at, is_surely_year }
 import ./doubts
 import ./exemptions
@@ -118,12 +118,13 @@ pub fn whole_amount(text: Str, dictionary: Dictionary) -> Figure? {
       and is_amount(folded(text), plain, amount, dictionary)
   }
 
-  start = Cursor { text, at: 0, is_complete: true }
-  parts = try (signed_parts(start, dictionary) catch _ { panic("a complete text was cut short") })
-  if parts.suffix is none or parts.end().at < text.size { return none }
-  figure = parts.convert() catch _ { return none }
-  proof parts_are_amount(parts, figure, dictionary)
-  figure
+  read_whole(text, start => {
+    parts = try signed_parts(start, dictionary)
+    if parts.suffix is none or parts.end().at < text.size { return none }
+    figure = parts.convert() catch _ { return none }
+    proof parts_are_amount(parts, figure, dictionary)
+    some(figure)
+  })
 }
 
 fn signed_parts(start: Cursor, dictionary: Dictionary) -> Parts? fails NeedMore {

@@ -7,7 +7,7 @@ import unicode
 import ./amount { is_right_amount }
 import ./cell_meaning { is_date_in_digits }
 import ./characters { fold, is_dash, is_kana, is_kanji, is_triangle, minus_words }
-import ./cursor { Cursor, NeedMore, bytes_between }
+import ./cursor { Cursor, NeedMore, bytes_between, read_whole }
 import ./figure { Figure, Heading }
 import ./folded { folded, folded_chars, folded_join }
 import ./stops { ends_by_stop, is_enclosed, is_enclosed_up_to }
@@ -43,12 +43,7 @@ fn has_digit(text: Str) -> Bool { text.chars.any(char => fold(char).is_digit()) 
 // Returns true if a cell that begins with `lead` would be a number cell if a digit came next.
 pub fn may_lead_number(lead: Str, may_have_prefix: Bool, dictionary: Dictionary) -> Bool {
   text = lead.replace("。", " ") + "0"
-  start = Cursor { text, at: 0, is_complete: true }
-  end = after_number_cell(start, may_have_prefix, dictionary) catch _ {
-    panic("a complete text was cut short")
-  }
-
-  end is not none
+  read_whole(text, start => after_number_cell(start, may_have_prefix, dictionary) is not none)
 }
 
 // Returns where the text before a number cell ends, if one begins between `start` and the byte

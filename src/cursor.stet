@@ -31,6 +31,13 @@ pub fn NeedMore.is_within(self, end: Size) -> Bool {
 // `at` counts bytes, and `is_complete` is true if no more text will follow.
 pub data Cursor { text: Str, at: Size, is_complete: Bool } where text.is_boundary(at)
 
+// Returns what `reader` finds from the start of a text that has all arrived.
+pub fn read_whole<T>(text: Str, reader: fn(Cursor) -> T fails NeedMore) -> T {
+  reader(Cursor { text, at: 0, is_complete: true }) catch _ {
+    panic("a complete text was cut short")
+  }
+}
+
 // Returns all the characters of the text, folded.
 pub spec fn Cursor.chars(self) -> [Char] { folded(@text) }
 

@@ -1,6 +1,6 @@
 // Finds the cells of a table which say that the numbers after or below them aren't in its unit.
 
-import ./cursor { Cursor, NeedMore }
+import ./cursor { Cursor, NeedMore, read_whole }
 import ./exemptions
 import ./figure { Figure }
 import ./heading { Unit, prefixed_unit_at, unit_at }
@@ -8,8 +8,7 @@ import ./tables { Dictionary }
 
 // Returns true if a whole cell has a label word, or names a unit that isn't its table's `unit`.
 pub fn marks_other_unit(cell: Str, unit: Unit, dictionary: Dictionary) -> Bool {
-  start = Cursor { text: cell, at: 0, is_complete: true }
-  has_mark(start, unit, dictionary) catch _ { panic("a complete text was cut short") }
+  read_whole(cell, start => has_mark(start, unit, dictionary))
 }
 
 fn has_mark(start: Cursor, unit: Unit, dictionary: Dictionary) -> Bool fails NeedMore {

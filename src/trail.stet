@@ -6,7 +6,7 @@
 import ./characters {
   fold, is_dash, is_everyday_unit, is_katakana, is_numeral, is_triangle, minus_words,
 }
-import ./cursor { Cursor, NeedMore }
+import ./cursor { Cursor, NeedMore, read_whole }
 import ./flag { Flag }
 import ./number { spaced_units }
 import ./numeral { after_numeral }
@@ -75,19 +75,17 @@ pub fn Trail.after_cell(self, cell: Str, dictionary: Dictionary) -> Trail {
     return Trail { loose_end: :short_group(3) }
   }
 
-  var trail = self, cursor = Cursor { text: cell, at: 0, is_complete: true }
-  {
+  read_whole(cell, start => {
+    var trail = self, cursor = start
     while cursor.at < cell.size {
       numeral_end = after_numeral(cursor)
       trail = trail.after_plain(cursor, numeral_end, dictionary)
       if trail.loose_end == :sign or cursor.char() is '±' | '∓' { trail.loose_end = :cell_sign }
       cursor = numeral_end else cursor.next()
     }
-  } catch _ {
-    panic("a complete text was cut short")
-  }
 
-  trail
+    trail
+  })
 }
 
 // Returns the trail after a numeral that isn't in a figure, or else the character at `start`.
