@@ -8,7 +8,7 @@ import ./characters { is_vague_mark }
 import ./cursor { Cursor, NeedMore, bytes_between, read_whole }
 import ./date { date_at, is_surely_year }
 import ./doubts
-import ./exemptions
+import ./exemptions { is_exempt }
 import ./figure { Amount, Figure }
 import ./flag { Flag }
 import ./folded { folded, is_spaces }

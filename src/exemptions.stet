@@ -43,32 +43,47 @@ pub fn apply(figure: Figure, start: Cursor, exempt_words: Words) -> Figure? fail
       and spares(kept, exempt_words, start.text, start.is_complete)
   }
 
+  match overlap_of(start, figure.end, exempt_words) {
+    :clear => figure
+    :partial => Figure.flagged(figure.start, figure.end, :overlaps_exempt_word)
+    :whole => none
+  }
+}
+
+// Returns true if the text from `start` to `end` lies within an exempt word.
+pub fn is_exempt(start: Cursor, end: Cursor, exempt_words: Words) -> Bool fails NeedMore {
+  overlap_of(start, end.at, exempt_words) == :whole
+}
+
+// How much of some text an exempt word has.
+type Overlap = clear | partial | whole
+
+// Returns the greatest overlap with the text from `start` to the byte `end`.
+fn overlap_of(start: Cursor, end: Size, exempt_words: Words) -> Overlap fails NeedMore {
+  claim if is_enclosed_up_to(start, end) and exempt_words.are_unstopped() { succeeds }
+  claim if succeeds and result == :clear and start.text.is_boundary(end) {
+    is_clear_of(exempt_words, start.text, start.at, end, start.is_complete)
+  }
+
   var cursor = start.back(max(exempt_words.longest_size - 1, 0)), overlaps = false
-  while cursor.at < figure.end {
+  while cursor.at < end {
     invariant cursor.text == start.text and cursor.is_complete == start.is_complete
     invariant overlaps or has_none_before(exempt_words, start, cursor.index())
 
-    proof if start.text.is_boundary(figure.end) {
-      bytes_between(cursor, Cursor { ..start, at: figure.end })
-    }
-
+    proof if start.text.is_boundary(end) { bytes_between(cursor, Cursor { ..start, at: end }) }
     found = exempt_words.longest_at(cursor)
     proof if found is some(word) { bytes_between(start, word.end) }
-    if found is some(word) and word.end.at > figure.start {
-      if cursor.at <= figure.start and word.end.at >= figure.end { return none }
+    if found is some(word) and word.end.at > start.at {
+      if cursor.at <= start.at and word.end.at >= end { return :whole }
       overlaps = true
     }
 
     cursor = cursor.next()
   }
 
-  proof if not overlaps and start.text.is_boundary(figure.end) {
-    search_is_enough(exempt_words, start, cursor, figure.end)
+  proof if not overlaps and start.text.is_boundary(end) {
+    search_is_enough(exempt_words, start, cursor, end)
   }
 
-  if overlaps {
-    Figure.flagged(figure.start, figure.end, :overlaps_exempt_word)
-  } else {
-    figure
-  }
+  if overlaps { :partial } else { :clear }
 }

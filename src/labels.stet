@@ -1,8 +1,7 @@
 // Finds the cells of a table which say that the numbers after or below them aren't in its unit.
 
 import ./cursor { Cursor, NeedMore, read_whole }
-import ./exemptions
-import ./figure { Figure }
+import ./exemptions { is_exempt }
 import ./heading { Unit, prefixed_unit_at, unit_at }
 import ./tables { Dictionary }
 
@@ -35,8 +34,7 @@ fn is_label_word(start: Cursor, dictionary: Dictionary) -> Bool fails NeedMore {
     return false
   }
 
-  word = Figure.flagged(start.at, end.at, :other_unit)
-  exemptions.apply(word, start, dictionary.exempt_words) is not none
+  not is_exempt(start, end, dictionary.exempt_words)
 }
 
 // Returns true if a unit or a prefix that differs from `unit` is alone in the cell or the brackets

@@ -102,7 +102,6 @@ fn find_next(numeral_end: Cursor, dictionary: Dictionary) -> Parts? fails NeedMo
 
 // The numeral 1,500、2023 ends in a year, but it begins with a number.
 fn Parts.is_date_or_name(self, dictionary: Dictionary) -> Bool fails NeedMore {
-  numeral = Figure.flagged(@numeral_start.at, @numeral_end.at, :unclear_edge)
   (number.is_unbroken(@numeral()) and date_at(@numeral_start, dictionary) is not none)
-    or exemptions.apply(numeral, @numeral_start, dictionary.exempt_words) is none
+    or is_exempt(@numeral_start, @numeral_end, dictionary.exempt_words)
 }
