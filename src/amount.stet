@@ -265,7 +265,7 @@ fn after_footnote_scale(start: Cursor, dictionary: Dictionary) -> Cursor? fails 
   number_end = if start.next().char().is_digit() { start.next().next() } else { start.next() }
   if number_end.char() != ' ' { return none }
 
-  unit_end = try number_end.skip_spaces().after_any(doubts.heading_units)
+  unit_end = try number_end.skip_spaces().after_any(number.accounting_scales)
   suffix = try suffix_at(unit_end.skip_spaces(), dictionary)
   is_note = suffix.end.after("未満") is not none
     or (suffix.end.after("単") is some(rest) and rest.skip_spaces().char() == '位')
@@ -278,7 +278,7 @@ fn Parts.numeral(self) -> Str { @numeral_start.text_to(@numeral_end) }
 
 // Nobody writes an amount as US$百万, which is a prefix and a scale with nothing else.
 fn Parts.is_unit(self) -> Bool {
-  @sign is none and @suffix is none and number.spaced_units.has(@numeral())
+  @sign is none and @suffix is none and number.scales.has(@numeral())
 }
 
 fn Parts.flagged(self, flag: Flag) -> Figure {

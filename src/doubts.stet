@@ -6,7 +6,7 @@ import ./characters {
   is_unit,
 }
 import ./cursor { Cursor, NeedMore }
-import ./number { spaced_units }
+import ./number { scales, accounting_scales }
 import ./stops { is_enclosed }
 import ./tables { Dictionary }
 
@@ -73,7 +73,7 @@ fn has_scale_after(end: Cursor) -> Bool fails NeedMore {
   next = end.skip_blanks()
   if next.after("(") is some(inside) {
     return is_scale_word(inside)
-      or spaced_units.any(unit => inside.after(unit) is some(rest) and rest.char() == ')')
+      or scales.any(unit => inside.after(unit) is some(rest) and rest.char() == ')')
   }
 
   is_scale_word(next.after("-") else next)
@@ -119,12 +119,10 @@ pub fn may_end_in_word(numeral_end: Cursor) -> Bool fails NeedMore {
   }
 }
 
-pub const heading_units: List<Text> = ["千", "百万", "十億"]
-
 // Tables give their scale as 千円 or 百万円. So those are only amounts in a sentence, where a
 // particle or a word's ending stands beside them.
 pub fn may_be_scale(numeral: Str, start: Cursor, end: Cursor) -> Bool fails NeedMore {
-  heading_units.has(numeral)
+  accounting_scales.has(numeral)
     and not is_hiragana(start.previous_char())
     and not is_hiragana(end.char())
 }

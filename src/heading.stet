@@ -6,7 +6,7 @@
 import ./amount { prefix_at, suffix_at }
 import ./characters { is_numeral }
 import ./cursor { Cursor, NeedMore }
-import ./number { spaced_units }
+import ./number { scales }
 import ./stops { is_enclosed }
 import ./tables { Dictionary }
 import ./words { splits_latin_word }
@@ -69,7 +69,7 @@ fn scale_at(start: Cursor) -> (Text, Cursor)? fails NeedMore {
 
   claim if succeeds and result is some((_, end)) { start.leads_to(end) }
 
-  for scale in spaced_units {
+  for scale in scales {
     if start.after(scale) is some(end) and not is_numeral(end.char()) { return (scale, end) }
   }
 

@@ -11,6 +11,12 @@ import ./flag { Flag }
 import ./folded { folded }
 import ./worth { Tally, Worth, is_value_of, is_worth, plain_worth, tally }
 
+// A scale multiplies a number in Arabic digits. It follows them, or is in their table's heading.
+pub const scales: List<Text> = ["千", "万", "百万", "千万", "億", "十億", "兆"]
+
+// Accounts are usually stated in thousands, millions or billions.
+pub const accounting_scales: List<Text> = ["千", "百万", "十億"]
+
 // Returns the exact value of an amount's numeral, in plain form.
 pub fn amount_value(numeral: Str) -> Text fails Flag {
   claim if succeeds {
@@ -93,8 +99,6 @@ fn is_guess(digits: [Char]) -> Bool {
   low != '0' and high == low + 1
 }
 
-pub const spaced_units: List<Text> = ["千", "万", "百万", "千万", "億", "十億", "兆"]
-
 // Typesetters put a space wherever digits meet kanji, as in 1 億 2,000 万. Any other space may lie
 // between two numbers, as it does in a table's row.
 fn close_spaces(chars: [Char]) -> List<Char> fails Flag {
@@ -107,7 +111,7 @@ fn close_spaces(chars: [Char]) -> List<Char> fails Flag {
     is_expected = if index % 2 == 0 {
       word.all(char => char is '0'..='9' | ',' | '.')
     } else {
-      spaced_units.has(Text.from_chars(word))
+      scales.has(Text.from_chars(word))
     }
 
     if not is_expected { fail Flag.unclear_edge }

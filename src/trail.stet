@@ -8,7 +8,7 @@ import ./characters {
 }
 import ./cursor { Cursor, NeedMore, read_whole }
 import ./flag { Flag }
-import ./number { spaced_units }
+import ./number { scales }
 import ./numeral { after_numeral }
 import ./sign { may_follow_sign }
 import ./stops { is_enclosed }
@@ -146,7 +146,7 @@ pub fn Trail.doubt(self, numeral: Str, has_prefix: Bool) -> Flag? {
     :number => begins_with_unit(numeral)
     :short_group(lacking) => begins_with_unit(numeral) or leading_digits(numeral) == lacking
     :unfinished => true
-    :set_apart => spaced_units.has(numeral)
+    :set_apart => scales.has(numeral)
   }
 
   if may_go_on and not has_prefix { :unclear_edge } else { none }
