@@ -19,11 +19,12 @@ import ./sign { Sign, is_after_number, sign_at }
 import ./stops { ends_by_stop, is_enclosed, is_unstopped }
 import ./tables { Currency, Dictionary }
 import ./trail { Trail }
+import ./unit_rules { Setting }
 import ./words { splits_latin_word }
 import ./wraps
 
 // The pieces of something that's shaped like an amount. To be one, it needs a prefix or a suffix.
-type Parts {
+pub data Parts {
   start: Cursor,
   sign: Sign?,
   prefix: Word?,
@@ -36,7 +37,7 @@ type Parts {
 }
 
 // The 45銭 of 123円45銭.
-type Hundredths { numeral_start: Cursor, numeral_end: Cursor, word_start: Cursor, end: Cursor }
+pub data Hundredths { numeral_start: Cursor, numeral_end: Cursor, word_start: Cursor, end: Cursor }
 
 pub data Word { start: Cursor, end: Cursor, row: Size, currency: read Currency }
 
@@ -49,12 +50,13 @@ pub spec fn is_right_amount(figure: Figure, text: Str, dictionary: Dictionary) -
     and not is_scaled_date(folded(original), figure.heading)
 }
 
-// Returns the amount that begins at `start`, if there is one. `trail` says how the text before it
-// ends. `clear_row_end` is where the last row that was found clear ends, which saves reading it
-// again for each of its amounts.
+// Returns the amount that begins at `start`, if there is one. `trail` and `setting` say how the
+// text before it ends. `clear_row_end` is where the last row that was found clear ends, which saves
+// reading it again for each of its amounts.
 pub fn amount_at(
   start: Cursor,
   trail: Trail,
+  setting: Setting,
   edit clear_row_end: Size,
   dictionary: Dictionary,
 ) -> Figure? fails NeedMore {
@@ -104,7 +106,10 @@ pub fn amount_at(
 
   if parts.doubt(trail, dictionary) is some(flag) { return parts.flagged(flag) }
   figure = parts.convert() catch Flag(flag) { return parts.flagged(flag) }
-  if parts.is_unit() { return parts.flagged(:unit_heading) }
+  if unit_rules.in_place_of_amount(parts, setting, dictionary) is some(flag) {
+    return parts.flagged(flag)
+  }
+
   proof parts_are_amount(parts, figure, dictionary)
   figure
 }
@@ -272,14 +277,9 @@ fn after_footnote_scale(start: Cursor, dictionary: Dictionary) -> Cursor? fails 
   if is_note { suffix.end } else { none }
 }
 
-fn Parts.end(self) -> Cursor { @hundredths?.end else @suffix?.end else @numeral_end }
+pub fn Parts.end(self) -> Cursor { @hundredths?.end else @suffix?.end else @numeral_end }
 
-fn Parts.numeral(self) -> Str { @numeral_start.text_to(@numeral_end) }
-
-// Nobody writes an amount as US$百万, which is a prefix and a scale with nothing else.
-fn Parts.is_unit(self) -> Bool {
-  @sign is none and @suffix is none and number.scales.has(@numeral())
-}
+pub fn Parts.numeral(self) -> Str { @numeral_start.text_to(@numeral_end) }
 
 fn Parts.flagged(self, flag: Flag) -> Figure {
   Figure { ..Figure.flagged(@start.at, @end().at, flag), spare_word: @spare_word() }
@@ -327,7 +327,7 @@ fn Parts.doubt(self, trail: Trail, dictionary: Dictionary) -> Flag? fails NeedMo
   if @hundredths is not none and after_numeral(@end()) is not none { return :unclear_edge }
 
   if @sign is not none { return none }
-  if @prefix is none and doubts.may_be_scale(@numeral(), @start, @end()) { return :unit_heading }
+  if unit_rules.bare_scale(self) is some(flag) { return flag }
   trail.doubt(@numeral(), has_prefix: @prefix is not none)
 }
 

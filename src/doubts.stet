@@ -2,11 +2,10 @@
 
 import unicode
 import ./characters {
-  is_everyday_unit, is_formal_numeral, is_hiragana, is_kana, is_kanji, is_katakana, is_latin,
-  is_unit,
+  is_everyday_unit, is_formal_numeral, is_kana, is_kanji, is_katakana, is_latin, is_unit,
 }
 import ./cursor { Cursor, NeedMore }
-import ./number { scales, accounting_scales }
+import ./number { scales }
 import ./stops { is_enclosed }
 import ./tables { Dictionary }
 
@@ -117,12 +116,4 @@ pub fn may_end_in_word(numeral_end: Cursor) -> Bool fails NeedMore {
     '正' => true  // After an amount, this also means "exactly".
     else => is_kanji(numeral_end.char())
   }
-}
-
-// Tables give their scale as 千円 or 百万円. So those are only amounts in a sentence, where a
-// particle or a word's ending stands beside them.
-pub fn may_be_scale(numeral: Str, start: Cursor, end: Cursor) -> Bool fails NeedMore {
-  accounting_scales.has(numeral)
-    and not is_hiragana(start.previous_char())
-    and not is_hiragana(end.char())
 }

@@ -3,78 +3,10 @@
 // What leads up to its unit is followed a character at a time, so that no bracket or 金 in a
 // sentence has to be held.
 
-import ./amount { prefix_at, suffix_at }
-import ./characters { is_numeral }
 import ./cursor { Cursor, NeedMore }
-import ./number { scales }
 import ./stops { is_enclosed }
 import ./tables { Dictionary }
-import ./words { splits_latin_word }
-
-// `scale` is a word such as 百万, or is empty. `code` is a currency's.
-pub data Unit { scale: Text, code: Text }
-
-pub data UnitMatch { unit: Unit, end: Cursor }
-
-// Returns the unit that begins at `start`, which is a currency's suffix, perhaps after a scale.
-pub fn unit_at(start: Cursor, dictionary: Dictionary) -> UnitMatch? fails NeedMore {
-  claim if is_enclosed(start) and dictionary.is_unstopped() {
-    succeeds and is_enclosed(result?.end)
-  }
-
-  claim if succeeds and result is some(found) { start.leads_to(found.end) }
-
-  if scaled_unit_at(start, dictionary) is some(found) { return found }
-  suffix = try suffix_at(start, dictionary)
-  UnitMatch { unit: Unit { scale: "", code: suffix.currency.code }, end: suffix.end }
-}
-
-pub fn scaled_unit_at(start: Cursor, dictionary: Dictionary) -> UnitMatch? fails NeedMore {
-  claim if is_enclosed(start) and dictionary.is_unstopped() {
-    succeeds and is_enclosed(result?.end)
-  }
-
-  claim if succeeds and result is some(found) { start.leads_to(found.end) }
-
-  (scale, scale_end) = try scale_at(start)
-  suffix = try suffix_at(scale_end.skip_spaces(), dictionary)
-  UnitMatch { unit: Unit { scale, code: suffix.currency.code }, end: suffix.end }
-}
-
-// Returns the unit that begins at `start`, if that's a prefix and a scale in either order, as
-// US$百万 and 千US$ are. A heading with such a unit has no table.
-pub fn prefixed_unit_at(start: Cursor, dictionary: Dictionary) -> UnitMatch? fails NeedMore {
-  claim if is_enclosed(start) and dictionary.is_unstopped() {
-    succeeds and is_enclosed(result?.end)
-  }
-
-  claim if succeeds and result is some(found) { start.leads_to(found.end) }
-
-  if prefix_at(start, dictionary) is some(prefix) {
-    (scale, end) = try scale_at(prefix.end.skip_spaces())
-    return UnitMatch { unit: Unit { scale, code: prefix.currency.code }, end }
-  }
-
-  (scale, scale_end) = try scale_at(start)
-  prefix = try prefix_at(scale_end.skip_spaces(), dictionary)
-  if splits_latin_word(prefix.end) { return none }
-  UnitMatch { unit: Unit { scale, code: prefix.currency.code }, end: prefix.end }
-}
-
-// Returns the scale that begins at `start` and its end, unless a numeral goes on, as in 千五百.
-fn scale_at(start: Cursor) -> (Text, Cursor)? fails NeedMore {
-  claim if is_enclosed(start) {
-    succeeds and if result is some((_, end)) { is_enclosed(end) }
-  }
-
-  claim if succeeds and result is some((_, end)) { start.leads_to(end) }
-
-  for scale in scales {
-    if start.after(scale) is some(end) and not is_numeral(end.char()) { return (scale, end) }
-  }
-
-  none
-}
+import ./unit { UnitMatch, unit_at }
 
 // How much of （金額単位： the text ends in. Each case names the last part that has been seen, and
 // spaces may follow any.

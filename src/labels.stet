@@ -2,8 +2,8 @@
 
 import ./cursor { Cursor, NeedMore, read_whole }
 import ./exemptions { is_exempt }
-import ./heading { Unit, prefixed_unit_at, unit_at }
 import ./tables { Dictionary }
+import ./unit { Closer, Unit, bare_prefix_at, prefixed_unit_at, unit_at }
 
 // Returns true if a whole cell has a label word, or names a unit that isn't its table's `unit`.
 pub fn marks_other_unit(cell: Str, unit: Unit, dictionary: Dictionary) -> Bool {
@@ -11,13 +11,13 @@ pub fn marks_other_unit(cell: Str, unit: Unit, dictionary: Dictionary) -> Bool {
 }
 
 fn has_mark(start: Cursor, unit: Unit, dictionary: Dictionary) -> Bool fails NeedMore {
-  if is_other_unit(start, unit, is_in_brackets: false, dictionary) { return true }
+  if is_other_unit(start, :cell_end, unit, dictionary) { return true }
 
   var cursor = start
   while cursor.at < cursor.text.size {
     if is_label_word(cursor, dictionary)
         or (cursor.char() == '('
-          and is_other_unit(cursor.next(), unit, is_in_brackets: true, dictionary)) {
+          and is_other_unit(cursor.next(), :round_bracket, unit, dictionary)) {
       return true
     }
 
@@ -37,24 +37,17 @@ fn is_label_word(start: Cursor, dictionary: Dictionary) -> Bool fails NeedMore {
   not is_exempt(start, end, dictionary.exempt_words)
 }
 
-// Returns true if a unit or a prefix that differs from `unit` is alone in the cell or the brackets
-// that open at `edge`.
-fn is_other_unit(edge: Cursor, unit: Unit, is_in_brackets: Bool, dictionary: Dictionary) -> Bool
+// Returns true if a unit or a prefix that differs from `unit` is alone between `edge` and `closer`.
+fn is_other_unit(edge: Cursor, closer: Closer, unit: Unit, dictionary: Dictionary) -> Bool
     fails NeedMore {
   start = edge.skip_spaces()
-  (unit_at(start, dictionary) is some(found)
-      and found.unit != unit
-      and is_closed(found.end, is_in_brackets))
-    or (prefixed_unit_at(start, dictionary) is some(prefixed)
-      and prefixed.unit != unit
-      and is_closed(prefixed.end, is_in_brackets))
-    or (dictionary.prefixes.longest_at(start) is some(prefix)
-      and Unit { scale: "", code: dictionary.currencies[prefix.row].code } != unit
-      and is_closed(prefix.end, is_in_brackets))
-}
+  readings = [
+    unit_at(start, dictionary),
+    prefixed_unit_at(start, dictionary),
+    bare_prefix_at(start, dictionary),
+  ]
 
-// Returns true if only spaces come between `end` and a closing bracket, or else the cell's end.
-pub fn is_closed(end: Cursor, is_in_brackets: Bool) -> Bool fails NeedMore {
-  edge = end.skip_spaces()
-  if is_in_brackets { edge.char() == ')' } else { edge.is_at_cell_end() }
+  readings.any(
+    reading => reading is some(found) and found.unit != unit and found.is_closed_by(closer)
+  )
 }

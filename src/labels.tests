@@ -82,6 +82,10 @@ test "on a line with no tab, a lone unit is flagged only if it would be an amoun
     == ("単位：円⏎千万US$→1", "千万US$=unit_heading 1=other_unit")
 }
 
+test "a stray carriage return doesn't make a later cell its line's first" {
+  expect records_in("→␍千万US$") == "千万US$=unit_heading"
+}
+
 test "a unit that marks cells isn't rewritten, so it still marks them in a second push" {
   cell = each("千万円", " 千万円 ", "海外（千万円）", "( 千万円 )の")
   text = "（単位：千円）⏎{each("", "甲→")}{cell}→5"

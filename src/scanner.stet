@@ -10,6 +10,7 @@ import ./sheet { Sheet }
 import ./stops { ends_by_stop, is_enclosed }
 import ./tables { Dictionary }
 import ./trail { LooseWord, Trail }
+import ./unit_rules
 import ./wraps { wrapped_suffix_at }
 
 // The text before `end` is settled. If there's any after it, `need` says what that's waiting for.
@@ -78,9 +79,7 @@ fn Scan.step(edit self, cursor: Cursor, base: Size, dictionary: Dictionary) fail
   }
 
   if @sheet.heading_at(cursor, dictionary) is some((found, line_end)) {
-    if not found.unit.scale.is_empty() {
-      @keep(Figure.flagged(cursor.at, found.end.at, :unit_heading), cursor, dictionary)
-    }
+    if unit_rules.stated(cursor, found) is some(unit) { @keep(unit, cursor, dictionary) }
 
     heading = Heading { unit: cursor.text_to(found.end), offset: base + cursor.at }
     @sheet.begin_table(heading, found.unit, dictionary)
@@ -114,12 +113,13 @@ fn Scan.step_in_prose(edit self, cursor: Cursor, dictionary: Dictionary) fails N
 
   claim every figure in @figures { (old @figures).has(figure) or figure.heading is none }
 
+  setting = @sheet.setting()
   var numeral_end: Cursor? = none
-  (found, is_amount) = if @sheet.stated_unit_at(cursor, dictionary) is some(unit) {
+  (found, is_amount) = if unit_rules.stated_at(cursor, setting, dictionary) is some(unit) {
     (some(unit), true)  // It ends as an amount does, so a dash after it is no sign.
   } else if date_at(cursor, dictionary) is some(date) {
     (some(date), false)
-  } else if amount_at(cursor, @trail, edit @clear_row_end, dictionary) is some(amount) {
+  } else if amount_at(cursor, @trail, setting, edit @clear_row_end, dictionary) is some(amount) {
     (some(amount), true)
   } else {
     numeral_end = after_numeral(cursor)

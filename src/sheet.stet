@@ -6,11 +6,13 @@ import ./cell { after_number_cell, before_number_cell, is_wording, may_lead_numb
 import ./characters { fold, is_triangle, minus_words }
 import ./cursor { Cursor, NeedMore }
 import ./figure { Figure, Heading }
-import ./heading { Lead, Unit, UnitMatch, prefixed_unit_at, scaled_unit_at, unit_at }
-import ./labels { is_closed, marks_other_unit }
+import ./heading { Lead }
+import ./labels { marks_other_unit }
 import ./sign { may_follow_sign }
 import ./stops { ends_by_stop, is_enclosed, is_enclosed_up_to }
 import ./tables { Dictionary }
+import ./unit { Unit, UnitMatch }
+import ./unit_rules { Setting }
 
 pub type Sheet { line: Line = Line {}, current: Table? = none }
 
@@ -59,44 +61,16 @@ pub fn Sheet.heading_at(self, start: Cursor, dictionary: Dictionary) -> (UnitMat
   @line.lead.heading_at(start, is_in_first_cell: @line.column == 0, dictionary)
 }
 
-// Returns the flagged figure, if a unit with a scale begins at `start`, after 単位 and a colon.
-// That isn't an amount, even if its line is no heading. Nor is a lone one that has a prefix.
-pub fn Sheet.stated_unit_at(self, start: Cursor, dictionary: Dictionary) -> Figure? fails NeedMore {
-  claim if is_enclosed(start) and dictionary.is_unstopped() {
-    succeeds and if result is some(figure) { ends_by_stop(start, figure.end) }
+// Returns where a unit would stand, if one came next.
+pub fn Sheet.setting(self) -> Setting {
+  if @line.lead.stage == :colon { return :unit_colon }
+  if @line.lead.opens_brackets() {
+    return if @current is none { :prose_bracket } else { :table_bracket }
   }
 
-  claim if succeeds and result is some(figure) { figure.plain is none and figure.heading is none }
-
-  found = if @line.lead.stage == :colon {
-    try (scaled_unit_at(start, dictionary) else prefixed_unit_at(start, dictionary))
-  } else {
-    try @lone_prefixed_unit_at(start, dictionary)
-  }
-
-  Figure.flagged(start.at, found.end.at, :unit_heading)
-}
-
-// Returns such a unit as US$百万, if it's alone in round brackets or is a whole cell of a table.
-fn Sheet.lone_prefixed_unit_at(self, start: Cursor, dictionary: Dictionary) -> UnitMatch?
-    fails NeedMore {
-  is_in_brackets = @line.lead.opens_brackets()
-  if not (is_in_brackets or @begins_cell()) { return none }
-  found = try prefixed_unit_at(start, dictionary)
-
-  // A line with no tab is no part of a table.
-  is_alone = if is_in_brackets or @line.column > 0 {
-    is_closed(found.end, is_in_brackets)
-  } else {
-    found.end.skip_spaces().char() == '\t'
-  }
-
-  if is_alone { found } else { none }
-}
-
-// Returns true if there's a table, and its current cell has only spaces so far.
-fn Sheet.begins_cell(self) -> Bool {
-  @current is some(current) and (not @line.has_text or current.place == :start)
+  some(current) = @current else return :prose
+  if @line.has_text and current.place != :start { return :prose }
+  if @line.column == 0 { :first_cell } else { :later_cell }
 }
 
 // Moves to the end of a heading's line. The line break then counts as a blank line's.
@@ -122,7 +96,7 @@ pub fn Sheet.cell_at(self, start: Cursor, dictionary: Dictionary) -> Figure? fai
   some(current) = @current else return none
   if current.place is not (:start | :after_stop) or current.wording_count > 0 { return none }
   if start.char() == ' ' { return none }
-  end = try after_number_cell(start, current.has_scale(), dictionary)
+  end = try after_number_cell(start, current.unit.has_scale(), dictionary)
 
   if current.is_row_marked or current.marked_columns.has(@line.column) {
     return Figure.flagged(start.at, end.at, :other_unit)
@@ -137,7 +111,7 @@ pub fn Sheet.cell_at(self, start: Cursor, dictionary: Dictionary) -> Figure? fai
   Figure.flagged(start.at, end.at, :unclear_cell)
 }
 
-// Returns a figure that was found at `start` as in any other text, as it stands in a table.
+// Returns a figure that was found at `start` as in any other text, less any number cell in it.
 pub fn Sheet.fit(self, take figure: Figure, start: Cursor, dictionary: Dictionary) -> Figure
     fails NeedMore {
   claim if is_enclosed(start) and ends_by_stop(start, figure.end) and dictionary.is_unstopped() {
@@ -152,24 +126,11 @@ pub fn Sheet.fit(self, take figure: Figure, start: Cursor, dictionary: Dictionar
 
   // A sign takes in the tabs after it, but a number cell has a record of its own.
   if figure.outcome is :flagged(flag)
-      and before_number_cell(start, figure.end, current.has_scale(), dictionary) is some(end) {
+      and before_number_cell(start, figure.end, current.unit.has_scale(), dictionary) is some(end) {
     return Figure.flagged(start.at, end.at, flag)
   }
 
-  // 千万円 would become an amount, and then mark no cells if the output were pushed again.
-  if figure.outcome is :amount(_) and @has_lone_unit(start, dictionary) {
-    return Figure.flagged(start.at, figure.end, :unit_heading)
-  }
-
   figure
-}
-
-// Returns true if a unit at `start` is a whole cell of a table, or is alone in round brackets.
-fn Sheet.has_lone_unit(self, start: Cursor, dictionary: Dictionary) -> Bool fails NeedMore {
-  is_in_brackets = @line.lead.opens_brackets()
-  (is_in_brackets or @begins_cell())
-    and unit_at(start, dictionary) is some(found)
-    and is_closed(found.end, is_in_brackets)
 }
 
 // Moves past text that has been settled.
@@ -202,8 +163,6 @@ fn Line.after(self, char: Char) -> Line {
     lead: @lead.after(char, is_alone: not @has_later_text),
   }
 }
-
-fn Table.has_scale(self) -> Bool { not @unit.scale.is_empty() }
 
 // `char` is folded, and comes after `line`.
 fn Table.is_ended_by(self, char: Char, line: Line) -> Bool {
@@ -241,7 +200,7 @@ fn Table.add(edit self, char: Char, line: Line, dictionary: Dictionary) {
       }
 
       if char == '。' and @place == :after_stop and @wording_count > 0 {
-        if may_lead_number(@cell, @has_scale(), dictionary) {
+        if may_lead_number(@cell, @unit.has_scale(), dictionary) {
           @wording_count = 0
         } else {
           @place = :settled
