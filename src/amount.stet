@@ -13,7 +13,7 @@ import ./figure { Amount, Figure }
 import ./flag { Flag }
 import ./folded { folded, is_spaces }
 import ./number
-import ./numeral { after_link, after_numeral }
+import ./numeral { after_numeral }
 import ./pair
 import ./sign { Sign, is_after_number, sign_at }
 import ./stops { ends_by_stop, is_enclosed, is_unstopped }
@@ -21,7 +21,6 @@ import ./tables { Currency, Dictionary }
 import ./trail { Trail }
 import ./unit_rules { Setting }
 import ./words { splits_latin_word }
-import ./wraps
 
 // The pieces of something that's shaped like an amount. To be one, it needs a prefix or a suffix.
 pub data Parts {
@@ -68,9 +67,7 @@ pub fn amount_at(
   claim if succeeds { result?.heading is none }
 
   var parts = try find_numeral(start, trail.ends_in_amount, dictionary)
-  if after_footnote_scale(parts.numeral_start, dictionary) is some(end) {
-    return Figure.flagged(start.at, end.at, :unclear_edge)
-  }
+  if doubts.footnote(parts, dictionary) is some(flagged) { return flagged }
 
   // A row that was found clear doesn't have to be waited for.
   is_judged = start.at < clear_row_end
@@ -100,18 +97,30 @@ pub fn amount_at(
   }
 
   if not parts.has_currency(dictionary) { return stray_word_figure(parts, dictionary) }
-  if parts.after_second_hundredths(dictionary) is some(end) {
-    return Figure.flagged(start.at, end.at, :range)
+  parts.figure(trail, setting, dictionary)
+}
+
+// Returns the amount that all of the parts make, or else flags them.
+fn Parts.figure(self, trail: Trail, setting: Setting, dictionary: Dictionary) -> Figure
+    fails NeedMore {
+  spec is_whole = @has_lead(dictionary) and @has_tail(dictionary)
+  claim if is_whole and @is_enclosed() and dictionary.is_unstopped() {
+    succeeds and ends_by_stop(@start, result.end)
   }
 
-  if parts.doubt(trail, dictionary) is some(flag) { return parts.flagged(flag) }
-  figure = parts.convert() catch Flag(flag) { return parts.flagged(flag) }
-  if unit_rules.in_place_of_amount(parts, setting, dictionary) is some(flag) {
-    return parts.flagged(flag)
-  }
+  claim if succeeds and is_whole { is_right_amount(result, @start.text, dictionary) }
+  claim if succeeds { result.heading is none }
 
-  proof parts_are_amount(parts, figure, dictionary)
-  figure
+  if doubts.range_of_hundredths(self, dictionary) is some(flagged) { return flagged }
+  if doubts.strongest(self, trail, dictionary) is some(flag) { return @flagged(flag) }
+
+  figure = @convert() catch Flag(flag) { return @flagged(flag) }
+  proof if is_whole { parts_are_amount(self, figure, dictionary) }
+  if unit_rules.in_place_of_amount(self, setting, dictionary) is some(flag) {
+    @flagged(flag)
+  } else {
+    figure
+  }
 }
 
 // Returns the amount that's the whole of `text`, if that's one number with a suffix, perhaps after
@@ -235,7 +244,7 @@ pub fn suffix_at(start: Cursor, dictionary: Dictionary) -> Word? fails NeedMore 
   Word { start, end: found.end, row: found.row, currency: dictionary.currencies[found.row] }
 }
 
-fn hundredths_after(suffix: Word, dictionary: Dictionary) -> Hundredths? fails NeedMore {
+pub fn hundredths_after(suffix: Word, dictionary: Dictionary) -> Hundredths? fails NeedMore {
   claim if is_enclosed(suffix.end) and dictionary.is_unstopped() {
     succeeds and is_enclosed(result?.end)
   }
@@ -249,32 +258,6 @@ fn hundredths_after(suffix: Word, dictionary: Dictionary) -> Hundredths? fails N
   found = try words.longest_at(word_start)
   if splits_latin_word(found.end) { return none }
   Hundredths { numeral_start, numeral_end, word_start, end: found.end }
-}
-
-// The 30銭 of 145円20銭〜30銭 would lose its meaning if the 20銭 became decimal places.
-fn Parts.after_second_hundredths(self, dictionary: Dictionary) -> Cursor? fails NeedMore {
-  claim if @is_enclosed() and dictionary.is_unstopped() { succeeds and is_enclosed(result) }
-  claim if succeeds and result is some(end) { @end().leads_to(end) }
-
-  link_end = try after_link(try @hundredths?.end)
-  hundredths_after(Word { ..try @suffix, end: link_end }, dictionary)?.end
-}
-
-// A footnote on a table's scale may begin with its own number, as in ２　百万円未満は切り捨て.
-// Returns where the currency ends, if such a note may begin at `start`.
-fn after_footnote_scale(start: Cursor, dictionary: Dictionary) -> Cursor? fails NeedMore {
-  claim if is_enclosed(start) and dictionary.is_unstopped() { succeeds and is_enclosed(result) }
-  claim if succeeds and result is some(end) { start.leads_to(end) }
-
-  if not start.char().is_digit() { return none }
-  number_end = if start.next().char().is_digit() { start.next().next() } else { start.next() }
-  if number_end.char() != ' ' { return none }
-
-  unit_end = try number_end.skip_spaces().after_any(number.accounting_scales)
-  suffix = try suffix_at(unit_end.skip_spaces(), dictionary)
-  is_note = suffix.end.after("未満") is not none
-    or (suffix.end.after("単") is some(rest) and rest.skip_spaces().char() == '位')
-  if is_note { suffix.end } else { none }
 }
 
 pub fn Parts.end(self) -> Cursor { @hundredths?.end else @suffix?.end else @numeral_end }
@@ -294,57 +277,9 @@ fn Parts.spare_word(self) -> Size? {
   if is_spare and @hundredths is none { suffix.row } else { none }
 }
 
-// Returns a reason to leave the amount alone, whatever its numeral is worth.
-fn Parts.doubt(self, trail: Trail, dictionary: Dictionary) -> Flag? fails NeedMore {
-  claim if is_enclosed(@start) and @is_enclosed() and dictionary.is_unstopped() { succeeds }
-  claim if succeeds and result is none and @sign is some(sign) { sign.is_clear }
-
-  if @is_beside_other_currency(trail, dictionary) { return :two_currencies }
-  if @sign is some(sign) and (not sign.is_clear or trail.loose_end == :cell_sign) {
-    return :unclear_sign
-  }
-
-  // As after any other date, a hyphen may only be a separator.
-  if trail.ends_in_date_bracket and @start.char() == '-' { return :unclear_sign }
-
-  if @end().char() is '△' | '▲' | '▽' | '▼' { return :unclear_sign }  // As in 前期比100万円▲.
-
-  has_unclear_start = match @prefix {
-    some(prefix) => doubts.may_be_longer_prefix(prefix.start)
-    none => doubts.may_begin_in_word(@numeral_start) or wraps.may_continue_digits(@numeral_start)
-  }
-
-  has_unclear_end = match @suffix {
-    some(suffix) => doubts.may_be_heading(@numeral(), suffix.start, suffix.end)
-      or doubts.may_have_scale_after(@end())
-    none => doubts.may_end_in_word(@numeral_end)
-      or (not @is_before_prefix and doubts.may_have_unknown_unit(@numeral_end))
-  }
-
-  if has_unclear_start or has_unclear_end { return :unclear_edge }
-
-  // A smaller unit still may follow, as in 1円23銭4厘.
-  if @hundredths is not none and after_numeral(@end()) is not none { return :unclear_edge }
-
-  if @sign is not none { return none }
-  if unit_rules.bare_scale(self) is some(flag) { return flag }
-  trail.doubt(@numeral(), has_prefix: @prefix is not none)
+pub fn Parts.first_word(self) -> Word {
+  @prefix else @suffix else panic("an amount has a currency")
 }
-
-// Yuan are written with ¥ too, as in CNY ¥1,000 and ¥1,000（CNY）.
-fn Parts.is_beside_other_currency(self, trail: Trail, dictionary: Dictionary) -> Bool
-    fails NeedMore {
-  claim if @is_enclosed() and dictionary.is_unstopped() { succeeds }
-
-  code = @first_word().currency.code
-  (@prefix is not none
-      and trail.loose_word is some(word)
-      and not dictionary.can_mean(word.row, code))
-    or (doubts.currency_in_brackets(@end(), dictionary) is some(row)
-      and not dictionary.can_mean(row, code))
-}
-
-fn Parts.first_word(self) -> Word { @prefix else @suffix else panic("an amount has a currency") }
 
 fn Parts.currency_code(self) -> Text fails Flag {
   word = @first_word()

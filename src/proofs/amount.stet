@@ -128,7 +128,7 @@ proof fn parts_are_amount(parts: Parts, figure: Figure, dictionary: Dictionary) 
 }
 
 // Returns true if a stop has arrived after all of the parts.
-spec fn Parts.is_enclosed(self) -> Bool {
+pub spec fn Parts.is_enclosed(self) -> Bool {
   @numeral_start.leads_to(@numeral_end)
     and is_enclosed(@numeral_end)
     and is_enclosed(@prefix?.end)
