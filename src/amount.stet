@@ -15,7 +15,7 @@ import ./folded { folded, is_spaces }
 import ./number
 import ./numeral { after_numeral }
 import ./pair
-import ./sign { Sign, is_after_number, sign_at }
+import ./sign { Sign, cell_minus_at, is_after_number, sign_at }
 import ./stops { ends_by_stop, is_enclosed, is_unstopped }
 import ./tables { Currency, Dictionary }
 import ./trail { Trail }
@@ -149,12 +149,7 @@ fn signed_parts(start: Cursor, dictionary: Dictionary) -> Parts? fails NeedMore 
       and if parts.sign is some(sign) { sign.is_clear }
   }
 
-  sign: Sign? = if start.char() is '△' | '▲' | '−' | '-' {
-    Sign { end: start.next().skip_spaces(), is_clear: true }
-  } else {
-    none
-  }
-
+  sign = cell_minus_at(start)
   numeral_start = sign?.end else start
   numeral_end = try after_numeral(numeral_start)
   Parts { start, sign, prefix: none, numeral_start, numeral_end }.with_suffix(dictionary)

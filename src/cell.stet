@@ -6,10 +6,11 @@
 import unicode
 import ./amount { is_right_amount }
 import ./cell_meaning { is_date_in_digits }
-import ./characters { fold, is_dash, is_kana, is_kanji, is_triangle, minus_words }
+import ./characters { fold, is_kana, is_kanji }
 import ./cursor { Cursor, NeedMore, bytes_between, read_whole }
 import ./figure { Figure, Heading }
 import ./folded { folded, folded_chars, folded_join }
+import ./sign { after_any_mark, mark_of }
 import ./stops { ends_by_stop, is_enclosed, is_enclosed_up_to }
 import ./tables { Dictionary }
 
@@ -94,14 +95,14 @@ fn after_mark(cursor: Cursor, dictionary: Dictionary) -> Cursor? fails NeedMore 
   char = cursor.char()
   if char == '。' or cursor.is_at_cell_end() { return none }
 
-  end = if is_wording(char) { try cursor.after_any(minus_words) } else { cursor.next() }
+  end = if is_wording(char) { try after_any_mark(cursor) } else { cursor.next() }
   if dictionary.currency_words.longest_at(cursor) is none { end } else { none }
 }
 
 // Δ is a letter and ー is kana, but people type them for signs.
 pub fn is_wording(char: Char) -> Bool {
   (char == '%' or unicode.is_letter(char) or is_kanji(char) or is_kana(char))
-    and not (is_triangle(char) or is_dash(char))
+    and mark_of(char) is none
 }
 
 // Returns the number cell from `start` to `end` as an amount in the unit of `heading`, or none if

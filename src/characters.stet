@@ -113,10 +113,3 @@ pub fn is_dash(char: Char) -> Bool { char is '-' | '−' | '‐'..='―' | '﹣'
 
 // Other countries put these where a comma would be, as in 1'234.
 pub fn is_foreign_separator(char: Char) -> Bool { char is '\'' | '’' | '‘' | '´' | '‚' | '_' }
-
-// This includes what people type for one, such as the Greek Δ.
-pub fn is_triangle(char: Char) -> Bool {
-  char is '△' | '▲' | '▽' | '▼' | '▵' | '▴' | '▿' | '▾' | 'Δ' | '∆' | '∇' | '⊿' | '◢'
-}
-
-pub const minus_words: List<Text> = ["マイナス", "ﾏｲﾅｽ"]

@@ -14,6 +14,7 @@ import ./figure { Figure }
 import ./flag { Flag }
 import ./number { accounting_scales, scales }
 import ./numeral { after_link, after_numeral }
+import ./sign { mark_of }
 import ./stops { ends_by_stop, is_enclosed }
 import ./tables { Dictionary }
 import ./trail { Trail }
@@ -99,7 +100,7 @@ fn has_unclear_sign(parts: Parts, trail: Trail) -> Bool fails NeedMore {
   // As after any other date, a hyphen may only be a separator.
   if trail.ends_in_date_bracket and parts.start.char() == '-' { return true }
 
-  parts.end().char() is '△' | '▲' | '▽' | '▼'  // As in 前期比100万円▲.
+  mark_of(parts.end().char()) is some(mark) and mark.may_trail
 }
 
 fn has_unclear_edge(parts: Parts) -> Bool fails NeedMore {

@@ -9,6 +9,7 @@ import ./characters {
   is_vague_mark, symbol_of,
 }
 import ./cursor { Cursor, NeedMore }
+import ./sign { after_mark_in_range }
 import ./stops { is_enclosed }
 
 // Returns where the numeral that begins at `start` ends, or none if there's no numeral there.
@@ -130,14 +131,12 @@ fn after_separator(cursor: Cursor) -> Cursor? fails NeedMore {
   }
 }
 
-const qualifiers: List<Text> = ["△", "▲", "▽", "▼", "+", "-", "−", "マイナス", "約"]
-
 // The end of a range may have a sign or an "about" of its own, as in △3〜△5万円.
 fn after_range_link(cursor: Cursor) -> Cursor? fails NeedMore {
   claim if is_enclosed(cursor) { succeeds and is_enclosed(result) }
 
   end = try after_link(cursor)
-  if end.after_any(qualifiers) is some(rest) { skip_space(rest) } else { end }
+  if (after_mark_in_range(end) else end.after("約")) is some(rest) { skip_space(rest) } else { end }
 }
 
 // A space is inside a numeral if it's beside a unit, or if it may stand for a comma.

@@ -3,12 +3,12 @@
 
 import ./amount { is_right_amount }
 import ./cell { after_number_cell, before_number_cell, is_wording, may_lead_number }
-import ./characters { fold, is_triangle, minus_words }
+import ./characters { fold }
 import ./cursor { Cursor, NeedMore }
 import ./figure { Figure, Heading }
 import ./heading { Lead }
 import ./labels { marks_other_unit }
-import ./sign { may_follow_sign }
+import ./sign { mark_of, may_follow_sign, minus_words }
 import ./stops { ends_by_stop, is_enclosed, is_enclosed_up_to }
 import ./tables { Dictionary }
 import ./unit { Unit, UnitMatch }
@@ -196,7 +196,7 @@ fn Table.add(edit self, char: Char, line: Line, dictionary: Dictionary) {
         @wording_count -= word.char_count()
         @ends_in_sign = true
       } else if not may_follow_sign(char) {
-        @ends_in_sign = is_triangle(char)
+        @ends_in_sign = mark_of(char)?.reach == :far
       }
 
       if char == '。' and @place == :after_stop and @wording_count > 0 {

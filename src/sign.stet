@@ -1,10 +1,97 @@
-// Reads the sign of a negative amount. Japanese accounts write it as a triangle.
+// Says what counts as a sign, and reads that of a negative amount. Japanese accounts write it as a
+// triangle.
 
 import ./amount_meaning { is_minus }
-import ./characters { ends_number, is_dash, is_katakana, is_latin, is_triangle }
+import ./characters { ends_number, is_dash, is_katakana, is_latin }
 import ./cursor { Cursor, NeedMore }
 import ./folded { folding_makes_no_tab, is_spaces }
 import ./stops { is_enclosed }
+
+// Each way to write a sign. `single_sign_at` says what it means straight before an amount, and the
+// columns say where else it counts:
+// - `negates_cell`: A number cell such as △58 is converted. One with any other mark is flagged.
+// - `may_trail`: It may be the sign of the amount before it, as in 100万円▲.
+// - `in_range`: A range goes on past it, as in 3〜△5万円.
+pub table Mark  | negates_cell: Bool | may_trail: Bool | in_range: Bool | reach: Reach {
+  up_triangle   | true               | true            | true           | :far
+  down_triangle | false              | true            | true           | :far
+  look_alike    | false              | false           | false          | :far
+  word          | false              | false           | true           | :far
+  narrow_word   | false              | false           | false          | :far
+  minus         | true               | false           | true           | :near
+  hyphen        | true               | false           | true           | :near
+  dash          | false              | false           | false          | :near
+  long_vowel    | false              | false           | false          | :near
+  plus          | false              | false           | true           | :near
+  plus_minus    | false              | false           | false          | :far_from_cell
+}
+
+// Whether a mark that has no amount may be the sign of one in a later cell or line.
+pub type Reach =
+  | near           // It may not, since a dash by itself usually means nil.
+  | far_from_cell  // It may only if it ends a number cell, as in 5±.
+  | far
+
+// Returns the mark that a folded character is by itself.
+pub table mark_of(char: Char) -> Mark? {
+  '△' or '▲'                      => :up_triangle
+  '▽' or '▼'                      => :down_triangle
+  '▵' or '▴' or '▿' or '▾'        => :look_alike
+  'Δ' or '∆' or '∇' or '⊿' or '◢' => :look_alike
+  '−'                             => :minus
+  '-'                             => :hyphen
+  'ー' or 'ｰ'                     => :long_vowel
+  '+'                             => :plus
+  '±' or '∓'                      => :plus_minus
+  else                            => if is_dash(char) { :dash } else { none }
+}
+
+const minus_word = "マイナス"
+const narrow_minus_word = "ﾏｲﾅｽ"
+pub const minus_words: List<Text> = [minus_word, narrow_minus_word]
+
+// Returns the mark that a folded character is, or may begin.
+fn mark_begun_by(char: Char) -> Mark? {
+  match char {
+    'マ' => :word
+    'ﾏ' => :narrow_word
+    else => mark_of(char)
+  }
+}
+
+// Returns the mark that `text` ends in. `last` is its last character, folded.
+pub fn mark_ending(text: Str, last: Char) -> Mark? {
+  match last {
+    'ス' if text.ends_with(minus_word) => :word
+    'ｽ' if text.ends_with(narrow_minus_word) => :narrow_word
+    else => mark_of(last)
+  }
+}
+
+// Returns where the mark that's begun at `start` ends, if all of it is there.
+fn Mark.end(self, start: Cursor) -> Cursor? fails NeedMore {
+  match self {
+    :word => start.after(minus_word)
+    :narrow_word => start.after(narrow_minus_word)
+    else => start.next()
+  }
+}
+
+// Steps over any one mark.
+pub fn after_any_mark(start: Cursor) -> Cursor? fails NeedMore {
+  (try mark_begun_by(start.char())).end(start)
+}
+
+// Steps over a mark that the end of a range may have.
+pub fn after_mark_in_range(start: Cursor) -> Cursor? fails NeedMore {
+  mark = try mark_begun_by(start.char())
+  if mark.in_range { mark.end(start) } else { none }
+}
+
+// Returns true if `char` is a mark that may only join the words beside it, as in CNY - ¥5.
+pub fn may_be_punctuation(char: Char) -> Bool {
+  mark_of(char) is some(:minus | :hyphen | :dash | :plus)
+}
 
 // A sign that isn't `is_clear` may or may not be a minus.
 pub data Sign { end: Cursor, is_clear: Bool }
@@ -23,6 +110,14 @@ pub fn sign_at(start: Cursor, follows_amount: Bool) -> Sign? fails NeedMore {
 
   rest = after_filler(sign.end) else return sign
   Sign { end: single_sign_at(rest, false)?.end else rest, is_clear: false }
+}
+
+// Returns the minus that begins a number cell at `start`, with any spaces after it.
+pub fn cell_minus_at(start: Cursor) -> Sign? fails NeedMore {
+  claim if succeeds and result is some(sign) { sign.is_clear and sign.begins_at(start) }
+
+  if not (try mark_of(start.char())).negates_cell { return none }
+  Sign { end: start.next().skip_spaces(), is_clear: true }
 }
 
 const filler_words: List<Text> = ["約", "およそ", "おおよそ", "金"]
@@ -51,36 +146,33 @@ fn single_sign_at(start: Cursor, follows_amount: Bool) -> Sign? fails NeedMore {
   claim if is_enclosed(start) { succeeds and is_enclosed(result?.end) }
   claim if succeeds and result is some(sign) { sign.begins_at(start) }
 
-  char = start.char()
-  if not (is_triangle(char) or is_dash(char) or char is 'マ' | 'ﾏ' | '±' | '∓') { return none }
-
+  mark = try mark_begun_by(start.char())
+  end = try mark.end(start)
   before = start.previous_char()
   follows_number = is_after_number(start, follows_amount)
-  match char {
-    '△' | '▲' => with_blanks(start.next(), is_clear: not follows_number)
-    '−' => Sign {
-      end: start.next().skip_spaces(),
+  match mark {
+    :plus => none
+    :up_triangle => with_blanks(end, is_clear: not follows_number)
+    :minus => Sign {
+      end: end.skip_spaces(),
       is_clear: not follows_number and not follows_plus(start),
     }
     // Where a triangle points down for a fall, one that points up may mean a rise. Δ may be any
     // change.
-    _ if is_triangle(char) or char is '±' | '∓' => with_blanks(start.next(), is_clear: false)
-    'ﾏ' => with_blanks(try start.after("ﾏｲﾅｽ"), is_clear: false)
-    'マ' => {
-      word_end = try start.after("マイナス")
-
+    :down_triangle | :look_alike | :narrow_word | :plus_minus => with_blanks(end, is_clear: false)
+    :word => {
       // After katakana, it's part of a word such as プラスマイナス.
       is_in_word = is_katakana(before) or follows_plus(start)
-      with_blanks(word_end, is_clear: not follows_number and not is_in_word)
+      with_blanks(end, is_clear: not follows_number and not is_in_word)
     }
-    _ if follows_number => none
+    :hyphen | :dash | :long_vowel if follows_number => none
     // After a product's code or a date, a hyphen may only be a separator.
-    '-' => Sign {
-      end: start.next(),
+    :hyphen => Sign {
+      end,
       is_clear: not (is_latin(before) or before is '年' | '月' | '日' or follows_plus(start)),
     }
-    'ー' | 'ｰ' if follows_katakana(start) => none  // It lengthens a vowel, as in コーヒー500円.
-    else => Sign { end: start.next(), is_clear: false }
+    :long_vowel if follows_katakana(start) => none  // As in コーヒー500円.
+    :dash | :long_vowel => Sign { end, is_clear: false }
   }
 }
 

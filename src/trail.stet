@@ -3,14 +3,12 @@
 // Any number of blanks and line breaks may part an amount from its beginning, as in 1,234 and
 // 百万円 on two lines. That beginning has been returned by then, so only the rest can be flagged.
 
-import ./characters {
-  fold, is_dash, is_everyday_unit, is_katakana, is_numeral, is_triangle, minus_words,
-}
+import ./characters { fold, is_everyday_unit, is_katakana, is_numeral }
 import ./cursor { Cursor, NeedMore, read_whole }
 import ./flag { Flag }
 import ./number { scales }
 import ./numeral { after_numeral }
-import ./sign { may_follow_sign }
+import ./sign { mark_ending, mark_of, may_be_punctuation, may_follow_sign }
 import ./stops { is_enclosed }
 import ./tables { Dictionary }
 import ./words { splits_latin_word }
@@ -80,7 +78,10 @@ pub fn Trail.after_cell(self, cell: Str, dictionary: Dictionary) -> Trail {
     while cursor.at < cell.size {
       numeral_end = after_numeral(cursor)
       trail = trail.after_plain(cursor, numeral_end, dictionary)
-      if trail.loose_end == :sign or cursor.char() is '±' | '∓' { trail.loose_end = :cell_sign }
+      if trail.loose_end == :sign or mark_of(cursor.char())?.reach == :far_from_cell {
+        trail.loose_end = :cell_sign
+      }
+
       cursor = numeral_end else cursor.next()
     }
 
@@ -105,8 +106,7 @@ fn Trail.after_char(self, start: Cursor, dictionary: Dictionary) -> Trail fails 
     '\r' | '\n' if @loose_end == :cell_sign => :sign
     ' ' | '\r' | '\n' => @loose_end
     '\t' if @loose_end == :sign => :sign
-    'ス' | 'ｽ' if minus_words.any(word => end.text[..end.at].ends_with(word)) => :sign
-    _ if is_triangle(char) => :sign
+    _ if mark_ending(end.text[..end.at], char)?.reach == :far => :sign
     '○' | '◯' | '●' | '□' | '■' | '×' | 'X' | 'x' | '*' | '_' => :set_apart
     _ if @loose_end is none | some(:sign | :cell_sign) => none
     '\t' | ')' | ']' | '】' | '〕' => :set_apart
@@ -125,7 +125,7 @@ fn Trail.after_char(self, start: Cursor, dictionary: Dictionary) -> Trail fails 
     } else {
       LooseWord { row: found.row, unread: found.end.at - end.at }
     }
-  } else if char is ' ' | '+' or (is_dash(char) and not is_katakana(char)) {
+  } else if char == ' ' or may_be_punctuation(char) {
     @loose_word
   } else {
     none

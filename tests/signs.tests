@@ -1,11 +1,10 @@
 // Writes a sign in each way that a report might, and expects no record to get it wrong.
 
 import unicode
-import /src/characters { minus_words }
 import /src/cursor { Cursor }
 import /src/flag { Flag }
 import /src/samples { amounts_in, normalize }
-import /src/sign { sign_at }
+import /src/sign { minus_words, sign_at }
 import ./jumbles { jumbles }
 
 const minuses = "△ ▲ ▽ ▼ Δ ∆ ⊿ ▵ ▴ ▿ ▾ ◢ ∇ マイナス ﾏｲﾅｽ"
