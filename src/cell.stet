@@ -2,6 +2,9 @@
 // currency. A sign doesn't count as a letter or kana, even if it's Δ, ー or マイナス. If it
 // `may_have_prefix`, as it may under a scale, one prefix before its first digit doesn't count
 // either.
+//
+// No sentence is held back, so a cell with a 。 before its first digit is read a sentence at a
+// time. `may_go_on` says whether to try again after such a 。, and it asks the same reader.
 
 import unicode
 import ./amount { is_right_amount }
@@ -10,7 +13,7 @@ import ./characters { fold, is_kana, is_kanji }
 import ./cursor { Cursor, NeedMore, bytes_between, read_whole }
 import ./figure { Figure, Heading }
 import ./folded { folded, folded_chars, folded_join }
-import ./sign { after_any_mark, mark_of }
+import ./sign { after_any_mark }
 import ./stops { ends_by_stop, is_enclosed, is_enclosed_up_to }
 import ./tables { Dictionary }
 
@@ -41,10 +44,35 @@ pub fn after_number_cell(start: Cursor, may_have_prefix: Bool, dictionary: Dicti
 
 fn has_digit(text: Str) -> Bool { text.chars.any(char => fold(char).is_digit()) }
 
-// Returns true if a cell that begins with `lead` would be a number cell if a digit came next.
-pub fn may_lead_number(lead: Str, may_have_prefix: Bool, dictionary: Dictionary) -> Bool {
-  text = lead.replace("。", " ") + "0"
-  read_whole(text, start => after_number_cell(start, may_have_prefix, dictionary) is not none)
+// Returns true if a cell may still be a number cell after `lead`, which is folded, has no digit and
+// ends in a 。. It's judged only when a sentence with wording ends, so a long run of 。 isn't read
+// again for each one. So in a sentence with none, a currency such as $ never rules the cell out.
+pub fn may_go_on(lead: Str, may_have_prefix: Bool, dictionary: Dictionary) -> Bool {
+  if not has_wording(last_sentence(lead)) { return true }
+
+  // The reader stops at a 。 and needs a digit, so it's asked about the cell as it would be with
+  // spaces for its stops, and with a digit next.
+  whole_cell = lead.replace("。", " ") + "0"
+  read_whole(whole_cell, start => after_number_cell(start, may_have_prefix, dictionary) is not none)
+}
+
+// Returns what's between the 。 that ends `text` and the one before it.
+fn last_sentence(text: Str) -> Str {
+  sentences = text.trim_suffix("。")
+  var rest = sentences
+  while rest.next_back() is some(char) {
+    if char == '。' { return sentences[rest.size + char.utf8_size()..] }
+  }
+
+  sentences
+}
+
+fn has_wording(text: Str) -> Bool {
+  read_whole(text, start => {
+    var cursor = start
+    while cursor.at < text.size { cursor = after_symbol(cursor) else return true }
+    false
+  })
 }
 
 // Returns where the text before a number cell ends, if one begins between `start` and the byte
@@ -85,24 +113,25 @@ pub fn rest_of_cell(inside: Cursor, dictionary: Dictionary) -> Cursor fails Need
 
   var cursor = inside
   loop {
-    next = after_mark(cursor, dictionary) catch _ { fail NeedMore.rest_of_cell(cursor.at) }
+    next = after_cell_symbol(cursor, dictionary) catch _ { fail NeedMore.rest_of_cell(cursor.at) }
     cursor = next else return cursor
   }
 }
 
-// Steps over a character that a number cell may have, or over the whole of a word such as マイナス.
-fn after_mark(cursor: Cursor, dictionary: Dictionary) -> Cursor? fails NeedMore {
-  char = cursor.char()
-  if char == '。' or cursor.is_at_cell_end() { return none }
+// Steps over a symbol, unless it ends the cell or begins a currency.
+fn after_cell_symbol(cursor: Cursor, dictionary: Dictionary) -> Cursor? fails NeedMore {
+  if cursor.char() == '。' or cursor.is_at_cell_end() { return none }
 
-  end = if is_wording(char) { try after_any_mark(cursor) } else { cursor.next() }
+  end = try after_symbol(cursor)
   if dictionary.currency_words.longest_at(cursor) is none { end } else { none }
 }
 
-// Δ is a letter and ー is kana, but people type them for signs.
-pub fn is_wording(char: Char) -> Bool {
-  (char == '%' or unicode.is_letter(char) or is_kanji(char) or is_kana(char))
-    and mark_of(char) is none
+// Steps over a character that isn't wording, or a sign that only looks like it, such as Δ or
+// マイナス.
+fn after_symbol(cursor: Cursor) -> Cursor? fails NeedMore {
+  char = cursor.char()
+  is_wording = char == '%' or unicode.is_letter(char) or is_kanji(char) or is_kana(char)
+  if is_wording { after_any_mark(cursor) } else { cursor.next() }
 }
 
 // Returns the number cell from `start` to `end` as an amount in the unit of `heading`, or none if

@@ -2,13 +2,13 @@
 // keeps track of the table that they're in.
 
 import ./amount { is_right_amount }
-import ./cell { after_number_cell, before_number_cell, is_wording, may_lead_number }
+import ./cell { after_number_cell, before_number_cell, may_go_on }
 import ./characters { fold }
 import ./cursor { Cursor, NeedMore }
 import ./figure { Figure, Heading }
 import ./heading { Lead }
 import ./labels { marks_other_unit }
-import ./sign { mark_of, may_follow_sign, minus_words }
+import ./sign { mark_ending, may_follow_sign }
 import ./stops { ends_by_stop, is_enclosed, is_enclosed_up_to }
 import ./tables { Dictionary }
 import ./unit { Unit, UnitMatch }
@@ -35,17 +35,14 @@ type Table {
   // The current cell so far.
   cell: Text = "",
   place: Place = :settled,
-  // How many of its characters are wording. Those of マイナス stop counting once it's whole, and
-  // those of a prefix at the next 。.
-  wording_count: Size = 0,
-  // The line so far ends in a triangle or マイナス, and perhaps blanks or a word such as 約.
+  // The line so far ends in a sign that reaches far, and perhaps blanks or a word such as 約.
   ends_in_sign: Bool = false,
 }
 
 // What the current cell has so far.
 type Place =
   | start       // Only spaces.
-  | marks       // No digit, so with no wording it may still turn out to be a number cell.
+  | marks       // No digit, so after a 。 it may still turn out to be a number cell.
   | after_stop  // The same, and it ends in a 。, where it couldn't be held to find out.
   | settled     // It has had its record, or isn't a number cell.
 
@@ -94,8 +91,7 @@ pub fn Sheet.cell_at(self, start: Cursor, dictionary: Dictionary) -> Figure? fai
   claim if succeeds { result?.heading is none or result?.heading == @heading() }
 
   some(current) = @current else return none
-  if current.place is not (:start | :after_stop) or current.wording_count > 0 { return none }
-  if start.char() == ' ' { return none }
+  if current.place is not (:start | :after_stop) or start.char() == ' ' { return none }
   end = try after_number_cell(start, current.unit.has_scale(), dictionary)
 
   if current.is_row_marked or current.marked_columns.has(@line.column) {
@@ -190,22 +186,14 @@ fn Table.add(edit self, char: Char, line: Line, dictionary: Dictionary) {
     else => {
       @cell.push_char(char)
       @place = @place.after(char)
-      if is_wording(char) { @wording_count += 1 }
-
-      if minus_words.first_where(word => @cell.ends_with(word)) is some(word) {
-        @wording_count -= word.char_count()
-        @ends_in_sign = true
-      } else if not may_follow_sign(char) {
-        @ends_in_sign = mark_of(char)?.reach == :far
+      if char == '。'
+          and @place == :after_stop
+          and not may_go_on(@cell, @unit.has_scale(), dictionary) {
+        @place = :settled
       }
 
-      if char == '。' and @place == :after_stop and @wording_count > 0 {
-        if may_lead_number(@cell, @unit.has_scale(), dictionary) {
-          @wording_count = 0
-        } else {
-          @place = :settled
-        }
-      }
+      @ends_in_sign =
+        mark_ending(@cell, char)?.reach == :far or (@ends_in_sign and may_follow_sign(char))
     }
   }
 }
@@ -217,7 +205,6 @@ fn Table.end_cell(edit self, column: Size, dictionary: Dictionary) {
   }
 
   @cell.clear()
-  @wording_count = 0
 }
 
 fn Place.after(self, char: Char) -> Place {
