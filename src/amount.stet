@@ -15,7 +15,7 @@ import ./folded { folded, is_spaces }
 import ./number
 import ./numeral { after_numeral }
 import ./pair
-import ./sign { Sign, cell_minus_at, is_after_number, sign_at }
+import ./sign { Preceding, Sign, cell_minus_at, is_after_number, sign_at }
 import ./stops { ends_by_stop, is_enclosed, is_unstopped }
 import ./tables { Currency, Dictionary }
 import ./trail { Trail }
@@ -66,7 +66,7 @@ pub fn amount_at(
   claim if succeeds and result is some(figure) { is_right_amount(figure, start.text, dictionary) }
   claim if succeeds { result?.heading is none }
 
-  var parts = try find_numeral(start, trail.ends_in_amount, dictionary)
+  var parts = try find_numeral(start, trail.last_figure, dictionary)
   if doubts.footnote(parts, dictionary) is some(flagged) { return flagged }
 
   // A row that was found clear doesn't have to be waited for.
@@ -156,7 +156,7 @@ fn signed_parts(start: Cursor, dictionary: Dictionary) -> Parts? fails NeedMore 
 }
 
 // Finds a numeral, with any sign and prefix before it.
-fn find_numeral(start: Cursor, follows_amount: Bool, dictionary: Dictionary) -> Parts?
+fn find_numeral(start: Cursor, preceding: Preceding, dictionary: Dictionary) -> Parts?
     fails NeedMore {
   claim if is_enclosed(start) and dictionary.is_unstopped() {
     succeeds and is_enclosed(result?.numeral_end)
@@ -166,15 +166,15 @@ fn find_numeral(start: Cursor, follows_amount: Bool, dictionary: Dictionary) -> 
     parts.start == start and parts.is_begun(dictionary)
   }
 
-  var sign = sign_at(start, follows_amount)
+  var sign = sign_at(start, preceding)
   var numeral_start = sign?.end else start
   prefix = prefix_at(numeral_start, dictionary)
   if prefix is some(word) {
     numeral_start = word.end.skip_spaces()
 
     // The sign may come after the prefix, as in ¥△100. The plain form moves it to the front.
-    if sign_at(numeral_start, false) is some(inner) {
-      can_move = sign is none and not is_after_number(start, follows_amount)
+    if sign_at(numeral_start, :nothing) is some(inner) {
+      can_move = sign is none and not is_after_number(start, preceding)
       sign = Sign { end: inner.end, is_clear: inner.is_clear and can_move }
       numeral_start = inner.end
     }

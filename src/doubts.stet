@@ -93,14 +93,8 @@ fn currency_in_brackets(start: Cursor, dictionary: Dictionary) -> Size? fails Ne
 }
 
 fn has_unclear_sign(parts: Parts, trail: Trail) -> Bool fails NeedMore {
-  if parts.sign is some(sign) and (not sign.is_clear or trail.loose_end == :cell_sign) {
-    return true
-  }
-
-  // As after any other date, a hyphen may only be a separator.
-  if trail.ends_in_date_bracket and parts.start.char() == '-' { return true }
-
-  mark_of(parts.end().char()) is some(mark) and mark.may_trail
+  (parts.sign is some(sign) and (not sign.is_clear or trail.loose_end == :cell_sign))
+    or (mark_of(parts.end().char()) is some(mark) and mark.may_trail)
 }
 
 fn has_unclear_edge(parts: Parts) -> Bool fails NeedMore {

@@ -88,15 +88,15 @@ fn find_next(numeral_end: Cursor, dictionary: Dictionary) -> Parts? fails NeedMo
   }
 
   start = numeral_end.skip_spaces()
-  follows_amount = start.at == numeral_end.at
-  word_start = sign_at(start, follows_amount)?.end else start
+  preceding: Preceding = if start.at == numeral_end.at { :money } else { :nothing }
+  word_start = sign_at(start, preceding)?.end else start
   if start.text_to(word_start).has('\t') { return none }  // A tab begins another cell.
 
   prefix = try prefix_at(word_start, dictionary)
   suffix = try suffix_at(word_start, dictionary)
   if prefix.end.at != suffix.end.at { return none }
 
-  next = try find_numeral(start, follows_amount, dictionary)
+  next = try find_numeral(start, preceding, dictionary)
   if next.is_date_or_name(dictionary) { none } else { next }
 }
 

@@ -1,17 +1,16 @@
 // Goes through the text that has arrived, and finds the figures whose endings are clear.
 
-import ./amount { amount_at, is_right_amount }
+import ./amount { is_right_amount }
 import ./cursor { Cursor, NeedMore }
-import ./date { date_at, is_right_date, short_fiscal_year_at }
+import ./date { is_right_date }
 import ./exemptions
 import ./figure { Figure, Heading, is_written_in }
-import ./numeral { after_numeral }
+import ./prose { Kind, piece_at }
 import ./sheet { Sheet }
 import ./stops { ends_by_stop, is_enclosed }
 import ./tables { Dictionary }
 import ./trail { LooseWord, Trail }
 import ./unit_rules
-import ./wraps { wrapped_suffix_at }
 
 // The text before `end` is settled. If there's any after it, `need` says what that's waiting for.
 pub data Scan {
@@ -113,38 +112,33 @@ fn Scan.step_in_prose(edit self, cursor: Cursor, dictionary: Dictionary) fails N
 
   claim every figure in @figures { (old @figures).has(figure) or figure.heading is none }
 
-  setting = @sheet.setting()
-  var numeral_end: Cursor? = none
-  (found, is_amount) = if unit_rules.stated_at(cursor, setting, dictionary) is some(unit) {
-    (some(unit), true)  // It ends as an amount does, so a dash after it is no sign.
-  } else if date_at(cursor, dictionary) is some(date) {
-    (some(date), false)
-  } else if amount_at(cursor, @trail, setting, edit @clear_row_end, dictionary) is some(amount) {
-    (some(amount), true)
-  } else {
-    numeral_end = after_numeral(cursor)
-    year = short_fiscal_year_at(cursor, numeral_end)
-    (year else wrapped_suffix_at(cursor, @trail, dictionary), false)
+  match take piece_at(cursor, @trail, @sheet.setting(), edit @clear_row_end, dictionary) {
+    :figure(kind, figure) => @pass_figure(kind, figure, cursor, dictionary)
+    :plain(numeral_end) => {
+      @trail = @trail.after_plain(cursor, numeral_end, dictionary)
+      @end = (numeral_end else cursor.next()).at
+    }
+  }
+}
+
+// Moves past a figure that was found at `start` in prose, and adds it unless it's exempt.
+fn Scan.pass_figure(
+  edit self,
+  kind: Kind,
+  take found: Figure,
+  start: Cursor,
+  dictionary: Dictionary,
+) fails NeedMore {
+  figure = @sheet.fit(found, start, dictionary)
+  kept = exemptions.apply(figure, start, dictionary.exempt_words)
+  text = start.text[start.at..figure.end]
+  @trail = match kind {
+    :date => Trail.after_date()
+    :unit | :amount if kept is not none => Trail.after_money(text)
+    :unit | :amount | :suffix => Trail.after_word(text)
   }
 
-  some(whole) = found else {
-    end = numeral_end else cursor.next()
-    @trail = @trail.after_plain(cursor, numeral_end, dictionary)
-    @end = end.at
-    return
-  }
-
-  prove whole.heading is none
-  candidate = @sheet.fit(whole, cursor, dictionary)
-  figure = exemptions.apply(candidate, cursor, dictionary.exempt_words)
-  @end = candidate.end
-  text = cursor.text[cursor.at..candidate.end]
-  @trail = if is_amount and figure is not none {
-    Trail.after_text(text, is_amount: true)
-  } else {
-    Trail.after_other_figure(text)
-  }
-
-  @trail.loose_word = candidate.spare_word.map(row => LooseWord { row })
-  if figure is some(kept) { @figures.push(kept) }
+  @trail.loose_word = figure.spare_word.map(row => LooseWord { row })
+  @end = figure.end
+  if kept is some(recorded) { @figures.push(recorded) }
 }

@@ -100,16 +100,21 @@ pub spec fn Sign.begins_at(self, start: Cursor) -> Bool {
   start.leads_to(@end) and if @is_clear { is_minus(start.chars_to(@end)) }
 }
 
-// Returns the sign that begins at `start`. `follows_amount` says that an amount ends there.
-pub fn sign_at(start: Cursor, follows_amount: Bool) -> Sign? fails NeedMore {
+// The figure that ends where a sign may begin. `money` is an amount, its numeral or a unit.
+pub type Preceding = nothing | money | date
+
+// Returns the sign that begins at `start`.
+pub fn sign_at(start: Cursor, preceding: Preceding) -> Sign? fails NeedMore {
   claim if is_enclosed(start) { succeeds and is_enclosed(result?.end) }
   claim if succeeds and result is some(sign) { sign.begins_at(start) }
 
-  sign = try single_sign_at(start, follows_amount)
-  if single_sign_at(sign.end, false) is some(second) { return Sign { ..second, is_clear: false } }
+  sign = try single_sign_at(start, preceding)
+  if single_sign_at(sign.end, :nothing) is some(second) {
+    return Sign { ..second, is_clear: false }
+  }
 
   rest = after_filler(sign.end) else return sign
-  Sign { end: single_sign_at(rest, false)?.end else rest, is_clear: false }
+  Sign { end: single_sign_at(rest, :nothing)?.end else rest, is_clear: false }
 }
 
 // Returns the minus that begins a number cell at `start`, with any spaces after it.
@@ -138,18 +143,18 @@ pub fn may_follow_sign(char: Char) -> Bool {
 }
 
 // Straight after a number, a dash marks a range. So a minus can't be written there either.
-pub fn is_after_number(start: Cursor, follows_amount: Bool) -> Bool {
-  follows_amount or ends_number(start.previous_char())
+pub fn is_after_number(start: Cursor, preceding: Preceding) -> Bool {
+  preceding == :money or ends_number(start.previous_char())
 }
 
-fn single_sign_at(start: Cursor, follows_amount: Bool) -> Sign? fails NeedMore {
+fn single_sign_at(start: Cursor, preceding: Preceding) -> Sign? fails NeedMore {
   claim if is_enclosed(start) { succeeds and is_enclosed(result?.end) }
   claim if succeeds and result is some(sign) { sign.begins_at(start) }
 
   mark = try mark_begun_by(start.char())
   end = try mark.end(start)
   before = start.previous_char()
-  follows_number = is_after_number(start, follows_amount)
+  follows_number = is_after_number(start, preceding)
   match mark {
     :plus => none
     :up_triangle => with_blanks(end, is_clear: not follows_number)
@@ -169,11 +174,17 @@ fn single_sign_at(start: Cursor, follows_amount: Bool) -> Sign? fails NeedMore {
     // After a product's code or a date, a hyphen may only be a separator.
     :hyphen => Sign {
       end,
-      is_clear: not (is_latin(before) or before is '年' | '月' | '日' or follows_plus(start)),
+      is_clear: not (is_latin(before) or follows_date(start, preceding) or follows_plus(start)),
     }
     :long_vowel if follows_katakana(start) => none  // As in コーヒー500円.
     :dash | :long_vowel => Sign { end, is_clear: false }
   }
+}
+
+// A date ends in its marker, or in the bracket of a year such as 2023年（令和5年）.
+fn follows_date(start: Cursor, preceding: Preceding) -> Bool {
+  before = start.previous_char()
+  before is '年' | '月' | '日' or (before == ')' and preceding == :date)
 }
 
 // A kana's voicing mark may be a character of its own, which hiragana share.

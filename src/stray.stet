@@ -57,5 +57,5 @@ fn after_spare_suffix(word_end: Cursor, dictionary: Dictionary) -> Cursor? fails
   claim if succeeds and result is some(end) { word_end.leads_to(end) }
 
   suffix = try suffix_at(word_end.skip_spaces(), dictionary)
-  if find_numeral(suffix.start, false, dictionary) is none { suffix.end } else { none }
+  if find_numeral(suffix.start, :nothing, dictionary) is none { suffix.end } else { none }
 }

@@ -8,15 +8,13 @@ import ./cursor { Cursor, NeedMore, read_whole }
 import ./flag { Flag }
 import ./number { scales }
 import ./numeral { after_numeral }
-import ./sign { mark_ending, mark_of, may_be_punctuation, may_follow_sign }
+import ./sign { Preceding, mark_ending, mark_of, may_be_punctuation, may_follow_sign }
 import ./stops { is_enclosed }
 import ./tables { Dictionary }
 import ./words { splits_latin_word }
 
 pub data Trail {
-  ends_in_amount: Bool = false,
-  // It ends as 2023年（令和5年） does, so its last character doesn't show that it's a date.
-  ends_in_date_bracket: Bool = false,
+  last_figure: Preceding = :nothing,
   loose_end: LooseEnd? = none,
   loose_word: LooseWord? = none,
 }
@@ -34,16 +32,17 @@ pub type LooseEnd =
   | sign              // It's on an earlier line than the amount.
   | cell_sign         // It ends a number cell, and a word such as 約 may follow it too.
 
-// Returns the trail after a numeral or a figure.
-pub fn Trail.after_text(text: Str, is_amount: Bool) -> Trail {
-  Trail { ends_in_amount: is_amount, loose_end: loose_end_of(text) }
+// Returns the trail after an amount or a unit.
+pub fn Trail.after_money(text: Str) -> Trail {
+  Trail { last_figure: :money, loose_end: loose_end_of(text) }
 }
 
-// Returns the trail after a figure that's exempt, or isn't an amount. Only a date has a 年 before
-// its closing bracket.
-pub fn Trail.after_other_figure(text: Str) -> Trail {
-  var rest = text
-  Trail { ends_in_date_bracket: rest.next_back().map(fold) == ')' and rest.contains("年") }
+pub fn Trail.after_date() -> Trail { Trail { last_figure: :date } }
+
+// Returns the trail after a suffix with no number, or after money that's within an exempt word. The
+// tables may have a word such as 円(年), and a hyphen after that is doubted as it is after a date.
+pub fn Trail.after_word(text: Str) -> Trail {
+  if text.contains("年") { Trail.after_date() } else { Trail {} }
 }
 
 fn loose_end_of(text: Str) -> LooseEnd? {
@@ -93,7 +92,7 @@ pub fn Trail.after_cell(self, cell: Str, dictionary: Dictionary) -> Trail {
 pub fn Trail.after_plain(self, start: Cursor, numeral_end: Cursor?, dictionary: Dictionary) -> Trail
     fails NeedMore {
   end = numeral_end else return @after_char(start, dictionary)
-  Trail.after_text(start.text_to(end), is_amount: false)
+  Trail { loose_end: loose_end_of(start.text_to(end)) }
 }
 
 // Returns the trail after the character at `start`, which is in no numeral or figure.

@@ -92,7 +92,7 @@ fn known_signs() -> List<Text> {
   var found = copy minus_words
   for point in 0..0x20000 {
     text = "{Char.of(u32(point)) else continue}"
-    if sign_at(Cursor { text, at: 0, is_complete: true }, false) is not none { found.push(text) }
+    if sign_at(Cursor { text, at: 0, is_complete: true }, :nothing) is not none { found.push(text) }
   }
 
   found
