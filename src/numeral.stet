@@ -17,6 +17,10 @@ pub fn after_numeral(start: Cursor) -> Cursor? fails NeedMore {
   claim if is_enclosed(start) { succeeds and is_enclosed(result) }
   claim if succeeds and result is some(end) { start.leads_to(end) and start.index() < end.index() }
 
+  // Several readers ask this of each character, and most characters can be ruled out at once.
+  char = start.char()
+  if not (is_numeral(char) or is_vague_mark(char) or char == '.') { return none }
+
   if begins_numeral(start) or is_leading_point(start) {
     rest_of_numeral(start.next())
   } else {

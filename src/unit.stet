@@ -1,7 +1,7 @@
 // Reads a unit, which is a currency and perhaps a scale, as 円, 百万円 and 千US$ are.
 
 import ./amount { prefix_at, suffix_at }
-import ./characters { is_numeral }
+import ./characters { is_numeral, is_unit }
 import ./cursor { Cursor, NeedMore }
 import ./number { scales }
 import ./stops { is_enclosed }
@@ -86,6 +86,9 @@ fn scale_at(start: Cursor) -> (Text, Cursor)? fails NeedMore {
   }
 
   claim if succeeds and result is some((_, end)) { start.leads_to(end) }
+
+  // Most text differs from every scale at once.
+  if not is_unit(start.char()) { return none }
 
   for scale in scales {
     if start.after(scale) is some(end) and not is_numeral(end.char()) { return (scale, end) }
