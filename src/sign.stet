@@ -12,6 +12,9 @@ import ./stops { is_enclosed }
 // - `negates_cell`: A number cell such as △58 is converted. One with any other mark is flagged.
 // - `may_trail`: It may be the sign of the amount before it, as in 100万円▲.
 // - `in_range`: A range goes on past it, as in 3〜△5万円.
+//
+// Only the marks that accounts use for a loss are trusted to negate, and only their four triangles
+// to trail. After an amount, a dash usually begins a range.
 pub table Mark  | negates_cell: Bool | may_trail: Bool | in_range: Bool | reach: Reach {
   up_triangle   | true               | true            | true           | :far
   down_triangle | false              | true            | true           | :far
@@ -46,9 +49,8 @@ pub table mark_of(char: Char) -> Mark? {
   else                            => if is_dash(char) { :dash } else { none }
 }
 
-const minus_word = "マイナス"
-const narrow_minus_word = "ﾏｲﾅｽ"
-pub const minus_words: List<Text> = [minus_word, narrow_minus_word]
+pub const minus_word = "マイナス"
+pub const narrow_minus_word = "ﾏｲﾅｽ"
 
 // Returns the mark that a folded character is, or may begin.
 fn mark_begun_by(char: Char) -> Mark? {

@@ -4,7 +4,7 @@ import unicode
 import /src/cursor { Cursor }
 import /src/flag { Flag }
 import /src/samples { amounts_in, normalize }
-import /src/sign { minus_words, sign_at }
+import /src/sign { minus_word, narrow_minus_word, sign_at }
 import ./jumbles { jumbles }
 
 const minuses = "△ ▲ ▽ ▼ Δ ∆ ⊿ ▵ ▴ ▿ ▾ ◢ ∇ マイナス ﾏｲﾅｽ"
@@ -89,7 +89,7 @@ test "a space or a bracket parts an amount from a triangle after it" {
 
 // These are found by asking the reader of signs, so one that it learns later is tried too.
 fn known_signs() -> List<Text> {
-  var found = copy minus_words
+  var found: List<Text> = [minus_word, narrow_minus_word]
   for point in 0..0x20000 {
     text = "{Char.of(u32(point)) else continue}"
     if sign_at(Cursor { text, at: 0, is_complete: true }, :nothing) is not none { found.push(text) }
