@@ -9,6 +9,10 @@ test converted {
   "−\t5万円"          => "−\t50000円"
   "−\n5万円"          => "−\n50000円"
   "コストー500万円"   => "コストー5000000円"
+  "△USD $1,000"       => "△USD $1000"
+  "△【500万円】"      => "△【5000000円】"
+  "$3〜$5万"          => "$3〜$50000"
+  "100─200億円"       => "100─20000000000円"
   "100万円減"         => "1000000円減"
   "¥7,500万博会場"    => "¥75000000博会場"
   "¥500 兆しがある"   => "¥500000000000000しがある"
@@ -19,6 +23,10 @@ test converted {
   "R5.4.1.pdf"        => "2023年4月1日.pdf"
   "（単位：10億円）"  => "（単位：1000000000円）"
   "（単位：十万円）"  => "（単位：100000円）"
+}
+
+test "a scale in brackets is dropped if it names its currency" {
+  expect amounts_in("US$1,500（百万ドル）") == ["1500 USD"]
 }
 
 test "a suffix that's wrapped from plain digits is passed by" { expect is_left_alone("1,234\n円") }
